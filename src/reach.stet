@@ -1,0 +1,145 @@
+// Works out what the entry points can reach. It knows nothing of Python: nodes are just numbers.
+
+// Says that `to` is reached once both `from` and `given` are. A method needs two: its name has to
+// be mentioned, and its class has to be alive. In most links the two are the same node.
+pub data Link { from: Size, given: Size, to: Size, is_sure: Bool = true }
+
+// A node is live if sure links lead to it, and uncertain if it takes another kind.
+pub type Verdict = live | uncertain | dead
+
+pub data Search {
+  is_reached: List<Bool>,
+  // The position of the link that first led to each node that isn't a start, in the order found.
+  followed: List<Size>,
+}
+
+pub fn Link.fits(self, node_count: Size) -> Bool {
+  @from < node_count and @given < node_count and @to < node_count
+}
+
+spec fn is_marked(marks: [Bool], node: Int) -> Bool { 0 <= node < marks.size and marks[node] }
+
+spec fn holds(link: Link, marks: [Bool]) -> Bool {
+  not is_marked(marks, link.from) or not is_marked(marks, link.given) or is_marked(marks, link.to)
+}
+
+// Whether the marked nodes include every start, and no link leads out of them.
+spec fn is_closed(marks: [Bool], links: [Link], starts: [Size]) -> Bool {
+  (every start in starts { is_marked(marks, start) }) and every link in links { holds(link, marks) }
+}
+
+spec fn is_within(inner: [Bool], outer: [Bool]) -> Bool {
+  inner.size == outer.size and every node in 0..inner.size { not inner[node] or outer[node] }
+}
+
+// Whether the search has nothing to do for this link, or will come back to it.
+spec fn is_settled(link: Link, marks: [Bool], pending: [Size]) -> Bool {
+  holds(link, marks) or pending.has(link.from) or pending.has(link.given)
+}
+
+// Returns, for each node, the positions of the links that wait for it.
+fn waiting_links(node_count: Size, links: [Link]) -> List<List<Size>> {
+  require every link in links { link.fits(node_count) }
+  claim result.size == node_count
+  claim every list in result {
+    every at in list { at < links.size }
+  }
+
+  claim every at, link in links { result[link.from].has(at) and result[link.given].has(at) }
+
+  var waiting = List.filled(node_count, List<Size>())
+  for at, link in links {
+    waiting[link.from].push(at)
+    if link.given != link.from { waiting[link.given].push(at) }
+  }
+
+  waiting
+}
+
+// Marks the smallest set of nodes that has the starts, and that no link leads out of.
+pub fn search(node_count: Size, links: [Link], starts: [Size]) -> Search {
+  require every link in links { link.fits(node_count) }
+  require every start in starts { start < node_count }
+  claim result.is_reached.size == node_count
+  claim is_closed(result.is_reached, links, starts)
+  claim every other: List<Bool> {
+    if other.size == node_count and is_closed(other, links, starts) {
+      is_within(result.is_reached, other)
+    }
+  }
+
+  waiting = waiting_links(node_count, links)
+  var is_reached = List.filled(node_count, false), followed = List<Size>()
+  for at, start in starts {
+    invariant every earlier in starts[..at] { is_reached[earlier] }
+    invariant every node in 0..node_count { not is_reached[node] or starts.has(node) }
+
+    is_reached[start] = true
+  }
+
+  var pending = copy starts
+  while pending.pop() is some(node) {
+    invariant every start in starts { is_reached[start] }
+    invariant every link in links { is_settled(link, is_reached, pending) }
+
+    for done, at in waiting[node] {
+      invariant every start in starts { is_reached[start] }
+      invariant every other, link in links {
+        is_settled(link, is_reached, pending) or waiting[node][done..].has(other)
+      }
+
+      link = links[at]
+      if is_reached[link.from] and is_reached[link.given] and not is_reached[link.to] {
+        is_reached[link.to] = true
+        pending.push(link.to)
+        followed.push(at)
+      }
+    }
+  }
+
+  Search { is_reached, followed }
+}
+
+pub fn judge(node_count: Size, links: [Link], starts: [Size]) -> List<Verdict> {
+  require every link in links { link.fits(node_count) }
+  require every start in starts { start < node_count }
+  claim result.size == node_count
+  claim every start in starts { result[start] == :live }
+
+  // What live code surely mentions is live.
+  claim every link in links {
+    if link.is_sure and result[link.from] == :live and result[link.given] == :live {
+      result[link.to] == :live
+    }
+  }
+
+  // Nothing is dead if code that may run may mention it.
+  claim every link in links {
+    if result[link.from] != :dead and result[link.given] != :dead { result[link.to] != :dead }
+  }
+
+  // If the starts can't get out of some set of nodes, all the others are dead, however they
+  // mention each other.
+  claim every kept: List<Bool> {
+    if kept.size == node_count and is_closed(kept, links, starts) {
+      every node in 0..node_count { kept[node] or result[node] == :dead }
+    }
+  }
+
+  surely = search(node_count, links.filter(link => link.is_sure), starts).is_reached
+  possibly = search(node_count, links, starts).is_reached
+  List.filled_by(node_count, node => {
+    if not possibly[node] { Verdict.dead } else if surely[node] { :live } else { :uncertain }
+  })
+}
+
+pub proof fn more_starts_kill_nothing(node_count: Size, links: [Link], few: [Size], many: [Size]) {
+  require every link in links { link.fits(node_count) }
+  require every start in many { start < node_count }
+  require every start in few { many.has(start) }
+  claim if judge(node_count, links, few) returns before {
+    if judge(node_count, links, many) returns after {
+      every node in 0..node_count { after[node] != :dead or before[node] == :dead }
+    }
+  }
+}
