@@ -1,0 +1,1 @@
+# src/outline.py uses only Python's standard library.
