@@ -1,11 +1,15 @@
-"""The Python side of outline.stet: parses one file, and says what it defines."""
+"""The Python side of outline.stet: parses one file, and says what it defines and mentions."""
 import ast
 import importlib.util
+import symtable
 import warnings
+from collections import namedtuple
 
-from stet import BadSource, Definition, Kind, Outline
+from stet import Alias, BadSource, Definition, Import, Kind, Mention, ModuleName, Outline, Reference, Root, Use
 
 FUNCTIONS = (ast.FunctionDef, ast.AsyncFunctionDef)
+IMPORTS = (ast.Import, ast.ImportFrom)
+UNKNOWN = Reference(Root.unknown, [])
 
 # The parser warns of such things as odd escapes, which are no business of ours.
 warnings.simplefilter("ignore")
@@ -15,6 +19,7 @@ def outline(source):
     try:
         text = importlib.util.decode_source(source)
         tree = ast.parse(text)
+        table = symtable.symtable(text, "source", "exec")
     except SyntaxError as error:
         raise BadSource(f"line {error.lineno}: {error.msg}" if error.lineno else error.msg)
     except (ValueError, LookupError) as error:
@@ -25,12 +30,14 @@ def outline(source):
     # str.splitlines would also split at a form feed, which Python's parser doesn't.
     lines = text.encode().splitlines()
     definitions = find_definitions(tree, lines)
-    return Outline(len(lines), list(definitions.values()))
+    reader = MentionReader(definitions, table)
+    reader.read(tree)
+    return Outline(len(lines), list(definitions.values()), reader.aliases, reader.star_imports, sorted(reader.variables))
 
 
 def find_definitions(tree, lines):
     """Returns a Definition for each node that makes one, in the order of the file."""
-    definitions = {tree: Definition(Kind.file, "", [], None, 1, len(lines))}
+    definitions = {tree: Definition(Kind.file, "", [], None, 1, len(lines), [])}
 
     def add_members(parent, owner):
         is_file = parent is tree
@@ -48,7 +55,7 @@ def find_definitions(tree, lines):
             position, first = len(definitions), first_line(node, lines)
             keys = [mangled(name, None if is_file else parent.name) for name in names]
             title = prefix + ", ".join(names)
-            definitions[node] = Definition(kind, title, keys, owner, first, node.end_lineno - first + 1)
+            definitions[node] = Definition(kind, title, keys, owner, first, node.end_lineno - first + 1, [])
             if kind == Kind.class_:
                 add_members(node, position)
 
@@ -111,3 +118,245 @@ def mangled(name, class_name):
     stem = (class_name or "").lstrip("_")
     is_private = name.startswith("__") and not name.endswith("__")
     return f"_{stem}{name}" if stem and is_private else name
+
+
+def imports_of(node):
+    """Yields, for each item of an import: the name that it binds, to what, and what it loads."""
+    for item in node.names:
+        if isinstance(node, ast.Import):
+            parts = item.name.split(".")
+            loaded = Import(ModuleName(0, parts), None)
+            if item.asname:
+                yield item.asname, loaded, loaded
+            else:
+                yield parts[0], Import(ModuleName(0, parts[:1]), None), loaded
+        else:
+            module = ModuleName(node.level, node.module.split(".") if node.module else [])
+            loaded = Import(module, None if item.name == "*" else item.name)
+            yield item.asname or item.name, loaded, loaded
+
+
+def strings_in(node):
+    return [part.value for part in ast.walk(node) if is_string(part)]
+
+
+def is_string(node):
+    return isinstance(node, ast.Constant) and isinstance(node.value, str)
+
+
+def last_name(node):
+    """Returns "b" for `b` or `a.b`, and "" for any other expression."""
+    return node.id if isinstance(node, ast.Name) else node.attr if isinstance(node, ast.Attribute) else ""
+
+
+class Scope:
+    """The names that a function, a class, a lambda or a comprehension binds. A file's has no parent."""
+
+    def __init__(self, parent, variables=()):
+        self.parent = parent
+        self.class_name = parent and parent.class_name
+        self.is_class = False
+        self.globals = set()
+        self.locals = {mangled(name, self.class_name): [UNKNOWN] for name in variables}
+
+    @staticmethod
+    def of_definition(parent, node, table):
+        scope = Scope(parent)
+        if isinstance(node, ast.ClassDef):
+            scope.is_class, scope.class_name = True, node.name
+        for symbol in table.get_symbols():
+            if symbol.is_declared_global():
+                scope.globals.add(symbol.get_name())
+            elif symbol.is_local():
+                is_only_imported = symbol.is_imported() and not symbol.is_assigned() and not symbol.is_parameter()
+                scope.locals[symbol.get_name()] = [] if is_only_imported else [UNKNOWN]
+        for statement, _ in statements(node.body):
+            if isinstance(statement, IMPORTS):
+                for name, target, _ in imports_of(statement):
+                    if (bound := scope.locals.get(mangled(name, scope.class_name))) is not None:
+                        bound.append(Reference(Root.imported(target), []))
+        return scope
+
+    def look_up(self, name):
+        """Returns each Reference that a name may stand for here."""
+        name = mangled(name, self.class_name)
+        as_global = Reference(Root.global_(name), [])
+        if self.is_class and name in self.locals:
+            # A class's body falls back on the globals until it has bound the name.
+            return [Reference(Root.unknown, [name]), as_global]
+
+        scope = self
+        while scope:
+            if scope is self or not scope.is_class:
+                if name in scope.globals:
+                    break
+                if name in scope.locals:
+                    return scope.locals[name]
+            scope = scope.parent
+        return [as_global]
+
+
+# Where a node stands. In a type, a string such as "Shop" is read as code.
+Place = namedtuple("Place", "definition scope is_type", defaults=[False])
+
+
+class MentionReader:
+    """Adds each mention to the innermost definition around it.
+
+    A `visit_` method queues the children that are left to read, since a long sum or a chain of
+    `elif`s is deeper than Python can recurse.
+    """
+
+    def __init__(self, definitions, table):
+        self.definitions = definitions
+        self.aliases, self.star_imports, self.variables = [], [], set()
+        self.pending = []
+
+        # No two definitions begin on one line. Lambdas can, so their scopes are worked out here.
+        self.tables, tables = {}, [table]
+        for inner in tables:
+            tables.extend(inner.get_children())
+            if ".0" not in inner.get_identifiers():  # Only a comprehension has this one.
+                self.tables[inner.get_name(), inner.get_lineno()] = inner
+
+    def read(self, tree):
+        self.queue(tree.body, Place(self.definitions[tree], Scope(None)))
+        while self.pending:
+            node, place = self.pending.pop()
+            if node in self.definitions:
+                place = place._replace(definition=self.definitions[node])
+            getattr(self, "visit_" + type(node).__name__, self.visit_children)(node, place)
+
+    def queue(self, nodes, place):
+        self.pending.extend((node, place) for node in reversed(list(nodes)) if node)
+
+    def mention(self, use, node, place):
+        place.definition.mentions.append(Mention(use, node.lineno))
+
+    def mention_values(self, references, node, place):
+        for reference in references:
+            if reference != UNKNOWN:
+                self.mention(Use.value_(reference), node, place)
+
+    def references(self, node, place):
+        """Returns what an expression such as `a.b.c` may refer to, and the node that it starts with."""
+        attributes = []
+        while isinstance(node, ast.Attribute):
+            attributes.append(mangled(node.attr, place.scope.class_name))
+            node = node.value
+        roots = place.scope.look_up(node.id) if isinstance(node, ast.Name) else [UNKNOWN]
+        return [Reference(root, first + attributes[::-1]) for root, first in roots], node
+
+    def read_value(self, node, place):
+        """Returns what an expression may refer to, and queues whatever else is in it."""
+        references, start = self.references(node, place)
+        if not isinstance(start, ast.Name):
+            self.queue([start], place)
+        return references
+
+    def visit_children(self, node, place):
+        self.queue(ast.iter_child_nodes(node), place)
+
+    def visit_Name(self, node, place):
+        name = mangled(node.id, place.scope.class_name)
+        if isinstance(node.ctx, ast.Store):
+            if place.scope.parent and name not in place.scope.globals:
+                return
+            self.variables.add(name)
+        self.mention_values(place.scope.look_up(node.id), node, place)
+
+    def visit_Attribute(self, node, place):
+        self.mention_values(self.read_value(node, place), node, place)
+
+    def visit_MatchClass(self, node, place):
+        self.mention_values([Reference(Root.unknown, [name]) for name in node.kwd_attrs], node, place)
+        self.visit_children(node, place)
+
+    def visit_Import(self, node, place):
+        scope = place.scope
+        for name, target, loaded in imports_of(node):
+            self.mention(Use.imported(loaded), node, place)
+            name = mangled(name, scope.class_name)
+            if name == "*":
+                self.star_imports.append(target.module)
+            elif not scope.parent or name in scope.globals:
+                self.aliases.append(Alias(name, target))
+            elif scope.is_class or name not in scope.locals:
+                # It's used by way of an attribute or a `nonlocal`, where its name can't be followed.
+                self.mention_values([Reference(Root.imported(target), [])], node, place)
+
+    visit_ImportFrom = visit_Import
+
+    def visit_Assign(self, node, place):
+        if node not in self.definitions:
+            self.queue(node.targets if isinstance(node, ast.Assign) else [node.target], place)
+        self.queue([node.value], place)
+        self.queue([getattr(node, "annotation", None)], place._replace(is_type=True))
+        if "__all__" in assigned_names(node):
+            self.mention_exports(node, place)
+
+    visit_AnnAssign = visit_Assign
+
+    def visit_AugAssign(self, node, place):
+        if isinstance(node.target, ast.Name):
+            self.mention_values(place.scope.look_up(node.target.id), node, place)
+        if last_name(node.target) == "__all__":
+            self.mention_exports(node, place)
+        self.visit_children(node, place)
+
+    def mention_exports(self, node, place):
+        """`from a import *` fails if a name in a's `__all__` is missing."""
+        names = [name for name in strings_in(node) if name.isidentifier()]
+        self.mention_values([Reference(Root.global_(name), []) for name in names], node, place)
+
+    def visit_Call(self, node, place):
+        if isinstance(node.func, ast.Attribute) and last_name(node.func.value) == "__all__":
+            self.mention_exports(node, place)
+        self.visit_children(node, place._replace(is_type=last_name(node.func) in ("cast", "TypeVar")))
+
+    def visit_Subscript(self, node, place):
+        name = last_name(node.value)
+        is_generic = name in ("dict", "list", "set", "tuple", "type") or name[:1].isupper() and not name.isupper()
+        self.queue([node.value], place)
+        self.queue([node.slice], place._replace(is_type=name != "Literal" and (place.is_type or is_generic)))
+
+    def visit_Constant(self, node, place):
+        if place.is_type and is_string(node):
+            try:
+                code = ast.parse(node.value.strip(), mode="eval").body
+            except (SyntaxError, ValueError, RecursionError, MemoryError):
+                return  # It's only a string after all.
+            self.queue([ast.increment_lineno(code, node.lineno - 1)], place)
+
+    def visit_FunctionDef(self, node, place):
+        self.queue(node.body, place._replace(scope=self.scope_of(node, place)))
+        self.queue([*node.decorator_list, node.args], place)
+        self.queue([node.returns, *getattr(node, "type_params", [])], place._replace(is_type=True))
+
+    visit_AsyncFunctionDef = visit_FunctionDef
+
+    def visit_arg(self, node, place):
+        self.queue([node.annotation], place._replace(is_type=True))
+
+    def visit_ClassDef(self, node, place):
+        self.queue(node.body, place._replace(scope=self.scope_of(node, place)))
+        self.queue([*node.decorator_list, *node.bases, *node.keywords, *getattr(node, "type_params", [])], place)
+
+    def scope_of(self, node, place):
+        return Scope.of_definition(place.scope, node, self.tables[node.name, node.lineno])
+
+    def visit_Lambda(self, node, place):
+        given = node.args
+        parameters = [*given.posonlyargs, *given.args, given.vararg, *given.kwonlyargs, given.kwarg]
+        self.queue([node.body], place._replace(scope=Scope(place.scope, [one.arg for one in parameters if one])))
+        self.queue([given], place)
+
+    def visit_ListComp(self, node, place):
+        parts = [part for loop in node.generators for part in ast.walk(loop.target)]
+        names = [part.id for part in parts if isinstance(part, ast.Name) and isinstance(part.ctx, ast.Store)]
+        first = node.generators[0]
+        rest = [child for child in ast.iter_child_nodes(node) if child is not first]
+        self.queue([first.target, *first.ifs, *rest], place._replace(scope=Scope(place.scope, names)))
+        self.queue([first.iter], place)
+
+    visit_SetComp = visit_DictComp = visit_GeneratorExp = visit_ListComp

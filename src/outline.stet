@@ -11,6 +11,29 @@ pub table Kind | word: Str {
   constant     | "constant"
 }
 
+// A module as an import names it. `..a.b` has level 2, and an absolute name has level 0.
+pub data ModuleName { level: Size, parts: List<Text> }
+
+// What an import gives a name to: a module, or one member of it.
+pub data Import { module: ModuleName, member: Text? }
+
+pub type Root =
+  | global(Text)      // A name that no function around it binds.
+  | imported(Import)  // A name that an import inside a function binds.
+  | unknown           // Any other value, such as a parameter or the result of a call.
+
+// An expression such as `shop.till.open`.
+pub data Reference { root: Root, attributes: List<Text> }
+
+pub type Use =
+  | value(Reference)  // The code may do anything with it.
+  | imported(Import)  // It has to exist, but is only given a name.
+
+pub data Mention { use: Use, line: LineNumber }
+
+// A global name that an import binds.
+pub data Alias { name: Text, target: Import }
+
 // A piece of a file that could be deleted. It has its lines to itself, apart from the definitions
 // inside it.
 pub data Definition {
@@ -20,12 +43,16 @@ pub data Definition {
   owner: Size?,       // The position of the class or the file that it's in.
   first_line: LineNumber,
   line_count: Size,
+  mentions: List<Mention>,  // Those of the definitions inside it are left out.
 }
 
 pub data Outline {
   line_count: Size,
   // The file itself, which stands for its top-level code, and then the rest in order.
   definitions: List<Definition>,
+  aliases: List<Alias>,
+  star_imports: List<ModuleName>,
+  variables: List<Text>,  // The global names that are assigned other than by a definition.
 }
 
 pub data BadSource { message: Text }

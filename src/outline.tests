@@ -61,3 +61,78 @@ test "what isn't Python 3 is refused" {
 test "any bytes give an outline or a reason" (source: List<u8>) {
   _ = Python.outline(source) catch BadSource(_) { return }
 }
+
+fn show_import(target: Import) -> Text {
+  module = ".".repeat(target.module.level) + target.module.parts.join(".")
+  if target.member is some(member) { "<{module}:{member}>" } else { "<{module}>" }
+}
+
+fn show_reference(reference: Reference) -> Text {
+  root: Text = match reference.root {
+    :global(name) => name
+    :imported(target) => show_import(target)
+    :unknown => "?"
+  }
+
+  root + reference.attributes.map(name => ".{name}").join("")
+}
+
+// What the last definition mentions, sorted and without repeats.
+fn mentions(source: Str) -> Text {
+  definitions = Python.outline(source).definitions
+  var shown = definitions[definitions.size - 1].mentions.map(mention => match mention.use {
+    :value(reference) => show_reference(reference)
+    :imported(target) => "import{show_import(target)}"
+  })
+
+  shown.sort()
+  shown.dedup()
+  shown.join(" ")
+}
+
+test "a local name isn't a mention" {
+  expect mentions("def f(a, *b, c=d):\n  e = a + b + c\n  return e.x + g") == "?.x d g"
+  expect mentions("def f(a):\n  def inner(): return a + b") == "b"
+  expect mentions("def f(): return (lambda a: a + b), (lambda b: c)") == "b c"
+  expect mentions("def f(): return [a for a in b if a], \{c: d for c in c}") == "b c d"
+  expect mentions("def listcomp(a): return [b for b in a], b") == "b"
+}
+
+test "a name that's declared global is a mention, even if it's only assigned" {
+  source = "def top(a):\n  def inner():\n    global a\n    a = 1"
+  expect mentions(source) == "a" and Python.outline(source).variables == ["a"]
+}
+
+test "a method doesn't see its class's names, but the class's body does" {
+  expect mentions("class A:\n  b = 1\n  def c(self): return b") == "b"
+  expect mentions("class A:\n  b = b\n  c = 1") == "?.b b"
+  expect mentions("class A:\n  b = 1\n  c = [b for _ in ()]") == "b"
+}
+
+test "private names are spelled as Python spells them" {
+  source = "class _A:\n  def __b(self): return self.__c, __d"
+  expect mentions(source) == "?._A__c _A__d"
+  expect Python.outline(source).definitions[2].names == ["_A__b"]
+}
+
+test "an import at the top makes an alias, and one in a function is followed there" {
+  read = Python.outline("import a.b, c.d as e\nfrom ..f import g as h\nfrom . import *")
+  expect read.aliases.map(it => "{it.name}={show_import(it.target)}")
+    == ["a=<a>", "e=<c.d>", "h=<..f:g>"]
+  expect read.star_imports == [ModuleName { level: 1, parts: [] }]
+  expect mentions("def f():\n  import a.b\n  return lambda: a.b.c") == "<a>.b.c import<a.b>"
+  expect mentions("class A:\n  import b") == "<b> import<b>"
+}
+
+test "types in quotes, exports and patterns are mentions, but other strings aren't" {
+  expect mentions("def f(a: 'B', c: Literal['d']) -> list['E']: return g['h'], 'i'")
+    == "B E Literal g list"
+  expect mentions("A = Optional['B'], cast('C', 1)") == "B C Optional cast"
+  expect mentions("__all__ = ['a']") == "a"
+  expect mentions("__all__ += ['a']\n__all__.append('b')") == "__all__ __all__.append a b"
+  expect mentions("match a:\n  case B(c=1): pass") == "?.c B a"
+}
+
+test "a long expression doesn't run out of stack" {
+  expect mentions("A = b{" + b".repeat(2000)}") == "b"
+}
