@@ -32,7 +32,7 @@ def outline(source):
     definitions = find_definitions(tree, lines)
     reader = MentionReader(definitions, table)
     reader.read(tree)
-    return Outline(len(lines), list(definitions.values()), reader.aliases, reader.star_imports, sorted(reader.variables))
+    return Outline(list(definitions.values()), reader.aliases, reader.star_imports, sorted(reader.variables))
 
 
 def find_definitions(tree, lines):

@@ -47,7 +47,6 @@ pub data Definition {
 }
 
 pub data Outline {
-  line_count: Size,
   // The file itself, which stands for its top-level code, and then the rest in order.
   definitions: List<Definition>,
   aliases: List<Alias>,

@@ -43,7 +43,8 @@ test "an assignment that can't be deleted by itself is top-level code" {
 
 test "lines are counted as Python counts them" {
   expect spans("A = 'é'\r\n\u{c}\rB = 2") == ["constant A 1+1", "constant B 3+1"]
-  expect Python.outline("").line_count == 0 and Python.outline("\n\nA = 1").line_count == 3
+  expect Python.outline("").definitions[0].line_count == 0
+  expect Python.outline("\n\nA = 1").definitions[0].line_count == 3
 }
 
 test "a file may declare its encoding" {

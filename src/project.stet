@@ -1,0 +1,246 @@
+// All of a folder's definitions and modules, and what a name in one of its files may stand for.
+import graph
+import ./outline { Definition, Import, ModuleName, Outline, Reference }
+
+pub data Source {
+  path: Text,  // Below the folder, as in shop/till.py.
+  outline: Outline,
+}
+
+pub data File {
+  path: Text,
+  module: Size,
+  folder: Size,  // The module that its relative imports start from.
+  item: Size,    // Its top-level code.
+}
+
+// A definition, with its places in the project's lists.
+pub data Item { file: Size, owner: Size?, definition: Definition }
+
+// A file or a folder that an import could name. The folders above the project count too.
+pub data Module {
+  parent: Size?,
+  children: Map<Text, Size> = Map(),
+  files: List<Size> = [],
+  bindings: Map<Text, List<Step>> = Map(),
+  star_imports: List<Size> = [],
+}
+
+pub type Meaning =
+  | item(Size)
+  | module(Size)
+  | outside(Text)  // Something from a library, by its full name, or a built-in.
+  | unknown
+
+// A name's meanings are found by following imports from one module's names to another's.
+pub type Step = found(Meaning) | member(Size, Text)
+
+pub data Resolution {
+  meanings: List<Meaning>,       // What the whole expression may stand for.
+  passed: List<Meaning> = [],    // What its earlier parts may stand for.
+  loose_names: List<Text> = [],  // The attributes that are taken from something but a module.
+}
+
+pub type Project {
+  pub readonly files: List<File> = [],
+  pub readonly items: List<Item> = [],  // Each comes after its owner.
+  pub readonly modules: List<Module> = [Module { parent: none }],
+  modules_by_name: Map<Text, List<Size>> = Map(),
+}
+
+// `location` is the folder's absolute path. Imports use its names if the folder is a package.
+pub fn Project.new(location: Str, sources: [Source]) -> Project {
+  var project = Project {}
+  top = project.add_modules(0, location)
+  for source in sources { project.add_file(top, source) }
+  for file, source in sources { project.add_imports(file, source.outline) }
+  project
+}
+
+// Returns the module at `path` below `top`, and adds those on the way that are missing.
+fn Project.add_modules(edit self, top: Size, path: Str) -> Size {
+  var module = top
+  for name in path.split('/') {
+    if name.is_empty() { continue }
+    if not @modules[module].children.has(name) {
+      added = @modules.size
+      @modules.push(Module { parent: module })
+      @modules[module].children[name] = added
+      @modules_by_name.get_or_insert(name, []).push(added)
+    }
+
+    module = @modules[module].children.get(name) else panic("it was just added")
+  }
+
+  module
+}
+
+fn Project.add_file(edit self, top: Size, source: Source) {
+  stem = source.path.trim_suffix(".py")
+  (before, after) = stem.cut_last('/')
+  folder = if after is none { top } else { @add_modules(top, before) }
+  name = after else before
+  module = if name == "__init__" { folder } else { @add_modules(folder, name) }
+  file = @files.size
+  first_item = @items.size
+  @files.push(File { path: source.path, module, folder, item: first_item })
+  @modules[module].files.push(file)
+
+  for definition in source.outline.definitions {
+    if definition.owner == 0 {
+      for bound in definition.names { @bind(module, bound, :found(:item(@items.size))) }
+    }
+
+    @items.push(Item { file, owner: definition.owner.map(at => first_item + at), definition })
+  }
+
+  for variable in source.outline.variables { @bind(module, variable, :found(:unknown)) }
+}
+
+fn Project.add_imports(edit self, file: Size, read: Outline) {
+  module = @files[file].module
+  for alias in read.aliases {
+    for step in @steps_of(file, alias.target) { @bind(module, alias.name, step) }
+  }
+
+  for name in read.star_imports {
+    for meaning in @find_module(file, name) {
+      if meaning is :module(source) { @modules[module].star_imports.push(source) }
+    }
+  }
+}
+
+fn Project.bind(edit self, module: Size, name: Str, take step: Step) {
+  @modules[module].bindings.get_or_insert(name, []).push(step)
+}
+
+// The search path isn't known, so an absolute import may start at any module with its first name.
+// Returns the last module on each way down, and whether that's the one that was named.
+fn Project.descend(self, file: Size, name: ModuleName) -> List<(Size, Bool)> {
+  if name.level == 0 {
+    starts = @modules_by_name.get(name.parts[0]) else return []
+    return starts.map(start => @descend_from(start, name.parts[1..]))
+  }
+
+  var folder = @files[file].folder
+  for _ in 1..name.level { folder = @modules[folder].parent else return [] }
+  [@descend_from(folder, name.parts)]
+}
+
+fn Project.descend_from(self, start: Size, parts: [Text]) -> (Size, Bool) {
+  var module = start
+  for part in parts {
+    module = @modules[module].children.get(part) else return (module, false)
+  }
+
+  (module, true)
+}
+
+// The modules that are run on the way to this one, even if it isn't in the project itself.
+pub fn Project.loaded_by(self, file: Size, name: ModuleName) -> List<Size> {
+  @descend(file, name).map(((module, _)) => module)
+}
+
+fn Project.find_module(self, file: Size, name: ModuleName) -> List<Meaning> {
+  var found = @descend(file, name).filter_map(((module, is_named)) => {
+    if is_named { Meaning.module(module) } else { none }
+  })
+
+  if name.level > 0 {
+    return if found.is_empty() { [:unknown] } else { found }
+  }
+
+  if found.is_empty() or @may_be_library(name.parts[0]) {
+    found.push(:outside(name.parts.join(".")))
+  }
+
+  found
+}
+
+// `import celery` most likely means the library, even though shop/celery.py exists.
+fn Project.may_be_library(self, name: Str) -> Bool {
+  namesakes = @modules_by_name.get(name) else return true
+  namesakes.all(module => {
+    @modules[module].parent is some(parent) and not @modules[parent].files.is_empty()
+  })
+}
+
+fn Project.steps_of(self, file: Size, target: Import) -> List<Step> {
+  @find_module(file, target.module).map(meaning => {
+    if target.member is some(name) { attribute_of(meaning, name) } else { Step.found(meaning) }
+  })
+}
+
+fn attribute_of(meaning: Meaning, name: Str) -> Step {
+  match meaning {
+    :module(module) => :member(module, name)
+    :outside(path) => :found(:outside("{path}.{name}"))
+    :item(_) | :unknown => :found(:unknown)
+  }
+}
+
+fn Project.steps_after(self, step: Step) -> List<Step> {
+  :member(at, name) = step else return []
+  module = @modules[at]
+  var steps = module.star_imports.map(source => Step.member(source, name))
+  if module.bindings.get(name) is some(bound) { steps.extend(bound) }
+  if module.children.get(name) is some(child) { steps.push(:found(:module(child))) }
+  steps
+}
+
+// Every binding of a name counts, since which one is in force isn't known until the code runs.
+fn Project.follow(self, steps: [Step]) -> List<Meaning> {
+  graph.reachable(steps, step => @steps_after(step)).filter_map(step => {
+    if step is :found(meaning) { meaning } else { none }
+  })
+}
+
+pub fn Project.member(self, module: Size, name: Str) -> List<Meaning> {
+  @follow([Step.member(module, name)])
+}
+
+pub fn Project.resolve(self, file: Size, reference: Reference) -> Resolution {
+  start = match reference.root {
+    :global(name) => {
+      found = @member(@files[file].module, name)
+      Resolution { meanings: if found.is_empty() { [:outside(name)] } else { found } }
+    }
+    :imported(target) => @resolve_import(file, target)
+    :unknown => Resolution { meanings: [:unknown] }
+  }
+
+  @take_attributes(start, reference.attributes)
+}
+
+fn Project.resolve_import(self, file: Size, target: Import) -> Resolution {
+  found = @follow(@steps_of(file, target))
+  if found.is_empty() and target.member is some(name) {
+    // The module must make it up as it runs, perhaps from another's.
+    return Resolution { meanings: [:unknown], loose_names: [name] }
+  }
+
+  Resolution { meanings: found }
+}
+
+pub fn Project.take_attributes(self, take start: Resolution, names: [Text]) -> Resolution {
+  var resolution = start
+  for name in names {
+    holders = replace(edit resolution.meanings, [])
+    resolution.meanings = @follow(holders.map(holder => attribute_of(holder, name)))
+    if resolution.meanings.is_empty() or holders.any(holder => holder is not :module(_)) {
+      resolution.loose_names.push(name)
+    }
+
+    if resolution.meanings.is_empty() { resolution.meanings.push(:unknown) }
+    resolution.passed.extend(holders)
+  }
+
+  resolution
+}
+
+// Such as shop/till.py:Till.open, or just the path for a file.
+pub fn Project.label(self, item: Size) -> Text {
+  found = @items[item]
+  path = @files[found.file].path
+  if found.owner is none { path } else { "{path}:{found.definition.title}" }
+}
