@@ -26,6 +26,9 @@ pub data Module {
   star_imports: List<Size> = [],
 }
 
+// Those from star imports are left out.
+pub fn Module.names(self) -> List<Text> { @bindings.keys() + @children.keys() }
+
 pub type Meaning =
   | item(Size)
   | module(Size)
@@ -212,7 +215,7 @@ pub fn Project.resolve(self, file: Size, reference: Reference) -> Resolution {
   @take_attributes(start, reference.attributes)
 }
 
-fn Project.resolve_import(self, file: Size, target: Import) -> Resolution {
+pub fn Project.resolve_import(self, file: Size, target: Import) -> Resolution {
   found = @follow(@steps_of(file, target))
   if found.is_empty() and target.member is some(name) {
     // The module must make it up as it runs, perhaps from another's.

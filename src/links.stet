@@ -1,0 +1,117 @@
+// Turns a project's mentions into links for reach.stet. It isn't told the entry points, so they
+// can't change the links.
+import ./outline { Mention }
+import ./project { Meaning, Project, Resolution }
+import ./reach { Link }
+
+// A node that isn't a definition, but a fact that some code makes true.
+pub type Fact =
+  | loaded(Size)         // The module is imported.
+  | passed_around(Size)  // The module is used as a value, so any `x.name` may look into it.
+  | attribute(Text)      // Some `x.name` is mentioned, and it isn't known what x is.
+
+// The first nodes are the project's items, and the facts come after them.
+pub type Web {
+  pub readonly item_count: Size,
+  pub readonly links: List<Link> = [],
+  facts: Map<Fact, Size> = Map(),
+}
+
+pub fn Web.new(project: Project) -> Web {
+  var web = Web { item_count: project.items.size }
+  for module in 0..project.modules.size { web.link_module(project, module) }
+  for at, item in project.items {
+    web.link_owner(project, at)
+    for mention in item.definition.mentions { web.link_mention(project, at, mention) }
+  }
+
+  web
+}
+
+pub fn Web.node_count(self) -> Size { @item_count + @facts.size }
+
+fn Web.node(edit self, fact: Fact) -> Size {
+  next = @node_count()
+  @facts.get_or_insert(fact, next)
+}
+
+fn Web.link(edit self, from: Size, to: Size) { @links.push(Link { from, given: from, to }) }
+
+fn Web.link_module(edit self, project: Project, at: Size) {
+  module = project.modules[at]
+  loaded = @node(:loaded(at))
+  passed_around = @node(:passed_around(at))
+  @link(passed_around, loaded)
+  for file in module.files { @link(loaded, project.files[file].item) }
+  if module.parent is some(parent) { @link(loaded, @node(:loaded(parent))) }
+
+  for source in module.star_imports { @link(passed_around, @node(:passed_around(source))) }
+  for name in module.names() {
+    from = @node(:attribute(name))
+    for meaning in project.member(at, name) {
+      if @value_node(meaning) is some(to) { @links.push(Link { from, given: passed_around, to }) }
+    }
+  }
+}
+
+// Python itself uses such names as __init__ and __all__.
+fn is_special(name: Str) -> Bool {
+  name.size > 4 and name.starts_with("__") and name.ends_with("__")
+}
+
+fn Web.link_owner(edit self, project: Project, at: Size) {
+  item = project.items[at]
+  owner = item.owner else {
+    @link(at, @node(:loaded(project.files[item.file].folder)))
+    return
+  }
+
+  @link(at, owner)
+  for name in item.definition.names {
+    if is_special(name) {
+      @link(owner, at)
+    } else if project.items[owner].definition.kind == :class {
+      from = @node(:attribute(name))
+      @links.push(Link { from, given: owner, to: at })
+    }
+  }
+}
+
+fn Web.link_mention(edit self, project: Project, from: Size, mention: Mention) {
+  file = project.items[from].file
+  match mention.use {
+    :value(reference) => @link_value(from, project.resolve(file, reference))
+    :imported(target) => {
+      for module in project.loaded_by(file, target.module) { @link(from, @node(:loaded(module))) }
+      @link_names(from, project.resolve_import(file, target))
+    }
+  }
+}
+
+// Links to all that has to exist for an expression to work.
+fn Web.link_names(edit self, from: Size, resolution: Resolution) {
+  for name in resolution.loose_names { @link(from, @node(:attribute(name))) }
+  for meaning in resolution.passed + resolution.meanings {
+    match meaning {
+      :item(item) => @link(from, item)
+      :module(module) => @link(from, @node(:loaded(module)))
+      :outside(_) | :unknown => {}
+    }
+  }
+}
+
+fn Web.link_value(edit self, from: Size, resolution: Resolution) {
+  @link_names(from, resolution)
+  for meaning in resolution.meanings {
+    if meaning is :module(module) { @link(from, @node(:passed_around(module))) }
+  }
+}
+
+// The node that's reached when code gets hold of this.
+fn Web.value_node(edit self, meaning: Meaning) -> Size? {
+  match meaning {
+    :item(item) => item
+    :module(module) => @node(:passed_around(module))
+    :outside(_) | :unknown => none
+  }
+}

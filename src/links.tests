@@ -1,0 +1,80 @@
+import ./helpers { project_of }
+import ./reach { Verdict }
+
+// The items with this verdict, when the first file is the entry point.
+fn with_verdict(verdict: Verdict, files: [(Str, Str)]) -> Text {
+  project = project_of(files)
+  web = Web(project)
+  verdicts = reach.judge(web.node_count(), web.links, [0])
+  var labels = List<Text>()
+  for item in 0..web.item_count {
+    if verdicts[item] == verdict { labels.push(project.label(item).trim_prefix("main.py:")) }
+  }
+
+  labels.join(" ")
+}
+
+fn dead(files: [(Str, Str)]) -> Text { with_verdict(:dead, files) }
+
+fn dead_in(code: Str) -> Text { dead([("main.py", code)]) }
+
+const f_and_g = "def f(): pass\ndef g(): pass"
+
+test "what only dead code mentions is dead" {
+  code = """
+    USED = 1
+    UNUSED = 2
+    def run(ping): return USED + ping
+    def ping(): return pong(UNUSED)
+    def pong(n): return ping()
+    run(1)
+    """
+  expect dead_in(code) == "UNUSED ping pong"
+}
+
+test "a method is alive if its name is mentioned and its class is alive" {
+  code = """
+    class Cat:
+        def __init__(self): self.wake()
+        def wake(self): pass
+        def speak(self): pass
+        def purr(self): pass
+    class Cow:
+        def speak(self): pass
+    class Dog:
+        def __init__(self): pass
+        def speak(self): self.purr()
+    def speak(): pass
+    for pet in Cat(), Cow(): pet.speak()
+    """
+  expect dead_in(code) == "Cat.purr Dog Dog.__init__ Dog.speak speak"
+}
+
+test "a class keeps its bases alive, and so does a file its special names" {
+  expect dead_in("__version__ = 1\nclass A: pass\nclass B(A): pass\nclass C(A): pass\nB") == "C"
+}
+
+test "an import keeps alive what it names, and the top-level code that it runs" {
+  expect dead([("main.py", "from a import f"), ("a.py", f_and_g)]) == "a.py:g"
+  expect dead([("main.py", "import a"), ("a.py", "{f_and_g}\ng()")]) == "a.py:f"
+  expect dead([("main.py", "from a import *"), ("a.py", "{f_and_g}\n__all__ = ['f']")]) == "a.py:g"
+  expect dead([("main.py", "def h(): import a"), ("a.py", "{f_and_g}\ng()")])
+    == "h a.py a.py:f a.py:g"
+}
+
+test "an import runs the packages on its way, even to a module that isn't Python" {
+  code = each("import p.native", "from p.native import x", "import p")
+  expect dead([("main.py", code), ("p/__init__.py", ""), ("p/a.py", "")]) == "p/a.py"
+  expect dead([("p/main.py", ""), ("p/__init__.py", "")]) == ""
+}
+
+test "a module's functions are matched by name only if the module is passed around" {
+  expect dead([("main.py", "import a, b\na.f()\nx.g()"), ("a.py", f_and_g), ("b.py", f_and_g)])
+    == "a.py:g b.py:f b.py:g"
+
+  code = each("import a\nm = a\nm.f()", "import a\nfor m in [a]: m.f()", "import b\nid(b).a.f")
+  expect dead([("main.py", "import b\n{code}"), ("a.py", f_and_g), ("b.py", "import a")])
+    == "a.py:g"
+  expect dead([("main.py", "import b\nid(b).f"), ("a.py", f_and_g), ("b.py", "from a import *")])
+    == "a.py:g"
+}
