@@ -6,9 +6,10 @@ import ./reach { Link }
 
 // A node that isn't a definition, but a fact that some code makes true.
 pub type Fact =
-  | loaded(Size)         // The module is imported.
+  | loaded(Size)  // The module is imported.
   | passed_around(Size)  // The module is used as a value, so any `x.name` may look into it.
-  | attribute(Text)      // Some `x.name` is mentioned, and it isn't known what x is.
+  | attribute(Text)  // Some `x.name` is mentioned, and it isn't known what x is.
+  | exposed(Size)  // Code outside the project uses the class, and may call any of its methods.
 
 // The first nodes are the project's items, and the facts come after them.
 pub type Web {
@@ -22,6 +23,7 @@ pub fn Web.new(project: Project) -> Web {
   for module in 0..project.modules.size { web.link_module(project, module) }
   for at, item in project.items {
     web.link_owner(project, at)
+    if project.is_class(at) { web.link_exposed(project, at) }
     for mention in item.definition.mentions { web.link_mention(project, at, mention) }
   }
 
@@ -29,6 +31,11 @@ pub fn Web.new(project: Project) -> Web {
 }
 
 pub fn Web.node_count(self) -> Size { @item_count + @facts.size }
+
+// Every class has this fact.
+pub fn Web.exposed(self, class: Size) -> Size {
+  @facts.get(:exposed(class)) else panic("the item is a class")
+}
 
 fn Web.node(edit self, fact: Fact) -> Size {
   next = @node_count()
@@ -70,10 +77,22 @@ fn Web.link_owner(edit self, project: Project, at: Size) {
   for name in item.definition.names {
     if is_special(name) {
       @link(owner, at)
-    } else if project.items[owner].definition.kind == :class {
+    } else if project.is_class(owner) {
       from = @node(:attribute(name))
       @links.push(Link { from, given: owner, to: at })
     }
+  }
+}
+
+fn Web.link_exposed(edit self, project: Project, class: Size) {
+  exposed = @node(:exposed(class))
+  @link(exposed, class)
+  for member in project.items[class].members {
+    @link(exposed, if project.is_class(member) { @node(:exposed(member)) } else { member })
+  }
+
+  for base in project.bases(class) {
+    if base is :item(item) and project.is_class(item) { @link(exposed, @node(:exposed(item))) }
   }
 }
 

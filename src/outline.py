@@ -37,7 +37,7 @@ def outline(source):
 
 def find_definitions(tree, lines):
     """Returns a Definition for each node that makes one, in the order of the file."""
-    definitions = {tree: Definition(Kind.file, "", [], None, 1, len(lines), [])}
+    definitions = {tree: Definition(Kind.file, "", [], None, 1, len(lines), [], [])}
 
     def add_members(parent, owner):
         is_file = parent is tree
@@ -55,7 +55,7 @@ def find_definitions(tree, lines):
             position, first = len(definitions), first_line(node, lines)
             keys = [mangled(name, None if is_file else parent.name) for name in names]
             title = prefix + ", ".join(names)
-            definitions[node] = Definition(kind, title, keys, owner, first, node.end_lineno - first + 1, [])
+            definitions[node] = Definition(kind, title, keys, owner, first, node.end_lineno - first + 1, [], [])
             if kind == Kind.class_:
                 add_members(node, position)
 
@@ -339,6 +339,10 @@ class MentionReader:
         self.queue([node.annotation], place._replace(is_type=True))
 
     def visit_ClassDef(self, node, place):
+        if node in self.definitions:
+            for base in node.bases:
+                generic = base.value if isinstance(base, ast.Subscript) else base
+                place.definition.bases.extend(self.references(generic, place)[0])
         self.queue(node.body, place._replace(scope=self.scope_of(node, place)))
         self.queue([*node.decorator_list, *node.bases, *node.keywords, *getattr(node, "type_params", [])], place)
 

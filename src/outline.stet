@@ -44,6 +44,7 @@ pub data Definition {
   first_line: LineNumber,
   line_count: Size,
   mentions: List<Mention>,  // Those of the definitions inside it are left out.
+  bases: List<Reference>,
 }
 
 pub data Outline {

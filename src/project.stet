@@ -15,7 +15,7 @@ pub data File {
 }
 
 // A definition, with its places in the project's lists.
-pub data Item { file: Size, owner: Size?, definition: Definition }
+pub data Item { file: Size, owner: Size?, definition: Definition, members: List<Size> = [] }
 
 // A file or a folder that an import could name. The folders above the project count too.
 pub data Module {
@@ -94,7 +94,13 @@ fn Project.add_file(edit self, top: Size, source: Source) {
       for bound in definition.names { @bind(module, bound, :found(:item(@items.size))) }
     }
 
-    @items.push(Item { file, owner: definition.owner.map(at => first_item + at), definition })
+    owner = definition.owner.map(at => first_item + at)
+    if owner is some(at) {
+      added = @items.size
+      @items[at].members.push(added)
+    }
+
+    @items.push(Item { file, owner, definition })
   }
 
   for variable in source.outline.variables { @bind(module, variable, :found(:unknown)) }
@@ -137,6 +143,16 @@ fn Project.descend_from(self, start: Size, parts: [Text]) -> (Size, Bool) {
   }
 
   (module, true)
+}
+
+// The modules that a name such as shop.till may stand for.
+pub fn Project.modules_named(self, name: Str) -> List<Size> {
+  parts = name.split('.').list().map(part => Text(part))
+  starts = @modules_by_name.get(parts[0]) else return []
+  starts.filter_map(start => {
+    (module, is_named) = @descend_from(start, parts[1..])
+    if is_named { module } else { none }
+  })
 }
 
 // The modules that are run on the way to this one, even if it isn't in the project itself.
@@ -202,6 +218,12 @@ pub fn Project.member(self, module: Size, name: Str) -> List<Meaning> {
   @follow([Step.member(module, name)])
 }
 
+// All of a module's names, with those from its star imports.
+pub fn Project.names_in(self, module: Size) -> List<Text> {
+  sources = graph.reachable([module], at => @modules[at].star_imports).keys()
+  sources.flat_map(at => @modules[at].names())
+}
+
 pub fn Project.resolve(self, file: Size, reference: Reference) -> Resolution {
   start = match reference.root {
     :global(name) => {
@@ -239,6 +261,13 @@ pub fn Project.take_attributes(self, take start: Resolution, names: [Text]) -> R
   }
 
   resolution
+}
+
+pub fn Project.is_class(self, item: Size) -> Bool { @items[item].definition.kind == :class }
+
+pub fn Project.bases(self, class: Size) -> List<Meaning> {
+  item = @items[class]
+  item.definition.bases.flat_map(base => @resolve(item.file, base).meanings)
 }
 
 // Such as shop/till.py:Till.open, or just the path for a file.

@@ -1,0 +1,76 @@
+// Finds the items that an entry point names. It's written FILE or MODULE, with an optional :NAME.
+import glob
+import ./project { Project }
+
+pub data Entry {
+  files: List<Size>,  // The items for the top-level code that's run.
+  named: List<Size>,  // The definitions that are used from outside.
+}
+
+// An entry point that matches nothing is refused, since a typing mistake would kill live code.
+pub type BadEntry = no_such_file(Text) | no_such_name(Text) | bad_pattern(Text)
+
+pub fn find(project: Project, entry: Str) -> Entry {
+  find_matches(project, entry) catch glob.Error(_) { fail BadEntry.bad_pattern(entry) }
+}
+
+fn find_matches(project: Project, entry: Str) -> Entry {
+  (place, name) = entry.cut_last(':')
+  var files = files_at(project, place.trim_prefix("./"))
+  if files.is_empty() {
+    files = files_of_module(project, place, is_run: name is none)
+  }
+
+  if files.is_empty() { fail BadEntry.no_such_file(entry) }
+
+  var named = List<Size>()
+  if name is some(pattern) {
+    for file in files {
+      named.append(items_named(project, project.files[file].module, pattern))
+    }
+
+    if named.is_empty() { fail BadEntry.no_such_name(entry) }
+  }
+
+  Entry { files: files.map(file => project.files[file].item), named }
+}
+
+fn matches(pattern: Str, text: Str) -> Bool {
+  pattern == text or glob.fnmatch(pattern, text, glob.Options {})
+}
+
+fn files_at(project: Project, pattern: Str) -> List<Size> {
+  var found = List<Size>()
+  for at, file in project.files {
+    if matches(pattern, file.path) { found.push(at) }
+  }
+
+  found
+}
+
+// As with `python -m`, running a package runs its __main__.py.
+fn files_of_module(project: Project, name: Str, is_run: Bool) -> List<Size> {
+  var modules = project.modules_named(name)
+  if is_run { modules.append(project.modules_named("{name}.__main__")) }
+  modules.flat_map(module => project.modules[module].files)
+}
+
+// `pattern` is such as main, Till.open or test_*. The module may have imported what it names.
+fn items_named(project: Project, module: Size, pattern: Str) -> List<Size> {
+  parts = pattern.split('.').list()
+  var found = List<Size>()
+  for name in project.names_in(module) {
+    if not matches(parts[0], name) { continue }
+    for meaning in project.member(module, name) {
+      if meaning is :item(item) { found.push(item) }
+    }
+  }
+
+  for part in parts[1..] {
+    found = found.flat_map(class => project.items[class].members).filter(member => {
+      project.items[member].definition.names.any(name => matches(part, name))
+    })
+  }
+
+  found
+}
