@@ -1,0 +1,90 @@
+// Groups dead items into batches that can be deleted by themselves, and counts their lines.
+import graph
+import ./reach { Link, Verdict }
+
+// Labels each node, so that two dead items have the same label if either mentions the other. The
+// nodes from `item_count` on are facts, through which a mention may pass.
+pub fn labels(item_count: Size, links: [Link], verdicts: [Verdict]) -> List<u32> {
+  edges = ties(item_count, links, verdicts)
+  tied = graph.Graph.from_edges(verdicts.size, edges) else panic("links join nodes")
+  copy tied.connected_components().labels
+}
+
+// The pairs of dead nodes that have to go together.
+fn ties(item_count: Size, links: [Link], verdicts: [Verdict]) -> List<(Int, Int)> {
+  items = List.filled_by(item_count, item => Size(item))
+  sure = links.filter(link => link.is_sure)
+  is_mentioned = reach.search(verdicts.size, sure, items).is_reached
+
+  var edges = List<(Int, Int)>()
+  for link in sure {
+    if verdicts[link.to] != :dead or not is_mentioned[link.from] or not is_mentioned[link.given] {
+      continue
+    }
+
+    if link.given != link.from and verdicts[link.given] == :dead {
+      // A method of a dead class goes with its class, whoever else uses its name.
+      if link.given < item_count { continue }
+      edges.push((link.given, link.to))
+    }
+
+    if verdicts[link.from] == :dead { edges.push((link.from, link.to)) }
+  }
+
+  // Two functions that both say `x.append` have nothing to do with each other, unless that leads
+  // to a dead method.
+  mentions = graph.Graph.from_edges(verdicts.size, edges) else panic("links join nodes")
+  leads_to_item = mentions.ancestors(List.filled_by(verdicts.size, node => node < item_count))
+  edges.filter(((_, to)) => leads_to_item[to])
+}
+
+// The lines from `start` up to `end` that a batch would remove, numbered across all of the files.
+pub data Span { batch: Size, start: Size, end: Size }
+
+spec fn covers(span: Span, line: Int) -> Bool { span.start <= line < span.end }
+
+// Returns, for each line, the batch that removes it.
+fn removers(line_count: Size, spans: [Span]) -> List<Size?> {
+  require every span in spans { span.end <= line_count }
+  claim result.size == line_count
+  claim every line in 0..line_count { is_remover(result[line], spans, line) }
+
+  var found = List<Size?>.filled(line_count, none)
+  for done, span in spans {
+    invariant every line in 0..line_count { is_remover(found[line], spans[..done], line) }
+
+    for line in span.start..span.end { found[line] = span.batch }
+  }
+
+  found
+}
+
+spec fn is_remover(remover: Size?, spans: [Span], line: Int) -> Bool {
+  match remover {
+    some(batch) => any span in spans { span.batch == batch and covers(span, line) }
+    none => every span in spans { not covers(span, line) }
+  }
+}
+
+// Returns how many lines each batch removes.
+pub fn count_lines(batch_count: Size, line_count: Size, spans: [Span]) -> List<Int> {
+  require every span in spans { span.batch < batch_count and span.end <= line_count }
+  claim result.size == batch_count
+
+  // Each line that's removed is counted once, however many spans it's in.
+  claim result.sum()
+    == range_list(0, line_count).count(line => any span in spans { covers(span, line) })
+
+  // No batch is credited with more than its own lines.
+  claim every batch in 0..batch_count {
+    result[batch] <= range_list(0, line_count)
+      .count(line => any span in spans { span.batch == batch and covers(span, line) })
+  }
+
+  var counts = List.filled(batch_count, 0)
+  for remover in removers(line_count, spans) {
+    if remover is some(batch) { counts[batch] += 1 }
+  }
+
+  counts
+}
