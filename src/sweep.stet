@@ -1,0 +1,72 @@
+// Puts the pieces together: from a project and its entry points to ranked batches.
+import ./batches { Span }
+import ./entries
+import ./links { Web }
+import ./project { Project }
+import ./reach { Verdict }
+
+pub data Batch { items: List<Size>, line_count: Int }
+
+pub data Findings {
+  batches: List<Batch>,  // Those with the most lines come first.
+}
+
+pub fn sweep(project: Project, entry_points: [Text]) -> Findings {
+  web = Web(project)
+  starts = entry_points.flat_map(text => starts_of(project, web, entries.find(project, text)))
+  verdicts = reach.judge(web.node_count(), web.links, starts)
+  labels = batches.labels(web.item_count, web.links, verdicts)
+  Findings { batches: rank(project, gather(verdicts[..web.item_count], labels)) }
+}
+
+fn starts_of(project: Project, web: Web, entry: entries.Entry) -> List<Size> {
+  entry.files
+    + entry.named.map(item => if project.is_class(item) { web.exposed(item) } else { item })
+}
+
+// Lists the dead items that have each label.
+fn gather(verdicts: [Verdict], labels: [u32]) -> List<List<Size>> {
+  claim every group in result {
+    every item in group { item < verdicts.size and verdicts[item] == :dead }
+  }
+
+  claim every item, verdict in verdicts {
+    verdict != :dead or any group in result { group.has(item) }
+  }
+
+  var groups = Map<u32, List<Size>>()
+  for item, verdict in verdicts {
+    if verdict == :dead { groups.get_or_insert(labels[item], []).push(item) }
+  }
+
+  groups.values()
+}
+
+fn rank(project: Project, groups: [List<Size>]) -> List<Batch> {
+  claim every at in 1..result.size { result[at - 1].line_count >= result[at].line_count }
+  claim every batch in result { groups.has(batch.items) }
+  claim every group in groups {
+    any batch in result { batch.items == group }
+  }
+
+  var file_starts = List<Size>(), line_total = 0
+  for file in project.files {
+    file_starts.push(line_total)
+    line_total += project.items[file.item].definition.line_count
+  }
+
+  var spans = List<Span>()
+  for batch, group in groups {
+    for at in group {
+      item = project.items[at]
+      start = file_starts[item.file] + item.definition.first_line - 1
+      spans.push(Span { batch, start, end: start + item.definition.line_count })
+    }
+  }
+
+  counts = batches.count_lines(groups.size, line_total, spans)
+  var ranked =
+    List.filled_by(groups.size, at => Batch { items: groups[at], line_count: counts[at] })
+  ranked.sort_by(batch => -batch.line_count)
+  ranked
+}
