@@ -10,6 +10,23 @@ pub data Entry {
 // An entry point that matches nothing is refused, since a typing mistake would kill live code.
 pub type BadEntry = no_such_file(Text) | no_such_name(Text) | bad_pattern(Text)
 
+pub fn BadEntry.message(self) -> Text {
+  match self {
+    :no_such_file(entry) => "the entry point {entry} matches no Python file or module in the folder"
+    :no_such_name(entry) => "the entry point {entry} matches no definition"
+    :bad_pattern(entry) => "the entry point {entry} isn't a valid pattern"
+  }
+}
+
+// Takes the folder's own path off an entry point, unless it makes sense as it stands.
+pub fn without_folder(project: Project, entry: Str, folder: Str) -> Text {
+  _ = find(project, entry) catch _ {
+    return entry.trim_prefix("./").trim_prefix(folder.trim_prefix("./"))
+  }
+
+  entry
+}
+
 pub fn find(project: Project, entry: Str) -> Entry {
   find_matches(project, entry) catch glob.Error(_) { fail BadEntry.bad_pattern(entry) }
 }

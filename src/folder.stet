@@ -1,0 +1,50 @@
+// Finds and parses the Python files in a folder.
+import glob
+import io
+import ./outline { Python }
+import ./project { Project, Source }
+
+// `excluded` matches the paths, below the folder, of what's to be treated as not there.
+pub fn load(folder: Path, excluded: glob.Gitignore) -> Project {
+  location = io.real_path(folder)
+  found = io.walk(folder, enter: below => should_enter(folder, below, excluded))
+
+  var sources = List<Source>()
+  for entry in found {
+    if entry.stat.kind != :file or is_left_out(entry.name, false, excluded) { continue }
+    if is_python(entry) {
+      sources.push(Source { path: entry.name, outline: Python.outline(io.read(entry.path)) })
+    }
+  }
+
+  Project(location, sources)
+}
+
+fn file_name(path: Str) -> Str {
+  (before, after) = path.cut_last('/')
+  after else before
+}
+
+fn is_left_out(path: Str, is_folder: Bool, excluded: glob.Gitignore) -> Bool {
+  file_name(path).starts_with(".") or excluded.ignores(path, is_folder)
+}
+
+fn should_enter(folder: Path, below: Str, excluded: glob.Gitignore) -> Bool {
+  if is_left_out(below, true, excluded) { return false }
+
+  // A virtual environment holds other people's libraries.
+  marker = folder.inside("{below}/pyvenv.cfg") else panic("a walk stays inside its folder")
+  not io.exists(marker)
+}
+
+// A script with no extension is read whether or not it's an entry point, so that naming it can't
+// add to the dead list.
+fn is_python(entry: io.WalkEntry) -> Bool {
+  name = file_name(entry.name)
+  if name.has('.') { return name.ends_with(".py") }
+
+  var start = [u8(0); 256]  // Linux reads no more of a #! line than this.
+  size = io.open(entry.path).read_at(0, edit start)
+  (first_line, _) = start[..size].cut('\n')
+  first_line.starts_with("#!") and first_line.contains("python")
+}

@@ -1,0 +1,39 @@
+// Lays out the findings for a person to read.
+import unicode
+import ./project { Project }
+import ./sweep { Findings }
+
+pub fn render(project: Project, findings: Findings) -> Text {
+  var text = ""
+  for at, batch in findings.batches {
+    text.add("Batch {at + 1}: {batch.line_count.with_noun("line")}\n")
+    text.add(section(batch.items.map(item => row(project, item))))
+  }
+
+  text + summary(findings)
+}
+
+fn section(rows: [List<Text>]) -> Text {
+  unicode.format_table(rows, []).lines().map(line => "  {line}\n").join("") + "\n"
+}
+
+fn row(project: Project, at: Size) -> List<Text> {
+  item = project.items[at]
+  path = project.files[item.file].path
+  definition = item.definition
+  if definition.kind == :file { return [path, "whole file"] }
+
+  first = definition.first_line
+  last = first + definition.line_count - 1
+  place = if last == first { "{path}:{first}" } else { "{path}:{first}-{last}" }
+  [place, "{definition.kind.word} {definition.title}"]
+}
+
+fn summary(findings: Findings) -> Text {
+  if findings.batches.is_empty() { return "Nothing is dead.\n" }
+
+  items = findings.batches.sum(batch => batch.items.size)
+  batches = findings.batches.size.with_noun("batch", "batches")
+  lines = findings.batches.sum(batch => batch.line_count).with_noun("line")
+  "{items.with_commas()} dead in {batches}, {lines} to remove.\n"
+}
