@@ -7,17 +7,44 @@ import ./project { Project, Source }
 // `excluded` matches the paths, below the folder, of what's to be treated as not there.
 pub fn load(folder: Path, excluded: glob.Gitignore) -> Project {
   location = io.real_path(folder)
-  found = io.walk(folder, enter: below => should_enter(folder, below, excluded))
-
   var sources = List<Source>()
+  found = io.walk(
+    folder,
+    enter: below => should_enter(folder, below, excluded),
+    on_failure: (below, e) => sources.push(Source.unread(below, "{e.reason}")),
+  )
+
   for entry in found {
-    if entry.stat.kind != :file or is_left_out(entry.name, false, excluded) { continue }
-    if is_python(entry) {
-      sources.push(Source { path: entry.name, outline: Python.outline(io.read(entry.path)) })
+    if is_left_out(entry.name, false, excluded) { continue }
+    source = read_source(entry) catch failure {
+      Source.unread(entry.name, match failure {
+        io.Error(e) => "{e.reason}"
+        outline.BadSource(e) => e.message
+      })
     }
+
+    if source is some(python) { sources.push(python) }
   }
 
   Project(location, sources)
+}
+
+// Returns none for what isn't Python.
+fn read_source(entry: io.WalkEntry) -> Source? {
+  match entry.stat.kind {
+    :file if is_python(entry) => Source {
+      path: entry.name,
+      outline: Python.outline(io.read(entry.path)),
+    }
+    // To follow it would make a second module of the same lines.
+    :link if may_be_imported(entry) => Source.unread(entry.name, "it's a symbolic link")
+    else => none
+  }
+}
+
+fn may_be_imported(link: io.WalkEntry) -> Bool {
+  name = file_name(link.name)
+  if name.has('.') { name.ends_with(".py") } else { io.stat(link.path)?.kind == :folder }
 }
 
 fn file_name(path: Str) -> Str {
@@ -34,7 +61,9 @@ fn should_enter(folder: Path, below: Str, excluded: glob.Gitignore) -> Bool {
 
   // A virtual environment holds other people's libraries.
   marker = folder.inside("{below}/pyvenv.cfg") else panic("a walk stays inside its folder")
-  not io.exists(marker)
+
+  // If the folder is closed to us, the walk will report that itself.
+  not (io.exists(marker) catch io.Error { reason: :denied, .. } { false })
 }
 
 // A script with no extension is read whether or not it's an entry point, so that naming it can't

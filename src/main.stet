@@ -7,7 +7,6 @@ import io
 import system
 import ./entries
 import ./folder
-import ./outline
 import ./report
 import ./sweep
 
@@ -45,7 +44,8 @@ fn main() -> u8 {
   text = run(options) catch failure {
     return report_error(2, match failure {
       io.Error(e) => "{e.unquoted()}"
-      outline.BadSource(e) => e.message
+      sweep.Unread(e) =>
+        "{e.path} may run, but can't be read: {e.problem}. Mend it, or --exclude it"
       entries.BadEntry(e) => e.message()
     })
   }

@@ -86,3 +86,22 @@ test "a wrong folder or entry point is refused" with scenarios {
     expect run_command("shop").exit_code == 2
   })
 }
+
+test "a file that can't be parsed stops the sweep only if it may run" with scenarios {
+  with_shop(() => {
+    write_file("shop/ancient.py", "x = = 1")
+    expect run_command("shop app:forgotten util:Old").stdout == """
+      Uncertain, and so in no batch:
+        ancient.py  whole file  not reached, but can't be read: line 1: invalid syntax
+
+      Nothing is dead.
+
+      """
+
+    write_file("shop/app.py", "{app}\nimport ancient")
+    expect run_command("shop app.py") == refusal(
+      "ancient.py may run, but can't be read: line 1: invalid syntax. Mend it, or --exclude it"
+    )
+    expect run_command("shop app.py --exclude ancient.py") == CommandResult { stdout: shop_report }
+  })
+}

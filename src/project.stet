@@ -5,6 +5,24 @@ import ./outline { Definition, Import, ModuleName, Outline, Reference }
 pub data Source {
   path: Text,  // Below the folder, as in shop/till.py.
   outline: Outline,
+  problem: Text? = none,  // Why it couldn't be read.
+}
+
+// Stands in for a file or a folder whose code isn't known, so that imports can still lead to it.
+pub fn Source.unread(path: Str, problem: Str) -> Source {
+  top_level = Definition {
+    kind: :file,
+    title: "",
+    names: [],
+    owner: none,
+    first_line: 1,
+    line_count: 0,
+    mentions: [],
+    bases: [],
+  }
+
+  empty = Outline { definitions: [top_level], aliases: [], star_imports: [], variables: [] }
+  Source { path, outline: empty, problem }
 }
 
 pub data File {
@@ -12,6 +30,7 @@ pub data File {
   module: Size,
   folder: Size,  // The module that its relative imports start from.
   item: Size,    // Its top-level code.
+  problem: Text?,
 }
 
 // A definition, with its places in the project's lists.
@@ -86,7 +105,7 @@ fn Project.add_file(edit self, top: Size, source: Source) {
   module = if name == "__init__" { folder } else { @add_modules(folder, name) }
   file = @files.size
   first_item = @items.size
-  @files.push(File { path: source.path, module, folder, item: first_item })
+  @files.push(File { path: source.path, module, folder, item: first_item, problem: source.problem })
   @modules[module].files.push(file)
 
   for definition in source.outline.definitions {

@@ -10,6 +10,11 @@ pub fn render(project: Project, findings: Findings) -> Text {
     text.add(section(batch.items.map(item => row(project, item))))
   }
 
+  if not findings.uncertain.is_empty() {
+    text.add("Uncertain, and so in no batch:\n")
+    text.add(section(findings.uncertain.map(it => row(project, it.item) + [it.reason])))
+  }
+
   text + summary(findings)
 }
 

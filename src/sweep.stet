@@ -7,16 +7,33 @@ import ./reach { Verdict }
 
 pub data Batch { items: List<Size>, line_count: Int }
 
+pub data Uncertain { item: Size, reason: Text }
+
 pub data Findings {
   batches: List<Batch>,  // Those with the most lines come first.
+  uncertain: List<Uncertain>,
 }
+
+// Code that may run couldn't be read. It might mention anything, so nothing can be called dead.
+pub data Unread { path: Text, problem: Text }
 
 pub fn sweep(project: Project, entry_points: [Text]) -> Findings {
   web = Web(project)
   starts = entry_points.flat_map(text => starts_of(project, web, entries.find(project, text)))
-  verdicts = reach.judge(web.node_count(), web.links, starts)
+  var verdicts = reach.judge(web.node_count(), web.links, starts)
+  var uncertain = List<Uncertain>()
+  for file in project.files {
+    problem = file.problem else continue
+    if verdicts[file.item] != :dead { fail Unread { path: file.path, problem } }
+    verdicts[file.item] = :uncertain
+    uncertain.push(Uncertain {
+      item: file.item,
+      reason: "not reached, but can't be read: {problem}",
+    })
+  }
+
   labels = batches.labels(web.item_count, web.links, verdicts)
-  Findings { batches: rank(project, gather(verdicts[..web.item_count], labels)) }
+  Findings { batches: rank(project, gather(verdicts[..web.item_count], labels)), uncertain }
 }
 
 fn starts_of(project: Project, web: Web, entry: entries.Entry) -> List<Size> {

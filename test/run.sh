@@ -37,6 +37,21 @@ END
 diff expected out
 test ! -e shop/was_run
 
+# Code that's reached through a link mustn't be called dead under its real name.
+mkdir -p linked/real outside
+echo 'def used(): pass' > linked/real/util.py
+ln -s real linked/alias
+ln -s real/util.py linked/util.py
+ln -s ../outside linked/far
+ln -s nowhere linked/dangling
+for module in alias.util util far.util; do
+  echo "import $module" > linked/app.py
+  expect_exit 2 "$PROGRAM" linked app.py
+  expect_text err "may run, but can't be read"
+done
+echo > linked/app.py
+expect_exit 0 "$PROGRAM" linked app.py
+
 expect_exit 2 "$PROGRAM" missing app.py
 expect_text err 'no such file or folder'
 
