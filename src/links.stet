@@ -1,8 +1,16 @@
 // Turns a project's mentions into links for reach.stet. It isn't told the entry points, so they
 // can't change the links.
-import ./outline { Mention }
+import glob
+import ./outline { LineNumber, Mention, Pattern }
 import ./project { Meaning, Project, Resolution }
 import ./reach { Link }
+
+pub table Reason  | text: Str {
+  computed_lookup | "computed lookup"
+}
+
+// Why something may be in use, though nothing plainly mentions it.
+pub data Doubt { reason: Reason, file: Size, line: LineNumber }
 
 // A node that isn't a definition, but a fact that some code makes true.
 pub type Fact =
@@ -10,12 +18,16 @@ pub type Fact =
   | passed_around(Size)  // The module is used as a value, so any `x.name` may look into it.
   | attribute(Text)  // Some `x.name` is mentioned, and it isn't known what x is.
   | exposed(Size)  // Code outside the project uses the class, and may call any of its methods.
+  | attribute_like(Pattern)  // The same as `attribute`, for each name that matches.
+  | member_like(Size, Pattern)  // Each of the module's names that matches is mentioned.
+  | guess(Size, Doubt)  // The item does more than it says. Only a link to one of these isn't sure.
 
 // The first nodes are the project's items, and the facts come after them.
 pub type Web {
   pub readonly item_count: Size,
   pub readonly links: List<Link> = [],
   facts: Map<Fact, Size> = Map(),
+  doubts: Map<Size, Doubt> = Map(),  // For the node of each guess.
 }
 
 pub fn Web.new(project: Project) -> Web {
@@ -27,6 +39,7 @@ pub fn Web.new(project: Project) -> Web {
     for mention in item.definition.mentions { web.link_mention(project, at, mention) }
   }
 
+  web.link_patterns(project)
   web
 }
 
@@ -43,6 +56,30 @@ fn Web.node(edit self, fact: Fact) -> Size {
 }
 
 fn Web.link(edit self, from: Size, to: Size) { @links.push(Link { from, given: from, to }) }
+
+// Returns a node that's uncertain at best, and is reached if the item is.
+fn Web.guess(edit self, from: Size, doubt: Doubt) -> Size {
+  to = @node(:guess(from, doubt))
+  @doubts[to] = doubt
+  @links.push(Link { from, given: from, to, is_sure: false })
+  to
+}
+
+// Returns, for each uncertain node, a doubt that it's reached by way of.
+pub fn Web.explain(self, starts: [Size], verdicts: [reach.Verdict]) -> Map<Size, Doubt> {
+  var causes = Map<Size, Doubt>()
+  for at in reach.search(@node_count(), @links, starts).followed {
+    link = @links[at]
+    if verdicts[link.to] != :uncertain { continue }
+    cause = @doubts.get(link.to)
+      else causes.get(link.from)
+      else causes.get(link.given)
+      else panic("what only live code surely mentions is live")
+    causes[link.to] = cause
+  }
+
+  causes
+}
 
 fn Web.link_module(edit self, project: Project, at: Size) {
   module = project.modules[at]
@@ -103,6 +140,44 @@ fn Web.link_mention(edit self, project: Project, from: Size, mention: Mention) {
     :imported(target) => {
       for module in project.loaded_by(file, target.module) { @link(from, @node(:loaded(module))) }
       @link_names(from, project.resolve_import(file, target))
+    }
+    :lookup(reference, pattern) => {
+      holder = project.resolve(file, reference)
+      @link_names(from, holder)
+      guess = @guess(from, Doubt { reason: :computed_lookup, file, line: mention.line })
+      for meaning in holder.meanings {
+        fact: Fact = if meaning is :module(module) {
+          :member_like(module, pattern)
+        } else {
+          :attribute_like(pattern)
+        }
+
+        @link(guess, @node(fact))
+      }
+    }
+  }
+}
+
+// Links each pattern to what it matches. That's done once, however many lookups share it.
+fn Web.link_patterns(edit self, project: Project) {
+  attributes = @facts.filter_map((fact, node) => if fact is :attribute(name) {
+    (Text(name), node)
+  } else {
+    none
+  })
+
+  for fact in @facts.keys() {
+    from = @node(fact)
+    if fact is :attribute_like(pattern) {
+      for (name, to) in attributes {
+        if glob.matches_wildcard(pattern, name) { @link(from, to) }
+      }
+    } else if fact is :member_like(module, pattern) {
+      for name in project.names_in(module) {
+        if glob.matches_wildcard(pattern, name) {
+          @link_value(from, Resolution { meanings: project.member(module, name) })
+        }
+      }
     }
   }
 }

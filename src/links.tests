@@ -78,3 +78,65 @@ test "a module's functions are matched by name only if the module is passed arou
   expect dead([("main.py", "import b\nid(b).f"), ("a.py", f_and_g), ("b.py", "from a import *")])
     == "a.py:g"
 }
+
+fn uncertain(files: [(Str, Str)]) -> Text { with_verdict(:uncertain, files) }
+
+fn uncertain_in(code: Str) -> Text { uncertain([("main.py", code)]) }
+
+const visitor = """
+  class Visitor:
+      def on_name(self): helper()
+      def other(self): pass
+  class Unused:
+      def on_name(self): pass
+  def helper(): pass
+  def on_top(): pass
+  Visitor()
+  """
+
+test "a computed attribute makes the methods that it may match uncertain, with all that they use" {
+  lookup = each(
+    "getattr(x, 'on_' + y)",
+    "setattr(x, 'on_' + y, 1)",
+    "vars(Visitor)[f'on_\{y}']",
+    "type(x).__dict__.get('on_%s' % y)",
+    "operator.methodcaller('on_' + y, 1)",
+    "from operator import attrgetter as get\nget('on_' + y)",
+    "x.__getattribute__('on_' + y)",
+  )
+  expect uncertain_in("{visitor}\n{lookup}") == "Visitor.on_name helper"
+  expect dead_in("{visitor}\n{lookup}") == "Visitor.other Unused Unused.on_name on_top"
+}
+
+test "if nothing is known of the name, it may be any method of a live class" {
+  lookup = each(
+    "getattr(x, y)",
+    "getattr(*x, 'a')",
+    "reduce(getattr, y, x)",
+    "inspect.getmembers(x)",
+    "Visitor.__dict__.items()",
+    "map(vars, x)",
+  )
+  expect dead_in("{visitor}\n{lookup}") == "Unused Unused.on_name on_top"
+}
+
+test "a lookup in a module stays in that module" {
+  files = [
+    ("main.py", "{visitor}\nimport a, b\ngetattr(a, y)"),
+    ("a.py", f_and_g),
+    ("b.py", f_and_g),
+  ]
+  expect uncertain(files) == "a.py:f a.py:g"
+  expect uncertain_in("{visitor}\n{each("globals()", "locals()", "vars()")}['on_' + y]") == "on_top"
+  expect uncertain_in("{f_and_g}\nf(); globals().items()") == "g"
+}
+
+test "evaluated code may use anything in its file" {
+  expect dead_in("{visitor}\n{each("eval", "exec", "builtins.eval")}(y)") == ""
+}
+
+test "a lookup in dead code, or a namesake of one, makes nothing uncertain" {
+  code =
+    each("def f(): eval(y)", "model.eval()", "(lambda eval: eval(y))", "self.__dict__.update(y)")
+  expect uncertain_in("{visitor}\n{code}") == ""
+}

@@ -105,3 +105,20 @@ test "a file that can't be parsed stops the sweep only if it may run" with scena
     expect run_command("shop app.py --exclude ancient.py") == CommandResult { stdout: shop_report }
   })
 }
+
+test "what's uncertain is listed with its reason, and isn't counted" with scenarios {
+  with_shop(() => {
+    write_file("shop/app.py", "import util\nutil.greet()\ngetattr(util, 'p' + input())")
+    expect run_command("shop app.py").stdout == """
+      Batch 1: 2 lines
+        util.py:3-4  class Old
+        util.py:4    method Old.run
+
+      Uncertain, and so in no batch:
+        util.py:2  function pad  computed lookup at app.py:3
+
+      2 dead in 1 batch, 2 lines to remove.
+
+      """
+  })
+}

@@ -1,6 +1,7 @@
 """The Python side of outline.stet: parses one file, and says what it defines and mentions."""
 import ast
 import importlib.util
+import re
 import symtable
 import warnings
 from collections import namedtuple
@@ -10,6 +11,7 @@ from stet import Alias, BadSource, Definition, Import, Kind, Mention, ModuleName
 FUNCTIONS = (ast.FunctionDef, ast.AsyncFunctionDef)
 IMPORTS = (ast.Import, ast.ImportFrom)
 UNKNOWN = Reference(Root.unknown, [])
+THIS_MODULE = Reference(Root.this_module, [])
 
 # The parser warns of such things as odd escapes, which are no business of ours.
 warnings.simplefilter("ignore")
@@ -30,7 +32,7 @@ def outline(source):
     # str.splitlines would also split at a form feed, which Python's parser doesn't.
     lines = text.encode().splitlines()
     definitions = find_definitions(tree, lines)
-    reader = MentionReader(definitions, table)
+    reader = LookupReader(definitions, table)
     reader.read(tree)
     return Outline(list(definitions.values()), reader.aliases, reader.star_imports, sorted(reader.variables))
 
@@ -364,3 +366,171 @@ class MentionReader:
         self.queue([first.iter], place)
 
     visit_SetComp = visit_DictComp = visit_GeneratorExp = visit_ListComp
+
+
+def pattern_of(node, depth=0):
+    """Returns what's known of the string that an expression makes, with * for each unknown part."""
+    text = "*"
+    if is_string(node):
+        text = node.value
+    elif depth > 20:
+        pass  # To know less is safe, and this keeps the recursion shallow.
+    elif isinstance(node, ast.JoinedStr):
+        text = "".join(pattern_of(part, depth + 1) for part in node.values)
+    elif isinstance(node, ast.BinOp) and isinstance(node.op, ast.Add):
+        text = pattern_of(node.left, depth + 1) + pattern_of(node.right, depth + 1)
+    elif isinstance(node, ast.BinOp) and isinstance(node.op, ast.Mod) and is_string(node.left):
+        text = re.sub(r"%(\(.*?\))?[^a-zA-Z%]*[hlL]?.", "*", node.left.value)
+    elif is_method_call(node, "format") and is_string(node.func.value):
+        text = re.sub(r"\{.*\}", "*", node.func.value.value)
+    return re.sub(r"[^\w.]+", "*", text)
+
+
+def is_method_call(node, name):
+    return isinstance(node, ast.Call) and isinstance(node.func, ast.Attribute) and node.func.attr == name
+
+
+def argument(arguments, position):
+    """Returns a positional argument, or None if there's no telling which it is."""
+    known = arguments[: position + 1]
+    is_known = len(known) > position and not any(isinstance(one, ast.Starred) for one in known)
+    return known[position] if is_known else None
+
+
+class LookupReader(MentionReader):
+    """Also knows the functions that find things by a name in a string.
+
+    Each `call_` method is given the arguments of the function that it's named after, and returns
+    those that it has read. A function that's only passed along is taken to be called with anything.
+    """
+
+    # `model.eval()` is some other function.
+    ONLY_AS_BUILT_INS = {"eval", "exec", "globals", "locals", "vars"}
+
+    def read(self, tree):
+        imports = [node for node in ast.walk(tree) if isinstance(node, ast.alias)]
+        self.real_names = {item.asname: item.name for item in imports if item.asname}
+        super().read(tree)
+
+    def function_name(self, node, place):
+        name = last_name(node)
+        if isinstance(node, ast.Name):
+            return self.real_names.get(name, name) if place.scope.look_up(name) != [UNKNOWN] else ""
+        if name == "object" and last_name(node.value) == "patch":
+            return "getattr"
+        is_other = name in self.ONLY_AS_BUILT_INS and last_name(node.value) != "builtins"
+        return "" if is_other else name
+
+    def handler(self, function, place):
+        return getattr(self, "call_" + self.function_name(function, place), None)
+
+    def visit_Name(self, node, place):
+        super().visit_Name(node, place)
+        if isinstance(node.ctx, ast.Load) and (handle := self.handler(node, place)):
+            handle([], node, place)
+
+    def visit_Attribute(self, node, place):
+        if not self.read_namespace(node, None, place):
+            super().visit_Attribute(node, place)
+            if handle := self.handler(node, place):
+                handle([], node, place)
+
+    def references(self, node, place):
+        # In `a.__dict__.items`, the namespace is read first, as an expression of its own.
+        holder = node
+        while isinstance(holder, ast.Attribute):
+            holder = holder.value
+            if last_name(holder) == "__dict__":
+                self.queue([holder], place)
+        return super().references(node, place)
+
+    def visit_Subscript(self, node, place):
+        if self.read_namespace(node.value, node.slice, place):
+            self.queue([node.slice], place)
+        else:
+            super().visit_Subscript(node, place)
+
+    def visit_Call(self, node, place):
+        if is_method_call(node, "get") and self.read_namespace(node.func.value, argument(node.args, 0), place):
+            self.queue([*node.args, *node.keywords], place)
+        elif self.read_namespace(node, None, place):
+            pass
+        elif handle := self.handler(node.func, place):
+            self.mention_values(self.read_value(node.func, place), node, place)
+            done = handle(node.args, node, place) or []
+            self.queue([one for one in [*node.args, *node.keywords] if one not in done], place)
+        else:
+            super().visit_Call(node, place)
+
+    def visit_Constant(self, node, place):
+        super().visit_Constant(node, place)
+        if is_string(node):
+            for field in re.findall(r"\{\w*\.([\w.]+)", node.value):  # As in "{0.name}".format(shop).
+                self.mention_values([Reference(Root.unknown, field.split("."))], node, place)
+
+    def look_up(self, holders, pattern, node, place):
+        for holder in holders:
+            if "*" in pattern:
+                self.mention(Use.lookup(holder, pattern), node, place)
+            else:
+                self.mention_values([Reference(holder.root, [*holder.attributes, pattern])], node, place)
+
+    def read_holder(self, node, place):
+        return self.read_value(node, place) if node else [UNKNOWN]
+
+    def read_namespace(self, node, key, place):
+        """If the node is a dict of names, such as `globals()`, looks up the key, or any if it's None."""
+        function = self.function_name(node.func, place) if isinstance(node, ast.Call) else ""
+        if isinstance(node, ast.Attribute) and node.attr == "__dict__":
+            holder = node.value
+        elif function == "vars" and node.args:
+            holder = node.args[0]
+        elif function == "globals" or function in ("locals", "vars") and not place.scope.parent:
+            holder = None
+        else:
+            return False
+
+        if function:
+            self.mention_values(self.read_value(node.func, place), node, place)
+        if not holder:
+            self.look_up([THIS_MODULE], pattern_of(key), node, place)
+        elif not (isinstance(holder, ast.Name) and holder.id == "self"):  # An instance's has no methods.
+            self.look_up(self.read_holder(holder, place), pattern_of(key), node, place)
+        return True
+
+    def call_getattr(self, arguments, node, place):
+        holder = argument(arguments, 0)
+        self.look_up(self.read_holder(holder, place), pattern_of(argument(arguments, 1)), node, place)
+        return [holder]
+
+    call_hasattr = call_setattr = call_delattr = call_getattr_static = call_getattr
+
+    def call_getmembers(self, arguments, node, place):
+        return self.call_getattr(arguments[:1], node, place)
+
+    def call___getattribute__(self, arguments, node, place):
+        self.look_up([UNKNOWN], pattern_of(arguments[-1] if arguments else None), node, place)
+
+    def call_attrgetter(self, arguments, node, place):
+        for path in arguments or [None]:
+            for pattern in pattern_of(path).split("."):
+                self.look_up([UNKNOWN], pattern, node, place)
+
+    def call_methodcaller(self, arguments, node, place):
+        self.call_attrgetter(arguments[:1], node, place)
+
+    def call_eval(self, arguments, node, place):
+        self.look_up([THIS_MODULE, UNKNOWN], "*", node, place)
+
+    call_exec = call_eval
+
+    def call_globals(self, arguments, node, place):
+        self.look_up([THIS_MODULE], "*", node, place)
+
+    def call_locals(self, arguments, node, place):
+        if place.scope.is_class:
+            self.look_up([UNKNOWN], "*", node, place)
+
+    def call_vars(self, arguments, node, place):
+        if place.scope.is_class or not isinstance(node, ast.Call):
+            self.look_up([UNKNOWN], "*", node, place)

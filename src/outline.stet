@@ -20,14 +20,19 @@ pub data Import { module: ModuleName, member: Text? }
 pub type Root =
   | global(Text)      // A name that no function around it binds.
   | imported(Import)  // A name that an import inside a function binds.
-  | unknown           // Any other value, such as a parameter or the result of a call.
+  | this_module
+  | unknown  // Any other value, such as a parameter or the result of a call.
 
 // An expression such as `shop.till.open`.
 pub data Reference { root: Root, attributes: List<Text> }
 
+// What's known of a computed name. Each * stands for any text, as in visit_*.
+pub type Pattern = Text
+
 pub type Use =
-  | value(Reference)  // The code may do anything with it.
-  | imported(Import)  // It has to exist, but is only given a name.
+  | value(Reference)            // The code may do anything with it.
+  | imported(Import)            // It has to exist, but is only given a name.
+  | lookup(Reference, Pattern)  // One of its attributes is looked up by a computed name.
 
 pub data Mention { use: Use, line: LineNumber }
 

@@ -72,6 +72,7 @@ fn show_reference(reference: Reference) -> Text {
   root: Text = match reference.root {
     :global(name) => name
     :imported(target) => show_import(target)
+    :this_module => "here"
     :unknown => "?"
   }
 
@@ -84,6 +85,7 @@ fn mentions(source: Str) -> Text {
   var shown = definitions[definitions.size - 1].mentions.map(mention => match mention.use {
     :value(reference) => show_reference(reference)
     :imported(target) => "import{show_import(target)}"
+    :lookup(holder, pattern) => "{show_reference(holder)}[{pattern}]"
   })
 
   shown.sort()
@@ -136,4 +138,16 @@ test "types in quotes, exports and patterns are mentions, but other strings aren
 
 test "a long expression doesn't run out of stack" {
   expect mentions("A = b{" + b".repeat(2000)}") == "b"
+}
+
+test "a computed name keeps what's known of it" {
+  name = each("'on_' + x", "f'on_\{x}'", "'on_%s' % x", "'on_%(a)03d' % x", "'on_\{}'.format(x)")
+  expect mentions("def f(x): getattr(a, {name})").ends_with("a[on_*] getattr")
+}
+
+test "a lookup by a literal name is an ordinary mention" {
+  expect mentions("hasattr(a, 'b')") == "a.b hasattr"
+  expect mentions("globals()['a']") == "globals here.a"
+  expect mentions("attrgetter('a.b')") == "?.a ?.b attrgetter"
+  expect mentions("'\{0.a.b}'") == "?.a.b"
 }

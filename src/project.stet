@@ -250,6 +250,7 @@ pub fn Project.resolve(self, file: Size, reference: Reference) -> Resolution {
       Resolution { meanings: if found.is_empty() { [:outside(name)] } else { found } }
     }
     :imported(target) => @resolve_import(file, target)
+    :this_module => Resolution { meanings: [:module(@files[file].module)] }
     :unknown => Resolution { meanings: [:unknown] }
   }
 

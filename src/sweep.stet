@@ -1,7 +1,7 @@
 // Puts the pieces together: from a project and its entry points to ranked batches.
 import ./batches { Span }
 import ./entries
-import ./links { Web }
+import ./links { Doubt, Web }
 import ./project { Project }
 import ./reach { Verdict }
 
@@ -21,7 +21,7 @@ pub fn sweep(project: Project, entry_points: [Text]) -> Findings {
   web = Web(project)
   starts = entry_points.flat_map(text => starts_of(project, web, entries.find(project, text)))
   var verdicts = reach.judge(web.node_count(), web.links, starts)
-  var uncertain = List<Uncertain>()
+  var uncertain = explain(project, web.explain(starts, verdicts))
   for file in project.files {
     problem = file.problem else continue
     if verdicts[file.item] != :dead { fail Unread { path: file.path, problem } }
@@ -39,6 +39,17 @@ pub fn sweep(project: Project, entry_points: [Text]) -> Findings {
 fn starts_of(project: Project, web: Web, entry: entries.Entry) -> List<Size> {
   entry.files
     + entry.named.map(item => if project.is_class(item) { web.exposed(item) } else { item })
+}
+
+fn explain(project: Project, causes: Map<Size, Doubt>) -> List<Uncertain> {
+  var uncertain = List<Uncertain>()
+  for item in 0..project.items.size {
+    doubt = causes.get(item) else continue
+    place = "{project.files[doubt.file].path}:{doubt.line}"
+    uncertain.push(Uncertain { item, reason: "{doubt.reason.text} at {place}" })
+  }
+
+  uncertain
 }
 
 // Lists the dead items that have each label.
