@@ -7,6 +7,8 @@ import ./reach { Link }
 
 pub table Reason  | text: Str {
   computed_lookup | "computed lookup"
+  computed_import | "computed import"
+  quoted          | "name in a string"
 }
 
 // Why something may be in use, though nothing plainly mentions it.
@@ -20,6 +22,7 @@ pub type Fact =
   | exposed(Size)  // Code outside the project uses the class, and may call any of its methods.
   | attribute_like(Pattern)  // The same as `attribute`, for each name that matches.
   | member_like(Size, Pattern)  // Each of the module's names that matches is mentioned.
+  | module_like(Pattern)  // Each module whose full name matches is passed around.
   | guess(Size, Doubt)  // The item does more than it says. Only a link to one of these isn't sure.
 
 // The first nodes are the project's items, and the facts come after them.
@@ -155,6 +158,27 @@ fn Web.link_mention(edit self, project: Project, from: Size, mention: Mention) {
         @link(guess, @node(fact))
       }
     }
+    :computed_import(pattern) => {
+      folder = project.modules[project.files[file].folder]
+      start: Text = if pattern.starts_with(".") { glob.escape(folder.full_name) } else { "*." }
+      guess = @guess(from, Doubt { reason: :computed_import, file, line: mention.line })
+      @link(guess, @node(:module_like(start + pattern)))
+    }
+    :quoted(parts) =>
+      @link_quoted(project, from, parts, Doubt { reason: :quoted, file, line: mention.line })
+  }
+}
+
+// A library may be handed such a string, and then use what it names in any way.
+fn Web.link_quoted(edit self, project: Project, from: Size, parts: [Text], doubt: Doubt) {
+  meanings = project.modules_named(parts[0]).map(module => Meaning.module(module))
+  if meanings.is_empty() { return }
+
+  named = project.take_attributes(Resolution { meanings }, parts[1..])
+  guess = @guess(from, doubt)
+  @link_value(guess, named)
+  for meaning in named.meanings {
+    if meaning is :item(item) and project.is_class(item) { @link(guess, @node(:exposed(item))) }
   }
 }
 
@@ -176,6 +200,12 @@ fn Web.link_patterns(edit self, project: Project) {
       for name in project.names_in(module) {
         if glob.matches_wildcard(pattern, name) {
           @link_value(from, Resolution { meanings: project.member(module, name) })
+        }
+      }
+    } else if fact is :module_like(pattern) {
+      for at, module in project.modules {
+        if glob.matches_wildcard(pattern, module.full_name) {
+          @link(from, @node(:passed_around(at)))
         }
       }
     }

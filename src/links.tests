@@ -140,3 +140,53 @@ test "a lookup in dead code, or a namesake of one, makes nothing uncertain" {
     each("def f(): eval(y)", "model.eval()", "(lambda eval: eval(y))", "self.__dict__.update(y)")
   expect uncertain_in("{visitor}\n{code}") == ""
 }
+
+fn with_plugins(code: Str) -> List<(Str, Str)> {
+  [("plugins/__init__.py", code), ("plugins/a.py", f_and_g), ("other.py", "")]
+}
+
+test "a computed import makes the modules that it may match uncertain" {
+  call = each(
+    "importlib.import_module('plugins.' + y)",
+    "import_module('.' + y, __name__)",
+    "import_module(f'\{__package__}.\{y}')",
+    "import_module('.a', y)",
+    "import_module('..plugins.a', __name__)",
+    "sys.modules['plugins.%s' % y]",
+    "__import__('plugins', fromlist=y)",
+    "run('bin/a.py')",
+  )
+  expect uncertain(with_plugins("{call}.f()")) == "plugins/a.py plugins/a.py:f"
+  expect dead(with_plugins("{call}.f()")) == "plugins/a.py:g other.py"
+}
+
+test "if nothing is known of the name, it may be any module" {
+  call = each("__import__(y)", "exec(y)", "runpy.run_path(y)", "sys.modules.values()")
+  expect uncertain(with_plugins(call)).ends_with("other.py")
+}
+
+test "an import by a literal name is sure" {
+  code = each("import_module('plugins.a').f", "__import__('plugins.a').a.f")
+  expect uncertain(with_plugins(code)) == ""
+    and dead(with_plugins(code)) == "plugins/a.py:g other.py"
+}
+
+test "a module may look itself up" {
+  expect uncertain_in("{visitor}\ngetattr(sys.modules[__name__], 'on_' + y)") == "on_top"
+  expect dead_in("{f_and_g}\nfrom sys import modules as m\nme = m[__name__]\nme.f") == "g"
+}
+
+test "what a dotted string names is uncertain" {
+  code = each("use('plugins.a.f')", "use('plugins.a:f')")
+  expect uncertain(with_plugins(code)) == "plugins/a.py plugins/a.py:f"
+  expect uncertain_in("{visitor}\nuse('main.Unused')") == "Unused Unused.on_name"
+  expect uncertain_in("{visitor}\nprint('on_top', 'example.com')") == ""
+}
+
+test "a project's own `modules` isn't mistaken for that of sys" {
+  files = [
+    ("main.py", "from . import modules\nmodules.get('x')"),
+    ("modules.py", "def get(x): pass"),
+  ]
+  expect dead(files) == ""
+}

@@ -386,6 +386,17 @@ def pattern_of(node, depth=0):
     return re.sub(r"[^\w.]+", "*", text)
 
 
+def is_own_name(node):
+    return isinstance(node, ast.Name) and node.id in ("__name__", "__package__")
+
+
+def first_part(node):
+    """Returns `a` for `a + "." + b` or f"{a}.{b}"."""
+    while isinstance(node, ast.BinOp) and isinstance(node.op, ast.Add):
+        node = node.left
+    return getattr(node.values[0], "value", None) if isinstance(node, ast.JoinedStr) and node.values else node
+
+
 def is_method_call(node, name):
     return isinstance(node, ast.Call) and isinstance(node.func, ast.Attribute) and node.func.attr == name
 
@@ -409,7 +420,7 @@ class LookupReader(MentionReader):
 
     def read(self, tree):
         imports = [node for node in ast.walk(tree) if isinstance(node, ast.alias)]
-        self.real_names = {item.asname: item.name for item in imports if item.asname}
+        self.real_names = {item.asname or item.name: item.name for item in imports}
         super().read(tree)
 
     def function_name(self, node, place):
@@ -445,13 +456,20 @@ class LookupReader(MentionReader):
         return super().references(node, place)
 
     def visit_Subscript(self, node, place):
+        if self.is_module_table(node.value) and isinstance(node.ctx, ast.Load):
+            self.call_import_module([node.slice], node, place)
+
         if self.read_namespace(node.value, node.slice, place):
             self.queue([node.slice], place)
         else:
             super().visit_Subscript(node, place)
 
     def visit_Call(self, node, place):
-        if is_method_call(node, "get") and self.read_namespace(node.func.value, argument(node.args, 0), place):
+        if any(is_method_call(node, name) for name in ("get", "items", "values")):
+            if self.is_module_table(node.func.value):
+                self.call_import_module(node.args[:1], node, place)
+
+        if is_method_call(node, "get") and node.args and self.read_namespace(node.func.value, node.args[0], place):
             self.queue([*node.args, *node.keywords], place)
         elif self.read_namespace(node, None, place):
             pass
@@ -467,6 +485,10 @@ class LookupReader(MentionReader):
         if is_string(node):
             for field in re.findall(r"\{\w*\.([\w.]+)", node.value):  # As in "{0.name}".format(shop).
                 self.mention_values([Reference(Root.unknown, field.split("."))], node, place)
+            if script := re.search(r"([\w-]+)\.py\Z", node.value[-256:]):
+                self.mention(Use.computed_import(script[1]), node, place)
+            elif re.fullmatch(r"\w+([.:]\w+)+", node.value):
+                self.mention(Use.quoted(re.split("[.:]", node.value)), node, place)
 
     def look_up(self, holders, pattern, node, place):
         for holder in holders:
@@ -476,15 +498,27 @@ class LookupReader(MentionReader):
                 self.mention_values([Reference(holder.root, [*holder.attributes, pattern])], node, place)
 
     def read_holder(self, node, place):
+        if isinstance(node, ast.Subscript) and self.is_module_table(node.value) and is_own_name(node.slice):
+            return [THIS_MODULE]
         return self.read_value(node, place) if node else [UNKNOWN]
+
+    def is_module_table(self, node):
+        """Whether the node is `sys.modules`, or may be that by another name."""
+        if isinstance(node, ast.Name):
+            return self.real_names.get(node.id) == "modules"
+        holder = last_name(node.value) if last_name(node) == "modules" else ""
+        return self.real_names.get(holder, holder) == "sys"
 
     def read_namespace(self, node, key, place):
         """If the node is a dict of names, such as `globals()`, looks up the key, or any if it's None."""
-        function = self.function_name(node.func, place) if isinstance(node, ast.Call) else ""
+        is_plain_call = isinstance(node, ast.Call) and len(node.args) <= 1 and not node.keywords
+        function = self.function_name(node.func, place) if is_plain_call else ""
         if isinstance(node, ast.Attribute) and node.attr == "__dict__":
             holder = node.value
         elif function == "vars" and node.args:
             holder = node.args[0]
+        elif function and node.args:
+            return False
         elif function == "globals" or function in ("locals", "vars") and not place.scope.parent:
             holder = None
         else:
@@ -522,7 +556,41 @@ class LookupReader(MentionReader):
     def call_eval(self, arguments, node, place):
         self.look_up([THIS_MODULE, UNKNOWN], "*", node, place)
 
-    call_exec = call_eval
+    def call_exec(self, arguments, node, place):
+        self.call_eval(arguments, node, place)
+        self.call_run_path(arguments, node, place)
+
+    def call_run_path(self, arguments, node, place):
+        self.mention(Use.computed_import("*"), node, place)
+
+    call_spec_from_file_location = call_SourceFileLoader = call_load_source = call_load_module = call_run_path
+
+    def call_import_module(self, arguments, node, place):
+        name = argument(arguments, 0)
+        pattern = pattern_of(name)
+        if is_own_name(name):
+            self.mention_values([THIS_MODULE], node, place)
+        elif re.fullmatch(r"\w+(\.\w+)*", pattern):
+            target = Import(ModuleName(0, pattern.split(".")), None)
+            self.mention(Use.imported(target), node, place)
+            self.mention_values([Reference(Root.imported(target), [])], node, place)
+        elif pattern.startswith("*.") and is_own_name(first_part(name)):
+            self.mention(Use.computed_import(pattern[1:]), node, place)
+        elif pattern.startswith(".") and (pattern.startswith("..") or not is_own_name(argument(arguments, 1))):
+            self.mention(Use.computed_import(pattern.lstrip(".") or "*"), node, place)
+        else:
+            self.mention(Use.computed_import(pattern), node, place)
+
+    call_run_module = call_import_module
+
+    def call___import__(self, arguments, node, place):
+        # It returns the first package in the name, or else imports the submodules that it's told to.
+        pattern = pattern_of(argument(arguments, 0))
+        self.call_import_module(arguments[:1], node, place)
+        if "." in pattern:
+            self.call_import_module([ast.Constant(pattern.split(".")[0])], node, place)
+        if len(arguments) > 3 or getattr(node, "keywords", None):
+            self.mention(Use.computed_import(pattern + ".*"), node, place)
 
     def call_globals(self, arguments, node, place):
         self.look_up([THIS_MODULE], "*", node, place)

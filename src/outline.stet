@@ -30,9 +30,11 @@ pub data Reference { root: Root, attributes: List<Text> }
 pub type Pattern = Text
 
 pub type Use =
-  | value(Reference)            // The code may do anything with it.
-  | imported(Import)            // It has to exist, but is only given a name.
+  | value(Reference)  // The code may do anything with it.
+  | imported(Import)  // It has to exist, but is only given a name.
   | lookup(Reference, Pattern)  // One of its attributes is looked up by a computed name.
+  | computed_import(Pattern)  // It's relative to the file's folder if it begins with a dot.
+  | quoted(List<Text>)  // A string such as "shop.cli:main", which may be a name for something.
 
 pub data Mention { use: Use, line: LineNumber }
 

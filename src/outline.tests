@@ -86,6 +86,8 @@ fn mentions(source: Str) -> Text {
     :value(reference) => show_reference(reference)
     :imported(target) => "import{show_import(target)}"
     :lookup(holder, pattern) => "{show_reference(holder)}[{pattern}]"
+    :computed_import(pattern) => "import[{pattern}]"
+    :quoted(parts) => "'{parts.join(".")}'"
   })
 
   shown.sort()
@@ -148,6 +150,6 @@ test "a computed name keeps what's known of it" {
 test "a lookup by a literal name is an ordinary mention" {
   expect mentions("hasattr(a, 'b')") == "a.b hasattr"
   expect mentions("globals()['a']") == "globals here.a"
-  expect mentions("attrgetter('a.b')") == "?.a ?.b attrgetter"
+  expect mentions("attrgetter('a.b')") == "'a.b' ?.a ?.b attrgetter"
   expect mentions("'\{0.a.b}'") == "?.a.b"
 }

@@ -39,6 +39,7 @@ pub data Item { file: Size, owner: Size?, definition: Definition, members: List<
 // A file or a folder that an import could name. The folders above the project count too.
 pub data Module {
   parent: Size?,
+  full_name: Text = "",  // From the root of the disk, as in .home.shop.till.
   children: Map<Text, Size> = Map(),
   files: List<Size> = [],
   bindings: Map<Text, List<Step>> = Map(),
@@ -86,7 +87,8 @@ fn Project.add_modules(edit self, top: Size, path: Str) -> Size {
     if name.is_empty() { continue }
     if not @modules[module].children.has(name) {
       added = @modules.size
-      @modules.push(Module { parent: module })
+      full_name = "{@modules[module].full_name}.{name}"
+      @modules.push(Module { parent: module, full_name })
       @modules[module].children[name] = added
       @modules_by_name.get_or_insert(name, []).push(added)
     }
