@@ -1,6 +1,7 @@
 // Turns a project's mentions into links for reach.stet. It isn't told the entry points, so they
 // can't change the links.
 import glob
+import ./effects
 import ./outline { LineNumber, Mention, Pattern }
 import ./project { Meaning, Project, Resolution }
 import ./reach { Link }
@@ -9,6 +10,8 @@ pub table Reason  | text: Str {
   computed_lookup | "computed lookup"
   computed_import | "computed import"
   quoted          | "name in a string"
+  decorator       | "decorator"
+  call_on_import  | "call on import"
 }
 
 // Why something may be in use, though nothing plainly mentions it.
@@ -38,6 +41,7 @@ pub fn Web.new(project: Project) -> Web {
   for module in 0..project.modules.size { web.link_module(project, module) }
   for at, item in project.items {
     web.link_owner(project, at)
+    if item.owner is not none { web.link_effects(project, at) }
     if project.is_class(at) { web.link_exposed(project, at) }
     for mention in item.definition.mentions { web.link_mention(project, at, mention) }
   }
@@ -122,6 +126,27 @@ fn Web.link_owner(edit self, project: Project, at: Size) {
       @links.push(Link { from, given: owner, to: at })
     }
   }
+}
+
+fn Web.link_effects(edit self, project: Project, at: Size) {
+  call = effects.first_effect(project, at) else return
+  reason: Reason = if call.is_decorator { :decorator } else { :call_on_import }
+  guess = @link_setup(project, at, Doubt { reason, file: project.items[at].file, line: call.line })
+  if call.is_decorator and project.is_class(at) { @link(guess, @node(:exposed(at))) }
+}
+
+// If a definition does something when it's run, its setup is as alive as the file's top-level code,
+// and to delete it might change what the program does. Returns the guess that says so.
+fn Web.link_setup(edit self, project: Project, at: Size, doubt: Doubt) -> Size {
+  item = project.items[at]
+  top_level = project.files[item.file].item
+  for mention in item.definition.mentions {
+    if mention.is_setup { @link_mention(project, top_level, mention) }
+  }
+
+  guess = @guess(top_level, doubt)
+  @link(guess, at)
+  guess
 }
 
 fn Web.link_exposed(edit self, project: Project, class: Size) {

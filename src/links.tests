@@ -190,3 +190,50 @@ test "a project's own `modules` isn't mistaken for that of sys" {
   ]
   expect dead(files) == ""
 }
+
+test "a decorator may register what it wraps" {
+  code = """
+    def route(function): pass
+    def helper(): pass
+    @route
+    def index(): helper()
+    @app.plugin()
+    class Plugin:
+        def start(self): pass
+    class Job:
+        @app.daily
+        def clean(self): pass
+        def other(self): pass
+    """
+  expect uncertain_in(code) == "helper index Plugin Plugin.start Job Job.clean"
+  expect dead_in(code) == "Job.other"
+  expect uncertain([("main.py", ""), ("a.py", code)]) == ""
+}
+
+test "the standard decorators don't, but a namesake of one may" {
+  code = """
+    import functools
+    from dataclasses import dataclass, field
+    @functools.lru_cache(maxsize=1)
+    def f(): pass
+    @dataclass
+    class A:
+        b: list = field(default_factory=list)
+        @property
+        def c(self): pass
+        @c.setter
+        def c(self, value): pass
+    """
+  expect dead_in(code) == "f A A.c A.c"
+  expect uncertain_in("def property(f): pass\n@property\ndef f(): pass") == "f"
+}
+
+test "a call that's made on import is live, even if its result is unused" {
+  code = each("X = f(g)", "X = str(f(g))", "def X(a=f(g)): pass", "class X: a = [f(b) for b in g]")
+  expect uncertain_in("{f_and_g}\n{code}") == "X" and dead_in("{f_and_g}\n{code}") == ""
+}
+
+test "a constant that only makes a value is dead with what it mentions" {
+  code = each("X = f, g", "X = lambda: f(g)", "X = re.compile(f, g)", "X = 'a'.split(f, g)")
+  expect dead_in("import re\n{f_and_g}\n{code}") == "f g X"
+}

@@ -6,7 +6,7 @@ import symtable
 import warnings
 from collections import namedtuple
 
-from stet import Alias, BadSource, Definition, Import, Kind, Mention, ModuleName, Outline, Reference, Root, Use
+from stet import Alias, BadSource, Call, Definition, Import, Kind, Mention, ModuleName, Outline, Reference, Root, Use
 
 FUNCTIONS = (ast.FunctionDef, ast.AsyncFunctionDef)
 IMPORTS = (ast.Import, ast.ImportFrom)
@@ -39,7 +39,7 @@ def outline(source):
 
 def find_definitions(tree, lines):
     """Returns a Definition for each node that makes one, in the order of the file."""
-    definitions = {tree: Definition(Kind.file, "", [], None, 1, len(lines), [], [])}
+    definitions = {tree: Definition(Kind.file, "", [], None, 1, len(lines), [], [], [])}
 
     def add_members(parent, owner):
         is_file = parent is tree
@@ -57,7 +57,7 @@ def find_definitions(tree, lines):
             position, first = len(definitions), first_line(node, lines)
             keys = [mangled(name, None if is_file else parent.name) for name in names]
             title = prefix + ", ".join(names)
-            definitions[node] = Definition(kind, title, keys, owner, first, node.end_lineno - first + 1, [], [])
+            definitions[node] = Definition(kind, title, keys, owner, first, node.end_lineno - first + 1, [], [], [])
             if kind == Kind.class_:
                 add_members(node, position)
 
@@ -198,8 +198,9 @@ class Scope:
         return [as_global]
 
 
-# Where a node stands. In a type, a string such as "Shop" is read as code.
-Place = namedtuple("Place", "definition scope is_type", defaults=[False])
+# Where a node stands. In a type, a string such as "Shop" is read as code. Setup is what runs on
+# import.
+Place = namedtuple("Place", "definition scope is_type is_setup", defaults=[False, True])
 
 
 class MentionReader:
@@ -227,13 +228,27 @@ class MentionReader:
             node, place = self.pending.pop()
             if node in self.definitions:
                 place = place._replace(definition=self.definitions[node])
+                for decorator in getattr(node, "decorator_list", []):
+                    self.note_decorator(decorator, place)
+            if isinstance(node, ast.Call) and place.is_setup:
+                self.note_call(node.func, place, is_decorator=False)
             getattr(self, "visit_" + type(node).__name__, self.visit_children)(node, place)
 
     def queue(self, nodes, place):
         self.pending.extend((node, place) for node in reversed(list(nodes)) if node)
 
     def mention(self, use, node, place):
-        place.definition.mentions.append(Mention(use, node.lineno))
+        place.definition.mentions.append(Mention(use, node.lineno, place.is_setup))
+
+    def note_decorator(self, node, place):
+        is_accessor = isinstance(node, ast.Attribute) and node.attr in ("getter", "setter", "deleter")
+        if not (is_accessor and place.scope.is_class):
+            self.note_call(node.func if isinstance(node, ast.Call) else node, place, is_decorator=True)
+
+    def note_call(self, callee, place, is_decorator):
+        references, start = self.references(callee, place)
+        if not is_string(start):  # As in "a b".split().
+            place.definition.setup_calls.extend(Call(one, callee.lineno, is_decorator) for one in references)
 
     def mention_values(self, references, node, place):
         for reference in references:
@@ -331,7 +346,7 @@ class MentionReader:
             self.queue([ast.increment_lineno(code, node.lineno - 1)], place)
 
     def visit_FunctionDef(self, node, place):
-        self.queue(node.body, place._replace(scope=self.scope_of(node, place)))
+        self.queue(node.body, place._replace(scope=self.scope_of(node, place), is_setup=False))
         self.queue([*node.decorator_list, node.args], place)
         self.queue([node.returns, *getattr(node, "type_params", [])], place._replace(is_type=True))
 
@@ -354,7 +369,8 @@ class MentionReader:
     def visit_Lambda(self, node, place):
         given = node.args
         parameters = [*given.posonlyargs, *given.args, given.vararg, *given.kwonlyargs, given.kwarg]
-        self.queue([node.body], place._replace(scope=Scope(place.scope, [one.arg for one in parameters if one])))
+        scope = Scope(place.scope, [one.arg for one in parameters if one])
+        self.queue([node.body], place._replace(scope=scope, is_setup=False))
         self.queue([given], place)
 
     def visit_ListComp(self, node, place):
@@ -446,14 +462,14 @@ class LookupReader(MentionReader):
             if handle := self.handler(node, place):
                 handle([], node, place)
 
-    def references(self, node, place):
+    def read_value(self, node, place):
         # In `a.__dict__.items`, the namespace is read first, as an expression of its own.
         holder = node
         while isinstance(holder, ast.Attribute):
             holder = holder.value
             if last_name(holder) == "__dict__":
                 self.queue([holder], place)
-        return super().references(node, place)
+        return super().read_value(node, place)
 
     def visit_Subscript(self, node, place):
         if self.is_module_table(node.value) and isinstance(node.ctx, ast.Load):

@@ -36,7 +36,13 @@ pub type Use =
   | computed_import(Pattern)  // It's relative to the file's folder if it begins with a dot.
   | quoted(List<Text>)  // A string such as "shop.cli:main", which may be a name for something.
 
-pub data Mention { use: Use, line: LineNumber }
+pub data Mention {
+  use: Use,
+  line: LineNumber,
+  is_setup: Bool,  // It's evaluated on import, as a default is and a function's body isn't.
+}
+
+pub data Call { callee: Reference, line: LineNumber, is_decorator: Bool }
 
 // A global name that an import binds.
 pub data Alias { name: Text, target: Import }
@@ -51,6 +57,7 @@ pub data Definition {
   first_line: LineNumber,
   line_count: Size,
   mentions: List<Mention>,  // Those of the definitions inside it are left out.
+  setup_calls: List<Call>,  // The calls that it makes on import, with its decorators first.
   bases: List<Reference>,
 }
 

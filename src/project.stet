@@ -18,6 +18,7 @@ pub fn Source.unread(path: Str, problem: Str) -> Source {
     first_line: 1,
     line_count: 0,
     mentions: [],
+    setup_calls: [],
     bases: [],
   }
 
