@@ -1,4 +1,5 @@
 // Says when a definition may matter although nothing mentions it.
+import graph
 import ./outline { Call }
 import ./project { Meaning, Project }
 
@@ -26,4 +27,61 @@ pub fn first_effect(project: Project, item: Size) -> Call? {
   found.definition.setup_calls.first_where(call => {
     not project.resolve(found.file, call.callee).meanings.all(is_harmless)
   })
+}
+
+// The bases of a class, with their bases and so on. One that can't be told is :unknown.
+fn ancestors(project: Project, class: Size) -> Set<Meaning> {
+  graph.reachable(known_bases(project, class), base => {
+    if base is :item(item) { known_bases(project, item) } else { [] }
+  })
+}
+
+// In `class Thread(Thread)`, the base must be some earlier Thread.
+fn known_bases(project: Project, class: Size) -> List<Meaning> {
+  project.bases(class).map(base => match base {
+    :item(item) if item != class and project.is_class(item) => base
+    :outside(_) => base
+    :item(_) | :module(_) | :unknown => Meaning.unknown
+  })
+}
+
+// These bases call only methods with special names.
+fn is_plain_base(project: Project, name: Str) -> Bool {
+  is_built_in = project.is_standard(name) and not name.has('.')
+  is_exception = ["Error", "Exception", "Warning"].any(ending => name.ends_with(ending))
+  (is_built_in and is_exception) or name is "object" | "abc.ABC" | "typing.Generic"
+}
+
+// Whether a base that we can't see may call any of the class's methods, as one calls do_GET.
+pub fn has_outside_base(project: Project, class: Size) -> Bool {
+  ancestors(project, class).any(base => match base {
+    :item(_) => false
+    :outside(name) => not is_plain_base(project, name)
+    :module(_) | :unknown => true
+  })
+}
+
+// Whether merely defining the class may put it to use, as with a database model or a test case.
+pub fn may_be_registered(project: Project, class: Size) -> Bool {
+  ancestors(project, class).any(base => match base {
+    :item(item) => project.items[item].members.any(member => {
+      project.items[member].definition.names.has("__init_subclass__")
+    })
+    :outside(name) => not project.is_standard(name) or name.starts_with("unittest.")
+    :module(_) | :unknown => true
+  })
+}
+
+// The standard library calls these on whatever it's handed, whether or not that has a base.
+const protocol_methods: List<Text> = """
+  buffer close closed encoding fileno flush isatty name peek read read1 readable readinto readline
+  readlines seek seekable tell truncate writable write writelines
+  get items keys values send throw asend athrow aclose filter format
+  create_module exec_module find_module find_spec invalidate_caches load_module
+  """.words()
+  .map(word => Text(word))
+
+// Libraries also give their hooks such names as _repr_html_.
+pub fn is_protocol_method(name: Str) -> Bool {
+  protocol_methods.has(name) or (name.size > 2 and name.starts_with("_") and name.ends_with("_"))
 }

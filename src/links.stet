@@ -12,10 +12,19 @@ pub table Reason  | text: Str {
   quoted          | "name in a string"
   decorator       | "decorator"
   call_on_import  | "call on import"
+  outside_base    | "outside base class"
+  registered      | "base class that may register it"
+  protocol        | "method that libraries call"
+  listed          | "__subclasses__() may list the class"
 }
 
 // Why something may be in use, though nothing plainly mentions it.
 pub data Doubt { reason: Reason, file: Size, line: LineNumber }
+
+fn doubt_at(project: Project, item: Size, reason: Reason) -> Doubt {
+  found = project.items[item]
+  Doubt { reason, file: found.file, line: found.definition.first_line }
+}
 
 // A node that isn't a definition, but a fact that some code makes true.
 pub type Fact =
@@ -26,7 +35,9 @@ pub type Fact =
   | attribute_like(Pattern)  // The same as `attribute`, for each name that matches.
   | member_like(Size, Pattern)  // Each of the module's names that matches is mentioned.
   | module_like(Pattern)  // Each module whose full name matches is passed around.
-  | guess(Size, Doubt)  // The item does more than it says. Only a link to one of these isn't sure.
+  | subclasses_listed  // Some `x.__subclasses__` is mentioned.
+  | subclasses_of(Size)  // That's so, and this class is alive.
+  | guess(Size, Doubt)  // A doubt that the node raises. Only a link to one of these isn't sure.
 
 // The first nodes are the project's items, and the facts come after them.
 pub type Web {
@@ -42,7 +53,11 @@ pub fn Web.new(project: Project) -> Web {
   for at, item in project.items {
     web.link_owner(project, at)
     if item.owner is not none { web.link_effects(project, at) }
-    if project.is_class(at) { web.link_exposed(project, at) }
+    if project.is_class(at) {
+      web.link_exposed(project, at)
+      web.link_inheritance(project, at)
+    }
+
     for mention in item.definition.mentions { web.link_mention(project, at, mention) }
   }
 
@@ -64,7 +79,7 @@ fn Web.node(edit self, fact: Fact) -> Size {
 
 fn Web.link(edit self, from: Size, to: Size) { @links.push(Link { from, given: from, to }) }
 
-// Returns a node that's uncertain at best, and is reached if the item is.
+// Returns a node that's uncertain at best, and is reached if `from` is.
 fn Web.guess(edit self, from: Size, doubt: Doubt) -> Size {
   to = @node(:guess(from, doubt))
   @doubts[to] = doubt
@@ -124,6 +139,9 @@ fn Web.link_owner(edit self, project: Project, at: Size) {
     } else if project.is_class(owner) {
       from = @node(:attribute(name))
       @links.push(Link { from, given: owner, to: at })
+      if effects.is_protocol_method(name) {
+        @link(@guess(owner, doubt_at(project, at, :protocol)), at)
+      }
     }
   }
 }
@@ -161,6 +179,27 @@ fn Web.link_exposed(edit self, project: Project, class: Size) {
   }
 }
 
+fn Web.link_inheritance(edit self, project: Project, class: Size) {
+  if effects.has_outside_base(project, class) {
+    @link(@guess(class, doubt_at(project, class, :outside_base)), @node(:exposed(class)))
+  }
+
+  if effects.may_be_registered(project, class) {
+    _ = @link_setup(project, class, doubt_at(project, class, :registered))
+  }
+
+  // A class is among its base's subclasses once its file has run.
+  top_level = project.files[project.items[class].file].item
+  listed = @node(:subclasses_listed)
+  own_list = @node(:subclasses_of(class))
+  @links.push(Link { from: listed, given: class, to: own_list })
+  for base in project.bases(class) {
+    :item(item) = base else continue
+    guess = @guess(@node(:subclasses_of(item)), doubt_at(project, class, :listed))
+    @links.push(Link { from: guess, given: top_level, to: class })
+  }
+}
+
 fn Web.link_mention(edit self, project: Project, from: Size, mention: Mention) {
   file = project.items[from].file
   match mention.use {
@@ -174,6 +213,11 @@ fn Web.link_mention(edit self, project: Project, from: Size, mention: Mention) {
       @link_names(from, holder)
       guess = @guess(from, Doubt { reason: :computed_lookup, file, line: mention.line })
       for meaning in holder.meanings {
+        // As in getattr(logging, level). None of our code is in there.
+        if meaning is :outside(name) and project.is_standard(name) and not name.has('.') {
+          continue
+        }
+
         fact: Fact = if meaning is :module(module) {
           :member_like(module, pattern)
         } else {
@@ -239,7 +283,10 @@ fn Web.link_patterns(edit self, project: Project) {
 
 // Links to all that has to exist for an expression to work.
 fn Web.link_names(edit self, from: Size, resolution: Resolution) {
-  for name in resolution.loose_names { @link(from, @node(:attribute(name))) }
+  for name in resolution.loose_names {
+    @link(from, @node(if name == "__subclasses__" { :subclasses_listed } else { :attribute(name) }))
+  }
+
   for meaning in resolution.passed + resolution.meanings {
     match meaning {
       :item(item) => @link(from, item)

@@ -237,3 +237,61 @@ test "a constant that only makes a value is dead with what it mentions" {
   code = each("X = f, g", "X = lambda: f(g)", "X = re.compile(f, g)", "X = 'a'.split(f, g)")
   expect dead_in("import re\n{f_and_g}\n{code}") == "f g X"
 }
+
+test "an outside base may call any method, even one that's inherited or mixed in" {
+  code = """
+    from http.server import BaseHTTPRequestHandler
+    class Mixin:
+        def do_HEAD(self): pass
+    class Base(BaseHTTPRequestHandler): pass
+    class Handler(Mixin, Base):
+        def do_GET(self): pass
+    class Unused(Base):
+        def do_GET(self): pass
+    serve(Handler)
+    """
+  expect uncertain_in(code) == "Mixin.do_HEAD Handler.do_GET"
+  expect dead_in(code) == "Unused Unused.do_GET"
+
+  mixin = "class Mixin:\n  def do_GET(self): pass"
+  expect uncertain_in("{mixin}\ndef f():\n  class A(Mixin, B): pass\nf()") == "Mixin.do_GET"
+}
+
+test "a plain base doesn't" {
+  base = each("object", "ValueError", "abc.ABC", "typing.Generic[T]", "metaclass=abc.ABCMeta")
+  expect dead_in("import abc, typing\nclass A({base}):\n  def f(self): pass\nA") == "A.f"
+}
+
+test "a base or a metaclass may register a class that nothing mentions" {
+  start = each(
+    "from django.db.models import Model as Base",
+    "from django.db.models import *",
+    "from unittest import TestCase as Base",
+    "for Base in x: pass",
+    "class Base(metaclass=Meta): pass\nBase",
+  )
+  expect uncertain_in("{start}\nclass A(Base):\n  def f(self): pass") == "A A.f"
+
+  hook = "class Base:\n  def __init_subclass__(cls): pass\nclass A(Base): pass\nclass B(A): pass"
+  expect uncertain_in(hook) == "B"
+}
+
+test "a class that's named after its outside base is still open to it" {
+  code = "import logging\nclass Handler(logging.Handler):\n  def emit(self): pass\nHandler()"
+  expect uncertain([("logging.py", code)]) == "logging.py:Handler.emit"
+}
+
+test "__subclasses__ finds the subclasses of live classes, in files that have run" {
+  code = "class A: pass\nclass B(A): pass\nclass C: pass\nclass D(C): pass\nA.__subclasses__()"
+  files = [("main.py", code), ("a.py", "from main import A\nclass E(A): pass")]
+  expect uncertain(files) == "B" and dead(files) == "C D a.py a.py:E"
+}
+
+test "a library may call a well-known method on whatever it's handed" {
+  code = "class A:\n  def write(self, s): pass\n  def other(self): pass\nprint(1, file=A())"
+  expect uncertain_in(code) == "A.write" and dead_in(code) == "A.other"
+}
+
+test "a lookup in a standard module finds none of our methods" {
+  expect uncertain_in("{visitor}\nimport logging\ngetattr(logging, y)") == ""
+}

@@ -1,8 +1,10 @@
 """The Python side of outline.stet: parses one file, and says what it defines and mentions."""
 import ast
+import builtins
 import importlib.util
 import re
 import symtable
+import sys
 import warnings
 from collections import namedtuple
 
@@ -35,6 +37,10 @@ def outline(source):
     reader = LookupReader(definitions, table)
     reader.read(tree)
     return Outline(list(definitions.values()), reader.aliases, reader.star_imports, sorted(reader.variables))
+
+
+def standard_names():
+    return sorted({*dir(builtins), *sys.stdlib_module_names})
 
 
 def find_definitions(tree, lines):
@@ -360,6 +366,13 @@ class MentionReader:
             for base in node.bases:
                 generic = base.value if isinstance(base, ast.Subscript) else base
                 place.definition.bases.extend(self.references(generic, place)[0])
+            if any(one.arg in ("metaclass", None) and last_name(one.value) != "ABCMeta" for one in node.keywords):
+                place.definition.bases.append(UNKNOWN)
+        elif len(node.bases) > 1:
+            # A class in a function isn't tracked, and one base may call any method of another.
+            for base in node.bases:
+                for reference in self.references(base, place)[0]:
+                    self.mention(Use.lookup(reference, "*"), node, place)
         self.queue(node.body, place._replace(scope=self.scope_of(node, place)))
         self.queue([*node.decorator_list, *node.bases, *node.keywords, *getattr(node, "type_params", [])], place)
 

@@ -58,7 +58,7 @@ pub data Definition {
   line_count: Size,
   mentions: List<Mention>,  // Those of the definitions inside it are left out.
   setup_calls: List<Call>,  // The calls that it makes on import, with its decorators first.
-  bases: List<Reference>,
+  bases: List<Reference>,   // A metaclass counts as an unknown base.
 }
 
 pub data Outline {
@@ -73,4 +73,7 @@ pub data BadSource { message: Text }
 
 pub port Python {
   outline(source: [u8]) readonly -> Outline fails BadSource
+
+  // The built-ins, and the modules of the standard library.
+  standard_names() readonly -> List<Text>
 }

@@ -70,11 +70,12 @@ pub type Project {
   pub readonly items: List<Item> = [],  // Each comes after its owner.
   pub readonly modules: List<Module> = [Module { parent: none }],
   modules_by_name: Map<Text, List<Size>> = Map(),
+  standard_names: Set<Text>,
 }
 
 // `location` is the folder's absolute path. Imports use its names if the folder is a package.
-pub fn Project.new(location: Str, sources: [Source]) -> Project {
-  var project = Project {}
+pub fn Project.new(location: Str, sources: [Source], standard_names: [Text]) -> Project {
+  var project = Project { standard_names: Set.of(standard_names) }
   top = project.add_modules(0, location)
   for source in sources { project.add_file(top, source) }
   for file, source in sources { project.add_imports(file, source.outline) }
@@ -198,8 +199,12 @@ fn Project.find_module(self, file: Size, name: ModuleName) -> List<Meaning> {
   found
 }
 
+// Whether a name such as os.path or ValueError comes with Python.
+pub fn Project.is_standard(self, name: Str) -> Bool { @standard_names.has(name.cut('.').0) }
+
 // `import celery` most likely means the library, even though shop/celery.py exists.
 fn Project.may_be_library(self, name: Str) -> Bool {
+  if @is_standard(name) { return true }
   namesakes = @modules_by_name.get(name) else return true
   namesakes.all(module => {
     @modules[module].parent is some(parent) and not @modules[parent].files.is_empty()

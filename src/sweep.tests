@@ -12,7 +12,7 @@ fn ranked(files: [(Str, Str)], entry_points: [Text]) -> List<Text> {
 const shop = """
   def ping(): return pong()
   class Base:
-      def close(self): pass
+      def lock(self): pass
   class Till(Base):
       def open(self): pass
       def count(self):
@@ -24,13 +24,13 @@ const shop = """
 
 test "batches are ranked by their lines, and then by their order in the folder" {
   expect ranked([("main.py", shop)], ["main.py"])
-    == ["6: Base Base.close Till Till.open Till.count", "2: ping pong", "1: A", "1: B"]
+    == ["6: Base Base.lock Till Till.open Till.count", "2: ping pong", "1: A", "1: B"]
 }
 
 test "a class that's an entry point keeps all of its methods, but a method keeps only itself" {
   expect ranked([("main.py", shop)], ["main:Till", "main:ping"]) == ["1: A", "1: B"]
   expect ranked([("main.py", shop)], ["main:Till.open", "main:?"])
-    == ["2: ping pong", "2: Till.count", "1: Base.close"]
+    == ["2: ping pong", "2: Till.count", "1: Base.lock"]
 }
 
 test "a file that nothing imports goes whole, with what only it uses" {
