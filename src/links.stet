@@ -67,9 +67,17 @@ pub fn Web.new(project: Project) -> Web {
 
 pub fn Web.node_count(self) -> Size { @item_count + @facts.size }
 
-// Every class has this fact.
-pub fn Web.exposed(self, class: Size) -> Size {
-  @facts.get(:exposed(class)) else panic("the item is a class")
+// The nodes that are reached when outside code uses the item. For a method, that's its name too,
+// since the call may go to an override.
+pub fn Web.used_from_outside(self, project: Project, at: Size) -> List<Size> {
+  item = project.items[at]
+  var facts = List<Fact>()
+  if item.definition.kind == :class { facts.push(:exposed(at)) }
+  if item.definition.kind == :method and not is_special(item.definition.names[0]) {
+    facts.push(:attribute(item.definition.names[0]))
+  }
+
+  facts.map(fact => @facts.get(fact) else panic("each class and method has its fact")) + [at]
 }
 
 fn Web.node(edit self, fact: Fact) -> Size {
@@ -171,7 +179,12 @@ fn Web.link_exposed(edit self, project: Project, class: Size) {
   exposed = @node(:exposed(class))
   @link(exposed, class)
   for member in project.items[class].members {
-    @link(exposed, if project.is_class(member) { @node(:exposed(member)) } else { member })
+    // A method is reached by its name, since the call may go to an override.
+    name = project.items[member].definition.names[0]
+    @link(
+      exposed,
+      @node(if project.is_class(member) { :exposed(member) } else { :attribute(name) }),
+    )
   }
 
   for base in project.bases(class) {

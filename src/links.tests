@@ -179,7 +179,8 @@ test "a module may look itself up" {
 test "what a dotted string names is uncertain" {
   code = each("use('plugins.a.f')", "use('plugins.a:f')")
   expect uncertain(with_plugins(code)) == "plugins/a.py plugins/a.py:f"
-  expect uncertain_in("{visitor}\nuse('main.Unused')") == "Unused Unused.on_name"
+  expect uncertain_in("{visitor}\nuse('main.Unused')")
+    == "Visitor.on_name Unused Unused.on_name helper"
   expect uncertain_in("{visitor}\nprint('on_top', 'example.com')") == ""
 }
 

@@ -352,6 +352,9 @@ class MentionReader:
             self.queue([ast.increment_lineno(code, node.lineno - 1)], place)
 
     def visit_FunctionDef(self, node, place):
+        # While a method is abstract, its subclasses can't do without theirs.
+        if any(last_name(decorator).startswith("abstract") for decorator in node.decorator_list):
+            self.mention_values([Reference(Root.unknown, [node.name])], node, place)
         self.queue(node.body, place._replace(scope=self.scope_of(node, place), is_setup=False))
         self.queue([*node.decorator_list, node.args], place)
         self.queue([node.returns, *getattr(node, "type_params", [])], place._replace(is_type=True))

@@ -37,8 +37,7 @@ pub fn sweep(project: Project, entry_points: [Text]) -> Findings {
 }
 
 fn starts_of(project: Project, web: Web, entry: entries.Entry) -> List<Size> {
-  entry.files
-    + entry.named.map(item => if project.is_class(item) { web.exposed(item) } else { item })
+  entry.files + entry.named.flat_map(item => web.used_from_outside(project, item))
 }
 
 fn explain(project: Project, causes: Map<Size, Doubt>) -> List<Uncertain> {

@@ -47,6 +47,26 @@ test "a dead method goes with the dead code that uses its name" {
   expect ranked([("main.py", code)], ["main.py"]) == ["2: A.b f", "1: g", "1: h"]
 }
 
+const shapes = """
+  import abc
+  class Shape(abc.ABC):
+      @abc.abstractmethod
+      def area(self): pass
+  class Square(Shape):
+      def area(self): pass
+  Square()
+  """
+
+test "an override can't be deleted without its abstract method" {
+  expect ranked([("main.py", shapes)], ["main.py"]) == ["3: Shape.area Square.area"]
+}
+
+test "a call from outside may go to an override" {
+  code = shapes.replace("@abc.abstractmethod", "")
+  entry: Text = each("main:Shape", "main:Shape.area")
+  expect ranked([("main.py", code)], [entry]).is_empty()
+}
+
 // The model's programs have functions f0 to f5, with the even ones in m0.py and the odd in m1.py.
 const function_count = 6
 
