@@ -52,7 +52,7 @@ test "prints the batches, largest first" with scenarios {
     }
 
     expect run_command("shop app:forgotten util:Old")
-      == CommandResult { stdout: "Nothing is dead.\n" }
+      == CommandResult { stdout: "Nothing is known to be dead.\n" }
   })
 }
 
@@ -73,7 +73,7 @@ test "a script needs no extension" with scenarios {
   with_shop(() => {
     write_file("shop/bin/run", "#!/usr/bin/env python3\nfrom app import forgotten\n")
     expect run_command("shop app.py").stdout.contains("bin/run     whole file")
-    expect run_command("shop bin/run util:Old").stdout == "Nothing is dead.\n"
+    expect run_command("shop bin/run util:Old").stdout == "Nothing is known to be dead.\n"
   })
 }
 
@@ -94,7 +94,7 @@ test "a file that can't be parsed stops the sweep only if it may run" with scena
       Uncertain, and so in no batch:
         ancient.py  whole file  not reached, but can't be read: line 1: invalid syntax
 
-      Nothing is dead.
+      Nothing is known to be dead. 1 uncertain.
 
       """
 
@@ -117,7 +117,7 @@ test "what's uncertain is listed with its reason, and isn't counted" with scenar
       Uncertain, and so in no batch:
         util.py:2  function pad  computed lookup at app.py:3
 
-      2 dead in 1 batch, 2 lines to remove.
+      2 dead in 1 batch, 2 lines to remove. 1 uncertain.
 
       """
   })

@@ -35,10 +35,12 @@ fn row(project: Project, at: Size) -> List<Text> {
 }
 
 fn summary(findings: Findings) -> Text {
-  if findings.batches.is_empty() { return "Nothing is dead.\n" }
+  count = findings.uncertain.size
+  uncertain = if count == 0 { "" } else { " {count.with_commas()} uncertain." }
+  if findings.batches.is_empty() { return "Nothing is known to be dead.{uncertain}\n" }
 
   items = findings.batches.sum(batch => batch.items.size)
   batches = findings.batches.size.with_noun("batch", "batches")
   lines = findings.batches.sum(batch => batch.line_count).with_noun("line")
-  "{items.with_commas()} dead in {batches}, {lines} to remove.\n"
+  "{items.with_commas()} dead in {batches}, {lines} to remove.{uncertain}\n"
 }
