@@ -13,11 +13,10 @@ pub fn labels(item_count: Size, links: [Link], verdicts: [Verdict]) -> List<u32>
 // The pairs of dead nodes that have to go together.
 fn ties(item_count: Size, links: [Link], verdicts: [Verdict]) -> List<(Int, Int)> {
   items = List.filled_by(item_count, item => Size(item))
-  sure = links.filter(link => link.is_sure)
-  is_mentioned = reach.search(verdicts.size, sure, items).is_reached
+  is_mentioned = reach.search(verdicts.size, links, items).is_reached
 
   var edges = List<(Int, Int)>()
-  for link in sure {
+  for link in links {
     if verdicts[link.to] != :dead or not is_mentioned[link.from] or not is_mentioned[link.given] {
       continue
     }

@@ -10,11 +10,11 @@ test "dead items are together if one mentions the other, or both mention a third
   expect are_together([plain(each(1, 2), 3), plain(3, 1), plain(3, 2)])
   expect are_together([plain(1, 3), plain(2, 3)])
   expect are_together([plain(1, 4), plain(4, 5), plain(5, 2)])
+  expect are_together([Link { ..plain(1, 2), is_sure: false }])
 }
 
-test "a live item, a doubtful link or a fact that leads nowhere doesn't join them" {
+test "a live item or a fact that leads nowhere doesn't join them" {
   expect not are_together([plain(0, 3), plain(1, 3), plain(2, 3)])
-  expect not are_together([Link { ..plain(1, 2), is_sure: false }])
   expect not are_together([plain(1, 4), plain(2, 4)])
   expect not are_together([plain(4, 1), plain(4, 2)])
 }

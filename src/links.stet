@@ -80,6 +80,13 @@ pub fn Web.used_from_outside(self, project: Project, at: Size) -> List<Size> {
   facts.map(fact => @facts.get(fact) else panic("each class and method has its fact")) + [at]
 }
 
+// Leaves out the lookups that could find any method or any module. A single one of those in dead
+// code would join all of the batches into one.
+pub fn Web.aimed_links(self) -> List<Link> {
+  blind = [Fact.attribute_like("*"), Fact.module_like("*.*")].filter_map(fact => @facts.get(fact))
+  @links.filter(link => not blind.has(link.from))
+}
+
 fn Web.node(edit self, fact: Fact) -> Size {
   next = @node_count()
   @facts.get_or_insert(fact, next)

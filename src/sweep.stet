@@ -32,7 +32,7 @@ pub fn sweep(project: Project, entry_points: [Text]) -> Findings {
     })
   }
 
-  labels = batches.labels(web.item_count, web.links, verdicts)
+  labels = batches.labels(web.item_count, web.aimed_links(), verdicts)
   Findings { batches: rank(project, gather(verdicts[..web.item_count], labels)), uncertain }
 }
 

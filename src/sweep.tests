@@ -47,6 +47,14 @@ test "a dead method goes with the dead code that uses its name" {
   expect ranked([("main.py", code)], ["main.py"]) == ["2: A.b f", "1: g", "1: h"]
 }
 
+test "a dead lookup goes with what it aims at, but not with everything" {
+  code = "def on_a(): pass\ndef f(x): globals()['on_' + x]"
+  expect ranked([("main.py", code)], ["main.py"]) == ["2: on_a f"]
+
+  blind = "class A:\n  def b(self): pass\ndef f(x): getattr(__import__(x), x)\nA()"
+  expect ranked([("main.py", blind), ("a.py", "#")], ["main.py"]) == ["1: A.b", "1: f", "1: a.py"]
+}
+
 const shapes = """
   import abc
   class Shape(abc.ABC):
