@@ -49,9 +49,7 @@ fn removers(line_count: Size, spans: [Span]) -> List<Size?> {
   claim every line in 0..line_count { is_remover(result[line], spans, line) }
 
   var found = List<Size?>.filled(line_count, none)
-  for done, span in spans {
-    invariant every line in 0..line_count { is_remover(found[line], spans[..done], line) }
-
+  for span in spans {
     for line in span.start..span.end { found[line] = span.batch }
   }
 

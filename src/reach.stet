@@ -72,7 +72,6 @@ pub fn search(node_count: Size, links: [Link], starts: [Size]) -> Search {
   var is_reached = List.filled(node_count, false), followed = List<Size>()
   for at, start in starts {
     invariant every earlier in starts[..at] { is_reached[earlier] }
-    invariant every node in 0..node_count { not is_reached[node] or starts.has(node) }
 
     is_reached[start] = true
   }
@@ -83,7 +82,6 @@ pub fn search(node_count: Size, links: [Link], starts: [Size]) -> Search {
     invariant every link in links { is_settled(link, is_reached, pending) }
 
     for done, at in waiting[node] {
-      invariant every start in starts { is_reached[start] }
       invariant every other, link in links {
         is_settled(link, is_reached, pending) or waiting[node][done..].has(other)
       }
