@@ -37,7 +37,7 @@ longer used and sweep again, since an import keeps what it names alive.
 | Entry point | What's in use |
 |-|-|
 | `app.py` or `shop.cli` | The top-level code of that file or module |
-| `shop.cli:main`, `till.py:Till.open` | That, and the definition. For a class, all of its methods too |
+| `shop.cli:main`, `shop/till.py:Till.open` | That, and the definition. For a class, all of its methods too |
 | `'shop:*'` | Every name that the module defines or imports, as for a library |
 | `'tests/*.py:[tT]est*'` | Whatever matches. A `*` matches slashes too |
 
