@@ -122,3 +122,133 @@ test "what's uncertain is listed with its reason, and isn't counted" with scenar
       """
   })
 }
+
+fn report_of(arguments: Str) -> Text {
+  ended = run_command(arguments)
+  expect ended.exit_code == 0 and ended.stderr == ""
+  ended.stdout
+}
+
+test "functions that import and call only each other are dead together" with scenarios {
+  scenarios.run(main, autostart: false, () => {
+    write_file("proj/app.py", "import a\na.live()\n")
+    write_file("proj/a.py", "from b import pong\ndef live(): print(1)\ndef ping(): pong()\n")
+    write_file("proj/b.py", "import a\ndef pong(): a.ping()\n")
+    expect report_of("proj app.py") == """
+      Batch 1: 2 lines
+        a.py:1  import pong
+        a.py:3  function ping
+        b.py:2  function pong
+
+      2 dead in 1 batch, 2 lines to remove.
+
+      """
+  })
+}
+
+test "each name in an import goes with its own target" with scenarios {
+  scenarios.run(main, autostart: false, () => {
+    write_file(
+      "proj/app.py",
+      """
+        from util import (
+            used,
+            to_xml as xml,
+            LIMIT,
+        )
+        def export():
+            return xml()
+        used()
+        """,
+    )
+    write_file(
+      "proj/util.py",
+      """
+        LIMIT = 5
+        def used(): pass
+        def to_xml():
+            return escape()
+        def escape(): pass
+        """,
+    )
+    expect report_of("proj app.py") == """
+      Batch 1: 5 lines
+        app.py:3     import to_xml as xml
+        app.py:6-7   function export
+        util.py:3-4  function to_xml
+        util.py:5    function escape
+
+      Batch 2: 1 line
+        app.py:4   import LIMIT
+        util.py:1  constant LIMIT
+
+      4 dead in 2 batches, 6 lines to remove.
+
+      """
+  })
+}
+
+test "imports are listed through a package, but not in a dead file" with scenarios {
+  scenarios.run(main, autostart: false, () => {
+    write_file("proj/app.py", "from shop import pay, refund, fee\npay()\n")
+    write_file("proj/old.py", "from shop import refund\nrefund()\n")
+    write_file("proj/shop/__init__.py", "from .till import pay, refund, fee\n")
+    write_file("proj/shop/till.py", "def pay(): fee()\ndef refund(): pass\ndef fee(): pass\n")
+    expect report_of("proj app.py") == """
+      Batch 1: 3 lines
+        app.py:1            import refund
+        old.py              whole file
+        shop/__init__.py:1  import refund
+        shop/till.py:2      function refund
+
+      2 dead in 1 batch, 3 lines to remove.
+
+      """
+    expect report_of("proj app.py shop:*") == """
+      Batch 1: 2 lines
+        old.py  whole file
+
+      1 dead in 1 batch, 2 lines to remove.
+
+      """
+  })
+}
+
+test "a lookup may use an import, and one in a try or a function is a use" with scenarios {
+  scenarios.run(main, autostart: false, () => {
+    write_file(
+      "proj/app.py",
+      """
+        from util import cmd_a, spare
+        try:
+            from util import probe
+        except ImportError:
+            print("old")
+        def main(name):
+            from util import inner
+            globals()["cmd_" + name]()
+        main("a")
+        """,
+    )
+    write_file(
+      "proj/util.py",
+      """
+        def cmd_a(): pass
+        def spare(): pass
+        def probe(): pass
+        def inner(): pass
+        """,
+    )
+    expect report_of("proj app.py") == """
+      Batch 1: 1 line
+        app.py:1   import spare
+        util.py:2  function spare
+
+      Uncertain, and so in no batch:
+        util.py:1  function cmd_a  computed lookup at app.py:8
+
+      1 dead in 1 batch, 1 line to remove. 1 uncertain.
+
+      """
+  })
+}
