@@ -10,6 +10,7 @@ import re
 import shutil
 import subprocess
 import sys
+from collections import Counter
 from pathlib import Path
 
 MODULES = ["app", "lib.a", "lib.b", "lib.c"]
@@ -39,6 +40,14 @@ USES = [
     "importlib.import_module('MODULE' + str()).fN()",
 ]
 
+# Ways to import a NAME at the top of a file.
+IMPORTS = [
+    "from MODULE import NAME",
+    "from MODULE import visit, NAME",
+    "from MODULE import NAME as NAME_again",
+    "if visit: from MODULE import NAME",
+]
+
 TRACE = """
 seen, registered = [], []
 def visit(n):
@@ -52,18 +61,41 @@ def register(function):
 
 def make_project(rng):
     homes = [rng.choice(MODULES) for _ in range(THING_COUNT)]
+    code = {module: "import abc, functools, importlib\nfrom probe import *\n" for module in [*MODULES, "main"]}
+    imports = dict.fromkeys(code, "")  # They follow the definitions, so that cycles do no harm.
 
-    def uses(count):
-        chosen = rng.sample(range(THING_COUNT), count)
-        return "; ".join(rng.choice(USES).replace("N", str(n)).replace("MODULE", homes[n]) for n in chosen) or "pass"
+    def import_line(module, name):
+        line = rng.choice(IMPORTS).replace("MODULE", module).replace("NAME", name)
+        return line + "\n", line.split()[-1]
 
-    code = {module: "import abc, functools, importlib\nfrom probe import *\n" for module in MODULES}
+    def share(n, user):
+        """Imports thing N at the top of a file, perhaps by way of others, and returns its name there."""
+        module, name = homes[n], f"f{n}"
+        for _ in range(rng.randrange(3)):
+            line, name = import_line(module, name)
+            module = f"relay{len(code)}"
+            code[module] = "from probe import *\n" + line
+        line, name = import_line(module, name)
+        imports[user] += line
+        return name
+
+    def use(n, user):
+        if rng.randrange(3) == 0:
+            return share(n, user) + "()"
+        return rng.choice(USES).replace("N", str(n)).replace("MODULE", homes[n])
+
+    def uses(count, user):
+        return "; ".join(use(n, user) for n in rng.sample(range(THING_COUNT), count)) or "pass"
+
     for n, home in enumerate(homes):
-        code[home] += rng.choice(DEFINITIONS).replace("N", str(n)).replace("BODY", uses(rng.randrange(3))) + "\n"
+        code[home] += rng.choice(DEFINITIONS).replace("N", str(n)).replace("BODY", uses(rng.randrange(3), home)) + "\n"
+    for user in "main", rng.choice(MODULES):
+        share(rng.randrange(THING_COUNT), user)  # Nothing uses these.
+    code["main"] += f"def main():\n    {uses(1, 'main')}\n"
 
-    files = {module.replace(".", "/") + ".py": text for module, text in code.items()}
-    main = f"import importlib\nfrom probe import *\ndef main():\n    {uses(1)}\nmain()\nfor f in registered: f()\nprint(seen)\n"
-    return {**files, "lib/__init__.py": "", "probe.py": TRACE, "main.py": main}
+    files = {module.replace(".", "/") + ".py": text + imports.get(module, "") for module, text in code.items()}
+    files["main.py"] += "main()\nfor f in registered: f()\nprint(seen)\n"
+    return {**files, "lib/__init__.py": "", "probe.py": TRACE}
 
 
 def write(files):
@@ -83,16 +115,20 @@ def run(files):
 
 
 def sweep(files, *entry_points):
-    """Returns each batch's line count, and its items as (path, first line, last line, name)."""
+    """Returns each batch's line count, its items as (path, first line, last line, name), and its
+    imports as (path, line, name)."""
     write(files)
     report = output_of(os.environ["PROGRAM"], "project", *entry_points)
     batches = []
     for count, rows in re.findall(r"^Batch \d+: (\d+) lines?\n((?:  .*\n)+)", report, re.M):
-        items = []
-        for path, first, last, name in re.findall(r"  ([^: ]+):?(\d*)-?(\d*) +\w+ (.*)\n", rows):
-            whole = (path, 1, files[path].count("\n"), None)
-            items.append((path, int(first), int(last or first), name) if first else whole)
-        batches.append((int(count), items))
+        items, imports = [], []
+        for path, first, last, kind, name in re.findall(r"  ([^: ]+):?(\d*)-?(\d*) +(\w+) (.*)\n", rows):
+            if kind == "import":
+                imports.append((path, int(first), name))
+            else:
+                whole = (path, 1, files[path].count("\n"), None)
+                items.append((path, int(first), int(last or first), name) if first else whole)
+        batches.append((int(count), items, imports))
     return batches
 
 
@@ -100,9 +136,13 @@ def lines_of(items):
     return {(path, line) for path, first, last, _ in items for line in range(first, last + 1)}
 
 
-def delete(files, items):
+def delete(files, items, imports):
     """Puts `pass` where each outermost item was, in case that leaves its block empty."""
     kept = {path: text.splitlines() for path, text in files.items()}
+    for path, line, name in imports:
+        start, module, names = re.fullmatch(r"(.*)from (\S+) import (.*)", kept[path][line - 1]).groups()
+        left = ", ".join(other for other in names.split(", ") if other != name)
+        kept[path][line - 1] = start + (f"from {module} import {left}" if left else f"import {module}")
     for path, first, last, _ in sorted(items, key=lambda item: item[2] - item[1]):
         if last >= first:
             indent = re.match(" *", files[path].splitlines()[first - 1])[0]
@@ -116,12 +156,13 @@ def check(seed):
     files = make_project(rng)
     expected = run(files)
     batches = sweep(files, "main.py")
-    dead = [item for _, items in batches for item in items]
-    assert sum(count for count, _ in batches) == len(lines_of(dead))
+    dead = [item for _, items, _ in batches for item in items]
+    all_imports = {row for _, _, imports in batches for row in imports}
+    assert sum(count for count, _, _ in batches) == len(lines_of(dead))
 
-    for count, items in [*batches, (len(lines_of(dead)), dead)]:
+    for count, items, imports in [*batches, (len(lines_of(dead)), dead, all_imports)]:
         assert count == len(lines_of(items)), items
-        left = delete(files, items)
+        left = delete(files, items, imports)
         assert run(left) == expected, items
 
         # Every name but __init__ belongs to one thing here, so a plain search finds its mentions.
@@ -129,15 +170,16 @@ def check(seed):
         assert not [name for _, _, _, name in items if name and name.split(".")[-1] in words], items
 
     more = sweep(files, "main.py", rng.choice(MODULES) + rng.choice(["", ":*"]))
-    assert {item for _, items in more for item in items} <= set(dead)
-    return len(dead)
+    assert {item for _, items, _ in more for item in items} <= set(dead)
+    return Counter(dead=len(dead), imports=len(all_imports))
 
 
-dead_count = 0
+totals = Counter()
 for seed in range(int(sys.argv[1]) if len(sys.argv) > 1 else 40):
     try:
-        dead_count += check(seed)
+        totals += check(seed)
     except Exception:
         print(f"seed {seed} failed", file=sys.stderr)
         raise
-assert dead_count > 200, "too little was dead for this to show much"
+assert totals["dead"] > 200, "too little was dead for this to show much"
+assert totals["imports"] > 40, "too few imports were listed for this to show much"

@@ -1,0 +1,111 @@
+// Compares the printed batches with a model of functions that are shared by imports.
+import graph
+import ./helpers { project_of }
+
+// Function fN is in file m(N % 3), and each file is imported.
+const function_count = 6
+
+type Function = Int where 0 <= it < function_count
+type FileNumber = Int where 0 <= it < 3
+type Standing = at_top | in_if | in_else | in_try
+type User = nobody | function(Function) | exports | entry_point | lookup
+
+// The import at position N binds the name gN.
+data Shared {
+  file: FileNumber,
+  target: Function,
+  is_relayed: Bool,  // It takes the function from the last import of it, if there's one.
+  standing: Standing,
+  user: User,
+}
+
+fn import_code(imports: [Shared], at: Size) -> Text {
+  it = imports[at]
+  earlier = imports[..at].find_last_where(other => other.target == it.target)
+  line = if it.is_relayed and earlier is some(relay) {
+    "from m{imports[relay].file} import g{relay} as g{at}"
+  } else {
+    "from m{it.target % 3} import f{it.target} as g{at}"
+  }
+
+  match it.standing {
+    :at_top => "{line}\n"
+    :in_if => "if x: {line}\n"
+    :in_else => "if x: pass\nelse:\n  {line}\n"
+    :in_try => "try: {line}\nexcept ImportError: pass\n"
+  }
+}
+
+fn file_code(file: Int, imports: [Shared]) -> Text {
+  var code = "import m0, m1, m2\n__all__ = []\n"
+  for at, it in imports {
+    if it.file != file { continue }
+    code.add(import_code(imports, at))
+    if it.user is :exports { code.add("__all__.append('g{at}')\n") }
+    if it.user is :lookup { code.add("globals()[x + 'g{at}']\n") }
+  }
+
+  for function in file..function_count by 3 {
+    code.add("def f{function}(): pass")
+    for at, it in imports {
+      if it.user != :function(function) { continue }
+      code.add(if it.file == file { "; g{at}()" } else { "; m{it.file}.g{at}()" })
+    }
+
+    code.add("\n")
+  }
+
+  code
+}
+
+// Each batch's rows, without their places.
+fn printed_batches(imports: [Shared]) -> List<Text> {
+  code = List.filled_by(3, file => file_code(file, imports))
+  project = project_of([("m0.py", code[0]), ("m1.py", code[1]), ("m2.py", code[2])])
+  var entry_points: List<Text> = ["m0.py"]
+  for at, it in imports {
+    if it.user is :entry_point { entry_points.push("m{it.file}:g{at}") }
+  }
+
+  text = render(project, sweep.sweep(project, entry_points))
+  text.split_text("\n\n").filter(part => part.starts_with("Batch")).map(part => {
+    part.lines()[1..].map(line => line.words().list()[1..].join(" ")).sorted().join(", ")
+  })
+}
+
+fn expected_batches(imports: [Shared]) -> List<Text> {
+  var used = List<Function>(), calls = List<(Function, Function)>()
+  for it in imports {
+    if it.user is :function(caller) { calls.push((caller, it.target)) }
+    if it.standing == :in_try or it.user is :exports | :entry_point | :lookup {
+      used.push(it.target)
+    }
+  }
+
+  kept = reached(used, calls)
+  among_dead = calls.filter(((_, to)) => not kept.has(to))
+  either_way = among_dead + among_dead.map(((from, to)) => (to, from))
+  var expected = List<Text>()
+  for function in 0..function_count {
+    if kept.has(function) { continue }
+    batch = reached([function], either_way)
+    var rows = batch.keys().map(it => "function f{it}")
+    for at, it in imports {
+      if batch.has(it.target) {
+        rows.push(import_code(imports, at).words().list().last_items(4).join(" "))
+      }
+    }
+
+    expected.push_unique(rows.sorted().join(", "))
+  }
+
+  expected
+}
+
+fn reached(starts: [Function], calls: [(Function, Function)]) -> Set<Function> {
+  graph.reachable(starts, from => calls.filter(call => call.0 == from).map(call => call.1))
+}
+
+test "an import keeps its target only as alive as what uses the name" (imports: List<Shared>) {
+  expect printed_batches(imports).sorted() == expected_batches(imports).sorted()
+}
