@@ -27,8 +27,29 @@ Uncertain, and so in no batch:
 5 dead in 2 batches, 9 lines to remove. 5 uncertain.
 ```
 
-If a deletion leaves a class or an `if` empty, put `pass` there. Then remove the imports that are no
-longer used and sweep again, since an import keeps what it names alive.
+If a deletion leaves a class or an `if` empty, put `pass` there.
+
+## Imports
+
+Importing a name isn't using it. A name in a `from M import name` at the top of a file, or in an `if`
+there, keeps its target only as alive as the code that uses the name. Anywhere else, as in a `try`, a
+function or a class, an import is a mention by the code around it.
+
+A batch lists each such import that leads to one of its definitions, except in a file that's dead as
+a whole. A row such as `app.py:3  import to_xml as xml` means "take this name out of the import", and
+adds nothing to the counts. Where no name would be left, put a plain import of M there, so that it
+still runs:
+
+| In place of | Put |
+|-|-|
+| `from shop.till import pay` | `import shop.till` |
+| `from .till import pay` | `from . import till` |
+| `from ..shop.till import pay` | `from ..shop import till` |
+| `from . import pay` or `from .. import pay` | `pass`, since that package is already imported |
+
+If `shop` or `till` already means something else in that file, or in one that imports `*` from it,
+run the module without giving it a name: `__import__("shop.till")`, or for `.till`,
+`__import__("till", globals(), level=1)`, with a level for each leading dot.
 
 ## Entry points
 
@@ -73,9 +94,10 @@ For any set of links:
 ## What's only tested
 
 Finding the definitions, their lines and their links is only tested. So are reading the folder and
-the entry points, choosing which batch a definition goes in, passing results from one proved step to
-the next, and printing. The tests compare batches with a plain model. They also delete each batch
-from random projects, and have Python show that what's left still does the same.
+the entry points, choosing which batch a definition goes in and which imports go with it, passing
+results from one proved step to the next, and printing. The tests compare batches with plain models.
+They also delete each batch, with its imports, from random projects, and have Python show that
+what's left still does the same.
 
 That it only reads the folder is enforced as it runs, by the limits in package.stet. It gets through
 about 20,000 lines a second.

@@ -2,7 +2,7 @@
 // can't change the links.
 import glob
 import ./effects
-import ./outline { LineNumber, Mention, Pattern }
+import ./outline { Import, ImportedName, LineNumber, Mention, Pattern }
 import ./project { Meaning, Project, Resolution }
 import ./reach { Link }
 
@@ -39,10 +39,14 @@ pub type Fact =
   | subclasses_of(Size)  // That's so, and this class is alive.
   | guess(Size, Doubt)  // A doubt that the node raises. Only a link to one of these isn't sure.
 
+// A name that's imported without keeping its targets alive. It has to go when any of them does.
+pub data WeakImport { file: Size, line: LineNumber, name: ImportedName, targets: List<Size> }
+
 // The first nodes are the project's items, and the facts come after them.
 pub type Web {
   pub readonly item_count: Size,
   pub readonly links: List<Link> = [],
+  pub readonly weak_imports: List<WeakImport> = [],  // In the order that they're written.
   facts: Map<Fact, Size> = Map(),
   doubts: Map<Size, Doubt> = Map(),  // For the node of each guess.
 }
@@ -80,11 +84,19 @@ pub fn Web.used_from_outside(self, project: Project, at: Size) -> List<Size> {
   facts.map(fact => @facts.get(fact) else panic("each class and method has its fact")) + [at]
 }
 
-// Leaves out the lookups that could find any method or any module. A single one of those in dead
-// code would join all of the batches into one.
-pub fn Web.aimed_links(self) -> List<Link> {
+// The links that put dead items in one batch.
+pub fn Web.joining_links(self, project: Project) -> List<Link> {
+  // These could find any method or any module, so one in dead code would join all of the batches.
   blind = [Fact.attribute_like("*"), Fact.module_like("*.*")].filter_map(fact => @facts.get(fact))
-  @links.filter(link => not blind.has(link.from))
+  var joining = @links.filter(link => not blind.has(link.from))
+
+  // A dead file's imports aren't taken out, so it has to go with what they lead to.
+  for weak in @weak_imports {
+    from = project.files[weak.file].item
+    for to in weak.targets { joining.push(Link { from, given: from, to }) }
+  }
+
+  joining
 }
 
 fn Web.node(edit self, fact: Fact) -> Size {
@@ -224,9 +236,14 @@ fn Web.link_mention(edit self, project: Project, from: Size, mention: Mention) {
   file = project.items[from].file
   match mention.use {
     :value(reference) => @link_value(from, project.resolve(file, reference))
-    :imported(target) => {
-      for module in project.loaded_by(file, target.module) { @link(from, @node(:loaded(module))) }
-      @link_names(from, project.resolve_import(file, target))
+    :imported(target) => for item in @link_loading(project, from, target) { @link(from, item) }
+    :top_import(name) => {
+      targets = @link_loading(project, from, name.target())
+      if is_special(name.new_name else name.member) or project.may_run_submodule(file, name) {
+        for item in targets { @link(from, item) }
+      } else {
+        @weak_imports.push(WeakImport { file, line: mention.line, name, targets })
+      }
     }
     :lookup(reference, pattern) => {
       holder = project.resolve(file, reference)
@@ -256,6 +273,17 @@ fn Web.link_mention(edit self, project: Project, from: Size, mention: Mention) {
     :quoted(parts) =>
       @link_quoted(project, from, parts, Doubt { reason: :quoted, file, line: mention.line })
   }
+}
+
+// Links to all that an import needs but the definitions that it names, and returns those.
+fn Web.link_loading(edit self, project: Project, from: Size, target: Import) -> List<Size> {
+  file = project.items[from].file
+  for module in project.loaded_by(file, target.module) { @link(from, @node(:loaded(module))) }
+  var named = project.resolve_import(file, target)
+  items = named.meanings.filter_map(meaning => if meaning is :item(item) { item } else { none })
+  named.meanings.retain(meaning => meaning is not :item(_))
+  @link_names(from, named)
+  items
 }
 
 // A library may be handed such a string, and then use what it names in any way.

@@ -54,12 +54,52 @@ test "a class keeps its bases alive, and so does a file its special names" {
   expect dead_in("__version__ = 1\nclass A: pass\nclass B(A): pass\nclass C(A): pass\nB") == "C"
 }
 
-test "an import keeps alive what it names, and the top-level code that it runs" {
-  expect dead([("main.py", "from a import f"), ("a.py", f_and_g)]) == "a.py:g"
+test "an import keeps alive the top-level code that it runs" {
+  expect dead([("main.py", "from a import f"), ("a.py", "{f_and_g}\ng()")]) == "a.py:f"
   expect dead([("main.py", "import a"), ("a.py", "{f_and_g}\ng()")]) == "a.py:f"
   expect dead([("main.py", "from a import *"), ("a.py", "{f_and_g}\n__all__ = ['f']")]) == "a.py:g"
   expect dead([("main.py", "def h(): import a"), ("a.py", "{f_and_g}\ng()")])
     == "h a.py a.py:f a.py:g"
+}
+
+test "any use of an imported name keeps its target" {
+  code = each(
+    "from b import h\nh",
+    "from b import h\ndel h",
+    "from b import h\nx: 'h'",
+    "from b import h\neval(x)",
+    "from b import *\nh",
+    "import b\nid(b).h",
+    "import b\ngetattr(b, 'h' + x)",
+    "patch('b.h')",
+    "from b import h as __getattr__",
+  )
+  expect dead([("main.py", code), ("a.py", f_and_g), ("b.py", "from a import f as h, g")])
+    == "a.py:g"
+}
+
+test "an import is a mention unless only ifs surround it" {
+  code = each(
+    "try:\n  if x: from a import f\nexcept E: pass",
+    "try: pass\nexcept E: from a import f",
+    "with x: from a import f",
+    "for x in y: from a import f",
+    "match x:\n  case 1: from a import f",
+    "def h():\n  if x: from a import f\nh",
+    "def h():\n  global f\n  from a import f\nh",
+    "class A: from a import f\nA",
+  )
+  expect dead([("main.py", code), ("a.py", f_and_g)]) == "a.py:g"
+}
+
+test "an import that may be what runs a submodule has to stay, and so do its other targets" {
+  code = each("", "if x: f = None", "from . import f\ndef f(): pass")
+  expect dead([("main.py", "from p import f"), ("p/__init__.py", code), ("p/f.py", "")]) == ""
+  expect dead([
+    ("main.py", "from p import f"),
+    ("p/__init__.py", "from .f import f"),
+    ("p/f.py", "def f(): pass"),
+  ]) == "p/f.py:f"
 }
 
 test "an import runs the packages on its way, even to a module that isn't Python" {

@@ -71,7 +71,7 @@ test "hidden folders, virtual environments and excluded paths are left out" with
 
 test "a script needs no extension" with scenarios {
   with_shop(() => {
-    write_file("shop/bin/run", "#!/usr/bin/env python3\nfrom app import forgotten\n")
+    write_file("shop/bin/run", "#!/usr/bin/env python3\nfrom app import forgotten\nforgotten()\n")
     expect run_command("shop app.py").stdout.contains("bin/run     whole file")
     expect run_command("shop bin/run util:Old").stdout == "Nothing is known to be dead.\n"
   })

@@ -8,7 +8,9 @@ import sys
 import warnings
 from collections import namedtuple
 
-from stet import Alias, BadSource, Call, Definition, Import, Kind, Mention, ModuleName, Outline, Reference, Root, Use
+from stet import (
+    Alias, BadSource, Call, Definition, Import, ImportedName, Kind, Mention, ModuleName, Outline, Reference, Root, Use
+)
 
 FUNCTIONS = (ast.FunctionDef, ast.AsyncFunctionDef)
 IMPORTS = (ast.Import, ast.ImportFrom)
@@ -229,6 +231,7 @@ class MentionReader:
                 self.tables[inner.get_name(), inner.get_lineno()] = inner
 
     def read(self, tree):
+        self.top_statements = {node for node, is_plain in statements(tree.body) if is_plain}
         self.queue(tree.body, Place(self.definitions[tree], Scope(None)))
         while self.pending:
             node, place = self.pending.pop()
@@ -297,8 +300,11 @@ class MentionReader:
 
     def visit_Import(self, node, place):
         scope = place.scope
-        for name, target, loaded in imports_of(node):
-            self.mention(Use.imported(loaded), node, place)
+        for item, (name, target, loaded) in zip(node.names, imports_of(node)):
+            if target.member and node in self.top_statements:
+                self.mention(Use.top_import(ImportedName(target.module, item.name, item.asname)), item, place)
+            else:
+                self.mention(Use.imported(loaded), node, place)
             name = mangled(name, scope.class_name)
             if name == "*":
                 self.star_imports.append(target.module)

@@ -17,6 +17,11 @@ pub data ModuleName { level: Size, parts: List<Text> }
 // What an import gives a name to: a module, or one member of it.
 pub data Import { module: ModuleName, member: Text? }
 
+// One of the names in `from a import b, c as d`.
+pub data ImportedName { module: ModuleName, member: Text, new_name: Text? }
+
+pub fn ImportedName.target(self) -> Import { Import { module: @module, member: @member } }
+
 pub type Root =
   | global(Text)      // A name that no function around it binds.
   | imported(Import)  // A name that an import inside a function binds.
@@ -32,6 +37,7 @@ pub type Pattern = Text
 pub type Use =
   | value(Reference)  // The code may do anything with it.
   | imported(Import)  // It has to exist, but is only given a name.
+  | top_import(ImportedName)  // The same, where only `if`s surround it, so it can be taken out.
   | lookup(Reference, Pattern)  // One of its attributes is looked up by a computed name.
   | computed_import(Pattern)  // It's relative to the file's folder if it begins with a dot.
   | quoted(List<Text>)  // A string such as "shop.cli:main", which may be a name for something.

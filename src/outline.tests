@@ -85,6 +85,7 @@ fn mentions(source: Str) -> Text {
   var shown = definitions[definitions.size - 1].mentions.map(mention => match mention.use {
     :value(reference) => show_reference(reference)
     :imported(target) => "import{show_import(target)}"
+    :top_import(name) => "top{show_import(name.target())}"
     :lookup(holder, pattern) => "{show_reference(holder)}[{pattern}]"
     :computed_import(pattern) => "import[{pattern}]"
     :quoted(parts) => "'{parts.join(".")}'"

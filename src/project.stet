@@ -1,6 +1,6 @@
 // All of a folder's definitions and modules, and what a name in one of its files may stand for.
 import graph
-import ./outline { Definition, Import, ModuleName, Outline, Reference }
+import ./outline { Definition, Import, ImportedName, ModuleName, Outline, Reference }
 
 pub data Source {
   path: Text,  // Below the folder, as in shop/till.py.
@@ -181,6 +181,17 @@ pub fn Project.modules_named(self, name: Str) -> List<Size> {
 // The modules that are run on the way to this one, even if it isn't in the project itself.
 pub fn Project.loaded_by(self, file: Size, name: ModuleName) -> List<Size> {
   @descend(file, name).map(((module, _)) => module)
+}
+
+// `from shop import till` may be what runs shop/till.py, whatever else has that name. It isn't if
+// shop itself says `from .till import till`.
+pub fn Project.may_run_submodule(self, file: Size, name: ImportedName) -> Bool {
+  @find_module(file, name.module).any(meaning => {
+    :module(at) = meaning else return false
+    child = @modules[at].children.get(name.member) else return false
+    bound = @modules[at].bindings.get(name.member) else return true
+    not bound.any(step => step is :member(source, _) and source == child)
+  })
 }
 
 fn Project.find_module(self, file: Size, name: ModuleName) -> List<Meaning> {

@@ -1,13 +1,14 @@
 // Lays out the findings for a person to read.
 import unicode
+import ./links { WeakImport }
 import ./project { Project }
-import ./sweep { Findings }
+import ./sweep { Batch, Findings }
 
 pub fn render(project: Project, findings: Findings) -> Text {
   var text = ""
   for at, batch in findings.batches {
     text.add("Batch {at + 1}: {batch.line_count.with_noun("line")}\n")
-    text.add(section(batch.items.map(item => row(project, item))))
+    text.add(section(batch_rows(project, batch)))
   }
 
   if not findings.uncertain.is_empty() {
@@ -20,6 +21,28 @@ pub fn render(project: Project, findings: Findings) -> Text {
 
 fn section(rows: [List<Text>]) -> Text {
   unicode.format_table(rows, []).lines().map(line => "  {line}\n").join("") + "\n"
+}
+
+data PlacedRow { file: Size, line: Size, cells: List<Text> }
+
+fn batch_rows(project: Project, batch: Batch) -> List<List<Text>> {
+  var rows = batch.items.map(at => {
+    item = project.items[at]
+    PlacedRow { file: item.file, line: item.definition.first_line, cells: row(project, at) }
+  })
+
+  for weak in batch.imports {
+    rows.push(PlacedRow { file: weak.file, line: weak.line, cells: import_row(project, weak) })
+  }
+
+  // The sort is stable, so the names on one line stay as they're written.
+  rows.sort_by(it => (it.file, it.line))
+  rows.map(it => it.cells)
+}
+
+fn import_row(project: Project, weak: WeakImport) -> List<Text> {
+  renaming = if weak.name.new_name is some(name) { " as {name}" } else { "" }
+  ["{project.files[weak.file].path}:{weak.line}", "import {weak.name.member}{renaming}"]
 }
 
 fn row(project: Project, at: Size) -> List<Text> {

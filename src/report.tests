@@ -1,8 +1,45 @@
-// Compares the printed batches with a model of functions that are shared by imports.
 import graph
 import ./helpers { project_of }
 
-// Function fN is in file m(N % 3), and each file is imported.
+fn report_on(files: [(Str, Str)], entry_points: [Text]) -> Text {
+  project = project_of(files)
+  render(project, sweep.sweep(project, entry_points))
+}
+
+test "rows go by file, then by line, then from left to right, and a * has none" {
+  files = [
+    ("a.py", "A = B = 1"),
+    ("b.py", "from a import *"),
+    ("c.py", "def f(): A\nfrom b import B, A; from a import A as A, \\\n  B as C\nD = C"),
+  ]
+  expect report_on(files, ["c.py"]) == """
+    Batch 1: 3 lines
+      a.py:1  constant A, B
+      c.py:1  function f
+      c.py:2  import B
+      c.py:2  import A
+      c.py:2  import A as A
+      c.py:3  import B as C
+      c.py:4  constant D
+
+    3 dead in 1 batch, 3 lines to remove.
+
+    """
+}
+
+test "a name that's bound more than once is listed with each of its dead targets" {
+  files = [
+    ("a.py", "if x:\n  F = 1\nelse:\n  from b import F"),
+    ("b.py", "F = 2"),
+    ("c.py", "from a import F"),
+  ]
+  first = "Batch 1: 1 line\n  a.py:2  constant F\n  c.py:1  import F\n\n"
+  second = "Batch 2: 1 line\n  a.py:4  import F\n  b.py:1  constant F\n  c.py:1  import F\n\n"
+  expect report_on(files, ["c"]) == "{first}{second}2 dead in 2 batches, 2 lines to remove.\n"
+  expect report_on(files, ["c", "b:F"]) == "{first}1 dead in 1 batch, 1 line to remove.\n"
+}
+
+// The model's functions are shared by imports. fN is in file m(N % 3), and each file is imported.
 const function_count = 6
 
 type Function = Int where 0 <= it < function_count
@@ -61,13 +98,12 @@ fn file_code(file: Int, imports: [Shared]) -> Text {
 // Each batch's rows, without their places.
 fn printed_batches(imports: [Shared]) -> List<Text> {
   code = List.filled_by(3, file => file_code(file, imports))
-  project = project_of([("m0.py", code[0]), ("m1.py", code[1]), ("m2.py", code[2])])
   var entry_points: List<Text> = ["m0.py"]
   for at, it in imports {
     if it.user is :entry_point { entry_points.push("m{it.file}:g{at}") }
   }
 
-  text = render(project, sweep.sweep(project, entry_points))
+  text = report_on([("m0.py", code[0]), ("m1.py", code[1]), ("m2.py", code[2])], entry_points)
   text.split_text("\n\n").filter(part => part.starts_with("Batch")).map(part => {
     part.lines()[1..].map(line => line.words().list()[1..].join(" ")).sorted().join(", ")
   })

@@ -1,11 +1,11 @@
 // Puts the pieces together: from a project and its entry points to ranked batches.
 import ./batches { Span }
 import ./entries
-import ./links { Doubt, Web }
+import ./links { Doubt, WeakImport, Web }
 import ./project { Project }
 import ./reach { Verdict }
 
-pub data Batch { items: List<Size>, line_count: Int }
+pub data Batch { items: List<Size>, line_count: Int, imports: List<WeakImport> = [] }
 
 pub data Uncertain { item: Size, reason: Text }
 
@@ -32,8 +32,15 @@ pub fn sweep(project: Project, entry_points: [Text]) -> Findings {
     })
   }
 
-  labels = batches.labels(web.item_count, web.aimed_links(), verdicts)
-  Findings { batches: rank(project, gather(verdicts[..web.item_count], labels)), uncertain }
+  labels = batches.labels(web.item_count, web.joining_links(project), verdicts)
+  var ranked = rank(project, gather(verdicts[..web.item_count], labels))
+  imports = web.weak_imports.filter(weak => verdicts[project.files[weak.file].item] != :dead)
+  importers = importers_by_item(web.item_count, imports)
+  for edit batch in ranked {
+    batch.imports = importers_of(batch.items, importers).map(at => imports[at])
+  }
+
+  Findings { batches: ranked, uncertain }
 }
 
 fn starts_of(project: Project, web: Web, entry: entries.Entry) -> List<Size> {
@@ -96,4 +103,19 @@ fn rank(project: Project, groups: [List<Size>]) -> List<Batch> {
     List.filled_by(groups.size, at => Batch { items: groups[at], line_count: counts[at] })
   ranked.sort_by(batch => -batch.line_count)
   ranked
+}
+
+// Returns, for each item, the positions of the imports that lead to it.
+fn importers_by_item(item_count: Size, imports: [WeakImport]) -> List<List<Size>> {
+  var importers = List.filled(item_count, List<Size>())
+  for at, weak in imports {
+    for item in weak.targets { importers[item].push(at) }
+  }
+
+  importers
+}
+
+// Returns the positions of the imports that lead to any of the items, in order and once each.
+fn importers_of(items: [Size], importers: [List<Size>]) -> List<Size> {
+  Set.of(items.flat_map(item => importers[item])).keys().sorted()
 }
