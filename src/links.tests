@@ -336,3 +336,9 @@ test "a library may call a well-known method on whatever it's handed" {
 test "a lookup in a standard module finds none of our methods" {
   expect uncertain_in("{visitor}\nimport logging\ngetattr(logging, y)") == ""
 }
+
+test "a name that gets into __all__ by way of a constant isn't dead" {
+  code = "NAMES = ['total']\n__all__ = NAMES + ['close']\ndef total(): pass\ndef close(): pass"
+  files = [("main.py", "from a import *"), ("a.py", code)]
+  expect dead(files) == "" and uncertain(files) == "a.py:total"
+}

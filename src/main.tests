@@ -252,3 +252,31 @@ test "a lookup may use an import, and one in a try or a function is a use" with 
       """
   })
 }
+
+test "a computed __all__ may name anything that its file defines or imports" with scenarios {
+  scenarios.run(main, autostart: false, () => {
+    write_file("proj/app.py", "from shop import *\n")
+    write_file(
+      "proj/shop.py",
+      """
+        from till import pay
+        NAMES = ["pay", "total"]
+        __all__ = NAMES + ["close"]
+        def total(): pass
+        def close(): pass
+        """,
+    )
+    write_file("proj/till.py", "def pay(): pass\ndef spare(): pass\n")
+    expect report_of("proj app.py") == """
+      Batch 1: 1 line
+        till.py:2  function spare
+
+      Uncertain, and so in no batch:
+        shop.py:4  function total  computed lookup at shop.py:3
+        till.py:1  function pay    computed lookup at shop.py:3
+
+      1 dead in 1 batch, 1 line to remove. 2 uncertain.
+
+      """
+  })
+}
