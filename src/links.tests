@@ -342,3 +342,86 @@ test "a name that gets into __all__ by way of a constant isn't dead" {
   files = [("main.py", "from a import *"), ("a.py", code)]
   expect dead(files) == "" and uncertain(files) == "a.py:total"
 }
+
+// Each way to put a list of names in `__all__`.
+fn exporting(list: Str) -> Text {
+  statement = each(
+    "__all__ = LIST",
+    "__all__: list = LIST",
+    "if x: y = __all__ = LIST",
+    "__all__ += LIST",
+    "__all__[:0] = LIST",
+    "x and __all__.extend(LIST)",
+    "def h():\n  global __all__\n  __all__ = LIST\nh",
+  )
+  "{f_and_g}\nimport os\nfrom re import __all__ as re_all\n{statement.replace("LIST", list)}"
+}
+
+test "an __all__ of written-out strings and other modules' lists keeps just what it names" {
+  code = exporting(
+    each(
+      "['f']",
+      "('f',) + ()",
+      "['f'] + os.__all__ + os.path.__all__",
+      "[*re_all, *['f']]",
+      "__all__ + ['f']",
+    )
+  )
+  expect dead_in(code) == "g" and uncertain_in(code) == ""
+}
+
+test "with anything else in it, it may name anything, and its strings are still mentions" {
+  part = each("y", "y.z", "y()", "['' + 'g g'[0]]", "[f'\{y}']", "'g g'.split()", "[n for n in y]")
+  code = exporting(each("['f'] + PART", "('f', *PART)").replace("PART", part))
+  expect dead_in(code) == "" and uncertain_in(code) == "g"
+}
+
+test "so may one that's changed in any other way" {
+  code = each(
+    "__all__.append(y)",
+    "__all__.insert(0, y)",
+    "(lambda add: add(y))(__all__.append)",
+    "__all__, x = y",
+    "for __all__ in y: pass",
+    "(__all__ := y)",
+    "from y import names as __all__",
+    "sys.modules[__name__].__all__ = y",
+    "globals()['__all__'] = y",
+    "setattr(sys.modules[__name__], '__all__', y)",
+    "class A: __all__ = y\n__all__ = A.__all__",
+    "from re import __all__ as names\nnames += y\n__all__ = names",
+  )
+  expect uncertain_in("{f_and_g}\n{code}") == "f g"
+}
+
+test "what adds no unknown name to the file's __all__ raises no doubt" {
+  code = each(
+    "__all__.insert(y, 'f')",
+    "__all__.remove(y)",
+    "__all__.sort(key=y)",
+    "print(__all__[y])",
+    "__all__: list",
+    "class A: __all__ = y\nA",
+    "def h(): __all__ = y\nh",
+  )
+  expect dead_in("{f_and_g}\n__all__ = ['f']\n{code}") == "g"
+}
+
+test "the names in another module's __all__ have to exist in the file that borrows it" {
+  code = each(
+    "import b\n__all__ = b.__all__",
+    "from b import __all__",
+    "from b import __all__ as names\n__all__ = names + []",
+  )
+  main = "{f_and_g}\n{code}"
+  relay = ("b.py", "from a import *\nfrom a import __all__")
+  written = [("main.py", main[..]), ("a.py", "{f_and_g}\n__all__ = ['f']"), relay]
+  expect dead(written) == "g a.py:g" and uncertain(written) == ""
+  expect uncertain([("main.py", main), ("a.py", "{f_and_g}\n__all__ = ['f', y]"), relay])
+    == "g a.py:g"
+}
+
+test "one file may add to another's __all__" {
+  files = [("main.py", "{f_and_g}\nimport a\na.__all__ += ['f', y]"), ("a.py", f_and_g)]
+  expect dead(files) == "f g" and uncertain(files) == "a.py:g"
+}

@@ -39,6 +39,12 @@ test "a name that's bound more than once is listed with each of its dead targets
   expect report_on(files, ["c", "b:F"]) == "{first}1 dead in 1 batch, 1 line to remove.\n"
 }
 
+test "the doubt about __all__ is at its statement's first line" {
+  statement = each("__all__ = [\n  y]", "x and (\n  __all__.append(y))")
+  expect report_on([("a.py", "A = 1\n{statement}")], ["a"])
+    .contains("a.py:1  constant A  computed lookup at a.py:2\n")
+}
+
 // The model's functions are shared by imports. fN is in file m(N % 3), and each file is imported.
 const function_count = 6
 

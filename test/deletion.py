@@ -48,6 +48,17 @@ IMPORTS = [
     "if visit: from MODULE import NAME",
 ]
 
+# Ways to put a NAME in `__all__`. The module `listed` has it in its own.
+EXPORTS = [
+    "__all__ = ['NAME']",
+    "names = ['NAME']\n__all__ = names + []",
+    "__all__ = 'NAME visit'.split()",
+    "__all__ = []\nfor name in ['NAME']: __all__.append(name)",
+    "__all__ = []\n__all__ += [name for name in dir() if name[:1] == 'f']",
+    "import listed\n__all__ = listed.__all__",
+    "from listed import __all__",
+]
+
 TRACE = """
 seen, registered = [], []
 def visit(n):
@@ -61,7 +72,7 @@ def register(function):
 
 def make_project(rng):
     homes = [rng.choice(MODULES) for _ in range(THING_COUNT)]
-    code = {module: "import abc, functools, importlib\nfrom probe import *\n" for module in [*MODULES, "main"]}
+    code = dict.fromkeys([*MODULES, "api", "main"], "import abc, functools, importlib\nfrom probe import *\n")
     imports = dict.fromkeys(code, "")  # They follow the definitions, so that cycles do no harm.
 
     def import_line(module, name):
@@ -91,10 +102,13 @@ def make_project(rng):
         code[home] += rng.choice(DEFINITIONS).replace("N", str(n)).replace("BODY", uses(rng.randrange(3), home)) + "\n"
     for user in "main", rng.choice(MODULES):
         share(rng.randrange(THING_COUNT), user)  # Nothing uses these.
+    exported = share(rng.randrange(THING_COUNT), "api")
+    imports["api"] += rng.choice(EXPORTS).replace("NAME", exported) + "\n"
+    code["listed"] = f"{exported} = None; __all__ = ['{exported}']\n"
     code["main"] += f"def main():\n    {uses(1, 'main')}\n"
 
     files = {module.replace(".", "/") + ".py": text + imports.get(module, "") for module, text in code.items()}
-    files["main.py"] += "main()\nfor f in registered: f()\nprint(seen)\n"
+    files["main.py"] += "from api import *\nmain()\nfor f in registered: f()\nprint(seen)\n"
     return {**files, "lib/__init__.py": "", "probe.py": TRACE}
 
 
