@@ -39,6 +39,9 @@
 - A module's own functions are matched by name, like methods, once the module is used as a value.
 - Names such as `__init__` are alive with their class or file, as is what a file imports under such
   a name. The names in `__all__`, and types in quotes, are mentions.
+- An `__all__` is written out if only lists, tuples, sets, `+` and `*` put it together, so `sorted(…)`
+  makes it computed. A package's computed `__all__` may name its submodules too.
+- Where a file's `__all__` takes in another module's, the names in that are mentions in both files.
 - An abstract method mentions its own name, so its overrides stay as long as it does.
 - A decorator, or a call that a definition makes on import, makes it uncertain unless it's a standard
   one that only makes a value. src/effects.stet lists those, and the methods that libraries call.

@@ -75,6 +75,11 @@ Something is uncertain, and in no batch, if it may be used without a plain menti
 that's made on import, or a base class from a library. Each comes with a line that raised the doubt.
 A live `exec` can leave a whole project uncertain.
 
+The strings that are written out in `__all__` are mentions. Where it's set or extended from anything
+but those and other modules' `__all__`, as in `__all__ = NAMES + ["close"]`, the value isn't worked
+out. That's a computed lookup of any name that the file defines or imports, so none of them is called
+dead. It can't see what a library's `__all__` holds, or what's added to yours under another name.
+
 It can't see names in templates, config files or pickles, or lookups that a library makes in a plain
 object or module that you hand it, apart from well-known ones such as `write`. Give those as entry
 points, along with tests, conftest.py and anything else that a framework finds by itself.

@@ -2,7 +2,7 @@
 // can't change the links.
 import glob
 import ./effects
-import ./outline { Import, ImportedName, LineNumber, Mention, Pattern }
+import ./outline { Export, Import, ImportedName, LineNumber, Mention, Pattern }
 import ./project { Meaning, Project, Resolution }
 import ./reach { Link }
 
@@ -32,6 +32,7 @@ pub type Fact =
   | passed_around(Size)  // The module is used as a value, so any `x.name` may look into it.
   | attribute(Text)  // Some `x.name` is mentioned, and it isn't known what x is.
   | exposed(Size)  // Code outside the project uses the class, and may call any of its methods.
+  | exported(Size, Text)  // The name is in the module's `__all__`.
   | attribute_like(Pattern)  // The same as `attribute`, for each name that matches.
   | member_like(Size, Pattern)  // Each of the module's names that matches is mentioned.
   | module_like(Pattern)  // Each module whose full name matches is passed around.
@@ -272,6 +273,31 @@ fn Web.link_mention(edit self, project: Project, from: Size, mention: Mention) {
     }
     :quoted(parts) =>
       @link_quoted(project, from, parts, Doubt { reason: :quoted, file, line: mention.line })
+    :exported(export) => @link_export(project, from, export, mention.line)
+  }
+}
+
+fn Web.link_export(edit self, project: Project, from: Size, export: Export, line: LineNumber) {
+  file = project.items[from].file
+  module = project.files[file].module
+  match export {
+    :written(name) => @link(from, @node(:exported(module, name)))
+    :computed => {
+      guess = @guess(from, Doubt { reason: :computed_lookup, file, line })
+      for name in project.names_in(module) { @link(guess, @node(:exported(module, name))) }
+    }
+    :all_of(holder) => for meaning in project.resolve(file, holder).meanings {
+      match meaning {
+        // The same name may stand for something else here.
+        :module(source) => for name in project.names_in(module) {
+          listed = @node(:exported(source, name))
+          to = @node(:exported(module, name))
+          @links.push(Link { from: listed, given: from, to })
+        }
+        :outside(_) => {}
+        :item(_) | :unknown => @link_export(project, from, :computed, line)
+      }
+    }
   }
 }
 
@@ -299,7 +325,7 @@ fn Web.link_quoted(edit self, project: Project, from: Size, parts: [Text], doubt
   }
 }
 
-// Links each pattern to what it matches. That's done once, however many lookups share it.
+// Links each pattern or export to what it matches. That's done once, however many share it.
 fn Web.link_patterns(edit self, project: Project) {
   attributes = @facts.filter_map((fact, node) => if fact is :attribute(name) {
     (Text(name), node)
@@ -319,6 +345,8 @@ fn Web.link_patterns(edit self, project: Project) {
           @link_value(from, Resolution { meanings: project.member(module, name) })
         }
       }
+    } else if fact is :exported(module, name) {
+      @link_value(from, Resolution { meanings: project.member(module, name) })
     } else if fact is :module_like(pattern) {
       for at, module in project.modules {
         if glob.matches_wildcard(pattern, module.full_name) {

@@ -9,7 +9,8 @@ import warnings
 from collections import namedtuple
 
 from stet import (
-    Alias, BadSource, Call, Definition, Import, ImportedName, Kind, Mention, ModuleName, Outline, Reference, Root, Use
+    Alias, BadSource, Call, Definition, Export, Import, ImportedName, Kind, Mention, ModuleName, Outline, Reference,
+    Root, Use,
 )
 
 FUNCTIONS = (ast.FunctionDef, ast.AsyncFunctionDef)
@@ -36,7 +37,7 @@ def outline(source):
     # str.splitlines would also split at a form feed, which Python's parser doesn't.
     lines = text.encode().splitlines()
     definitions = find_definitions(tree, lines)
-    reader = LookupReader(definitions, table)
+    reader = ExportReader(definitions, table)
     reader.read(tree)
     return Outline(list(definitions.values()), reader.aliases, reader.star_imports, sorted(reader.variables))
 
@@ -88,16 +89,18 @@ def statements(body):
                     stack.append((child, is_plain and isinstance(node, ast.If)))
 
 
+def targets_of(node):
+    if isinstance(node, (ast.AnnAssign, ast.AugAssign)):
+        return [node.target]
+    return node.targets if isinstance(node, ast.Assign) else []
+
+
 def assigned_names(node):
     """Returns the names that a statement assigns to, or [] unless that's all that it changes."""
-    if isinstance(node, ast.Assign):
-        targets = node.targets
-    elif isinstance(node, ast.AnnAssign) and node.value:
-        targets = [node.target]
-    else:
+    if not isinstance(node, (ast.Assign, ast.AnnAssign)) or not node.value:
         return []
 
-    parts = [part for target in targets for part in ast.walk(target)]
+    parts = [part for target in targets_of(node) for part in ast.walk(target)]
     if any(isinstance(part, (ast.Attribute, ast.Subscript)) for part in parts):
         return []
     if any(isinstance(part, ast.NamedExpr) for part in ast.walk(node)):
@@ -146,8 +149,8 @@ def imports_of(node):
             yield item.asname or item.name, loaded, loaded
 
 
-def strings_in(node):
-    return [part.value for part in ast.walk(node) if is_string(part)]
+def written_names(node):
+    return [part.value for part in ast.walk(node) if is_string(part) and part.value.isidentifier()]
 
 
 def is_string(node):
@@ -208,7 +211,7 @@ class Scope:
 
 # Where a node stands. In a type, a string such as "Shop" is read as code. Setup is what runs on
 # import.
-Place = namedtuple("Place", "definition scope is_type is_setup", defaults=[False, True])
+Place = namedtuple("Place", "definition scope statement is_type is_setup", defaults=[None, False, True])
 
 
 class MentionReader:
@@ -219,7 +222,7 @@ class MentionReader:
     """
 
     def __init__(self, definitions, table):
-        self.definitions = definitions
+        self.definitions, self.file_table = definitions, table
         self.aliases, self.star_imports, self.variables = [], [], set()
         self.pending = []
 
@@ -235,6 +238,8 @@ class MentionReader:
         self.queue(tree.body, Place(self.definitions[tree], Scope(None)))
         while self.pending:
             node, place = self.pending.pop()
+            if isinstance(node, ast.stmt):
+                place = place._replace(statement=node)
             if node in self.definitions:
                 place = place._replace(definition=self.definitions[node])
                 for decorator in getattr(node, "decorator_list", []):
@@ -318,29 +323,18 @@ class MentionReader:
 
     def visit_Assign(self, node, place):
         if node not in self.definitions:
-            self.queue(node.targets if isinstance(node, ast.Assign) else [node.target], place)
+            self.queue(targets_of(node), place)
         self.queue([node.value], place)
         self.queue([getattr(node, "annotation", None)], place._replace(is_type=True))
-        if "__all__" in assigned_names(node):
-            self.mention_exports(node, place)
 
     visit_AnnAssign = visit_Assign
 
     def visit_AugAssign(self, node, place):
         if isinstance(node.target, ast.Name):
             self.mention_values(place.scope.look_up(node.target.id), node, place)
-        if last_name(node.target) == "__all__":
-            self.mention_exports(node, place)
         self.visit_children(node, place)
 
-    def mention_exports(self, node, place):
-        """`from a import *` fails if a name in a's `__all__` is missing."""
-        names = [name for name in strings_in(node) if name.isidentifier()]
-        self.mention_values([Reference(Root.global_(name), []) for name in names], node, place)
-
     def visit_Call(self, node, place):
-        if isinstance(node.func, ast.Attribute) and last_name(node.func.value) == "__all__":
-            self.mention_exports(node, place)
         self.visit_children(node, place._replace(is_type=last_name(node.func) in ("cast", "TypeVar")))
 
     def visit_Subscript(self, node, place):
@@ -640,3 +634,126 @@ class LookupReader(MentionReader):
     def call_vars(self, arguments, node, place):
         if place.scope.is_class or not isinstance(node, ast.Call):
             self.look_up([UNKNOWN], "*", node, place)
+
+
+def names_stored_in(target, statement):
+    """Returns what's assigned to a target. If there's no telling, the whole statement stands for it."""
+    return (statement.value or ast.List([])) if target in targets_of(statement) else statement
+
+
+def names_given_to(method, statement):
+    """The same, for a method of a list or a set."""
+    calls = [part for part in ast.walk(statement) if isinstance(part, ast.Call) and part.func is method]
+    if method.attr in ("append", "extend", "insert", "__iadd__", "add", "update"):
+        return ast.List(calls[0].args[-1:]) if calls else statement
+    return ast.List([one for call in calls for one in call.args if is_string(one)])
+
+
+def unwritten_parts(names):
+    """Yields the parts of a name, or a list of names, that aren't written-out strings."""
+    stack = [] if is_string(names) else [names]
+    while stack:
+        node = stack.pop()
+        if isinstance(node, ast.BinOp) and isinstance(node.op, ast.Add):
+            stack += node.left, node.right
+        elif isinstance(node, (ast.List, ast.Tuple, ast.Set)):
+            stack += [item for item in node.elts if not is_string(item)]
+        elif isinstance(node, ast.Starred):
+            stack.append(node.value)
+        else:
+            yield node  # That may be a piece of a name, as in "on_" + "exit".
+
+
+def imported_exporters(targets):
+    """Returns the modules that imports take `__all__` from, or [] if any takes something else."""
+    if any(target.member != "__all__" for target in targets):
+        return []
+    return [Reference(Root.imported(Import(target.module, None)), []) for target in targets]
+
+
+class ExportReader(LookupReader):
+    """Also knows what's put in `__all__`, since `from a import *` fails if a name in a's is missing."""
+
+    def visit_Assign(self, node, place):
+        super().visit_Assign(node, place)
+        if node in self.definitions:  # A constant's own names aren't visited.
+            for target in targets_of(node):
+                for part in ast.walk(target):
+                    self.read_store(part, place)
+
+    visit_AnnAssign = visit_Assign
+
+    def visit_Name(self, node, place):
+        super().visit_Name(node, place)
+        if isinstance(node.ctx, ast.Store):
+            self.read_store(node, place)
+
+    def visit_Subscript(self, node, place):
+        super().visit_Subscript(node, place)
+        if isinstance(node.ctx, ast.Store):
+            self.read_store(node, place)
+
+    def visit_Attribute(self, node, place):
+        super().visit_Attribute(node, place)
+        if isinstance(node.ctx, ast.Store):
+            self.read_store(node, place)
+        elif exporters := self.exporters(node.value, place):
+            self.export(exporters, names_given_to(node, place.statement), place)
+
+    def visit_ImportFrom(self, node, place):
+        super().visit_ImportFrom(node, place)
+        for name, target, _ in imports_of(node):
+            if name == "__all__" and self.is_global(name, place):
+                self.export_lists(imported_exporters([target]), place)
+
+    def call_setattr(self, arguments, node, place):
+        if pattern_of(argument(arguments, 1)) == "__all__":
+            self.export(self.read_holder(arguments[0], place), arguments[-1], place)
+        return super().call_setattr(arguments, node, place)
+
+    def read_store(self, target, place):
+        exporters = self.exporters(target, place)
+        if not exporters and isinstance(target, ast.Subscript):
+            exporters = self.exporters(target.value, place)
+        if exporters:
+            self.export(exporters, names_stored_in(target, place.statement), place)
+        elif last_name(target) == "__all__":  # A function's or a class's own raises no doubt.
+            self.export_written(names_stored_in(target, place.statement), place)
+
+    def is_global(self, name, place):
+        return place.scope.look_up(name) == [Reference(Root.global_(name), [])]
+
+    def exporters(self, node, place):
+        """Returns what an expression is the `__all__` of, or [] if it isn't one."""
+        if last_name(node) == "__all__":
+            if isinstance(node, ast.Attribute):
+                return self.read_holder(node.value, place)
+            return [THIS_MODULE] if self.is_global(node.id, place) else []
+        if isinstance(node, ast.Subscript) and isinstance(node.value, ast.Call) and pattern_of(node.slice) == "__all__":
+            return [THIS_MODULE] if self.function_name(node.value.func, place) in ("globals", "locals", "vars") else []
+        return []
+
+    def renamed_exporters(self, node, place):
+        """The same, for the name in `from a import __all__ as name`."""
+        if not isinstance(node, ast.Name) or not self.is_global(node.id, place):
+            return []
+        exporters = imported_exporters([alias.target for alias in self.aliases if alias.name == node.id])
+        return exporters if exporters and not self.file_table.lookup(node.id).is_assigned() else []
+
+    def export(self, exporters, names, place):
+        if exporters == [THIS_MODULE]:
+            self.export_written(names, place)
+            for part in unwritten_parts(names):
+                self.export_lists(self.exporters(part, place) or self.renamed_exporters(part, place), place)
+        else:
+            for pattern in written_names(names) + ["*" for _ in unwritten_parts(names)]:
+                self.look_up(exporters, pattern, place.statement, place)
+
+    def export_written(self, names, place):
+        for name in written_names(names):
+            self.mention(Use.exported(Export.written(name)), place.statement, place)
+
+    def export_lists(self, sources, place):
+        """Exports the `__all__` of each source, or computed names if there's none."""
+        for export in [Export.all_of(source) for source in sources] or [Export.computed]:
+            self.mention(Use.exported(export), place.statement, place)

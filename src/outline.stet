@@ -34,6 +34,12 @@ pub data Reference { root: Root, attributes: List<Text> }
 // What's known of a computed name. Each * stands for any text, as in visit_*.
 pub type Pattern = Text
 
+// What's put in a file's `__all__`.
+pub type Export =
+  | written(Text)
+  | all_of(Reference)  // The names in the `__all__` of this, which is most likely a module.
+  | computed
+
 pub type Use =
   | value(Reference)  // The code may do anything with it.
   | imported(Import)  // It has to exist, but is only given a name.
@@ -41,6 +47,7 @@ pub type Use =
   | lookup(Reference, Pattern)  // One of its attributes is looked up by a computed name.
   | computed_import(Pattern)  // It's relative to the file's folder if it begins with a dot.
   | quoted(List<Text>)  // A string such as "shop.cli:main", which may be a name for something.
+  | exported(Export)
 
 pub data Mention {
   use: Use,

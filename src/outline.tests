@@ -89,6 +89,9 @@ fn mentions(source: Str) -> Text {
     :lookup(holder, pattern) => "{show_reference(holder)}[{pattern}]"
     :computed_import(pattern) => "import[{pattern}]"
     :quoted(parts) => "'{parts.join(".")}'"
+    :exported(:written(name)) => name
+    :exported(:all_of(holder)) => "{show_reference(holder)}[__all__]"
+    :exported(:computed) => "here[*]"
   })
 
   shown.sort()
