@@ -280,3 +280,29 @@ test "a computed __all__ may name anything that its file defines or imports" wit
       """
   })
 }
+
+test "the quoted names in a type alias are mentions" with scenarios {
+  scenarios.run(main, autostart: false, () => {
+    write_file(
+      "proj/app.py",
+      """
+        from typing import TYPE_CHECKING, TypeAlias
+        if TYPE_CHECKING:
+            from kinds import Card, Cheque
+        class Cash: pass
+        Payment: TypeAlias = "Cash | Card"
+        def pay(how: Payment): pass
+        pay(None)
+        """,
+    )
+    write_file("proj/kinds.py", "class Card: pass\nclass Cheque: pass\n")
+    expect report_of("proj app.py") == """
+      Batch 1: 1 line
+        app.py:3    import Cheque
+        kinds.py:2  class Cheque
+
+      1 dead in 1 batch, 1 line to remove.
+
+      """
+  })
+}
