@@ -425,3 +425,35 @@ test "one file may add to another's __all__" {
   files = [("main.py", "{f_and_g}\nimport a\na.__all__ += ['f', y]"), ("a.py", f_and_g)]
   expect dead(files) == "f g" and uncertain(files) == "a.py:g"
 }
+
+test "a type keeps the same classes alive in quotes as it does without" {
+  place = each(
+    "A: TypeAlias = TYPE",
+    "A: typing.TypeAlias = TYPE",
+    "A: 'typing.TypeAlias' = TYPE",
+    "from typing_extensions import TypeAlias as Alias\nA: Alias = TYPE",
+    "try: A: TypeAlias = TYPE\nfinally: pass",
+    "class A: B: TypeAlias = TYPE",
+    "def A(): B: TypeAlias = TYPE",
+    "A: TYPE = 'Cheque'",
+    "def A(b: TYPE = 'Cheque'): pass",
+    "def A() -> TYPE: return 'Cheque'",
+    "A = typing.cast(TYPE, b)",
+  )
+  written = each(
+    "Cash | Card",
+    "'Cash | Card'",
+    "'Cash | kinds.Card'",
+    "'''\n  Cash\n  | Card  # The usual one.\n'''",
+    "frozenset['Cash'] | deque['Card'] | Literal['Cheque']",
+    "\"list['Cash'] | Card | Literal['Cheque']\"",
+  )
+  start = "import typing, kinds\nfrom kinds import Card, Cheque\nclass Cash: pass"
+  code = "{start}\n{place.replace("TYPE", written)}\nA"
+  files = [("main.py", code[..]), ("kinds.py", "class Card: pass\nclass Cheque: pass")]
+  expect dead(files) == "kinds.py:Cheque" and uncertain(files) == ""
+}
+
+test "an unused type alias keeps nothing alive" {
+  expect dead_in("class Cash: pass\nA: TypeAlias = 'Cash'") == "Cash A"
+}
