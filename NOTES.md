@@ -20,7 +20,8 @@
 7. My code is never run or changed.
 8. `x.run()` keeps only the `run` methods of classes that can be reached. A class that nothing reaches
    is dead with all of its methods.
-9. A lookup by a wholly unknown name, in dead code, joins no batches. It may be left to find less.
+9. A lookup by a wholly unknown name in dead code, such as `getattr(x, name)`, joins no batches, and
+   may be left to find less than it did. But one in a known module joins what it may find there.
 
 ## Other rules
 - The files are those that end in .py, and those with no extension whose #! line names python. Hidden
@@ -39,6 +40,7 @@
 - A module's own functions are matched by name, like methods, once the module is used as a value.
 - Names such as `__init__` are alive with their class or file, as is what a file imports under such
   a name. The names in `__all__`, and types in quotes, are mentions.
+- The value of an assignment that's marked `TypeAlias`, or of a `type` statement, is a type.
 - An `__all__` is written out if only lists, tuples, sets, `+` and `*` put it together, so `sorted(…)`
   makes it computed. A package's computed `__all__` may name its submodules too.
 - Where a file's `__all__` takes in another module's, the names in that are mentions in both files.

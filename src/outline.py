@@ -234,6 +234,8 @@ class MentionReader:
                 self.tables[inner.get_name(), inner.get_lineno()] = inner
 
     def read(self, tree):
+        imports = [node for node in ast.walk(tree) if isinstance(node, ast.alias)]
+        self.real_names = {item.asname or item.name: item.name for item in imports}
         self.top_statements = {node for node, is_plain in statements(tree.body) if is_plain}
         self.queue(tree.body, Place(self.definitions[tree], Scope(None)))
         while self.pending:
@@ -324,10 +326,19 @@ class MentionReader:
     def visit_Assign(self, node, place):
         if node not in self.definitions:
             self.queue(targets_of(node), place)
-        self.queue([node.value], place)
-        self.queue([getattr(node, "annotation", None)], place._replace(is_type=True))
+        annotation = getattr(node, "annotation", None)
+        as_type = place._replace(is_type=True)
+        self.queue([node.value], as_type if annotation and self.is_alias_mark(annotation) else place)
+        self.queue([annotation], as_type)
 
     visit_AnnAssign = visit_Assign
+
+    def is_alias_mark(self, annotation):
+        name = annotation.value.split(".")[-1].strip() if is_string(annotation) else last_name(annotation)
+        return "TypeAlias" in (name, self.real_names.get(name))
+
+    def visit_TypeAlias(self, node, place):  # `type A = B`, since Python 3.12.
+        self.visit_children(node, place._replace(is_type=True))
 
     def visit_AugAssign(self, node, place):
         if isinstance(node.target, ast.Name):
@@ -345,8 +356,10 @@ class MentionReader:
 
     def visit_Constant(self, node, place):
         if place.is_type and is_string(node):
+            # A type of several lines is read as if it were in parentheses.
+            text = node.value.strip()
             try:
-                code = ast.parse(node.value.strip(), mode="eval").body
+                code = ast.parse(f"({text}\n)" if "\n" in text else text, mode="eval").body
             except (SyntaxError, ValueError, RecursionError, MemoryError):
                 return  # It's only a string after all.
             self.queue([ast.increment_lineno(code, node.lineno - 1)], place)
@@ -449,11 +462,6 @@ class LookupReader(MentionReader):
 
     # `model.eval()` is some other function.
     ONLY_AS_BUILT_INS = {"eval", "exec", "globals", "locals", "vars"}
-
-    def read(self, tree):
-        imports = [node for node in ast.walk(tree) if isinstance(node, ast.alias)]
-        self.real_names = {item.asname or item.name: item.name for item in imports}
-        super().read(tree)
 
     def function_name(self, node, place):
         name = last_name(node)
