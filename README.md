@@ -95,14 +95,16 @@ For any set of links:
 - Every dead definition is in a batch, nothing else is, and batches are in order of their line counts.
 - Given each batch's ranges of lines, the total counts each line once, and no batch is credited with
   more lines than its ranges cover.
+- Given the imports that can be taken out and what each leads to, a batch lists all those that lead
+  to one of its definitions, and no others.
 
 ## What's only tested
 
-Finding the definitions, their lines and their links is only tested. So are reading the folder and
-the entry points, choosing which batch a definition goes in and which imports go with it, passing
-results from one proved step to the next, and printing. The tests compare batches with plain models.
-They also delete each batch, with its imports, from random projects, and have Python show that
-what's left still does the same.
+Finding the definitions, their lines and their links is only tested, as is finding the imports that
+can be taken out and what they lead to. So are reading the folder and the entry points, choosing
+which batch a definition goes in, passing results from one proved step to the next, and printing. The
+tests compare batches with plain models. They also delete each batch, with its imports, from random
+projects, and have Python show that what's left still does the same.
 
 That it only reads the folder is enforced as it runs, by the limits in package.stet. It gets through
 about 20,000 lines a second.

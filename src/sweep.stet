@@ -35,9 +35,8 @@ pub fn sweep(project: Project, entry_points: [Text]) -> Findings {
   labels = batches.labels(web.item_count, web.joining_links(project), verdicts)
   var ranked = rank(project, gather(verdicts[..web.item_count], labels))
   imports = web.weak_imports.filter(weak => verdicts[project.files[weak.file].item] != :dead)
-  importers = importers_by_item(web.item_count, imports)
-  for edit batch in ranked {
-    batch.imports = importers_of(batch.items, importers).map(at => imports[at])
+  for batch, listed in imports_by_group(web.item_count, ranked.map(it => it.items), imports) {
+    ranked[batch].imports = listed.map(at => imports[at])
   }
 
   Findings { batches: ranked, uncertain }
@@ -106,16 +105,48 @@ fn rank(project: Project, groups: [List<Size>]) -> List<Batch> {
 }
 
 // Returns, for each item, the positions of the imports that lead to it.
-fn importers_by_item(item_count: Size, imports: [WeakImport]) -> List<List<Size>> {
-  var importers = List.filled(item_count, List<Size>())
-  for at, weak in imports {
-    for item in weak.targets { importers[item].push(at) }
+fn imports_by_item(item_count: Size, imports: [WeakImport]) -> List<List<Size>> {
+  claim result.size == item_count
+  claim every item, listed in result {
+    every at in listed { at < imports.size and imports[at].targets.has(item) }
   }
 
-  importers
+  claim every at, weak in imports {
+    every item in weak.targets { item < item_count and result[item].has(at) }
+  }
+
+  var by_item = List.filled(item_count, List<Size>())
+  for at, weak in imports {
+    for item in weak.targets { by_item[item].push(at) }
+  }
+
+  by_item
 }
 
-// Returns the positions of the imports that lead to any of the items, in order and once each.
-fn importers_of(items: [Size], importers: [List<Size>]) -> List<Size> {
-  Set.of(items.flat_map(item => importers[item])).keys().sorted()
+// The same for each group of items, in order and without repeats.
+fn imports_by_group(
+  item_count: Size,
+  groups: [List<Size>],
+  imports: [WeakImport],
+) -> List<List<Size>> {
+  claim result.size == groups.size
+
+  // No import is left to name what its group has deleted.
+  claim every group, items in groups {
+    every at, weak in imports {
+      every item in items {
+        if weak.targets.has(item) { result[group].has(at) }
+      }
+    }
+  }
+
+  // No other import is listed.
+  claim every group, items in groups {
+    every at in result[group] {
+      at < imports.size and any item in items { imports[at].targets.has(item) }
+    }
+  }
+
+  by_item = imports_by_item(item_count, imports)
+  groups.map(items => Set.of(items.flat_map(item => by_item[item])).keys().sorted())
 }
