@@ -22,9 +22,10 @@ fn ties(item_count: Size, links: [Link], verdicts: [Verdict]) -> List<(Int, Int)
     }
 
     if link.given != link.from and verdicts[link.given] == :dead {
+      edges.push((link.given, link.to))
+
       // A method of a dead class goes with its class, whoever else uses its name.
       if link.given < item_count { continue }
-      edges.push((link.given, link.to))
     }
 
     if verdicts[link.from] == :dead { edges.push((link.from, link.to)) }

@@ -24,6 +24,20 @@ test "a method joins those that use its name only if its class is alive" {
   expect not are_together([plain(1, 4), Link { from: 4, given: 3, to: 2 }, plain(2, 3)])
 }
 
+type Node = Int where 0 <= it < 6
+
+test "the items outside a batch can't reach it" (drawn: List<(Node, Node, Node)>) {
+  links = drawn.map(((from, given, to)) => Link { from, given, to })
+  verdicts = reach.judge(6, links, [0])
+  found = labels(4, links, verdicts)
+  items: List<Size> = [0, 1, 2, 3]
+  for item in items {
+    if verdicts[item] != :dead { continue }
+    left = items.filter(other => found[other] != found[item])
+    expect not reach.search(6, links, left).is_reached[item]
+  }
+}
+
 test "a class's lines aren't counted again for its methods" {
   spans = [
     Span { batch: 0, start: 0, end: 5 },

@@ -55,6 +55,16 @@ test "a dead lookup goes with what it aims at, but not with everything" {
   expect ranked([("main.py", blind), ("a.py", "#")], ["main.py"]) == ["1: A.b", "1: f", "1: a.py"]
 }
 
+test "a dead file goes with the names in an __all__ that it borrows" {
+  files = [
+    ("main.py", "import a, b"),
+    ("a.py", "def f(): pass"),
+    ("b.py", "__all__ = ['f']\ndef f(): pass"),
+    ("old.py", "from a import *\nimport b\n__all__ = b.__all__"),
+  ]
+  expect ranked(files, ["main.py"]) == ["4: a.py:f old.py old.py:__all__"]
+}
+
 const shapes = """
   import abc
   class Shape(abc.ABC):
