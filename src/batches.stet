@@ -1,41 +1,39 @@
 // Groups dead items into batches that can be deleted by themselves, and counts their lines.
-import graph
+import ./islands { Edge }
 import ./reach { Link, Verdict }
 
 // Labels each node, so that two dead items have the same label if either mentions the other. The
 // nodes from `item_count` on are facts, through which a mention may pass.
-pub fn labels(item_count: Size, links: [Link], verdicts: [Verdict]) -> List<u32> {
-  edges = ties(item_count, links, verdicts)
-  tied = graph.Graph.from_edges(verdicts.size, edges) else panic("links join nodes")
-  copy tied.connected_components().labels
+pub fn labels(item_count: Size, links: [Link], verdicts: [Verdict]) -> List<Size> {
+  islands.labels(verdicts.size, ties(item_count, links, verdicts))
 }
 
 // The pairs of dead nodes that have to go together.
-fn ties(item_count: Size, links: [Link], verdicts: [Verdict]) -> List<(Int, Int)> {
+fn ties(item_count: Size, links: [Link], verdicts: [Verdict]) -> List<Edge> {
   items = List.filled_by(item_count, item => Size(item))
   is_mentioned = reach.search(verdicts.size, links, items).is_reached
 
-  var edges = List<(Int, Int)>()
+  var edges = List<Edge>()
   for link in links {
     if verdicts[link.to] != :dead or not is_mentioned[link.from] or not is_mentioned[link.given] {
       continue
     }
 
     if link.given != link.from and verdicts[link.given] == :dead {
-      edges.push((link.given, link.to))
+      edges.push(Edge { from: link.given, to: link.to })
 
       // A method of a dead class goes with its class, whoever else uses its name.
       if link.given < item_count { continue }
     }
 
-    if verdicts[link.from] == :dead { edges.push((link.from, link.to)) }
+    if verdicts[link.from] == :dead { edges.push(Edge { from: link.from, to: link.to }) }
   }
 
   // Two functions that both say `x.append` have nothing to do with each other, unless that leads
   // to a dead method.
-  mentions = graph.Graph.from_edges(verdicts.size, edges) else panic("links join nodes")
-  leads_to_item = mentions.ancestors(List.filled_by(verdicts.size, node => node < item_count))
-  edges.filter(((_, to)) => leads_to_item[to])
+  backward = edges.map(edge => Link { from: edge.to, given: edge.to, to: edge.from })
+  leads_to_item = reach.search(verdicts.size, backward, items).is_reached
+  edges.filter(edge => leads_to_item[edge.to])
 }
 
 // The lines from `start` up to `end` that a batch would remove, numbered across all of the files.

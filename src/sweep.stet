@@ -58,7 +58,7 @@ fn explain(project: Project, causes: Map<Size, Doubt>) -> List<Uncertain> {
 }
 
 // Lists the dead items that have each label.
-fn gather(verdicts: [Verdict], labels: [u32]) -> List<List<Size>> {
+fn gather(verdicts: [Verdict], labels: [Size]) -> List<List<Size>> {
   claim every group in result {
     every item in group { item < verdicts.size and verdicts[item] == :dead }
   }
@@ -67,7 +67,7 @@ fn gather(verdicts: [Verdict], labels: [u32]) -> List<List<Size>> {
     verdict != :dead or any group in result { group.has(item) }
   }
 
-  var groups = Map<u32, List<Size>>()
+  var groups = Map<Size, List<Size>>()
   for item, verdict in verdicts {
     if verdict == :dead { groups.get_or_insert(labels[item], []).push(item) }
   }
