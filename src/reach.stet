@@ -17,14 +17,14 @@ pub fn Link.fits(self, node_count: Size) -> Bool {
   @from < node_count and @given < node_count and @to < node_count
 }
 
-spec fn is_marked(marks: [Bool], node: Int) -> Bool { 0 <= node < marks.size and marks[node] }
+pub spec fn is_marked(marks: [Bool], node: Int) -> Bool { 0 <= node < marks.size and marks[node] }
 
-spec fn holds(link: Link, marks: [Bool]) -> Bool {
+pub spec fn holds(link: Link, marks: [Bool]) -> Bool {
   not is_marked(marks, link.from) or not is_marked(marks, link.given) or is_marked(marks, link.to)
 }
 
 // Whether the marked nodes include every start, and no link leads out of them.
-spec fn is_closed(marks: [Bool], links: [Link], starts: [Size]) -> Bool {
+pub spec fn is_closed(marks: [Bool], links: [Link], starts: [Size]) -> Bool {
   (every start in starts { is_marked(marks, start) }) and every link in links { holds(link, marks) }
 }
 
