@@ -1,4 +1,4 @@
-// Groups dead items into batches that can be deleted by themselves, and counts their lines.
+// Groups dead items into batches that can be deleted by themselves.
 import ./islands { Edge }
 import ./reach { Link, Verdict, holds, is_marked }
 
@@ -137,53 +137,4 @@ spec fn is_part_of(edge: Edge, link: Link, verdicts: [Verdict]) -> Bool {
     and (edge.from == link.from or edge.from == link.given)
     and is_dead(verdicts, edge.from)
     and is_dead(verdicts, edge.to)
-}
-
-// The lines from `start` up to `end` that a batch would remove, numbered across all of the files.
-pub data Span { batch: Size, start: Size, end: Size }
-
-spec fn covers(span: Span, line: Int) -> Bool { span.start <= line < span.end }
-
-// Returns, for each line, the batch that removes it.
-fn removers(line_count: Size, spans: [Span]) -> List<Size?> {
-  require every span in spans { span.end <= line_count }
-  claim result.size == line_count
-  claim every line in 0..line_count { is_remover(result[line], spans, line) }
-
-  var found = List<Size?>.filled(line_count, none)
-  for span in spans {
-    for line in span.start..span.end { found[line] = span.batch }
-  }
-
-  found
-}
-
-spec fn is_remover(remover: Size?, spans: [Span], line: Int) -> Bool {
-  match remover {
-    some(batch) => any span in spans { span.batch == batch and covers(span, line) }
-    none => every span in spans { not covers(span, line) }
-  }
-}
-
-// Returns how many lines each batch removes.
-pub fn count_lines(batch_count: Size, line_count: Size, spans: [Span]) -> List<Int> {
-  require every span in spans { span.batch < batch_count and span.end <= line_count }
-  claim result.size == batch_count
-
-  // Each line that's removed is counted once, however many spans it's in.
-  claim result.sum()
-    == range_list(0, line_count).count(line => any span in spans { covers(span, line) })
-
-  // No batch is credited with more than its own lines.
-  claim every batch in 0..batch_count {
-    result[batch] <= range_list(0, line_count)
-      .count(line => any span in spans { span.batch == batch and covers(span, line) })
-  }
-
-  var counts = List.filled(batch_count, 0)
-  for remover in removers(line_count, spans) {
-    if remover is some(batch) { counts[batch] += 1 }
-  }
-
-  counts
 }

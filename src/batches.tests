@@ -37,12 +37,3 @@ test "the items outside a batch can't reach it" (drawn: List<(Node, Node, Node)>
     expect not reach.search(6, links, left).is_reached[item]
   }
 }
-
-test "a class's lines aren't counted again for its methods" {
-  spans = [
-    Span { batch: 0, start: 0, end: 5 },
-    Span { batch: 0, start: 1, end: 3 },
-    Span { batch: 1, start: 7, end: 9 },
-  ]
-  expect count_lines(2, 9, spans) == [5, 2]
-}

@@ -1,6 +1,7 @@
 // Puts the pieces together: from a project and its entry points to ranked batches.
-import ./batches { Span }
+import ./batches
 import ./entries
+import ./lines
 import ./links { Doubt, WeakImport, Web }
 import ./project { Project }
 import ./reach { Verdict }
@@ -82,22 +83,10 @@ fn rank(project: Project, groups: [List<Size>]) -> List<Batch> {
     any batch in result { batch.items == group }
   }
 
-  var file_starts = List<Size>(), line_total = 0
-  for file in project.files {
-    file_starts.push(line_total)
-    line_total += project.items[file.item].definition.line_count
-  }
+  claim every batch in result { batch.line_count == lines.removed_by(project, batch.items) }
+  claim result.sum(batch => batch.line_count) == lines.removed_by_all(project, groups)
 
-  var spans = List<Span>()
-  for batch, group in groups {
-    for at in group {
-      item = project.items[at]
-      start = file_starts[item.file] + item.definition.first_line - 1
-      spans.push(Span { batch, start, end: start + item.definition.line_count })
-    }
-  }
-
-  counts = batches.count_lines(groups.size, line_total, spans)
+  counts = lines.count(project, groups)
   var ranked =
     List.filled_by(groups.size, at => Batch { items: groups[at], line_count: counts[at] })
   ranked.sort_by(batch => -batch.line_count)
