@@ -58,6 +58,29 @@ fn explain(project: Project, causes: Map<Size, Doubt>) -> List<Uncertain> {
   uncertain
 }
 
+// Whether no item is in two groups, or twice in one.
+spec fn lists_once(groups: [List<Size>]) -> Bool {
+  (every items in groups {
+    every at in 1..items.size { items[at - 1] < items[at] }
+  })
+    and every a, items in groups {
+      every b, others in groups { a == b or are_apart(items, others) }
+    }
+}
+
+spec fn are_apart(items: [Size], others: [Size]) -> Bool {
+  every item in items { not others.has(item) }
+}
+
+// Whether the items are all of the dead ones that have some label.
+spec fn is_whole(items: [Size], verdicts: [Verdict], labels: [Size]) -> Bool {
+  items.first() is some(first)
+    and (every item in items { item < verdicts.size })
+    and every item, verdict in verdicts {
+      items.has(item) == (verdict == :dead and labels.get(item) == labels.get(first))
+    }
+}
+
 // Lists the dead items that have each label.
 fn gather(verdicts: [Verdict], labels: [Size]) -> List<List<Size>> {
   claim every group in result {
@@ -68,8 +91,28 @@ fn gather(verdicts: [Verdict], labels: [Size]) -> List<List<Size>> {
     verdict != :dead or any group in result { group.has(item) }
   }
 
+  claim every group in result { is_whole(group, verdicts, labels) }
+  claim lists_once(result)
+
   var groups = Map<Size, List<Size>>()
   for item, verdict in verdicts {
+    invariant every label, group in groups {
+      group.size > 0 and every member in group {
+        member < item and verdicts[member] == :dead and labels.get(member) == label
+      }
+    }
+
+    invariant every _, group in groups {
+      every at in 1..group.size { group[at - 1] < group[at] }
+    }
+
+    invariant every earlier in 0..item {
+      verdicts[earlier] != :dead
+        or earlier < labels.size
+          and groups.get(labels[earlier]) is some(group)
+          and group.has(earlier)
+    }
+
     if verdict == :dead { groups.get_or_insert(labels[item], []).push(item) }
   }
 
@@ -83,6 +126,7 @@ fn rank(project: Project, groups: [List<Size>]) -> List<Batch> {
     any batch in result { batch.items == group }
   }
 
+  claim if lists_once(groups) { lists_once(result.map(batch => batch.items)) }
   claim every batch in result { batch.line_count == lines.removed_by(project, batch.items) }
   claim result.sum(batch => batch.line_count) == lines.removed_by_all(project, groups)
 
