@@ -75,6 +75,8 @@ pub fn Web.node_count(self) -> Size { @item_count + @facts.size }
 // The nodes that are reached when outside code uses the item. For a method, that's its name too,
 // since the call may go to an override.
 pub fn Web.used_from_outside(self, project: Project, at: Size) -> List<Size> {
+  claim result.has(at)
+
   item = project.items[at]
   var facts = List<Fact>()
   if item.definition.kind == :class { facts.push(:exposed(at)) }
@@ -117,6 +119,8 @@ fn Web.guess(edit self, from: Size, doubt: Doubt) -> Size {
 
 // Returns, for each uncertain node, a doubt that it's reached by way of.
 pub fn Web.explain(self, starts: [Size], verdicts: [reach.Verdict]) -> Map<Size, Doubt> {
+  claim every node, _ in result { verdicts.get(node) == :uncertain }
+
   var causes = Map<Size, Doubt>()
   for at in reach.search(@node_count(), @links, starts).followed {
     link = @links[at]

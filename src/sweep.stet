@@ -5,6 +5,7 @@ import ./lines
 import ./links { Doubt, WeakImport, Web }
 import ./project { Project }
 import ./reach { Verdict }
+import ./rules
 
 pub data Batch { items: List<Size>, line_count: Int, imports: List<WeakImport> = [] }
 
@@ -19,35 +20,142 @@ pub data Findings {
 pub data Unread { path: Text, problem: Text }
 
 pub fn sweep(project: Project, entry_points: [Text]) -> Findings {
+  // Rules 1 and 2, and half of rule 3: what's dead is just what the entry points can't reach.
+  claim if succeeds and Web(project) returns web {
+    if starts_of(project, web, entry_points) returns starts {
+      every item in 0..web.item_count {
+        rules.is_called_dead(result, item)
+          == not (rules.may_be_reached(web, starts, item) or rules.is_unread(project, item))
+      }
+    }
+  }
+
+  // No entry point is dead, and neither is anything that's listed as uncertain.
+  claim if succeeds {
+    every text in entry_points {
+      if entries.find(project, text) returns entry {
+        every item in entry.files + entry.named { not rules.is_called_dead(result, item) }
+      }
+    }
+  }
+
+  claim if succeeds {
+    every it in result.uncertain { not rules.is_called_dead(result, it.item) }
+  }
+
+  // It's only refused for a file that can't be read if that file may run.
+  claim if Web(project) returns web {
+    if starts_of(project, web, entry_points) returns starts {
+      fails == any file in project.files {
+        file.problem is not none and rules.may_be_reached(web, starts, file.item)
+      }
+    }
+  }
+
   web = Web(project)
-  starts = entry_points.flat_map(text => starts_of(project, web, entries.find(project, text)))
+  starts = starts_of(project, web, entry_points)
   var verdicts = reach.judge(web.node_count(), web.links, starts)
-  var uncertain = explain(project, web.explain(starts, verdicts))
-  for file in project.files {
+  prove every node, verdict in verdicts {
+    (verdict != :dead) == rules.may_be_reached(web, starts, node)
+  }
+
+  prove every file in project.files {
+    if file.item < verdicts.size and verdicts[file.item] != :dead {
+      rules.may_be_reached(web, starts, file.item)
+    }
+  }
+
+  uncertain = explain(project, web.explain(starts, verdicts))
+  unread = set_aside_unread(project, edit verdicts)
+  Findings { batches: batches_of(project, web, verdicts), uncertain: uncertain + unread }
+}
+
+// The nodes that are in use because of the entry points.
+fn starts_of(project: Project, web: Web, entry_points: [Text]) -> List<Size> {
+  claim if succeeds {
+    every text in entry_points {
+      if entries.find(project, text) returns entry {
+        every item in entry.files + entry.named { result.has(item) }
+      }
+    }
+  }
+
+  entry_points.flat_map(text => starts_of_one(project, web, text))
+}
+
+fn starts_of_one(project: Project, web: Web, entry_point: Str) -> List<Size> {
+  claim if succeeds and entries.find(project, entry_point) returns entry {
+    every item in entry.files + entry.named { result.has(item) }
+  }
+
+  entry = entries.find(project, entry_point)
+  entry.files + entry.named.flat_map(item => web.used_from_outside(project, item))
+}
+
+// Makes each file that can't be read uncertain, and returns those. It fails if one may run.
+fn set_aside_unread(project: Project, edit verdicts: List<Verdict>) -> List<Uncertain> {
+  claim fails == any file in project.files {
+    file.problem is not none and file.item < verdicts.size and (old verdicts)[file.item] != :dead
+  }
+
+  claim verdicts.size == (old verdicts).size
+  claim if succeeds {
+    every node, before in old verdicts {
+      verdicts[node] == if rules.is_unread(project, node) { :uncertain } else { before }
+    }
+  }
+
+  claim if succeeds {
+    every it in result { rules.is_unread(project, it.item) }
+  }
+
+  var unread = List<Uncertain>()
+  for done, file in project.files {
+    invariant every it in unread { rules.is_unread(project, it.item) }
+    invariant every earlier in project.files[..done] {
+      earlier.problem is none or any it in unread { it.item == earlier.item }
+    }
+
     problem = file.problem else continue
     if verdicts[file.item] != :dead { fail Unread { path: file.path, problem } }
-    verdicts[file.item] = :uncertain
-    uncertain.push(Uncertain {
-      item: file.item,
-      reason: "not reached, but can't be read: {problem}",
-    })
+    unread.push(Uncertain { item: file.item, reason: "not reached, but can't be read: {problem}" })
+  }
+
+  for done, it in unread {
+    invariant verdicts.size == (old verdicts).size
+    invariant every node, before in old verdicts {
+      verdicts[node]
+        == if any earlier in unread[..done] { earlier.item == node } { :uncertain } else { before }
+    }
+
+    verdicts[it.item] = :uncertain
+  }
+
+  unread
+}
+
+fn batches_of(project: Project, web: Web, verdicts: [Verdict]) -> List<Batch> {
+  claim every batch in result {
+    every item in batch.items { item < web.item_count and verdicts.get(item) == :dead }
+  }
+
+  claim every item in 0..web.item_count {
+    verdicts.get(item) != :dead or any batch in result { batch.items.has(item) }
   }
 
   labels = batches.labels(web.item_count, web.joining_links(project), verdicts)
   var ranked = rank(project, gather(verdicts[..web.item_count], labels))
   imports = web.weak_imports.filter(weak => verdicts[project.files[weak.file].item] != :dead)
-  for batch, listed in imports_by_group(web.item_count, ranked.map(it => it.items), imports) {
-    ranked[batch].imports = listed.map(at => imports[at])
-  }
-
-  Findings { batches: ranked, uncertain }
-}
-
-fn starts_of(project: Project, web: Web, entry: entries.Entry) -> List<Size> {
-  entry.files + entry.named.flat_map(item => web.used_from_outside(project, item))
+  listed = imports_by_group(web.item_count, ranked.map(it => it.items), imports)
+  List.filled_by(ranked.size, at => Batch {
+    ..ranked[at],
+    imports: listed[at].map(it => imports[it]),
+  })
 }
 
 fn explain(project: Project, causes: Map<Size, Doubt>) -> List<Uncertain> {
+  claim every it in result { causes.has(it.item) }
+
   var uncertain = List<Uncertain>()
   for item in 0..project.items.size {
     doubt = causes.get(item) else continue
