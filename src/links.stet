@@ -87,8 +87,19 @@ pub fn Web.used_from_outside(self, project: Project, at: Size) -> List<Size> {
   facts.map(fact => @facts.get(fact) else panic("each class and method has its fact")) + [at]
 }
 
+// Whether the node is a lookup by a wholly unknown name, of any attribute or of any module.
+pub spec fn Web.is_blind(self, node: Int) -> Bool {
+  @facts.get(:attribute_like("*")) == node or @facts.get(:module_like("*.*")) == node
+}
+
 // The links that put dead items in one batch.
 pub fn Web.joining_links(self, project: Project) -> List<Link> {
+  claim every link in @links { @is_blind(link.from) or result.has(link) }
+  claim every weak in @weak_imports {
+    project.files.get(weak.file) is some(file)
+      and every to in weak.targets { result.has(Link { from: file.item, given: file.item, to }) }
+  }
+
   // These could find any method or any module, so one in dead code would join all of the batches.
   blind = [Fact.attribute_like("*"), Fact.module_like("*.*")].filter_map(fact => @facts.get(fact))
   var joining = @links.filter(link => not blind.has(link.from))

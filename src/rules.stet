@@ -1,9 +1,9 @@
 // The terms that `sweep` states its claims in. They're written from the rules in NOTES.md, and
 // share no code with it.
-import ./links { Web }
+import ./links { WeakImport, Web }
 import ./project { Project }
-import ./reach { is_closed, is_marked }
-import ./sweep { Findings }
+import ./reach { holds, is_closed, is_marked }
+import ./sweep { Batch, Findings }
 
 pub spec fn is_called_dead(findings: Findings, item: Int) -> Bool {
   any batch in findings.batches {
@@ -22,4 +22,46 @@ pub spec fn may_be_reached(web: Web, starts: [Size], node: Int) -> Bool {
 
 pub spec fn is_unread(project: Project, node: Int) -> Bool {
   any file in project.files { file.item == node and file.problem is not none }
+}
+
+// Whether there's a set of nodes that has just the items that stay, and that no link leads out of.
+// The lookups of rule 9 don't count, and nor do the links of a file that can't be read.
+pub spec fn is_unmentioned(project: Project, web: Web, items: [Size]) -> Bool {
+  opaque
+  any needed: List<Bool> {
+    (every item in 0..web.item_count { is_marked(needed, item) != items.has(item) })
+      and every link in web.links {
+        holds(link, needed)
+          or web.is_blind(link.from)
+          or is_unread(project, link.from)
+          or is_unread(project, link.given)
+      }
+  }
+}
+
+pub spec fn leads_into(weak: WeakImport, items: [Size]) -> Bool {
+  any item in items { weak.targets.has(item) }
+}
+
+// Whether the import stands in a file that's among the items.
+pub spec fn goes_with_file(project: Project, weak: WeakImport, items: [Size]) -> Bool {
+  project.files.get(weak.file) is some(file) and items.has(file.item)
+}
+
+pub spec fn leaves_no_import(project: Project, web: Web, batch: Batch) -> Bool {
+  opaque
+  every weak in web.weak_imports {
+    if leads_into(weak, batch.items) {
+      batch.imports.has(weak) or goes_with_file(project, weak, batch.items)
+    }
+  }
+}
+
+pub spec fn lists_no_other_import(project: Project, web: Web, batch: Batch) -> Bool {
+  opaque
+  every weak in batch.imports {
+    web.weak_imports.has(weak)
+      and leads_into(weak, batch.items)
+      and not goes_with_file(project, weak, batch.items)
+  }
 }

@@ -43,6 +43,15 @@ pub fn sweep(project: Project, entry_points: [Text]) -> Findings {
     every it in result.uncertain { not rules.is_called_dead(result, it.item) }
   }
 
+  // Rule 6, and the rest of rule 3: what's left of the project has no use for a deleted batch.
+  claim if succeeds and Web(project) returns web {
+    every batch in result.batches {
+      rules.is_unmentioned(project, web, batch.items)
+        and rules.leaves_no_import(project, web, batch)
+        and rules.lists_no_other_import(project, web, batch)
+    }
+  }
+
   // It's only refused for a file that can't be read if that file may run.
   claim if Web(project) returns web {
     if starts_of(project, web, entry_points) returns starts {
@@ -135,6 +144,13 @@ fn set_aside_unread(project: Project, edit verdicts: List<Verdict>) -> List<Unce
 }
 
 fn batches_of(project: Project, web: Web, verdicts: [Verdict]) -> List<Batch> {
+  proved require every link in web.links {
+    batches.is_among_dead(link, verdicts)
+      or not batches.is_dead(verdicts, link.to)
+      or rules.is_unread(project, link.from)
+      or rules.is_unread(project, link.given)
+  }
+
   claim every batch in result {
     every item in batch.items { item < web.item_count and verdicts.get(item) == :dead }
   }
@@ -143,14 +159,45 @@ fn batches_of(project: Project, web: Web, verdicts: [Verdict]) -> List<Batch> {
     verdicts.get(item) != :dead or any batch in result { batch.items.has(item) }
   }
 
-  labels = batches.labels(web.item_count, web.joining_links(project), verdicts)
-  var ranked = rank(project, gather(verdicts[..web.item_count], labels))
-  imports = web.weak_imports.filter(weak => verdicts[project.files[weak.file].item] != :dead)
-  listed = imports_by_group(web.item_count, ranked.map(it => it.items), imports)
-  List.filled_by(ranked.size, at => Batch {
-    ..ranked[at],
-    imports: listed[at].map(it => imports[it]),
-  })
+  claim every batch in result { rules.is_unmentioned(project, web, batch.items) }
+  claim every batch in result { rules.leaves_no_import(project, web, batch) }
+  claim every batch in result { rules.lists_no_other_import(project, web, batch) }
+
+  joining = web.joining_links(project)
+  labels = batches.labels(web.item_count, joining, verdicts)
+  item_verdicts = verdicts[..web.item_count]
+  groups = gather(item_verdicts, labels)
+  ranked = rank(project, groups)
+  imports = web.weak_imports.filter(weak => item_verdicts[project.files[weak.file].item] != :dead)
+  prove every batch in ranked { is_whole(batch.items, item_verdicts, labels) }
+  prove every items in groups { rules.is_unmentioned(project, web, items) } by {
+    prove items.size > 0 and items[0] < web.item_count
+    prove batches.is_cut_off(labels[..web.item_count], labels[items[0]], joining, verdicts)
+    prove every needed: List<Bool> {
+      if batches.is_sealed(needed, joining, verdicts) {
+        every link in web.links {
+          reach.holds(link, needed)
+            or web.is_blind(link.from)
+            or rules.is_unread(project, link.from)
+            or rules.is_unread(project, link.given)
+        }
+      }
+    }
+  }
+
+  prove every weak in web.weak_imports {
+    weak.file < project.files.size and project.files[weak.file].item < web.item_count
+  }
+
+  prove every items in groups {
+    every weak in web.weak_imports {
+      if rules.leads_into(weak, items) {
+        imports.has(weak) != rules.goes_with_file(project, weak, items)
+      }
+    }
+  }
+
+  with_imports(web.item_count, ranked, imports)
 }
 
 fn explain(project: Project, causes: Map<Size, Doubt>) -> List<Uncertain> {
@@ -243,6 +290,30 @@ fn rank(project: Project, groups: [List<Size>]) -> List<Batch> {
     List.filled_by(groups.size, at => Batch { items: groups[at], line_count: counts[at] })
   ranked.sort_by(batch => -batch.line_count)
   ranked
+}
+
+// Gives each batch the imports that lead into it.
+fn with_imports(item_count: Size, plain: [Batch], imports: [WeakImport]) -> List<Batch> {
+  claim result.size == plain.size
+  claim every at, batch in result {
+    batch.items == plain[at].items and batch.line_count == plain[at].line_count
+  }
+
+  claim every batch in result {
+    every weak in imports {
+      not rules.leads_into(weak, batch.items) or batch.imports.has(weak)
+    }
+  }
+
+  claim every batch in result {
+    every weak in batch.imports { imports.has(weak) and rules.leads_into(weak, batch.items) }
+  }
+
+  listed = imports_by_group(item_count, plain.map(it => it.items), imports)
+  List.filled_by(plain.size, at => Batch {
+    ..plain[at],
+    imports: listed[at].map(it => imports[it]),
+  })
 }
 
 // Returns, for each item, the positions of the imports that lead to it.
