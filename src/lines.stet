@@ -153,3 +153,13 @@ pub fn count(project: Project, groups: [List<Size>]) -> List<Int> {
 
   counts
 }
+
+pub proof fn order_is_ignored(project: Project, groups: [List<Size>], others: [List<Size>]) {
+  require every items in groups { others.has(items) }
+  require every items in others { groups.has(items) }
+  claim removed_by_all(project, groups) == removed_by_all(project, others)
+
+  prove every file in 0..project.files.size {
+    removed_from(project, groups, file) == removed_from(project, others, file)
+  }
+}

@@ -1,5 +1,6 @@
 // The terms that `sweep` states its claims in. They're written from the rules in NOTES.md, and
 // share no code with it.
+import ./lines
 import ./links { WeakImport, Web }
 import ./project { Project }
 import ./reach { holds, is_closed, is_marked }
@@ -13,6 +14,7 @@ pub spec fn is_called_dead(findings: Findings, item: Int) -> Bool {
 
 // Whether the node is in every set that has the starts, and that no link leads out of.
 pub spec fn may_be_reached(web: Web, starts: [Size], node: Int) -> Bool {
+  opaque
   every marks: List<Bool> {
     if marks.size == web.node_count() and is_closed(marks, web.links, starts) {
       is_marked(marks, node)
@@ -64,4 +66,31 @@ pub spec fn lists_no_other_import(project: Project, web: Web, batch: Batch) -> B
       and leads_into(weak, batch.items)
       and not goes_with_file(project, weak, batch.items)
   }
+}
+
+// Whether no item is in two groups, or twice in one.
+pub spec fn lists_once(groups: [List<Size>]) -> Bool {
+  (every items in groups {
+    every at in 1..items.size { items[at - 1] < items[at] }
+  })
+    and every a, items in groups {
+      every b, others in groups { a == b or are_apart(items, others) }
+    }
+}
+
+pub spec fn are_apart(items: [Size], others: [Size]) -> Bool {
+  every item in items { not others.has(item) }
+}
+
+// Whether each batch's count is that of its own lines, and the total has no line twice.
+pub spec fn counts_once(project: Project, batches: [Batch]) -> Bool {
+  opaque
+  groups = batches.map(batch => batch.items)
+  lists_once(groups)
+    and (every batch in batches { batch.line_count == lines.removed_by(project, batch.items) })
+    and batches.sum(batch => batch.line_count) == lines.removed_by_all(project, groups)
+}
+
+pub spec fn is_ranked(batches: [Batch]) -> Bool {
+  every at in 1..batches.size { batches[at - 1].line_count >= batches[at].line_count }
 }

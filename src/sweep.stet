@@ -43,6 +43,11 @@ pub fn sweep(project: Project, entry_points: [Text]) -> Findings {
     every it in result.uncertain { not rules.is_called_dead(result, it.item) }
   }
 
+  // Rule 5, and the order of the batches.
+  claim if succeeds {
+    rules.counts_once(project, result.batches) and rules.is_ranked(result.batches)
+  }
+
   // Rule 6, and the rest of rule 3: what's left of the project has no use for a deleted batch.
   claim if succeeds and Web(project) returns web {
     every batch in result.batches {
@@ -69,8 +74,8 @@ pub fn sweep(project: Project, entry_points: [Text]) -> Findings {
   }
 
   prove every file in project.files {
-    if file.item < verdicts.size and verdicts[file.item] != :dead {
-      rules.may_be_reached(web, starts, file.item)
+    if file.item < verdicts.size {
+      (verdicts[file.item] != :dead) == rules.may_be_reached(web, starts, file.item)
     }
   }
 
@@ -108,6 +113,10 @@ fn set_aside_unread(project: Project, edit verdicts: List<Verdict>) -> List<Unce
   }
 
   claim verdicts.size == (old verdicts).size
+  claim if succeeds {
+    every file in project.files { file.problem is none or file.item < verdicts.size }
+  }
+
   claim if succeeds {
     every node, before in old verdicts {
       verdicts[node] == if rules.is_unread(project, node) { :uncertain } else { before }
@@ -159,6 +168,7 @@ fn batches_of(project: Project, web: Web, verdicts: [Verdict]) -> List<Batch> {
     verdicts.get(item) != :dead or any batch in result { batch.items.has(item) }
   }
 
+  claim rules.counts_once(project, result) and rules.is_ranked(result)
   claim every batch in result { rules.is_unmentioned(project, web, batch.items) }
   claim every batch in result { rules.leaves_no_import(project, web, batch) }
   claim every batch in result { rules.lists_no_other_import(project, web, batch) }
@@ -197,7 +207,10 @@ fn batches_of(project: Project, web: Web, verdicts: [Verdict]) -> List<Batch> {
     }
   }
 
-  with_imports(web.item_count, ranked, imports)
+  finished = with_imports(web.item_count, ranked, imports)
+  prove identical(finished.map(batch => batch.items), ranked.map(batch => batch.items))
+  prove finished.sum(batch => batch.line_count) == ranked.sum(batch => batch.line_count)
+  finished
 }
 
 fn explain(project: Project, causes: Map<Size, Doubt>) -> List<Uncertain> {
@@ -211,20 +224,6 @@ fn explain(project: Project, causes: Map<Size, Doubt>) -> List<Uncertain> {
   }
 
   uncertain
-}
-
-// Whether no item is in two groups, or twice in one.
-spec fn lists_once(groups: [List<Size>]) -> Bool {
-  (every items in groups {
-    every at in 1..items.size { items[at - 1] < items[at] }
-  })
-    and every a, items in groups {
-      every b, others in groups { a == b or are_apart(items, others) }
-    }
-}
-
-spec fn are_apart(items: [Size], others: [Size]) -> Bool {
-  every item in items { not others.has(item) }
 }
 
 // Whether the items are all of the dead ones that have some label.
@@ -247,7 +246,7 @@ fn gather(verdicts: [Verdict], labels: [Size]) -> List<List<Size>> {
   }
 
   claim every group in result { is_whole(group, verdicts, labels) }
-  claim lists_once(result)
+  claim rules.lists_once(result)
 
   var groups = Map<Size, List<Size>>()
   for item, verdict in verdicts {
@@ -275,20 +274,21 @@ fn gather(verdicts: [Verdict], labels: [Size]) -> List<List<Size>> {
 }
 
 fn rank(project: Project, groups: [List<Size>]) -> List<Batch> {
-  claim every at in 1..result.size { result[at - 1].line_count >= result[at].line_count }
+  proved require rules.lists_once(groups)
+  claim rules.counts_once(project, result) and rules.is_ranked(result)
   claim every batch in result { groups.has(batch.items) }
   claim every group in groups {
     any batch in result { batch.items == group }
   }
 
-  claim if lists_once(groups) { lists_once(result.map(batch => batch.items)) }
-  claim every batch in result { batch.line_count == lines.removed_by(project, batch.items) }
-  claim result.sum(batch => batch.line_count) == lines.removed_by_all(project, groups)
-
   counts = lines.count(project, groups)
   var ranked =
     List.filled_by(groups.size, at => Batch { items: groups[at], line_count: counts[at] })
+  spec unranked = ranked
   ranked.sort_by(batch => -batch.line_count)
+  proof permutation_all_pairs(unranked, ranked, (a, b) => rules.are_apart(a.items, b.items))
+  prove rules.lists_once(ranked.map(batch => batch.items))
+  proof lines.order_is_ignored(project, groups, ranked.map(batch => batch.items))
   ranked
 }
 
