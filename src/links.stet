@@ -53,6 +53,8 @@ pub type Web {
 }
 
 pub fn Web.new(project: Project) -> Web {
+  claim result.item_count == project.items.size
+
   var web = Web { item_count: project.items.size }
   for module in 0..project.modules.size { web.link_module(project, module) }
   for at, item in project.items {

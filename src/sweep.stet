@@ -21,12 +21,14 @@ pub data Unread { path: Text, problem: Text }
 
 pub fn sweep(project: Project, entry_points: [Text]) -> Findings {
   // Rules 1 and 2, and half of rule 3: what's dead is just what the entry points can't reach.
+  claim Web(project) returns _
+  claim if succeeds and Web(project) returns web { starts_of(project, web, entry_points) returns _ }
   claim if succeeds and Web(project) returns web {
-    if starts_of(project, web, entry_points) returns starts {
-      every item in 0..web.item_count {
-        rules.is_called_dead(result, item)
-          == not (rules.may_be_reached(web, starts, item) or rules.is_unread(project, item))
-      }
+    starts_of(project, web, entry_points) returns starts and every item: Size {
+      rules.is_called_dead(result, item)
+        == (item < project.items.size
+          and not rules.may_be_reached(web, starts, item)
+          and not rules.is_unread(project, item))
     }
   }
 
@@ -84,12 +86,61 @@ pub fn sweep(project: Project, entry_points: [Text]) -> Findings {
   Findings { batches: batches_of(project, web, verdicts), uncertain: uncertain + unread }
 }
 
+// Rule 4.
+pub proof fn more_entry_points_kill_nothing(project: Project, few: [Text], many: [Text]) {
+  require every text in few { many.has(text) }
+  claim if sweep(project, few) returns before and sweep(project, many) returns after {
+    every item: Size {
+      not rules.is_called_dead(after, item) or rules.is_called_dead(before, item)
+    }
+  }
+
+  if sweep(project, few) returns before and sweep(project, many) returns after {
+    prove Web(project) returns _
+    web = Web(project)
+    prove starts_of(project, web, few) returns _
+    prove starts_of(project, web, many) returns _
+    if starts_of(project, web, few) returns fewer and starts_of(project, web, many) returns more {
+      prove every start in fewer { more.has(start) }
+      prove every item: Size {
+        not rules.may_be_reached(web, fewer, item) or rules.may_be_reached(web, more, item)
+      }
+
+      prove every item: Size {
+        not rules.is_called_dead(after, item)
+          or item < project.items.size
+            and not rules.may_be_reached(web, more, item)
+            and not rules.is_unread(project, item)
+      }
+
+      prove every item: Size {
+        not rules.is_called_dead(after, item) or rules.is_called_dead(before, item)
+      }
+    }
+  }
+}
+
 // The nodes that are in use because of the entry points.
 fn starts_of(project: Project, web: Web, entry_points: [Text]) -> List<Size> {
   claim if succeeds {
     every text in entry_points {
       if entries.find(project, text) returns entry {
         every item in entry.files + entry.named { result.has(item) }
+      }
+    }
+  }
+
+  // Each entry point's nodes are the same whatever others are given.
+  claim if succeeds {
+    every text in entry_points {
+      starts_of_one(project, web, text) returns own and every start in own { result.has(start) }
+    }
+  }
+
+  claim if succeeds {
+    every start in result {
+      any text in entry_points {
+        starts_of_one(project, web, text) returns own and own.has(start)
       }
     }
   }
