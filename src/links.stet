@@ -102,6 +102,15 @@ pub fn Web.joining_links(self, project: Project) -> List<Link> {
       and every to in weak.targets { result.has(Link { from: file.item, given: file.item, to }) }
   }
 
+  claim every link in result {
+    @links.has(link) or any weak in @weak_imports {
+      project.files.get(weak.file) is some(file)
+        and link.from == file.item
+        and link.given == file.item
+        and weak.targets.has(link.to)
+    }
+  }
+
   // These could find any method or any module, so one in dead code would join all of the batches.
   blind = [Fact.attribute_like("*"), Fact.module_like("*.*")].filter_map(fact => @facts.get(fact))
   var joining = @links.filter(link => not blind.has(link.from))

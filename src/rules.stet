@@ -1,9 +1,10 @@
 // The terms that `sweep` states its claims in. They're written from the rules in NOTES.md, and
 // share no code with it.
+import ./batches { is_dead, parts_the_dead }
 import ./lines
 import ./links { WeakImport, Web }
 import ./project { Project }
-import ./reach { holds, is_closed, is_marked }
+import ./reach { Verdict, holds, is_closed, is_marked }
 import ./sweep { Batch, Findings }
 
 pub spec fn is_called_dead(findings: Findings, item: Int) -> Bool {
@@ -38,6 +39,30 @@ pub spec fn is_unmentioned(project: Project, web: Web, items: [Size]) -> Bool {
           or is_unread(project, link.from)
           or is_unread(project, link.given)
       }
+  }
+}
+
+// Whether any way to part the items would cut a link between dead nodes, or an import in a dead
+// file.
+pub spec fn hangs_together(project: Project, web: Web, verdicts: [Verdict], items: [Size]) -> Bool {
+  opaque
+  every marks: List<Bool> {
+    if parts_the_dead(marks, web.links, verdicts)
+        and cuts_no_import(marks, project, web, verdicts) {
+      every a in items {
+        every b in items { marks.get(a) == marks.get(b) }
+      }
+    }
+  }
+}
+
+pub spec fn cuts_no_import(marks: [Bool], project: Project, web: Web, verdicts: [Verdict]) -> Bool {
+  every weak in web.weak_imports {
+    if project.files.get(weak.file) is some(file) and is_dead(verdicts, file.item) {
+      every to in weak.targets {
+        not is_dead(verdicts, to) or marks.get(to) == marks.get(file.item)
+      }
+    }
   }
 }
 
@@ -83,14 +108,14 @@ pub spec fn are_apart(items: [Size], others: [Size]) -> Bool {
 }
 
 // Whether each batch's count is that of its own lines, and the total has no line twice.
-pub spec fn counts_once(project: Project, batches: [Batch]) -> Bool {
+pub spec fn counts_once(project: Project, ranked: [Batch]) -> Bool {
   opaque
-  groups = batches.map(batch => batch.items)
+  groups = ranked.map(batch => batch.items)
   lists_once(groups)
-    and (every batch in batches { batch.line_count == lines.removed_by(project, batch.items) })
-    and batches.sum(batch => batch.line_count) == lines.removed_by_all(project, groups)
+    and (every batch in ranked { batch.line_count == lines.removed_by(project, batch.items) })
+    and ranked.sum(batch => batch.line_count) == lines.removed_by_all(project, groups)
 }
 
-pub spec fn is_ranked(batches: [Batch]) -> Bool {
-  every at in 1..batches.size { batches[at - 1].line_count >= batches[at].line_count }
+pub spec fn is_ranked(ranked: [Batch]) -> Bool {
+  every at in 1..ranked.size { ranked[at - 1].line_count >= ranked[at].line_count }
 }

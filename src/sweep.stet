@@ -59,6 +59,15 @@ pub fn sweep(project: Project, entry_points: [Text]) -> Findings {
     }
   }
 
+  // One batch of everything would keep those rules too. But only dead code joins a batch's items.
+  claim if succeeds
+      and Web(project) returns web
+      and starts_of(project, web, entry_points) returns starts {
+    if reach.judge(web.node_count(), web.links, starts) returns judged {
+      every batch in result.batches { rules.hangs_together(project, web, judged, batch.items) }
+    }
+  }
+
   // It's only refused for a file that can't be read if that file may run.
   claim if Web(project) returns web {
     if starts_of(project, web, entry_points) returns starts {
@@ -82,8 +91,36 @@ pub fn sweep(project: Project, entry_points: [Text]) -> Findings {
   }
 
   uncertain = explain(project, web.explain(starts, verdicts))
+  spec judged = verdicts
   unread = set_aside_unread(project, edit verdicts)
+  prove every items: List<Size> {
+    if rules.hangs_together(project, web, verdicts, items) {
+      rules.hangs_together(project, web, judged, items)
+    }
+  } by {
+    proof fewer_dead(project, web, verdicts, judged, items)
+  }
+
   Findings { batches: batches_of(project, web, verdicts), uncertain: uncertain + unread }
+}
+
+proof fn fewer_dead(project: Project, web: Web, few: [Verdict], many: [Verdict], items: [Size]) {
+  require few.size == many.size
+    and every node in 0..few.size { few[node] != :dead or many[node] == :dead }
+  require rules.hangs_together(project, web, few, items)
+  claim rules.hangs_together(project, web, many, items)
+
+  prove every marks: List<Bool> {
+    if batches.parts_the_dead(marks, web.links, many) {
+      batches.parts_the_dead(marks, web.links, few)
+    }
+  }
+
+  prove every marks: List<Bool> {
+    if rules.cuts_no_import(marks, project, web, many) {
+      rules.cuts_no_import(marks, project, web, few)
+    }
+  }
 }
 
 // Rule 4.
@@ -221,6 +258,7 @@ fn batches_of(project: Project, web: Web, verdicts: [Verdict]) -> List<Batch> {
 
   claim rules.counts_once(project, result) and rules.is_ranked(result)
   claim every batch in result { rules.is_unmentioned(project, web, batch.items) }
+  claim every batch in result { rules.hangs_together(project, web, verdicts, batch.items) }
   claim every batch in result { rules.leaves_no_import(project, web, batch) }
   claim every batch in result { rules.lists_no_other_import(project, web, batch) }
 
@@ -258,6 +296,14 @@ fn batches_of(project: Project, web: Web, verdicts: [Verdict]) -> List<Batch> {
     }
   }
 
+  prove every marks: List<Bool> {
+    if batches.parts_the_dead(marks, web.links, verdicts)
+        and rules.cuts_no_import(marks, project, web, verdicts) {
+      batches.parts_the_dead(marks, joining, verdicts)
+    }
+  }
+
+  prove every items in groups { rules.hangs_together(project, web, verdicts, items) }
   finished = with_imports(web.item_count, ranked, imports)
   prove identical(finished.map(batch => batch.items), ranked.map(batch => batch.items))
   prove finished.sum(batch => batch.line_count) == ranked.sum(batch => batch.line_count)
