@@ -439,6 +439,18 @@ test "a type keeps the same classes alive in quotes as it does without" {
     "def A(b: TYPE = 'Cheque'): pass",
     "def A() -> TYPE: return 'Cheque'",
     "A = typing.cast(TYPE, b)",
+    "from typing import cast as treat\nA = treat(TYPE, b)",
+    "A = typing.assert_type('Cheque', TYPE)",
+    "A = typing.ForwardRef(TYPE)",
+    "A = typing.NewType('Cheque', TYPE)",
+    "A = typing.TypeAliasType('Cheque', value=TYPE)",
+    "A = typing.TypeVar('T', bound=TYPE)",
+    "A = typing.NamedTuple('Cheque', [('Cheque', TYPE)])",
+    "A = typing.NamedTuple('Cheque', b=TYPE)",
+    "A = typing.TypedDict('Cheque', \{'Cheque': TYPE})",
+    "import dataclasses\nA = dataclasses.make_dataclass('Cheque', ['Cheque', ('b', TYPE, 'Cheque')])",
+    "A = frozenset[TYPE]",
+    "import collections\nA = collections.deque[TYPE]",
   )
   written = each(
     "Cash | Card",

@@ -18,6 +18,9 @@ IMPORTS = (ast.Import, ast.ImportFrom)
 UNKNOWN = Reference(Root.unknown, [])
 THIS_MODULE = Reference(Root.this_module, [])
 
+# The standard generic classes whose names don't begin with a capital.
+GENERICS = {"defaultdict", "deque", "dict", "frozenset", "list", "set", "tuple", "type"}
+
 # The parser warns of such things as odd escapes, which are no business of ours.
 warnings.simplefilter("ignore")
 
@@ -160,6 +163,24 @@ def is_string(node):
 def last_name(node):
     """Returns "b" for `b` or `a.b`, and "" for any other expression."""
     return node.id if isinstance(node, ast.Name) else node.attr if isinstance(node, ast.Attribute) else ""
+
+
+def parts_of_call(function, call):
+    """Yields the pieces of a call's arguments, each with whether a string there is a type."""
+    has_fields = function in ("NamedTuple", "TypedDict", "make_dataclass")
+    has_types = has_fields or function in ("NewType", "TypeAliasType", "assert_type")
+    for position, given in enumerate([*call.args, *(one.value for one in call.keywords)]):
+        if not has_types or position == 0 and call.args:
+            yield given, function in ("cast", "ForwardRef", "TypeVar")
+        elif has_fields and isinstance(given, ast.Dict):
+            yield from ((key, False) for key in given.keys)
+            yield from ((value, True) for value in given.values)
+        elif has_fields and isinstance(given, (ast.List, ast.Tuple)):
+            for field in given.elts:  # It's a name, or a name and then a type.
+                parts = field.elts if isinstance(field, (ast.List, ast.Tuple)) else [field]
+                yield from ((part, at == 1) for at, part in enumerate(parts))
+        else:
+            yield given, True
 
 
 class Scope:
@@ -346,11 +367,14 @@ class MentionReader:
         self.visit_children(node, place)
 
     def visit_Call(self, node, place):
-        self.visit_children(node, place._replace(is_type=last_name(node.func) in ("cast", "TypeVar")))
+        name = last_name(node.func)
+        parts = [(node.func, False), *parts_of_call(self.real_names.get(name, name), node)]
+        for part, is_type in reversed(parts):
+            self.queue([part], place._replace(is_type=is_type))
 
     def visit_Subscript(self, node, place):
         name = last_name(node.value)
-        is_generic = name in ("dict", "list", "set", "tuple", "type") or name[:1].isupper() and not name.isupper()
+        is_generic = name in GENERICS or name[:1].isupper() and not name.isupper()
         self.queue([node.value], place)
         self.queue([node.slice], place._replace(is_type=name != "Literal" and (place.is_type or is_generic)))
 
