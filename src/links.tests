@@ -469,3 +469,31 @@ test "a type keeps the same classes alive in quotes as it does without" {
 test "an unused type alias keeps nothing alive" {
   expect dead_in("class Cash: pass\nA: TypeAlias = 'Cash'") == "Cash A"
 }
+
+// Each way for a file to give one of a library's functions the name `own`.
+fn renaming(module: Str, function: Str) -> Text {
+  line = "from {module} import {function} as own"
+  other = "from other import thing as own"
+  each(
+    line,
+    "{line}\ndef h(): {other}\nh",
+    "def h(): {other}\nh\n{line}",
+    "try: {line}\nexcept E: {other}",
+    "try: {other}\nexcept E: {line}",
+    "try: {line}\nexcept E: from operator import methodcaller as own",
+  )
+}
+
+test "a lookup is known by any name that its file gives it" {
+  expect dead(with_plugins("{renaming("importlib", "import_module")}\nown(y).f; y.g")) == ""
+}
+
+test "so is a built-in, even if a function has a namesake of it" {
+  code = each(
+    "import builtins as b\nb.eval(y)",
+    "eval(y)\ndef h(): from ast import literal_eval as eval\nh",
+    "from unittest.mock import patch as p\np.object(id(sys.modules[__name__]), y)",
+  )
+  expect uncertain_in("{f_and_g}\n{code}") == "f g"
+  expect dead_in("{f_and_g}\nfrom ast import literal_eval as eval\neval(y)") == "f g"
+}

@@ -6,7 +6,7 @@ import re
 import symtable
 import sys
 import warnings
-from collections import namedtuple
+from collections import defaultdict, namedtuple
 
 from stet import (
     Alias, BadSource, Call, Definition, Export, Import, ImportedName, Kind, Mention, ModuleName, Outline, Reference,
@@ -165,13 +165,13 @@ def last_name(node):
     return node.id if isinstance(node, ast.Name) else node.attr if isinstance(node, ast.Attribute) else ""
 
 
-def parts_of_call(function, call):
+def parts_of_call(function_names, call):
     """Yields the pieces of a call's arguments, each with whether a string there is a type."""
-    has_fields = function in ("NamedTuple", "TypedDict", "make_dataclass")
-    has_types = has_fields or function in ("NewType", "TypeAliasType", "assert_type")
+    has_fields = function_names & {"NamedTuple", "TypedDict", "make_dataclass"}
+    has_types = has_fields or function_names & {"NewType", "TypeAliasType", "assert_type"}
     for position, given in enumerate([*call.args, *(one.value for one in call.keywords)]):
         if not has_types or position == 0 and call.args:
-            yield given, function in ("cast", "ForwardRef", "TypeVar")
+            yield given, bool(function_names & {"cast", "ForwardRef", "TypeVar"})
         elif has_fields and isinstance(given, ast.Dict):
             yield from ((key, False) for key in given.keys)
             yield from ((value, True) for value in given.values)
@@ -255,8 +255,11 @@ class MentionReader:
                 self.tables[inner.get_name(), inner.get_lineno()] = inner
 
     def read(self, tree):
-        imports = [node for node in ast.walk(tree) if isinstance(node, ast.alias)]
-        self.real_names = {item.asname or item.name: item.name for item in imports}
+        self.imported_as = defaultdict(set)
+        for item in ast.walk(tree):
+            if isinstance(item, ast.alias):
+                self.imported_as[item.asname or item.name].add(item.name)
+        self.top_imports = {one.get_name() for one in self.file_table.get_symbols() if one.is_imported()}
         self.top_statements = {node for node, is_plain in statements(tree.body) if is_plain}
         self.queue(tree.body, Place(self.definitions[tree], Scope(None)))
         while self.pending:
@@ -270,6 +273,13 @@ class MentionReader:
             if isinstance(node, ast.Call) and place.is_setup:
                 self.note_call(node.func, place, is_decorator=False)
             getattr(self, "visit_" + type(node).__name__, self.visit_children)(node, place)
+
+    def real_names(self, node):
+        """Returns each name that `b` or `a.b` may have where it's defined, going by any of the file's imports."""
+        name = last_name(node)
+        if not isinstance(node, ast.Name):
+            return {name}
+        return self.imported_as[name] | ({name} - self.top_imports)
 
     def queue(self, nodes, place):
         self.pending.extend((node, place) for node in reversed(list(nodes)) if node)
@@ -356,7 +366,7 @@ class MentionReader:
 
     def is_alias_mark(self, annotation):
         name = annotation.value.split(".")[-1].strip() if is_string(annotation) else last_name(annotation)
-        return "TypeAlias" in (name, self.real_names.get(name))
+        return "TypeAlias" in (name, *self.imported_as[name])
 
     def visit_TypeAlias(self, node, place):  # `type A = B`, since Python 3.12.
         self.visit_children(node, place._replace(is_type=True))
@@ -367,8 +377,7 @@ class MentionReader:
         self.visit_children(node, place)
 
     def visit_Call(self, node, place):
-        name = last_name(node.func)
-        parts = [(node.func, False), *parts_of_call(self.real_names.get(name, name), node)]
+        parts = [(node.func, False), *parts_of_call(self.real_names(node.func), node)]
         for part, is_type in reversed(parts):
             self.queue([part], place._replace(is_type=is_type))
 
@@ -390,7 +399,7 @@ class MentionReader:
 
     def visit_FunctionDef(self, node, place):
         # While a method is abstract, its subclasses can't do without theirs.
-        if any(last_name(decorator).startswith("abstract") for decorator in node.decorator_list):
+        if any(name.startswith("abstract") for one in node.decorator_list for name in self.real_names(one)):
             self.mention_values([Reference(Root.unknown, [node.name])], node, place)
         self.queue(node.body, place._replace(scope=self.scope_of(node, place), is_setup=False))
         self.queue([*node.decorator_list, node.args], place)
@@ -490,10 +499,13 @@ class LookupReader(MentionReader):
     def function_name(self, node, place):
         name = last_name(node)
         if isinstance(node, ast.Name):
-            return self.real_names.get(name, name) if place.scope.look_up(name) != [UNKNOWN] else ""
-        if name == "object" and last_name(node.value) == "patch":
+            known = [one for one in self.real_names(node) if hasattr(self, "call_" + one)]
+            if not known or place.scope.look_up(name) == [UNKNOWN]:
+                return ""
+            return known[0] if len(known) == 1 else "exec"  # That may find whatever the others can.
+        if name == "object" and "patch" in self.real_names(node.value):
             return "getattr"
-        is_other = name in self.ONLY_AS_BUILT_INS and last_name(node.value) != "builtins"
+        is_other = name in self.ONLY_AS_BUILT_INS and "builtins" not in self.real_names(node.value)
         return "" if is_other else name
 
     def handler(self, function, place):
@@ -569,9 +581,9 @@ class LookupReader(MentionReader):
     def is_module_table(self, node):
         """Whether the node is `sys.modules`, or may be that by another name."""
         if isinstance(node, ast.Name):
-            return self.real_names.get(node.id) == "modules"
+            return "modules" in self.imported_as[node.id]
         holder = last_name(node.value) if last_name(node) == "modules" else ""
-        return self.real_names.get(holder, holder) == "sys"
+        return "sys" in (holder, *self.imported_as[holder])
 
     def read_namespace(self, node, key, place):
         """If the node is a dict of names, such as `globals()`, looks up the key, or any if it's None."""

@@ -76,7 +76,9 @@ const shapes = """
   """
 
 test "an override can't be deleted without its abstract method" {
-  expect ranked([("main.py", shapes)], ["main.py"]) == ["3: Shape.area Square.area"]
+  renamed = "from abc import abstractmethod as must\n{shapes.replace("abc.abstractmethod", "must")}"
+  code = each(shapes, renamed)
+  expect ranked([("main.py", code)], ["main.py"]) == ["3: Shape.area Square.area"]
 }
 
 test "a call from outside may go to an override" {
