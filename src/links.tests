@@ -497,3 +497,18 @@ test "so is a built-in, even if a function has a namesake of it" {
   expect uncertain_in("{f_and_g}\n{code}") == "f g"
   expect dead_in("{f_and_g}\nfrom ast import literal_eval as eval\neval(y)") == "f g"
 }
+
+test "a variable isn't mistaken for the standard module of the same name, however it's bound" {
+  code = each(
+    "for cmd in x: LOOKUP",
+    "with x as cmd: LOOKUP",
+    "try: pass\nexcept E as cmd: LOOKUP",
+    "match x:\n  case cmd: LOOKUP",
+    "match x:\n  case [*cmd]: LOOKUP",
+    "match x:\n  case \{**cmd}: LOOKUP",
+    "[cmd := z for z in x]\nLOOKUP",
+    "def h():\n  global cmd\n  class cmd(Visitor): pass\nh\nLOOKUP",
+  )
+  expect uncertain_in("{visitor}\n{code.replace("LOOKUP", "getattr(cmd, 'on_' + y)")}")
+    == "Visitor.on_name helper"
+}

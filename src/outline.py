@@ -254,6 +254,13 @@ class MentionReader:
             if ".0" not in inner.get_identifiers():  # Only a comprehension has this one.
                 self.tables[inner.get_name(), inner.get_lineno()] = inner
 
+        # A pattern, an `except` or a function's own `def` may bind a global too, with no Name node.
+        defined = {name for one in definitions.values() if one.owner == 0 for name in one.names}
+        self.variables.update({one.get_name() for one in table.get_symbols() if one.is_assigned()} - defined)
+        for inner in tables[1:]:
+            shared = [one for one in inner.get_symbols() if one.is_declared_global()]
+            self.variables.update(one.get_name() for one in shared if one.is_assigned())
+
     def read(self, tree):
         self.imported_as = defaultdict(set)
         for item in ast.walk(tree):
