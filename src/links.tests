@@ -512,3 +512,10 @@ test "a variable isn't mistaken for the standard module of the same name, howeve
   expect uncertain_in("{visitor}\n{code.replace("LOOKUP", "getattr(cmd, 'on_' + y)")}")
     == "Visitor.on_name helper"
 }
+
+test "a class whose body changes something outside it isn't dead" {
+  body = each("R['a'] = f", "R.a, b = f, 1", "del R[f]", "R += [f]", "global R; R = f")
+  code = "{f_and_g}\nclass A:\n  if x: {body}"
+  expect uncertain_in(code) == "A" and dead_in(code) == "g"
+  expect dead_in("{f_and_g}\nclass A:\n  def b(self): {body}") == "f g A A.b"
+}

@@ -165,6 +165,13 @@ def last_name(node):
     return node.id if isinstance(node, ast.Name) else node.attr if isinstance(node, ast.Attribute) else ""
 
 
+def may_change_others(node):
+    """Whether the node may change something other than the names of its own scope."""
+    if isinstance(node, (ast.Attribute, ast.Subscript)):
+        return not isinstance(node.ctx, ast.Load)
+    return isinstance(node, (ast.AugAssign, ast.Global))
+
+
 def parts_of_call(function_names, call):
     """Yields the pieces of a call's arguments, each with whether a string there is a type."""
     has_fields = function_names & {"NamedTuple", "TypedDict", "make_dataclass"}
@@ -279,6 +286,8 @@ class MentionReader:
                     self.note_decorator(decorator, place)
             if isinstance(node, ast.Call) and place.is_setup:
                 self.note_call(node.func, place, is_decorator=False)
+            if place.is_setup and may_change_others(node):  # It counts as a call, such as __setitem__.
+                place.definition.setup_calls.append(Call(UNKNOWN, node.lineno, False))
             getattr(self, "visit_" + type(node).__name__, self.visit_children)(node, place)
 
     def real_names(self, node):
