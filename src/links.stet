@@ -36,6 +36,7 @@ pub type Fact =
   | attribute_like(Pattern)  // The same as `attribute`, for each name that matches.
   | member_like(Size, Pattern)  // Each of the module's names that matches is mentioned.
   | module_like(Pattern)  // Each module whose full name matches is passed around.
+  | running_module  // Each module whose code has run is passed around.
   | subclasses_listed  // Some `x.__subclasses__` is mentioned.
   | subclasses_of(Size)  // That's so, and this class is alive.
   | guess(Size, Doubt)  // A doubt that the node raises. Only a link to one of these isn't sure.
@@ -162,7 +163,13 @@ fn Web.link_module(edit self, project: Project, at: Size) {
   loaded = @node(:loaded(at))
   passed_around = @node(:passed_around(at))
   @link(passed_around, loaded)
-  for file in module.files { @link(loaded, project.files[file].item) }
+  running = @node(:running_module)
+  for file in module.files {
+    top_level = project.files[file].item
+    @link(loaded, top_level)
+    @links.push(Link { from: running, given: top_level, to: passed_around })
+  }
+
   if module.parent is some(parent) { @link(loaded, @node(:loaded(parent))) }
 
   for source in module.star_imports { @link(passed_around, @node(:passed_around(source))) }
@@ -300,6 +307,10 @@ fn Web.link_mention(edit self, project: Project, from: Size, mention: Mention) {
     :quoted(parts) =>
       @link_quoted(project, from, parts, Doubt { reason: :quoted, file, line: mention.line })
     :exported(export) => @link_export(project, from, export, mention.line)
+    :running_module => {
+      guess = @guess(from, Doubt { reason: :computed_lookup, file, line: mention.line })
+      @link(guess, @node(:running_module))
+    }
   }
 }
 

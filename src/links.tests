@@ -519,3 +519,23 @@ test "a class whose body changes something outside it isn't dead" {
   expect uncertain_in(code) == "A" and dead_in(code) == "g"
   expect dead_in("{f_and_g}\nclass A:\n  def b(self): {body}") == "f g A A.b"
 }
+
+test "__main__, or a function's globals, may be any module that has run" {
+  code = each(
+    "import __main__\n__main__.f()",
+    "import __main__ as m\ngetattr(m, 'f' + y)",
+    "from __main__ import f as h",
+    "sys.modules['__main__'].f",
+    "x.__globals__['f']",
+    "sys._getframe(1).f_globals.get('f' + y)",
+    "inspect.getmodule(x).f",
+  )
+  files = [("main.py", "import a\n{f_and_g}"), ("a.py", code), ("b.py", f_and_g)]
+  expect uncertain(files) == "f" and dead(files) == "g b.py b.py:f b.py:g"
+  expect uncertain([files[0], ("a.py", "from __main__ import *"), files[2]]) == "f g"
+}
+
+test "the whole of a function's globals may be anything" {
+  code = each("use(x.__globals__)", "x.f_globals.items()", "x.f_globals[y]")
+  expect dead([("main.py", "import a\n{f_and_g}"), ("a.py", code)]) == ""
+}

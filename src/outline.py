@@ -17,6 +17,7 @@ FUNCTIONS = (ast.FunctionDef, ast.AsyncFunctionDef)
 IMPORTS = (ast.Import, ast.ImportFrom)
 UNKNOWN = Reference(Root.unknown, [])
 THIS_MODULE = Reference(Root.this_module, [])
+MAIN = ModuleName(0, ["__main__"])
 
 # The standard generic classes whose names don't begin with a capital.
 GENERICS = {"defaultdict", "deque", "dict", "frozenset", "list", "set", "tuple", "type"}
@@ -512,6 +513,9 @@ class LookupReader(MentionReader):
     # `model.eval()` is some other function.
     ONLY_AS_BUILT_INS = {"eval", "exec", "globals", "locals", "vars"}
 
+    # A function and a frame each keep their module's names in one of these.
+    MODULE_DICTS = {"__globals__", "f_globals"}
+
     def function_name(self, node, place):
         name = last_name(node)
         if isinstance(node, ast.Name):
@@ -543,7 +547,7 @@ class LookupReader(MentionReader):
         holder = node
         while isinstance(holder, ast.Attribute):
             holder = holder.value
-            if last_name(holder) == "__dict__":
+            if last_name(holder) in ("__dict__", *self.MODULE_DICTS):
                 self.queue([holder], place)
         return super().read_value(node, place)
 
@@ -582,6 +586,16 @@ class LookupReader(MentionReader):
             elif re.fullmatch(r"\w+([.:]\w+)+", node.value):
                 self.mention(Use.quoted(re.split("[.:]", node.value)), node, place)
 
+    def visit_Import(self, node, place):
+        super().visit_Import(node, place)
+        for _, _, loaded in imports_of(node):
+            if loaded.module == MAIN:
+                self.mention(Use.running_module, node, place)
+                if isinstance(node, ast.ImportFrom):
+                    self.look_up([UNKNOWN], loaded.member or "*", node, place)
+
+    visit_ImportFrom = visit_Import
+
     def look_up(self, holders, pattern, node, place):
         for holder in holders:
             if "*" in pattern:
@@ -603,6 +617,14 @@ class LookupReader(MentionReader):
 
     def read_namespace(self, node, key, place):
         """If the node is a dict of names, such as `globals()`, looks up the key, or any if it's None."""
+        if isinstance(node, ast.Attribute) and node.attr in self.MODULE_DICTS:
+            # With no name to go by, it's like any other lookup in an unknown module (rule 9).
+            pattern = pattern_of(key)
+            self.mention(Use.computed_import("*") if pattern == "*" else Use.running_module, node, place)
+            self.look_up([UNKNOWN], pattern, node, place)
+            self.queue([node.value], place)
+            return True
+
         is_plain_call = isinstance(node, ast.Call) and len(node.args) <= 1 and not node.keywords
         function = self.function_name(node.func, place) if is_plain_call else ""
         if isinstance(node, ast.Attribute) and node.attr == "__dict__":
@@ -663,6 +685,8 @@ class LookupReader(MentionReader):
         if is_own_name(name):
             self.mention_values([THIS_MODULE], node, place)
         elif re.fullmatch(r"\w+(\.\w+)*", pattern):
+            if pattern == "__main__":
+                self.mention(Use.running_module, node, place)
             target = Import(ModuleName(0, pattern.split(".")), None)
             self.mention(Use.imported(target), node, place)
             self.mention_values([Reference(Root.imported(target), [])], node, place)
@@ -683,6 +707,9 @@ class LookupReader(MentionReader):
             self.call_import_module([ast.Constant(pattern.split(".")[0])], node, place)
         if len(arguments) > 3 or getattr(node, "keywords", None):
             self.mention(Use.computed_import(pattern + ".*"), node, place)
+
+    def call_getmodule(self, arguments, node, place):
+        self.mention(Use.running_module, node, place)
 
     def call_globals(self, arguments, node, place):
         self.look_up([THIS_MODULE], "*", node, place)

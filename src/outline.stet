@@ -48,6 +48,7 @@ pub type Use =
   | computed_import(Pattern)  // It's relative to the file's folder if it begins with a dot.
   | quoted(List<Text>)  // A string such as "shop.cli:main", which may be a name for something.
   | exported(Export)
+  | running_module  // It gets hold of some module that has run, as `import __main__` does.
 
 pub data Mention {
   use: Use,

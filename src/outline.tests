@@ -92,6 +92,7 @@ fn mentions(source: Str) -> Text {
     :exported(:written(name)) => name
     :exported(:all_of(holder)) => "{show_reference(holder)}[__all__]"
     :exported(:computed) => "here[*]"
+    :running_module => "import[running]"
   })
 
   shown.sort()

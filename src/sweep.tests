@@ -55,6 +55,12 @@ test "a dead lookup goes with what it aims at, but not with everything" {
   expect ranked([("main.py", blind), ("a.py", "#")], ["main.py"]) == ["1: A.b", "1: f", "1: a.py"]
 }
 
+test "so does a dead lookup in whichever module is running" {
+  code = "def f(): pass\ndef g(x): x.f_globals[KEY]\ndef h(x): x.f"
+  expect ranked([("main.py", code.replace("KEY", "'f'"))], ["main.py"]) == ["3: f g h"]
+  expect ranked([("main.py", code.replace("KEY", "x"))], ["main.py"]) == ["1: f", "1: g", "1: h"]
+}
+
 test "a dead file goes with the names in an __all__ that it borrows" {
   files = [
     ("main.py", "import a, b"),

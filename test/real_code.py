@@ -14,7 +14,7 @@ from collections import Counter, defaultdict, namedtuple
 from pathlib import Path
 
 # Each of these is swept by itself, with only its top-level code in use.
-LIBRARIES = """argparse asyncio calendar configparser curses difflib ftplib ipaddress logging mailbox optparse
+LIBRARIES = """argparse calendar codecs configparser curses difflib ftplib ipaddress logging mailbox optparse
     pathlib pickletools shutil smtplib statistics tarfile tempfile threading urllib xmlrpc zipfile""".split()
 
 Row = namedtuple("Row", "batch path lines kind name")
