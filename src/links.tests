@@ -539,3 +539,7 @@ test "the whole of a function's globals may be anything" {
   code = each("use(x.__globals__)", "x.f_globals.items()", "x.f_globals[y]")
   expect dead([("main.py", "import a\n{f_and_g}"), ("a.py", code)]) == ""
 }
+
+test "to delete a name doesn't make it a variable" {
+  expect dead_in("import re\nX = re.compile('a')\ndel re") == "X"
+}

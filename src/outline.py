@@ -262,9 +262,7 @@ class MentionReader:
             if ".0" not in inner.get_identifiers():  # Only a comprehension has this one.
                 self.tables[inner.get_name(), inner.get_lineno()] = inner
 
-        # A pattern, an `except` or a function's own `def` may bind a global too, with no Name node.
-        defined = {name for one in definitions.values() if one.owner == 0 for name in one.names}
-        self.variables.update({one.get_name() for one in table.get_symbols() if one.is_assigned()} - defined)
+        # A function may bind a global in any way, as by a `def`.
         for inner in tables[1:]:
             shared = [one for one in inner.get_symbols() if one.is_declared_global()]
             self.variables.update(one.get_name() for one in shared if one.is_assigned())
@@ -348,6 +346,14 @@ class MentionReader:
 
     def visit_Attribute(self, node, place):
         self.mention_values(self.read_value(node, place), node, place)
+
+    def visit_MatchAs(self, node, place):
+        name = node.rest if isinstance(node, ast.MatchMapping) else node.name
+        if name and not place.scope.parent:
+            self.variables.add(name)
+        self.visit_children(node, place)
+
+    visit_MatchStar = visit_MatchMapping = visit_ExceptHandler = visit_MatchAs
 
     def visit_MatchClass(self, node, place):
         self.mention_values([Reference(Root.unknown, [name]) for name in node.kwd_attrs], node, place)
