@@ -1,3 +1,4 @@
+import graph
 import ./helpers { project_of }
 
 // Each batch's line count and items.
@@ -152,4 +153,105 @@ test "agrees with a model of who calls whom" (calls: List<Call>, called: List<Fu
   named = called.map(function => "m{function % 2}:f{function}")
   found = ranked([("m0.py", even), ("m1.py", odd)], entry_points + named)
   expect found.sorted() == expected.keys().sorted()
+}
+
+// The second model's programs have functions f0 and f1, and classes C0 to C2 with methods m0 and
+// m1.
+type Pair = Int where 0 <= it < 2
+type Class = Int where 0 <= it < 3
+type Thing = function(Pair) | class(Class) | method(Class, Pair)
+type Target = function(Pair) | class(Class) | attribute(Pair) | lookup(Pair) | blind_lookup
+data Use { user: Thing?, target: Target }  // With no user, it's in the top-level code.
+
+fn all_things() -> List<Thing> {
+  var things: List<Thing> = [:function(0), :function(1)]
+  for class in 0..3 {
+    things.append([:class(class), :method(class, 0), :method(class, 1)])
+  }
+
+  things
+}
+
+fn title(thing: Thing) -> Text {
+  match thing {
+    :function(number) => "f{number}"
+    :class(number) => "C{number}"
+    :method(class, name) => "C{class}.m{name}"
+  }
+}
+
+// The lambda keeps a class's body from making calls on import.
+fn body_of(user: Thing?, mentions: [Use]) -> Text {
+  parts = mentions.filter(it => it.user == user).map(it => match it.target {
+    :function(number) => "f{number}"
+    :class(number) => "C{number}"
+    :attribute(name) => "x.m{name}"
+    :lookup(name) => "getattr(x, 'm{name}' + y)"
+    :blind_lookup => "getattr(x, y)"
+  })
+
+  "lambda: [{parts.join(", ")}]\n"
+}
+
+fn program_of(mentions: [Use]) -> Text {
+  var code = body_of(none, mentions)
+  for thing in all_things() {
+    code.add(match thing {
+      :function(number) => "def f{number}(): "
+      :class(number) => "class C{number}:\n  "
+      :method(_, name) => "  def m{name}(self): "
+    })
+
+    code.add(body_of(thing, mentions))
+  }
+
+  code
+}
+
+// Whether the target finds the thing, when `kept` has the classes that can be reached.
+fn finds(target: Target, thing: Thing, kept: [Thing]) -> Bool {
+  match target {
+    :function(number) => thing == :function(number)
+    :class(number) => thing == :class(number)
+    :attribute(name) | :lookup(name) =>
+      thing is :method(class, own) and own == name and kept.has(:class(class))
+    :blind_lookup => thing is :method(class, _) and kept.has(:class(class))
+  }
+}
+
+fn kept_by(mentions: [Use]) -> List<Thing> {
+  var kept = List<Thing>()
+  for _ in all_things() {
+    running = mentions.filter(it => it.user is not some(user) or kept.has(user))
+    kept = all_things().filter(thing => running.any(it => finds(it.target, thing, kept)))
+  }
+
+  kept
+}
+
+fn needs(user: Thing, thing: Thing, mentions: [Use], kept: [Thing]) -> Bool {
+  if user is :method(class, _) and thing == :class(class) { return true }
+  mentions.any(
+    it => it.user == user and it.target != :blind_lookup and finds(it.target, thing, kept)
+  )
+}
+
+test "agrees with a model of classes, methods and lookups" (mentions: List<Use>) {
+  live = kept_by(mentions.filter(it => it.target is not :lookup(_) | :blind_lookup))
+  kept = kept_by(mentions)
+  dead = all_things().filter(thing => not kept.has(thing))
+  expected = dead.map(start => {
+    batch = graph.reachable([start], a => {
+      dead.filter(b => needs(a, b, mentions, kept) or needs(b, a, mentions, kept))
+    })
+
+    dead.filter(thing => batch.has(thing)).map(title)
+  })
+
+  project = project_of([("main.py", program_of(mentions))])
+  found = sweep(project, ["main.py"])
+  titles = project.items.map(item => item.definition.title)
+  expect Set.of(found.batches.map(batch => batch.items.map(at => titles[at]))) == Set.of(expected)
+  expect found.uncertain.map(it => titles[it.item])
+    == kept.filter(thing => not live.has(thing)).map(title)
 }
