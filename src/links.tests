@@ -543,3 +543,18 @@ test "the whole of a function's globals may be anything" {
 test "to delete a name doesn't make it a variable" {
   expect dead_in("import re\nX = re.compile('a')\ndel re") == "X"
 }
+
+test "a name that a module makes up as it runs may come from one that it passes around" {
+  files = [
+    ("main.py", "from a import f"),
+    ("a.py", "import b\n__getattr__ = lazy(b)"),
+    ("b.py", f_and_g),
+  ]
+  expect dead(files) == "b.py:g"
+}
+
+test "a library may call a hook such as _repr_html_, or use the classes inside one of its own" {
+  expect uncertain_in("class A:\n  def _repr_html_(self): pass\n  def _b(self): pass\nA")
+    == "A._repr_html_"
+  expect uncertain_in("class A(B):\n  class Meta:\n    def c(self): pass\nA") == "A.Meta A.Meta.c"
+}

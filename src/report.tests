@@ -45,6 +45,11 @@ test "the doubt about __all__ is at its statement's first line" {
     .contains("a.py:1  constant A  computed lookup at a.py:2\n")
 }
 
+test "a method whose name is mentioned has the doubt of its class" {
+  expect report_on([("a.py", "class A:\n  def b(self): pass\nx.b\nglobals()[y]")], ["a"])
+    .contains("a.py:2    method A.b  computed lookup at a.py:4\n")
+}
+
 // The model's functions are shared by imports. fN is in file m(N % 3), and each file is imported.
 const function_count = 6
 

@@ -37,6 +37,30 @@ END
 diff expected out
 test ! -e shop/was_run
 
+# No code is run, wherever it stands, and the folder is left as it was. The sandbox would hide a
+# write, so this code would end the parser's process instead.
+mkdir trap
+stop='__import__("os")._exit(9)'
+cat > trap/app.py <<END
+import helper
+A: '$stop' = $stop
+@$stop
+def f(a=$stop): pass
+class B($stop): __all__ = $stop
+__all__ = $stop
+END
+for module in helper ast symtable sitecustomize; do echo "$stop" > "trap/$module.py"; done
+cp -R trap trap_before
+(cd trap && "$PROGRAM" . app.py) > out
+expect_text out '3 dead in 3 batches'
+diff -r trap_before trap
+
+# A report that's cut short mustn't look complete.
+if [ -w /dev/full ]; then
+  expect_exit 3 sh -c '"$PROGRAM" trap app.py > /dev/full'
+  expect_text err 'the output is incomplete'
+fi
+
 # Code that's reached through a link mustn't be called dead under its real name.
 mkdir -p linked/real outside
 echo 'def used(): pass' > linked/real/util.py
