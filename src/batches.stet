@@ -74,10 +74,6 @@ pub fn labels(item_count: Size, links: [Link], verdicts: [Verdict]) -> List<Size
   leads_to_item = reach.search(verdicts.size, backward, items).is_reached
   found = islands.labels(verdicts.size, edges.filter(edge => leads_to_item[edge.to]))
 
-  prove every item in 0..item_count {
-    items[item] == item and is_mentioned[item] and leads_to_item[item]
-  }
-
   prove every at, edge in edges {
     if leads_to_item[edge.to] {
       holds(backward[at], leads_to_item)

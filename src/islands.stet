@@ -24,13 +24,14 @@ pub fn labels(node_count: Size, edges: [Edge]) -> List<Size> {
   var found = List.filled_by(node_count, node => Size(node))
   var members = List.filled_by(node_count, node => List.filled(1, Size(node)))
   for done, edge in edges {
-    invariant found.size == node_count and members.size == node_count
     invariant every node, label in found { label < node_count and members[label].has(node) }
     invariant every label, list in members {
       every node in list { node < node_count and found[node] == label }
     }
 
     invariant every earlier in edges[..done] { found[earlier.from] == found[earlier.to] }
+
+    // Only an edge merges two islands, so a split that cuts no edge cuts no island.
     invariant every marks: List<Bool> {
       if marks.size == node_count and is_split(marks, edges) {
         every node, label in found { marks[label] == marks[node] }
@@ -45,16 +46,11 @@ pub fn labels(node_count: Size, edges: [Edge]) -> List<Size> {
     moved = replace(edit members[merged], [])
     spec before = found
     for at, node in moved {
-      invariant found.size == node_count
       invariant every other in 0..node_count {
         found[other] == if moved[..at].has(other) { kept } else { before[other] }
       }
 
       found[node] = kept
-    }
-
-    prove every other in 0..node_count {
-      found[other] == if before[other] == merged { kept } else { before[other] }
     }
 
     members[kept].extend(moved)

@@ -63,13 +63,12 @@ fn removers(project: Project, groups: [List<Size>]) -> List<List<Size?>> {
   })
 
   for group, items in groups {
-    invariant has_shape(project, found) and is_below(found, group)
-    invariant every earlier in 0..group { shows(project, found, earlier, groups[earlier]) }
-
     for done, at in items {
       invariant has_shape(project, found) and is_below(found, group + 1)
-      invariant every earlier in 0..group { shows(project, found, earlier, groups[earlier]) }
       invariant shows(project, found, group, items[..done])
+
+      // The earlier groups keep their lines, since `mark` won't take one from another group.
+      invariant every earlier in 0..group { shows(project, found, earlier, groups[earlier]) }
 
       item = project.items[at]
       start = item.definition.first_line - 1
@@ -108,7 +107,6 @@ pub fn count(project: Project, groups: [List<Size>]) -> List<Int> {
   var counts = List.filled(groups.size, 0)
   found = removers(project, groups)
   for file, lines in found {
-    invariant counts.size == groups.size
     invariant every group in 0..groups.size {
       counts[group] == found[..file].sum(each => each.count(it => it == group))
     }
@@ -116,7 +114,6 @@ pub fn count(project: Project, groups: [List<Size>]) -> List<Int> {
     invariant counts.sum() == found[..file].sum(each => each.count(it => it is not none))
 
     for at, remover in lines {
-      invariant counts.size == groups.size
       invariant every group in 0..groups.size {
         counts[group]
           == found[..file].sum(each => each.count(it => it == group))
@@ -137,12 +134,6 @@ pub fn count(project: Project, groups: [List<Size>]) -> List<Int> {
     prove every at, remover in lines {
       if remover is some(group) {
         group < groups.size and removes(project, groups[group], file, at + 1)
-      }
-    }
-
-    prove every at, remover in lines {
-      if remover is none {
-        every group, items in groups { not removes(project, items, file, at + 1) }
       }
     }
 

@@ -109,18 +109,6 @@ proof fn fewer_dead(project: Project, web: Web, few: [Verdict], many: [Verdict],
     and every node in 0..few.size { few[node] != :dead or many[node] == :dead }
   require rules.hangs_together(project, web, few, items)
   claim rules.hangs_together(project, web, many, items)
-
-  prove every marks: List<Bool> {
-    if batches.parts_the_dead(marks, web.links, many) {
-      batches.parts_the_dead(marks, web.links, few)
-    }
-  }
-
-  prove every marks: List<Bool> {
-    if rules.cuts_no_import(marks, project, web, many) {
-      rules.cuts_no_import(marks, project, web, few)
-    }
-  }
 }
 
 // Rule 4.
@@ -216,19 +204,13 @@ fn set_aside_unread(project: Project, edit verdicts: List<Verdict>) -> List<Unce
   }
 
   var unread = List<Uncertain>()
-  for done, file in project.files {
-    invariant every it in unread { rules.is_unread(project, it.item) }
-    invariant every earlier in project.files[..done] {
-      earlier.problem is none or any it in unread { it.item == earlier.item }
-    }
-
+  for file in project.files {
     problem = file.problem else continue
     if verdicts[file.item] != :dead { fail Unread { path: file.path, problem } }
     unread.push(Uncertain { item: file.item, reason: "not reached, but can't be read: {problem}" })
   }
 
   for done, it in unread {
-    invariant verdicts.size == (old verdicts).size
     invariant every node, before in old verdicts {
       verdicts[node]
         == if any earlier in unread[..done] { earlier.item == node } { :uncertain } else { before }
@@ -357,13 +339,6 @@ fn gather(verdicts: [Verdict], labels: [Size]) -> List<List<Size>> {
       every at in 1..group.size { group[at - 1] < group[at] }
     }
 
-    invariant every earlier in 0..item {
-      verdicts[earlier] != :dead
-        or earlier < labels.size
-          and groups.get(labels[earlier]) is some(group)
-          and group.has(earlier)
-    }
-
     if verdict == :dead { groups.get_or_insert(labels[item], []).push(item) }
   }
 
@@ -384,7 +359,6 @@ fn rank(project: Project, groups: [List<Size>]) -> List<Batch> {
   spec unranked = ranked
   ranked.sort_by(batch => -batch.line_count)
   proof permutation_all_pairs(unranked, ranked, (a, b) => rules.are_apart(a.items, b.items))
-  prove rules.lists_once(ranked.map(batch => batch.items))
   proof lines.order_is_ignored(project, groups, ranked.map(batch => batch.items))
   ranked
 }
