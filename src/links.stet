@@ -5,6 +5,7 @@ import ./effects
 import ./outline { Export, Import, ImportedName, LineNumber, Mention, Pattern }
 import ./project { Meaning, Project, Resolution }
 import ./reach { Link }
+import ./rules
 
 pub table Reason  | text: Str {
   computed_lookup | "computed lookup"
@@ -143,9 +144,23 @@ fn Web.guess(edit self, from: Size, doubt: Doubt) -> Size {
 // Returns, for each uncertain node, a doubt that it's reached by way of.
 pub fn Web.explain(self, starts: [Size], verdicts: [reach.Verdict]) -> Map<Size, Doubt> {
   claim every node, _ in result { verdicts.get(node) == :uncertain }
+  claim every node, verdict in verdicts {
+    if verdict == :uncertain and rules.may_be_reached(self, starts, node) and not starts.has(node) {
+      result.has(node)
+    }
+  }
 
   var causes = Map<Size, Doubt>()
-  for at in reach.search(@node_count(), @links, starts).followed {
+  found = reach.search(@node_count(), @links, starts)
+  prove every node in 0..verdicts.size {
+    not rules.may_be_reached(self, starts, node) or reach.is_marked(found.is_reached, node)
+  }
+
+  for done, at in found.followed {
+    invariant every earlier in found.followed[..done] {
+      verdicts.get(@links[earlier].to) != :uncertain or causes.has(@links[earlier].to)
+    }
+
     link = @links[at]
     if verdicts[link.to] != :uncertain { continue }
     cause = @doubts.get(link.to)

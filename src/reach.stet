@@ -28,6 +28,12 @@ pub spec fn is_closed(marks: [Bool], links: [Link], starts: [Size]) -> Bool {
   (every start in starts { is_marked(marks, start) }) and every link in links { holds(link, marks) }
 }
 
+// The same, where only the sure links count.
+pub spec fn is_surely_closed(marks: [Bool], links: [Link], starts: [Size]) -> Bool {
+  (every start in starts { is_marked(marks, start) })
+    and every link in links { not link.is_sure or holds(link, marks) }
+}
+
 spec fn is_within(inner: [Bool], outer: [Bool]) -> Bool {
   inner.size == outer.size and every node in 0..inner.size { not inner[node] or outer[node] }
 }
@@ -65,6 +71,13 @@ pub fn search(node_count: Size, links: [Link], starts: [Size]) -> Search {
   claim every other: List<Bool> {
     if other.size == node_count and is_closed(other, links, starts) {
       is_within(result.is_reached, other)
+    }
+  }
+
+  claim every at in result.followed { at < links.size }
+  claim every node in 0..node_count {
+    if result.is_reached[node] and not starts.has(node) {
+      any at in result.followed { links[at].to == node }
     }
   }
 
@@ -121,6 +134,13 @@ pub fn judge(node_count: Size, links: [Link], starts: [Size]) -> List<Verdict> {
   claim every kept: List<Bool> {
     if kept.size == node_count and is_closed(kept, links, starts) {
       every node in 0..node_count { kept[node] or result[node] == :dead }
+    }
+  }
+
+  // Nothing is live unless sure links lead to it.
+  claim every kept: List<Bool> {
+    if kept.size == node_count and is_surely_closed(kept, links, starts) {
+      every node in 0..node_count { kept[node] or result[node] != :live }
     }
   }
 

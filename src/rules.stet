@@ -4,7 +4,7 @@ import ./batches { is_dead, parts_the_dead }
 import ./lines
 import ./links { WeakImport, Web }
 import ./project { Project }
-import ./reach { Verdict, holds, is_closed, is_marked }
+import ./reach { Verdict, holds, is_closed, is_marked, is_surely_closed }
 import ./sweep { Batch, Findings }
 
 pub spec fn is_called_dead(findings: Findings, item: Int) -> Bool {
@@ -13,11 +13,25 @@ pub spec fn is_called_dead(findings: Findings, item: Int) -> Bool {
   }
 }
 
+pub spec fn is_called_uncertain(findings: Findings, item: Int) -> Bool {
+  any it in findings.uncertain { it.item == item }
+}
+
 // Whether the node is in every set that has the starts, and that no link leads out of.
 pub spec fn may_be_reached(web: Web, starts: [Size], node: Int) -> Bool {
   opaque
   every marks: List<Bool> {
     if marks.size == web.node_count() and is_closed(marks, web.links, starts) {
+      is_marked(marks, node)
+    }
+  }
+}
+
+// The same, where only the sure links count.
+pub spec fn is_surely_reached(web: Web, starts: [Size], node: Int) -> Bool {
+  opaque
+  every marks: List<Bool> {
+    if marks.size == web.node_count() and is_surely_closed(marks, web.links, starts) {
       is_marked(marks, node)
     }
   }

@@ -32,6 +32,16 @@ pub fn sweep(project: Project, entry_points: [Text]) -> Findings {
     }
   }
 
+  // What's uncertain is just what only a doubt leads to, and the files that can't be read.
+  claim if succeeds and Web(project) returns web {
+    starts_of(project, web, entry_points) returns starts and every item in 0..project.items.size {
+      rules.is_called_uncertain(result, item)
+        == (rules.is_unread(project, item)
+          or rules.may_be_reached(web, starts, item)
+            and not rules.is_surely_reached(web, starts, item))
+    }
+  }
+
   // No entry point is dead, and neither is anything that's listed as uncertain.
   claim if succeeds {
     every text in entry_points {
@@ -90,7 +100,15 @@ pub fn sweep(project: Project, entry_points: [Text]) -> Findings {
     }
   }
 
+  prove every node, verdict in verdicts {
+    (verdict == :live) == rules.is_surely_reached(web, starts, node)
+  }
+
   uncertain = explain(project, web.explain(starts, verdicts))
+  prove every item in 0..project.items.size {
+    (any it in uncertain { it.item == item }) == (verdicts[item] == :uncertain)
+  }
+
   spec judged = verdicts
   unread = set_aside_unread(project, edit verdicts)
   prove every items: List<Size> {
@@ -101,7 +119,13 @@ pub fn sweep(project: Project, entry_points: [Text]) -> Findings {
     proof fewer_dead(project, web, verdicts, judged, items)
   }
 
-  Findings { batches: batches_of(project, web, verdicts), uncertain: uncertain + unread }
+  findings = Findings { batches: batches_of(project, web, verdicts), uncertain: uncertain + unread }
+  prove every item in 0..project.items.size {
+    rules.is_called_uncertain(findings, item)
+      == (judged[item] == :uncertain or rules.is_unread(project, item))
+  }
+
+  findings
 }
 
 proof fn fewer_dead(project: Project, web: Web, few: [Verdict], many: [Verdict], items: [Size]) {
@@ -203,6 +227,12 @@ fn set_aside_unread(project: Project, edit verdicts: List<Verdict>) -> List<Unce
     every it in result { rules.is_unread(project, it.item) }
   }
 
+  claim if succeeds {
+    every file in project.files {
+      file.problem is none or any it in result { it.item == file.item }
+    }
+  }
+
   var unread = List<Uncertain>()
   for file in project.files {
     problem = file.problem else continue
@@ -294,6 +324,9 @@ fn batches_of(project: Project, web: Web, verdicts: [Verdict]) -> List<Batch> {
 
 fn explain(project: Project, causes: Map<Size, Doubt>) -> List<Uncertain> {
   claim every it in result { causes.has(it.item) }
+  claim every item in 0..project.items.size {
+    not causes.has(item) or any it in result { it.item == item }
+  }
 
   var uncertain = List<Uncertain>()
   for item in 0..project.items.size {
