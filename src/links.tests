@@ -558,3 +558,27 @@ test "a library may call a hook such as _repr_html_, or use the classes inside o
     == "A._repr_html_"
   expect uncertain_in("class A(B):\n  class Meta:\n    def c(self): pass\nA") == "A.Meta A.Meta.c"
 }
+
+test "Python takes some attributes by a name that isn't written after a dot" {
+  code = each(
+    "object.__setattr__(x, 'on_name', 'other')",
+    "super().__setattr__('on_name', 'other')",
+    "x.__delattr__('on_name')",
+    "'\{0[a.other].b[1].on_name}'.format(x)",
+    "class A: __match_args__ = ('on_name',)\nA",
+    "from dataclasses import dataclass\n@dataclass\nclass A: on_name: int\nA",
+  )
+  expect dead_in("{visitor}\n{code}") == "Visitor.other Unused Unused.on_name on_top"
+  expect uncertain_in("{visitor}\n{code}") == ""
+}
+
+test "where that name is computed, it may be any method of a live class" {
+  code = each("x.__setattr__(y, 'a')", "x.__setattr__('a', *y)", "class A: __match_args__ = y\nA")
+  expect uncertain_in("{visitor}\n{code}") == "Visitor.on_name Visitor.other helper"
+}
+
+test "the fields of a plain class, or of a dead one, keep no methods" {
+  expect dead_in("{visitor}\nclass A: other: int\nA").contains("Visitor.other")
+  expect dead_in("{visitor}\nimport dataclasses\n@dataclasses.dataclass\nclass A: other: int")
+    .contains("Visitor.other")
+}

@@ -487,6 +487,13 @@ def pattern_of(node, depth=0):
     return re.sub(r"[^\w.]+", "*", text)
 
 
+def format_fields(text):
+    """Yields the attributes that each field of a format takes, as "{0.items[0].name}" takes two."""
+    for field in re.findall(r"\{\w*((?:\.\w+|\[[^][{]*\])+)", text):
+        if names := re.sub(r"\[.*?\]", "", field).split(".")[1:]:
+            yield names
+
+
 def is_own_name(node):
     return isinstance(node, ast.Name) and node.id in ("__name__", "__package__")
 
@@ -541,6 +548,18 @@ class LookupReader(MentionReader):
         super().visit_Name(node, place)
         if isinstance(node.ctx, ast.Load) and (handle := self.handler(node, place)):
             handle([], node, place)
+        elif isinstance(node.ctx, ast.Store) and node.id == "__match_args__":
+            # `case Point(a, b)` takes the attributes that these name.
+            names = names_stored_in(node, place.statement)
+            for pattern in written_names(names) + ["*" for _ in unwritten_parts(names)]:
+                self.look_up([UNKNOWN], pattern, node, place)
+
+    def visit_ClassDef(self, node, place):
+        super().visit_ClassDef(node, place)
+        if node.decorator_list:  # It may write methods that use the fields, as `dataclass` does.
+            for field, _ in statements(node.body):
+                if isinstance(field, ast.AnnAssign) and isinstance(field.target, ast.Name):
+                    self.look_up([UNKNOWN], mangled(field.target.id, node.name), field, place)
 
     def visit_Attribute(self, node, place):
         if not self.read_namespace(node, None, place):
@@ -585,8 +604,8 @@ class LookupReader(MentionReader):
     def visit_Constant(self, node, place):
         super().visit_Constant(node, place)
         if is_string(node):
-            for field in re.findall(r"\{\w*\.([\w.]+)", node.value):  # As in "{0.name}".format(shop).
-                self.mention_values([Reference(Root.unknown, field.split("."))], node, place)
+            for names in format_fields(node.value):
+                self.mention_values([Reference(Root.unknown, names)], node, place)
             if script := re.search(r"([\w-]+)\.py\Z", node.value[-256:]):
                 self.mention(Use.computed_import(script[1]), node, place)
             elif re.fullmatch(r"\w+([.:]\w+)+", node.value):
@@ -664,6 +683,13 @@ class LookupReader(MentionReader):
 
     def call___getattribute__(self, arguments, node, place):
         self.look_up([UNKNOWN], pattern_of(arguments[-1] if arguments else None), node, place)
+
+    call___delattr__ = call___getattribute__
+
+    def call___setattr__(self, arguments, node, place):
+        # The name is last but one, whether or not the object is passed first.
+        is_known = len(arguments) > 1 and not isinstance(arguments[-1], ast.Starred)
+        self.call___getattribute__(arguments[:-1] if is_known else [], node, place)
 
     def call_attrgetter(self, arguments, node, place):
         for path in arguments or [None]:
