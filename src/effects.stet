@@ -18,6 +18,9 @@ const harmless_callees: List<Text> = """
 
 fn is_harmless(callee: Meaning) -> Bool {
   :outside(name) = callee else return false
+
+  // These two are in harmless modules, but one binds globals and the other changes a class.
+  if name == "enum.global_enum" or name.ends_with(".register") { return false }
   harmless_callees.any(known => name == known or (known.ends_with(".") and name.starts_with(known)))
 }
 

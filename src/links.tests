@@ -582,3 +582,55 @@ test "the fields of a plain class, or of a dead one, keep no methods" {
   expect dead_in("{visitor}\nimport dataclasses\n@dataclasses.dataclass\nclass A: other: int")
     .contains("Visitor.other")
 }
+
+test "other standard functions find a module by its name, and may use what's in it" {
+  code = each(
+    "import pkgutil\npkgutil.resolve_name(y)",
+    "from pydoc import locate as find\nfind(y)",
+    "use(runpy.run_path(y))",
+    "use(runpy.run_module(y))",
+  )
+  expect dead(with_plugins(code)) == ""
+  expect dead(with_plugins("importlib.util.find_spec('other')"))
+    == "plugins/a.py plugins/a.py:f plugins/a.py:g"
+}
+
+test "their namesakes find nothing" {
+  code = each("def locate(y): pass\nlocate(y)", "x.locate(y)", "importlib.util.resolve_name(y, x)")
+  expect uncertain(with_plugins(code)) == ""
+}
+
+test "to run a package is to run its __main__.py" {
+  files = [("main.py", "runpy.run_module('p')"), ("p/__main__.py", f_and_g), ("p/a.py", "")]
+  expect dead(files) == "p/__main__.py:f p/__main__.py:g p/a.py"
+}
+
+test "sys.modules gives any module that has run to code that it's handed to" {
+  start = "import a, sys\nfrom sys import modules as table\nx.f"
+  use = each("m = TABLE\nm", "TABLE.copy()", "TABLE.pop(y)", "[*TABLE]", "getattr(TABLE, 'get')")
+  code = "{start}\n{use.replace("TABLE", each("sys.modules", "table"))}"
+  files = [("main.py", code[..]), ("a.py", f_and_g), ("b.py", "")]
+  expect uncertain(files) == "a.py:f" and dead(files) == "a.py:g b.py"
+}
+
+test "but not to code that only tests or changes it, or takes a known module from it" {
+  code = each(
+    "y in sys.modules",
+    "sys.modules[y] = x",
+    "del sys.modules[y]",
+    "sys.modules['os'].sep",
+    "sys.modules.get('os')",
+  )
+  expect dead([("main.py", "import a, sys\nx.f\n{code}"), ("a.py", f_and_g)]) == "a.py:f a.py:g"
+}
+
+test "a definition that binds a global, registers a class or imports as it's run isn't dead" {
+  code = each(
+    "import enum\n@enum.global_enum\nclass A(enum.Enum): B = 1",
+    "import collections.abc\nA = collections.abc.Sized.register(x)",
+    "def A(b=(c := 1)): pass",
+    "class A: import b",
+  )
+  expect uncertain_in(code) == "A"
+  expect dead_in(each("def A(): (b := 1)", "def A(): import b", "A = 1\nimport b")) == "A"
+}

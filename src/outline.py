@@ -167,10 +167,10 @@ def last_name(node):
 
 
 def may_change_others(node):
-    """Whether the node may change something other than the names of its own scope."""
+    """Whether the node may change something other than the names of the definition that it's in."""
     if isinstance(node, (ast.Attribute, ast.Subscript)):
         return not isinstance(node.ctx, ast.Load)
-    return isinstance(node, (ast.AugAssign, ast.Global))
+    return isinstance(node, (ast.AugAssign, ast.Global, ast.NamedExpr, *IMPORTS))
 
 
 def parts_of_call(function_names, call):
@@ -254,6 +254,7 @@ class MentionReader:
         self.definitions, self.file_table = definitions, table
         self.aliases, self.star_imports, self.variables = [], [], set()
         self.pending = []
+        self.followed_tables = set()  # Each `sys.modules` where it's known what's taken from it.
 
         # No two definitions begin on one line. Lambdas can, so their scopes are worked out here.
         self.tables, tables = {}, [table]
@@ -268,10 +269,12 @@ class MentionReader:
             self.variables.update(one.get_name() for one in shared if one.is_assigned())
 
     def read(self, tree):
-        self.imported_as = defaultdict(set)
+        self.imported_as, self.imported_modules = defaultdict(set), set()
         for item in ast.walk(tree):
-            if isinstance(item, ast.alias):
-                self.imported_as[item.asname or item.name].add(item.name)
+            if isinstance(item, IMPORTS):
+                for one in item.names:
+                    self.imported_as[one.asname or one.name].add(one.name)
+                    self.imported_modules.add(getattr(item, "module", one.name))
         self.top_imports = {one.get_name() for one in self.file_table.get_symbols() if one.is_imported()}
         self.top_statements = {node for node, is_plain in statements(tree.body) if is_plain}
         self.queue(tree.body, Place(self.definitions[tree], Scope(None)))
@@ -526,8 +529,11 @@ class LookupReader(MentionReader):
     # `model.eval()` is some other function.
     ONLY_AS_BUILT_INS = {"eval", "exec", "globals", "locals", "vars"}
 
-    # A function and a frame each keep their module's names in one of these.
-    MODULE_DICTS = {"__globals__", "f_globals"}
+    # These are some other function too, unless the file imports their module.
+    HOMES = {"locate": "pydoc", "resolve_name": "pkgutil"}
+
+    # A function or a frame may keep its module's names in one of these.
+    MODULE_DICTS = {"__globals__", "f_globals", "f_locals"}
 
     def function_name(self, node, place):
         name = last_name(node)
@@ -542,10 +548,14 @@ class LookupReader(MentionReader):
         return "" if is_other else name
 
     def handler(self, function, place):
-        return getattr(self, "call_" + self.function_name(function, place), None)
+        name = self.function_name(function, place)
+        if name in self.HOMES and self.HOMES[name] not in self.imported_modules:
+            return None
+        return getattr(self, "call_" + name, None)
 
     def visit_Name(self, node, place):
         super().visit_Name(node, place)
+        self.read_module_table(node, place)
         if isinstance(node.ctx, ast.Load) and (handle := self.handler(node, place)):
             handle([], node, place)
         elif isinstance(node.ctx, ast.Store) and node.id == "__match_args__":
@@ -570,15 +580,19 @@ class LookupReader(MentionReader):
     def read_value(self, node, place):
         # In `a.__dict__.items`, the namespace is read first, as an expression of its own.
         holder = node
+        self.read_module_table(holder, place)
         while isinstance(holder, ast.Attribute):
             holder = holder.value
+            self.read_module_table(holder, place)
             if last_name(holder) in ("__dict__", *self.MODULE_DICTS):
                 self.queue([holder], place)
         return super().read_value(node, place)
 
     def visit_Subscript(self, node, place):
-        if self.is_module_table(node.value) and isinstance(node.ctx, ast.Load):
-            self.call_import_module([node.slice], node, place)
+        if self.is_module_table(node.value):
+            self.followed_tables.add(node.value)
+            if isinstance(node.ctx, ast.Load):
+                self.call_import_module([node.slice], node, place)
 
         if self.read_namespace(node.value, node.slice, place):
             self.queue([node.slice], place)
@@ -588,6 +602,7 @@ class LookupReader(MentionReader):
     def visit_Call(self, node, place):
         if any(is_method_call(node, name) for name in ("get", "items", "values")):
             if self.is_module_table(node.func.value):
+                self.followed_tables.add(node.func.value)
                 self.call_import_module(node.args[:1], node, place)
 
         if is_method_call(node, "get") and node.args and self.read_namespace(node.func.value, node.args[0], place):
@@ -600,6 +615,11 @@ class LookupReader(MentionReader):
             self.queue([one for one in [*node.args, *node.keywords] if one not in done], place)
         else:
             super().visit_Call(node, place)
+
+    def visit_Compare(self, node, place):
+        # `name in sys.modules` takes nothing from it.
+        self.followed_tables.update(filter(self.is_module_table, node.comparators))
+        self.visit_children(node, place)
 
     def visit_Constant(self, node, place):
         super().visit_Constant(node, place)
@@ -639,6 +659,11 @@ class LookupReader(MentionReader):
             return "modules" in self.imported_as[node.id]
         holder = last_name(node.value) if last_name(node) == "modules" else ""
         return "sys" in (holder, *self.imported_as[holder])
+
+    def read_module_table(self, node, place):
+        """Code that does anything else with `sys.modules` may get hold of any module that has run."""
+        if self.is_module_table(node) and node not in self.followed_tables:
+            self.mention(Use.running_module, node, place)
 
     def read_namespace(self, node, key, place):
         """If the node is a dict of names, such as `globals()`, looks up the key, or any if it's None."""
@@ -704,12 +729,37 @@ class LookupReader(MentionReader):
 
     def call_exec(self, arguments, node, place):
         self.call_eval(arguments, node, place)
-        self.call_run_path(arguments, node, place)
+        self.call_load_module(arguments, node, place)
 
-    def call_run_path(self, arguments, node, place):
+    def call_load_module(self, arguments, node, place):
         self.mention(Use.computed_import("*"), node, place)
 
-    call_spec_from_file_location = call_SourceFileLoader = call_load_source = call_load_module = call_run_path
+    call_spec_from_file_location = call_SourceFileLoader = call_load_source = call_load_module
+
+    def call_run_path(self, arguments, node, place):
+        self.call_load_module(arguments, node, place)
+        self.read_run_result(node, place)
+
+    def call_run_module(self, arguments, node, place):
+        self.call_import_module(arguments, node, place)
+        if (pattern := pattern_of(argument(arguments, 0))) != "*":  # That has matched it already.
+            self.mention(Use.computed_import(pattern + ".__main__"), node, place)
+        self.read_run_result(node, place)
+
+    def read_run_result(self, node, place):
+        """runpy returns the module's names in a dict, where any of them may be looked up."""
+        if not (isinstance(place.statement, ast.Expr) and place.statement.value is node):
+            self.look_up([UNKNOWN], "*", node, place)
+
+    def call_resolve_name(self, arguments, node, place):
+        name = argument(arguments, 0)
+        if is_string(name):  # What it names past its first part is left to visit_Constant.
+            self.call_import_module([ast.Constant(re.split("[.:]", name.value)[0])], node, place)
+        else:
+            self.mention(Use.computed_import(re.split("[.*]", pattern_of(name))[0] + "*"), node, place)
+            self.look_up([UNKNOWN], "*", node, place)
+
+    call_locate = call_resolve_name
 
     def call_import_module(self, arguments, node, place):
         name = argument(arguments, 0)
@@ -729,7 +779,7 @@ class LookupReader(MentionReader):
         else:
             self.mention(Use.computed_import(pattern), node, place)
 
-    call_run_module = call_import_module
+    call_find_spec = call_import_module
 
     def call___import__(self, arguments, node, place):
         # It returns the first package in the name, or else imports the submodules that it's told to.

@@ -56,7 +56,14 @@ test "a dead lookup goes with what it aims at, but not with everything" {
   expect ranked([("main.py", blind), ("a.py", "#")], ["main.py"]) == ["1: A.b", "1: f", "1: a.py"]
 }
 
-test "so does a dead lookup in whichever module is running" {
+test "dead code that runs or resolves a wholly unknown name joins no batches" {
+  call = each("runpy.run_module(x)", "runpy.run_path(x)", "pkgutil.resolve_name(x)")
+  code = "import pkgutil, runpy\ndef f(x): return {call}"
+  expect ranked([("main.py", code), ("p/__main__.py", "#")], ["main.py"])
+    == ["1: f", "1: p/__main__.py"]
+}
+
+test "a dead lookup in whichever module is running goes with what it names" {
   code = "def f(): pass\ndef g(x): x.f_globals[KEY]\ndef h(x): x.f"
   expect ranked([("main.py", code.replace("KEY", "'f'"))], ["main.py"]) == ["3: f g h"]
   expect ranked([("main.py", code.replace("KEY", "x"))], ["main.py"]) == ["1: f", "1: g", "1: h"]

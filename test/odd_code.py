@@ -1,8 +1,8 @@
 #!/usr/bin/env python3
 """Checks the built program, $PROGRAM, against Python itself, on code that uses things unusually.
 
-Each program has to print the same without any one batch. Each also has a function, `spare`, that
-has to be called dead, so that it's no answer to doubt everything.
+Each program has to print the same without any one batch. Each also has a class, `Spare`, that has to
+be called dead, so that it's no answer to doubt everything.
 """
 import sys
 
@@ -34,13 +34,45 @@ ATTRIBUTES = [
     "import dataclasses\n@dataclasses.dataclass\nclass B(A): x: int\nB(1)",
 ]
 
-PROGRAMS = [PROPERTY + code for code in ATTRIBUTES]
+LIBRARY = {
+    "lib/__init__.py": "",
+    "lib/__main__.py": "print('lib')\n",
+    "tool.py": "print('tool')\ndef work(): print('work')\n",
+}
+
+# Ways to get at one of those modules by its name.
+MODULES = [
+    "import pkgutil; pkgutil.resolve_name('tool')",
+    "from pydoc import locate; locate('tool' + '.work')()",
+    "from importlib.util import *; m = module_from_spec(s := find_spec('tool')); s.loader.exec_module(m); m.work()",
+    "import runpy; runpy.run_module('lib')",
+    "import runpy; runpy.run_module('tool')['work']()",
+    "import sys, tool; sys.modules.pop('tool').work()",
+    "import sys, tool; dict(sys.modules)['tool'].work()",
+    "import tool; from sys import modules; loaded = modules; loaded['tool'].work()",
+    "import sys; from tool import work; sys._getframe().f_locals['work']()",
+]
+
+# Definitions that nothing mentions, but that do something when they're run.
+EFFECTS = [
+    "import enum\n@enum.global_enum\nclass Color(enum.Enum): RED = 1\nprint(RED)",
+    "from collections.abc import Sized\nclass A: pass\nB = Sized.register(A)\nprint(issubclass(A, Sized))",
+    "def f(a=(shared := 1)): pass\nprint(shared)",
+    "class A: import tool",
+    "class A:\n    class B: from tool import work",
+]
+
+# A path may lead to any module, and its dict to any name, so this does leave everything in doubt.
+ANYTHING = "import runpy; runpy.run_path('project/tool.py')['work']()"
+
+PROGRAMS = [PROPERTY + code for code in ATTRIBUTES] + MODULES + EFFECTS + [ANYTHING]
 
 for program in PROGRAMS:
-    files = {"main.py": f"def spare(): pass\n{program}\n"}
+    files = {**LIBRARY, "main.py": f"{program}\n", "old.py": "class Spare: pass\n"}
     expected = run(files)
     batches = sweep(files, "main.py")
-    assert "spare" in [name for _, items, _ in batches for _, _, _, name in items], program
+    dead = [name for _, items, _ in batches for _, _, _, name in items]
+    assert ("Spare" in dead) == (program != ANYTHING), program
     for _, items, imports in batches:
         try:
             assert run(delete(files, items, imports)) == expected
