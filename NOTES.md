@@ -7,6 +7,9 @@
 - **What if the name in `from shop import till` is both a submodule and a definition?** Taking it
   out might stop shop/till.py from running, against rule 6. So that import is still a mention, unless
   shop itself takes the name from that submodule.
+- **Is an unused `ORDER = first >> second` dead?** Here it is, since only a call or a statement is
+  taken to do anything. An operator that does more breaks rule 6, but to doubt them all would leave
+  most constants uncertain. README.md lists this with the other things that can't be seen.
 
 ## Rules that must always hold
 1. Nothing that live code mentions is called dead.
@@ -44,9 +47,20 @@
 - An `__all__` is written out if only lists, tuples, sets, `+` and `*` put it together, so `sorted(…)`
   makes it computed. A package's computed `__all__` may name its submodules too.
 - Where a file's `__all__` takes in another module's, the names in that are mentions in both files.
+- A quoted type is also read in `cast`, `NewType`, `NamedTuple`, `TypedDict` and their like.
+- The fields of a decorated class, the names in `__match_args__` and the attributes in a format
+  string are mentions of methods by name, since each may be a property. `x.__setattr__` and
+  `x.__delattr__` are lookups, like `setattr`.
+- Code that uses `__main__`, `inspect.getmodule`, a function's or a frame's names, or `sys.modules` as
+  a value may have any module that has run, so those modules' functions are matched by name, and are
+  uncertain. If it takes all of a function's or a frame's names, it may find anything.
+- runpy, `find_spec`, `pkgutil.resolve_name` and `pydoc.locate` count as imports. If runpy's result is
+  used, that's a lookup by a wholly unknown name.
 - An abstract method mentions its own name, so its overrides stay as long as it does.
 - A decorator, or a call that a definition makes on import, makes it uncertain unless it's a standard
   one that only makes a value. src/effects.stet lists those, and the methods that libraries call.
+  It's uncertain too if running it imports, uses `:=` or `+=`, declares a global, or changes an item
+  or an attribute, as a class's body may.
 - A live class with a library's base or a metaclass has all of its methods uncertain at least. A
   class that nothing mentions is uncertain if a base may register it: one from unittest or from
   outside the standard library, one with `__init_subclass__`, or one with a metaclass.

@@ -82,29 +82,54 @@ dead. It can't see what a library's `__all__` holds, or what's added to yours un
 
 It can't see names in templates, config files or pickles, or lookups that a library makes in a plain
 object or module that you hand it, apart from well-known ones such as `write`. Give those as entry
-points, along with tests, conftest.py and anything else that a framework finds by itself.
+points, along with tests, conftest.py and anything else that a framework finds by itself. These
+are unseen too, so a batch may not be safe to delete if you rely on one:
+
+- Code in a comment, such as `# type: Till`, or in a string that a library or another process runs,
+  as in `cProfile.run("main()")` or `python -m tool`.
+- A module that's imported under another name, by a change to `sys.modules` or `__path__`.
+- A list of what exists, from `dir()` or from the `__subclasses__()` of a library's class.
+- `__init_subclass__` or an abstract method, where it's made by an assignment and not by a `def`.
+- What an operator, a property, a loop or a sort key does besides making a value. So an unused
+  `ORDER = first >> second` is dead, whatever `>>` does.
 
 ## What's proved
 
-Python's `ast` and `symtable` say what each definition mentions, and those mentions become links.
-For any set of links:
+Python's `ast` and `symtable` say what each definition mentions, and those mentions become links,
+which are sure or doubtful. The proofs start from those links, and end at the findings that are
+handed over to be printed. For any links and any entry points:
 
-- What live code surely mentions is live, and nothing that live or uncertain code may mention is dead.
-- Whatever the entry points can't reach is dead, however it mentions itself or other dead code.
-- Adding an entry point makes nothing dead that wasn't.
-- Every dead definition is in a batch, nothing else is, and batches are in order of their line counts.
-- Given each batch's ranges of lines, the total counts each line once, and no batch is credited with
-  more lines than its ranges cover.
-- Given the imports that can be taken out and what each leads to, a batch lists all those that lead
-  to one of its definitions, and no others.
+- What's called dead is just what the entry points can't reach, however it mentions itself or other
+  dead code. So nothing that live or uncertain code may mention is dead.
+- What's called uncertain is just what they can reach only through a doubtful link. The exception to
+  both is a file that can't be read. The sweep is refused if one may run, and else it's uncertain.
+- No entry point is dead, and adding one makes nothing dead that wasn't.
+- Each dead definition is in just one batch. Once any one batch is gone, no chain of links leads to
+  it from what's left, so two dead definitions are together if one mentions the other. That leaves
+  out lookups in dead code by a wholly unknown name, such as `getattr(x, name)`.
+- A batch's definitions are all joined by links among dead code, or by the imports of a dead file.
+- A batch lists just the imports that lead into it, apart from those in a file that goes with it.
+- A batch's count is the number of lines that its own definitions stand on, and the counts add up to
+  the number of lines that all of the dead ones stand on. The largest batch comes first.
+
+These are about runs that finish. It isn't proved that the program never panics.
+
+## What's checked as it runs
+
+- No line is in two batches. If one were, the program would panic, and print no report.
+- It only reads the folder. The limits in package.stet enforce that, and put Python in a sandbox.
 
 ## What's only tested
 
-Finding the definitions, their lines and their links is only tested, as is finding the imports that
-can be taken out and what they lead to. So are reading the folder and the entry points, choosing
-which batch a definition goes in, passing results from one proved step to the next, and printing. The
-tests compare batches with plain models. They also delete each batch, with its imports, from random
-projects, and have Python show that what's left still does the same.
+- Finding the definitions and their lines, the links, and the imports that can be taken out. That
+  includes what a computed lookup may find, and that a method needs both its name and its class.
+- That dead code isn't joined by a wholly unknown lookup, or by a name that leads to none of it, as
+  when two functions both say `x.append`.
+- Reading the folder, what an entry point names, the reason for each doubt, and printing.
+- That your code is never run.
 
-That it only reads the folder is enforced as it runs, by the limits in package.stet. It gets through
-about 20,000 lines a second.
+The tests compare batches with plain models. They delete each batch, with its imports, from random
+projects and from odd ones, and have Python show that what's left still does the same. They also
+check the batches of some of Python's own libraries against their bytecode.
+
+It gets through 10,000 to 20,000 lines a second.
