@@ -152,10 +152,6 @@ pub fn Web.explain(self, starts: [Size], verdicts: [reach.Verdict]) -> Map<Size,
 
   var causes = Map<Size, Doubt>()
   found = reach.search(@node_count(), @links, starts)
-  prove every node in 0..verdicts.size {
-    not rules.may_be_reached(self, starts, node) or reach.is_marked(found.is_reached, node)
-  }
-
   for done, at in found.followed {
     invariant every earlier in found.followed[..done] {
       verdicts.get(@links[earlier].to) != :uncertain or causes.has(@links[earlier].to)

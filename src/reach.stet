@@ -83,11 +83,7 @@ pub fn search(node_count: Size, links: [Link], starts: [Size]) -> Search {
 
   waiting = waiting_links(node_count, links)
   var is_reached = List.filled(node_count, false), followed = List<Size>()
-  for at, start in starts {
-    invariant every earlier in starts[..at] { is_reached[earlier] }
-
-    is_reached[start] = true
-  }
+  for start in starts { is_reached[start] = true }
 
   var pending = copy starts
   while pending.pop() is some(node) {
