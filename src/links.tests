@@ -634,3 +634,27 @@ test "a definition that binds a global, registers a class or imports as it's run
   expect uncertain_in(code) == "A"
   expect dead_in(each("def A(): (b := 1)", "def A(): import b", "A = 1\nimport b")) == "A"
 }
+
+test "a module may name its package by __package__, by a dot, or as __init__" {
+  code = each(
+    "from .__init__ import f\nf()",
+    "from __init__ import f\nf()",
+    "import p.__init__ as m\nm.f()",
+    "getattr(sys.modules[__package__], 'f' + y)",
+    "import_module(__package__).f()",
+    "import_module('.', __package__).f()",
+    "__import__(__name__).f()",
+  )
+  expect dead([("p/a.py", code), ("p/__init__.py", f_and_g)]) == "p/__init__.py:g"
+}
+
+test "a path to an __init__.py names its package" {
+  files = [("main.py", "open('p/__init__.py')"), ("p/__init__.py", ""), ("q/__init__.py", "")]
+  expect dead(files) == "q/__init__.py"
+}
+
+test "an import in a class takes private names as Python spells them" {
+  code = "class A:\n  def __init__(self): from __a import __f\nA"
+  expect dead([("main.py", code), ("_A__a.py", "def _A__f(): pass\ndef __f(): pass")])
+    == "_A__a.py:__f"
+}
