@@ -2,11 +2,14 @@
 
 A project is a dict from paths to their code, and starts at main.py.
 """
+import contextlib
 import os
 import re
 import shutil
 import subprocess
 import sys
+import tempfile
+from concurrent.futures import ProcessPoolExecutor
 from pathlib import Path
 
 
@@ -17,13 +20,13 @@ def write(files):
         Path("project", path).write_text(text)
 
 
-def output_of(*command):
-    return subprocess.run(command, check=True, stdout=subprocess.PIPE, text=True).stdout
+def output_of(*command, stderr=None):
+    return subprocess.run(command, check=True, stdout=subprocess.PIPE, stderr=stderr, text=True).stdout
 
 
-def run(files):
+def run(files, stderr=None):
     write(files)
-    return output_of(sys.executable, "-BS", "project/main.py")
+    return output_of(sys.executable, "-BS", "project/main.py", stderr=stderr)
 
 
 def sweep(files, *entry_points):
@@ -61,3 +64,27 @@ def delete(files, items, imports):
             kept[path][first - 1 : last] = [indent + "pass"] + [""] * (last - first)
     gone = {path for path, _, _, name in items if name is None}
     return {path: "\n".join(lines) + "\n" for path, lines in kept.items() if path not in gone}
+
+
+def fault_in(files):
+    """Says what's wrong if the project can't do without some batch, or if `spare` isn't called dead."""
+    with tempfile.TemporaryDirectory(dir=".") as folder, contextlib.chdir(folder):
+        expected = run(files)
+        batches = sweep(files, "main.py")
+        for _, items, imports in batches:
+            try:
+                is_same = run(delete(files, items, imports), stderr=subprocess.DEVNULL) == expected
+            except subprocess.CalledProcessError:
+                is_same = False
+            if not is_same:
+                return f"{items} can't be deleted"
+    if not any(name == "spare" for _, items, _ in batches for _, _, _, name in items):
+        return "spare isn't called dead"
+
+
+def check_all(projects):
+    """Checks each project, given by its title. Each has a `spare`, so it's no answer to doubt everything."""
+    with ProcessPoolExecutor(4) as pool:
+        faults = [f"{title}: {fault}" for title, fault in zip(projects, pool.map(fault_in, projects.values())) if fault]
+    if faults:
+        sys.exit("\n".join([*faults, f"{len(faults)} of {len(projects)} projects failed"]))
