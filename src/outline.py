@@ -17,6 +17,7 @@ FUNCTIONS = (ast.FunctionDef, ast.AsyncFunctionDef)
 IMPORTS = (ast.Import, ast.ImportFrom)
 UNKNOWN = Reference(Root.unknown, [])
 THIS_MODULE = Reference(Root.this_module, [])
+THIS_PACKAGE = Reference(Root.imported(Import(ModuleName(1, []), None)), [])
 MAIN = ModuleName(0, ["__main__"])
 
 # The standard generic classes whose names don't begin with a capital.
@@ -137,19 +138,23 @@ def mangled(name, class_name):
     return f"_{stem}{name}" if stem and is_private else name
 
 
-def imports_of(node):
+def imports_of(node, class_name=None):
     """Yields, for each item of an import: the name that it binds, to what, and what it loads."""
+
+    def parts_of(module):
+        return module.split(".") if "." in module else [mangled(module, class_name)]
+
     for item in node.names:
         if isinstance(node, ast.Import):
-            parts = item.name.split(".")
+            parts = parts_of(item.name)
             loaded = Import(ModuleName(0, parts), None)
             if item.asname:
                 yield item.asname, loaded, loaded
             else:
                 yield parts[0], Import(ModuleName(0, parts[:1]), None), loaded
         else:
-            module = ModuleName(node.level, node.module.split(".") if node.module else [])
-            loaded = Import(module, None if item.name == "*" else item.name)
+            module = ModuleName(node.level, parts_of(node.module) if node.module else [])
+            loaded = Import(module, None if item.name == "*" else mangled(item.name, class_name))
             yield item.asname or item.name, loaded, loaded
 
 
@@ -214,7 +219,7 @@ class Scope:
                 scope.locals[symbol.get_name()] = [] if is_only_imported else [UNKNOWN]
         for statement, _ in statements(node.body):
             if isinstance(statement, IMPORTS):
-                for name, target, _ in imports_of(statement):
+                for name, target, _ in imports_of(statement, scope.class_name):
                     if (bound := scope.locals.get(mangled(name, scope.class_name))) is not None:
                         bound.append(Reference(Root.imported(target), []))
         return scope
@@ -364,7 +369,7 @@ class MentionReader:
 
     def visit_Import(self, node, place):
         scope = place.scope
-        for item, (name, target, loaded) in zip(node.names, imports_of(node)):
+        for item, (name, target, loaded) in zip(node.names, imports_of(node, scope.class_name)):
             if target.member and node in self.top_statements:
                 self.mention(Use.top_import(ImportedName(target.module, item.name, item.asname)), item, place)
             else:
@@ -497,8 +502,9 @@ def format_fields(text):
             yield names
 
 
-def is_own_name(node):
-    return isinstance(node, ast.Name) and node.id in ("__name__", "__package__")
+def own_module(node):
+    """Returns the module that `__name__` or `__package__` names, or None for any other expression."""
+    return {"__name__": THIS_MODULE, "__package__": THIS_PACKAGE}.get(node.id) if isinstance(node, ast.Name) else None
 
 
 def first_part(node):
@@ -626,14 +632,14 @@ class LookupReader(MentionReader):
         if is_string(node):
             for names in format_fields(node.value):
                 self.mention_values([Reference(Root.unknown, names)], node, place)
-            if script := re.search(r"([\w-]+)\.py\Z", node.value[-256:]):
+            if script := re.search(r"([\w-]+)(/__init__)?\.py\Z", node.value[-256:]):
                 self.mention(Use.computed_import(script[1]), node, place)
             elif re.fullmatch(r"\w+([.:]\w+)+", node.value):
                 self.mention(Use.quoted(re.split("[.:]", node.value)), node, place)
 
     def visit_Import(self, node, place):
         super().visit_Import(node, place)
-        for _, _, loaded in imports_of(node):
+        for _, _, loaded in imports_of(node, place.scope.class_name):
             if loaded.module == MAIN:
                 self.mention(Use.running_module, node, place)
                 if isinstance(node, ast.ImportFrom):
@@ -649,8 +655,8 @@ class LookupReader(MentionReader):
                 self.mention_values([Reference(holder.root, [*holder.attributes, pattern])], node, place)
 
     def read_holder(self, node, place):
-        if isinstance(node, ast.Subscript) and self.is_module_table(node.value) and is_own_name(node.slice):
-            return [THIS_MODULE]
+        if isinstance(node, ast.Subscript) and self.is_module_table(node.value) and own_module(node.slice):
+            return [own_module(node.slice)]
         return self.read_value(node, place) if node else [UNKNOWN]
 
     def is_module_table(self, node):
@@ -763,18 +769,18 @@ class LookupReader(MentionReader):
 
     def call_import_module(self, arguments, node, place):
         name = argument(arguments, 0)
-        pattern = pattern_of(name)
-        if is_own_name(name):
-            self.mention_values([THIS_MODULE], node, place)
+        pattern = re.sub(r"\.__init__\Z", "", pattern_of(name)) or "."
+        if own := own_module(argument(arguments, 1) if pattern == "." else name):
+            self.mention_values([own], node, place)
         elif re.fullmatch(r"\w+(\.\w+)*", pattern):
             if pattern == "__main__":
                 self.mention(Use.running_module, node, place)
             target = Import(ModuleName(0, pattern.split(".")), None)
             self.mention(Use.imported(target), node, place)
             self.mention_values([Reference(Root.imported(target), [])], node, place)
-        elif pattern.startswith("*.") and is_own_name(first_part(name)):
+        elif pattern.startswith("*.") and own_module(first_part(name)):
             self.mention(Use.computed_import(pattern[1:]), node, place)
-        elif pattern.startswith(".") and (pattern.startswith("..") or not is_own_name(argument(arguments, 1))):
+        elif pattern.startswith(".") and (pattern.startswith("..") or not own_module(argument(arguments, 1))):
             self.mention(Use.computed_import(pattern.lstrip(".") or "*"), node, place)
         else:
             self.mention(Use.computed_import(pattern), node, place)
@@ -785,7 +791,9 @@ class LookupReader(MentionReader):
         # It returns the first package in the name, or else imports the submodules that it's told to.
         pattern = pattern_of(argument(arguments, 0))
         self.call_import_module(arguments[:1], node, place)
-        if "." in pattern:
+        if own_module(argument(arguments, 0)):
+            self.mention(Use.running_module, node, place)
+        elif "." in pattern:
             self.call_import_module([ast.Constant(pattern.split(".")[0])], node, place)
         if len(arguments) > 3 or getattr(node, "keywords", None):
             self.mention(Use.computed_import(pattern + ".*"), node, place)

@@ -112,6 +112,12 @@ fn Project.add_file(edit self, top: Size, source: Source) {
   @files.push(File { path: source.path, module, folder, item: first_item, problem: source.problem })
   @modules[module].files.push(file)
 
+  // An import may name a package's own file, as in `from .__init__ import VERSION`.
+  if name == "__init__" {
+    _ = @modules[module].children.get_or_insert(name, module)
+    @modules_by_name.get_or_insert(name, []).push(module)
+  }
+
   for definition in source.outline.definitions {
     if definition.owner == 0 {
       for bound in definition.names { @bind(module, bound, :found(:item(@items.size))) }
