@@ -658,3 +658,27 @@ test "an import in a class takes private names as Python spells them" {
   expect dead([("main.py", code), ("_A__a.py", "def _A__f(): pass\ndef __f(): pass")])
     == "_A__a.py:__f"
 }
+
+test "a lookup finds a module's function however it's written" {
+  code = each(
+    "import a\na.__getattribute__('f' + y)",
+    "import a\ngetattr(a, '__dict__')['f']",
+    "def h():\n  import a\n  locals()['a'].f\nh",
+  )
+  expect dead([("main.py", code), ("a.py", f_and_g)]) == "a.py:g"
+}
+
+test "with no name to go by, it may find any of them" {
+  code = each(
+    "def h():\n  import a\n  eval(y)\nh",
+    "import a\ninspect.getmembers_static(a)",
+    "import a\ndir(a)",
+  )
+  expect uncertain([("main.py", code), ("a.py", f_and_g)]) == "a.py:f a.py:g"
+}
+
+test "what's called self may be a class or a module" {
+  code = "class A:\n  @classmethod\n  def f(self): vars(self)['g']\n  def g(self): pass\nA.f"
+  expect dead_in(code) == ""
+  expect dead_in("{f_and_g}\nself = sys.modules[__name__]\nvars(self)['f']") == "g"
+}
