@@ -71,9 +71,9 @@ point matches nothing, or if code that may run can't be read.
 ## What's uncertain, and what it can't see
 
 Something is uncertain, and in no batch, if it may be used without a plain mention: by `getattr`,
-`globals()`, `eval`, a computed import, a string such as `"shop.cli:main"`, a decorator, a call
-that's made on import, or a base class from a library. Each comes with a line that raised the doubt.
-A live `exec` can leave a whole project uncertain.
+`globals()`, `dir()`, `eval`, a computed import, a string such as `"shop.cli:main"`, a decorator, a
+call that's made on import, or a base class from a library. Each comes with a line that raised the
+doubt. A live `exec` can leave a whole project uncertain.
 
 The strings that are written out in `__all__` are mentions. Where it's set or extended from anything
 but those and other modules' `__all__`, as in `__all__ = NAMES + ["close"]`, the value isn't worked
@@ -88,7 +88,7 @@ are unseen too, so a batch may not be safe to delete if you rely on one:
 - Code in a comment, such as `# type: Till`, or in a string that a library or another process runs,
   as in `cProfile.run("main()")` or `python -m tool`.
 - A module that's imported under another name, by a change to `sys.modules` or `__path__`.
-- A list of what exists, from `dir()` or from the `__subclasses__()` of a library's class.
+- The `__subclasses__()` of a library's class.
 - `__init_subclass__` or an abstract method, where it's made by an assignment and not by a `def`.
 - What an operator, a property, a loop or a sort key does besides making a value. So an unused
   `ORDER = first >> second` is dead, whatever `>>` does.

@@ -176,8 +176,12 @@ test "evaluated code may use anything in its file" {
 }
 
 test "a lookup in dead code, or a namesake of one, makes nothing uncertain" {
-  code =
-    each("def f(): eval(y)", "model.eval()", "(lambda eval: eval(y))", "self.__dict__.update(y)")
+  code = each(
+    "def f(): eval(y)",
+    "model.eval()",
+    "(lambda eval: eval(y))",
+    "class A:\n  def __init__(self): self.__dict__.update(y)\nA",
+  )
   expect uncertain_in("{visitor}\n{code}") == ""
 }
 

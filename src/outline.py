@@ -196,6 +196,14 @@ def parts_of_call(function_names, call):
             yield given, True
 
 
+def takes_instance(method):
+    """Whether a method's first parameter is `self`, and Python passes an instance for it."""
+    first = [*method.args.posonlyargs, *method.args.args][:1]
+    marks = {method.name, *map(last_name, method.decorator_list)}
+    others = {"classmethod", "staticmethod", "__new__", "__init_subclass__", "__class_getitem__"}
+    return [one.arg for one in first] == ["self"] and not marks & others
+
+
 class Scope:
     """The names that a function, a class, a lambda or a comprehension binds. A file's has no parent."""
 
@@ -203,6 +211,7 @@ class Scope:
         self.parent = parent
         self.class_name = parent and parent.class_name
         self.is_class = False
+        self.is_method = False  # Its first parameter is `self`, and that's an instance.
         self.globals = set()
         self.locals = {mangled(name, self.class_name): [UNKNOWN] for name in variables}
 
@@ -211,6 +220,8 @@ class Scope:
         scope = Scope(parent)
         if isinstance(node, ast.ClassDef):
             scope.is_class, scope.class_name = True, node.name
+        else:
+            scope.is_method = parent.is_class and takes_instance(node)
         for symbol in table.get_symbols():
             if symbol.is_declared_global():
                 scope.globals.add(symbol.get_name())
@@ -232,15 +243,28 @@ class Scope:
             # A class's body falls back on the globals until it has bound the name.
             return [Reference(Root.unknown, [name]), as_global]
 
+        home = self.home_of(name)
+        return home.locals[name] if home else [as_global]
+
+    def home_of(self, name):
+        """Returns the scope that binds a name that's used here, or None if it's a global."""
         scope = self
         while scope:
             if scope is self or not scope.is_class:
                 if name in scope.globals:
-                    break
+                    return None
                 if name in scope.locals:
-                    return scope.locals[name]
+                    return scope
             scope = scope.parent
-        return [as_global]
+
+    def is_instance(self, node):
+        home = isinstance(node, ast.Name) and node.id == "self" and self.home_of("self")
+        return bool(home) and home.is_method
+
+    def local_values(self):
+        """Returns each Reference that any name of this scope, or of one around it, may stand for."""
+        outer = self.parent.local_values() if self.parent else []
+        return outer + [one for bound in self.locals.values() for one in bound]
 
 
 # Where a node stands. In a type, a string such as "Shop" is read as code. Setup is what runs on
@@ -533,7 +557,7 @@ class LookupReader(MentionReader):
     """
 
     # `model.eval()` is some other function.
-    ONLY_AS_BUILT_INS = {"eval", "exec", "globals", "locals", "vars"}
+    ONLY_AS_BUILT_INS = {"dir", "eval", "exec", "globals", "locals", "vars"}
 
     # These are some other function too, unless the file imports their module.
     HOMES = {"locate": "pydoc", "resolve_name": "pkgutil"}
@@ -673,6 +697,13 @@ class LookupReader(MentionReader):
 
     def read_namespace(self, node, key, place):
         """If the node is a dict of names, such as `globals()`, looks up the key, or any if it's None."""
+        if isinstance(node, ast.Call) and self.function_name(node.func, place) == "getattr":
+            name = pattern_of(argument(node.args, 1))
+            if name in ("__dict__", *self.MODULE_DICTS):  # It's read as if it were written with a dot.
+                self.mention_values(self.read_value(node.func, place), node, place)
+                self.queue([*node.args[2:], *node.keywords], place)
+                node = ast.copy_location(ast.Attribute(node.args[0], name, ast.Load()), node)
+
         if isinstance(node, ast.Attribute) and node.attr in self.MODULE_DICTS:
             # With no name to go by, it's like any other lookup in an unknown module (rule 9).
             pattern = pattern_of(key)
@@ -698,7 +729,7 @@ class LookupReader(MentionReader):
             self.mention_values(self.read_value(node.func, place), node, place)
         if not holder:
             self.look_up([THIS_MODULE], pattern_of(key), node, place)
-        elif not (isinstance(holder, ast.Name) and holder.id == "self"):  # An instance's has no methods.
+        elif not place.scope.is_instance(holder):  # An instance's has no methods.
             self.look_up(self.read_holder(holder, place), pattern_of(key), node, place)
         return True
 
@@ -712,8 +743,21 @@ class LookupReader(MentionReader):
     def call_getmembers(self, arguments, node, place):
         return self.call_getattr(arguments[:1], node, place)
 
+    call_getmembers_static = call_getmembers
+
+    def call_dir(self, arguments, node, place):
+        if arguments:
+            return self.call_getmembers(arguments, node, place)
+
+        # Where it isn't called, it's most likely a variable. In a function, it lists no definitions.
+        if isinstance(node, ast.Call) and (place.scope.is_class or not place.scope.parent):
+            self.look_up([UNKNOWN if place.scope.is_class else THIS_MODULE], "*", node, place)
+
     def call___getattribute__(self, arguments, node, place):
-        self.look_up([UNKNOWN], pattern_of(arguments[-1] if arguments else None), node, place)
+        # The holder is either an argument or what stands before the dot.
+        method = node.func if isinstance(node, ast.Call) else node
+        receivers = self.references(method.value, place)[0] if isinstance(method, ast.Attribute) else []
+        self.look_up([UNKNOWN, *receivers], pattern_of(arguments[-1] if arguments else None), node, place)
 
     call___delattr__ = call___getattribute__
 
@@ -732,6 +776,7 @@ class LookupReader(MentionReader):
 
     def call_eval(self, arguments, node, place):
         self.look_up([THIS_MODULE, UNKNOWN], "*", node, place)
+        self.mention_values(place.scope.local_values(), node, place)
 
     def call_exec(self, arguments, node, place):
         self.call_eval(arguments, node, place)
@@ -805,11 +850,13 @@ class LookupReader(MentionReader):
         self.look_up([THIS_MODULE], "*", node, place)
 
     def call_locals(self, arguments, node, place):
+        self.mention_values(place.scope.local_values(), node, place)
         if place.scope.is_class:
             self.look_up([UNKNOWN], "*", node, place)
 
     def call_vars(self, arguments, node, place):
-        if place.scope.is_class or not isinstance(node, ast.Call):
+        self.call_locals(arguments, node, place)
+        if not isinstance(node, ast.Call):
             self.look_up([UNKNOWN], "*", node, place)
 
 
