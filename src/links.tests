@@ -686,3 +686,12 @@ test "what's called self may be a class or a module" {
   expect dead_in(code) == ""
   expect dead_in("{f_and_g}\nself = sys.modules[__name__]\nvars(self)['f']") == "g"
 }
+
+test "a lookup is still one if another file has renamed it" {
+  files = [
+    ("main.py", "from compat import load\nload('a').f()"),
+    ("compat.py", "from importlib import import_module as load"),
+    ("a.py", "def f(): pass"),
+  ]
+  expect dead(files) == ""
+}
