@@ -695,3 +695,36 @@ test "a lookup is still one if another file has renamed it" {
   ]
   expect dead(files) == ""
 }
+
+test "nothing is dead that the lookup would keep under its own name, however it's handed on" {
+  (module, function, arguments) = each(
+    ("importlib", "import_module", "y"),
+    ("builtins", "getattr", "x, y"),
+    ("builtins", "getattr", "a, y"),
+    ("builtins", "globals", ""),
+    ("operator", "attrgetter", "y"),
+    ("runpy", "run_path", "y"),
+    ("pydoc", "locate", "y"),
+  )
+  (start, name) = each(
+    ("from compat import own", "own"),
+    ("from compat import *", "own"),
+    ("import compat", "compat.own"),
+    ("from relay import other", "other"),
+    ("def h():\n  global own\n  from compat import own\nh", "own"),
+  )
+  dead_with = ["from {module} import {function}\n{function}", name].map(callee => dead([
+    ("main.py", "{visitor}\nimport a, relay\n{start}\n{callee}({arguments})"),
+    ("a.py", f_and_g),
+    ("b.py", ""),
+    ("compat.py", "from {module} import {function} as own"),
+    ("relay.py", "from compat import own as other"),
+  ]))
+  for label in dead_with[1].words() { expect dead_with[0].words().has(label) }
+}
+
+test "a file that doesn't use another's renamed lookup raises no doubt" {
+  compat = "from importlib import import_module as load\nfrom os import sep as slash\nload('os')"
+  files = [("main.py", "{f_and_g}\nfrom compat import load, slash\nslash"), ("compat.py", compat)]
+  expect dead(files) == "f g"
+}
