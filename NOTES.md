@@ -54,6 +54,7 @@
 - Code that uses `__main__`, `inspect.getmodule`, a function's or a frame's names, or `sys.modules` as
   a value may have any module that has run, so those modules' functions are matched by name, and are
   uncertain. If it takes all of a function's or a frame's names, it may find anything.
+- A lookup that another file has renamed, as in `from builtins import getattr as get`, may find anything.
 - runpy, `find_spec`, `pkgutil.resolve_name` and `pydoc.locate` count as imports. If runpy's result is
   used, that's a lookup by a wholly unknown name.
 - An abstract method mentions its own name, so its overrides stay as long as it does.

@@ -44,7 +44,7 @@ fn known_bases(project: Project, class: Size) -> List<Meaning> {
   project.bases(class).map(base => match base {
     :item(item) if item != class and project.is_class(item) => base
     :outside(_) => base
-    :item(_) | :module(_) | :unknown => Meaning.unknown
+    :item(_) | :module(_) | :lookup(_) | :unknown => Meaning.unknown
   })
 }
 
@@ -60,7 +60,7 @@ pub fn has_outside_base(project: Project, class: Size) -> Bool {
   ancestors(project, class).any(base => match base {
     :item(_) => false
     :outside(name) => not is_plain_base(project, name)
-    :module(_) | :unknown => true
+    :module(_) | :lookup(_) | :unknown => true
   })
 }
 
@@ -71,7 +71,7 @@ pub fn may_be_registered(project: Project, class: Size) -> Bool {
       project.items[member].definition.names.has("__init_subclass__")
     })
     :outside(name) => not project.is_standard(name) or name.starts_with("unittest.")
-    :module(_) | :unknown => true
+    :module(_) | :lookup(_) | :unknown => true
   })
 }
 

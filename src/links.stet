@@ -277,10 +277,25 @@ fn Web.link_inheritance(edit self, project: Project, class: Size) {
   }
 }
 
+// Between them, these find whatever any lookup can.
+const any_lookup: List<outline.Use> = [
+  :lookup(outline.Reference { root: :this_module, attributes: [] }, "*"),
+  :lookup(outline.Reference { root: :unknown, attributes: [] }, "*"),
+  :computed_import("*"),
+]
+
 fn Web.link_mention(edit self, project: Project, from: Size, mention: Mention) {
   file = project.items[from].file
   match mention.use {
-    :value(reference) => @link_value(from, project.resolve(file, reference))
+    :value(reference) => {
+      found = project.resolve(file, reference)
+      @link_value(from, found)
+
+      // Only the file that renamed a lookup knew to read its arguments.
+      if found.meanings.any(it => it is :lookup(home) and home != project.files[file].module) {
+        for use in any_lookup { @link_mention(project, from, Mention { ..mention, use }) }
+      }
+    }
     :imported(target) => for item in @link_loading(project, from, target) { @link(from, item) }
     :top_import(name) => {
       targets = @link_loading(project, from, name.target())
@@ -343,7 +358,7 @@ fn Web.link_export(edit self, project: Project, from: Size, export: Export, line
           @links.push(Link { from: listed, given: from, to })
         }
         :outside(_) => {}
-        :item(_) | :unknown => @link_export(project, from, :computed, line)
+        :item(_) | :lookup(_) | :unknown => @link_export(project, from, :computed, line)
       }
     }
   }
@@ -415,7 +430,7 @@ fn Web.link_names(edit self, from: Size, resolution: Resolution) {
     match meaning {
       :item(item) => @link(from, item)
       :module(module) => @link(from, @node(:loaded(module)))
-      :outside(_) | :unknown => {}
+      :outside(_) | :lookup(_) | :unknown => {}
     }
   }
 }
@@ -432,6 +447,6 @@ fn Web.value_node(edit self, meaning: Meaning) -> Size? {
   match meaning {
     :item(item) => item
     :module(module) => @node(:passed_around(module))
-    :outside(_) | :unknown => none
+    :outside(_) | :lookup(_) | :unknown => none
   }
 }

@@ -720,7 +720,7 @@ test "nothing is dead that the lookup would keep under its own name, however it'
     ("compat.py", "from {module} import {function} as own"),
     ("relay.py", "from compat import own as other"),
   ]))
-  for label in dead_with[1].words() { expect dead_with[0].words().has(label) }
+  expect dead_with[1].words().all(label => dead_with[0].words().has(label))
 }
 
 test "a file that doesn't use another's renamed lookup raises no doubt" {

@@ -402,12 +402,16 @@ class MentionReader:
             if name == "*":
                 self.star_imports.append(target.module)
             elif not scope.parent or name in scope.globals:
-                self.aliases.append(Alias(name, target))
+                renames_lookup = target.member not in (None, name) and self.lookup_named(target.member)
+                self.aliases.append(Alias(name, target, bool(renames_lookup)))
             elif scope.is_class or name not in scope.locals:
                 # It's used by way of an attribute or a `nonlocal`, where its name can't be followed.
                 self.mention_values([Reference(Root.imported(target), [])], node, place)
 
     visit_ImportFrom = visit_Import
+
+    def lookup_named(self, name):
+        return None  # LookupReader knows some.
 
     def visit_Assign(self, node, place):
         if node not in self.definitions:
@@ -578,7 +582,9 @@ class LookupReader(MentionReader):
         return "" if is_other else name
 
     def handler(self, function, place):
-        name = self.function_name(function, place)
+        return self.lookup_named(self.function_name(function, place))
+
+    def lookup_named(self, name):
         if name in self.HOMES and self.HOMES[name] not in self.imported_modules:
             return None
         return getattr(self, "call_" + name, None)

@@ -59,7 +59,11 @@ pub data Mention {
 pub data Call { callee: Reference, line: LineNumber, is_decorator: Bool }
 
 // A global name that an import binds.
-pub data Alias { name: Text, target: Import }
+pub data Alias {
+  name: Text,
+  target: Import,
+  renames_lookup: Bool,  // As in `from importlib import import_module as load`.
+}
 
 // A piece of a file that could be deleted. It has its lines to itself, apart from the definitions
 // inside it.

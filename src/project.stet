@@ -54,6 +54,7 @@ pub type Meaning =
   | item(Size)
   | module(Size)
   | outside(Text)  // Something from a library, by its full name, or a built-in.
+  | lookup(Size)   // A function such as getattr, to which this module has given another name.
   | unknown
 
 // A name's meanings are found by following imports from one module's names to another's.
@@ -139,6 +140,7 @@ fn Project.add_imports(edit self, file: Size, read: Outline) {
   module = @files[file].module
   for alias in read.aliases {
     for step in @steps_of(file, alias.target) { @bind(module, alias.name, step) }
+    if alias.renames_lookup { @bind(module, alias.name, :found(:lookup(module))) }
   }
 
   for name in read.star_imports {
@@ -238,7 +240,7 @@ fn attribute_of(meaning: Meaning, name: Str) -> Step {
   match meaning {
     :module(module) => :member(module, name)
     :outside(path) => :found(:outside("{path}.{name}"))
-    :item(_) | :unknown => :found(:unknown)
+    :item(_) | :lookup(_) | :unknown => :found(:unknown)
   }
 }
 
