@@ -728,3 +728,19 @@ test "a file that doesn't use another's renamed lookup raises no doubt" {
   files = [("main.py", "{f_and_g}\nfrom compat import load, slash\nslash"), ("compat.py", compat)]
   expect dead(files) == "f g"
 }
+
+test "what stands in for a module has to keep the names that are taken from that" {
+  code = each("app.db = Fake()", "patch('app.db', Fake())", "patch.object(app, 'db', Fake())")
+  files = [
+    ("main.py", "import app\nclass Fake:\n  def f(self): pass\n  def g(self): pass\n{code}"),
+    ("app.py", "import db\ndb.f()"),
+    ("db.py", f_and_g),
+  ]
+  expect dead(files) == "Fake.g db.py:g"
+}
+
+test "a function's import may be replaced by way of nonlocal" {
+  code = "def h():\n  import a\n  def i():\n    nonlocal a\n    a = Visitor()\n  a.other()\nh"
+  expect dead([("main.py", "{visitor}\n{code}"), ("a.py", "def other(): pass")])
+    == "Visitor.on_name Unused Unused.on_name helper on_top"
+}
