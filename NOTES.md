@@ -41,6 +41,8 @@
 - The search path isn't known, so `import a.b` reaches every a/b.py, at any depth, and the names of
   the folder and those above it count. If a name is bound twice, a mention keeps both.
 - A module's own functions are matched by name, like methods, once the module is used as a value.
+- Once a module is reached as another's attribute, as in `app.db = Fake()`, something may stand in for
+  it, so `db.save` is matched by name too.
 - Names such as `__init__` are alive with their class or file, as is what a file imports under such
   a name. The names in `__all__`, and types in quotes, are mentions.
 - The value of an assignment that's marked `TypeAlias`, or of a `type` statement, is a type.

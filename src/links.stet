@@ -31,6 +31,7 @@ fn doubt_at(project: Project, item: Size, reason: Reason) -> Doubt {
 pub type Fact =
   | loaded(Size)  // The module is imported.
   | passed_around(Size)  // The module is used as a value, so any `x.name` may look into it.
+  | replaceable(Size)  // That's by an attribute or a lookup, which may put something else there.
   | attribute(Text)  // Some `x.name` is mentioned, and it isn't known what x is.
   | exposed(Size)  // Code outside the project uses the class, and may call any of its methods.
   | exported(Size, Text)  // The name is in the module's `__all__`.
@@ -174,6 +175,7 @@ fn Web.link_module(edit self, project: Project, at: Size) {
   loaded = @node(:loaded(at))
   passed_around = @node(:passed_around(at))
   @link(passed_around, loaded)
+  @link(@node(:replaceable(at)), passed_around)
   running = @node(:running_module)
   for file in module.files {
     top_level = project.files[file].item
@@ -187,7 +189,7 @@ fn Web.link_module(edit self, project: Project, at: Size) {
   for name in module.names() {
     from = @node(:attribute(name))
     for meaning in project.member(at, name) {
-      if @value_node(meaning) is some(to) { @links.push(Link { from, given: passed_around, to }) }
+      if @member_node(meaning) is some(to) { @links.push(Link { from, given: passed_around, to }) }
     }
   }
 }
@@ -289,7 +291,11 @@ fn Web.link_mention(edit self, project: Project, from: Size, mention: Mention) {
   match mention.use {
     :value(reference) => {
       found = project.resolve(file, reference)
-      @link_value(from, found)
+      if reference.attributes.is_empty() {
+        @link_value(from, found)
+      } else {
+        @link_member(from, found)
+      }
 
       // Only the file that renamed a lookup knew to read its arguments.
       if found.meanings.any(it => it is :lookup(home) and home != project.files[file].module) {
@@ -322,6 +328,9 @@ fn Web.link_mention(edit self, project: Project, from: Size, mention: Mention) {
         }
 
         @link(guess, @node(fact))
+        if meaning is :module(module) and reference.root != :this_module {
+          @link_stand_in(guess, module, :attribute_like(pattern))
+        }
       }
     }
     :computed_import(pattern) => {
@@ -382,7 +391,7 @@ fn Web.link_quoted(edit self, project: Project, from: Size, parts: [Text], doubt
 
   named = project.take_attributes(Resolution { meanings }, parts[1..])
   guess = @guess(from, doubt)
-  @link_value(guess, named)
+  @link_member(guess, named)
   for meaning in named.meanings {
     if meaning is :item(item) and project.is_class(item) { @link(guess, @node(:exposed(item))) }
   }
@@ -405,7 +414,7 @@ fn Web.link_patterns(edit self, project: Project) {
     } else if fact is :member_like(module, pattern) {
       for name in project.names_in(module) {
         if glob.matches_wildcard(pattern, name) {
-          @link_value(from, Resolution { meanings: project.member(module, name) })
+          @link_member(from, Resolution { meanings: project.member(module, name) })
         }
       }
     } else if fact is :exported(module, name) {
@@ -426,6 +435,7 @@ fn Web.link_names(edit self, from: Size, resolution: Resolution) {
     @link(from, @node(if name == "__subclasses__" { :subclasses_listed } else { :attribute(name) }))
   }
 
+  for (module, name) in resolution.module_names { @link_stand_in(from, module, :attribute(name)) }
   for meaning in resolution.passed + resolution.meanings {
     match meaning {
       :item(item) => @link(from, item)
@@ -435,6 +445,13 @@ fn Web.link_names(edit self, from: Size, resolution: Resolution) {
   }
 }
 
+// After `app.db = Fake()`, what app takes from the module db is taken from something unknown.
+fn Web.link_stand_in(edit self, from: Size, module: Size, taken: Fact) {
+  given = @node(:replaceable(module))
+  to = @node(taken)
+  @links.push(Link { from, given, to })
+}
+
 fn Web.link_value(edit self, from: Size, resolution: Resolution) {
   @link_names(from, resolution)
   for meaning in resolution.meanings {
@@ -442,11 +459,19 @@ fn Web.link_value(edit self, from: Size, resolution: Resolution) {
   }
 }
 
-// The node that's reached when code gets hold of this.
-fn Web.value_node(edit self, meaning: Meaning) -> Size? {
+// The same, where the value is some module's attribute. Other code may be setting that.
+fn Web.link_member(edit self, from: Size, resolution: Resolution) {
+  @link_names(from, resolution)
+  for meaning in resolution.meanings {
+    if meaning is :module(module) { @link(from, @node(:replaceable(module))) }
+  }
+}
+
+// The node that's reached when code gets hold of this as some module's attribute.
+fn Web.member_node(edit self, meaning: Meaning) -> Size? {
   match meaning {
     :item(item) => item
-    :module(module) => @node(:passed_around(module))
+    :module(module) => @node(:replaceable(module))
     :outside(_) | :lookup(_) | :unknown => none
   }
 }

@@ -216,7 +216,7 @@ class Scope:
         self.locals = {mangled(name, self.class_name): [UNKNOWN] for name in variables}
 
     @staticmethod
-    def of_definition(parent, node, table):
+    def of_definition(parent, node, table, nonlocals):
         scope = Scope(parent)
         if isinstance(node, ast.ClassDef):
             scope.is_class, scope.class_name = True, node.name
@@ -226,7 +226,8 @@ class Scope:
             if symbol.is_declared_global():
                 scope.globals.add(symbol.get_name())
             elif symbol.is_local():
-                is_only_imported = symbol.is_imported() and not symbol.is_assigned() and not symbol.is_parameter()
+                is_assigned = symbol.is_assigned() or symbol.is_parameter() or symbol.get_name() in nonlocals
+                is_only_imported = symbol.is_imported() and not is_assigned
                 scope.locals[symbol.get_name()] = [] if is_only_imported else [UNKNOWN]
         for statement, _ in statements(node.body):
             if isinstance(statement, IMPORTS):
@@ -293,9 +294,9 @@ class MentionReader:
                 self.tables[inner.get_name(), inner.get_lineno()] = inner
 
         # A function may bind a global in any way, as by a `def`.
-        for inner in tables[1:]:
-            shared = [one for one in inner.get_symbols() if one.is_declared_global()]
-            self.variables.update(one.get_name() for one in shared if one.is_assigned())
+        symbols = [one for inner in tables[1:] for one in inner.get_symbols()]
+        self.variables.update(one.get_name() for one in symbols if one.is_declared_global() and one.is_assigned())
+        self.nonlocals = {one.get_name() for one in symbols if one.is_nonlocal()}
 
     def read(self, tree):
         self.imported_as, self.imported_modules = defaultdict(set), set()
@@ -485,7 +486,7 @@ class MentionReader:
         self.queue([*node.decorator_list, *node.bases, *node.keywords, *getattr(node, "type_params", [])], place)
 
     def scope_of(self, node, place):
-        return Scope.of_definition(place.scope, node, self.tables[node.name, node.lineno])
+        return Scope.of_definition(place.scope, node, self.tables[node.name, node.lineno], self.nonlocals)
 
     def visit_Lambda(self, node, place):
         given = node.args

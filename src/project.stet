@@ -61,9 +61,10 @@ pub type Meaning =
 pub type Step = found(Meaning) | member(Size, Text)
 
 pub data Resolution {
-  meanings: List<Meaning>,       // What the whole expression may stand for.
-  passed: List<Meaning> = [],    // What its earlier parts may stand for.
+  meanings: List<Meaning>,  // What the whole expression may stand for.
+  passed: List<Meaning> = [],  // What its earlier parts may stand for.
   loose_names: List<Text> = [],  // The attributes that are taken from something but a module.
+  module_names: List<(Size, Text)> = [],  // Those that are taken from one, each with its module.
 }
 
 pub type Project {
@@ -304,6 +305,10 @@ pub fn Project.take_attributes(self, take start: Resolution, names: [Text]) -> R
     }
 
     if resolution.meanings.is_empty() { resolution.meanings.push(:unknown) }
+    for holder in holders {
+      if holder is :module(module) { resolution.module_names.push((module, name)) }
+    }
+
     resolution.passed.extend(holders)
   }
 
