@@ -744,3 +744,16 @@ test "a function's import may be replaced by way of nonlocal" {
   expect dead([("main.py", "{visitor}\n{code}"), ("a.py", "def other(): pass")])
     == "Visitor.on_name Unused Unused.on_name helper on_top"
 }
+
+test "a library may call a mixin's methods, however the mixin is named among the bases" {
+  code = each(
+    "Base = Mixin\nclass A(Base, Handler): pass\nA",
+    "class A(with_metaclass(Meta, Mixin, Handler)): pass\nA",
+    "class A(Mixin if x else object, Handler): pass\nA",
+    "type('A', (Mixin, Handler), \{})",
+  )
+  expect dead_in("class Mixin:\n  def do_GET(self): pass\n{code}") == ""
+
+  inner = "class B:\n  class Mixin:\n    def do_GET(self): pass\nclass A(B.Mixin, Handler): pass\nA"
+  expect dead_in(inner) == ""
+}

@@ -262,3 +262,19 @@ test "agrees with a model of classes, methods and lookups" (mentions: List<Use>)
   expect found.uncertain.map(it => titles[it.item])
     == kept.filter(thing => not live.has(thing)).map(title)
 }
+
+test "an entry point keeps a class's methods by any name of the class" {
+  code = "class _Till:\n  def open(self): pass\nTill = _Till"
+  expect ranked([("main.py", code)], [each("main:Till", "main:T*")]).is_empty()
+}
+
+test "an entry point may name the methods that a class inherits" {
+  code = """
+    class Checks:
+        def test_a(self): pass
+        def other(self): pass
+    class TestTill(Checks):
+        def test_b(self): pass
+    """
+  expect ranked([("main.py", code)], ["main:Test*.test_*"]) == ["1: Checks.other"]
+}
