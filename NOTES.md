@@ -67,6 +67,10 @@
 - A live class with a library's base or a metaclass has all of its methods uncertain at least. A
   class that nothing mentions is uncertain if a base may register it: one from unittest or from
   outside the standard library, one with `__init_subclass__`, or one with a metaclass.
+- A base is followed through constants, conditions and a call's arguments, as in `mix(Base, Mixin)`.
+  So an entry point that names a constant keeps the methods of the classes that it may stand for, and
+  one such as `Test*.test_*` matches inherited methods too.
+- If a function or `type()` makes a class with several bases, that's a lookup by a wholly unknown name.
 - A string that ends in NAME.py or NAME/__init__.py makes each module of that name uncertain at least.
 - Batches with the same number of lines are in the folder's order. So are a batch's rows, and then
   they go by line, and from left to right. An import's row has the line where the name stands.

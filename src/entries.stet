@@ -1,10 +1,11 @@
 // Finds the items that an entry point names. It's written FILE or MODULE, with an optional :NAME.
 import glob
+import graph
 import ./project { Project }
 
 pub data Entry {
-  files: List<Size>,  // The items for the top-level code that's run.
-  named: List<Size>,  // The definitions that are used from outside.
+  holders: List<Size>,  // The files that are run, and the classes that inherit what's named.
+  named: List<Size>,    // The definitions that are used from outside.
 }
 
 // An entry point that matches nothing is refused, since a typing mistake would kill live code.
@@ -40,16 +41,16 @@ fn find_matches(project: Project, entry: Str) -> Entry {
 
   if files.is_empty() { fail BadEntry.no_such_file(entry) }
 
-  var named = List<Size>()
+  var found = Entry { holders: files.map(file => project.files[file].item), named: [] }
   if name is some(pattern) {
     for file in files {
-      named.append(items_named(project, project.files[file].module, pattern))
+      found.add_named(project, project.files[file].module, pattern)
     }
 
-    if named.is_empty() { fail BadEntry.no_such_name(entry) }
+    if found.named.is_empty() { fail BadEntry.no_such_name(entry) }
   }
 
-  Entry { files: files.map(file => project.files[file].item), named }
+  found
 }
 
 fn matches(pattern: Str, text: Str) -> Bool {
@@ -73,7 +74,7 @@ fn files_of_module(project: Project, name: Str, is_run: Bool) -> List<Size> {
 }
 
 // `pattern` is such as main, Till.open or test_*. The module may have imported what it names.
-fn items_named(project: Project, module: Size, pattern: Str) -> List<Size> {
+fn Entry.add_named(edit self, project: Project, module: Size, pattern: Str) {
   parts = pattern.split('.').list()
   var found = List<Size>()
   for name in project.names_in(module) {
@@ -84,10 +85,26 @@ fn items_named(project: Project, module: Size, pattern: Str) -> List<Size> {
   }
 
   for part in parts[1..] {
-    found = found.flat_map(class => project.items[class].members).filter(member => {
-      project.items[member].definition.names.any(name => matches(part, name))
-    })
+    for class in replace(edit found, []) {
+      members = all_members(project, class).filter(member => {
+        project.items[member].definition.names.any(name => matches(part, name))
+      })
+
+      // A method keeps only the class that it's written in.
+      if members.any(member => project.items[member].owner != class) { @holders.push(class) }
+      found.append(members)
+    }
   }
 
-  found
+  @named.append(found)
+}
+
+// What a class defines or may inherit.
+fn all_members(project: Project, class: Size) -> List<Size> {
+  lineage = graph.reachable([class], at => {
+    known = project.bases(at).filter_map(base => if base is :item(item) { item } else { none })
+    known + project.loose_bases(at).flat_map(name => project.classes_named(name))
+  })
+
+  lineage.keys().flat_map(at => project.items[at].members)
 }

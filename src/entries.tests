@@ -11,7 +11,7 @@ fn labels(entry: Str) -> Text {
   ])
 
   found = find(project, entry)
-  (found.files + found.named).map(item => project.label(item)).join(" ")
+  (found.holders + found.named).map(item => project.label(item)).join(" ")
 }
 
 test "an entry point is a file or a module" {

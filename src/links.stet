@@ -34,6 +34,7 @@ pub type Fact =
   | replaceable(Size)  // That's by an attribute or a lookup, which may put something else there.
   | attribute(Text)  // Some `x.name` is mentioned, and it isn't known what x is.
   | exposed(Size)  // Code outside the project uses the class, and may call any of its methods.
+  | exposed_named(Text)  // So it does each live class of that name.
   | exported(Size, Text)  // The name is in the module's `__all__`.
   | attribute_like(Pattern)  // The same as `attribute`, for each name that matches.
   | member_like(Size, Pattern)  // Each of the module's names that matches is mentioned.
@@ -63,10 +64,8 @@ pub fn Web.new(project: Project) -> Web {
   for at, item in project.items {
     web.link_owner(project, at)
     if item.owner is not none { web.link_effects(project, at) }
-    if project.is_class(at) {
-      web.link_exposed(project, at)
-      web.link_inheritance(project, at)
-    }
+    if project.may_be_class(at) { web.link_exposed(project, at) }
+    if project.is_class(at) { web.link_inheritance(project, at) }
 
     for mention in item.definition.mentions { web.link_mention(project, at, mention) }
   }
@@ -84,7 +83,7 @@ pub fn Web.used_from_outside(self, project: Project, at: Size) -> List<Size> {
 
   item = project.items[at]
   var facts = List<Fact>()
-  if item.definition.kind == :class { facts.push(:exposed(at)) }
+  if project.may_be_class(at) { facts.push(:exposed(at)) }
   if item.definition.kind == :method and not is_special(item.definition.names[0]) {
     facts.push(:attribute(item.definition.names[0]))
   }
@@ -254,7 +253,13 @@ fn Web.link_exposed(edit self, project: Project, class: Size) {
   }
 
   for base in project.bases(class) {
-    if base is :item(item) and project.is_class(item) { @link(exposed, @node(:exposed(item))) }
+    if base is :item(item) and project.may_be_class(item) { @link(exposed, @node(:exposed(item))) }
+  }
+
+  for name in project.loose_bases(class) { @link(exposed, @node(:exposed_named(name))) }
+  if project.is_class(class) {
+    from = @node(:exposed_named(project.items[class].definition.names[0]))
+    @links.push(Link { from, given: class, to: exposed })
   }
 }
 
@@ -393,7 +398,7 @@ fn Web.link_quoted(edit self, project: Project, from: Size, parts: [Text], doubt
   guess = @guess(from, doubt)
   @link_member(guess, named)
   for meaning in named.meanings {
-    if meaning is :item(item) and project.is_class(item) { @link(guess, @node(:exposed(item))) }
+    if meaning is :item(item) and project.may_be_class(item) { @link(guess, @node(:exposed(item))) }
   }
 }
 

@@ -178,6 +178,25 @@ def may_change_others(node):
     return isinstance(node, (ast.AugAssign, ast.Global, ast.NamedExpr, *IMPORTS))
 
 
+def possible_classes(expression):
+    """Yields each `a` or `a.b` whose value an expression may give, hold or derive a class from."""
+    stack = [expression]
+    while stack:
+        node = stack.pop()
+        if isinstance(node, (ast.Name, ast.Attribute)):
+            yield node
+        elif isinstance(node, ast.Call):
+            stack += [*node.args, *node.keywords]
+        elif isinstance(node, (ast.Subscript, ast.Starred, ast.keyword)):
+            stack.append(node.value)
+        elif isinstance(node, ast.IfExp):
+            stack += node.body, node.orelse
+        elif isinstance(node, (ast.BoolOp, ast.Dict)):
+            stack += node.values
+        elif isinstance(node, (ast.List, ast.Tuple, ast.Set)):
+            stack += node.elts
+
+
 def parts_of_call(function_names, call):
     """Yields the pieces of a call's arguments, each with whether a string there is a type."""
     has_fields = function_names & {"NamedTuple", "TypedDict", "make_dataclass"}
@@ -345,6 +364,15 @@ class MentionReader:
         if not is_string(start):  # As in "a b".split().
             place.definition.setup_calls.extend(Call(one, callee.lineno, is_decorator) for one in references)
 
+    def note_bases(self, expression, place):
+        for part in possible_classes(expression):
+            place.definition.bases.extend(self.references(part, place)[0])
+
+    def mix_bases(self, bases, node, place):
+        """Only a class that's a definition is tracked. In any other, one base may call any method of another."""
+        if len(bases) > 1 or any(isinstance(base, ast.Starred) for base in bases):
+            self.mention(Use.lookup(UNKNOWN, "*"), node, place)
+
     def mention_values(self, references, node, place):
         for reference in references:
             if reference != UNKNOWN:
@@ -417,6 +445,8 @@ class MentionReader:
     def visit_Assign(self, node, place):
         if node not in self.definitions:
             self.queue(targets_of(node), place)
+        else:
+            self.note_bases(node.value, place)
         annotation = getattr(node, "annotation", None)
         as_type = place._replace(is_type=True)
         self.queue([node.value], as_type if annotation and self.is_alias_mark(annotation) else place)
@@ -437,7 +467,12 @@ class MentionReader:
         self.visit_children(node, place)
 
     def visit_Call(self, node, place):
-        parts = [(node.func, False), *parts_of_call(self.real_names(node.func), node)]
+        names = self.real_names(node.func)
+        if "new_class" in names or "type" in names and len(node.args) == 3:
+            for bases in node.args[1:2] + [one.value for one in node.keywords if one.arg == "bases"]:
+                self.mix_bases(bases.elts if isinstance(bases, ast.Tuple) else [ast.Starred(bases)], node, place)
+
+        parts = [(node.func, False), *parts_of_call(names, node)]
         for part, is_type in reversed(parts):
             self.queue([part], place._replace(is_type=is_type))
 
@@ -473,15 +508,13 @@ class MentionReader:
     def visit_ClassDef(self, node, place):
         if node in self.definitions:
             for base in node.bases:
-                generic = base.value if isinstance(base, ast.Subscript) else base
-                place.definition.bases.extend(self.references(generic, place)[0])
+                self.note_bases(base, place)
+                if not last_name(base.value if isinstance(base, ast.Subscript) else base):
+                    place.definition.bases.append(UNKNOWN)
             if any(one.arg in ("metaclass", None) and last_name(one.value) != "ABCMeta" for one in node.keywords):
                 place.definition.bases.append(UNKNOWN)
-        elif len(node.bases) > 1:
-            # A class in a function isn't tracked, and one base may call any method of another.
-            for base in node.bases:
-                for reference in self.references(base, place)[0]:
-                    self.mention(Use.lookup(reference, "*"), node, place)
+        else:
+            self.mix_bases(node.bases, node, place)
         self.queue(node.body, place._replace(scope=self.scope_of(node, place)))
         self.queue([*node.decorator_list, *node.bases, *node.keywords, *getattr(node, "type_params", [])], place)
 

@@ -76,7 +76,9 @@ pub data Definition {
   line_count: Size,
   mentions: List<Mention>,  // Those of the definitions inside it are left out.
   setup_calls: List<Call>,  // The calls that it makes on import, with its decorators first.
-  bases: List<Reference>,   // A metaclass counts as an unknown base.
+
+  // A metaclass counts as an unknown base. A constant's are the classes that it may stand for.
+  bases: List<Reference>,
 }
 
 pub data Outline {

@@ -72,6 +72,7 @@ pub type Project {
   pub readonly items: List<Item> = [],  // Each comes after its owner.
   pub readonly modules: List<Module> = [Module { parent: none }],
   modules_by_name: Map<Text, List<Size>> = Map(),
+  classes_by_name: Map<Text, List<Size>> = Map(),
   standard_names: Set<Text>,
 }
 
@@ -129,6 +130,11 @@ fn Project.add_file(edit self, top: Size, source: Source) {
     if owner is some(at) {
       added = @items.size
       @items[at].members.push(added)
+    }
+
+    if definition.kind == :class {
+      added = @items.size
+      @classes_by_name.get_or_insert(definition.names[0], []).push(added)
     }
 
     @items.push(Item { file, owner, definition })
@@ -316,6 +322,22 @@ pub fn Project.take_attributes(self, take start: Resolution, names: [Text]) -> R
 }
 
 pub fn Project.is_class(self, item: Size) -> Bool { @items[item].definition.kind == :class }
+
+// A constant may be another name for a class.
+pub fn Project.may_be_class(self, item: Size) -> Bool {
+  @items[item].definition.kind is :class | :constant
+}
+
+pub fn Project.classes_named(self, name: Str) -> List<Size> { @classes_by_name.get(name) else [] }
+
+// The names of the bases that can only be matched by name, as in `class Till(Shop.Mixin)`.
+pub fn Project.loose_bases(self, class: Size) -> List<Text> {
+  item = @items[class]
+  item.definition.bases.filter_map(base => {
+    found = @resolve(item.file, base)
+    if found.meanings.has(:unknown) { found.loose_names.last() } else { none }
+  })
+}
 
 pub fn Project.bases(self, class: Size) -> List<Meaning> {
   item = @items[class]

@@ -46,7 +46,7 @@ pub fn sweep(project: Project, entry_points: [Text]) -> Findings {
   claim if succeeds {
     every text in entry_points {
       if entries.find(project, text) returns entry {
-        every item in entry.files + entry.named { not rules.is_called_dead(result, item) }
+        every item in entry.holders + entry.named { not rules.is_called_dead(result, item) }
       }
     }
   }
@@ -174,7 +174,7 @@ fn starts_of(project: Project, web: Web, entry_points: [Text]) -> List<Size> {
   claim if succeeds {
     every text in entry_points {
       if entries.find(project, text) returns entry {
-        every item in entry.files + entry.named { result.has(item) }
+        every item in entry.holders + entry.named { result.has(item) }
       }
     }
   }
@@ -199,11 +199,11 @@ fn starts_of(project: Project, web: Web, entry_points: [Text]) -> List<Size> {
 
 fn starts_of_one(project: Project, web: Web, entry_point: Str) -> List<Size> {
   claim if succeeds and entries.find(project, entry_point) returns entry {
-    every item in entry.files + entry.named { result.has(item) }
+    every item in entry.holders + entry.named { result.has(item) }
   }
 
   entry = entries.find(project, entry_point)
-  entry.files + entry.named.flat_map(item => web.used_from_outside(project, item))
+  entry.holders + entry.named.flat_map(item => web.used_from_outside(project, item))
 }
 
 // Makes each file that can't be read uncertain, and returns those. It fails if one may run.
