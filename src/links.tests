@@ -757,3 +757,16 @@ test "a library may call a mixin's methods, however the mixin is named among the
   inner = "class B:\n  class Mixin:\n    def do_GET(self): pass\nclass A(B.Mixin, Handler): pass\nA"
   expect dead_in(inner) == ""
 }
+
+test "a method may be made abstract by an assignment, or by a decorator of any name" {
+  base = each(
+    "class A(abc.ABC): f = abc.abstractmethod(lambda self: 1)",
+    "must = abc.abstractmethod\nclass A(metaclass=abc.ABCMeta):\n  @must\n  def f(self): pass",
+  )
+  code = "import abc\n{base}\nclass B(A):\n  def f(self): pass\n  def g(self): pass\nB"
+  expect dead_in(code) == "B.g"
+}
+
+test "an __init_subclass__ that's assigned may register a class too" {
+  expect uncertain_in("class A: __init_subclass__ = classmethod(x)\nclass B(A): pass\nA") == "B"
+}
