@@ -1,8 +1,9 @@
 #!/usr/bin/env python3
-"""Checks the built program, $PROGRAM, against Python itself, on methods that only outside code calls.
+"""Checks the built program, $PROGRAM, against Python itself, on what's used only by way of a base.
 
 A class gets a method from a mixin in each way that a base can be written. Then a library calls it, or
 an entry point says that something will. Python shows that the class has it, so it has to stay.
+So does whatever a base demands or registers, in each way that the base can say so.
 """
 import sys
 
@@ -44,6 +45,39 @@ MAKERS = [
     "def make():\n    class Local(BASE, cmd.Cmd): pass\n    return Local\nShell = make()",
 ]
 
+HELPERS = """
+from abc import ABC, ABCMeta, abstractmethod, abstractproperty as needed
+must = abstractmethod
+def wrap(method): return abstractmethod(method)
+def register(cls): print("registered")
+class Abstract(ABC): pass
+"""
+
+# The bodies of bases that act on their subclasses, though nothing mentions `work` or `Spare`.
+HOOKS = [
+    "@abstractmethod\n    def work(self): pass",
+    "@must\n    def work(self): pass",
+    "@wrap\n    def work(self): pass",
+    "@property\n    @must\n    def work(self): pass",
+    "work = abstractmethod(lambda self: 1)",
+    "work: object = property(abstractmethod(lambda self: 1))",
+    "work = other = needed()",
+    "work = wrap(lambda self: 1)",
+    "def __init_subclass__(cls): register(cls)",
+    "__init_subclass__ = classmethod(register)",
+    "if register: __init_subclass__ = classmethod(register)",
+]
+
+HOOKED = """
+class Base(PARENT):
+    HOOK
+class Used(Base):
+    def work(self): pass
+    def other(self): pass
+class Spare(Base): pass
+Used()
+"""
+
 
 def project(first, code):
     main = f"import cmd, types\nfrom mixins import *\n{first}\n{code}\n"
@@ -61,4 +95,8 @@ check_all({
     f"{base}, in {maker!r}": project(first, maker.replace("BASE", base) + "\nShell().onecmd('work')")
     for first, base in BASES
     for maker in MAKERS
+} | {
+    f"{hook!r}, in Base({parent})": project(HELPERS, HOOKED.replace("PARENT", parent).replace("HOOK", hook))
+    for hook in HOOKS
+    for parent in ["ABC", "Abstract", "metaclass=ABCMeta"]
 })
