@@ -59,7 +59,8 @@
 - A lookup that another file has renamed, as in `from builtins import getattr as get`, may find anything.
 - runpy, `find_spec`, `pkgutil.resolve_name` and `pydoc.locate` count as imports. If runpy's result is
   used, that's a lookup by a wholly unknown name.
-- An abstract method mentions its own name, so its overrides stay as long as it does.
+- An abstract method mentions its own name, so its overrides stay as long as it does. In a live
+  abstract class, a name with an unknown decorator or a computed value may be abstract too.
 - A decorator, or a call that a definition makes on import, makes it uncertain unless it's a standard
   one that only makes a value. src/effects.stet lists those, and the methods that libraries call.
   It's uncertain too if running it imports, uses `:=` or `+=`, declares a global, or changes an item

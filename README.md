@@ -89,7 +89,6 @@ are unseen too, so a batch may not be safe to delete if you rely on one:
   as in `cProfile.run("main()")` or `python -m tool`.
 - A module that's imported under another name, by a change to `sys.modules` or `__path__`.
 - The `__subclasses__()` of a library's class.
-- `__init_subclass__` or an abstract method, where it's made by an assignment and not by a `def`.
 - What an operator, a property, a loop or a sort key does besides making a value. So an unused
   `ORDER = first >> second` is dead, whatever `>>` does.
 

@@ -64,12 +64,25 @@ pub fn has_outside_base(project: Project, class: Size) -> Bool {
   })
 }
 
+// The names that may be abstract in a class, though no `@abstractmethod` says so.
+pub fn possibly_abstract(project: Project, class: Size) -> List<Text> {
+  if not ancestors(project, class).has(:outside("abc.ABC")) { return [] }
+
+  found = project.items[class]
+  wrapped = found.members.filter(member => first_effect(project, member)?.is_decorator else false)
+  found.definition.computed_fields + wrapped.flat_map(at => project.items[at].definition.names)
+}
+
+fn defines(project: Project, class: Size, name: Str) -> Bool {
+  found = project.items[class]
+  found.definition.computed_fields.has(name)
+    or found.members.any(member => project.items[member].definition.names.has(name))
+}
+
 // Whether merely defining the class may put it to use, as with a database model or a test case.
 pub fn may_be_registered(project: Project, class: Size) -> Bool {
   ancestors(project, class).any(base => match base {
-    :item(item) => project.items[item].members.any(member => {
-      project.items[member].definition.names.has("__init_subclass__")
-    })
+    :item(item) => defines(project, item, "__init_subclass__")
     :outside(name) => not project.is_standard(name) or name.starts_with("unittest.")
     :module(_) | :lookup(_) | :unknown => true
   })

@@ -15,6 +15,7 @@ pub table Reason  | text: Str {
   call_on_import  | "call on import"
   outside_base    | "outside base class"
   registered      | "base class that may register it"
+  abstract        | "name that may be abstract"
   protocol        | "method that libraries call"
   listed          | "__subclasses__() may list the class"
 }
@@ -270,6 +271,10 @@ fn Web.link_inheritance(edit self, project: Project, class: Size) {
 
   if effects.may_be_registered(project, class) {
     _ = @link_setup(project, class, doubt_at(project, class, :registered))
+  }
+
+  for name in effects.possibly_abstract(project, class) {
+    @link(@guess(class, doubt_at(project, class, :abstract)), @node(:attribute(name)))
   }
 
   // A class is among its base's subclasses once its file has run.

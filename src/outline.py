@@ -18,6 +18,7 @@ IMPORTS = (ast.Import, ast.ImportFrom)
 UNKNOWN = Reference(Root.unknown, [])
 THIS_MODULE = Reference(Root.this_module, [])
 THIS_PACKAGE = Reference(Root.imported(Import(ModuleName(1, []), None)), [])
+ABC = Reference(Root.imported(Import(ModuleName(0, ["abc"]), "ABC")), [])
 MAIN = ModuleName(0, ["__main__"])
 
 # The standard generic classes whose names don't begin with a capital.
@@ -53,7 +54,7 @@ def standard_names():
 
 def find_definitions(tree, lines):
     """Returns a Definition for each node that makes one, in the order of the file."""
-    definitions = {tree: Definition(Kind.file, "", [], None, 1, len(lines), [], [], [])}
+    definitions = {tree: Definition(Kind.file, "", [], None, 1, len(lines), [], [], [], [])}
 
     def add_members(parent, owner):
         is_file = parent is tree
@@ -71,7 +72,8 @@ def find_definitions(tree, lines):
             position, first = len(definitions), first_line(node, lines)
             keys = [mangled(name, None if is_file else parent.name) for name in names]
             title = prefix + ", ".join(names)
-            definitions[node] = Definition(kind, title, keys, owner, first, node.end_lineno - first + 1, [], [], [])
+            count, fields = node.end_lineno - first + 1, computed_fields(node) if kind == Kind.class_ else []
+            definitions[node] = Definition(kind, title, keys, owner, first, count, fields, [], [], [])
             if kind == Kind.class_:
                 add_members(node, position)
 
@@ -111,6 +113,12 @@ def assigned_names(node):
     if any(isinstance(part, ast.NamedExpr) for part in ast.walk(node)):
         return []
     return [part.id for part in parts if isinstance(part, ast.Name)]
+
+
+def computed_fields(node):
+    assignments = [one for one, _ in statements(node.body) if assigned_names(one)]
+    computed = [one for one in assignments if not isinstance(one.value, ast.Constant)]
+    return [mangled(name, node.name) for one in computed for name in assigned_names(one)]
 
 
 def has_own_lines(node, lines):
@@ -495,7 +503,7 @@ class MentionReader:
     def visit_FunctionDef(self, node, place):
         # While a method is abstract, its subclasses can't do without theirs.
         if any(name.startswith("abstract") for one in node.decorator_list for name in self.real_names(one)):
-            self.mention_values([Reference(Root.unknown, [node.name])], node, place)
+            self.mention_values([Reference(Root.unknown, [mangled(node.name, place.scope.class_name)])], node, place)
         self.queue(node.body, place._replace(scope=self.scope_of(node, place), is_setup=False))
         self.queue([*node.decorator_list, node.args], place)
         self.queue([node.returns, *getattr(node, "type_params", [])], place._replace(is_type=True))
@@ -511,8 +519,9 @@ class MentionReader:
                 self.note_bases(base, place)
                 if not last_name(base.value if isinstance(base, ast.Subscript) else base):
                     place.definition.bases.append(UNKNOWN)
-            if any(one.arg in ("metaclass", None) and last_name(one.value) != "ABCMeta" for one in node.keywords):
-                place.definition.bases.append(UNKNOWN)
+            for one in node.keywords:
+                if one.arg in ("metaclass", None):
+                    place.definition.bases.append(ABC if last_name(one.value) == "ABCMeta" else UNKNOWN)
         else:
             self.mix_bases(node.bases, node, place)
         self.queue(node.body, place._replace(scope=self.scope_of(node, place)))

@@ -74,8 +74,9 @@ pub data Definition {
   owner: Size?,       // The position of the class or the file that it's in.
   first_line: LineNumber,
   line_count: Size,
-  mentions: List<Mention>,  // Those of the definitions inside it are left out.
-  setup_calls: List<Call>,  // The calls that it makes on import, with its decorators first.
+  computed_fields: List<Text>,  // What a class's body assigns, unless it's a literal.
+  mentions: List<Mention>,      // Those of the definitions inside it are left out.
+  setup_calls: List<Call>,      // The calls that it makes on import, with its decorators first.
 
   // A metaclass counts as an unknown base. A constant's are the classes that it may stand for.
   bases: List<Reference>,

@@ -17,6 +17,7 @@ pub fn Source.unread(path: Str, problem: Str) -> Source {
     owner: none,
     first_line: 1,
     line_count: 0,
+    computed_fields: [],
     mentions: [],
     setup_calls: [],
     bases: [],
