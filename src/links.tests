@@ -770,3 +770,7 @@ test "a method may be made abstract by an assignment, or by a decorator of any n
 test "an __init_subclass__ that's assigned may register a class too" {
   expect uncertain_in("class A: __init_subclass__ = classmethod(x)\nclass B(A): pass\nA") == "B"
 }
+
+test "a quoted type may begin with a star" {
+  expect dead_in("import typing\nTs = typing.TypeVarTuple('Ts')\ndef f(*a: '*Ts'): pass\nf") == ""
+}
