@@ -158,3 +158,10 @@ test "a lookup by a literal name is an ordinary mention" {
   expect mentions("attrgetter('a.b')") == "'a.b' ?.a ?.b attrgetter"
   expect mentions("'\{0.a.b}'") == "?.a.b"
 }
+
+test "whatever can be written as a type mentions the same names in quotes" {
+  inner = each("A", "a.B", "A[B, ...]", "A[[B], None]", "A[*B]", "A | None", "A[()]", "(A)")
+  written = each("TYPE", "*TYPE", "*tuple[TYPE]").replace("TYPE", inner)
+  quoted = each("'TYPE'", "' TYPE '", "'''\n  TYPE  # A comment.\n'''").replace("TYPE", written)
+  expect mentions("def f(*a: {quoted}): pass") == mentions("def f(*a: {written}): pass")
+}
