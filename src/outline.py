@@ -492,10 +492,9 @@ class MentionReader:
 
     def visit_Constant(self, node, place):
         if place.is_type and is_string(node):
-            # A type of several lines is read as if it were in parentheses.
-            text = node.value.strip()
             try:
-                code = ast.parse(f"({text}\n)" if "\n" in text else text, mode="eval").body
+                # In brackets, a type may take several lines, or begin with a star.
+                code = ast.parse(f"[{node.value}\n]", mode="eval").body
             except (SyntaxError, ValueError, RecursionError, MemoryError):
                 return  # It's only a string after all.
             self.queue([ast.increment_lineno(code, node.lineno - 1)], place)
