@@ -278,3 +278,8 @@ test "an entry point may name the methods that a class inherits" {
     """
   expect ranked([("main.py", code)], ["main:Test*.test_*"]) == ["1: Checks.other"]
 }
+
+test "a dead __import__ with a fromlist joins no batches" {
+  files = [("main.py", "def f(x): __import__(x, fromlist=['a'])"), ("a.py", "#"), ("b.py", "#")]
+  expect ranked(files, ["main.py"]) == ["1: f", "1: a.py", "1: b.py"]
+}
