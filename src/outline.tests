@@ -163,5 +163,8 @@ test "whatever can be written as a type mentions the same names in quotes" {
   inner = each("A", "a.B", "A[B, ...]", "A[[B], None]", "A[*B]", "A | None", "A[()]", "(A)")
   written = each("TYPE", "*TYPE", "*tuple[TYPE]").replace("TYPE", inner)
   quoted = each("'TYPE'", "' TYPE '", "'''\n  TYPE  # A comment.\n'''").replace("TYPE", written)
-  expect mentions("def f(*a: {quoted}): pass") == mentions("def f(*a: {written}): pass")
+
+  // Any dotted string raises a doubt as well, whether or not it's a type.
+  expect mentions("def f(*a: {quoted}): pass").trim_prefix("'a.B' ")
+    == mentions("def f(*a: {written}): pass")
 }
