@@ -283,3 +283,32 @@ test "a dead __import__ with a fromlist joins no batches" {
   files = [("main.py", "def f(x): __import__(x, fromlist=['a'])"), ("a.py", "#"), ("b.py", "#")]
   expect ranked(files, ["main.py"]) == ["1: f", "1: a.py", "1: b.py"]
 }
+
+// Nothing is known of any name that's made of these.
+table UnknownPart | code: Str {
+  variable        | "x"
+  call            | "x.y()"
+  dotted          | "x + '.' + y"
+  interpolated    | "f'\{x}.\{y}'"
+  percent         | "'%s.%s' % x"
+  formatted       | "'\{}.\{}'.format(*x)"
+}
+
+test "no dead lookup joins batches if nothing is known of its name" (parts: List<UnknownPart>) {
+  name = (["x"[..]] + parts.map(part => part.code)).join(" + ")
+  call = each(
+    "import_module(NAME)",
+    "import_module('.' + NAME, x)",
+    "__import__(NAME)",
+    "__import__(NAME, fromlist=x)",
+    "sys.modules[NAME]",
+    "runpy.run_module(NAME)",
+    "pkgutil.resolve_name(NAME)",
+    "getattr(x, NAME)",
+    "attrgetter(NAME)",
+  )
+  main =
+    "import pkgutil\ndef f(x, y): {call.replace("NAME", name)}\nclass A:\n  def b(self): pass\nA"
+  files = [("main.py", main[..]), ("p/a.py", "#"), ("p/__main__.py", "#")]
+  expect ranked(files, ["main.py"]) == ["1: f", "1: A.b", "1: p/a.py", "1: p/__main__.py"]
+}
