@@ -705,7 +705,7 @@ class LookupReader(MentionReader):
             for names in format_fields(node.value):
                 self.mention_values([Reference(Root.unknown, names)], node, place)
             if script := re.search(r"([\w-]+)(/__init__)?\.py\Z", node.value[-256:]):
-                self.mention(Use.computed_import(script[1]), node, place)
+                self.import_like(script[1], node, place)
             elif re.fullmatch(r"\w+([.:]\w+)+", node.value):
                 self.mention(Use.quoted(re.split("[.:]", node.value)), node, place)
 
@@ -725,6 +725,10 @@ class LookupReader(MentionReader):
                 self.mention(Use.lookup(holder, pattern), node, place)
             else:
                 self.mention_values([Reference(holder.root, [*holder.attributes, pattern])], node, place)
+
+    def import_like(self, pattern, node, place):
+        # *.* says no more than *, which is how a wholly unknown name is told (rule 9).
+        self.mention(Use.computed_import(re.sub(r"\*[.*]*\*", "*", pattern)), node, place)
 
     def read_holder(self, node, place):
         if isinstance(node, ast.Subscript) and self.is_module_table(node.value) and own_module(node.slice):
@@ -831,7 +835,7 @@ class LookupReader(MentionReader):
         self.call_load_module(arguments, node, place)
 
     def call_load_module(self, arguments, node, place):
-        self.mention(Use.computed_import("*"), node, place)
+        self.import_like("*", node, place)
 
     call_spec_from_file_location = call_SourceFileLoader = call_load_source = call_load_module
 
@@ -841,8 +845,8 @@ class LookupReader(MentionReader):
 
     def call_run_module(self, arguments, node, place):
         self.call_import_module(arguments, node, place)
-        if (pattern := pattern_of(argument(arguments, 0))) != "*":  # That has matched it already.
-            self.mention(Use.computed_import(pattern + ".__main__"), node, place)
+        if not (pattern := pattern_of(argument(arguments, 0))).endswith("*"):  # Else it's matched already.
+            self.import_like(pattern + ".__main__", node, place)
         self.read_run_result(node, place)
 
     def read_run_result(self, node, place):
@@ -855,7 +859,7 @@ class LookupReader(MentionReader):
         if is_string(name):  # What it names past its first part is left to visit_Constant.
             self.call_import_module([ast.Constant(re.split("[.:]", name.value)[0])], node, place)
         else:
-            self.mention(Use.computed_import(re.split("[.*]", pattern_of(name))[0] + "*"), node, place)
+            self.import_like(re.split("[.*]", pattern_of(name))[0] + "*", node, place)
             self.look_up([UNKNOWN], "*", node, place)
 
     call_locate = call_resolve_name
@@ -872,11 +876,11 @@ class LookupReader(MentionReader):
             self.mention(Use.imported(target), node, place)
             self.mention_values([Reference(Root.imported(target), [])], node, place)
         elif pattern.startswith("*.") and own_module(first_part(name)):
-            self.mention(Use.computed_import(pattern[1:]), node, place)
+            self.import_like(pattern[1:], node, place)
         elif pattern.startswith(".") and (pattern.startswith("..") or not own_module(argument(arguments, 1))):
-            self.mention(Use.computed_import(pattern.lstrip(".") or "*"), node, place)
+            self.import_like(pattern.lstrip(".") or "*", node, place)
         else:
-            self.mention(Use.computed_import(pattern), node, place)
+            self.import_like(pattern, node, place)
 
     call_find_spec = call_import_module
 
@@ -889,7 +893,7 @@ class LookupReader(MentionReader):
         elif "." in pattern:
             self.call_import_module([ast.Constant(pattern.split(".")[0])], node, place)
         if len(arguments) > 3 or getattr(node, "keywords", None):
-            self.mention(Use.computed_import(pattern + ".*"), node, place)
+            self.import_like(pattern + ".*", node, place)
 
     def call_getmodule(self, arguments, node, place):
         self.mention(Use.running_module, node, place)
