@@ -76,6 +76,12 @@ done
 echo > linked/app.py
 expect_exit 0 "$PROGRAM" linked app.py
 
+# If the folder is given by a link, imports may use the link's name.
+mv shop shop-1.2
+ln -s shop-1.2 shop
+"$PROGRAM" shop app.py > out
+diff expected out
+
 expect_exit 2 "$PROGRAM" missing app.py
 expect_text err 'no such file or folder'
 
