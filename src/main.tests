@@ -1,4 +1,5 @@
 // These tests run the real main on a simulated machine.
+import file_details
 import server/scenarios { CommandResult, run_command, write_file }
 
 const app = """
@@ -304,5 +305,30 @@ test "the quoted names in a type alias are mentions" with scenarios {
       1 dead in 1 batch, 1 line to remove.
 
       """
+  })
+}
+
+test "imports may use the folder's real path, or the one that it's given by" with scenarios {
+  (folder, package) =
+    each(("shop", "shop"), ("./shop/", "shop"), ("store/../shop", "shop"), ("mall/v1", "mall.v1"))
+  code = each(
+    "from NAME import util\nutil.used()",
+    "import NAME.util\nNAME.util.used()",
+    "import_module('NAME.u' + x).used()",
+    "patch('NAME.util.used')",
+  )
+  name = each(package, "store.v1")
+  scenarios.run(main, autostart: false, () => {
+    write_file("store/v1/app.py", code.replace("NAME", name))
+    write_file("store/v1/util.py", "def used(): pass\ndef spare(): pass")
+    scenarios.main_host().edit_disk(disk => {
+      with Fs, Disk, FileInfo, FileControl = edit disk {
+        file_details.make_symlink("store/v1", "shop")
+        file_details.make_symlink("store", "mall")
+      }
+    })
+
+    expect report_of("{folder} app.py")
+      .starts_with("Batch 1: 1 line\n  util.py:2  function spare\n\n")
   })
 }
