@@ -39,7 +39,8 @@
   definition's lines run from its first decorator to its last statement.
 - What's inside a dead file or class is listed too, and counts as one more dead item.
 - The search path isn't known, so `import a.b` reaches every a/b.py, at any depth, and the names of
-  the folder and those above it count. If a name is bound twice, a mention keeps both.
+  the folder and those above it count, both in its real path and as it's given. If a name is bound
+  twice, a mention keeps both.
 - A module's own functions are matched by name, like methods, once the module is used as a value.
 - Once a module is reached as another's attribute, as in `app.db = Fake()`, something may stand in for
   it, so `db.save` is matched by name too.

@@ -26,7 +26,7 @@ pub fn load(folder: Path, excluded: glob.Gitignore) -> Project {
     if source is some(python) { sources.push(python) }
   }
 
-  Project(location, sources, Python.standard_names())
+  Project(location, folder.display(), sources, Python.standard_names())
 }
 
 // Returns none for what isn't Python.

@@ -345,7 +345,7 @@ fn Web.link_mention(edit self, project: Project, from: Size, mention: Mention) {
     }
     :computed_import(pattern) => {
       folder = project.modules[project.files[file].folder]
-      start: Text = if pattern.starts_with(".") { glob.escape(folder.full_name) } else { "*." }
+      start: Text = if pattern.starts_with(".") { glob.escape(folder.full_names[0]) } else { "*." }
       guess = @guess(from, Doubt { reason: :computed_import, file, line: mention.line })
       @link(guess, @node(:module_like(start + pattern)))
     }
@@ -431,7 +431,7 @@ fn Web.link_patterns(edit self, project: Project) {
       @link_value(from, Resolution { meanings: project.member(module, name) })
     } else if fact is :module_like(pattern) {
       for at, module in project.modules {
-        if glob.matches_wildcard(pattern, module.full_name) {
+        if module.full_names.any(name => glob.matches_wildcard(pattern, name)) {
           @link(from, @node(:passed_around(at)))
         }
       }

@@ -41,7 +41,9 @@ pub data Item { file: Size, owner: Size?, definition: Definition, members: List<
 // A file or a folder that an import could name. The folders above the project count too.
 pub data Module {
   parent: Size?,
-  full_name: Text = "",  // From the root of the disk, as in .home.shop.till.
+
+  // The first is from the root of the disk, as in .home.shop.till. A link may give it another.
+  full_names: List<Text> = [""],
   children: Map<Text, Size> = Map(),
   files: List<Size> = [],
   bindings: Map<Text, List<Step>> = Map(),
@@ -78,12 +80,38 @@ pub type Project {
 }
 
 // `location` is the folder's absolute path. Imports use its names if the folder is a package.
-pub fn Project.new(location: Str, sources: [Source], standard_names: [Text]) -> Project {
+// They may also use those of the path that it was `given` by, if that goes through a link.
+pub fn Project.new(
+  location: Str,
+  given: Str,
+  sources: [Source],
+  standard_names: [Text],
+) -> Project {
   var project = Project { standard_names: Set.of(standard_names) }
   top = project.add_modules(0, location)
+  names = path_names(given)
+  if not location.ends_with("/" + names.join("/")) { project.add_other_path(top, names) }
   for source in sources { project.add_file(top, source) }
   for file, source in sources { project.add_imports(file, source.outline) }
   project
+}
+
+// The names that a path ends with, after any `..`.
+fn path_names(path: Str) -> List<Text> {
+  var names = List<Text>()
+  for name in path.split('/') {
+    if name == ".." { names.clear() } else if name is not "" | "." { names.push(name) }
+  }
+
+  names
+}
+
+fn Project.add_other_path(edit self, top: Size, names: [Text]) {
+  name = names.last() else return
+  parent = @add_modules(0, names[..names.size - 1].join("/"))
+  _ = @modules[parent].children.get_or_insert(name, top)
+  @modules_by_name.get_or_insert(name, []).push_unique(top)
+  @modules[top].full_names.push(".{names.join(".")}")
 }
 
 // Returns the module at `path` below `top`, and adds those on the way that are missing.
@@ -93,8 +121,8 @@ fn Project.add_modules(edit self, top: Size, path: Str) -> Size {
     if name.is_empty() { continue }
     if not @modules[module].children.has(name) {
       added = @modules.size
-      full_name = "{@modules[module].full_name}.{name}"
-      @modules.push(Module { parent: module, full_name })
+      full_names = @modules[module].full_names.map(above => "{above}.{name}")
+      @modules.push(Module { parent: module, full_names })
       @modules[module].children[name] = added
       @modules_by_name.get_or_insert(name, []).push(added)
     }
