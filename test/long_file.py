@@ -8,7 +8,16 @@ import time
 sys.dont_write_bytecode = True
 from harness import write
 
-COUNT, PER_FILE = 15_000, 100
+COUNT, PER_FILE = 10_000, 100
+
+# Each kind of scope, and something that it may have many of.
+SHAPES = {
+    "functions": ("", "def fN(): pass\n"),
+    "methods": ("class A:\n", "  def fN(): pass\n"),
+    "inner classes": ("def f():\n", "  class CN: pass\n"),
+    "lambdas": ("", "AN = lambda: 0\n"),
+    "imports": ("", "from a import fN\n"),
+}
 
 
 def seconds(start, item, per_file):
@@ -24,4 +33,5 @@ def is_slow(start, item):
     return all(seconds(start, item, COUNT) > 3 * seconds(start, item, PER_FILE) for _ in range(2))
 
 
-assert not is_slow("", "def fN(): pass\n"), "a long file of functions is slow"
+slow = [title for title, shape in SHAPES.items() if is_slow(*shape)]
+assert not slow, f"these are slow in one long file: {', '.join(slow)}"
