@@ -223,6 +223,11 @@ def parts_of_call(function_names, call):
             yield given, True
 
 
+def symbols_of(table):
+    # `get_symbols` searches all of the table's inner scopes for each name, which is quadratic.
+    return [symtable.Symbol(name, flags) for name, flags in table._table.symbols.items()]
+
+
 def takes_instance(method):
     """Whether a method's first parameter is `self`, and Python passes an instance for it."""
     first = [*method.args.posonlyargs, *method.args.args][:1]
@@ -249,7 +254,7 @@ class Scope:
             scope.is_class, scope.class_name = True, node.name
         else:
             scope.is_method = parent.is_class and takes_instance(node)
-        for symbol in table.get_symbols():
+        for symbol in symbols_of(table):
             if symbol.is_declared_global():
                 scope.globals.add(symbol.get_name())
             elif symbol.is_local():
@@ -321,7 +326,7 @@ class MentionReader:
                 self.tables[inner.get_name(), inner.get_lineno()] = inner
 
         # A function may bind a global in any way, as by a `def`.
-        symbols = [one for inner in tables[1:] for one in inner.get_symbols()]
+        symbols = [one for inner in tables[1:] for one in symbols_of(inner)]
         self.variables.update(one.get_name() for one in symbols if one.is_declared_global() and one.is_assigned())
         self.nonlocals = {one.get_name() for one in symbols if one.is_nonlocal()}
 
@@ -332,7 +337,7 @@ class MentionReader:
                 for one in item.names:
                     self.imported_as[one.asname or one.name].add(one.name)
                     self.imported_modules.add(getattr(item, "module", one.name))
-        self.top_imports = {one.get_name() for one in self.file_table.get_symbols() if one.is_imported()}
+        self.top_imports = {one.get_name() for one in symbols_of(self.file_table) if one.is_imported()}
         self.top_statements = {node for node, is_plain in statements(tree.body) if is_plain}
         self.queue(tree.body, Place(self.definitions[tree], Scope(None)))
         while self.pending:

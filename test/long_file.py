@@ -14,7 +14,7 @@ COUNT, PER_FILE = 10_000, 100
 SHAPES = {
     "functions": ("", "def fN(): pass\n"),
     "methods": ("class A:\n", "  def fN(): pass\n"),
-    "inner classes": ("def f():\n", "  class CN: pass\n"),
+    "inner classes": ("class A:\n", "  class CN: pass\n"),
     "lambdas": ("", "AN = lambda: 0\n"),
     "imports": ("", "from a import fN\n"),
 }
