@@ -10,6 +10,14 @@
 - **Is an unused `ORDER = first >> second` dead?** Here it is, since only a call or a statement is
   taken to do anything. An operator that does more breaks rule 6, but to doubt them all would leave
   most constants uncertain. README.md lists this with the other things that can't be seen.
+- **Should any of the rest of that list raise a doubt?** Each can break rule 1, 2 or 6. Here none does,
+  since the doubt would be wide: every string that looks like code or a command, every outside import
+  once `sys.modules` is changed, every class with a library's base once `__subclasses__` is used,
+  every method once a base is computed, or all of a file's names once its `__all__` is handed on or
+  takes in a library's.
+- **How far does `'shop:*'` reach?** Here it keeps shop's own names, and the methods of its classes.
+  With `from . import till` or `client = Client()` in shop, `till.pay` and `Client.get` may be called
+  dead, though a library's users can call them. To keep them would keep most private helpers too.
 
 ## Rules that must always hold
 1. Nothing that live code mentions is called dead.

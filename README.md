@@ -62,6 +62,9 @@ run the module without giving it a name: `__import__("shop.till")`, or for `.til
 | `'shop:*'` | Every name that the module defines or imports, as for a library |
 | `'tests/*.py:[tT]est*'` | Whatever matches. A `*` matches slashes too |
 
+`'shop:*'` doesn't reach into the modules that shop imports whole, or keep the methods of an object
+that shop only makes or returns. Name those too, as in `'shop.till:*'` and `shop:Client`.
+
 `--exclude` takes a .gitignore pattern, and may be repeated. What it matches isn't read, so what
 only that code mentions is called dead.
 
@@ -87,10 +90,13 @@ are unseen too, so a batch may not be safe to delete if you rely on one:
 
 - Code in a comment, such as `# type: Till`, or in a string that a library or another process runs,
   as in `cProfile.run("main()")` or `python -m tool`.
-- A module that's imported under another name, by a change to `sys.modules` or `__path__`.
+- A module that's imported under another name or replaced, by a change to `sys.modules` or `__path__`,
+  or by a link to the folder that isn't in the path that you give.
+- A mixin that gets to a library's class by way of a function's result or a variable.
 - The `__subclasses__()` of a library's class.
 - What an operator, a property, a loop or a sort key does besides making a value. So an unused
-  `ORDER = first >> second` is dead, whatever `>>` does.
+  `ORDER = first >> second` is dead, whatever `>>` does, and so is one that uses up an iterator.
+- An unused `class` or `def` in a `try` that's only there to see if it raises.
 
 ## What's proved
 
@@ -105,7 +111,8 @@ handed over to be printed. For any links and any entry points:
 - No entry point is dead, and adding one makes nothing dead that wasn't.
 - Each dead definition is in just one batch. Once any one batch is gone, no chain of links leads to
   it from what's left, so two dead definitions are together if one mentions the other. That leaves
-  out lookups in dead code by a wholly unknown name, such as `getattr(x, name)`.
+  out lookups in dead code by a wholly unknown name, such as `getattr(x, name)`, and files that can't
+  be read. If nothing reaches such a file, what only it uses is called dead.
 - A batch's definitions are all joined by links among dead code, or by the imports of a dead file.
 - A batch lists just the imports that lead into it, apart from those in a file that goes with it.
 - A batch's count is the number of lines that its own definitions stand on, and the counts add up to
@@ -128,7 +135,9 @@ These are about runs that finish. It isn't proved that the program never panics.
 - That your code is never run.
 
 The tests compare batches with plain models. They delete each batch, with its imports, from random
-projects and from odd ones, and have Python show that what's left still does the same. They also
-check the batches of some of Python's own libraries against their bytecode.
+projects and from odd ones, and have Python show that what's left still does the same. The odd ones
+combine ways to name a module, to replace one, to look up a name and to write a base class. The tests
+also check the batches of some of Python's own libraries against their bytecode.
 
-It gets through 10,000 to 20,000 lines a second.
+It gets through 10,000 to 20,000 lines a second. It's several times slower, and may need a gigabyte,
+where hundreds of modules have one name or import `*` from each other.
