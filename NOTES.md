@@ -1,38 +1,33 @@
 # Notes
 
 ## Open questions
-- **What if one imported name has several targets,** as when it's defined in both arms of an `if`?
-  Here its row is in the batch of each one that's dead, even if another is alive, since the import
-  might fail without it. The row doesn't join those batches.
-- **What if the name in `from shop import till` is both a submodule and a definition?** Taking it
-  out might stop shop/till.py from running, against rule 6. So that import is still a mention, unless
-  shop itself takes the name from that submodule.
-- **Is an unused `ORDER = first >> second` dead?** Here it is, since only a call or a statement is
-  taken to do anything. An operator that does more breaks rule 6, but to doubt them all would leave
-  most constants uncertain. README.md lists this with the other things that can't be seen.
-- **Should any of the rest of that list raise a doubt?** Each can break rule 1, 2 or 6. Here none does,
-  since the doubt would be wide: every string that looks like code or a command, every outside import
-  once `sys.modules` is changed, every class with a library's base once `__subclasses__` is used,
-  every method once a base is computed, or all of a file's names once its `__all__` is handed on or
-  takes in a library's.
-- **How far does `'shop:*'` reach?** Here it keeps shop's own names, and the methods of its classes.
-  With `from . import till` or `client = Client()` in shop, `till.pay` and `Client.get` may be called
-  dead, though a library's users can call them. To keep them would keep most private helpers too.
+- **Which "first line" breaks a tie in `--doubts`?** Here it's the first line that the row shows, so
+  that of the place's first lookup. Top-level code doesn't come first just because it starts at line 1.
+- **Does a target with a name, such as `util:to_xml`, use its file as a value too?** Here it does, so a
+  live `x.spare()` keeps util's `spare`. That's the reading that calls less dead.
+- **Are two definitions with one name, such as a getter and its setter, one place?** Here each has its
+  own row and count, though the rows read the same and an answer to either covers both.
 
 ## Rules that must always hold
 1. Nothing that live code mentions is called dead.
-2. Nothing that a computed lookup might find is called dead.
+2. Nothing that a computed lookup might find is called dead. One that I've answered finds just what I
+   said, so this rule and rule 6 are only as true as my answers.
 3. Definitions that only call each other are dead together, in one batch, also when they import each
    other by name at the top of their files.
-4. Adding an entry point never lengthens the dead list.
+4. With any one set of answers, adding an entry point never lengthens the dead list.
 5. Each removable line is counted once.
 6. I can delete any one batch, with its imports and without the other batches, and the project still
    imports and does what it did. Nothing that's left mentions it, apart from the lookups of rule 9.
 7. My code is never run or changed.
 8. `x.run()` keeps only the `run` methods of classes that can be reached. A class that nothing reaches
    is dead with all of its methods.
-9. A lookup by a wholly unknown name in dead code, such as `getattr(x, name)`, joins no batches, and
-   may be left to find less than it did. But one in a known module joins what it may find there.
+9. An unanswered lookup by a wholly unknown name in dead code, such as `getattr(x, name)`, joins no
+   batches, and may be left to find less than it did. But one in a known module joins what it may find
+   there.
+10. Whatever is live without answers is live with them, and so is all that an answered lookup in live
+    code finds.
+11. If I answer each place that `--doubts` lists with `finds nothing`, no lookup leaves anything
+    uncertain.
 
 ## Other rules
 - The files are those that end in .py, and those with no extension whose #! line names python. Hidden
@@ -84,3 +79,21 @@
 - A string that ends in NAME.py or NAME/__init__.py makes each module of that name uncertain at least.
 - Batches with the same number of lines are in the folder's order. So are a batch's rows, and then
   they go by line, and from left to right. An import's row has the line where the name stands.
+- If an imported name has several targets, its row is in the batch of each one that's dead, even if
+  another is alive. The row doesn't join those batches.
+- If the name in `from shop import till` is both a submodule and a definition, the import is a mention,
+  unless shop itself takes the name from that submodule.
+- Only a call or a statement is taken to do anything, so an unused `ORDER = first >> second` is dead.
+- Nothing that README.md lists as unseen raises a doubt, though each can break rule 1, 2 or 6.
+- `'shop:*'` keeps shop's own names and the methods of its classes, and no more. With
+  `from . import till` or `client = Client()` in shop, `till.pay` and `Client.get` may be dead.
+- A lookup is whatever the report would call a computed lookup or a computed import, even if it can
+  find none of the project's code. That includes a computed `__all__`, and a string such as "tool.py".
+- A lookup in a decorator, a default or a constant's value has that definition as its place. If the
+  definition does something on import, the lookup is as alive as the file's top-level code.
+- A place's name follows no import and no base class, and a package alone doesn't cover its
+  `__main__.py`. A private method is `Shell.__run` or `Shell._Shell__run`, and `A, B = …` is `A` or `B`.
+- A place may cover lookups that are dead, so the entry points never make an answer wrong.
+- In an answers file, any white space parts the words, and may stand before the first or before a `#`.
+  `nothing` is a module's name unless it's the only target. A path may begin with the folder's.
+- Where a path can't be pasted as it is, as with a space or a colon in it, `--doubts` gives a pattern.
