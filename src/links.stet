@@ -48,11 +48,20 @@ pub type Fact =
 // A name that's imported without keeping its targets alive. It has to go when any of them does.
 pub data WeakImport { file: Size, line: LineNumber, name: ImportedName, targets: List<Size> }
 
+// A computed lookup or a computed import.
+pub data Lookup {
+  place: Size,  // The item that it's written in.
+  line: LineNumber,
+  from: Size,   // The item that runs it. For what's run on import, that may be the place's file.
+  guess: Size,  // The node that leads to all that it may find.
+}
+
 // The first nodes are the project's items, and the facts come after them.
 pub type Web {
   pub readonly item_count: Size,
   pub readonly links: List<Link> = [],
   pub readonly weak_imports: List<WeakImport> = [],  // In the order that they're written.
+  pub readonly lookups: List<Lookup> = [],
   facts: Map<Fact, Size> = Map(),
   doubts: Map<Size, Doubt> = Map(),  // For the node of each guess.
 }
@@ -68,7 +77,7 @@ pub fn Web.new(project: Project) -> Web {
     if project.may_be_class(at) { web.link_exposed(project, at) }
     if project.is_class(at) { web.link_inheritance(project, at) }
 
-    for mention in item.definition.mentions { web.link_mention(project, at, mention) }
+    for mention in item.definition.mentions { web.link_mention(project, at, at, mention) }
   }
 
   web.link_patterns(project)
@@ -140,6 +149,13 @@ fn Web.guess(edit self, from: Size, doubt: Doubt) -> Size {
   @doubts[to] = doubt
   @links.push(Link { from, given: from, to, is_sure: false })
   to
+}
+
+// The same, for a doubt that a lookup in `place` raises.
+fn Web.guess_at_lookup(edit self, place: Size, from: Size, doubt: Doubt) -> Size {
+  guess = @guess(from, doubt)
+  @lookups.push(Lookup { place, line: doubt.line, from, guess })
+  guess
 }
 
 // Returns, for each uncertain node, a doubt that it's reached by way of.
@@ -233,7 +249,7 @@ fn Web.link_setup(edit self, project: Project, at: Size, doubt: Doubt) -> Size {
   item = project.items[at]
   top_level = project.files[item.file].item
   for mention in item.definition.mentions {
-    if mention.is_setup { @link_mention(project, top_level, mention) }
+    if mention.is_setup { @link_mention(project, at, top_level, mention) }
   }
 
   guess = @guess(top_level, doubt)
@@ -296,8 +312,10 @@ const any_lookup: List<outline.Use> = [
   :computed_import("*"),
 ]
 
-fn Web.link_mention(edit self, project: Project, from: Size, mention: Mention) {
+// The mention is written in `place`, and counts once `from` is reached.
+fn Web.link_mention(edit self, project: Project, place: Size, from: Size, mention: Mention) {
   file = project.items[from].file
+  computed = Doubt { reason: :computed_lookup, file, line: mention.line }
   match mention.use {
     :value(reference) => {
       found = project.resolve(file, reference)
@@ -309,7 +327,9 @@ fn Web.link_mention(edit self, project: Project, from: Size, mention: Mention) {
 
       // Only the file that renamed a lookup knew to read its arguments.
       if found.meanings.any(it => it is :lookup(home) and home != project.files[file].module) {
-        for use in any_lookup { @link_mention(project, from, Mention { ..mention, use }) }
+        for use in any_lookup {
+          @link_mention(project, place, from, Mention { ..mention, use })
+        }
       }
     }
     :imported(target) => for item in @link_loading(project, from, target) { @link(from, item) }
@@ -324,7 +344,7 @@ fn Web.link_mention(edit self, project: Project, from: Size, mention: Mention) {
     :lookup(reference, pattern) => {
       holder = project.resolve(file, reference)
       @link_names(from, holder)
-      guess = @guess(from, Doubt { reason: :computed_lookup, file, line: mention.line })
+      guess = @guess_at_lookup(place, from, computed)
       for meaning in holder.meanings {
         // As in getattr(logging, level). None of our code is in there.
         if meaning is :outside(name) and project.is_standard(name) and not name.has('.') {
@@ -346,26 +366,33 @@ fn Web.link_mention(edit self, project: Project, from: Size, mention: Mention) {
     :computed_import(pattern) => {
       folder = project.modules[project.files[file].folder]
       start: Text = if pattern.starts_with(".") { glob.escape(folder.full_names[0]) } else { "*." }
-      guess = @guess(from, Doubt { reason: :computed_import, file, line: mention.line })
+      guess = @guess_at_lookup(place, from, Doubt { ..computed, reason: :computed_import })
       @link(guess, @node(:module_like(start + pattern)))
     }
     :quoted(parts) =>
       @link_quoted(project, from, parts, Doubt { reason: :quoted, file, line: mention.line })
-    :exported(export) => @link_export(project, from, export, mention.line)
+    :exported(export) => @link_export(project, place, from, export, mention.line)
     :running_module => {
-      guess = @guess(from, Doubt { reason: :computed_lookup, file, line: mention.line })
+      guess = @guess_at_lookup(place, from, computed)
       @link(guess, @node(:running_module))
     }
   }
 }
 
-fn Web.link_export(edit self, project: Project, from: Size, export: Export, line: LineNumber) {
+fn Web.link_export(
+  edit self,
+  project: Project,
+  place: Size,
+  from: Size,
+  export: Export,
+  line: LineNumber,
+) {
   file = project.items[from].file
   module = project.files[file].module
   match export {
     :written(name) => @link(from, @node(:exported(module, name)))
     :computed => {
-      guess = @guess(from, Doubt { reason: :computed_lookup, file, line })
+      guess = @guess_at_lookup(place, from, Doubt { reason: :computed_lookup, file, line })
       for name in project.names_in(module) { @link(guess, @node(:exported(module, name))) }
     }
     :all_of(holder) => for meaning in project.resolve(file, holder).meanings {
@@ -377,7 +404,7 @@ fn Web.link_export(edit self, project: Project, from: Size, export: Export, line
           @links.push(Link { from: listed, given: from, to })
         }
         :outside(_) => {}
-        :item(_) | :lookup(_) | :unknown => @link_export(project, from, :computed, line)
+        :item(_) | :lookup(_) | :unknown => @link_export(project, place, from, :computed, line)
       }
     }
   }

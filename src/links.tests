@@ -1,4 +1,4 @@
-import ./helpers { project_of }
+import ./helpers { every_lookup, lookup_imports, project_of, renaming_tool }
 import ./reach { Verdict }
 
 // The items with this verdict, when the first file is the entry point.
@@ -773,4 +773,41 @@ test "an __init_subclass__ that's assigned may register a class too" {
 
 test "a quoted type may begin with a star" {
   expect dead_in("import typing\nTs = typing.TypeVarTuple('Ts')\ndef f(*a: '*Ts'): pass\nf") == ""
+}
+
+// The place and the line of each lookup, without repeats.
+fn lookups_in(code: Str) -> List<Text> {
+  project = project_of([("main.py", "{lookup_imports}\n{code}"), ("tool.py", renaming_tool)])
+  Set.of(Web(project).lookups.map(it => "{project.label(it.place)} {it.line}")).keys()
+}
+
+test "a lookup's place is the innermost definition whose lines hold it" {
+  (code, expected) = each(
+    ("IT", "main.py 2"),
+    ("try: A = IT\nfinally: pass", "main.py 2"),
+    ("A = IT", "main.py:A 2"),
+    ("def f():\n  def g(): IT", "main.py:f 3"),
+    ("def f(a=IT): pass", "main.py:f 2"),
+    ("class A(Model):\n  b = IT", "main.py:A 3"),
+    ("class A:\n  class B:\n    def c(self, d=IT): pass", "main.py:A.B.c 4"),
+  )
+  expect lookups_in(code.replace("IT", each(every_lookup))) == [expected]
+}
+
+test "a lookup in a decorator is in what it decorates" {
+  expect lookups_in("@wrap(getattr(x, y))\ndef f(): pass") == ["main.py:f 2"]
+
+  // As in the report, what's put in an __all__ has the line of its statement.
+  expect lookups_in("@wrap(__all__.extend(x))\ndef f(): pass") == ["main.py:f 3"]
+}
+
+test "other doubts and written-out names aren't lookups" {
+  code = each(
+    "getattr(x, 'f')",
+    "import_module('tool')",
+    "patch('tool.f')",
+    "@register\nclass A(Model):\n  def write(self): A.__subclasses__()",
+    "import tool\n__all__ = ['f'] + tool.__all__",
+  )
+  expect lookups_in(code).is_empty()
 }
