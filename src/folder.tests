@@ -1,5 +1,6 @@
 import file_details
 import system { FakeDisk }
+import ./links { Web }
 import ./sweep
 
 with Fs, Disk, FileInfo, FileControl = FakeDisk.new()
@@ -7,7 +8,8 @@ with Fs, Disk, FileInfo, FileControl = FakeDisk.new()
 fn swept(app: Str, closed: Path) -> sweep.Findings {
   Fs.files["shop/app.py"] = copy app.bytes
   file_details.chmod(closed, 0)
-  sweep.sweep(load("shop", glob.parse_gitignore("")), ["app.py"])
+  project = load("shop", glob.parse_gitignore(""))
+  sweep.sweep(project, Web(project), ["app.py"])
 }
 
 test "a file or a folder that's closed to us stops the sweep only if it may run" {

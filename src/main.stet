@@ -7,6 +7,7 @@ import io
 import system
 import ./entries
 import ./folder
+import ./links { Web }
 import ./report
 import ./sweep
 
@@ -32,7 +33,7 @@ fn run(options: Options) -> Text {
   // A shell completes a file's name with the folder in front.
   prefix = "{options.folder.text().trim_suffix("/")}/"
   entry_points = options.entry_points.map(entry => entries.without_folder(project, entry, prefix))
-  report.render(project, sweep.sweep(project, entry_points))
+  report.render(project, sweep.sweep(project, Web(project), entry_points))
 }
 
 fn report_error(exit_code: u8, message: Str) -> u8 {

@@ -1,9 +1,10 @@
 import graph
 import ./helpers { project_of }
+import ./links { Web }
 
 fn report_on(files: [(Str, Str)], entry_points: [Text]) -> Text {
   project = project_of(files)
-  render(project, sweep.sweep(project, entry_points))
+  render(project, sweep.sweep(project, Web(project), entry_points))
 }
 
 test "rows go by file, then by line, then from left to right, and a * has none" {

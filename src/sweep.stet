@@ -1,4 +1,4 @@
-// Puts the pieces together: from a project and its entry points to ranked batches.
+// Puts the pieces together: from a project, its links and its entry points to ranked batches.
 import ./batches
 import ./entries
 import ./lines
@@ -19,11 +19,12 @@ pub data Findings {
 // Code that may run couldn't be read. It might mention anything, so nothing can be called dead.
 pub data Unread { path: Text, problem: Text }
 
-pub fn sweep(project: Project, entry_points: [Text]) -> Findings {
+pub fn sweep(project: Project, web: Web, entry_points: [Text]) -> Findings {
+  require web.item_count == project.items.size
+
   // Rules 1 and 2, and half of rule 3: what's dead is just what the entry points can't reach.
-  claim Web(project) returns _
-  claim if succeeds and Web(project) returns web { starts_of(project, web, entry_points) returns _ }
-  claim if succeeds and Web(project) returns web {
+  claim if succeeds { starts_of(project, web, entry_points) returns _ }
+  claim if succeeds {
     starts_of(project, web, entry_points) returns starts and every item: Size {
       rules.is_called_dead(result, item)
         == (item < project.items.size
@@ -33,7 +34,7 @@ pub fn sweep(project: Project, entry_points: [Text]) -> Findings {
   }
 
   // What's uncertain is just what only a doubt leads to, and the files that can't be read.
-  claim if succeeds and Web(project) returns web {
+  claim if succeeds {
     starts_of(project, web, entry_points) returns starts and every item in 0..project.items.size {
       rules.is_called_uncertain(result, item)
         == (rules.is_unread(project, item)
@@ -61,7 +62,7 @@ pub fn sweep(project: Project, entry_points: [Text]) -> Findings {
   }
 
   // Rule 6, and the rest of rule 3: what's left of the project has no use for a deleted batch.
-  claim if succeeds and Web(project) returns web {
+  claim if succeeds {
     every batch in result.batches {
       rules.is_unmentioned(project, web, batch.items)
         and rules.leaves_no_import(project, web, batch)
@@ -70,24 +71,19 @@ pub fn sweep(project: Project, entry_points: [Text]) -> Findings {
   }
 
   // One batch of everything would keep those rules too. But only dead code joins a batch's items.
-  claim if succeeds
-      and Web(project) returns web
-      and starts_of(project, web, entry_points) returns starts {
+  claim if succeeds and starts_of(project, web, entry_points) returns starts {
     if reach.judge(web.node_count(), web.links, starts) returns judged {
       every batch in result.batches { rules.hangs_together(project, web, judged, batch.items) }
     }
   }
 
   // It's only refused for a file that can't be read if that file may run.
-  claim if Web(project) returns web {
-    if starts_of(project, web, entry_points) returns starts {
-      fails == any file in project.files {
-        file.problem is not none and rules.may_be_reached(web, starts, file.item)
-      }
+  claim if starts_of(project, web, entry_points) returns starts {
+    fails == any file in project.files {
+      file.problem is not none and rules.may_be_reached(web, starts, file.item)
     }
   }
 
-  web = Web(project)
   starts = starts_of(project, web, entry_points)
   var verdicts = reach.judge(web.node_count(), web.links, starts)
   prove every node, verdict in verdicts {
@@ -136,17 +132,16 @@ proof fn fewer_dead(project: Project, web: Web, few: [Verdict], many: [Verdict],
 }
 
 // Rule 4.
-pub proof fn more_entry_points_kill_nothing(project: Project, few: [Text], many: [Text]) {
+pub proof fn more_entry_points_kill_nothing(project: Project, web: Web, few: [Text], many: [Text]) {
+  require web.item_count == project.items.size
   require every text in few { many.has(text) }
-  claim if sweep(project, few) returns before and sweep(project, many) returns after {
+  claim if sweep(project, web, few) returns before and sweep(project, web, many) returns after {
     every item: Size {
       not rules.is_called_dead(after, item) or rules.is_called_dead(before, item)
     }
   }
 
-  if sweep(project, few) returns before and sweep(project, many) returns after {
-    prove Web(project) returns _
-    web = Web(project)
+  if sweep(project, web, few) returns before and sweep(project, web, many) returns after {
     prove starts_of(project, web, few) returns _
     prove starts_of(project, web, many) returns _
     if starts_of(project, web, few) returns fewer and starts_of(project, web, many) returns more {

@@ -4,7 +4,7 @@ import ./helpers { project_of }
 // Each batch's line count and items.
 fn ranked(files: [(Str, Str)], entry_points: [Text]) -> List<Text> {
   project = project_of(files)
-  sweep(project, entry_points).batches.map(batch => {
+  sweep(project, Web(project), entry_points).batches.map(batch => {
     labels = batch.items.map(item => project.label(item)).join(" ")
     "{batch.line_count}: {labels.replace("main.py:", "")}"
   })
@@ -256,7 +256,7 @@ test "agrees with a model of classes, methods and lookups" (mentions: List<Use>)
   })
 
   project = project_of([("main.py", program_of(mentions))])
-  found = sweep(project, ["main.py"])
+  found = sweep(project, Web(project), ["main.py"])
   titles = project.items.map(item => item.definition.title)
   expect Set.of(found.batches.map(batch => batch.items.map(at => titles[at]))) == Set.of(expected)
   expect found.uncertain.map(it => titles[it.item])
