@@ -1,6 +1,8 @@
 // Finds the items that an entry point names. It's written FILE or MODULE, with an optional :NAME.
+// The place in an answer is written in the same way.
 import glob
 import graph
+import ./outline { Definition }
 import ./project { Project }
 
 pub data Entry {
@@ -34,11 +36,7 @@ pub fn find(project: Project, entry: Str) -> Entry {
 
 fn find_matches(project: Project, entry: Str) -> Entry {
   (place, name) = entry.cut_last(':')
-  var files = files_at(project, place.trim_prefix("./"))
-  if files.is_empty() {
-    files = files_of_module(project, place, is_run: name is none)
-  }
-
+  files = files_named(project, place, is_run: name is none)
   if files.is_empty() { fail BadEntry.no_such_file(entry) }
 
   var found = Entry { holders: files.map(file => project.files[file].item), named: [] }
@@ -53,8 +51,39 @@ fn find_matches(project: Project, entry: Str) -> Entry {
   found
 }
 
+// The items that a place covers. Unlike an entry point, it only names what's written in its files.
+pub fn find_place(project: Project, place: Str) -> Set<Size> {
+  find_written(project, place) catch glob.Error(_) { fail BadEntry.bad_pattern(place) }
+}
+
+fn find_written(project: Project, place: Str) -> Set<Size> {
+  (path, name) = place.cut_last(':')
+  var found = files_named(project, path, is_run: false).map(file => project.files[file].item)
+  if found.is_empty() { fail BadEntry.no_such_file(place) }
+
+  pattern = name else return Set.of(found)
+  for part in pattern.split('.') {
+    members = found.flat_map(at => project.items[at].members)
+    found = members.filter(at => is_written_as(part, project.items[at].definition))
+  }
+
+  if found.is_empty() { fail BadEntry.no_such_name(place) }
+  graph.reachable(found, at => project.items[at].members)
+}
+
+// A private method's name is mangled, so its title has the one that's written.
+fn is_written_as(pattern: Str, definition: Definition) -> Bool {
+  definition.names.any(name => matches(pattern, name))
+    or (definition.title.cut_last('.').1 is some(written) and matches(pattern, written))
+}
+
 fn matches(pattern: Str, text: Str) -> Bool {
   pattern == text or glob.fnmatch(pattern, text, glob.Options {})
+}
+
+fn files_named(project: Project, path_or_module: Str, is_run: Bool) -> List<Size> {
+  files = files_at(project, path_or_module.trim_prefix("./"))
+  if files.is_empty() { files_of_module(project, path_or_module, is_run) } else { files }
 }
 
 fn files_at(project: Project, pattern: Str) -> List<Size> {

@@ -35,3 +35,46 @@ test "one that matches nothing is refused" {
   expect labels(each("main:mian", "main.py:", "lib:Till.x")) fails BadEntry.no_such_name(_)
   expect labels("main\\") fails BadEntry.bad_pattern(_)
 }
+
+const till = """
+  from lib import Base, pay
+  A, B = 1, 2
+  class Drawer:
+      def lock(self): pass
+  class Till(Drawer, Base):
+      def __open(self): pass
+      class Key:
+          def turn(self): pass
+  """
+
+fn covered(place: Str) -> Text {
+  project = project_of([
+    ("lib/__init__.py", "def pay(): pass\nclass Base:\n  def run(self): pass"),
+    ("lib/__main__.py", ""),
+    ("till.py", till),
+  ])
+
+  labels = find_place(project, place).keys().sorted().map(item => project.label(item))
+  labels.join(" ").replace("till.py:", "")
+}
+
+test "a file or a module alone covers only its top-level code" {
+  expect covered(each("till.py", "./till.py", "till", "shop.till")) == "till.py"
+  expect covered("lib") == "lib/__init__.py"
+  expect covered("*.py") == "lib/__init__.py lib/__main__.py till.py"
+}
+
+test "a name covers the definitions that match, and all that's inside them" {
+  expect covered("till:Till") == "Till Till.__open Till.Key Till.Key.turn"
+  expect covered("till.py:*.K*") == "Till.Key Till.Key.turn"
+  expect covered("*.py:*") == "{covered("lib:*")} {covered("till:*")}"
+  expect covered(each("till:A", "till:B")) == "A, B"
+  expect covered(each("till:Till.__open", "till:Till._Till__open")) == "Till.__open"
+}
+
+test "a place doesn't cover what's imported or inherited" {
+  place = each("till:pay", "till:Base.run", "till:Till.run", "till:Till.lock", "till:lock", "till:")
+  expect covered(place) fails BadEntry.no_such_name(_)
+  expect covered("tlil.py") fails BadEntry.no_such_file(_)
+  expect covered("till:\\") fails BadEntry.bad_pattern(_)
+}
