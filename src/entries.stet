@@ -13,21 +13,23 @@ pub data Entry {
 // An entry point that matches nothing is refused, since a typing mistake would kill live code.
 pub type BadEntry = no_such_file(Text) | no_such_name(Text) | bad_pattern(Text)
 
+// It follows what the text was given as, such as "the entry point".
 pub fn BadEntry.message(self) -> Text {
   match self {
-    :no_such_file(entry) => "the entry point {entry} matches no Python file or module in the folder"
-    :no_such_name(entry) => "the entry point {entry} matches no definition"
-    :bad_pattern(entry) => "the entry point {entry} isn't a valid pattern"
+    :no_such_file(entry) => "{entry} matches no Python file or module in the folder"
+    :no_such_name(entry) => "{entry} matches no definition"
+    :bad_pattern(entry) => "{entry} isn't a valid pattern"
   }
 }
 
 // Takes the folder's own path off an entry point, unless it makes sense as it stands.
 pub fn without_folder(project: Project, entry: Str, folder: Str) -> Text {
-  _ = find(project, entry) catch _ {
-    return entry.trim_prefix("./").trim_prefix(folder.trim_prefix("./"))
-  }
-
+  _ = find(project, entry) catch _ { return below(folder, entry) }
   entry
+}
+
+pub fn below(folder: Str, entry: Str) -> Text {
+  entry.trim_prefix("./").trim_prefix(folder.trim_prefix("./"))
 }
 
 pub fn find(project: Project, entry: Str) -> Entry {

@@ -47,7 +47,7 @@ fn main() -> u8 {
       io.Error(e) => "{e.unquoted()}"
       sweep.Unread(e) =>
         "{e.path} may run, but can't be read: {e.problem}. Mend it, or --exclude it"
-      entries.BadEntry(e) => e.message()
+      entries.BadEntry(e) => "the entry point {e.message()}"
     })
   }
 
