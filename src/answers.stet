@@ -1,4 +1,5 @@
 // Reads a file that says what lookups really find, in lines such as `app.py:run finds app:cmd_*`.
+import io
 import ./entries { Entry }
 import ./links { Lookup }
 import ./outline { LineNumber }
@@ -8,7 +9,7 @@ import ./project { Project }
 pub data Answer { lookups: List<Lookup>, targets: List<Entry> }
 
 // A line that does nothing is refused, since a typing mistake would kill live code.
-pub data BadAnswer { line: LineNumber, problem: Problem }
+pub data BadAnswer { path: Text, line: LineNumber, problem: Problem }
 
 pub type Problem =
   | bad_form
@@ -25,13 +26,17 @@ pub fn Problem.message(self) -> Text {
   }
 }
 
-// As in an entry point, a path may begin with `folder`.
-pub fn parse(project: Project, lookups: [Lookup], text: Str, folder: Str) -> List<Answer> {
+pub data Sheet { path: Text, text: Text }
+
+pub fn load(path: Path) -> Sheet { Sheet { path: path.display(), text: io.read_text(path) } }
+
+// As in an entry point, a path in an answer may begin with `folder`.
+pub fn parse(project: Project, lookups: [Lookup], sheet: Sheet, folder: Str) -> List<Answer> {
   var answers = List<Answer>()
-  for at, line in text.lines() {
+  for at, line in sheet.text.lines() {
     if line.is_blank() or line.trim_start().starts_with("#") { continue }
     answer = parse_line(project, lookups, line, folder) catch problem {
-      fail BadAnswer { line: at + 1, problem }
+      fail BadAnswer { path: sheet.path, line: at + 1, problem }
     }
 
     answers.push(answer)

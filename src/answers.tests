@@ -12,7 +12,7 @@ const app = """
 // Each answer as its lookups' lines, and then its targets' items.
 fn parsed(text: Str) -> List<Text> {
   project = project_of([("app.py", app), ("nothing.py", "")])
-  parse(project, Web(project).lookups, text, "shop/").map(answer => {
+  parse(project, Web(project).lookups, Sheet { path: "a.txt", text }, "shop/").map(answer => {
     lines = answer.lookups.map(lookup => "{lookup.line}")
     items = answer.targets.flat_map(target => target.holders + target.named)
     (lines + items.map(item => project.label(item))).join(" ")

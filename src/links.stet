@@ -1,7 +1,9 @@
 // Turns a project's mentions into links for reach.stet. It isn't told the entry points, so they
 // can't change the links.
 import glob
+import ./answers { Answer }
 import ./effects
+import ./entries { Entry }
 import ./outline { Export, Import, ImportedName, LineNumber, Mention, Pattern }
 import ./project { Meaning, Project, Resolution }
 import ./reach { Link }
@@ -43,6 +45,7 @@ pub type Fact =
   | running_module  // Each module whose code has run is passed around.
   | subclasses_listed  // Some `x.__subclasses__` is mentioned.
   | subclasses_of(Size)  // That's so, and this class is alive.
+  | answered(Size)  // Some lookup runs that the answer at this position covers.
   | guess(Size, Doubt)  // A doubt that the node raises. Only a link to one of these isn't sure.
 
 // A name that's imported without keeping its targets alive. It has to go when any of them does.
@@ -61,7 +64,7 @@ pub type Web {
   pub readonly item_count: Size,
   pub readonly links: List<Link> = [],
   pub readonly weak_imports: List<WeakImport> = [],  // In the order that they're written.
-  pub readonly lookups: List<Lookup> = [],
+  pub readonly lookups: List<Lookup> = [],           // Those that have been answered are taken out.
   facts: Map<Fact, Size> = Map(),
   doubts: Map<Size, Doubt> = Map(),  // For the node of each guess.
 }
@@ -86,9 +89,37 @@ pub fn Web.new(project: Project) -> Web {
 
 pub fn Web.node_count(self) -> Size { @item_count + @facts.size }
 
+// Has each lookup that an answer covers mention that answer's targets, in place of its doubt.
+pub fn Web.take_in(edit self, project: Project, given: [Answer]) {
+  covered = Set.of(given.flat_map(answer => answer.lookups.map(lookup => lookup.guess)))
+  @lookups.retain(lookup => not covered.has(lookup.guess))
+  @links.retain(link => link.is_sure or not covered.has(link.to))
+  for at, answer in given {
+    answered = @node(:answered(at))
+    for lookup in answer.lookups { @link(lookup.from, answered) }
+    for to in answer.targets.flat_map(target => @found_as(project, target)) { @link(answered, to) }
+  }
+}
+
+// The nodes that are reached when a lookup finds the target. Its files are used as values too.
+fn Web.found_as(self, project: Project, target: Entry) -> List<Size> {
+  files = target.holders.filter(at => project.items[at].owner is none)
+  @kept_by(project, target) + files.map(at => {
+    module = project.files[project.items[at].file].module
+    @facts.get(:passed_around(module)) else panic("each module has its fact")
+  })
+}
+
+// The nodes that are in use if this is an entry point.
+pub fn Web.kept_by(self, project: Project, entry: Entry) -> List<Size> {
+  claim every item in entry.holders + entry.named { result.has(item) }
+
+  entry.holders + entry.named.flat_map(item => @used_from_outside(project, item))
+}
+
 // The nodes that are reached when outside code uses the item. For a method, that's its name too,
 // since the call may go to an override.
-pub fn Web.used_from_outside(self, project: Project, at: Size) -> List<Size> {
+fn Web.used_from_outside(self, project: Project, at: Size) -> List<Size> {
   claim result.has(at)
 
   item = project.items[at]

@@ -5,6 +5,7 @@ import cli
 import glob
 import io
 import system
+import ./answers
 import ./entries
 import ./folder
 import ./links { Web }
@@ -15,16 +16,23 @@ import ./sweep
 //
 // An ENTRY is a file below FOLDER (app.py) or a module (shop.cli), and may end with a name that's
 // used from outside (shop.cli:main). Paths and names may be patterns ('tests/*.py:test_*').
+//
+// Each line of the answers is PLACE finds TARGET..., or PLACE finds nothing. Both are written like
+// an ENTRY.
 data Options {
   folder: cli.File,
   entry_points: EntryPoints,
   exclude: List<Text>,  // act as if what matches this .gitignore pattern weren't there
+  answers: cli.File?,   // read what computed lookups and imports really find
 }
 
 type EntryPoints = List<Text> where it.size > 0
 
 Options is cli.Cli {
-  folder as "FOLDER", entry_points as "ENTRY", exclude as "--exclude PATTERN"
+  folder as "FOLDER",
+  entry_points as "ENTRY",
+  exclude as "--exclude PATTERN",
+  answers as "--answers FILE"
 }
 
 fn run(options: Options) -> Text {
@@ -33,7 +41,12 @@ fn run(options: Options) -> Text {
   // A shell completes a file's name with the folder in front.
   prefix = "{options.folder.text().trim_suffix("/")}/"
   entry_points = options.entry_points.map(entry => entries.without_folder(project, entry, prefix))
-  report.render(project, sweep.sweep(project, Web(project), entry_points))
+  var web = Web(project)
+  if options.answers is some(file) {
+    web.take_in(project, answers.parse(project, web.lookups, answers.load(file.path()), prefix))
+  }
+
+  report.render(project, sweep.sweep(project, web, entry_points))
 }
 
 fn report_error(exit_code: u8, message: Str) -> u8 {
@@ -48,6 +61,7 @@ fn main() -> u8 {
       sweep.Unread(e) =>
         "{e.path} may run, but can't be read: {e.problem}. Mend it, or --exclude it"
       entries.BadEntry(e) => "the entry point {e.message()}"
+      answers.BadAnswer(e) => "{e.path}:{e.line}: {e.problem.message()}"
     })
   }
 

@@ -332,3 +332,131 @@ test "imports may use the folder's real path, or the one that it's given by" wit
       .starts_with("Batch 1: 1 line\n  util.py:2  function spare\n\n")
   })
 }
+
+const shell = """
+  import sys
+  class Shell:
+      def run(self, name):
+          return getattr(self, name)()
+      def pay(self): return fee()
+      def refund(self): return audit()
+  def fee(): pass
+  def audit(): pass
+  Shell().run(sys.argv[1])
+  """
+
+test "an answered lookup finds just its targets" with scenarios {
+  scenarios.run(main, autostart: false, () => {
+    write_file("proj/app.py", shell)
+    write_file("answers.txt", "# checked by hand\n\napp.py:Shell.run finds app.py:Shell.pay\n")
+    expect report_of("proj app.py --answers answers.txt") == """
+      Batch 1: 2 lines
+        app.py:6  method Shell.refund
+        app.py:8  function audit
+
+      2 dead in 1 batch, 2 lines to remove.
+
+      """
+  })
+}
+
+test "a file that a lookup finds is used as a value" with scenarios {
+  scenarios.run(main, autostart: false, () => {
+    write_file(
+      "proj/app.py",
+      """
+        import importlib, sys
+        def load(name):
+            importlib.import_module(name).begin()
+        load(sys.argv[1])
+        """,
+    )
+    write_file("proj/plugins/a.py", "def begin(): pass\ndef spare(): pass\n")
+    write_file("proj/plugins/b.py", "# not used\ndef begin(): pass\n")
+    write_file("answers.txt", "app:load finds plugins/a.py\n")
+    expect report_of("proj app.py --answers answers.txt") == """
+      Batch 1: 2 lines
+        plugins/b.py    whole file
+        plugins/b.py:2  function begin
+
+      Batch 2: 1 line
+        plugins/a.py:2  function spare
+
+      3 dead in 2 batches, 3 lines to remove.
+
+      """
+  })
+}
+
+test "a dead lookup shares a batch with its dead target" with scenarios {
+  scenarios.run(main, autostart: false, () => {
+    write_file(
+      "proj/app.py",
+      """
+        from util import to_xml
+        def old(x, name):
+            return getattr(x, name)()
+        print(1)
+        """,
+    )
+    write_file("proj/util.py", "def to_xml(): pass\ndef spare(): pass\n")
+    write_file("answers.txt", "app.py:old finds util:to_xml\n")
+    expect report_of("proj app.py --answers answers.txt") == """
+      Batch 1: 3 lines
+        app.py:1    import to_xml
+        app.py:2-3  function old
+        util.py:1   function to_xml
+
+      Batch 2: 1 line
+        util.py:2  function spare
+
+      3 dead in 2 batches, 4 lines to remove.
+
+      """
+  })
+}
+
+test "an uncertain lookup passes on its reason, to the targets of each line" with scenarios {
+  scenarios.run(main, autostart: false, () => {
+    write_file(
+      "proj/app.py",
+      """
+        import atexit
+        @atexit.register
+        def bye():
+            globals()[input()]()
+        def tidy(): pass
+        def shut(): pass
+        def spare(): pass
+        """,
+    )
+    write_file("answers.txt", "app.py:b* finds app:tidy\napp:bye finds app:shut\n")
+    expect report_of("proj app.py --answers answers.txt") == """
+      Batch 1: 1 line
+        app.py:7  function spare
+
+      Uncertain, and so in no batch:
+        app.py:2-4  function bye   decorator at app.py:2
+        app.py:5    function tidy  decorator at app.py:2
+        app.py:6    function shut  decorator at app.py:2
+
+      1 dead in 1 batch, 1 line to remove. 3 uncertain.
+
+      """
+  })
+}
+
+test "answers that are wrong or can't be read are refused" with scenarios {
+  scenarios.run(main, autostart: false, () => {
+    write_file("proj/app.py", shell)
+    command = "proj app.py --answers answers.txt"
+    expect run_command(command) == refusal("answers.txt: no such file or folder")
+
+    write_file(
+      "answers.txt",
+      "app.py:Shell.run finds app.py:Shell.pay\napp.py:Shell.run finds app.py:Shell.refnud\n",
+    )
+    expect run_command(command)
+      == refusal("answers.txt:2: the target app.py:Shell.refnud matches no definition")
+  })
+}

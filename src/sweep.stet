@@ -197,8 +197,7 @@ fn starts_of_one(project: Project, web: Web, entry_point: Str) -> List<Size> {
     every item in entry.holders + entry.named { result.has(item) }
   }
 
-  entry = entries.find(project, entry_point)
-  entry.holders + entry.named.flat_map(item => web.used_from_outside(project, item))
+  web.kept_by(project, entries.find(project, entry_point))
 }
 
 // Makes each file that can't be read uncertain, and returns those. It fails if one may run.
