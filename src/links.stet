@@ -93,12 +93,17 @@ pub fn Web.node_count(self) -> Size { @item_count + @facts.size }
 pub fn Web.take_in(edit self, project: Project, given: [Answer]) {
   covered = Set.of(given.flat_map(answer => answer.lookups.map(lookup => lookup.guess)))
   @lookups.retain(lookup => not covered.has(lookup.guess))
-  @links.retain(link => link.is_sure or not covered.has(link.to))
+  @links = @links_without(covered)
   for at, answer in given {
     answered = @node(:answered(at))
     for lookup in answer.lookups { @link(lookup.from, answered) }
     for to in answer.targets.flat_map(target => @found_as(project, target)) { @link(answered, to) }
   }
+}
+
+// The links that are left if these guesses are never made.
+pub fn Web.links_without(self, guesses: Set<Size>) -> List<Link> {
+  @links.filter(link => link.is_sure or not guesses.has(link.to))
 }
 
 // The nodes that are reached when a lookup finds the target. Its files are used as values too.

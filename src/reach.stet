@@ -81,8 +81,12 @@ pub fn search(node_count: Size, links: [Link], starts: [Size]) -> Search {
     }
   }
 
-  waiting = waiting_links(node_count, links)
-  var is_reached = List.filled(node_count, false), followed = List<Size>()
+  spread(links, waiting_links(node_count, links), List.filled(node_count, false), starts)
+}
+
+// Goes on from more starts. No link may lead out of the nodes that are `known` to be reached.
+fn spread(links: [Link], waiting: [List<Size>], known: [Bool], starts: [Size]) -> Search {
+  var is_reached = copy known, followed = List<Size>()
   for start in starts { is_reached[start] = true }
 
   var pending = copy starts
@@ -105,6 +109,21 @@ pub fn search(node_count: Size, links: [Link], starts: [Size]) -> Search {
   }
 
   Search { is_reached, followed }
+}
+
+// Counts, for each group of starts by itself, the items that it adds to what a search has reached.
+// The items are the first nodes.
+pub fn count_gains(
+  item_count: Size,
+  links: [Link],
+  known: [Bool],
+  groups: [List<Size>],
+) -> List<Size> {
+  waiting = waiting_links(known.size, links)
+  groups.map(starts => {
+    is_reached = spread(links, waiting, known, starts).is_reached
+    Size(List.filled_by(item_count, item => is_reached[item] and not known[item]).count(it => it))
+  })
 }
 
 pub fn judge(node_count: Size, links: [Link], starts: [Size]) -> List<Verdict> {

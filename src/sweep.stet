@@ -165,7 +165,7 @@ pub proof fn more_entry_points_kill_nothing(project: Project, web: Web, few: [Te
 }
 
 // The nodes that are in use because of the entry points.
-fn starts_of(project: Project, web: Web, entry_points: [Text]) -> List<Size> {
+pub fn starts_of(project: Project, web: Web, entry_points: [Text]) -> List<Size> {
   claim if succeeds {
     every text in entry_points {
       if entries.find(project, text) returns entry {
