@@ -6,6 +6,7 @@ import glob
 import io
 import system
 import ./answers
+import ./doubts
 import ./entries
 import ./folder
 import ./links { Web }
@@ -24,6 +25,7 @@ data Options {
   entry_points: EntryPoints,
   exclude: List<Text>,  // act as if what matches this .gitignore pattern weren't there
   answers: cli.File?,   // read what computed lookups and imports really find
+  doubts: Bool,         // list the lookups to answer, in place of the report
 }
 
 type EntryPoints = List<Text> where it.size > 0
@@ -32,7 +34,8 @@ Options is cli.Cli {
   folder as "FOLDER",
   entry_points as "ENTRY",
   exclude as "--exclude PATTERN",
-  answers as "--answers FILE"
+  answers as "--answers FILE",
+  doubts as "--doubts"
 }
 
 fn run(options: Options) -> Text {
@@ -46,7 +49,11 @@ fn run(options: Options) -> Text {
     web.take_in(project, answers.parse(project, web.lookups, answers.load(file.path()), prefix))
   }
 
-  report.render(project, sweep.sweep(project, web, entry_points))
+  if options.doubts {
+    report.render_questions(project, doubts.list(project, web, entry_points))
+  } else {
+    report.render(project, sweep.sweep(project, web, entry_points))
+  }
 }
 
 fn report_error(exit_code: u8, message: Str) -> u8 {

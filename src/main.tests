@@ -449,7 +449,7 @@ test "an uncertain lookup passes on its reason, to the targets of each line" wit
 test "answers that are wrong or can't be read are refused" with scenarios {
   scenarios.run(main, autostart: false, () => {
     write_file("proj/app.py", shell)
-    command = "proj app.py --answers answers.txt"
+    command = "proj app.py --answers answers.txt{each("", " --doubts")}"
     expect run_command(command) == refusal("answers.txt: no such file or folder")
 
     write_file(
@@ -458,5 +458,90 @@ test "answers that are wrong or can't be read are refused" with scenarios {
     )
     expect run_command(command)
       == refusal("answers.txt:2: the target app.py:Shell.refnud matches no definition")
+  })
+}
+
+const plugin_shell = """
+  import importlib, sys
+  class Shell:
+      def run(self, name):
+          if hasattr(self, name):
+              getattr(self, name)()
+      def pay(self): fee()
+      def show(self): print(globals())
+  def fee(): pass
+  def cmd_a(): pass
+  def load(name): importlib.import_module("plugins." + name).begin()
+  def old(x, name): return getattr(x, name)
+  Shell().run(sys.argv[1])
+  load(sys.argv[2])
+  globals()["cmd_" + sys.argv[3]]()
+  """
+
+fn with_plugins(scene: fn()) {
+  scenarios.run(
+    main,
+    autostart: false,
+    files: [
+      ("proj/app.py", plugin_shell),
+      ("proj/plugins/a.py", "def begin(): pass\ndef spare(): pass\n"),
+    ],
+    scene,
+  )
+}
+
+test "--doubts lists the places to answer, with those that keep most first" with scenarios {
+  with_plugins(() => {
+    expect report_of("proj app.py --doubts") == """
+      Lookups to answer:
+        app.py:Shell.run  lines 4, 5  keeps 3
+        app.py:load       line 10     keeps 2
+        app.py            line 14     keeps 1
+
+      3 to answer.
+
+      """
+  })
+}
+
+test "an answer may bring another lookup to life" with scenarios {
+  with_plugins(() => {
+    write_file("answers.txt", "app.py:Shell.run finds app:Shell.show\napp.py finds nothing\n")
+    expect report_of("proj app.py --answers answers.txt --doubts") == """
+      Lookups to answer:
+        app.py:Shell.show  line 7   keeps 3
+        app.py:load        line 10  keeps 2
+
+      2 to answer.
+
+      """
+  })
+}
+
+test "patterns may leave nothing to answer" with scenarios {
+  with_plugins(() => {
+    write_file("answers.txt", "*.py:* finds nothing\napp finds app:cmd_*\n")
+    expect report_of("proj app.py --answers answers.txt --doubts") == "Nothing to answer.\n"
+  })
+}
+
+test "--doubts is refused wherever the sweep would be" with scenarios {
+  with_plugins(() => {
+    option = each("", " --doubts")
+    expect run_command("proj app:main{option}")
+      == refusal("the entry point app:main matches no definition")
+
+    // Only a lookup leads to this file, until it's answered.
+    write_file("proj/plugins/old.py", "x = = 1")
+    unread = refusal(
+      "plugins/old.py may run, but can't be read: line 1: invalid syntax. Mend it, or --exclude it"
+    )
+    expect run_command("proj app.py{option}") == unread
+
+    write_file("answers.txt", "app:load finds plugins/a.py")
+    expect run_command("proj app.py --answers answers.txt{option}").exit_code == 0
+
+    write_file("answers.txt", "app:load finds plugins/*")
+    expect run_command("proj app.py --answers answers.txt{option}") == unread
   })
 }

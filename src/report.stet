@@ -1,5 +1,7 @@
 // Lays out the findings for a person to read.
 import unicode
+import ./doubts { Question }
+import ./entries
 import ./links { WeakImport }
 import ./project { Project }
 import ./sweep { Batch, Findings }
@@ -17,6 +19,23 @@ pub fn render(project: Project, findings: Findings) -> Text {
   }
 
   text + summary(findings)
+}
+
+pub fn render_questions(project: Project, questions: [Question]) -> Text {
+  if questions.is_empty() { return "Nothing to answer.\n" }
+
+  rows = questions.map(it => question_row(project, it))
+  "Lookups to answer:\n{section(rows)}{questions.size.with_commas()} to answer.\n"
+}
+
+fn question_row(project: Project, question: Question) -> List<Text> {
+  noun = if question.lines.size == 1 { "line" } else { "lines" }
+  numbers = question.lines.map(line => "{line}").join(", ")
+  [
+    entries.place_of(project, question.place),
+    "{noun} {numbers}",
+    "keeps {question.keeps.with_commas()}",
+  ]
 }
 
 fn section(rows: [List<Text>]) -> Text {
