@@ -1,5 +1,7 @@
+import ./doubts
 import ./helpers { project_of }
 import ./links { Web }
+import ./sweep { Findings }
 
 const app = """
   class Shell:
@@ -61,4 +63,133 @@ const bad_lines: List<Text> = ["app", "x finds app", "nothing finds app", "app f
 test "the first bad line is the one that's named, whatever is wrong with the rest" {
   text = "# mine\n\napp finds nothing\n{each(bad_lines)}\n{each(bad_lines)}"
   expect parsed(text) fails BadAnswer { line: 4, .. }
+}
+
+// The model rewrites a program to say what its answers say, and sweeps that without any. Each spot
+// is a place and a target, and has a mention that keeps what that target does.
+table Spot | place: Str       | line: Int | mention: Str {
+  f        | "main.py:f"      | 2         | "main, main.f"
+  hook     | "main.py:hook"   | 4         | "main, main.hook"
+  top      | "main.py"        | 5         | "main"
+  class_a  | "main.py:A"      | 7         | "main, main.A, x.run, x.stop"
+  a_run    | "main.py:A.run"  | 8         | "main, main.A, x.run"
+  a_stop   | "main.py:A.stop" | 9         | "main, main.A, x.stop"
+  b_run    | "main.py:B.run"  | 11        | "main, main.B, x.run"
+  tool     | "tool.py"        | 1         | "import_module('tool')"
+  start    | "tool.py:start"  | 2         | "import_module('tool').start"
+}
+
+const main_template = """
+  import main
+  def f(): [<f>]
+  @register
+  def hook(default=[<hook>]): pass
+  [<top>]
+  class A:
+      lambda: [<class_a>]
+      def run(self): [<a_run>]
+      def stop(self): [<a_stop>]
+  class B:
+      def run(self): [<b_run>]
+  """
+
+const tool_template = "import main; [<tool>]\ndef start(): [<start>]"
+
+table Use            | code: Str              | is_lookup: Bool {
+  function           | "main.f"               | false
+  class              | "main.A"               | false
+  other_class        | "main.B"               | false
+  attribute          | "x.run"                | false
+  function_attribute | "x.start"              | false
+  any_attribute      | "getattr(x, y)"        | true
+  some_attributes    | "getattr(x, 'st' + y)" | true
+  any_global         | "globals()[y]"         | true
+  any_module         | "import_module(y)"     | true
+}
+
+data Said { spot: Spot, targets: List<Spot> }
+data Program { written: List<(Spot, Use)>, said: List<Said> }
+
+fn covers(place: Spot, spot: Spot) -> Bool {
+  place == spot or (place == :class_a and spot is :a_run | :a_stop)
+}
+
+fn Program.has_lookup(self, spot: Spot) -> Bool {
+  @written.any(((at, use)) => at == spot and use.is_lookup)
+}
+
+// A line that covers no lookup would be refused.
+fn Program.lines(self) -> List<Text> {
+  @said.filter(it => Spot.all.any(spot => covers(it.spot, spot) and @has_lookup(spot))).map(it => {
+    targets = it.targets.map(target => target.place).join(" ")
+    "{it.spot.place} finds {if targets.is_empty() { "nothing" } else { targets[..] }}"
+  })
+}
+
+fn Program.unanswered(self) -> List<Spot> {
+  Spot.all.filter(spot => @has_lookup(spot) and not @said.any(it => covers(it.spot, spot)))
+}
+
+// Only the lookups at `left` stay. The others become mentions of their targets, if they have any.
+fn Program.rewritten(self, left: [Spot]) -> Project {
+  var main_code: Text = main_template, tool_code: Text = tool_template
+  for spot in Spot.all {
+    kept = @written.filter(((at, use)) => at == spot and (left.has(spot) or not use.is_lookup))
+    var parts = kept.map(((_, use)) => use.code)
+    for it in @said {
+      if covers(it.spot, spot) and @has_lookup(spot) and not left.has(spot) {
+        parts.append(it.targets.map(target => target.mention))
+      }
+    }
+
+    main_code = main_code.replace("<{spot.name}>", parts.join(", "))
+    tool_code = tool_code.replace("<{spot.name}>", parts.join(", "))
+  }
+
+  project_of([("main.py", main_code), ("tool.py", tool_code)])
+}
+
+fn answered(project: Project, lines: [Text]) -> Web {
+  var web = Web(project)
+  sheet = Sheet { path: "a.txt", text: lines.join("\n") }
+  web.take_in(project, parse(project, web.lookups, sheet, "shop/"))
+  web
+}
+
+fn swept(project: Project, lines: [Text] = []) -> Findings {
+  sweep.sweep(project, answered(project, lines), ["main.py"])
+}
+
+fn dead_in(project: Project) -> List<Text> {
+  swept(project).batches.flat_map(batch => batch.items.map(item => project.label(item)))
+}
+
+test "an answered lookup does what a mention of its targets would" (program: Program) {
+  found = swept(program.rewritten(Spot.all), program.lines())
+  expected = swept(program.rewritten(program.unanswered()))
+  expect found.batches == expected.batches
+  expect found.uncertain.map(it => it.item) == expected.uncertain.map(it => it.item)
+}
+
+test "a place keeps what its lookups alone would save from the dead list" (program: Program) {
+  dead = dead_in(program.rewritten([]))
+  var expected = program.unanswered().filter(spot => not dead.has(spot.place)).map(spot => {
+    (spot.place, spot.line, dead.size - dead_in(program.rewritten([spot])).size)
+  })
+
+  expected.sort_by(((_, _, keeps)) => -keeps)
+  project = program.rewritten(Spot.all)
+  asked = doubts.list(project, answered(project, program.lines()), ["main.py"])
+  expect asked.map(it => "{project.label(it.place)} {it.lines} {it.keeps}")
+    == expected.map(((place, line, keeps)) => "{place} [{line}] {keeps}")
+}
+
+test "once each listed place finds nothing, no lookup leaves anything uncertain" (
+  program: Program,
+) {
+  project = program.rewritten(Spot.all)
+  asked = doubts.list(project, answered(project, program.lines()), ["main.py"])
+  lines = program.lines() + asked.map(it => "{entries.place_of(project, it.place)} finds nothing")
+  expect doubts.list(project, answered(project, lines), ["main.py"]).is_empty()
+  expect swept(project, lines).uncertain.all(it => it.reason == "decorator at main.py:3")
 }
