@@ -119,9 +119,11 @@ pub fn count_gains(
   known: [Bool],
   groups: [List<Size>],
 ) -> List<Size> {
-  waiting = waiting_links(known.size, links)
+  // Each group may search most of the project, so the links that can add nothing are left out.
+  useful = links.filter(link => not known[link.to])
+  waiting = waiting_links(known.size, useful)
   groups.map(starts => {
-    is_reached = spread(links, waiting, known, starts).is_reached
+    is_reached = spread(useful, waiting, known, starts).is_reached
     Size(List.filled_by(item_count, item => is_reached[item] and not known[item]).count(it => it))
   })
 }
