@@ -89,16 +89,75 @@ pub fn Web.new(project: Project) -> Web {
 
 pub fn Web.node_count(self) -> Size { @item_count + @facts.size }
 
+pub spec fn Web.is_sized_as(self, marks: [Bool]) -> Bool { marks.size == @item_count + @facts.size }
+
 // Has each lookup that an answer covers mention that answer's targets, in place of its doubt.
 pub fn Web.take_in(edit self, project: Project, given: [Answer]) {
-  covered = Set.of(given.flat_map(answer => answer.lookups.map(lookup => lookup.guess)))
+  claim @item_count == old @item_count
+
+  // Rule 10: no sure link is lost, and no doubt but that of a lookup that's been answered.
+  claim every link in old @links {
+    @links.has(link) or not link.is_sure and rules.is_answered(given, link.to)
+  }
+
+  // The rest of rule 10: whatever surely reaches an answered lookup reaches its targets.
+  claim every answer in given { rules.leads_to_targets(@links, answer) }
+
+  // An answered lookup raises no doubt, and isn't asked about again. The others still are.
+  claim every link in @links { link.is_sure or not rules.is_answered(given, link.to) }
+  claim every lookup: Lookup {
+    @lookups.has(lookup)
+      == ((old @lookups).has(lookup) and not rules.is_answered(given, lookup.guess))
+  }
+
+  covered = guesses_of(given.flat_map(answer => answer.lookups))
+  prove every node: Size { covered.has(node) == rules.is_answered(given, node) }
   @lookups.retain(lookup => not covered.has(lookup.guess))
   @links = @links_without(covered)
+  spec left = @links
+  spec unanswered = @lookups
   for at, answer in given {
+    invariant @lookups == unanswered
+    invariant every link in left { @links.has(link) }
+    invariant every link in @links { link.is_sure or left.has(link) }
+    invariant every earlier in given[..at] { rules.leads_to_targets(@links, earlier) }
+
     answered = @node(:answered(at))
-    for lookup in answer.lookups { @link(lookup.from, answered) }
-    for to in answer.targets.flat_map(target => @found_as(project, target)) { @link(answered, to) }
+    added = @links_of(project, answer, answered)
+    spec before = @links
+    @links.extend(added)
+    prove every link in before { @links.has(link) }
+    prove every link in added { @links.has(link) }
   }
+}
+
+pub fn guesses_of(lookups: [Lookup]) -> Set<Size> {
+  claim every node: Size {
+    result.has(node) == any lookup in lookups { lookup.guess == node }
+  }
+
+  Set.of(lookups.map(lookup => lookup.guess))
+}
+
+// They pass through one node, since a line with patterns may have many lookups and many targets.
+fn Web.links_of(self, project: Project, answer: Answer, through: Size) -> List<Link> {
+  claim rules.leads_to_targets(result, answer) and every link in result { link.is_sure }
+
+  found = answer.targets.flat_map(target => @found_as(project, target))
+  inward = answer.lookups.map(it => Link { from: it.from, given: it.from, to: through })
+  outward = found.map(to => Link { from: through, given: through, to })
+  links = inward + outward
+  prove every it in answer.lookups {
+    links.has(Link { from: it.from, given: it.from, to: through })
+  }
+
+  prove every target in answer.targets {
+    every to in target.holders + target.named {
+      links.has(Link { from: through, given: through, to })
+    }
+  }
+
+  links
 }
 
 // The links that are left if these guesses are never made.
@@ -108,6 +167,8 @@ pub fn Web.links_without(self, guesses: Set<Size>) -> List<Link> {
 
 // The nodes that are reached when a lookup finds the target. Its files are used as values too.
 fn Web.found_as(self, project: Project, target: Entry) -> List<Size> {
+  claim every item in target.holders + target.named { result.has(item) }
+
   files = target.holders.filter(at => project.items[at].owner is none)
   @kept_by(project, target) + files.map(at => {
     module = project.files[project.items[at].file].module

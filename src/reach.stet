@@ -34,7 +34,7 @@ pub spec fn is_surely_closed(marks: [Bool], links: [Link], starts: [Size]) -> Bo
     and every link in links { not link.is_sure or holds(link, marks) }
 }
 
-spec fn is_within(inner: [Bool], outer: [Bool]) -> Bool {
+pub spec fn is_within(inner: [Bool], outer: [Bool]) -> Bool {
   inner.size == outer.size and every node in 0..inner.size { not inner[node] or outer[node] }
 }
 
@@ -86,6 +86,31 @@ pub fn search(node_count: Size, links: [Link], starts: [Size]) -> Search {
 
 // Goes on from more starts. No link may lead out of the nodes that are `known` to be reached.
 fn spread(links: [Link], waiting: [List<Size>], known: [Bool], starts: [Size]) -> Search {
+  proved require waiting.size == known.size and every link in links { link.fits(known.size) }
+  proved require every list in waiting {
+    every at in list { at < links.size }
+  }
+
+  proved require every at, link in links {
+    waiting[link.from].has(at) and waiting[link.given].has(at)
+  }
+
+  proved require every link in links { holds(link, known) }
+  proved require every start in starts { start < known.size }
+  claim is_within(known, result.is_reached) and is_closed(result.is_reached, links, starts)
+  claim every other: List<Bool> {
+    if is_within(known, other) and is_closed(other, links, starts) {
+      is_within(result.is_reached, other)
+    }
+  }
+
+  claim every at in result.followed { at < links.size }
+  claim every node in 0..known.size {
+    if result.is_reached[node] and not known[node] and not starts.has(node) {
+      any at in result.followed { links[at].to == node }
+    }
+  }
+
   var is_reached = copy known, followed = List<Size>()
   for start in starts { is_reached[start] = true }
 
@@ -111,6 +136,20 @@ fn spread(links: [Link], waiting: [List<Size>], known: [Bool], starts: [Size]) -
   Search { is_reached, followed }
 }
 
+// Whether the node is in every set that has the known nodes and the starts, and that no link leads
+// out of.
+pub spec fn is_led_to(links: [Link], known: [Bool], starts: [Size], node: Int) -> Bool {
+  opaque
+  every marks: List<Bool> {
+    if is_within(known, marks) and is_closed(marks, links, starts) { is_marked(marks, node) }
+  }
+}
+
+pub spec fn gain(item_count: Size, links: [Link], known: [Bool], starts: [Size]) -> Int {
+  range_list(0, item_count)
+    .count(item => is_led_to(links, known, starts, item) and not is_marked(known, item))
+}
+
 // Counts, for each group of starts by itself, the items that it adds to what a search has reached.
 // The items are the first nodes.
 pub fn count_gains(
@@ -119,13 +158,36 @@ pub fn count_gains(
   known: [Bool],
   groups: [List<Size>],
 ) -> List<Size> {
+  proved require every link in links { link.fits(known.size) and holds(link, known) }
+  require every starts in groups {
+    every start in starts { start < known.size }
+  }
+
+  claim result.size == groups.size
+  claim every at, starts in groups { result[at] == gain(item_count, links, known, starts) }
+
   // Each group may search most of the project, so the links that can add nothing are left out.
   useful = links.filter(link => not known[link.to])
   waiting = waiting_links(known.size, useful)
-  groups.map(starts => {
+  var gains = List<Size>()
+  for done, starts in groups {
+    invariant gains.size == done
+      and every at in 0..done { gains[at] == gain(item_count, links, known, groups[at]) }
+
     is_reached = spread(useful, waiting, known, starts).is_reached
-    Size(List.filled_by(item_count, item => is_reached[item] and not known[item]).count(it => it))
-  })
+    prove is_closed(is_reached, links, starts)
+    prove every node in 0..known.size { is_reached[node] == is_led_to(links, known, starts, node) }
+    var count: Size = 0
+    for item in 0..item_count {
+      invariant count == gain(item, links, known, starts)
+
+      if is_reached[item] and not known[item] { count += 1 }
+    }
+
+    gains.push(count)
+  }
+
+  gains
 }
 
 pub fn judge(node_count: Size, links: [Link], starts: [Size]) -> List<Verdict> {

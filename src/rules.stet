@@ -1,10 +1,12 @@
 // The terms that `sweep` states its claims in. They're written from the rules in NOTES.md, and
 // share no code with it.
+import ./answers { Answer }
 import ./batches { is_dead, parts_the_dead }
+import ./doubts { Question }
 import ./lines
 import ./links { WeakImport, Web }
 import ./project { Project }
-import ./reach { Verdict, holds, is_closed, is_marked, is_surely_closed }
+import ./reach { Link, Verdict, holds, is_closed, is_marked, is_surely_closed }
 import ./sweep { Batch, Findings }
 
 pub spec fn is_called_dead(findings: Findings, item: Int) -> Bool {
@@ -132,4 +134,70 @@ pub spec fn counts_once(project: Project, ranked: [Batch]) -> Bool {
 
 pub spec fn is_ranked(ranked: [Batch]) -> Bool {
   every at in 1..ranked.size { ranked[at - 1].line_count >= ranked[at].line_count }
+}
+
+// Whether the node is the guess of a lookup that one of the answers covers.
+pub spec fn is_answered(given: [Answer], node: Int) -> Bool {
+  any answer in given {
+    any lookup in answer.lookups { lookup.guess == node }
+  }
+}
+
+// Whether sure links, which wait for nothing else, lead from each lookup to each target.
+pub spec fn leads_to_targets(links: [Link], answer: Answer) -> Bool {
+  any through: Size {
+    (every it in answer.lookups {
+      links.has(Link { from: it.from, given: it.from, to: through })
+    })
+      and every target in answer.targets {
+        every to in target.holders + target.named {
+          links.has(Link { from: through, given: through, to })
+        }
+      }
+  }
+}
+
+// Whether no link leads out of the marked nodes, supposing that the lookups found nothing.
+pub spec fn is_closed_without_lookups(marks: [Bool], web: Web, starts: [Size]) -> Bool {
+  web.is_sized_as(marks)
+    and (every start in starts { is_marked(marks, start) })
+    and every link in web.links {
+      holds(link, marks)
+        or not link.is_sure and any lookup in web.lookups { lookup.guess == link.to }
+    }
+}
+
+pub spec fn is_reached_without_lookups(web: Web, starts: [Size], node: Int) -> Bool {
+  opaque
+  every marks: List<Bool> {
+    if is_closed_without_lookups(marks, web, starts) { is_marked(marks, node) }
+  }
+}
+
+// The same, where the lookups in one place find all that they may.
+pub spec fn is_reached_with(place: Size, web: Web, starts: [Size], node: Int) -> Bool {
+  opaque
+  every marks: List<Bool> {
+    if is_closed_without_lookups(marks, web, starts) and every lookup in web.lookups {
+      lookup.place != place or is_marked(marks, lookup.guess)
+    } {
+      is_marked(marks, node)
+    }
+  }
+}
+
+// Whether the questions are about just the places that have a lookup that would still be reached.
+pub spec fn asks_what_may_run(web: Web, starts: [Size], questions: [Question]) -> Bool {
+  every place: Size {
+    (any it in questions { it.place == place }) == any lookup in web.lookups {
+      lookup.place == place and is_reached_without_lookups(web, starts, lookup.from)
+    }
+  }
+}
+
+pub spec fn kept_by(place: Size, web: Web, starts: [Size]) -> Int {
+  opaque
+  range_list(0, web.item_count).count(item => {
+    is_reached_with(place, web, starts, item) and not is_reached_without_lookups(web, starts, item)
+  })
 }
