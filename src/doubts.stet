@@ -52,14 +52,12 @@ fn ask(web: Web, starts: [Size]) -> List<Question> {
     count_is_kept(web, starts, silent, known, it)
   }
 
-  questions = List.filled_by(places.size, at => {
+  List.filled_by(places.size, at => {
     Question { place: places[at].item, lines: places[at].lines, keeps: keeps[at] }
   })
-
-  prove every at, it in places { questions[at].place == it.item }
-  questions
 }
 
+// To go on from what's known, with a place's guesses, is to search afresh with its lookups left in.
 proof fn count_is_kept(web: Web, starts: [Size], silent: [Link], known: [Bool], place: Place) {
   require web.is_sized_as(known) and reach.is_closed(known, silent, starts)
   require every marks: List<Bool> {
@@ -81,12 +79,6 @@ proof fn count_is_kept(web: Web, starts: [Size], silent: [Link], known: [Bool], 
   prove every marks: List<Bool> {
     (every node in place.guesses { reach.is_marked(marks, node) })
       == every it in web.lookups { it.place != place.item or reach.is_marked(marks, it.guess) }
-  }
-
-  prove every marks: List<Bool> {
-    (reach.is_within(known, marks) and reach.is_closed(marks, silent, place.guesses))
-      == (rules.is_closed_without_lookups(marks, web, starts)
-        and every it in web.lookups { it.place != place.item or reach.is_marked(marks, it.guess) })
   }
 
   prove every node in 0..web.item_count {

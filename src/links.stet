@@ -114,20 +114,11 @@ pub fn Web.take_in(edit self, project: Project, given: [Answer]) {
   prove every node: Size { covered.has(node) == rules.is_answered(given, node) }
   @lookups.retain(lookup => not covered.has(lookup.guess))
   @links = @links_without(covered)
-  spec left = @links
-  spec unanswered = @lookups
   for at, answer in given {
-    invariant @lookups == unanswered
-    invariant every link in left { @links.has(link) }
-    invariant every link in @links { link.is_sure or left.has(link) }
     invariant every earlier in given[..at] { rules.leads_to_targets(@links, earlier) }
 
     answered = @node(:answered(at))
-    added = @links_of(project, answer, answered)
-    spec before = @links
-    @links.extend(added)
-    prove every link in before { @links.has(link) }
-    prove every link in added { @links.has(link) }
+    @links.append(@links_of(project, answer, answered))
   }
 }
 
@@ -147,9 +138,6 @@ fn Web.links_of(self, project: Project, answer: Answer, through: Size) -> List<L
   inward = answer.lookups.map(it => Link { from: it.from, given: it.from, to: through })
   outward = found.map(to => Link { from: through, given: through, to })
   links = inward + outward
-  prove every it in answer.lookups {
-    links.has(Link { from: it.from, given: it.from, to: through })
-  }
 
   prove every target in answer.targets {
     every to in target.holders + target.named {

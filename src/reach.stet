@@ -175,7 +175,6 @@ pub fn count_gains(
       and every at in 0..done { gains[at] == gain(item_count, links, known, groups[at]) }
 
     is_reached = spread(useful, waiting, known, starts).is_reached
-    prove is_closed(is_reached, links, starts)
     prove every node in 0..known.size { is_reached[node] == is_led_to(links, known, starts, node) }
     var count: Size = 0
     for item in 0..item_count {

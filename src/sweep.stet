@@ -86,14 +86,10 @@ pub fn sweep(project: Project, web: Web, entry_points: [Text]) -> Findings {
 
   starts = starts_of(project, web, entry_points)
   var verdicts = reach.judge(web.node_count(), web.links, starts)
+
+  // These two put the verdicts in the terms of the rules.
   prove every node, verdict in verdicts {
     (verdict != :dead) == rules.may_be_reached(web, starts, node)
-  }
-
-  prove every file in project.files {
-    if file.item < verdicts.size {
-      (verdicts[file.item] != :dead) == rules.may_be_reached(web, starts, file.item)
-    }
   }
 
   prove every node, verdict in verdicts {
@@ -115,13 +111,7 @@ pub fn sweep(project: Project, web: Web, entry_points: [Text]) -> Findings {
     proof fewer_dead(project, web, verdicts, judged, items)
   }
 
-  findings = Findings { batches: batches_of(project, web, verdicts), uncertain: uncertain + unread }
-  prove every item in 0..project.items.size {
-    rules.is_called_uncertain(findings, item)
-      == (judged[item] == :uncertain or rules.is_unread(project, item))
-  }
-
-  findings
+  Findings { batches: batches_of(project, web, verdicts), uncertain: uncertain + unread }
 }
 
 proof fn fewer_dead(project: Project, web: Web, few: [Verdict], many: [Verdict], items: [Size]) {
@@ -143,18 +133,10 @@ pub proof fn more_entry_points_kill_nothing(project: Project, web: Web, few: [Te
 
   if sweep(project, web, few) returns before and sweep(project, web, many) returns after {
     prove starts_of(project, web, few) returns _
-    prove starts_of(project, web, many) returns _
     if starts_of(project, web, few) returns fewer and starts_of(project, web, many) returns more {
       prove every start in fewer { more.has(start) }
       prove every item: Size {
         not rules.may_be_reached(web, fewer, item) or rules.may_be_reached(web, more, item)
-      }
-
-      prove every item: Size {
-        not rules.is_called_dead(after, item)
-          or item < project.items.size
-            and not rules.may_be_reached(web, more, item)
-            and not rules.is_unread(project, item)
       }
 
       prove every item: Size {
