@@ -1,5 +1,5 @@
 import ./doubts
-import ./helpers { project_of }
+import ./helpers { every_lookup, lookup_imports, project_of, renaming_tool }
 import ./links { Web }
 import ./sweep { Findings }
 
@@ -192,4 +192,34 @@ test "once each listed place finds nothing, no lookup leaves anything uncertain"
   lines = program.lines() + asked.map(it => "{entries.place_of(project, it.place)} finds nothing")
   expect doubts.list(project, answered(project, lines), ["main.py"]).is_empty()
   expect swept(project, lines).uncertain.all(it => it.reason == "decorator at main.py:3")
+}
+
+fn live_in(project: Project, lines: [Text]) -> List<Text> {
+  found = swept(project, lines)
+  others = found.batches.flat_map(batch => batch.items) + found.uncertain.map(it => it.item)
+  items = List.filled_by(project.items.size, item => Size(item))
+  items.filter(item => not others.has(item)).map(item => project.label(item))
+}
+
+test "whatever is live without answers is live with them" (program: Program) {
+  project = program.rewritten(Spot.all)
+  with_answers = live_in(project, program.lines())
+  expect live_in(project, []).all(label => with_answers.has(label))
+}
+
+test "each kind of lookup can be answered, and the mentions beside it stay" {
+  code = """
+    {lookup_imports}
+    def run(x, y): getattr(holder, key), {each(every_lookup)}
+    def holder(): pass
+    def key(): pass
+    def found(): pass
+    def spare(): pass
+    run
+    """
+  project = project_of([("main.py", code), ("tool.py", renaming_tool)])
+  lines: List<Text> = ["main:run finds main:found"]
+  expect swept(project, lines).uncertain.is_empty()
+  expect live_in(project, lines).join(" ").replace("main.py:", "")
+    == "main.py run holder key found tool.py"
 }

@@ -2,12 +2,14 @@
 """Checks the built program, $PROGRAM, against Python itself, on random projects.
 
 Each batch is deleted by itself, and then all of them are. The project has to print what it did
-before, and what's left mustn't name anything that was deleted.
+before, and what's left mustn't name anything that was deleted. Some projects are swept again, with
+true answers for their things' lookups.
 """
 import random
 import re
 import sys
 from collections import Counter
+from pathlib import Path
 
 sys.dont_write_bytecode = True
 from harness import delete, lines_of, run, sweep
@@ -69,7 +71,16 @@ def register(function):
 """
 
 
+def answer(place, home, code):
+    """Returns a line that says what the lookups in the code find, or "" if it has none."""
+    targets = re.findall(r"import_module\('([\w.]+)' \+", code)
+    targets += [f"{home}:g{n}" for n in re.findall(r"globals\(\)\['g' \+ str\((\d+)", code)]
+    targets += [f"{home}:C{n}.m{n}" for n in re.findall(r"getattr\(C(\d+)", code)]
+    return f"{home}:{place} finds {' '.join(targets)}\n" if targets else ""
+
+
 def make_project(rng):
+    """Returns the files, and the answers."""
     homes = [rng.choice(MODULES) for _ in range(THING_COUNT)]
     code = dict.fromkeys([*MODULES, "api", "main"], "import abc, functools, importlib\nfrom probe import *\n")
     imports = dict.fromkeys(code, "")  # They follow the definitions, so that cycles do no harm.
@@ -97,25 +108,30 @@ def make_project(rng):
     def uses(count, user):
         return "; ".join(use(n, user) for n in rng.sample(range(THING_COUNT), count)) or "pass"
 
+    answers = ""
     for n, home in enumerate(homes):
-        code[home] += rng.choice(DEFINITIONS).replace("N", str(n)).replace("BODY", uses(rng.randrange(3), home)) + "\n"
+        thing = rng.choice(DEFINITIONS).replace("N", str(n)).replace("BODY", uses(rng.randrange(3), home))
+        code[home] += thing + "\n"
+        answers += answer(f"?{n}", home, thing)
     for user in "main", rng.choice(MODULES):
         share(rng.randrange(THING_COUNT), user)  # Nothing uses these.
     exported = share(rng.randrange(THING_COUNT), "api")
     imports["api"] += rng.choice(EXPORTS).replace("NAME", exported) + "\n"
     code["listed"] = f"{exported} = None; __all__ = ['{exported}']\n"
     code["main"] += f"def main():\n    {uses(1, 'main')}\n"
+    answers += answer("main", "main", code["main"])
 
     files = {module.replace(".", "/") + ".py": text + imports.get(module, "") for module, text in code.items()}
     files["main.py"] += "from api import *\nmain()\nfor f in registered: f()\nprint(seen)\n"
-    return {**files, "lib/__init__.py": "", "probe.py": TRACE}
+    return {**files, "lib/__init__.py": "", "probe.py": TRACE}, answers
 
 
-def check(seed):
+def check(seed, *options):
     rng = random.Random(seed)
-    files = make_project(rng)
+    files, answers = make_project(rng)
+    Path("answers.txt").write_text(answers)
     expected = run(files)
-    batches = sweep(files, "main.py")
+    batches = sweep(files, "main.py", *options)
     dead = [item for _, items, _ in batches for item in items]
     all_imports = {row for _, _, imports in batches for row in imports}
     assert sum(count for count, _, _ in batches) == len(lines_of(dead))
@@ -129,7 +145,7 @@ def check(seed):
         words = set(re.findall(r"\w+", "".join(left.values()))) - {"__init__"}
         assert not [name for _, _, _, name in items if name and name.split(".")[-1] in words], items
 
-    more = sweep(files, "main.py", rng.choice(MODULES) + rng.choice(["", ":*"]))
+    more = sweep(files, "main.py", rng.choice(MODULES) + rng.choice(["", ":*"]), *options)
     assert {item for _, items, _ in more for item in items} <= set(dead)
     return Counter(dead=len(dead), imports=len(all_imports))
 
@@ -137,9 +153,13 @@ def check(seed):
 totals = Counter()
 for seed in range(int(sys.argv[1]) if len(sys.argv) > 1 else 40):
     try:
-        totals += check(seed)
+        counts = check(seed)
+        totals += counts
+        if seed % 2 == 0:
+            totals["answered"] += check(seed, "--answers", "answers.txt")["dead"] > counts["dead"]
     except Exception:
         print(f"seed {seed} failed", file=sys.stderr)
         raise
 assert totals["dead"] > 200, "too little was dead for this to show much"
 assert totals["imports"] > 40, "too few imports were listed for this to show much"
+assert totals["answered"] > 2, "the answers made too little difference for this to show much"
