@@ -93,7 +93,7 @@
   definition does something on import, the lookup is as alive as the file's top-level code.
 - A place's name follows no import and no base class, and a package alone doesn't cover its
   `__main__.py`. A private method is `Shell.__run` or `Shell._Shell__run`, and `A, B = …` is `A` or `B`.
-- A place may cover lookups that are dead, so the entry points never make an answer wrong.
+- A place may cover only dead lookups, so whether a line is refused never depends on the entry points.
 - In an answers file, any white space parts the words, and may stand before the first or before a `#`.
   `nothing` is a module's name unless it's the only target. A path may begin with the folder's.
 - Where a path can't be pasted as it is, as with a space or a colon in it, `--doubts` gives a pattern.

@@ -53,7 +53,7 @@ run the module without giving it a name: `__import__("shop.till")`, or for `.til
 
 ## Entry points
 
-`sweep FOLDER ENTRY... [--exclude PATTERN]` takes any number of these:
+`sweep FOLDER ENTRY... [--exclude PATTERN] [--answers FILE] [--doubts]` takes any number of these:
 
 | Entry point | What's in use |
 |-|-|
@@ -69,7 +69,52 @@ that shop only makes or returns. Name those too, as in `'shop.till:*'` and `shop
 only that code mentions is called dead.
 
 The exit code is 0 whether or not anything is dead, and 3 if output was lost. It's 2 if an entry
-point matches nothing, or if code that may run can't be read.
+point matches nothing, if an answer is refused, or if code that may run can't be read.
+
+## Saying what a lookup finds
+
+One computed lookup or import can leave hundreds of things uncertain. If you know what yours find,
+say so. First list them:
+
+    tmp/sweep example app.py --doubts
+
+```
+Lookups to answer:
+  app.py  line 14  keeps 5
+
+1 to answer.
+```
+
+Each row has a place, which is a definition or a file's top-level code, and its lookups' lines. It
+"keeps" the items that those lookups alone would save from being called dead. Lookups in code that
+may turn out to be dead are left out. Read the lines, and answer in a file, which may be anywhere:
+
+    echo 'app.py finds app.py:command_*' > tmp/answers.txt
+    tmp/sweep example app.py --answers tmp/answers.txt --doubts
+
+What you name may have lookups of its own, so go round until it says `Nothing to answer.` Then sweep:
+
+    tmp/sweep example app.py --answers tmp/answers.txt
+
+Now `command_total` and all that it uses are live, and nothing is uncertain.
+
+**A wrong answer can make code in use look dead.** Nothing checks that an answer is true. It also
+covers any lookup that's later added to its place, so read your answers again when that code changes.
+
+Each line is `PLACE finds TARGET...` or `PLACE finds nothing`, unless it's blank or starts with `#`.
+Places and targets are written like entry points, with patterns but without quotes.
+
+| Answer | What it says |
+|-|-|
+| `app.py finds nothing` | The lookups in app.py's top-level code find none of your code |
+| `app.py:Shell.run finds app:Shell.do_*` | Those in that method find just the methods that match |
+| `app:Shell finds nothing` | That's so of the class's body, and of all that's inside it |
+| `app:load finds plugins/*.py` | They find those files, so `x.start()` keeps each one's `start` |
+
+A place covers only what's written in its file. A lookup finds the targets of all the lines that
+cover it. A target keeps what it would as an entry point, but is only as alive as the lookup. The
+sweep is refused, with the first bad line, if a line has another form, a place covers no lookup, or a
+target matches nothing.
 
 ## What's uncertain, and what it can't see
 
@@ -117,13 +162,20 @@ handed over to be printed. For any links and any entry points:
 - A batch lists just the imports that lead into it, apart from those in a file that goes with it.
 - A batch's count is the number of lines that its own definitions stand on, and the counts add up to
   the number of lines that all of the dead ones stand on. The largest batch comes first.
+- Answers take away no link but the doubts of the lookups that they cover, and they take all of those.
+  Sure links then lead from each such lookup to each of its targets. The rest of this list holds of
+  the links that result, so with any one set of answers.
+- `--doubts` lists just the places with an unanswered lookup that would be reached if all such lookups
+  found nothing. Each count is of the items that would be reached only if that place's lookups were
+  left in, and the largest comes first. It's refused just when the sweep is.
 
 These are about runs that finish. It isn't proved that the program never panics.
 
 ## What's checked as it runs
 
 - No line is in two batches. If one were, the program would panic, and print no report.
-- It only reads the folder. The limits in package.stet enforce that, and put Python in a sandbox.
+- It only reads the folder and the answers. The limits in package.stet enforce that, and put Python
+  in a sandbox.
 
 ## What's only tested
 
@@ -133,11 +185,16 @@ These are about runs that finish. It isn't proved that the program never panics.
   when two functions both say `x.append`.
 - Reading the folder, what an entry point names, the reason for each doubt, and printing.
 - That your code is never run.
+- Finding the lookups with their places and lines, reading the answers, and what a place covers.
+- That an answer adds no more than a mention of its targets would, and that no lookup leaves anything
+  uncertain once each listed place is answered with `finds nothing`.
 
 The tests compare batches with plain models. They delete each batch, with its imports, from random
 projects and from odd ones, and have Python show that what's left still does the same. The odd ones
 combine ways to name a module, to replace one, to look up a name and to write a base class. The tests
-also check the batches of some of Python's own libraries against their bytecode.
+also check the batches of some of Python's own libraries against their bytecode. Answers and doubts
+are compared with plain sweeps of code that's rewritten to say the same.
 
 It gets through 10,000 to 20,000 lines a second. It's several times slower, and may need a gigabyte,
-where hundreds of modules have one name or import `*` from each other.
+where hundreds of modules have one name or import `*` from each other. `--doubts` takes about as long
+as a sweep, or half as long again if 900 lookups each keep nearly all of 200,000 lines.
