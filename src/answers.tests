@@ -66,15 +66,16 @@ test "the first bad line is the one that's named, whatever is wrong with the res
 }
 
 // The model rewrites a program to say what its answers say, and sweeps that without any. Each spot
-// is a place and a target, and has a mention that keeps what that target does.
+// is a place and a target, and has a mention that keeps what that target does. `main.A` would say
+// more than `A`, since it's also matched by name once something may have replaced main.
 table Spot | place: Str       | line: Int | mention: Str {
-  f        | "main.py:f"      | 2         | "main, main.f"
-  hook     | "main.py:hook"   | 4         | "main, main.hook"
+  f        | "main.py:f"      | 2         | "main, f"
+  hook     | "main.py:hook"   | 4         | "main, hook"
   top      | "main.py"        | 5         | "main"
-  class_a  | "main.py:A"      | 7         | "main, main.A, x.run, x.stop"
-  a_run    | "main.py:A.run"  | 8         | "main, main.A, x.run"
-  a_stop   | "main.py:A.stop" | 9         | "main, main.A, x.stop"
-  b_run    | "main.py:B.run"  | 11        | "main, main.B, x.run"
+  class_a  | "main.py:A"      | 7         | "main, A, x.run, x.stop"
+  a_run    | "main.py:A.run"  | 8         | "main, A, x.run"
+  a_stop   | "main.py:A.stop" | 9         | "main, A, x.stop"
+  b_run    | "main.py:B.run"  | 11        | "main, B, x.run"
   tool     | "tool.py"        | 1         | "import_module('tool')"
   start    | "tool.py:start"  | 2         | "import_module('tool').start"
 }
@@ -93,7 +94,7 @@ const main_template = """
       def run(self): [<b_run>]
   """
 
-const tool_template = "import main; [<tool>]\ndef start(): [<start>]"
+const tool_template = "import main; from main import *; [<tool>]\ndef start(): [<start>]"
 
 table Use            | code: Str              | is_lookup: Bool {
   function           | "main.f"               | false
