@@ -1,12 +1,15 @@
 # Notes
 
 ## Open questions
-- **Which "first line" breaks a tie in `--doubts`?** Here it's the first line that the row shows, so
-  that of the place's first lookup. Top-level code doesn't come first just because it starts at line 1.
-- **Does a target with a name, such as `util:to_xml`, use its file as a value too?** Here it does, so a
-  live `x.spare()` keeps util's `spare`. That's the reading that calls less dead.
-- **Are two definitions with one name, such as a getter and its setter, one place?** Here each has its
-  own row and count, though the rows read the same and an answer to either covers both.
+- **What becomes of my dead code if a left file needs it?** Say that a left file has
+  `from util import tidy`, and nothing uses `tidy`. Just to hide the left file's rows would have me
+  delete `tidy` and break that import, against rule 6. So whatever a left file imports by name or
+  mentions, even in its dead code, is in no batch. Here it's listed as uncertain, with the left code as
+  its reason. It could go unlisted instead, but then it would look live.
+- **Should `--doubts` list the lookups in a left file's dead code?** Here it doesn't, since it has to
+  print what it would without `--leave`. But left code needs all that such a lookup may find, unless
+  its name is wholly unknown, so those rows can outlast rule 11's answers. Their reason is the left
+  code, and an answer for that place frees them.
 
 ## Rules that must always hold
 1. Nothing that live code mentions is called dead.
@@ -28,6 +31,8 @@
     code finds.
 11. If I answer each place that `--doubts` lists with `finds nothing`, no lookup leaves anything
     uncertain.
+12. No batch asks me to change a left file.
+13. Nothing is called dead with `--leave` that isn't called dead without it.
 
 ## Other rules
 - The files are those that end in .py, and those with no extension whose #! line names python. Hidden
@@ -97,3 +102,15 @@
 - In an answers file, any white space parts the words, and may stand before the first or before a `#`.
   `nothing` is a module's name unless it's the only target. A path may begin with the folder's.
 - Where a path can't be pasted as it is, as with a space or a colon in it, `--doubts` gives a pattern.
+- A tie in `--doubts` goes by the first line that the row shows, so that of the place's first lookup.
+  Top-level code doesn't come first just because it starts at line 1.
+- A target with a name, such as `util:to_xml`, uses its file as a value too, so a live `x.spare()` keeps
+  util's `spare`.
+- Two definitions with one name, such as a getter and its setter, each have their own row and count in
+  `--doubts`, though the rows read the same and an answer to either covers both.
+- `--leave` splits no batch, even if only left code joined it. It joins two if a class has to stay, and
+  the dead code in one names a method of it that's in the other.
+- Left code needs all that it would keep if it were live, apart from what rule 9's lookups may find.
+  That includes the `__init__.py` of each package above it. A left file that can't be read needs nothing.
+- The reason for what left code needs gives the line of a left import, or the first line of a left
+  definition, or line 1 for a file's top-level code.
