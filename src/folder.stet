@@ -11,7 +11,7 @@ pub fn load(folder: Path, excluded: glob.Gitignore) -> Project {
   found = io.walk(
     folder,
     enter: below => should_enter(folder, below, excluded),
-    on_failure: (below, e) => sources.push(Source.unread(below, "{e.reason}")),
+    on_failure: (below, e) => sources.push(Source.unread(below, "{e.reason}", is_folder: true)),
   )
 
   for entry in found {
@@ -27,6 +27,16 @@ pub fn load(folder: Path, excluded: glob.Gitignore) -> Project {
   }
 
   Project(location, folder.display(), sources, Python.standard_names())
+}
+
+// The positions of the files that `load` would have left out, if these had been its patterns.
+pub fn files_matching(project: Project, patterns: glob.Gitignore) -> Set<Size> {
+  var matching = Set<Size>()
+  for at, file in project.files {
+    if patterns.ignores(file.path, file.is_folder) { _ = matching.add(at) }
+  }
+
+  matching
 }
 
 // Returns none for what isn't Python.

@@ -5,11 +5,12 @@ import ./outline { Definition, Import, ImportedName, ModuleName, Outline, Refere
 pub data Source {
   path: Text,  // Below the folder, as in shop/till.py.
   outline: Outline,
-  problem: Text? = none,  // Why it couldn't be read.
+  problem: Text? = none,    // Why it couldn't be read.
+  is_folder: Bool = false,  // It stands in for a folder that couldn't be read.
 }
 
 // Stands in for a file or a folder whose code isn't known, so that imports can still lead to it.
-pub fn Source.unread(path: Str, problem: Str) -> Source {
+pub fn Source.unread(path: Str, problem: Str, is_folder: Bool = false) -> Source {
   top_level = Definition {
     kind: :file,
     title: "",
@@ -24,7 +25,7 @@ pub fn Source.unread(path: Str, problem: Str) -> Source {
   }
 
   empty = Outline { definitions: [top_level], aliases: [], star_imports: [], variables: [] }
-  Source { path, outline: empty, problem }
+  Source { path, outline: empty, problem, is_folder }
 }
 
 pub data File {
@@ -33,6 +34,7 @@ pub data File {
   folder: Size,  // The module that its relative imports start from.
   item: Size,    // Its top-level code.
   problem: Text?,
+  is_folder: Bool,
 }
 
 // A definition, with its places in the project's lists.
@@ -141,7 +143,15 @@ fn Project.add_file(edit self, top: Size, source: Source) {
   module = if name == "__init__" { folder } else { @add_modules(folder, name) }
   file = @files.size
   first_item = @items.size
-  @files.push(File { path: source.path, module, folder, item: first_item, problem: source.problem })
+  @files.push(File {
+    path: source.path,
+    module,
+    folder,
+    item: first_item,
+    problem: source.problem,
+    is_folder: source.is_folder,
+  })
+
   @modules[module].files.push(file)
 
   // An import may name a package's own file, as in `from .__init__ import VERSION`.
