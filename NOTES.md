@@ -111,6 +111,6 @@
 - `--leave` splits no batch, even if only left code joined it. It joins two if a class has to stay, and
   the dead code in one names a method of it that's in the other.
 - Left code needs all that it would keep if it were live, apart from what rule 9's lookups may find.
-  That includes the `__init__.py` of each package above it. A left file that can't be read needs nothing.
+  That includes the `__init__.py` of each package above it. A file that can't be read needs no more.
 - The reason for what left code needs gives the line of a left import, or the first line of a left
   definition, or line 1 for a file's top-level code.

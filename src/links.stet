@@ -20,12 +20,13 @@ pub table Reason  | text: Str {
   abstract        | "name that may be abstract"
   protocol        | "method that libraries call"
   listed          | "__subclasses__() may list the class"
+  left_code       | "needed by left code"
 }
 
-// Why something may be in use, though nothing plainly mentions it.
+// Why something can't be called dead, though no live code plainly mentions it.
 pub data Doubt { reason: Reason, file: Size, line: LineNumber }
 
-fn doubt_at(project: Project, item: Size, reason: Reason) -> Doubt {
+pub fn doubt_at(project: Project, item: Size, reason: Reason) -> Doubt {
   found = project.items[item]
   Doubt { reason, file: found.file, line: found.definition.first_line }
 }
@@ -191,6 +192,13 @@ pub spec fn Web.is_blind(self, node: Int) -> Bool {
   @facts.get(:attribute_like("*")) == node or @facts.get(:module_like("*.*")) == node
 }
 
+// Leaves out the lookups by a wholly unknown name. They could find any method or any module, so one
+// in dead code would join all of the batches, or have them all stay.
+pub fn Web.aimed_links(self) -> List<Link> {
+  blind = [Fact.attribute_like("*"), Fact.module_like("*.*")].filter_map(fact => @facts.get(fact))
+  @links.filter(link => not blind.has(link.from))
+}
+
 // The links that put dead items in one batch.
 pub fn Web.joining_links(self, project: Project) -> List<Link> {
   claim every link in @links { @is_blind(link.from) or result.has(link) }
@@ -208,9 +216,7 @@ pub fn Web.joining_links(self, project: Project) -> List<Link> {
     }
   }
 
-  // These could find any method or any module, so one in dead code would join all of the batches.
-  blind = [Fact.attribute_like("*"), Fact.module_like("*.*")].filter_map(fact => @facts.get(fact))
-  var joining = @links.filter(link => not blind.has(link.from))
+  var joining = @aimed_links()
 
   // A dead file's imports aren't taken out, so it has to go with what they lead to.
   for weak in @weak_imports {
