@@ -24,6 +24,7 @@ data Options {
   folder: cli.File,
   entry_points: EntryPoints,
   exclude: List<Text>,  // act as if what matches this .gitignore pattern weren't there
+  leave: List<Text>,    // read what matches this .gitignore pattern, but ask for no change to it
   answers: cli.File?,   // read what computed lookups and imports really find
   doubts: Bool,         // list the lookups to answer, in place of the report
 }
@@ -34,12 +35,15 @@ Options is cli.Cli {
   folder as "FOLDER",
   entry_points as "ENTRY",
   exclude as "--exclude PATTERN",
+  leave as "--leave PATTERN",
   answers as "--answers FILE",
   doubts as "--doubts"
 }
 
+fn parse_patterns(patterns: [Text]) -> glob.Gitignore { glob.parse_gitignore(patterns.join("\n")) }
+
 fn run(options: Options) -> Text {
-  project = folder.load(options.folder.path(), glob.parse_gitignore(options.exclude.join("\n")))
+  project = folder.load(options.folder.path(), parse_patterns(options.exclude))
 
   // A shell completes a file's name with the folder in front.
   prefix = "{options.folder.text().trim_suffix("/")}/"
@@ -52,7 +56,8 @@ fn run(options: Options) -> Text {
   if options.doubts {
     report.render_questions(project, doubts.list(project, web, entry_points))
   } else {
-    report.render(project, sweep.sweep(project, web, entry_points))
+    left = folder.files_matching(project, parse_patterns(options.leave))
+    report.render(project, sweep.sweep(project, web, entry_points, left))
   }
 }
 

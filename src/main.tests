@@ -545,3 +545,203 @@ test "--doubts is refused wherever the sweep would be" with scenarios {
     expect run_command("proj app.py --answers answers.txt{option}") == unread
   })
 }
+
+const vendored = """
+  def pad(text):
+      return ' ' + text
+
+  def trim(text):
+      text = text.strip()
+      return text
+  """
+
+test "a left file has no rows, and a batch of only left code isn't printed" with scenarios {
+  scenarios.run(main, autostart: false, () => {
+    write_file("proj/vendor/lib.py", vendored)
+    write_file(
+      "proj/app.py",
+      "from vendor.lib import pad\n\ndef old():\n    return 1\n\nprint(pad('a'))\n",
+    )
+    expect report_of("proj app.py --leave vendor") == """
+      Batch 1: 2 lines
+        app.py:3-4  function old
+
+      1 dead in 1 batch, 2 lines to remove.
+
+      """
+
+    write_file("proj/app.py", "from vendor.lib import pad, trim\n\nprint(pad('a'))\n")
+    write_file("proj/vendor/extra.py", "X = 1\n")
+    expect report_of("proj app.py --leave vendor") == "Nothing is known to be dead.\n"
+  })
+}
+
+test "a left file may be an entry point, and keeps what it uses" with scenarios {
+  scenarios.run(main, autostart: false, () => {
+    write_file("proj/gen/run.py", "import hooks\n\ndef spare():\n    return 0\n\nhooks.start()\n")
+    write_file("proj/hooks.py", "def start():\n    print('go')\n\ndef stop():\n    print('end')\n")
+    expect report_of("proj gen/run.py --leave gen/") == """
+      Batch 1: 2 lines
+        hooks.py:4-5  function stop
+
+      1 dead in 1 batch, 2 lines to remove.
+
+      """
+  })
+}
+
+test "a left file's lookups raise the same doubts, and can be answered" with scenarios {
+  scenarios.run(main, autostart: false, () => {
+    write_file(
+      "proj/app.py",
+      """
+        import vendor.shell
+
+        class Till:
+            def do_pay(self):
+                return 1
+
+        vendor.shell.run(Till(), input())
+        """,
+    )
+    write_file(
+      "proj/vendor/shell.py",
+      """
+        class Base:
+            def do_help(self):
+                return 0
+
+        def run(it, word):
+            return getattr(it or Base(), 'do_' + word)()
+        """,
+    )
+    expect report_of("proj app.py --leave vendor") == """
+      Uncertain, and so in no batch:
+        app.py:4-5  method Till.do_pay  computed lookup at vendor/shell.py:6
+
+      Nothing is known to be dead. 1 uncertain.
+
+      """
+    expect report_of("proj app.py --leave vendor --doubts") == """
+      Lookups to answer:
+        vendor/shell.py:run  line 6  keeps 2
+
+      1 to answer.
+
+      """
+
+    write_file("answers.txt", "vendor/shell.py:run finds app:Till.do_pay vendor.shell:Base.do_help")
+    expect report_of("proj app.py --leave vendor --answers answers.txt")
+      == "Nothing is known to be dead.\n"
+  })
+}
+
+test "the imports, the counts and the ranking go by what's printed" with scenarios {
+  scenarios.run(main, autostart: false, () => {
+    write_file(
+      "proj/app.py",
+      """
+        from vendor.lib import pad, trim
+        from util import tidy
+        import shop_pb2
+
+        def old(text):
+            return trim(text)
+
+        print(pad('a'))
+        """,
+    )
+    write_file("proj/util.py", "def tidy(text):\n    text = text.lower()\n    return text\n")
+    write_file("proj/shop_pb2.py", "ORDER = 1\n")
+    write_file("proj/vendor/lib.py", vendored)
+    expect report_of("proj app.py --leave *_pb2.py --leave vendor/") == """
+      Batch 1: 3 lines
+        app.py:2     import tidy
+        util.py:1-3  function tidy
+
+      Batch 2: 2 lines
+        app.py:5-6  function old
+
+      2 dead in 2 batches, 5 lines to remove.
+
+      """
+  })
+}
+
+test "a left file that can't be parsed stops the sweep only if it may run" with scenarios {
+  scenarios.run(main, autostart: false, () => {
+    write_file("proj/app.py", "import vendor.lib\n")
+    write_file("proj/vendor/lib.py", "def pad(:\n")
+    expect run_command("proj app.py --leave vendor") == refusal(
+      "vendor/lib.py may run, but can't be read: line 1: invalid syntax. Mend it, or --exclude it"
+    )
+
+    write_file("proj/app.py", "")
+    expect report_of("proj app.py --leave vendor") == "Nothing is known to be dead.\n"
+
+    // Left code that never runs doesn't make it run.
+    write_file("proj/gen.py", "import vendor.lib\n")
+    expect report_of("proj app.py --leave gen.py") == """
+      Uncertain, and so in no batch:
+        vendor/lib.py  whole file  not reached, but can't be read: line 1: invalid syntax
+
+      Nothing is known to be dead. 1 uncertain.
+
+      """
+  })
+}
+
+test "a file that's left and excluded is excluded, and a pattern may match nothing" with scenarios {
+  scenarios.run(main, autostart: false, () => {
+    write_file("proj/app.py", "import gen.run\n\ndef hook():\n    return 1\n")
+    write_file("proj/gen/run.py", "import app\n\napp.hook()\n")
+    expect report_of("proj app.py --leave gen --exclude gen --leave nowhere") == """
+      Batch 1: 2 lines
+        app.py:3-4  function hook
+
+      1 dead in 1 batch, 2 lines to remove.
+
+      """
+  })
+}
+
+test "what a left file needs is uncertain, and the rest of its batch can still go" with scenarios {
+  scenarios.run(main, autostart: false, () => {
+    write_file("proj/app.py", "import gen\nfrom util import tidy, old\n")
+    write_file("proj/gen.py", "import util\nfrom util import tidy\nclass Spare(util.Base): pass\n")
+    write_file("proj/util.py", "def tidy(): pass\ndef old(): tidy()\nclass Base: pass\n")
+    expect report_of("proj app.py --leave gen.py") == """
+      Batch 1: 1 line
+        app.py:2   import old
+        util.py:2  function old
+
+      Uncertain, and so in no batch:
+        util.py:1  function tidy  needed by left code at gen.py:2
+        util.py:3  class Base     needed by left code at gen.py:3
+
+      1 dead in 1 batch, 1 line to remove. 2 uncertain.
+
+      """
+  })
+}
+
+test "a dead file that has to stay has its imports listed" with scenarios {
+  scenarios.run(main, autostart: false, () => {
+    write_file("proj/app.py", "import util\n")
+    write_file("proj/gen.py", "import old\n")
+    write_file("proj/old.py", "from util import tidy\ndef spare(): tidy()\n")
+    write_file("proj/util.py", "def tidy(): pass\n")
+    expect report_of("proj app.py --leave gen.py") == """
+      Batch 1: 2 lines
+        old.py:1   import tidy
+        old.py:2   function spare
+        util.py:1  function tidy
+
+      Uncertain, and so in no batch:
+        old.py  whole file  needed by left code at gen.py:1
+
+      2 dead in 1 batch, 2 lines to remove. 1 uncertain.
+
+      """
+  })
+}

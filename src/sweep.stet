@@ -1,10 +1,11 @@
 // Puts the pieces together: from a project, its links and its entry points to ranked batches.
 import ./batches
 import ./entries
+import ./leave
 import ./lines
 import ./links { Doubt, WeakImport, Web }
 import ./project { Project }
-import ./reach { Verdict }
+import ./reach { Link, Verdict }
 import ./rules
 
 pub data Batch { items: List<Size>, line_count: Int, imports: List<WeakImport> = [] }
@@ -19,7 +20,13 @@ pub data Findings {
 // Code that may run couldn't be read. It might mention anything, so nothing can be called dead.
 pub data Unread { path: Text, problem: Text }
 
-pub fn sweep(project: Project, web: Web, entry_points: [Text]) -> Findings {
+// `left` has the positions of the files that mustn't be changed.
+pub fn sweep(
+  project: Project,
+  web: Web,
+  entry_points: [Text],
+  left: Set<Size> = Set(),
+) -> Findings {
   require web.item_count == project.items.size
 
   // Rules 1 and 2, and half of rule 3: what's dead is just what the entry points can't reach.
@@ -102,6 +109,7 @@ pub fn sweep(project: Project, web: Web, entry_points: [Text]) -> Findings {
   }
 
   spec judged = verdicts
+  var needs = leave.needs(project, web, left, verdicts)
   unread = set_aside_unread(project, edit verdicts)
   prove every items: List<Size> {
     if rules.hangs_together(project, web, verdicts, items) {
@@ -111,7 +119,26 @@ pub fn sweep(project: Project, web: Web, entry_points: [Text]) -> Findings {
     proof fewer_dead(project, web, verdicts, judged, items)
   }
 
-  Findings { batches: batches_of(project, web, verdicts), uncertain: uncertain + unread }
+  var found = batches_of(project, web, verdicts, [])
+  needs.retain((node, _) => verdicts[node] == :dead)  // A file that can't be read has its own row.
+  if not needs.is_empty() {
+    for node, _ in needs { verdicts[node] = :uncertain }
+
+    // They're grouped again, since a method no longer goes with its class if that has to stay.
+    found = batches_of(project, web, verdicts, found.flat_map(it => ties_within(it, verdicts)))
+  }
+
+  listed = uncertain + explain(project, needs) + unread
+  Findings {
+    batches: found,
+    uncertain: listed.filter(it => not left.has(project.items[it.item].file)),
+  }
+}
+
+// Links that hold together what's still dead of a batch.
+fn ties_within(batch: Batch, verdicts: [Verdict]) -> List<Link> {
+  dead = batch.items.filter(item => verdicts[item] == :dead)
+  dead.map(to => Link { from: dead[0], given: dead[0], to })
 }
 
 proof fn fewer_dead(project: Project, web: Web, few: [Verdict], many: [Verdict], items: [Size]) {
@@ -228,7 +255,8 @@ fn set_aside_unread(project: Project, edit verdicts: List<Verdict>) -> List<Unce
   unread
 }
 
-fn batches_of(project: Project, web: Web, verdicts: [Verdict]) -> List<Batch> {
+// The `ties` join items as the web's own links do.
+fn batches_of(project: Project, web: Web, verdicts: [Verdict], ties: [Link]) -> List<Batch> {
   proved require every link in web.links {
     batches.is_among_dead(link, verdicts)
       or not batches.is_dead(verdicts, link.to)
@@ -250,7 +278,7 @@ fn batches_of(project: Project, web: Web, verdicts: [Verdict]) -> List<Batch> {
   claim every batch in result { rules.leaves_no_import(project, web, batch) }
   claim every batch in result { rules.lists_no_other_import(project, web, batch) }
 
-  joining = web.joining_links(project)
+  joining = web.joining_links(project) + ties
   labels = batches.labels(web.item_count, joining, verdicts)
   item_verdicts = verdicts[..web.item_count]
   groups = gather(item_verdicts, labels)

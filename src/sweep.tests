@@ -1,10 +1,13 @@
+import glob
 import graph
+import ./folder
 import ./helpers { project_of }
 
-// Each batch's line count and items.
+// Each batch's line count and items. Any file with the name gen.py is left.
 fn ranked(files: [(Str, Str)], entry_points: [Text]) -> List<Text> {
   project = project_of(files)
-  sweep(project, Web(project), entry_points).batches.map(batch => {
+  left = folder.files_matching(project, glob.parse_gitignore("gen.py"))
+  sweep(project, Web(project), entry_points, left).batches.map(batch => {
     labels = batch.items.map(item => project.label(item)).join(" ")
     "{batch.line_count}: {labels.replace("main.py:", "")}"
   })
@@ -99,6 +102,17 @@ test "a call from outside may go to an override" {
   code = shapes.replace("@abc.abstractmethod", "")
   entry: Text = each("main:Shape", "main:Shape.area")
   expect ranked([("main.py", code)], [entry]).is_empty()
+}
+
+test "a batch that only left code joins isn't split, and ties go by what's shown" {
+  code = "import gen\ndef a():\n  pass\ndef b(): gen.f()\ndef c(): gen.f()"
+  expect ranked([("gen.py", "def f(): pass"), ("main.py", code)], ["main.py"]) == ["2: a", "2: b c"]
+}
+
+test "if a class has to stay, its method goes with the dead code that uses its name" {
+  main = ("main.py", "import gen\nclass A:\n  def b(self): pass\ndef f(x): x.b()")
+  expect ranked([("gen.py", ""), main], ["main.py"]) == ["2: A A.b", "1: f"]
+  expect ranked([("gen.py", "from main import A"), main], ["main.py"]) == ["2: A.b f"]
 }
 
 // The model's programs have functions f0 to f5, with the even ones in m0.py and the odd in m1.py.
