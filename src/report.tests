@@ -2,9 +2,9 @@ import graph
 import ./helpers { project_of }
 import ./links { Web }
 
-fn report_on(files: [(Str, Str)], entry_points: [Text]) -> Text {
+fn report_on(files: [(Str, Str)], entry_points: [Text], left: [Size] = []) -> Text {
   project = project_of(files)
-  render(project, sweep.sweep(project, Web(project), entry_points))
+  render(project, sweep.sweep(project, Web(project), entry_points, Set.of(left)))
 }
 
 test "rows go by file, then by line, then from left to right, and a * has none" {
@@ -108,20 +108,21 @@ fn file_code(file: Int, imports: [Shared]) -> Text {
 }
 
 // Each batch's rows, without their places.
-fn printed_batches(imports: [Shared]) -> List<Text> {
+fn printed_batches(imports: [Shared], left: [FileNumber]) -> List<Text> {
   code = List.filled_by(3, file => file_code(file, imports))
   var entry_points: List<Text> = ["m0.py"]
   for at, it in imports {
     if it.user is :entry_point { entry_points.push("m{it.file}:g{at}") }
   }
 
-  text = report_on([("m0.py", code[0]), ("m1.py", code[1]), ("m2.py", code[2])], entry_points)
+  files = [("m0.py", code[0][..]), ("m1.py", code[1][..]), ("m2.py", code[2][..])]
+  text = report_on(files, entry_points, left.map(file => Size(file)))
   text.split_text("\n\n").filter(part => part.starts_with("Batch")).map(part => {
     part.lines()[1..].map(line => line.words().list()[1..].join(" ")).sorted().join(", ")
   })
 }
 
-fn expected_batches(imports: [Shared]) -> List<Text> {
+fn expected_batches(imports: [Shared], left: [FileNumber]) -> List<Text> {
   var used = List<Function>(), calls = List<(Function, Function)>()
   for it in imports {
     if it.user is :function(caller) { calls.push((caller, it.target)) }
@@ -131,12 +132,15 @@ fn expected_batches(imports: [Shared]) -> List<Text> {
   }
 
   kept = reached(used, calls)
+  in_left = List.filled_by(function_count, it => Function(it)).filter(it => left.has(it % 3))
+  imported = imports.filter(it => left.has(it.file)).map(it => it.target)
+  staying = reached(used + in_left + imported, calls)
   among_dead = calls.filter(((_, to)) => not kept.has(to))
   either_way = among_dead + among_dead.map(((from, to)) => (to, from))
   var expected = List<Text>()
   for function in 0..function_count {
-    if kept.has(function) { continue }
-    batch = reached([function], either_way)
+    if staying.has(function) { continue }
+    batch = reached([function], either_way).difference(staying)
     var rows = batch.keys().map(it => "function f{it}")
     for at, it in imports {
       if batch.has(it.target) {
@@ -155,5 +159,10 @@ fn reached(starts: [Function], calls: [(Function, Function)]) -> Set<Function> {
 }
 
 test "an import keeps its target only as alive as what uses the name" (imports: List<Shared>) {
-  expect printed_batches(imports).sorted() == expected_batches(imports).sorted()
+  expect printed_batches(imports, []).sorted() == expected_batches(imports, []).sorted()
+}
+
+test "an import in a left file keeps its target out of the batches" (imports: List<Shared>) {
+  left: List<FileNumber> = each([0], [1, 2])
+  expect printed_batches(imports, left).sorted() == expected_batches(imports, left).sorted()
 }

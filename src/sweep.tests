@@ -214,9 +214,11 @@ fn body_of(user: Thing?, mentions: [Use]) -> Text {
   "lambda: [{parts.join(", ")}]\n"
 }
 
-fn program_of(mentions: [Use]) -> Text {
-  var code = body_of(none, mentions)
-  for thing in all_things() {
+fn program_of(mentions: [Use]) -> Text { body_of(none, mentions) + code_of(all_things(), mentions) }
+
+fn code_of(things: [Thing], mentions: [Use]) -> Text {
+  var code = ""
+  for thing in things {
     code.add(match thing {
       :function(number) => "def f{number}(): "
       :class(number) => "class C{number}:\n  "
@@ -275,6 +277,54 @@ test "agrees with a model of classes, methods and lookups" (mentions: List<Use>)
   expect Set.of(found.batches.map(batch => batch.items.map(at => titles[at]))) == Set.of(expected)
   expect found.uncertain.map(it => titles[it.item])
     == kept.filter(thing => not live.has(thing)).map(title)
+}
+
+// The same programs, with some of their functions and classes moved to a file that's left.
+fn is_moved(thing: Thing, moved: [Thing]) -> Bool {
+  moved.has(if thing is :method(class, _) { :class(class) } else { thing })
+}
+
+fn staying(mentions: [Use], left: [Thing]) -> List<Thing> {
+  kept = kept_by(mentions)
+  var stay = kept + left
+  for _ in all_things() {
+    standing = mentions.filter(it => {
+      it.user is not some(user) or kept.has(user) or stay.has(user) and it.target != :blind_lookup
+    })
+
+    stay = all_things().filter(thing => {
+      stay.has(thing) or standing.any(it => finds(it.target, thing, stay))
+    })
+  }
+
+  stay
+}
+
+test "agrees with that model when a file is left" (mentions: List<Use>, moved: List<Thing>) {
+  left = all_things().filter(thing => is_moved(thing, moved))
+  mine = all_things().filter(thing => not left.has(thing))
+  live = kept_by(mentions.filter(it => it.target is not :lookup(_) | :blind_lookup))
+  kept = kept_by(mentions)
+  stay = staying(mentions, left)
+  dead = all_things().filter(thing => not kept.has(thing))
+  shown = dead.filter(thing => not stay.has(thing))
+  expected = shown.map(start => {
+    batch = graph.reachable([start], a => dead.filter(b => {
+      classes = if shown.has(a) and shown.has(b) { stay } else { kept }
+      needs(a, b, mentions, classes) or needs(b, a, mentions, classes)
+    }))
+
+    shown.filter(thing => batch.has(thing)).map(title)
+  })
+
+  gen = "from main import *\n{code_of(left, mentions)}"
+  main = "from gen import *\n{body_of(none, mentions)}{code_of(mine, mentions)}"
+  project = project_of([("gen.py", gen), ("main.py", main)])
+  found = sweep(project, Web(project), ["main.py"], Set.of([0]))
+  titles = project.items.map(item => item.definition.title)
+  expect Set.of(found.batches.map(batch => batch.items.map(at => titles[at]))) == Set.of(expected)
+  expect found.uncertain.map(it => titles[it.item]).sorted()
+    == mine.filter(thing => stay.has(thing) and not live.has(thing)).map(title).sorted()
 }
 
 test "an entry point keeps a class's methods by any name of the class" {
