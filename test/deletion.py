@@ -3,7 +3,7 @@
 
 Each batch is deleted by itself, and then all of them are. The project has to print what it did
 before, and what's left mustn't name anything that was deleted. Some projects are swept again, with
-true answers for their things' lookups.
+true answers for their things' lookups, and the others with some of their files left.
 """
 import random
 import re
@@ -126,15 +126,19 @@ def make_project(rng):
     return {**files, "lib/__init__.py": "", "probe.py": TRACE}, answers
 
 
-def check(seed, *options):
+def check(seed, *options, left_share=0):
+    """Returns the dead items, the imports that go with them, and the files that were left."""
     rng = random.Random(seed)
     files, answers = make_project(rng)
+    left_files = random.Random(seed).sample(sorted(files), round(left_share * len(files)))
+    options = [*options, *(f"--leave=/{path}" for path in left_files)]
     Path("answers.txt").write_text(answers)
     expected = run(files)
     batches = sweep(files, "main.py", *options)
     dead = [item for _, items, _ in batches for item in items]
     all_imports = {row for _, _, imports in batches for row in imports}
     assert sum(count for count, _, _ in batches) == len(lines_of(dead))
+    assert not [row for row in [*dead, *all_imports] if row[0] in left_files]
 
     for count, items, imports in [*batches, (len(lines_of(dead)), dead, all_imports)]:
         assert count == len(lines_of(items)), items
@@ -147,19 +151,25 @@ def check(seed, *options):
 
     more = sweep(files, "main.py", rng.choice(MODULES) + rng.choice(["", ":*"]), *options)
     assert {item for _, items, _ in more for item in items} <= set(dead)
-    return Counter(dead=len(dead), imports=len(all_imports))
+    return set(dead), all_imports, left_files
 
 
 totals = Counter()
 for seed in range(int(sys.argv[1]) if len(sys.argv) > 1 else 40):
     try:
-        counts = check(seed)
-        totals += counts
+        dead, imports, _ = check(seed)
+        totals += Counter(dead=len(dead), imports=len(imports))
         if seed % 2 == 0:
-            totals["answered"] += check(seed, "--answers", "answers.txt")["dead"] > counts["dead"]
+            answered, _, _ = check(seed, "--answers", "answers.txt")
+            totals["answered"] += len(answered) > len(dead)
+        else:
+            shown, _, left_files = check(seed, left_share=0.3)
+            assert shown <= dead
+            totals += Counter(shown=len(shown), needed=sum(item[0] not in left_files for item in dead - shown))
     except Exception:
         print(f"seed {seed} failed", file=sys.stderr)
         raise
 assert totals["dead"] > 200, "too little was dead for this to show much"
 assert totals["imports"] > 40, "too few imports were listed for this to show much"
 assert totals["answered"] > 2, "the answers made too little difference for this to show much"
+assert totals["shown"] > 40 and totals["needed"] > 10, "the left files did too little for this to show much"

@@ -2,6 +2,7 @@
 """Runs the built program, $PROGRAM, on 200,000 lines: a live chain of calls and a dead ring.
 
 Each file also imports half of the next one's functions by name, and doesn't use those names.
+If one file is left, its part of the ring needs all the rest.
 """
 import os
 import subprocess
@@ -25,3 +26,7 @@ report = subprocess.run([os.environ["PROGRAM"], "large", "m0:live0"], check=True
 summary = report.stdout.splitlines()[-1]
 assert summary == "50,000 dead in 1 batch, 100,000 lines to remove.", summary
 assert report.stdout.count(" import dead") == 25_000 and " import live" not in report.stdout
+
+command = [os.environ["PROGRAM"], "large", "m0:live0", "--leave", "m500.py"]
+summary = subprocess.check_output(command, text=True).splitlines()[-1]
+assert summary == "Nothing is known to be dead. 49,950 uncertain.", summary
