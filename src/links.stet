@@ -195,6 +195,9 @@ pub spec fn Web.is_blind(self, node: Int) -> Bool {
 // Leaves out the lookups by a wholly unknown name. They could find any method or any module, so one
 // in dead code would join all of the batches, or have them all stay.
 pub fn Web.aimed_links(self) -> List<Link> {
+  claim every link in @links { @is_blind(link.from) or result.has(link) }
+  claim every link in result { @links.has(link) and not @is_blind(link.from) }
+
   blind = [Fact.attribute_like("*"), Fact.module_like("*.*")].filter_map(fact => @facts.get(fact))
   @links.filter(link => not blind.has(link.from))
 }

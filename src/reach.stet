@@ -75,6 +75,10 @@ pub fn search(node_count: Size, links: [Link], starts: [Size]) -> Search {
   }
 
   claim every at in result.followed { at < links.size }
+  claim every at in result.followed {
+    is_marked(result.is_reached, links[at].to) and not starts.has(links[at].to)
+  }
+
   claim every node in 0..node_count {
     if result.is_reached[node] and not starts.has(node) {
       any at in result.followed { links[at].to == node }
@@ -105,6 +109,10 @@ fn spread(links: [Link], waiting: [List<Size>], known: [Bool], starts: [Size]) -
   }
 
   claim every at in result.followed { at < links.size }
+  claim every at in result.followed {
+    is_marked(result.is_reached, links[at].to) and not starts.has(links[at].to)
+  }
+
   claim every node in 0..known.size {
     if result.is_reached[node] and not known[node] and not starts.has(node) {
       any at in result.followed { links[at].to == node }

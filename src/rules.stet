@@ -43,6 +43,45 @@ pub spec fn is_unread(project: Project, node: Int) -> Bool {
   any file in project.files { file.item == node and file.problem is not none }
 }
 
+pub spec fn is_left(project: Project, left: Set<Size>, item: Int) -> Bool {
+  project.items.get(item) is some(found) and left.has(found.file)
+}
+
+// Whether the marked nodes have the left files and what they import, and no link leads out of them.
+// The lookups of rule 9 don't count.
+pub spec fn spares_left(marks: [Bool], project: Project, web: Web, left: Set<Size>) -> Bool {
+  (every at, item in project.items { not left.has(item.file) or is_marked(marks, at) })
+    and (every weak in web.weak_imports {
+      not left.has(weak.file) or every to in weak.targets { is_marked(marks, to) }
+    })
+    and every link in web.links { holds(link, marks) or web.is_blind(link.from) }
+}
+
+// Whether the node is in every set that spares the left files, and has all that may be reached.
+pub spec fn must_stay(
+  project: Project,
+  web: Web,
+  starts: [Size],
+  left: Set<Size>,
+  node: Int,
+) -> Bool {
+  opaque
+  every marks: List<Bool> {
+    if marks.size == web.node_count()
+        and spares_left(marks, project, web, left)
+        and every other in 0..marks.size {
+          marks[other] or not may_be_reached(web, starts, other)
+        } {
+      is_marked(marks, node)
+    }
+  }
+}
+
+pub spec fn changes_no_left_file(project: Project, left: Set<Size>, batch: Batch) -> Bool {
+  (every item in batch.items { not is_left(project, left, item) })
+    and every weak in batch.imports { not left.has(weak.file) }
+}
+
 // Whether there's a set of nodes that has just the items that stay, and that no link leads out of.
 // The lookups of rule 9 don't count, and nor do the links of a file that can't be read.
 pub spec fn is_unmentioned(project: Project, web: Web, items: [Size]) -> Bool {

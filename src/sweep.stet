@@ -29,24 +29,35 @@ pub fn sweep(
 ) -> Findings {
   require web.item_count == project.items.size
 
-  // Rules 1 and 2, and half of rule 3: what's dead is just what the entry points can't reach.
+  // Rules 1 and 2, and half of rule 3: what's dead is just what the entry points can't reach, and
+  // no left file needs.
   claim if succeeds { starts_of(project, web, entry_points) returns _ }
   claim if succeeds {
     starts_of(project, web, entry_points) returns starts and every item: Size {
       rules.is_called_dead(result, item)
         == (item < project.items.size
           and not rules.may_be_reached(web, starts, item)
+          and not rules.must_stay(project, web, starts, left, item)
           and not rules.is_unread(project, item))
     }
   }
 
-  // What's uncertain is just what only a doubt leads to, and the files that can't be read.
+  // If no file is left, nothing stays but what may be reached.
+  claim if succeeds and left.is_empty() {
+    starts_of(project, web, entry_points) returns starts and every item in 0..project.items.size {
+      rules.must_stay(project, web, starts, left, item) == rules.may_be_reached(web, starts, item)
+    }
+  }
+
+  // What's uncertain is just what only a doubt leads to, what only left code needs, and the files
+  // that can't be read. But a left file has no rows.
   claim if succeeds {
     starts_of(project, web, entry_points) returns starts and every item in 0..project.items.size {
       rules.is_called_uncertain(result, item)
-        == (rules.is_unread(project, item)
-          or rules.may_be_reached(web, starts, item)
-            and not rules.is_surely_reached(web, starts, item))
+        == (not rules.is_left(project, left, item)
+          and (rules.is_unread(project, item)
+            or rules.must_stay(project, web, starts, left, item)
+              and not rules.is_surely_reached(web, starts, item)))
     }
   }
 
@@ -75,6 +86,11 @@ pub fn sweep(
         and rules.leaves_no_import(project, web, batch)
         and rules.lists_no_other_import(project, web, batch)
     }
+  }
+
+  // Rule 12.
+  claim if succeeds {
+    every batch in result.batches { rules.changes_no_left_file(project, left, batch) }
   }
 
   // One batch of everything would keep those rules too. But only dead code joins a batch's items.
@@ -110,6 +126,11 @@ pub fn sweep(
 
   spec judged = verdicts
   var needs = leave.needs(project, web, left, verdicts)
+  spec staying = leave.staying(judged, needs)
+  prove every node in 0..judged.size {
+    staying[node] == rules.must_stay(project, web, starts, left, node)
+  }
+
   unread = set_aside_unread(project, edit verdicts)
   prove every items: List<Size> {
     if rules.hangs_together(project, web, verdicts, items) {
@@ -119,26 +140,21 @@ pub fn sweep(
     proof fewer_dead(project, web, verdicts, judged, items)
   }
 
-  var found = batches_of(project, web, verdicts, [])
   needs.retain((node, _) => verdicts[node] == :dead)  // A file that can't be read has its own row.
-  if not needs.is_empty() {
-    for node, _ in needs { verdicts[node] = :uncertain }
+  prove every node in 0..judged.size {
+    leave.staying(verdicts, needs)[node] == (staying[node] or rules.is_unread(project, node))
+  }
 
-    // They're grouped again, since a method no longer goes with its class if that has to stay.
-    found = batches_of(project, web, verdicts, found.flat_map(it => ties_within(it, verdicts)))
+  prove every item in 0..project.items.size {
+    needs.has(item)
+      == (staying[item] and judged[item] == :dead and not rules.is_unread(project, item))
   }
 
   listed = uncertain + explain(project, needs) + unread
   Findings {
-    batches: found,
+    batches: batches_without(project, web, verdicts, needs),
     uncertain: listed.filter(it => not left.has(project.items[it.item].file)),
   }
-}
-
-// Links that hold together what's still dead of a batch.
-fn ties_within(batch: Batch, verdicts: [Verdict]) -> List<Link> {
-  dead = batch.items.filter(item => verdicts[item] == :dead)
-  dead.map(to => Link { from: dead[0], given: dead[0], to })
 }
 
 proof fn fewer_dead(project: Project, web: Web, few: [Verdict], many: [Verdict], items: [Size]) {
@@ -149,16 +165,25 @@ proof fn fewer_dead(project: Project, web: Web, few: [Verdict], many: [Verdict],
 }
 
 // Rule 4.
-pub proof fn more_entry_points_kill_nothing(project: Project, web: Web, few: [Text], many: [Text]) {
+pub proof fn more_entry_points_kill_nothing(
+  project: Project,
+  web: Web,
+  few: [Text],
+  many: [Text],
+  left: Set<Size>,
+) {
   require web.item_count == project.items.size
   require every text in few { many.has(text) }
-  claim if sweep(project, web, few) returns before and sweep(project, web, many) returns after {
-    every item: Size {
-      not rules.is_called_dead(after, item) or rules.is_called_dead(before, item)
+  claim if sweep(project, web, few, left) returns before {
+    if sweep(project, web, many, left) returns after {
+      every item: Size {
+        not rules.is_called_dead(after, item) or rules.is_called_dead(before, item)
+      }
     }
   }
 
-  if sweep(project, web, few) returns before and sweep(project, web, many) returns after {
+  if sweep(project, web, few, left) returns before
+      and sweep(project, web, many, left) returns after {
     prove starts_of(project, web, few) returns _
     if starts_of(project, web, few) returns fewer and starts_of(project, web, many) returns more {
       prove every start in fewer { more.has(start) }
@@ -167,6 +192,29 @@ pub proof fn more_entry_points_kill_nothing(project: Project, web: Web, few: [Te
       }
 
       prove every item: Size {
+        not rules.must_stay(project, web, fewer, left, item)
+          or rules.must_stay(project, web, more, left, item)
+      }
+
+      prove every item: Size {
+        not rules.is_called_dead(after, item) or rules.is_called_dead(before, item)
+      }
+    }
+  }
+}
+
+// Rule 13.
+pub proof fn leaving_kills_nothing(
+  project: Project,
+  web: Web,
+  entry_points: [Text],
+  left: Set<Size>,
+  nothing: Set<Size>,
+) {
+  require web.item_count == project.items.size and nothing.is_empty()
+  claim if sweep(project, web, entry_points, nothing) returns before {
+    if sweep(project, web, entry_points, left) returns after {
+      every item: Size {
         not rules.is_called_dead(after, item) or rules.is_called_dead(before, item)
       }
     }
@@ -255,15 +303,109 @@ fn set_aside_unread(project: Project, edit verdicts: List<Verdict>) -> List<Unce
   unread
 }
 
-// The `ties` join items as the web's own links do.
-fn batches_of(project: Project, web: Web, verdicts: [Verdict], ties: [Link]) -> List<Batch> {
+// The batches that there would be, less what's `needed`.
+fn batches_without(
+  project: Project,
+  web: Web,
+  verdicts: [Verdict],
+  needed: Map<Size, Doubt>,
+) -> List<Batch> {
+  proved require is_settled(project, web, verdicts)
   proved require every link in web.links {
-    batches.is_among_dead(link, verdicts)
-      or not batches.is_dead(verdicts, link.to)
+    reach.holds(link, leave.staying(verdicts, needed))
+      or web.is_blind(link.from)
       or rules.is_unread(project, link.from)
       or rules.is_unread(project, link.given)
   }
 
+  proved require every link in web.links { link.fits(verdicts.size) }
+  claim every batch in result {
+    every item in batch.items {
+      item < web.item_count and verdicts.get(item) == :dead and not needed.has(item)
+    }
+  }
+
+  claim every item in 0..web.item_count {
+    verdicts.get(item) != :dead or needed.has(item) or any batch in result { batch.items.has(item) }
+  }
+
+  claim rules.counts_once(project, result) and rules.is_ranked(result)
+  claim every batch in result { rules.is_unmentioned(project, web, batch.items) }
+  claim every batch in result { rules.hangs_together(project, web, verdicts, batch.items) }
+  claim every batch in result { rules.leaves_no_import(project, web, batch) }
+  claim every batch in result { rules.lists_no_other_import(project, web, batch) }
+
+  whole = batches_of(project, web, verdicts, [])
+  if needed.is_empty() { return whole }
+
+  // They're grouped again, since a method no longer goes with its class if that has to stay.
+  spared = sparing(verdicts, needed)
+  ties = whole.flat_map(batch => ties_within(batch, spared))
+  prove every tie in ties {
+    tie.given == tie.from
+      and any batch in whole { batch.items.has(tie.from) and batch.items.has(tie.to) }
+  }
+
+  prove every marks: List<Bool> {
+    if batches.parts_the_dead(marks, web.links, verdicts)
+        and rules.cuts_no_import(marks, project, web, verdicts) {
+      batches.parts_the_dead(marks, web.links, spared)
+        and batches.parts_the_dead(marks, ties, spared)
+        and rules.cuts_no_import(marks, project, web, spared)
+    }
+  }
+
+  batches_of(project, web, spared, ties)
+}
+
+fn sparing(verdicts: [Verdict], needed: Map<Size, Doubt>) -> List<Verdict> {
+  List.filled_by(verdicts.size, node => if needed.has(node) { :uncertain } else { verdicts[node] })
+}
+
+// Links that hold together what's still dead of a batch.
+fn ties_within(batch: Batch, verdicts: [Verdict]) -> List<Link> {
+  claim every tie in result {
+    tie.given == tie.from and batch.items.has(tie.from) and batch.items.has(tie.to)
+  }
+
+  dead = batch.items.filter(item => verdicts[item] == :dead)
+  dead.map(to => Link { from: dead[0], given: dead[0], to })
+}
+
+// Whether only dead code links to dead code, apart from the links that rule 6 lets off.
+spec fn is_settled(project: Project, web: Web, verdicts: [Verdict]) -> Bool {
+  every link in web.links {
+    batches.is_among_dead(link, verdicts)
+      or not batches.is_dead(verdicts, link.to)
+      or web.is_blind(link.from)
+      or rules.is_unread(project, link.from)
+      or rules.is_unread(project, link.given)
+  }
+}
+
+// The same as `rules.hangs_together`, where the ties can't be cut either.
+spec fn is_tied(
+  project: Project,
+  web: Web,
+  verdicts: [Verdict],
+  ties: [Link],
+  items: [Size],
+) -> Bool {
+  opaque
+  every marks: List<Bool> {
+    if batches.parts_the_dead(marks, web.links, verdicts)
+        and batches.parts_the_dead(marks, ties, verdicts)
+        and rules.cuts_no_import(marks, project, web, verdicts) {
+      every a in items {
+        every b in items { marks.get(a) == marks.get(b) }
+      }
+    }
+  }
+}
+
+// The `ties` join items as the web's own links do.
+fn batches_of(project: Project, web: Web, verdicts: [Verdict], ties: [Link]) -> List<Batch> {
+  proved require is_settled(project, web, verdicts)
   claim every batch in result {
     every item in batch.items { item < web.item_count and verdicts.get(item) == :dead }
   }
@@ -274,7 +416,7 @@ fn batches_of(project: Project, web: Web, verdicts: [Verdict], ties: [Link]) -> 
 
   claim rules.counts_once(project, result) and rules.is_ranked(result)
   claim every batch in result { rules.is_unmentioned(project, web, batch.items) }
-  claim every batch in result { rules.hangs_together(project, web, verdicts, batch.items) }
+  claim every batch in result { is_tied(project, web, verdicts, ties, batch.items) }
   claim every batch in result { rules.leaves_no_import(project, web, batch) }
   claim every batch in result { rules.lists_no_other_import(project, web, batch) }
 
@@ -314,12 +456,13 @@ fn batches_of(project: Project, web: Web, verdicts: [Verdict], ties: [Link]) -> 
 
   prove every marks: List<Bool> {
     if batches.parts_the_dead(marks, web.links, verdicts)
+        and batches.parts_the_dead(marks, ties, verdicts)
         and rules.cuts_no_import(marks, project, web, verdicts) {
       batches.parts_the_dead(marks, joining, verdicts)
     }
   }
 
-  prove every items in groups { rules.hangs_together(project, web, verdicts, items) }
+  prove every items in groups { is_tied(project, web, verdicts, ties, items) }
   finished = with_imports(web.item_count, ranked, imports)
   prove identical(finished.map(batch => batch.items), ranked.map(batch => batch.items))
   prove finished.sum(batch => batch.line_count) == ranked.sum(batch => batch.line_count)
