@@ -192,11 +192,6 @@ pub proof fn more_entry_points_kill_nothing(
       }
 
       prove every item: Size {
-        not rules.must_stay(project, web, fewer, left, item)
-          or rules.must_stay(project, web, more, left, item)
-      }
-
-      prove every item: Size {
         not rules.is_called_dead(after, item) or rules.is_called_dead(before, item)
       }
     }
