@@ -53,7 +53,8 @@ run the module without giving it a name: `__import__("shop.till")`, or for `.til
 
 ## Entry points
 
-`sweep FOLDER ENTRY... [--exclude PATTERN] [--answers FILE] [--doubts]` takes any number of these:
+`sweep FOLDER ENTRY... [--exclude PATTERN] [--leave PATTERN] [--answers FILE] [--doubts]` takes any
+number of these:
 
 | Entry point | What's in use |
 |-|-|
@@ -65,11 +66,32 @@ run the module without giving it a name: `__import__("shop.till")`, or for `.til
 `'shop:*'` doesn't reach into the modules that shop imports whole, or keep the methods of an object
 that shop only makes or returns. Name those too, as in `'shop.till:*'` and `shop:Client`.
 
-`--exclude` takes a .gitignore pattern, and may be repeated. What it matches isn't read, so what
-only that code mentions is called dead.
-
 The exit code is 0 whether or not anything is dead, and 3 if output was lost. It's 2 if an entry
 point matches nothing, if an answer is refused, or if code that may run can't be read.
+
+## Leaving files out
+
+`--leave` and `--exclude` each take a .gitignore pattern, and may be repeated. A pattern may match
+nothing, and a file that both match is excluded.
+
+Use `--exclude` for what's no part of the program, such as a copy in `build/`. It isn't read, so what
+only that code mentions is called dead.
+
+Use `--leave` for code that may run but that you mustn't edit, such as vendored or generated files:
+
+    tmp/sweep shop app.py --leave vendor/ --leave '*_pb2.py'
+
+A left file is read like any other. Its live code keeps what it mentions, its lookups raise doubts,
+and `--doubts` still lists them. But the report has no row for it, and the counts and the ranking go
+by what's printed. An import of yours isn't listed if it only leads to left code.
+
+Since you can't take anything out of a left file, no batch has what it imports by name or mentions,
+even in its dead code, or what that mentions in turn. If nothing else reaches such code of yours,
+it's uncertain:
+
+```
+  util.py:1  function tidy  needed by left code at gen.py:2
+```
 
 ## Saying what a lookup finds
 
@@ -147,18 +169,23 @@ are unseen too, so a batch may not be safe to delete if you rely on one:
 
 Python's `ast` and `symtable` say what each definition mentions, and those mentions become links,
 which are sure or doubtful. The proofs start from those links, and end at the findings that are
-handed over to be printed. For any links and any entry points:
+handed over to be printed. For any links, any entry points and any left files:
 
-- What's called dead is just what the entry points can't reach, however it mentions itself or other
-  dead code. So nothing that live or uncertain code may mention is dead.
-- What's called uncertain is just what they can reach only through a doubtful link. The exception to
-  both is a file that can't be read. The sweep is refused if one may run, and else it's uncertain.
+- What's called dead is just what the entry points can't reach and no left file needs, however it
+  mentions itself or other dead code. So nothing that live or left code may mention is dead, and nor is
+  anything that a doubt leads to. A lookup by a wholly unknown name in unreached code needs nothing.
+- What's called uncertain is just what they can reach only through a doubtful link, or what only a left
+  file needs. The exception to both is a file that can't be read. The sweep is refused just if one may
+  run, whatever is left, and else it's uncertain. Nothing in a left file is called either.
 - No entry point is dead, and adding one makes nothing dead that wasn't.
+- No batch has a definition or an import in a left file, and nothing is dead that wouldn't be if no
+  file were left.
 - Each dead definition is in just one batch. Once any one batch is gone, no chain of links leads to
   it from what's left, so two dead definitions are together if one mentions the other. That leaves
   out lookups in dead code by a wholly unknown name, such as `getattr(x, name)`, and files that can't
   be read. If nothing reaches such a file, what only it uses is called dead.
-- A batch's definitions are all joined by links among dead code, or by the imports of a dead file.
+- A batch's definitions are all joined by links among unreached code, or by the imports of an
+  unreached file.
 - A batch lists just the imports that lead into it, apart from those in a file that goes with it.
 - A batch's count is the number of lines that its own definitions stand on, and the counts add up to
   the number of lines that all of the dead ones stand on. The largest batch comes first.
@@ -184,6 +211,7 @@ These are about runs that finish. It isn't proved that the program never panics.
 - That dead code isn't joined by a wholly unknown lookup, or by a name that leads to none of it, as
   when two functions both say `x.append`.
 - Reading the folder, what an entry point names, the reason for each doubt, and printing.
+- Which files `--leave` matches, that it splits no batch, and that `--doubts` ignores it.
 - That your code is never run.
 - Finding the lookups with their places and lines, reading the answers, and what a place covers.
 - That an answer adds no more than a mention of its targets would, and that no lookup leaves anything
@@ -193,7 +221,8 @@ The tests compare batches with plain models. They delete each batch, with its im
 projects and from odd ones, and have Python show that what's left still does the same. The odd ones
 combine ways to name a module, to replace one, to look up a name and to write a base class. The tests
 also check the batches of some of Python's own libraries against their bytecode. Answers and doubts
-are compared with plain sweeps of code that's rewritten to say the same.
+are compared with plain sweeps of code that's rewritten to say the same. The models and the random
+projects are also swept with some of their files left.
 
 It gets through 10,000 to 20,000 lines a second. It's several times slower, and may need a gigabyte,
 where hundreds of modules have one name or import `*` from each other. `--doubts` takes about as long

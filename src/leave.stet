@@ -5,6 +5,7 @@ import ./project { Project }
 import ./reach { Verdict }
 import ./rules
 
+// Marks the nodes that are reached or needed.
 pub spec fn staying(verdicts: [Verdict], needed: Map<Size, Doubt>) -> [Bool] {
   range_list(0, verdicts.size).map(node => verdicts[node] != :dead or needed.has(node))
 }
@@ -32,7 +33,7 @@ pub fn needs(project: Project, web: Web, left: Set<Size>, verdicts: [Verdict]) -
   causes.retain((node, _) => verdicts[node] == :dead)
   if causes.is_empty() { return causes }
 
-  // A method may be needed because left code has its name and live code its class, or the reverse.
+  // What's reached counts too, since left code may have a method's name and live code its class.
   nodes = List.filled_by(verdicts.size, node => Size(node))
   starts = nodes.filter(node => verdicts[node] != :dead or causes.has(node))
   aimed = web.aimed_links()
