@@ -168,39 +168,47 @@ are unseen too, so a batch may not be safe to delete if you rely on one:
 ## What's proved
 
 Python's `ast` and `symtable` say what each definition mentions, and those mentions become links,
-which are sure or doubtful. The proofs start from those links, and end at the findings that are
-handed over to be printed. For any links, any entry points and any left files:
+which are sure or doubtful. The proofs start from the links that were found, and stop short of
+printing. **Finding the links is only tested, so it isn't proved that a batch is safe to delete.** If
+a use is missed, code that runs can be called dead. REVIEWS.md has the known cases.
 
-- What's called dead is just what the entry points can't reach and no left file needs, however it
-  mentions itself or other dead code. So nothing that live or left code may mention is dead, and nor is
-  anything that a doubt leads to. A lookup by a wholly unknown name in unreached code needs nothing.
-- What's called uncertain is just what they can reach only through a doubtful link, or what only a left
-  file needs. The exception to both is a file that can't be read. The sweep is refused just if one may
-  run, whatever is left, and else it's uncertain. Nothing in a left file is called either.
+With any entry points, any left files and any one set of answers:
+
+- Code is called dead just if no entry point can reach it, even through a doubt, and no left file
+  needs it. Mentions by other dead code don't save it.
+- Code is called uncertain just if it can be reached only through a doubt, or only a left file needs it.
 - No entry point is dead, and adding one makes nothing dead that wasn't.
-- No batch has a definition or an import in a left file, and nothing is dead that wouldn't be if no
-  file were left.
-- Each dead definition is in just one batch. Once any one batch is gone, no chain of links leads to
-  it from what's left, so two dead definitions are together if one mentions the other. That leaves
-  out lookups in dead code by a wholly unknown name, such as `getattr(x, name)`, and files that can't
-  be read. If nothing reaches such a file, what only it uses is called dead.
-- A batch's definitions are all joined by links among unreached code, or by the imports of an
-  unreached file.
-- A batch lists just the imports that lead into it, apart from those in a file that goes with it.
-- A batch's count is the number of lines that its own definitions stand on, and the counts add up to
-  the number of lines that all of the dead ones stand on. The largest batch comes first.
-- Answers take away no link but the doubts of the lookups that they cover, and they take all of those.
-  Sure links then lead from each such lookup to each of its targets. The rest of this list holds of
-  the links that result, so with any one set of answers.
-- `--doubts` lists just the places with an unanswered lookup that would be reached if all such lookups
-  found nothing. Each count is of the items that would be reached only if that place's lookups were
-  left in, and the largest comes first. It's refused just when the sweep is.
+- Nothing in a left file is called dead or uncertain, and no batch takes an import out of one. Nothing
+  is dead with `--leave` that isn't dead without it.
+- Each dead definition is in just one batch, and nothing outside a batch mentions what's in it, apart
+  from imports. So two dead definitions are together if one mentions the other.
+- Definitions share a batch only if links or imports in unreached code join them.
+- A batch lists just the imports that lead into it, apart from those in a file that goes with it. An
+  imported name may lead to live code as well, and it isn't proved that such an import can go.
+- A batch's count is the number of lines that its definitions stand on, with each line counted once.
+  The largest batch comes first.
+- An answered lookup raises no doubt, and surely mentions each of its targets. Answers take away no
+  other mention or doubt.
+- `--doubts` starts by supposing that every unanswered lookup finds nothing, and lists just the places
+  where one would still be reached. A place's count is how many more items would be reached if its own
+  lookups were put back, so two places may count the same item. The largest count comes first.
+- With valid entry points and answers, a sweep or `--doubts` is refused just if links lead from an
+  entry point to a file that can't be read, whether or not it's left.
+
+Those rules have two exceptions:
+
+- A file that can't be read, and that no link reaches, is never called dead. It's listed as uncertain,
+  unless it's left. Its mentions aren't known, so what only it uses is called dead, even if it's left.
+  A linked folder counts as one such file, and an import that doesn't name the folder doesn't reach it.
+- In unreached code, a lookup by a wholly unknown name, such as `getattr(x, name)`, counts for nothing.
+  It joins no batches, and keeps nothing for a left file.
 
 These are about runs that finish. It isn't proved that the program never panics.
 
 ## What's checked as it runs
 
-- No line is in two batches. If one were, the program would panic, and print no report.
+- No line is in two batches, so the total counts each line once. If one were, the program would
+  panic, and print no report.
 - It only reads the folder and the answers. The limits in package.stet enforce that, and put Python
   in a sandbox.
 
