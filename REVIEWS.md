@@ -131,3 +131,155 @@ These follow README.md, NOTES.md or the ticket. I tried each, and each could hur
 - **The other gaps in README.md raise no doubt either.** A batch changed what the program did for a
   module renamed in `sys.modules`, a mixin that a function returns, a built-in's `__subclasses__()`,
   an unused `ORDER = a >> b`, and a `class` in a `try`. `'shop:*'` calls the public `shop.till.pay` dead.
+
+## 2027-01-06, a second review, at 1b2cc4e
+
+I looked where the first review didn't, and don't repeat its findings. I swept about 50 more small
+projects, deleted each batch, and had Python run what was left. These found nothing wrong:
+
+- 27 short programs, each with a copy of a real library such as Flask, libcst or SymPy. Eight had
+  batches, and did the same with all of them deleted. In the other 19, nothing was known to be dead.
+- `PYTHONPATH=.` in a project that has its own ast.py and sitecustomize.py. Neither was run.
+- Computed imports below a folder with `[`, `*`, `?` or `\` in its name, and pasting places that have
+  Unicode spaces from `--doubts` into an answer.
+- A 200,000-line table, strings of several megabytes, a list that names 6,000 scripts, and a package
+  with 600 star imports. Each took under 20 s.
+
+### Bugs, worst first
+
+The command is `sweep . main.py` unless more is given. In all but 5 and 7, the project runs, the sweep
+exits with 0, and a batch would break the project or change what it does, against rule 6.
+
+**1. A class is called dead, though its base has a metaclass from `six.add_metaclass`.**
+
+```python
+import six
+FORMATS = {}
+class Registry(type):
+    def __init__(cls, name, bases, body): FORMATS[name] = cls
+@six.add_metaclass(Registry)
+class Format(object): pass
+class Csv(Format):
+    def dump(self): print("csv")
+FORMATS["Csv"]().dump()
+```
+
+NOTES.md makes a class uncertain if its base has a metaclass, and `Csv` is so with `six.with_metaclass`.
+Old projects use both. Here `Csv` is dead, and without it there's a KeyError. A subclass is also called
+dead where a decorator of the project's own gives the base an `__init_subclass__`.
+
+**2. `'shop:*'` calls the methods of a public class dead.** shop/pure.py has a class `PyParser` with a
+method `parse`. The command is `sweep . 'shop:*'`, and `shop/__init__.py` is:
+
+```python
+from . import pure
+try:
+    from _speedups import Parser
+except ImportError:
+    Parser = pure.PyParser
+def version(): return 1
+```
+
+That entry point keeps every name that shop defines, and the methods of its classes. So nothing should
+be dead, and `parse` is kept if the `try` is an `if`. But `PyParser.parse` is dead, and without it
+`shop.Parser().parse()` fails. To name `shop:Parser` is refused: it "matches no definition".
+`Client.fetch` is likewise dead where shop has `__all__ = ["Client"]`, and a module `__getattr__` that
+does `from .client import Client` and returns it.
+
+**3. A string that names a definition raises no doubt if it's put together, or has more in it.**
+main.py is `import logs`, and logs.py is:
+
+```python
+import logging.config
+class Loud(logging.Formatter): pass
+logging.config.dictConfig({"version": 1, "formatters": {"f": {"()": f"{__name__}.Loud"}}})
+```
+
+`Loud` should be uncertain, as it is with `"logs.Loud"`. It's called dead, and `--doubts` says "Nothing
+to answer." Without it, the program stops with "Unable to configure formatter". Likewise:
+
+- With `M = "shop"` and `mock.patch(f"{M}.fetch")`, all of shop.py is dead.
+- In `sweep . setup.py`, with `"console_scripts": ["shop = shop.cli:main"]`, the whole package is dead.
+
+**4. A computed import from a linked folder isn't refused, though it names the folder.** `plugins` is a
+link to `ext`, which is beside it and has a.py. main.py has `name = "a"` and
+`import_module(f"plugins.{name}")`.
+
+The sweep should exit with 2, as it does for `import_module("plugins.a")`. README.md lets off only "an
+import that doesn't name the folder". But ext/a.py is dead, against rule 2, and `plugins` is listed as
+"not reached". If the link leads out of the project, then what only the plugins use is dead.
+
+**5. A script that keeps assigning to one name takes gigabytes.** main.py has `import pandas` and
+`df = pandas.read_csv('a')`, and then N lines such as `df = df[df.c1 > 0].copy()`, as an exported
+notebook or a generated script may.
+
+| N | Time | Memory |
+|-|-|-|
+| 2,000 | 3 s | 0.9 GB |
+| 4,000 | 10 s | 3.6 GB |
+| 6,000 | 21 s | 8 GB |
+
+README.md gives 10,000 to 20,000 lines a second, and warns only of "a gigabyte" with hundreds of
+modules. With a new name on each line, 6,000 take 1.3 s and 19 MB. A left file that nothing reaches is
+no better: 4,000 such lines took 6 GB.
+
+**6. An unrelated `__main__.py` hides a lookup in the running script.**
+
+| File | Code |
+|-|-|
+| main.py | `import cli`, `def cmd_a(): print(1)`, `cli.go("a")` |
+| cli.py | `import __main__`, `def go(n): getattr(__main__, "cmd_" + n)()` |
+| `__main__.py` | `print(0)` |
+
+`cmd_a` should be uncertain (rule 2), as it is without the third file. It's called dead.
+
+**7. Three projects that run are refused,** with exit code 2 and "may run, but can't be read". Each
+should get a report, since all of its code is there to be read.
+
+- `data` is a link to `../disk`, which has only data.csv. main.py opens
+  `os.path.join("data", "data.csv")`. With `"data/data.csv"`, the sweep isn't refused.
+- `config` is a link to the plain file `../x.conf`, and main.py imports the config.py beside it.
+- main.py imports u.py, which has the Latin-1 byte E9 in a comment and no coding line. Python 3.11
+  imports that, though it wouldn't run it as a script.
+
+The first two also tell the user to edit package.stet or use `Path.any_links`, which is advice for the
+sweeper's programmer. That's printed even when the sweep isn't refused.
+
+**8. A script with a space in its name is called dead.** main.py has
+`subprocess.run([sys.executable, "make report.py"], check=True)`. By NOTES.md, a string that ends in
+NAME.py makes that file uncertain, and `make_report.py` is kept. All of `make report.py` is dead.
+
+**9. Seven rare ones.** What each says is dead should be uncertain or live.
+
+- A function has `class A(six.with_metaclass(abc.ABCMeta, M, cmd.Cmd)): pass`, and calls
+  `A().onecmd("x")`. `M.do_x` is dead. So is a method of `M` that a library's decorator calls, where a
+  function has `@lib.register` on `class A(M)`.
+- Nothing mentions `class Unit(Enum)`, whose `__init__` puts each member in a dict that's in use. `Unit`
+  is dead, and without it the dict is empty.
+- Live code picks from `P.__subclasses__()` by `not inspect.isabstract(c)`. The one abstract method of
+  `Mid(P)` is never called, and is dead. Without it, `Mid` is picked too.
+- After `Q = dataclass(P)`, the code calls `P(1)`. `Q` is dead, and without it there's a TypeError.
+- u.py has `calc = eval`, and main.py imports that and calls `calc("f()")`. Its `f` is dead.
+- main.py has `setattr(app, n, Fake())` with `n = "db"`, and the answer `main.py finds db.py`.
+  `Fake.save` is dead, though app.py's `db.save()` calls it.
+- A property with a Hindi name is dead, though `"{0.नाम}".format(A())` uses it.
+
+### For the owner to decide
+
+These follow README.md or `--help`. I tried each, and each could hurt a user.
+
+- **A second `--answers` silently replaces the first.** a.txt has `main.py finds main:a`, and b.txt has
+  `main.py finds main:b`. With `--answers a.txt --answers b.txt`, `a` is dead. Should that be refused?
+- **`'tests/**/*.py:test*'` misses the tests at the top of tests/.** It matches tests/u/test_b.py, so
+  it isn't refused, and all of tests/test_a.py is dead. In a .gitignore pattern, `**/` would match both.
+- **A refusal's advice can kill live code.** settings.py is a link to settings_prod.py beside it, and
+  main.py imports `settings`. The sweep says "Mend it, or --exclude it". With `--exclude settings.py`,
+  all of settings_prod.py is dead.
+- **Nothing warns when live code imports what's excluded.** README.md's example of `build/` matches
+  shop/build/ too. main.py imports that, and what only it uses is dead.
+- **A script that's run by a computed name is dead,** as with
+  `subprocess.run([sys.executable, f"jobs/{n}_job.py"])`, though a name that's written out keeps it.
+- **An answer of `finds conf.py` for an `exec` loses what conf.py takes from its caller.** conf.py is
+  `setup()`, which main.py defines. `setup` is dead.
+- **Rule 9 lets a batch break an import.** An unused `OLD = A.__dict__[N]`, with `N = "go"`, is dead but
+  still runs. `A.go` is in a batch of its own, and deleting just that one gives a KeyError.
