@@ -1,16 +1,5 @@
 # Notes
 
-## Open questions
-- **What becomes of my dead code if a left file needs it?** Say that a left file has
-  `from util import tidy`, and nothing uses `tidy`. Just to hide the left file's rows would have me
-  delete `tidy` and break that import, against rule 6. So whatever a left file imports by name or
-  mentions, even in its dead code, is in no batch. Here it's listed as uncertain, with the left code as
-  its reason. It could go unlisted instead, but then it would look live.
-- **Should `--doubts` list the lookups in a left file's dead code?** Here it doesn't, since it has to
-  print what it would without `--leave`. But left code needs all that such a lookup may find, unless
-  its name is wholly unknown, so those rows can outlast rule 11's answers. Their reason is the left
-  code, and an answer for that place frees them.
-
 ## Rules that must always hold
 1. Nothing that live code mentions is called dead.
 2. Nothing that a computed lookup might find is called dead. One that I've answered finds just what I
@@ -30,9 +19,14 @@
 10. Whatever is live without answers is live with them, and so is all that an answered lookup in live
     code finds.
 11. If I answer each place that `--doubts` lists with `finds nothing`, no lookup leaves anything
-    uncertain.
+    uncertain, apart from one in a left file's dead code (rule 15).
 12. No batch asks me to change a left file.
 13. Nothing is called dead with `--leave` that isn't called dead without it.
+14. Whatever a left file imports by name or mentions, even in its dead code, is in no batch. If nothing
+    else reaches it, it's listed as uncertain, with the left code as its reason.
+15. `--doubts` prints what it would without `--leave`, so it lists no lookup in a left file's dead code.
+    What such a lookup may find is needed by left code, unless its name is wholly unknown. An answer
+    for that place frees it.
 
 ## Other rules
 - The files are those that end in .py, and those with no extension whose #! line names python. Hidden

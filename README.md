@@ -223,7 +223,8 @@ These are about runs that finish. It isn't proved that the program never panics.
 - That your code is never run.
 - Finding the lookups with their places and lines, reading the answers, and what a place covers.
 - That an answer adds no more than a mention of its targets would, and that no lookup leaves anything
-  uncertain once each listed place is answered with `finds nothing`.
+  uncertain once each listed place is answered with `finds nothing`. The exception is a lookup in a
+  left file's dead code, which isn't listed, but can be answered too.
 
 The tests compare batches with plain models. They delete each batch, with its imports, from random
 projects and from odd ones, and have Python show that what's left still does the same. The odd ones

@@ -745,3 +745,18 @@ test "a dead file that has to stay has its imports listed" with scenarios {
       """
   })
 }
+
+test "a lookup in a left file's dead code isn't listed, but can be answered" with scenarios {
+  scenarios.run(main, autostart: false, () => {
+    write_file("proj/app.py", "import gen\n")
+    write_file("proj/gen.py", "import util\ndef load(name): getattr(util, name)\n")
+    write_file("proj/util.py", "def tidy(): pass\n")
+    expect report_of("proj app.py --leave gen.py --doubts") == "Nothing to answer.\n"
+    expect report_of("proj app.py --leave gen.py")
+      .contains("util.py:1  function tidy  needed by left code at gen.py:2")
+
+    write_file("answers.txt", "gen:load finds nothing")
+    expect report_of("proj app.py --leave gen.py --answers answers.txt")
+      .starts_with("Batch 1: 1 line\n  util.py:1  function tidy\n")
+  })
+}
