@@ -760,3 +760,93 @@ test "a lookup in a left file's dead code isn't listed, but can be answered" wit
       .starts_with("Batch 1: 1 line\n  util.py:1  function tidy\n")
   })
 }
+
+test "a string may name a class by __main__ or __name__" with scenarios {
+  scenarios.run(main, autostart: false, () => {
+    write_file(
+      "proj/main.py",
+      """
+        import logging.config
+        import logs
+        class Loud(logging.Formatter): pass
+        class Quiet(logging.Formatter): pass
+        logging.config.dictConfig(\{"version": 1, "formatters": \{"f": \{"()": "__main__.Loud"}}})
+        """,
+    )
+    write_file(
+      "proj/logs.py",
+      """
+        import logging.config
+        class Plain(logging.Formatter): pass
+        logging.config.dictConfig(\{"version": 1, "formatters": \{"f": \{"()": f"\{__name__}.Plain"}}})
+        """,
+    )
+    expect report_of("proj main.py") == """
+      Batch 1: 1 line
+        main.py:4  class Quiet
+
+      Uncertain, and so in no batch:
+        logs.py:2  class Plain  name in a string at logs.py:3
+        main.py:3  class Loud   name in a string at main.py:5
+
+      1 dead in 1 batch, 1 line to remove. 2 uncertain.
+
+      """
+  })
+}
+
+test "a string may be one of setup.py's entry points" with scenarios {
+  scenarios.run(main, autostart: false, () => {
+    write_file(
+      "proj/setup.py",
+      """
+        from setuptools import setup
+        setup(entry_points=\{"console_scripts": ["shop = shop.cli:main"]})
+        """,
+    )
+    write_file("proj/shop/__init__.py", "")
+    write_file("proj/shop/cli.py", "def main(): print(1)\ndef spare(): pass\n")
+    expect report_of("proj setup.py") == """
+      Batch 1: 1 line
+        shop/cli.py:2  function spare
+
+      Uncertain, and so in no batch:
+        shop/__init__.py  whole file     name in a string at setup.py:2
+        shop/cli.py       whole file     name in a string at setup.py:2
+        shop/cli.py:1     function main  name in a string at setup.py:2
+
+      1 dead in 1 batch, 1 line to remove. 3 uncertain.
+
+      """
+  })
+}
+
+test "a string may begin with ext://, or with one of its file's constants" with scenarios {
+  scenarios.run(main, autostart: false, () => {
+    write_file(
+      "proj/main.py",
+      """
+        import logging.config
+        from unittest import mock
+        M = "shop"
+        logging.config.dictConfig(\{"version": 1, "root": \{"level": "ext://settings.LEVEL"}})
+        with mock.patch(f"\{M}.fetch"): print(M)
+        """,
+    )
+    write_file("proj/settings.py", "LEVEL = \"INFO\"\n")
+    write_file("proj/shop.py", "def fetch(): pass\ndef spare(): pass\n")
+    expect report_of("proj main.py") == """
+      Batch 1: 1 line
+        shop.py:2  function spare
+
+      Uncertain, and so in no batch:
+        settings.py    whole file      name in a string at main.py:4
+        settings.py:1  constant LEVEL  name in a string at main.py:4
+        shop.py        whole file      name in a string at main.py:5
+        shop.py:1      function fetch  name in a string at main.py:5
+
+      1 dead in 1 batch, 1 line to remove. 4 uncertain.
+
+      """
+  })
+}
