@@ -75,6 +75,9 @@
   So an entry point that names a constant keeps the methods of the classes that it may stand for, and
   one such as `Test*.test_*` matches inherited methods too.
 - If a function or `type()` makes a class with several bases, that's a lookup by a wholly unknown name.
+- A string is read as setup.py's entry points if each of its lines is one, or is blank, a comment or a
+  heading in brackets. What follows the `=` needs a dot or a colon.
+- If a constant is set to several strings, one that's put together from it may have any of them.
 - A string that ends in NAME.py or NAME/__init__.py makes each module of that name uncertain at least.
 - Batches with the same number of lines are in the folder's order. So are a batch's rows, and then
   they go by line, and from left to right. An import's row has the line where the name stands.

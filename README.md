@@ -145,6 +145,12 @@ Something is uncertain, and in no batch, if it may be used without a plain menti
 call that's made on import, or a base class from a library. Each comes with a line that raised the
 doubt. A live `exec` can leave a whole project uncertain.
 
+Such a string may also be `"ext://settings.LEVEL"`, or `"shop = shop.cli:main"` as in setup.py. In
+`"__main__.Loud"`, the module may be any of your files that has run. A string that's put together is
+worked out only if `+` or an f-string joins written-out text to one name, as in `f"{__name__}.Loud"`
+or `M + ".fetch"`. That name has to be `__name__`, `__package__`, or a constant that the same file
+sets to a written-out string. Any other way, such as `%`, `format` or `join`, is unseen.
+
 The strings that are written out in `__all__` are mentions. Where it's set or extended from anything
 but those and other modules' `__all__`, as in `__all__ = NAMES + ["close"]`, the value isn't worked
 out. That's a computed lookup of any name that the file defines or imports, so none of them is called

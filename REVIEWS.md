@@ -1,5 +1,7 @@
 # Reviews
 
+A finding is taken out once it's mended, and the others keep their numbers.
+
 ## 2027-01-06, at 7225235
 
 I swept about 60 small projects, deleted each batch, and had Python run what was left. That found the
@@ -16,20 +18,6 @@ bugs below. These found nothing wrong:
 
 The command is `sweep . main.py` unless more is given, and each exits with 0. In all but 5, the
 project runs, and the batch would break it or change what it does, against rule 6.
-
-**1. A string that names something in `__main__` raises no doubt.**
-
-```python
-import logging.config
-class Loud(logging.Formatter):
-    def format(self, record): return record.msg.upper()
-logging.config.dictConfig({"version": 1, "formatters": {"f": {"()": "__main__.Loud"}}})
-```
-
-`Loud` should be uncertain, as README.md says of a string such as `"shop.cli:main"`. This is the usual
-way for a script to name its own class. It's called dead, and without it the script stops with
-"Unable to configure formatter". The same goes for `mock.patch("__main__.fetch")` and
-`pkgutil.resolve_name("__main__:go")`, though `"main.fetch"` does raise a doubt.
 
 **2. A relative import misses the other half of a namespace package.** There's no `__init__.py`.
 
@@ -125,9 +113,8 @@ These follow README.md, NOTES.md or the ticket. I tried each, and each could hur
   goes on to `print(PORT)`. It takes `conf.py:*`.
 - **Standard libraries find things unseen.** All of these are called dead: `setUpModule` under
   `unittest.main()`, a helper that only a doctest or a `timeit` string calls, `step` and `finalize` of
-  an SQLite aggregate, what logging's `"ext://settings.LEVEL"` names, a subpackage that
-  `pkgutil.walk_packages` imports, and the empty `assets/__init__.py` without which
-  `pkgutil.get_data("assets", "a.txt")` returns None.
+  an SQLite aggregate, a subpackage that `pkgutil.walk_packages` imports, and the empty
+  `assets/__init__.py` without which `pkgutil.get_data("assets", "a.txt")` returns None.
 - **The other gaps in README.md raise no doubt either.** A batch changed what the program did for a
   module renamed in `sys.modules`, a mixin that a function returns, a built-in's `__subclasses__()`,
   an unused `ORDER = a >> b`, and a `class` in a `try`. `'shop:*'` calls the public `shop.till.pay` dead.
@@ -185,21 +172,6 @@ be dead, and `parse` is kept if the `try` is an `if`. But `PyParser.parse` is de
 `shop.Parser().parse()` fails. To name `shop:Parser` is refused: it "matches no definition".
 `Client.fetch` is likewise dead where shop has `__all__ = ["Client"]`, and a module `__getattr__` that
 does `from .client import Client` and returns it.
-
-**3. A string that names a definition raises no doubt if it's put together, or has more in it.**
-main.py is `import logs`, and logs.py is:
-
-```python
-import logging.config
-class Loud(logging.Formatter): pass
-logging.config.dictConfig({"version": 1, "formatters": {"f": {"()": f"{__name__}.Loud"}}})
-```
-
-`Loud` should be uncertain, as it is with `"logs.Loud"`. It's called dead, and `--doubts` says "Nothing
-to answer." Without it, the program stops with "Unable to configure formatter". Likewise:
-
-- With `M = "shop"` and `mock.patch(f"{M}.fetch")`, all of shop.py is dead.
-- In `sweep . setup.py`, with `"console_scripts": ["shop = shop.cli:main"]`, the whole package is dead.
 
 **4. A computed import from a linked folder isn't refused, though it names the folder.** `plugins` is a
 link to `ext`, which is beside it and has a.py. main.py has `name = "a"` and

@@ -44,6 +44,8 @@ pub type Fact =
   | member_like(Size, Pattern)  // Each of the module's names that matches is mentioned.
   | module_like(Pattern)  // Each module whose full name matches is passed around.
   | running_module  // Each module whose code has run is passed around.
+  | quoted_in_main(List<Text>)  // A string such as "__main__.Loud" names these attributes.
+  | quoted_in(Size, List<Text>)  // That's so, and this module has run, so it may be `__main__`.
   | subclasses_listed  // Some `x.__subclasses__` is mentioned.
   | subclasses_of(Size)  // That's so, and this class is alive.
   | answered(Size)  // Some lookup runs that the answer at this position covers.
@@ -410,6 +412,7 @@ const any_lookup: List<outline.Use> = [
 fn Web.link_mention(edit self, project: Project, place: Size, from: Size, mention: Mention) {
   file = project.items[from].file
   computed = Doubt { reason: :computed_lookup, file, line: mention.line }
+  quoted = Doubt { ..computed, reason: :quoted }
   match mention.use {
     :value(reference) => {
       found = project.resolve(file, reference)
@@ -463,8 +466,19 @@ fn Web.link_mention(edit self, project: Project, place: Size, from: Size, mentio
       guess = @guess_at_lookup(place, from, Doubt { ..computed, reason: :computed_import })
       @link(guess, @node(:module_like(start + pattern)))
     }
-    :quoted(parts) =>
-      @link_quoted(project, from, parts, Doubt { reason: :quoted, file, line: mention.line })
+    :quoted(parts) => {
+      meanings = project.modules_named(parts[0]).map(module => Meaning.module(module))
+      if not meanings.is_empty() {
+        named = project.take_attributes(Resolution { meanings }, parts[1..])
+        @link_quoted(project, @guess(from, quoted), named)
+      }
+
+      if parts is ["__main__", _, ..] {
+        @link(@guess(from, quoted), @node(:quoted_in_main(parts[1..])))
+      }
+    }
+    :quoted_own(reference) =>
+      @link_quoted(project, @guess(from, quoted), project.resolve(file, reference))
     :exported(export) => @link_export(project, place, from, export, mention.line)
     :running_module => {
       guess = @guess_at_lookup(place, from, computed)
@@ -516,15 +530,22 @@ fn Web.link_loading(edit self, project: Project, from: Size, target: Import) -> 
 }
 
 // A library may be handed such a string, and then use what it names in any way.
-fn Web.link_quoted(edit self, project: Project, from: Size, parts: [Text], doubt: Doubt) {
-  meanings = project.modules_named(parts[0]).map(module => Meaning.module(module))
-  if meanings.is_empty() { return }
-
-  named = project.take_attributes(Resolution { meanings }, parts[1..])
-  guess = @guess(from, doubt)
-  @link_member(guess, named)
+fn Web.link_quoted(edit self, project: Project, from: Size, named: Resolution) {
+  @link_member(from, named)
   for meaning in named.meanings {
-    if meaning is :item(item) and project.may_be_class(item) { @link(guess, @node(:exposed(item))) }
+    if meaning is :item(item) and project.may_be_class(item) { @link(from, @node(:exposed(item))) }
+  }
+}
+
+// Any file that has run may be `__main__`, if it has the name that's taken from that.
+fn Web.link_quoted_in_main(edit self, project: Project, from: Size, names: [Text]) {
+  for file in project.files {
+    if project.member(file.module, names[0]).is_empty() { continue }
+
+    to = @node(:quoted_in(file.module, copy names))
+    @links.push(Link { from, given: file.item, to })
+    start = Resolution { meanings: [:module(file.module)] }
+    @link_quoted(project, to, project.take_attributes(start, names))
   }
 }
 
@@ -550,6 +571,8 @@ fn Web.link_patterns(edit self, project: Project) {
       }
     } else if fact is :exported(module, name) {
       @link_value(from, Resolution { meanings: project.member(module, name) })
+    } else if fact is :quoted_in_main(names) {
+      @link_quoted_in_main(project, from, names)
     } else if fact is :module_like(pattern) {
       for at, module in project.modules {
         if module.full_names.any(name => glob.matches_wildcard(pattern, name)) {

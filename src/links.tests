@@ -228,6 +228,57 @@ test "what a dotted string names is uncertain" {
   expect uncertain_in("{visitor}\nprint('on_top', 'example.com')") == ""
 }
 
+test "each spelling of such a string raises the same doubt as the plain one" {
+  name = each("on_top", "Unused", "Visitor.other")
+  code = each(
+    "'__main__.NAME'",
+    "'__main__:NAME'",
+    "f'\{__name__}.NAME'",
+    "__name__ + '.' + 'NAME'",
+    "f'\{M}:NAME'",
+    "x + [M + '.NAME']",
+    "f'\{M}.NAME' + x",
+    "'ext://main.NAME'",
+    "'a tool = main : NAME [b, c]'",
+    "'a=main.NAME'",
+  )
+  constant = each(
+    "M = 'main'",
+    "N, M = 'a', 'main'\nN",
+    "if x: M = 'main'\nelse: M = 'other'",
+    "try: M = x\nexcept E: M = 'main'",
+  )
+  start = "{visitor}\n{constant}\nM"
+  spelled = "{start}\n{code.replace("NAME", name)}"
+  plain = "{start}\n'main.{name}'"
+  expect uncertain_in(spelled) == uncertain_in(plain) and dead_in(spelled) == dead_in(plain)
+}
+
+test "__main__ in a string is any file that has run, and __name__ only the string's own" {
+  start = "import a, b\n{f_and_g}\nclass A:\n  def f(self): pass\nA"
+  (code, expected) = each(("'__main__.f'", "f a.py:f c.py:g"), ("f'\{__name__}.f'", "a.py:f"))
+  expect uncertain([
+    ("main.py", start),
+    ("a.py", "{f_and_g}\n{code}"),
+    ("b.py", "from c import g as f"),
+    ("c.py", "def g(): pass"),
+    ("old.py", f_and_g),
+  ]) == expected
+}
+
+test "a string that names nothing, or is only in dead code, raises no doubt" {
+  code = each(
+    "'__name__.f'",
+    "'See a = main:f for more.'",
+    "'Usage:\\n a = main:f'",
+    "'a == main.f'",
+    "M * '.f'",
+    "(lambda M: M + '.f')",
+    "def h(): return '__main__.f', M + '.f', __name__ + '.f'",
+  )
+  expect uncertain_in("{f_and_g}\nM = 'main'\n{code}") == ""
+}
+
 test "a project's own `modules` isn't mistaken for that of sys" {
   files = [
     ("main.py", "from . import modules\nmodules.get('x')"),
@@ -806,6 +857,7 @@ test "other doubts and written-out names aren't lookups" {
     "getattr(x, 'f')",
     "import_module('tool')",
     "patch('tool.f')",
+    "M = 'tool'\npatch('__main__.M', M + '.f', f'\{__name__}.M', 'a = tool:f', 'ext://tool.f')",
     "@register\nclass A(Model):\n  def write(self): A.__subclasses__()",
     "import tool\n__all__ = ['f'] + tool.__all__",
   )

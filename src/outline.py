@@ -577,6 +577,51 @@ def format_fields(text):
             yield names
 
 
+def quoted_names(text):
+    """Returns the parts of each name that a string may give a library, as "shop.cli:main" does."""
+    if found := re.fullmatch(r"(\w+(?:[.:]\w+)+)|ext://(\w+(?:\.\w+)*)", text):
+        return [re.split("[.:]", found[1] or found[2])]
+
+    # In setup.py it's "shop = shop.cli:main [extra]", or lines of those under headings in brackets.
+    names = []
+    for line in map(str.strip, text.splitlines() if "=" in text else []):
+        if found := re.fullmatch(r"[^=]*=\s*(\w+(?:\s*[.:]\s*\w+)+)\s*(\[.*\])?", line):
+            names.append(re.findall(r"\w+", found[1]))
+        elif line and not line.startswith(("[", "#")):
+            return []
+    return names
+
+
+def string_constants(tree):
+    """Returns the written-out strings that a file's top-level code assigns to each name."""
+    strings = defaultdict(set)
+    pairs = [(target, node.value) for node, _ in statements(tree.body) for target in targets_of(node)]
+    for target, value in pairs:
+        if isinstance(target, ast.Name) and is_string(value):
+            strings[target.id].add(value.value)
+        elif isinstance(target, (ast.List, ast.Tuple)) and isinstance(value, (ast.List, ast.Tuple)):
+            pairs.extend(zip(target.elts, value.elts))
+    return strings
+
+
+def terms_of(expression):
+    """Yields `a`, `b` and `c` for `a + b + c`."""
+    stack = [expression]
+    while stack:
+        node = stack.pop()
+        if isinstance(node, ast.BinOp) and isinstance(node.op, ast.Add):
+            stack += node.right, node.left
+        else:
+            yield node
+
+
+def pieces_of(expression):
+    """Yields the expressions that `+` and f-strings join into one string."""
+    for term in terms_of(expression):
+        for piece in term.values if isinstance(term, ast.JoinedStr) else [term]:
+            yield piece.value if isinstance(piece, ast.FormattedValue) else piece
+
+
 def own_module(node):
     """Returns the module that `__name__` or `__package__` names, or None for any other expression."""
     return {"__name__": THIS_MODULE, "__package__": THIS_PACKAGE}.get(node.id) if isinstance(node, ast.Name) else None
@@ -615,6 +660,10 @@ class LookupReader(MentionReader):
 
     # A function or a frame may keep its module's names in one of these.
     MODULE_DICTS = {"__globals__", "f_globals", "f_locals"}
+
+    def read(self, tree):
+        self.strings = string_constants(tree)
+        super().read(tree)
 
     def function_name(self, node, place):
         name = last_name(node)
@@ -711,8 +760,39 @@ class LookupReader(MentionReader):
                 self.mention_values([Reference(Root.unknown, names)], node, place)
             if script := re.search(r"([\w-]+)(/__init__)?\.py\Z", node.value[-256:]):
                 self.import_like(script[1], node, place)
-            elif re.fullmatch(r"\w+([.:]\w+)+", node.value):
-                self.mention(Use.quoted(re.split("[.:]", node.value)), node, place)
+            else:
+                for parts in quoted_names(node.value):
+                    self.mention(Use.quoted(parts), node, place)
+
+    def visit_JoinedStr(self, node, place):
+        self.read_joined(node, place)
+        self.visit_children(node, place)
+
+    def visit_BinOp(self, node, place):
+        if isinstance(node.op, ast.Add):
+            self.read_joined(node, place)
+            self.queue(terms_of(node), place)
+        else:
+            self.visit_children(node, place)
+
+    def read_joined(self, node, place):
+        """Works out a string that's written out but for one name, which is a constant or a module's own."""
+        pieces = list(pieces_of(node))
+        unwritten = [piece for piece in pieces if not is_string(piece)]
+        if len(unwritten) != 1 or not isinstance(name := unwritten[0], ast.Name):
+            return
+
+        own = own_module(name)
+        if not own and Reference(Root.global_(name.id), []) not in place.scope.look_up(name.id):
+            return
+
+        for value in [name.id] if own else sorted(self.strings[name.id]):
+            for parts in quoted_names("".join(value if piece is name else piece.value for piece in pieces)):
+                is_own = own and parts[0] == name.id
+                use = Use.quoted_own(Reference(own.root, parts[1:])) if is_own else Use.quoted(parts)
+
+                # It goes first, so that a lookup that's given the string is still the reason for its doubt.
+                place.definition.mentions.insert(0, Mention(use, node.lineno, place.is_setup))
 
     def visit_Import(self, node, place):
         super().visit_Import(node, place)

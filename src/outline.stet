@@ -47,6 +47,7 @@ pub type Use =
   | lookup(Reference, Pattern)  // One of its attributes is looked up by a computed name.
   | computed_import(Pattern)  // It's relative to the file's folder if it begins with a dot.
   | quoted(List<Text>)  // A string such as "shop.cli:main", which may be a name for something.
+  | quoted_own(Reference)  // The same, where `__name__` or `__package__` gives the module.
   | exported(Export)
   | running_module  // It gets hold of some module that has run, as `import __main__` does.
 

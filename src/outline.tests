@@ -89,6 +89,7 @@ fn mentions(source: Str) -> Text {
     :lookup(holder, pattern) => "{show_reference(holder)}[{pattern}]"
     :computed_import(pattern) => "import[{pattern}]"
     :quoted(parts) => "'{parts.join(".")}'"
+    :quoted_own(reference) => "'{show_reference(reference)}'"
     :exported(:written(name)) => name
     :exported(:all_of(holder)) => "{show_reference(holder)}[__all__]"
     :exported(:computed) => "here[*]"

@@ -46,6 +46,11 @@ test "the doubt about __all__ is at its statement's first line" {
     .contains("a.py:1  constant A  computed lookup at a.py:2\n")
 }
 
+test "a computed import is still the reason, though its string names the module too" {
+  files = [("p/__init__.py", "import_module(__name__ + '.a')"), ("p/a.py", "")]
+  expect report_on(files, ["p"]).contains("p/a.py  whole file  computed import at p/__init__.py:1")
+}
+
 test "a method whose name is mentioned has the doubt of its class" {
   expect report_on([("a.py", "class A:\n  def b(self): pass\nx.b\nglobals()[y]")], ["a"])
     .contains("a.py:2    method A.b  computed lookup at a.py:4\n")
