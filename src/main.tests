@@ -850,3 +850,65 @@ test "a string may begin with ext://, or with one of its file's constants" with 
       """
   })
 }
+
+test "a library's class keeps its methods if its name is assigned in a try" with scenarios {
+  scenarios.run(main, autostart: false, () => {
+    write_file(
+      "proj/shop/__init__.py",
+      """
+        from . import pure
+        try:
+            from _speedups import Parser
+        except ImportError:
+            Parser = pure.PyParser
+        def version(): return 1
+        """,
+    )
+    write_file(
+      "proj/shop/pure.py",
+      """
+        class PyParser:
+            def parse(self): pass
+        def spare(): pass
+        """,
+    )
+    expect report_of("proj shop:*") == """
+      Batch 1: 1 line
+        shop/pure.py:3  function spare
+
+      1 dead in 1 batch, 1 line to remove.
+
+      """
+    expect report_of("proj shop:Parser shop:version") == report_of("proj shop:*")
+  })
+}
+
+test "a library's class keeps its methods if the module's __getattr__ hands it out" with scenarios {
+  scenarios.run(main, autostart: false, () => {
+    write_file(
+      "proj/shop/__init__.py",
+      """
+        __all__ = ["Client"]
+        def __getattr__(name):
+            if name != "Client": raise AttributeError(name)
+            from .client import Client
+            return Client
+        """,
+    )
+    write_file(
+      "proj/shop/client.py",
+      """
+        class Client:
+            def fetch(self): pass
+        def spare(): pass
+        """,
+    )
+    expect report_of("proj shop:*") == """
+      Batch 1: 1 line
+        shop/client.py:3  function spare
+
+      1 dead in 1 batch, 1 line to remove.
+
+      """
+  })
+}
