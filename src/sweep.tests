@@ -332,6 +332,41 @@ test "an entry point keeps a class's methods by any name of the class" {
   expect ranked([("main.py", code)], [each("main:Till", "main:T*")]).is_empty()
 }
 
+test "a name that's assigned in a try keeps what it would in an if" {
+  assignment = each(
+    "A = lib.Till",
+    "A = B = lib.Till if x else lib.Box",
+    "A, B = lib.Till, 1",
+    "A: type = wrap(x.Key)",
+    "B = lib.Till\n  A = B",
+    "A = A or lib.Till",
+    "A = 1",
+  )
+  lib = """
+    class Base:
+        def lock(self): pass
+    class Till(Base):
+        def open(self): pass
+        def shut(self): pass
+    class Box:
+        def fill(self): pass
+        class Key:
+            def turn(self): pass
+    class Safe:
+        def hide(self): pass
+    Till, Box, Safe
+    """
+  entry = each("main:*", "main:A", "main:C", "main:D", "user:A", "main:[AD].*o*", "user:*.t*")
+  kept = ["if x:\n  {assignment}", "try:\n  {assignment}\nfinally: pass"].map(block => {
+    main = "import lib\n{block}\nC = A\nclass D(A): pass\nC, D"
+    files = [("main.py", main[..]), ("lib.py", lib), ("user.py", "from main import A")]
+    found = ranked(files, [entry, "user"]) catch entries.BadEntry(_) { return ["refused"] }
+    found.filter(batch => batch.contains("lib.py"))
+  })
+
+  expect kept[0] == kept[1]
+}
+
 test "an entry point may name the methods that a class inherits" {
   code = """
     class Checks:

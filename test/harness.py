@@ -10,6 +10,7 @@ import subprocess
 import sys
 import tempfile
 from concurrent.futures import ProcessPoolExecutor
+from functools import partial
 from pathlib import Path
 
 
@@ -66,11 +67,11 @@ def delete(files, items, imports):
     return {path: "\n".join(lines) + "\n" for path, lines in kept.items() if path not in gone}
 
 
-def fault_in(files):
+def fault_in(files, arguments):
     """Says what's wrong if the project can't do without some batch, or if `spare` isn't called dead."""
     with tempfile.TemporaryDirectory(dir=".") as folder, contextlib.chdir(folder):
         expected = run(files)
-        batches = sweep(files, "main.py")
+        batches = sweep(files, *arguments)
         for _, items, imports in batches:
             try:
                 is_same = run(delete(files, items, imports), stderr=subprocess.DEVNULL) == expected
@@ -78,13 +79,14 @@ def fault_in(files):
                 is_same = False
             if not is_same:
                 return f"{items} can't be deleted"
-    if not any(name == "spare" for _, items, _ in batches for _, _, _, name in items):
+    if not any(name and name.split(".")[-1] == "spare" for _, items, _ in batches for _, _, _, name in items):
         return "spare isn't called dead"
 
 
-def check_all(projects):
+def check_all(projects, arguments=("main.py",)):
     """Checks each project, given by its title. Each has a `spare`, so it's no answer to doubt everything."""
     with ProcessPoolExecutor(4) as pool:
-        faults = [f"{title}: {fault}" for title, fault in zip(projects, pool.map(fault_in, projects.values())) if fault]
+        found = pool.map(partial(fault_in, arguments=arguments), projects.values())
+        faults = [f"{title}: {fault}" for title, fault in zip(projects, found) if fault]
     if faults:
         sys.exit("\n".join([*faults, f"{len(faults)} of {len(projects)} projects failed"]))
