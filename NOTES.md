@@ -74,6 +74,10 @@
 - A base is followed through constants, conditions and a call's arguments, as in `mix(Base, Mixin)`.
   So an entry point that names a constant keeps the methods of the classes that it may stand for, and
   one such as `Test*.test_*` matches inherited methods too.
+- Any other name that top-level code sets with `=`, as in a `try`, a `with` or `A = 1; B = 2`, is followed
+  like a constant, and may be an entry point or a target. It's no place, since it's no definition.
+- An entry point or a target that matches a module's `__getattr__` keeps the methods of the classes that
+  it mentions, even if it's imported or assigned. A name that only it hands out matches no definition.
 - If a function or `type()` makes a class with several bases, that's a lookup by a wholly unknown name.
 - A string is read as setup.py's entry points if each of its lines is one, or is blank, a comment or a
   heading in brackets. What follows the `=` needs a dot or a colon.

@@ -64,7 +64,12 @@ number of these:
 | `'tests/*.py:[tT]est*'` | Whatever matches. A `*` matches slashes too |
 
 `'shop:*'` doesn't reach into the modules that shop imports whole, or keep the methods of an object
-that shop only makes or returns. Name those too, as in `'shop.till:*'` and `shop:Client`.
+that shop only makes or returns. If shop has a module `__getattr__`, it keeps the methods of each class
+which that function itself imports or mentions, but not of one that it gets from another function or
+by a computed name. Name those too, as in `'shop.till:*'` and `shop.client:Client`.
+
+A name that's assigned in a top-level `try`, as in `Parser = pure.PyParser`, keeps the same classes and
+methods as a constant would. The assignment itself is never listed.
 
 The exit code is 0 whether or not anything is dead, and 3 if output was lost. It's 2 if an entry
 point matches nothing, if an answer is refused, or if code that may run can't be read.
@@ -165,7 +170,8 @@ are unseen too, so a batch may not be safe to delete if you rely on one:
   as in `cProfile.run("main()")` or `python -m tool`.
 - A module that's imported under another name or replaced, by a change to `sys.modules` or `__path__`,
   or by a link to the folder that isn't in the path that you give.
-- A mixin that gets to a library's class by way of a function's result or a variable.
+- A mixin that gets to a library's class by way of a function's result, or of a variable that
+  top-level code doesn't set with `=`.
 - The `__subclasses__()` of a library's class.
 - What an operator, a property, a loop or a sort key does besides making a value. So an unused
   `ORDER = first >> second` is dead, whatever `>>` does, and so is one that uses up an iterator.

@@ -155,24 +155,6 @@ NOTES.md makes a class uncertain if its base has a metaclass, and `Csv` is so wi
 Old projects use both. Here `Csv` is dead, and without it there's a KeyError. A subclass is also called
 dead where a decorator of the project's own gives the base an `__init_subclass__`.
 
-**2. `'shop:*'` calls the methods of a public class dead.** shop/pure.py has a class `PyParser` with a
-method `parse`. The command is `sweep . 'shop:*'`, and `shop/__init__.py` is:
-
-```python
-from . import pure
-try:
-    from _speedups import Parser
-except ImportError:
-    Parser = pure.PyParser
-def version(): return 1
-```
-
-That entry point keeps every name that shop defines, and the methods of its classes. So nothing should
-be dead, and `parse` is kept if the `try` is an `if`. But `PyParser.parse` is dead, and without it
-`shop.Parser().parse()` fails. To name `shop:Parser` is refused: it "matches no definition".
-`Client.fetch` is likewise dead where shop has `__all__ = ["Client"]`, and a module `__getattr__` that
-does `from .client import Client` and returns it.
-
 **4. A computed import from a linked folder isn't refused, though it names the folder.** `plugins` is a
 link to `ext`, which is beside it and has a.py. main.py has `name = "a"` and
 `import_module(f"plugins.{name}")`.

@@ -208,6 +208,21 @@ test "whatever is live without answers is live with them" (program: Program) {
   expect live_in(project, []).all(label => with_answers.has(label))
 }
 
+test "a target keeps a class's methods by way of a try or a __getattr__, if its lookup is alive" {
+  (offer, target) = each(
+    ("try: B = A\nfinally: pass", "lib:B"),
+    ("try: B = A\nfinally: pass", "lib:B.run"),
+    ("def __getattr__(name): return A", "lib:*_*"),
+  )
+  (use, expected) = each(("load", "lib.py:A.run"), ("", ""))
+  project = project_of([
+    ("main.py", "import lib\ndef load(name): getattr(lib, name)\n{use}"),
+    ("lib.py", "class A:\n  def run(self): pass\n{offer}"),
+  ])
+  live = live_in(project, ["main:load finds {target}"])
+  expect live.filter(label => label.ends_with("run")).join("") == expected
+}
+
 test "each kind of lookup can be answered, and the mentions beside it stay" {
   code = """
     {lookup_imports}

@@ -41,10 +41,10 @@ fn ancestors(project: Project, class: Size) -> Set<Meaning> {
 
 // In `class Thread(Thread)`, the base must be some earlier Thread.
 fn known_bases(project: Project, class: Size) -> List<Meaning> {
-  project.bases(class).map(base => match base {
+  project.bases(:item(class)).map(base => match base {
     :item(item) if item != class and project.is_class(item) => base
     :outside(_) => base
-    :item(_) | :module(_) | :lookup(_) | :unknown => Meaning.unknown
+    :item(_) | :variable(_) | :module(_) | :lookup(_) | :unknown => Meaning.unknown
   })
 }
 
@@ -60,7 +60,7 @@ pub fn has_outside_base(project: Project, class: Size) -> Bool {
   ancestors(project, class).any(base => match base {
     :item(_) => false
     :outside(name) => not is_plain_base(project, name)
-    :module(_) | :lookup(_) | :unknown => true
+    :variable(_) | :module(_) | :lookup(_) | :unknown => true
   })
 }
 
@@ -84,7 +84,7 @@ pub fn may_be_registered(project: Project, class: Size) -> Bool {
   ancestors(project, class).any(base => match base {
     :item(item) => defines(project, item, "__init_subclass__")
     :outside(name) => not project.is_standard(name) or name.starts_with("unittest.")
-    :module(_) | :lookup(_) | :unknown => true
+    :variable(_) | :module(_) | :lookup(_) | :unknown => true
   })
 }
 

@@ -3,11 +3,12 @@
 import glob
 import graph
 import ./outline { Definition }
-import ./project { Project }
+import ./project { Meaning, Project }
 
 pub data Entry {
-  holders: List<Size>,  // The files that are run, and the classes that inherit what's named.
-  named: List<Size>,    // The definitions that are used from outside.
+  holders: List<Size>,         // The files that are run, and the classes that inherit what's named.
+  named: List<Size>,           // The definitions that are used from outside.
+  variables: List<Size> = [],  // The variables that are, such as a name that's assigned in a `try`.
 }
 
 // An entry point that matches nothing is refused, since a typing mistake would kill live code.
@@ -47,7 +48,7 @@ fn find_matches(project: Project, entry: Str) -> Entry {
       found.add_named(project, project.files[file].module, pattern)
     }
 
-    if found.named.is_empty() { fail BadEntry.no_such_name(entry) }
+    if found.named.is_empty() and found.variables.is_empty() { fail BadEntry.no_such_name(entry) }
   }
 
   found
@@ -139,35 +140,28 @@ fn files_of_module(project: Project, name: Str, is_run: Bool) -> List<Size> {
 // `pattern` is such as main, Till.open or test_*. The module may have imported what it names.
 fn Entry.add_named(edit self, project: Project, module: Size, pattern: Str) {
   parts = pattern.split('.').list()
-  var found = List<Size>()
+  var found = List<Meaning>()
   for name in project.names_in(module) {
-    if not matches(parts[0], name) { continue }
-    for meaning in project.member(module, name) {
-      if meaning is :item(item) { found.push(item) }
-    }
+    if matches(parts[0], name) { found.append(project.member(module, name)) }
   }
 
   for part in parts[1..] {
     for class in replace(edit found, []) {
-      members = all_members(project, class).filter(member => {
+      members = project.lineage(class).flat_map(at => project.items[at].members).filter(member => {
         project.items[member].definition.names.any(name => matches(part, name))
       })
 
       // A method keeps only the class that it's written in.
-      if members.any(member => project.items[member].owner != class) { @holders.push(class) }
-      found.append(members)
+      if class is :item(item) and members.any(member => project.items[member].owner != item) {
+        @holders.push(item)
+      }
+
+      found.append(members.map(member => Meaning.item(member)))
     }
   }
 
-  @named.append(found)
-}
-
-// What a class defines or may inherit.
-fn all_members(project: Project, class: Size) -> List<Size> {
-  lineage = graph.reachable([class], at => {
-    known = project.bases(at).filter_map(base => if base is :item(item) { item } else { none })
-    known + project.loose_bases(at).flat_map(name => project.classes_named(name))
-  })
-
-  lineage.keys().flat_map(at => project.items[at].members)
+  for meaning in found {
+    if meaning is :item(item) { @named.push(item) }
+    if meaning is :variable(variable) { @variables.push(variable) }
+  }
 }

@@ -5,7 +5,7 @@ import ./answers { Answer }
 import ./effects
 import ./entries { Entry }
 import ./outline { Export, Import, ImportedName, LineNumber, Mention, Pattern }
-import ./project { Meaning, Project, Resolution }
+import ./project { Item, Meaning, Project, Resolution }
 import ./reach { Link }
 import ./rules
 
@@ -33,12 +33,15 @@ pub fn doubt_at(project: Project, item: Size, reason: Reason) -> Doubt {
 
 // A node that isn't a definition, but a fact that some code makes true.
 pub type Fact =
-  | loaded(Size)  // The module is imported.
+  | loaded(Size)         // The module is imported.
   | passed_around(Size)  // The module is used as a value, so any `x.name` may look into it.
-  | replaceable(Size)  // That's by an attribute or a lookup, which may put something else there.
-  | attribute(Text)  // Some `x.name` is mentioned, and it isn't known what x is.
-  | exposed(Size)  // Code outside the project uses the class, and may call any of its methods.
+  | replaceable(Size)    // That's by an attribute or a lookup, which may put something else there.
+  | attribute(Text)      // Some `x.name` is mentioned, and it isn't known what x is.
+  // Code outside the project uses the class, and may call any of its methods. For a constant or a
+  // module's `__getattr__`, that's each class that it may give.
+  | exposed(Size)
   | exposed_named(Text)  // So it does each live class of that name.
+  | exposed_variable(Size)  // So it does each class that the variable may stand for.
   | exported(Size, Text)  // The name is in the module's `__all__`.
   | attribute_like(Pattern)  // The same as `attribute`, for each name that matches.
   | member_like(Size, Pattern)  // Each of the module's names that matches is mentioned.
@@ -86,6 +89,11 @@ pub fn Web.new(project: Project) -> Web {
     for mention in item.definition.mentions { web.link_mention(project, at, at, mention) }
   }
 
+  for at in 0..project.variables.size {
+    web.link_exposed_bases(project, web.node(:exposed_variable(at)), :variable(at))
+  }
+
+  web.link_module_getattrs(project)
   web.link_patterns(project)
   web
 }
@@ -171,7 +179,11 @@ fn Web.found_as(self, project: Project, target: Entry) -> List<Size> {
 pub fn Web.kept_by(self, project: Project, entry: Entry) -> List<Size> {
   claim every item in entry.holders + entry.named { result.has(item) }
 
-  entry.holders + entry.named.flat_map(item => @used_from_outside(project, item))
+  variables = entry.variables.map(at => {
+    @facts.get(:exposed_variable(at)) else panic("each variable has its fact")
+  })
+
+  entry.holders + entry.named.flat_map(item => @used_from_outside(project, item)) + variables
 }
 
 // The nodes that are reached when outside code uses the item. For a method, that's its name too,
@@ -181,12 +193,12 @@ fn Web.used_from_outside(self, project: Project, at: Size) -> List<Size> {
 
   item = project.items[at]
   var facts = List<Fact>()
-  if project.may_be_class(at) { facts.push(:exposed(at)) }
+  if @facts.has(:exposed(at)) { facts.push(:exposed(at)) }
   if item.definition.kind == :method and not is_special(item.definition.names[0]) {
     facts.push(:attribute(item.definition.names[0]))
   }
 
-  facts.map(fact => @facts.get(fact) else panic("each class and method has its fact")) + [at]
+  facts.map(fact => @facts.get(fact) else panic("each method has its fact")) + [at]
 }
 
 // Whether the node is a lookup by a wholly unknown name, of any attribute or of any module.
@@ -365,14 +377,55 @@ fn Web.link_exposed(edit self, project: Project, class: Size) {
     )
   }
 
-  for base in project.bases(class) {
-    if base is :item(item) and project.may_be_class(item) { @link(exposed, @node(:exposed(item))) }
-  }
-
-  for name in project.loose_bases(class) { @link(exposed, @node(:exposed_named(name))) }
+  @link_exposed_bases(project, exposed, :item(class))
   if project.is_class(class) {
     from = @node(:exposed_named(project.items[class].definition.names[0]))
     @links.push(Link { from, given: class, to: exposed })
+  }
+}
+
+fn Web.link_exposed_bases(edit self, project: Project, from: Size, class: Meaning) {
+  @link_exposing(project, from, project.bases(class))
+  for name in project.loose_bases(class) { @link(from, @node(:exposed_named(name))) }
+}
+
+// Outside code gets hold of each of these that may be a class.
+fn Web.link_exposing(edit self, project: Project, from: Size, meanings: [Meaning]) {
+  for meaning in meanings {
+    if meaning is :item(item) and project.may_be_class(item) { @link(from, @node(:exposed(item))) }
+    if meaning is :variable(at) { @link(from, @node(:exposed_variable(at))) }
+  }
+}
+
+// Outside code that uses a module's `__getattr__` may be handed any class that it mentions.
+fn Web.link_module_getattrs(edit self, project: Project) {
+  var getattrs = Set<Meaning>()
+  for module in 0..project.modules.size { getattrs.extend(project.member(module, "__getattr__")) }
+  for getattr in getattrs {
+    exposed = @node(match getattr {
+      :item(at) => :exposed(at)
+      :variable(at) => :exposed_variable(at)
+      :module(_) | :outside(_) | :lookup(_) | :unknown => continue
+    })
+
+    for at in project.lineage(getattr) {
+      if not project.is_class(at) { @link_handed_out(project, exposed, project.items[at]) }
+    }
+  }
+}
+
+fn Web.link_handed_out(edit self, project: Project, from: Size, function: Item) {
+  for mention in function.definition.mentions {
+    found = match mention.use {
+      :value(reference) | :lookup(reference, _) => project.resolve(function.file, reference)
+      :imported(target) => project.resolve_import(function.file, target)
+      else => continue
+    }
+
+    @link_exposing(project, from, found.passed + found.meanings)
+    if found.meanings.has(:unknown) {
+      for name in found.loose_names { @link(from, @node(:exposed_named(name))) }
+    }
   }
 }
 
@@ -394,7 +447,7 @@ fn Web.link_inheritance(edit self, project: Project, class: Size) {
   listed = @node(:subclasses_listed)
   own_list = @node(:subclasses_of(class))
   @links.push(Link { from: listed, given: class, to: own_list })
-  for base in project.bases(class) {
+  for base in project.bases(:item(class)) {
     :item(item) = base else continue
     guess = @guess(@node(:subclasses_of(item)), doubt_at(project, class, :listed))
     @links.push(Link { from: guess, given: top_level, to: class })
@@ -512,7 +565,8 @@ fn Web.link_export(
           @links.push(Link { from: listed, given: from, to })
         }
         :outside(_) => {}
-        :item(_) | :lookup(_) | :unknown => @link_export(project, place, from, :computed, line)
+        :item(_) | :variable(_) | :lookup(_) | :unknown =>
+          @link_export(project, place, from, :computed, line)
       }
     }
   }
@@ -532,9 +586,7 @@ fn Web.link_loading(edit self, project: Project, from: Size, target: Import) -> 
 // A library may be handed such a string, and then use what it names in any way.
 fn Web.link_quoted(edit self, project: Project, from: Size, named: Resolution) {
   @link_member(from, named)
-  for meaning in named.meanings {
-    if meaning is :item(item) and project.may_be_class(item) { @link(from, @node(:exposed(item))) }
-  }
+  @link_exposing(project, from, named.meanings)
 }
 
 // Any file that has run may be `__main__`, if it has the name that's taken from that.
@@ -594,7 +646,7 @@ fn Web.link_names(edit self, from: Size, resolution: Resolution) {
     match meaning {
       :item(item) => @link(from, item)
       :module(module) => @link(from, @node(:loaded(module)))
-      :outside(_) | :lookup(_) | :unknown => {}
+      :variable(_) | :outside(_) | :lookup(_) | :unknown => {}
     }
   }
 }
@@ -626,6 +678,6 @@ fn Web.member_node(edit self, meaning: Meaning) -> Size? {
   match meaning {
     :item(item) => item
     :module(module) => @node(:replaceable(module))
-    :outside(_) | :lookup(_) | :unknown => none
+    :variable(_) | :outside(_) | :lookup(_) | :unknown => none
   }
 }

@@ -799,6 +799,7 @@ test "a function's import may be replaced by way of nonlocal" {
 test "a library may call a mixin's methods, however the mixin is named among the bases" {
   code = each(
     "Base = Mixin\nclass A(Base, Handler): pass\nA",
+    "try: Base = Mixin\nfinally: pass\nclass A(Base, Handler): pass\nA",
     "class A(with_metaclass(Meta, Mixin, Handler)): pass\nA",
     "class A(Mixin if x else object, Handler): pass\nA",
     "type('A', (Mixin, Handler), \{})",

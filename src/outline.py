@@ -9,8 +9,8 @@ import warnings
 from collections import defaultdict, namedtuple
 
 from stet import (
-    Alias, BadSource, Call, Definition, Export, Import, ImportedName, Kind, Mention, ModuleName, Outline, Reference,
-    Root, Use,
+    Alias, Assigned, BadSource, Call, Definition, Export, Import, ImportedName, Kind, Mention, ModuleName, Outline,
+    Reference, Root, Use,
 )
 
 FUNCTIONS = (ast.FunctionDef, ast.AsyncFunctionDef)
@@ -45,7 +45,8 @@ def outline(source):
     definitions = find_definitions(tree, lines)
     reader = ExportReader(definitions, table)
     reader.read(tree)
-    return Outline(list(definitions.values()), reader.aliases, reader.star_imports, sorted(reader.variables))
+    assigned = [Assigned(name, bases) for name, bases in reader.assigned.items()]
+    return Outline(list(definitions.values()), reader.aliases, reader.star_imports, sorted(reader.variables), assigned)
 
 
 def standard_names():
@@ -315,6 +316,7 @@ class MentionReader:
     def __init__(self, definitions, table):
         self.definitions, self.file_table = definitions, table
         self.aliases, self.star_imports, self.variables = [], [], set()
+        self.assigned = defaultdict(list)  # The bases of each name that's assigned at the top, but is no constant.
         self.pending = []
         self.followed_tables = set()  # Each `sys.modules` where it's known what's taken from it.
 
@@ -377,9 +379,8 @@ class MentionReader:
         if not is_string(start):  # As in "a b".split().
             place.definition.setup_calls.extend(Call(one, callee.lineno, is_decorator) for one in references)
 
-    def note_bases(self, expression, place):
-        for part in possible_classes(expression):
-            place.definition.bases.extend(self.references(part, place)[0])
+    def bases_in(self, expression, place):
+        return [one for part in possible_classes(expression) for one in self.references(part, place)[0]]
 
     def mix_bases(self, bases, node, place):
         """Only a class that's a definition is tracked. In any other, one base may call any method of another."""
@@ -458,8 +459,10 @@ class MentionReader:
     def visit_Assign(self, node, place):
         if node not in self.definitions:
             self.queue(targets_of(node), place)
+            for name in [] if place.scope.parent else assigned_names(node):
+                self.assigned[name] += self.bases_in(node.value, place)
         else:
-            self.note_bases(node.value, place)
+            place.definition.bases.extend(self.bases_in(node.value, place))
         annotation = getattr(node, "annotation", None)
         as_type = place._replace(is_type=True)
         self.queue([node.value], as_type if annotation and self.is_alias_mark(annotation) else place)
@@ -520,7 +523,7 @@ class MentionReader:
     def visit_ClassDef(self, node, place):
         if node in self.definitions:
             for base in node.bases:
-                self.note_bases(base, place)
+                place.definition.bases.extend(self.bases_in(base, place))
                 if not last_name(base.value if isinstance(base, ast.Subscript) else base):
                     place.definition.bases.append(UNKNOWN)
             for one in node.keywords:

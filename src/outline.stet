@@ -83,12 +83,17 @@ pub data Definition {
   bases: List<Reference>,
 }
 
+// A name that top-level code assigns without making a constant, as it does in a `try`. As with a
+// constant, its bases are the classes that it may stand for.
+pub data Assigned { name: Text, bases: List<Reference> }
+
 pub data Outline {
   // The file itself, which stands for its top-level code, and then the rest in order.
   definitions: List<Definition>,
   aliases: List<Alias>,
   star_imports: List<ModuleName>,
-  variables: List<Text>,  // The global names that are assigned other than by a definition.
+  variables: List<Text>,     // The global names that are assigned other than by a definition.
+  assigned: List<Assigned>,  // Those of them that top-level code gives a value with `=`.
 }
 
 pub data BadSource { message: Text }

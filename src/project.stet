@@ -24,7 +24,14 @@ pub fn Source.unread(path: Str, problem: Str, is_folder: Bool = false) -> Source
     bases: [],
   }
 
-  empty = Outline { definitions: [top_level], aliases: [], star_imports: [], variables: [] }
+  empty = Outline {
+    definitions: [top_level],
+    aliases: [],
+    star_imports: [],
+    variables: [],
+    assigned: [],
+  }
+
   Source { path, outline: empty, problem, is_folder }
 }
 
@@ -39,6 +46,9 @@ pub data File {
 
 // A definition, with its places in the project's lists.
 pub data Item { file: Size, owner: Size?, definition: Definition, members: List<Size> = [] }
+
+// A name that a file's top-level code assigns. It's never listed, but may stand for its bases.
+pub data Variable { file: Size, bases: List<Reference> }
 
 // A file or a folder that an import could name. The folders above the project count too.
 pub data Module {
@@ -57,6 +67,7 @@ pub fn Module.names(self) -> List<Text> { @bindings.keys() + @children.keys() }
 
 pub type Meaning =
   | item(Size)
+  | variable(Size)  // It's :unknown too, since its bases needn't be all that it may be.
   | module(Size)
   | outside(Text)  // Something from a library, by its full name, or a built-in.
   | lookup(Size)   // A function such as getattr, to which this module has given another name.
@@ -75,6 +86,7 @@ pub data Resolution {
 pub type Project {
   pub readonly files: List<File> = [],
   pub readonly items: List<Item> = [],  // Each comes after its owner.
+  pub readonly variables: List<Variable> = [],
   pub readonly modules: List<Module> = [Module { parent: none }],
   modules_by_name: Map<Text, List<Size>> = Map(),
   classes_by_name: Map<Text, List<Size>> = Map(),
@@ -180,6 +192,10 @@ fn Project.add_file(edit self, top: Size, source: Source) {
   }
 
   for variable in source.outline.variables { @bind(module, variable, :found(:unknown)) }
+  for assigned in source.outline.assigned {
+    @bind(module, assigned.name, :found(:variable(@variables.size)))
+    @variables.push(Variable { file, bases: assigned.bases })
+  }
 }
 
 fn Project.add_imports(edit self, file: Size, read: Outline) {
@@ -286,7 +302,7 @@ fn attribute_of(meaning: Meaning, name: Str) -> Step {
   match meaning {
     :module(module) => :member(module, name)
     :outside(path) => :found(:outside("{path}.{name}"))
-    :item(_) | :lookup(_) | :unknown => :found(:unknown)
+    :item(_) | :variable(_) | :lookup(_) | :unknown => :found(:unknown)
   }
 }
 
@@ -367,20 +383,34 @@ pub fn Project.may_be_class(self, item: Size) -> Bool {
   @items[item].definition.kind is :class | :constant
 }
 
-pub fn Project.classes_named(self, name: Str) -> List<Size> { @classes_by_name.get(name) else [] }
+// What a class derives from, or what a constant or a variable may stand for.
+fn Project.resolve_bases(self, class: Meaning) -> List<Resolution> {
+  match class {
+    :item(at) => @items[at].definition.bases.map(base => @resolve(@items[at].file, base))
+    :variable(at) => @variables[at].bases.map(base => @resolve(@variables[at].file, base))
+    :module(_) | :outside(_) | :lookup(_) | :unknown => []
+  }
+}
 
 // The names of the bases that can only be matched by name, as in `class Till(Shop.Mixin)`.
-pub fn Project.loose_bases(self, class: Size) -> List<Text> {
-  item = @items[class]
-  item.definition.bases.filter_map(base => {
-    found = @resolve(item.file, base)
+pub fn Project.loose_bases(self, class: Meaning) -> List<Text> {
+  @resolve_bases(class).filter_map(found => {
     if found.meanings.has(:unknown) { found.loose_names.last() } else { none }
   })
 }
 
-pub fn Project.bases(self, class: Size) -> List<Meaning> {
-  item = @items[class]
-  item.definition.bases.flat_map(base => @resolve(item.file, base).meanings)
+pub fn Project.bases(self, class: Meaning) -> List<Meaning> {
+  @resolve_bases(class).flat_map(found => found.meanings)
+}
+
+// The definitions that something is, may stand for or may derive from.
+pub fn Project.lineage(self, start: Meaning) -> List<Size> {
+  found = graph.reachable([start], class => {
+    namesakes = @loose_bases(class).flat_map(name => @classes_by_name.get(name) else [])
+    @bases(class) + namesakes.map(item => Meaning.item(item))
+  })
+
+  found.filter_map(meaning => if meaning is :item(item) { item } else { none })
 }
 
 // Such as shop/till.py:Till.open, or just the path for a file.

@@ -10,6 +10,7 @@ fn meanings(files: [(Str, Str)]) -> Text {
     :item(item) => project.label(item)
     :module(at) => project.modules[at].files.map(file => project.files[file].path).join("+")
     :outside(name) => "<{name}>"
+    :variable(_) => "variable"
     :lookup(_) => "lookup"
     :unknown => "?"
   })

@@ -337,7 +337,7 @@ test "a name that's assigned in a try keeps what it would in an if" {
     "A = lib.Till",
     "A = B = lib.Till if x else lib.Box",
     "A, B = lib.Till, 1",
-    "A: type = wrap(x.Key)",
+    "A: type = wrap(x().Key)",
     "B = lib.Till\n  A = B",
     "A = A or lib.Till",
     "A = 1",
@@ -365,6 +365,16 @@ test "a name that's assigned in a try keeps what it would in an if" {
   })
 
   expect kept[0] == kept[1]
+}
+
+test "a module's __getattr__ hands out just the classes that it mentions, to code outside" {
+  body =
+    each("from lib import A", "return lib.A.make", "return load(name).A", "getattr(lib.A, 'm' + x)")
+  lib = "class A:\n  def run(self): pass\nclass B:\n  def stop(self): pass\nA, B"
+  main = "import lib\ndef __getattr__(name): {body}\ndef other(): return lib.B"
+  files = [("main.py", main[..]), ("lib.py", lib)]
+  expect ranked(files, ["main:*"]) == ["1: lib.py:B.stop"]
+  expect ranked(files, ["main:other"]) == ["1: lib.py:A.run", "1: lib.py:B.stop"]
 }
 
 test "an entry point may name the methods that a class inherits" {
