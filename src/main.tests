@@ -912,3 +912,17 @@ test "a library's class keeps its methods if the module's __getattr__ hands it o
       """
   })
 }
+
+test "**/ in an entry point matches no folder too" with scenarios {
+  scenarios.run(main, autostart: false, () => {
+    write_file("proj/tests/test_a.py", "def test_a(): pass\ndef spare(): pass\n")
+    write_file("proj/tests/u/test_b.py", "def test_b(): pass\n")
+    expect report_of("proj tests/**/*.py:test*") == """
+      Batch 1: 1 line
+        tests/test_a.py:2  function spare
+
+      1 dead in 1 batch, 1 line to remove.
+
+      """
+  })
+}
