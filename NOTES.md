@@ -99,6 +99,9 @@
   definition does something on import, the lookup is as alive as the file's top-level code.
 - A place's name follows no import and no base class, and a package alone doesn't cover its
   `__main__.py`. A private method is `Shell.__run` or `Shell._Shell__run`, and `A, B = …` is `A` or `B`.
+- An entry point or a target that begins with the folder's path is read without that, unless it makes
+  sense as it stands. If it only does so by way of a `**/` that matches no folder, or of a name that's
+  no definition, it's read both ways. `***/` is the same as `**/`.
 - A place may cover only dead lookups, so whether a line is refused never depends on the entry points.
 - In an answers file, any white space parts the words, and may stand before the first or before a `#`.
   `nothing` is a module's name unless it's the only target. A path may begin with the folder's.

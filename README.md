@@ -62,6 +62,7 @@ number of these:
 | `shop.cli:main`, `shop/till.py:Till.open` | That, and the definition. For a class, all of its methods too |
 | `'shop:*'` | Every name that the module defines or imports, as for a library |
 | `'tests/*.py:[tT]est*'` | Whatever matches. A `*` matches slashes too |
+| `'tests/**/*.py:test*'` | At the start of a path or after a slash, `**/` matches any number of folders, or none |
 
 `'shop:*'` doesn't reach into the modules that shop imports whole, or keep the methods of an object
 that shop only makes or returns. If shop has a module `__getattr__`, it keeps the methods of each class

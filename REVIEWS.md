@@ -224,8 +224,6 @@ These follow README.md or `--help`. I tried each, and each could hurt a user.
 
 - **A second `--answers` silently replaces the first.** a.txt has `main.py finds main:a`, and b.txt has
   `main.py finds main:b`. With `--answers a.txt --answers b.txt`, `a` is dead. Should that be refused?
-- **`'tests/**/*.py:test*'` misses the tests at the top of tests/.** It matches tests/u/test_b.py, so
-  it isn't refused, and all of tests/test_a.py is dead. In a .gitignore pattern, `**/` would match both.
 - **A refusal's advice can kill live code.** settings.py is a link to settings_prod.py beside it, and
   main.py imports `settings`. The sweep says "Mend it, or --exclude it". With `--exclude settings.py`,
   all of settings_prod.py is dead.

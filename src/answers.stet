@@ -57,11 +57,8 @@ fn parse_line(project: Project, lookups: [Lookup], line: Str, folder: Str) -> An
   if covered.is_empty() { fail Problem.no_lookup(place) }
   if words[2..] is ["nothing"] { return Answer { lookups: covered, targets: [] } }
 
-  targets = words[2..].map(target => {
-    entries.find(project, entries.without_folder(project, target, folder))
-  }) catch e {
-    fail Problem.bad_target(e)
-  }
+  texts = words[2..].flat_map(target => entries.readings(project, target, folder))
+  targets = texts.map(text => entries.find(project, text)) catch e { fail Problem.bad_target(e) }
 
   Answer { lookups: covered, targets }
 }

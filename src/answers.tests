@@ -44,6 +44,10 @@ test "a path may begin with the folder" {
   expect parsed("shop/app.py:load finds ./shop/app.py") == ["4 app.py"]
 }
 
+test "**/ may match no folder, in a place or in a target" {
+  expect parsed("**/app.py:load finds shop/**/noth*.py") == ["4 nothing.py"]
+}
+
 test "a line of another form is refused" {
   line = each("app.py", "app.py finds", "finds nothing", "app.py find app", "app app finds app")
   expect refusal(line) == "1: expected PLACE finds TARGET..., or PLACE finds nothing"

@@ -23,10 +23,24 @@ pub fn BadEntry.message(self) -> Text {
   }
 }
 
-// Takes the folder's own path off an entry point, unless it makes sense as it stands.
-pub fn without_folder(project: Project, entry: Str, folder: Str) -> Text {
-  _ = find(project, entry) catch _ { return below(folder, entry) }
-  entry
+// Takes the folder's own path off an entry point, unless it makes sense as it stands. If it only
+// does so by way of a variable, or of a `**/` that matches no folder, either may be what's meant.
+pub fn readings(project: Project, entry: Str, folder: Str) -> List<Text> {
+  shorter = below(folder, entry)
+  if shorter == entry or makes_plain_sense(project, entry) { return [entry] }
+
+  both: List<Text> = [entry, shorter]
+  valid = both.filter(text => {
+    _ = find(project, text) catch _ { return false }
+    true
+  })
+
+  if valid.is_empty() { [shorter] } else { valid }
+}
+
+fn makes_plain_sense(project: Project, entry: Str) -> Bool {
+  found = find(project, entry.replace("**/", "*[/]")) catch _ { return false }
+  found.variables.is_empty() or not found.named.is_empty()
 }
 
 pub fn below(folder: Str, entry: Str) -> Text {
@@ -122,12 +136,49 @@ fn files_named(project: Project, path_or_module: Str, is_run: Bool) -> List<Size
 }
 
 fn files_at(project: Project, pattern: Str) -> List<Size> {
+  pieces = split_at_any_folders(pattern)
   var found = List<Size>()
   for at, file in project.files {
-    if matches(pattern, file.path) { found.push(at) }
+    if matches(pattern, file.path) or (pieces.size > 1 and matches_pieces(pieces, file.path)) {
+      found.push(at)
+    }
   }
 
   found
+}
+
+// Splits a pattern at each `**/` that begins it or follows a slash, and leaves those out.
+fn split_at_any_folders(pattern: Str) -> List<Text> {
+  names = pattern.split('/').list()
+  var pieces = List<Text>(), piece = ""
+  for name in names[..names.size - 1] {
+    if name.size >= 2 and name.trim_chars("*").is_empty() {
+      pieces.push(replace(edit piece, ""))
+    } else {
+      piece.add("{name}/")
+    }
+  }
+
+  pieces + [piece + names[names.size - 1]]
+}
+
+// Whether the path has the pieces in order, with any number of folders between them.
+fn matches_pieces(pieces: [Text], path: Str) -> Bool {
+  var cuts: List<Size> = [0]
+  for at, byte in path.bytes {
+    if byte == '/' { cuts.push(at + 1) }
+  }
+
+  // To end a piece as early as it can leaves the most places for the next to start.
+  var starts: List<Size> = [0]
+  for piece in pieces[..pieces.size - 1] {
+    earliest = cuts.find_where(
+      end => starts.any(start => start <= end and matches(piece, path[start..end]))
+    ) else return false
+    starts = cuts[earliest..]
+  }
+
+  starts.any(start => matches(pieces[pieces.size - 1], path[start..]))
 }
 
 // As with `python -m`, running a package runs its __main__.py.

@@ -37,6 +37,24 @@ test "one that matches nothing is refused" {
   expect labels("main\\") fails BadEntry.bad_pattern(_)
 }
 
+test "a path is also read without its folder, unless it plainly makes sense with it" {
+  project = project_of([
+    ("a.py", "A = B = 1"),
+    ("tests/u/b.py", ""),
+    ("shop/a.py", "A = 1\ntry: B = 1\nfinally: pass"),
+    ("shop/tests/b.py", ""),
+  ])
+  (entry, expected) = each(
+    ("shop/a.py:*", "shop/a.py:*"),
+    ("shop/**/b.py", "shop/**/b.py"),
+    ("shop/tests/u/b.py", "tests/u/b.py"),
+    ("shop/c.py", "c.py"),
+    ("shop/a.py:B", "shop/a.py:B a.py:B"),
+    ("shop/tests/**/*.py", "shop/tests/**/*.py tests/**/*.py"),
+  )
+  expect readings(project, entry, "shop/").join(" ") == expected
+}
+
 const till = """
   from lib import Base, pay
   A, B = 1, 2
@@ -148,4 +166,10 @@ test "a path matches all that --exclude would, and no more than a * may" (steps:
         written_out(steps, name).any(plain => glob.fnmatch(plain, path, glob.Options {}))
       })
   }
+}
+
+test "a pattern may have many **/" {
+  project = project_of([("{"a/".repeat(40)}x.py", "")])
+  expect find(project, "{"**/a/".repeat(40)}**/x.py").holders == [0]
+  expect find(project, "{"**/a/".repeat(41)}**/x.py") fails BadEntry.no_such_file(_)
 }

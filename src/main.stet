@@ -47,7 +47,7 @@ fn run(options: Options) -> Text {
 
   // A shell completes a file's name with the folder in front.
   prefix = "{options.folder.text().trim_suffix("/")}/"
-  entry_points = options.entry_points.map(entry => entries.without_folder(project, entry, prefix))
+  entry_points = options.entry_points.flat_map(entry => entries.readings(project, entry, prefix))
   var web = Web(project)
   if options.answers is some(file) {
     web.take_in(project, answers.parse(project, web.lookups, answers.load(file.path()), prefix))
