@@ -926,3 +926,34 @@ test "**/ in an entry point matches no folder too" with scenarios {
       """
   })
 }
+
+test "a base's decorator may register a class that nothing mentions" with scenarios {
+  scenarios.run(main, autostart: false, () => {
+    write_file(
+      "proj/main.py",
+      """
+        import six
+        FORMATS = \{}
+        class Registry(type):
+            def __init__(cls, name, bases, body): FORMATS[name] = cls
+        @six.add_metaclass(Registry)
+        class Format(object): pass
+        class Csv(Format):
+            def dump(self): print("csv")
+        def spare(): pass
+        FORMATS["Csv"]().dump()
+        """,
+    )
+    expect report_of("proj main.py") == """
+      Batch 1: 1 line
+        main.py:9  function spare
+
+      Uncertain, and so in no batch:
+        main.py:7-8  class Csv        base class that may register it at main.py:7
+        main.py:8    method Csv.dump  base class that may register it at main.py:7
+
+      1 dead in 1 batch, 1 line to remove. 2 uncertain.
+
+      """
+  })
+}
