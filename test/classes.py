@@ -78,6 +78,38 @@ class Spare(Base): pass
 Used()
 """
 
+DECORATORS = """
+import dataclasses, typing
+T = typing.TypeVar("T")
+class Meta(type):
+    def __init__(cls, name, bases, body): print(name)
+def add_metaclass(meta): return lambda cls: meta(cls.__name__, cls.__bases__, {})
+def hook(cls):
+    cls.__init_subclass__ = classmethod(lambda sub: print(sub.__name__))
+    return cls
+def dataclass(cls): return hook(cls)
+"""
+
+# Bases that act on their subclasses only because of a decorator.
+DECORATED = [
+    "@add_metaclass(Meta)\nclass Base: pass",
+    "@hook\nclass Base: pass",
+    "@dataclass\nclass Base: pass",
+    "@dataclasses.dataclass\n@hook\nclass Base: pass",
+    "@hook\n@dataclasses.dataclass\nclass Base: pass",
+    "@(lambda cls: hook(cls))\nclass Base: pass",
+    "class Base: pass\nBase = hook(Base)",
+]
+
+# Ways to derive a class from Base. Nothing mentions `Last`.
+DERIVED = [
+    "class Last(Base): pass",
+    "class Middle(Base): pass\nclass Last(Middle): pass",
+    "class Last(Mixin, Base): pass",
+    "class Middle(typing.Generic[T], Base): pass\nclass Last(Middle[int]): pass",
+    "class Holder:\n    class Last(Base): pass",
+]
+
 
 def project(first, code):
     main = f"import cmd, types\nfrom mixins import *\n{first}\n{code}\n"
@@ -99,4 +131,8 @@ check_all({
     f"{hook!r}, in Base({parent})": project(HELPERS, HOOKED.replace("PARENT", parent).replace("HOOK", hook))
     for hook in HOOKS
     for parent in ["ABC", "Abstract", "metaclass=ABCMeta"]
+} | {
+    f"{derived!r}, after {base!r}": project(DECORATORS + base, derived)
+    for base in DECORATED
+    for derived in DERIVED
 })
