@@ -70,7 +70,9 @@
   or an attribute, as a class's body may.
 - A live class with a library's base or a metaclass has all of its methods uncertain at least. A
   class that nothing mentions is uncertain if a base may register it: one from unittest or from
-  outside the standard library, one with `__init_subclass__`, or one with a metaclass.
+  outside the standard library, or one with `__init_subclass__`, a metaclass or a decorator that raises a
+  doubt. The base needn't be a direct one. Neither that method nor that decorator keeps the class's own
+  methods, which go by name as usual.
 - A base is followed through constants, conditions and a call's arguments, as in `mix(Base, Mixin)`.
   So an entry point that names a constant keeps the methods of the classes that it may stand for, and
   one such as `Test*.test_*` matches inherited methods too.

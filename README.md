@@ -148,8 +148,8 @@ target matches nothing.
 
 Something is uncertain, and in no batch, if it may be used without a plain mention: by `getattr`,
 `globals()`, `dir()`, `eval`, a computed import, a string such as `"shop.cli:main"`, a decorator, a
-call that's made on import, or a base class from a library. Each comes with a line that raised the
-doubt. A live `exec` can leave a whole project uncertain.
+call that's made on import, or a base class that's from a library or has such a decorator. Each comes
+with a line that raised the doubt. A live `exec` can leave a whole project uncertain.
 
 Such a string may also be `"ext://settings.LEVEL"`, or `"shop = shop.cli:main"` as in setup.py. In
 `"__main__.Loud"`, the module may be any of your files that has run. A string that's put together is

@@ -137,24 +137,6 @@ projects, deleted each batch, and had Python run what was left. These found noth
 The command is `sweep . main.py` unless more is given. In all but 5 and 7, the project runs, the sweep
 exits with 0, and a batch would break the project or change what it does, against rule 6.
 
-**1. A class is called dead, though its base has a metaclass from `six.add_metaclass`.**
-
-```python
-import six
-FORMATS = {}
-class Registry(type):
-    def __init__(cls, name, bases, body): FORMATS[name] = cls
-@six.add_metaclass(Registry)
-class Format(object): pass
-class Csv(Format):
-    def dump(self): print("csv")
-FORMATS["Csv"]().dump()
-```
-
-NOTES.md makes a class uncertain if its base has a metaclass, and `Csv` is so with `six.with_metaclass`.
-Old projects use both. Here `Csv` is dead, and without it there's a KeyError. A subclass is also called
-dead where a decorator of the project's own gives the base an `__init_subclass__`.
-
 **4. A computed import from a linked folder isn't refused, though it names the folder.** `plugins` is a
 link to `ext`, which is beside it and has a.py. main.py has `name = "a"` and
 `import_module(f"plugins.{name}")`.

@@ -32,6 +32,11 @@ pub fn first_effect(project: Project, item: Size) -> Call? {
   })
 }
 
+// Whether the definition has a decorator that may do something. Decorators are its first calls.
+fn has_unknown_decorator(project: Project, item: Size) -> Bool {
+  first_effect(project, item)?.is_decorator else false
+}
+
 // The bases of a class, with their bases and so on. One that can't be told is :unknown.
 fn ancestors(project: Project, class: Size) -> Set<Meaning> {
   graph.reachable(known_bases(project, class), base => {
@@ -69,7 +74,7 @@ pub fn possibly_abstract(project: Project, class: Size) -> List<Text> {
   if not ancestors(project, class).has(:outside("abc.ABC")) { return [] }
 
   found = project.items[class]
-  wrapped = found.members.filter(member => first_effect(project, member)?.is_decorator else false)
+  wrapped = found.members.filter(member => has_unknown_decorator(project, member))
   found.definition.computed_fields + wrapped.flat_map(at => project.items[at].definition.names)
 }
 
@@ -82,7 +87,9 @@ fn defines(project: Project, class: Size, name: Str) -> Bool {
 // Whether merely defining the class may put it to use, as with a database model or a test case.
 pub fn may_be_registered(project: Project, class: Size) -> Bool {
   ancestors(project, class).any(base => match base {
-    :item(item) => defines(project, item, "__init_subclass__")
+    // A decorator may give the base that method, or a metaclass.
+    :item(item) =>
+      defines(project, item, "__init_subclass__") or has_unknown_decorator(project, item)
     :outside(name) => not project.is_standard(name) or name.starts_with("unittest.")
     :variable(_) | :module(_) | :lookup(_) | :unknown => true
   })

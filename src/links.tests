@@ -372,6 +372,17 @@ test "a base or a metaclass may register a class that nothing mentions" {
   expect uncertain_in(hook) == "B"
 }
 
+test "so may a base's decorator, unless it's a standard one, or the class's file hasn't run" {
+  start = "import dataclasses, functools\nDECORATOR\nclass Base: size = f()\nBase"
+  derived = "class A(Base): pass\nclass B(A): pass"
+  standard = each("", "@dataclasses.dataclass(order=True)", "@functools.total_ordering")
+  expect dead_in("{start.replace("DECORATOR", standard)}\n{derived}") == "A B"
+
+  code = start.replace("DECORATOR", "{standard}\n@register")
+  files = [("main.py", "{code}\n{derived}"[..]), ("a.py", "from main import Base\n{derived}")]
+  expect uncertain(files) == "B" and dead(files) == "a.py a.py:A a.py:B"
+}
+
 test "a class that's named after its outside base is still open to it" {
   code = "import logging\nclass Handler(logging.Handler):\n  def emit(self): pass\nHandler()"
   expect uncertain([("logging.py", code)]) == "logging.py:Handler.emit"
