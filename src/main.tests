@@ -957,3 +957,35 @@ test "a base's decorator may register a class that nothing mentions" with scenar
       """
   })
 }
+
+test "a test runner may call setUpModule and its like, in a file that has run" with scenarios {
+  scenarios.run(main, autostart: false, () => {
+    write_file("proj/tests/old.py", "def setUpModule(): pass\n")
+    write_file("proj/tests/support.py", "def finish(): print(\"down\")\ndef spare():\n    pass\n")
+    write_file(
+      "proj/tests/test_a.py",
+      """
+        import unittest
+        from support import finish as tearDownModule
+        def setUpModule(): print("up")
+        class TestA(unittest.TestCase):
+            def test_a(self): pass
+        """,
+    )
+    expect report_of("proj tests/test_*.py:[tT]est*") == """
+      Batch 1: 2 lines
+        tests/support.py:2-3  function spare
+
+      Batch 2: 1 line
+        tests/old.py    whole file
+        tests/old.py:1  function setUpModule
+
+      Uncertain, and so in no batch:
+        tests/support.py:1  function finish       function that libraries call at tests/test_a.py:2
+        tests/test_a.py:3   function setUpModule  function that libraries call at tests/test_a.py:3
+
+      3 dead in 2 batches, 3 lines to remove. 2 uncertain.
+
+      """
+  })
+}
