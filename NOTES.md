@@ -68,6 +68,9 @@
   one that only makes a value. src/effects.stet lists those, and the methods that libraries call.
   It's uncertain too if running it imports, uses `:=` or `+=`, declares a global, or changes an item
   or an attribute, as a class's body may.
+- The doubt about `setUpModule` and its like is at the definition's first line, or at the line where the
+  imported name stands. Neither it nor a string's or a base's doubt is a lookup to answer, apart from
+  that of a string such as "tool.py".
 - A live class with a library's base or a metaclass has all of its methods uncertain at least. A
   class that nothing mentions is uncertain if a base may register it: one from unittest or from
   outside the standard library, or one with `__init_subclass__`, a metaclass or a decorator that raises a

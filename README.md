@@ -151,7 +151,11 @@ Something is uncertain, and in no batch, if it may be used without a plain menti
 call that's made on import, or a base class that's from a library or has such a decorator. Each comes
 with a line that raised the doubt. A live `exec` can leave a whole project uncertain.
 
-Such a string may also be `"ext://settings.LEVEL"`, or `"shop = shop.cli:main"` as in setup.py. In
+So is whatever a file that has run defines or imports at its top under a name that unittest or pytest
+calls: `setUpModule`, `tearDownModule`, `load_tests`, `setup_module`, `teardown_module`,
+`setup_function` or `teardown_function`.
+
+A string may also be `"ext://settings.LEVEL"`, or `"shop = shop.cli:main"` as in setup.py. In
 `"__main__.Loud"`, the module may be any of your files that has run. A string that's put together is
 worked out only if `+` or an f-string joins written-out text to one name, as in `f"{__name__}.Loud"`
 or `M + ".fetch"`. That name has to be `__name__`, `__package__`, or a constant that the same file

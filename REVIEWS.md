@@ -111,10 +111,10 @@ These follow README.md, NOTES.md or the ticket. I tried each, and each could hur
   line, the `do_*` methods that `run` finds are dead.
 - **`main.py finds conf.py` isn't enough for an `exec` of conf.py.** Its `PORT` is dead, though main.py
   goes on to `print(PORT)`. It takes `conf.py:*`.
-- **Standard libraries find things unseen.** All of these are called dead: `setUpModule` under
-  `unittest.main()`, a helper that only a doctest or a `timeit` string calls, `step` and `finalize` of
-  an SQLite aggregate, a subpackage that `pkgutil.walk_packages` imports, and the empty
-  `assets/__init__.py` without which `pkgutil.get_data("assets", "a.txt")` returns None.
+- **Standard libraries find things unseen.** All of these are called dead: a helper that only a doctest
+  or a `timeit` string calls, `step` and `finalize` of an SQLite aggregate, a subpackage that
+  `pkgutil.walk_packages` imports, and the empty `assets/__init__.py` without which
+  `pkgutil.get_data("assets", "a.txt")` returns None.
 - **The other gaps in README.md raise no doubt either.** A batch changed what the program did for a
   module renamed in `sys.modules`, a mixin that a function returns, a built-in's `__subclasses__()`,
   an unused `ORDER = a >> b`, and a `class` in a `try`. `'shop:*'` calls the public `shop.till.pay` dead.

@@ -108,3 +108,11 @@ const protocol_methods: List<Text> = """
 pub fn is_protocol_method(name: Str) -> Bool {
   protocol_methods.has(name) or (name.size > 2 and name.starts_with("_") and name.ends_with("_"))
 }
+
+// unittest and pytest look for these in each module that they run.
+const module_hooks: List<Text> = """
+  setUpModule tearDownModule load_tests setup_module teardown_module setup_function teardown_function
+  """.words()
+  .map(word => Text(word))
+
+pub fn is_module_hook(name: Str) -> Bool { module_hooks.has(name) }

@@ -19,6 +19,7 @@ pub table Reason  | text: Str {
   registered      | "base class that may register it"
   abstract        | "name that may be abstract"
   protocol        | "method that libraries call"
+  module_hook     | "function that libraries call"
   listed          | "__subclasses__() may list the class"
   left_code       | "needed by left code"
 }
@@ -340,6 +341,8 @@ fn Web.link_owner(edit self, project: Project, at: Size) {
       if effects.is_protocol_method(name) {
         @link(@guess(owner, doubt_at(project, at, :protocol)), at)
       }
+    } else if effects.is_module_hook(name) {
+      @link(@guess(owner, doubt_at(project, at, :module_hook)), at)
     }
   }
 }
@@ -485,7 +488,13 @@ fn Web.link_mention(edit self, project: Project, place: Size, from: Size, mentio
     :imported(target) => for item in @link_loading(project, from, target) { @link(from, item) }
     :top_import(name) => {
       targets = @link_loading(project, from, name.target())
-      if is_special(name.new_name else name.member) or project.may_run_submodule(file, name) {
+      bound = name.new_name else name.member
+      if effects.is_module_hook(bound) {
+        guess = @guess(from, Doubt { ..computed, reason: :module_hook })
+        for item in targets { @link(guess, item) }
+      }
+
+      if is_special(bound) or project.may_run_submodule(file, name) {
         for item in targets { @link(from, item) }
       } else {
         @weak_imports.push(WeakImport { file, line: mention.line, name, targets })

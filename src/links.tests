@@ -399,6 +399,28 @@ test "a library may call a well-known method on whatever it's handed" {
   expect uncertain_in(code) == "A.write" and dead_in(code) == "A.other"
 }
 
+test "a test runner may call what a file that has run defines or imports under certain names" {
+  name = each(
+    "setUpModule",
+    "tearDownModule",
+    "load_tests",
+    "setup_module",
+    "teardown_module",
+    "setup_function",
+    "teardown_function",
+  )
+  (code, expected) = each(
+    ("def NAME(): pass", "NAME"),
+    ("class NAME: pass", "NAME"),
+    ("from a import f\nNAME = f", "NAME a.py:f"),
+    ("from a import f as NAME, g", "a.py:f"),
+    ("class A:\n  def NAME(self): pass\nA", ""),
+  )
+  files = [("main.py", code.replace("NAME", name)[..]), ("a.py", f_and_g)]
+  expect uncertain(files) == expected.replace("NAME", name)
+  expect uncertain([("other.py", ""), files[0], files[1]]) == ""
+}
+
 test "a lookup in a standard module finds none of our methods" {
   expect uncertain_in("{visitor}\nimport logging\ngetattr(logging, y)") == ""
 }
@@ -869,6 +891,7 @@ test "other doubts and written-out names aren't lookups" {
     "getattr(x, 'f')",
     "import_module('tool')",
     "patch('tool.f')",
+    "from tool import f as setUpModule\ndef load_tests(): pass",
     "M = 'tool'\npatch('__main__.M', M + '.f', f'\{__name__}.M', 'a = tool:f', 'ext://tool.f')",
     "@register\nclass A(Model):\n  def write(self): A.__subclasses__()",
     "import tool\n__all__ = ['f'] + tool.__all__",

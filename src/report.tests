@@ -51,6 +51,13 @@ test "a computed import is still the reason, though its string names the module 
   expect report_on(files, ["p"]).contains("p/a.py  whole file  computed import at p/__init__.py:1")
 }
 
+test "the doubt about a runner's function is at its first line, or where its name is imported" {
+  code = "from b import (\n  f,\n  g as load_tests)\n@staticmethod\ndef setUpModule(): pass"
+  report = report_on([("a.py", code), ("b.py", "def f(): pass\ndef g(): pass")], ["a"])
+  expect report.contains("function setUpModule  function that libraries call at a.py:4\n")
+  expect report.contains("function g            function that libraries call at a.py:3\n")
+}
+
 test "a method whose name is mentioned has the doubt of its class" {
   expect report_on([("a.py", "class A:\n  def b(self): pass\nx.b\nglobals()[y]")], ["a"])
     .contains("a.py:2    method A.b  computed lookup at a.py:4\n")
