@@ -24,17 +24,22 @@ fn is_harmless(callee: Meaning) -> Bool {
   harmless_callees.any(known => name == known or (known.ends_with(".") and name.starts_with(known)))
 }
 
+fn may_have_effect(project: Project, file: Size, call: Call) -> Bool {
+  not project.resolve(file, call.callee).meanings.all(is_harmless)
+}
+
 // The first call that may do something when the definition is run, such as a decorator.
 pub fn first_effect(project: Project, item: Size) -> Call? {
   found = project.items[item]
-  found.definition.setup_calls.first_where(call => {
-    not project.resolve(found.file, call.callee).meanings.all(is_harmless)
-  })
+  found.definition.setup_calls.first_where(call => may_have_effect(project, found.file, call))
 }
 
-// Whether the definition has a decorator that may do something. Decorators are its first calls.
+// A base is asked this for each of its subclasses, so its other calls aren't resolved.
 fn has_unknown_decorator(project: Project, item: Size) -> Bool {
-  first_effect(project, item)?.is_decorator else false
+  found = project.items[item]
+  found.definition.setup_calls.any(
+    call => call.is_decorator and may_have_effect(project, found.file, call)
+  )
 }
 
 // The bases of a class, with their bases and so on. One that can't be told is :unknown.

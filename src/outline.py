@@ -459,8 +459,10 @@ class MentionReader:
     def visit_Assign(self, node, place):
         if node not in self.definitions:
             self.queue(targets_of(node), place)
-            for name in [] if place.scope.parent else assigned_names(node):
-                self.assigned[name] += self.bases_in(node.value, place)
+            if not place.scope.parent and (names := assigned_names(node)):
+                bases = self.bases_in(node.value, place)
+                for name in names:
+                    self.assigned[name] += bases
         else:
             place.definition.bases.extend(self.bases_in(node.value, place))
         annotation = getattr(node, "annotation", None)
@@ -666,7 +668,12 @@ class LookupReader(MentionReader):
 
     def read(self, tree):
         self.strings = string_constants(tree)
+        self.joined = defaultdict(list)  # What the strings that are put together mention, by their definition's id.
         super().read(tree)
+
+        # These go first, so that a lookup that's given such a string is still the reason for its doubt.
+        for definition in self.definitions.values():
+            definition.mentions[:0] = self.joined[id(definition)]
 
     def function_name(self, node, place):
         name = last_name(node)
@@ -793,9 +800,7 @@ class LookupReader(MentionReader):
             for parts in quoted_names("".join(value if piece is name else piece.value for piece in pieces)):
                 is_own = own and parts[0] == name.id
                 use = Use.quoted_own(Reference(own.root, parts[1:])) if is_own else Use.quoted(parts)
-
-                # It goes first, so that a lookup that's given the string is still the reason for its doubt.
-                place.definition.mentions.insert(0, Mention(use, node.lineno, place.is_setup))
+                self.joined[id(place.definition)].append(Mention(use, node.lineno, place.is_setup))
 
     def visit_Import(self, node, place):
         super().visit_Import(node, place)

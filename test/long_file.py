@@ -17,6 +17,7 @@ SHAPES = {
     "inner classes": ("class A:\n", "  class CN: pass\n"),
     "lambdas": ("", "AN = lambda: 0\n"),
     "imports": ("", "from a import fN\n"),
+    "assignments in a try": ("", "try: A = f(A, BN)\nfinally: pass\n"),
 }
 
 
