@@ -96,8 +96,9 @@
   unless shop itself takes the name from that submodule.
 - Only a call or a statement is taken to do anything, so an unused `ORDER = first >> second` is dead.
 - Nothing that README.md lists as unseen raises a doubt, though each can break rule 1, 2 or 6.
-- `'shop:*'` keeps shop's own names and the methods of its classes, and no more. With
-  `from . import till` or `client = Client()` in shop, `till.pay` and `Client.get` may be dead.
+- `'shop:*'` keeps shop's own names, and the methods of its classes and of those that its `__getattr__`
+  mentions, and no more. With `from . import till` or `client = Client()` in shop, `till.pay` and
+  `Client.get` may be dead.
 - A lookup is whatever the report would call a computed lookup or a computed import, even if it can
   find none of the project's code. That includes a computed `__all__`, and a string such as "tool.py".
 - A lookup in a decorator, a default or a constant's value has that definition as its place. If the

@@ -148,18 +148,19 @@ target matches nothing.
 
 Something is uncertain, and in no batch, if it may be used without a plain mention: by `getattr`,
 `globals()`, `dir()`, `eval`, a computed import, a string such as `"shop.cli:main"`, a decorator, a
-call that's made on import, or a base class that's from a library or has such a decorator. Each comes
+call that's made on import, or a base class that's from a library or has a decorator itself. Each comes
 with a line that raised the doubt. A live `exec` can leave a whole project uncertain.
 
-So is whatever a file that has run defines or imports at its top under a name that unittest or pytest
-calls: `setUpModule`, `tearDownModule`, `load_tests`, `setup_module`, `teardown_module`,
-`setup_function` or `teardown_function`.
+unittest and pytest call some functions by name, so whatever a file that has run defines or imports at
+its top is uncertain too if it's called `setUpModule`, `tearDownModule`, `load_tests`, `setup_module`,
+`teardown_module`, `setup_function` or `teardown_function`.
 
-A string may also be `"ext://settings.LEVEL"`, or `"shop = shop.cli:main"` as in setup.py. In
-`"__main__.Loud"`, the module may be any of your files that has run. A string that's put together is
-worked out only if `+` or an f-string joins written-out text to one name, as in `f"{__name__}.Loud"`
-or `M + ".fetch"`. That name has to be `__name__`, `__package__`, or a constant that the same file
-sets to a written-out string. Any other way, such as `%`, `format` or `join`, is unseen.
+A string that names code may also be `"ext://settings.LEVEL"`, or `"shop = shop.cli:main"` as in
+setup.py. In `"__main__.Loud"`, the module may be any of your files that has run. A string that's put
+together is worked out only if `+` or an f-string joins written-out text to one name, as in
+`f"{__name__}.Loud"` or `M + ".fetch"`. That name has to be `__name__`, `__package__`, or a constant
+that the same file sets to a written-out string. Any other way, such as `%`, `format` or `join`, is
+unseen.
 
 The strings that are written out in `__all__` are mentions. Where it's set or extended from anything
 but those and other modules' `__all__`, as in `__all__ = NAMES + ["close"]`, the value isn't worked
@@ -236,6 +237,8 @@ These are about runs that finish. It isn't proved that the program never panics.
 - That dead code isn't joined by a wholly unknown lookup, or by a name that leads to none of it, as
   when two functions both say `x.append`.
 - Reading the folder, what an entry point names, the reason for each doubt, and printing.
+- Which methods an entry point or a target keeps, and all that it keeps by way of a name that's
+  assigned in a `try`, or of a module's `__getattr__`.
 - Which files `--leave` matches, that it splits no batch, and that `--doubts` ignores it.
 - That your code is never run.
 - Finding the lookups with their places and lines, reading the answers, and what a place covers.
@@ -245,10 +248,11 @@ These are about runs that finish. It isn't proved that the program never panics.
 
 The tests compare batches with plain models. They delete each batch, with its imports, from random
 projects and from odd ones, and have Python show that what's left still does the same. The odd ones
-combine ways to name a module, to replace one, to look up a name and to write a base class. The tests
-also check the batches of some of Python's own libraries against their bytecode. Answers and doubts
-are compared with plain sweeps of code that's rewritten to say the same. The models and the random
-projects are also swept with some of their files left.
+combine ways to name a module, to replace one, to look up a name or put it in a string, to write or
+decorate a base class, to offer a library's class and to give unittest its functions. The tests also
+check the batches of some of Python's own libraries against their bytecode, and path patterns against
+those of `--exclude`. Answers and doubts are compared with plain sweeps of code that's rewritten to say
+the same. The models and the random projects are also swept with some of their files left.
 
 It gets through 10,000 to 20,000 lines a second. It's several times slower, and may need a gigabyte,
 where hundreds of modules have one name or import `*` from each other. `--doubts` takes about as long
