@@ -257,3 +257,6 @@ the same. The models and the random projects are also swept with some of their f
 It gets through 10,000 to 20,000 lines a second. It's several times slower, and may need a gigabyte,
 where hundreds of modules have one name or import `*` from each other. `--doubts` takes about as long
 as a sweep, or half as long again if 900 lookups each keep nearly all of 200,000 lines.
+
+slow/many_lookups.py checks that last figure. It takes over a minute, so `stet test --scripts` doesn't
+run it. Run it by hand in an empty folder, with `PROGRAM` set to the built program's full path.
