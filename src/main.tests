@@ -2,6 +2,33 @@
 import file_details
 import server/scenarios { CommandResult, run_command, write_file }
 
+with scenarios
+
+// Runs the scene on a machine that starts with these files, each a path and its text.
+fn with_files(files: [(Str, Str)], scene: fn()) {
+  scenarios.run(main, autostart: false, () => {
+    for (path, text) in files { write_file(path, text) }
+    scene()
+  })
+}
+
+fn report_of(arguments: Str) -> Text {
+  ended = run_command(arguments)
+  expect ended.exit_code == 0 and ended.stderr == ""
+  ended.stdout
+}
+
+// The same, for one command on a machine of its own.
+fn report_on(files: [(Str, Str)], arguments: Str) -> Text {
+  var report = ""
+  with_files(files, () => { report = report_of(arguments) })
+  report
+}
+
+fn refusal(message: Str) -> CommandResult {
+  CommandResult { exit_code: 2, stderr: "sweep: {message}\n" }
+}
+
 const app = """
   import util
 
@@ -20,16 +47,7 @@ const util = """
   """
 
 fn with_shop(scene: fn()) {
-  scenarios.run(
-    main,
-    autostart: false,
-    files: [("shop/app.py", app), ("shop/util.py", util)],
-    scene,
-  )
-}
-
-fn refusal(message: Str) -> CommandResult {
-  CommandResult { exit_code: 2, stderr: "sweep: {message}\n" }
+  with_files([("shop/app.py", app), ("shop/util.py", util)], scene)
 }
 
 const shop_report = """
@@ -46,7 +64,7 @@ const shop_report = """
 
   """
 
-test "prints the batches, largest first" with scenarios {
+test "prints the batches, largest first" {
   with_shop(() => {
     for arguments in ["shop app.py", "shop app", "shop/ shop/app.py", "./shop shop/app.py"] {
       expect run_command(arguments) == CommandResult { stdout: shop_report }
@@ -57,7 +75,7 @@ test "prints the batches, largest first" with scenarios {
   })
 }
 
-test "hidden folders, virtual environments and excluded paths are left out" with scenarios {
+test "hidden folders, virtual environments and excluded paths are left out" {
   with_shop(() => {
     write_file("shop/.tox/a.py", "A = 1")
     write_file("shop/env/pyvenv.cfg", "")
@@ -70,7 +88,7 @@ test "hidden folders, virtual environments and excluded paths are left out" with
   })
 }
 
-test "a script needs no extension" with scenarios {
+test "a script needs no extension" {
   with_shop(() => {
     write_file("shop/bin/run", "#!/usr/bin/env python3\nfrom app import forgotten\nforgotten()\n")
     expect run_command("shop app.py").stdout.contains("bin/run     whole file")
@@ -78,7 +96,7 @@ test "a script needs no extension" with scenarios {
   })
 }
 
-test "a wrong folder or entry point is refused" with scenarios {
+test "a wrong folder or entry point is refused" {
   with_shop(() => {
     expect run_command("shed app.py") == refusal("shed: no such file or folder")
     expect run_command("shop app.py ap.py")
@@ -88,7 +106,7 @@ test "a wrong folder or entry point is refused" with scenarios {
   })
 }
 
-test "a file that can't be parsed stops the sweep only if it may run" with scenarios {
+test "a file that can't be parsed stops the sweep only if it may run" {
   with_shop(() => {
     write_file("shop/ancient.py", "x = = 1")
     expect run_command("shop app:forgotten util:Old").stdout == """
@@ -107,7 +125,7 @@ test "a file that can't be parsed stops the sweep only if it may run" with scena
   })
 }
 
-test "what's uncertain is listed with its reason, and isn't counted" with scenarios {
+test "what's uncertain is listed with its reason, and isn't counted" {
   with_shop(() => {
     write_file("shop/app.py", "import util\nutil.greet()\ngetattr(util, 'p' + input())")
     expect run_command("shop app.py").stdout == """
@@ -124,32 +142,26 @@ test "what's uncertain is listed with its reason, and isn't counted" with scenar
   })
 }
 
-fn report_of(arguments: Str) -> Text {
-  ended = run_command(arguments)
-  expect ended.exit_code == 0 and ended.stderr == ""
-  ended.stdout
+test "functions that import and call only each other are dead together" {
+  files = [
+    ("proj/app.py", "import a\na.live()\n"),
+    ("proj/a.py", "from b import pong\ndef live(): print(1)\ndef ping(): pong()\n"),
+    ("proj/b.py", "import a\ndef pong(): a.ping()\n"),
+  ]
+  expect report_on(files, "proj app.py") == """
+    Batch 1: 2 lines
+      a.py:1  import pong
+      a.py:3  function ping
+      b.py:2  function pong
+
+    2 dead in 1 batch, 2 lines to remove.
+
+    """
 }
 
-test "functions that import and call only each other are dead together" with scenarios {
-  scenarios.run(main, autostart: false, () => {
-    write_file("proj/app.py", "import a\na.live()\n")
-    write_file("proj/a.py", "from b import pong\ndef live(): print(1)\ndef ping(): pong()\n")
-    write_file("proj/b.py", "import a\ndef pong(): a.ping()\n")
-    expect report_of("proj app.py") == """
-      Batch 1: 2 lines
-        a.py:1  import pong
-        a.py:3  function ping
-        b.py:2  function pong
-
-      2 dead in 1 batch, 2 lines to remove.
-
-      """
-  })
-}
-
-test "each name in an import goes with its own target" with scenarios {
-  scenarios.run(main, autostart: false, () => {
-    write_file(
+test "each name in an import goes with its own target" {
+  files = [
+    (
       "proj/app.py",
       """
         from util import (
@@ -161,8 +173,8 @@ test "each name in an import goes with its own target" with scenarios {
             return xml()
         used()
         """,
-    )
-    write_file(
+    ),
+    (
       "proj/util.py",
       """
         LIMIT = 5
@@ -171,53 +183,53 @@ test "each name in an import goes with its own target" with scenarios {
             return escape()
         def escape(): pass
         """,
-    )
-    expect report_of("proj app.py") == """
-      Batch 1: 5 lines
-        app.py:3     import to_xml as xml
-        app.py:6-7   function export
-        util.py:3-4  function to_xml
-        util.py:5    function escape
+    ),
+  ]
+  expect report_on(files, "proj app.py") == """
+    Batch 1: 5 lines
+      app.py:3     import to_xml as xml
+      app.py:6-7   function export
+      util.py:3-4  function to_xml
+      util.py:5    function escape
 
-      Batch 2: 1 line
-        app.py:4   import LIMIT
-        util.py:1  constant LIMIT
+    Batch 2: 1 line
+      app.py:4   import LIMIT
+      util.py:1  constant LIMIT
 
-      4 dead in 2 batches, 6 lines to remove.
+    4 dead in 2 batches, 6 lines to remove.
 
-      """
-  })
+    """
 }
 
-test "imports are listed through a package, but not in a dead file" with scenarios {
-  scenarios.run(main, autostart: false, () => {
-    write_file("proj/app.py", "from shop import pay, refund, fee\npay()\n")
-    write_file("proj/old.py", "from shop import refund\nrefund()\n")
-    write_file("proj/shop/__init__.py", "from .till import pay, refund, fee\n")
-    write_file("proj/shop/till.py", "def pay(): fee()\ndef refund(): pass\ndef fee(): pass\n")
-    expect report_of("proj app.py") == """
-      Batch 1: 3 lines
-        app.py:1            import refund
-        old.py              whole file
-        shop/__init__.py:1  import refund
-        shop/till.py:2      function refund
+test "imports are listed through a package, but not in a dead file" {
+  files = [
+    ("proj/app.py", "from shop import pay, refund, fee\npay()\n"),
+    ("proj/old.py", "from shop import refund\nrefund()\n"),
+    ("proj/shop/__init__.py", "from .till import pay, refund, fee\n"),
+    ("proj/shop/till.py", "def pay(): fee()\ndef refund(): pass\ndef fee(): pass\n"),
+  ]
+  expect report_on(files, "proj app.py") == """
+    Batch 1: 3 lines
+      app.py:1            import refund
+      old.py              whole file
+      shop/__init__.py:1  import refund
+      shop/till.py:2      function refund
 
-      2 dead in 1 batch, 3 lines to remove.
+    2 dead in 1 batch, 3 lines to remove.
 
-      """
-    expect report_of("proj app.py shop:*") == """
-      Batch 1: 2 lines
-        old.py  whole file
+    """
+  expect report_on(files, "proj app.py shop:*") == """
+    Batch 1: 2 lines
+      old.py  whole file
 
-      1 dead in 1 batch, 2 lines to remove.
+    1 dead in 1 batch, 2 lines to remove.
 
-      """
-  })
+    """
 }
 
-test "a lookup may use an import, and one in a try or a function is a use" with scenarios {
-  scenarios.run(main, autostart: false, () => {
-    write_file(
+test "a lookup may use an import, and one in a try or a function is a use" {
+  files = [
+    (
       "proj/app.py",
       """
         from util import cmd_a, spare
@@ -230,8 +242,8 @@ test "a lookup may use an import, and one in a try or a function is a use" with 
             globals()["cmd_" + name]()
         main("a")
         """,
-    )
-    write_file(
+    ),
+    (
       "proj/util.py",
       """
         def cmd_a(): pass
@@ -239,25 +251,25 @@ test "a lookup may use an import, and one in a try or a function is a use" with 
         def probe(): pass
         def inner(): pass
         """,
-    )
-    expect report_of("proj app.py") == """
-      Batch 1: 1 line
-        app.py:1   import spare
-        util.py:2  function spare
+    ),
+  ]
+  expect report_on(files, "proj app.py") == """
+    Batch 1: 1 line
+      app.py:1   import spare
+      util.py:2  function spare
 
-      Uncertain, and so in no batch:
-        util.py:1  function cmd_a  computed lookup at app.py:8
+    Uncertain, and so in no batch:
+      util.py:1  function cmd_a  computed lookup at app.py:8
 
-      1 dead in 1 batch, 1 line to remove. 1 uncertain.
+    1 dead in 1 batch, 1 line to remove. 1 uncertain.
 
-      """
-  })
+    """
 }
 
-test "a computed __all__ may name anything that its file defines or imports" with scenarios {
-  scenarios.run(main, autostart: false, () => {
-    write_file("proj/app.py", "from shop import *\n")
-    write_file(
+test "a computed __all__ may name anything that its file defines or imports" {
+  files = [
+    ("proj/app.py", "from shop import *\n"),
+    (
       "proj/shop.py",
       """
         from till import pay
@@ -266,25 +278,25 @@ test "a computed __all__ may name anything that its file defines or imports" wit
         def total(): pass
         def close(): pass
         """,
-    )
-    write_file("proj/till.py", "def pay(): pass\ndef spare(): pass\n")
-    expect report_of("proj app.py") == """
-      Batch 1: 1 line
-        till.py:2  function spare
+    ),
+    ("proj/till.py", "def pay(): pass\ndef spare(): pass\n"),
+  ]
+  expect report_on(files, "proj app.py") == """
+    Batch 1: 1 line
+      till.py:2  function spare
 
-      Uncertain, and so in no batch:
-        shop.py:4  function total  computed lookup at shop.py:3
-        till.py:1  function pay    computed lookup at shop.py:3
+    Uncertain, and so in no batch:
+      shop.py:4  function total  computed lookup at shop.py:3
+      till.py:1  function pay    computed lookup at shop.py:3
 
-      1 dead in 1 batch, 1 line to remove. 2 uncertain.
+    1 dead in 1 batch, 1 line to remove. 2 uncertain.
 
-      """
-  })
+    """
 }
 
-test "the quoted names in a type alias are mentions" with scenarios {
-  scenarios.run(main, autostart: false, () => {
-    write_file(
+test "the quoted names in a type alias are mentions" {
+  files = [
+    (
       "proj/app.py",
       """
         from typing import TYPE_CHECKING, TypeAlias
@@ -295,20 +307,20 @@ test "the quoted names in a type alias are mentions" with scenarios {
         def pay(how: Payment): pass
         pay(None)
         """,
-    )
-    write_file("proj/kinds.py", "class Card: pass\nclass Cheque: pass\n")
-    expect report_of("proj app.py") == """
-      Batch 1: 1 line
-        app.py:3    import Cheque
-        kinds.py:2  class Cheque
+    ),
+    ("proj/kinds.py", "class Card: pass\nclass Cheque: pass\n"),
+  ]
+  expect report_on(files, "proj app.py") == """
+    Batch 1: 1 line
+      app.py:3    import Cheque
+      kinds.py:2  class Cheque
 
-      1 dead in 1 batch, 1 line to remove.
+    1 dead in 1 batch, 1 line to remove.
 
-      """
-  })
+    """
 }
 
-test "imports may use the folder's real path, or the one that it's given by" with scenarios {
+test "imports may use the folder's real path, or the one that it's given by" {
   (folder, package) =
     each(("shop", "shop"), ("./shop/", "shop"), ("store/../shop", "shop"), ("mall/v1", "mall.v1"))
   code = each(
@@ -318,9 +330,11 @@ test "imports may use the folder's real path, or the one that it's given by" wit
     "patch('NAME.util.used')",
   )
   name = each(package, "store.v1")
-  scenarios.run(main, autostart: false, () => {
-    write_file("store/v1/app.py", code.replace("NAME", name))
-    write_file("store/v1/util.py", "def used(): pass\ndef spare(): pass")
+  files = [
+    ("store/v1/app.py", code.replace("NAME", name)[..]),
+    ("store/v1/util.py", "def used(): pass\ndef spare(): pass"),
+  ]
+  with_files(files, () => {
     scenarios.main_host().edit_disk(disk => {
       with Fs, Disk, FileInfo, FileControl = edit disk {
         file_details.make_symlink("store/v1", "shop")
@@ -345,24 +359,24 @@ const shell = """
   Shell().run(sys.argv[1])
   """
 
-test "an answered lookup finds just its targets" with scenarios {
-  scenarios.run(main, autostart: false, () => {
-    write_file("proj/app.py", shell)
-    write_file("answers.txt", "# checked by hand\n\napp.py:Shell.run finds app.py:Shell.pay\n")
-    expect report_of("proj app.py --answers answers.txt") == """
-      Batch 1: 2 lines
-        app.py:6  method Shell.refund
-        app.py:8  function audit
+test "an answered lookup finds just its targets" {
+  files = [
+    ("proj/app.py", shell),
+    ("answers.txt", "# checked by hand\n\napp.py:Shell.run finds app.py:Shell.pay\n"),
+  ]
+  expect report_on(files, "proj app.py --answers answers.txt") == """
+    Batch 1: 2 lines
+      app.py:6  method Shell.refund
+      app.py:8  function audit
 
-      2 dead in 1 batch, 2 lines to remove.
+    2 dead in 1 batch, 2 lines to remove.
 
-      """
-  })
+    """
 }
 
-test "a file that a lookup finds is used as a value" with scenarios {
-  scenarios.run(main, autostart: false, () => {
-    write_file(
+test "a file that a lookup finds is used as a value" {
+  files = [
+    (
       "proj/app.py",
       """
         import importlib, sys
@@ -370,27 +384,27 @@ test "a file that a lookup finds is used as a value" with scenarios {
             importlib.import_module(name).begin()
         load(sys.argv[1])
         """,
-    )
-    write_file("proj/plugins/a.py", "def begin(): pass\ndef spare(): pass\n")
-    write_file("proj/plugins/b.py", "# not used\ndef begin(): pass\n")
-    write_file("answers.txt", "app:load finds plugins/a.py\n")
-    expect report_of("proj app.py --answers answers.txt") == """
-      Batch 1: 2 lines
-        plugins/b.py    whole file
-        plugins/b.py:2  function begin
+    ),
+    ("proj/plugins/a.py", "def begin(): pass\ndef spare(): pass\n"),
+    ("proj/plugins/b.py", "# not used\ndef begin(): pass\n"),
+    ("answers.txt", "app:load finds plugins/a.py\n"),
+  ]
+  expect report_on(files, "proj app.py --answers answers.txt") == """
+    Batch 1: 2 lines
+      plugins/b.py    whole file
+      plugins/b.py:2  function begin
 
-      Batch 2: 1 line
-        plugins/a.py:2  function spare
+    Batch 2: 1 line
+      plugins/a.py:2  function spare
 
-      3 dead in 2 batches, 3 lines to remove.
+    3 dead in 2 batches, 3 lines to remove.
 
-      """
-  })
+    """
 }
 
-test "a dead lookup shares a batch with its dead target" with scenarios {
-  scenarios.run(main, autostart: false, () => {
-    write_file(
+test "a dead lookup shares a batch with its dead target" {
+  files = [
+    (
       "proj/app.py",
       """
         from util import to_xml
@@ -398,27 +412,27 @@ test "a dead lookup shares a batch with its dead target" with scenarios {
             return getattr(x, name)()
         print(1)
         """,
-    )
-    write_file("proj/util.py", "def to_xml(): pass\ndef spare(): pass\n")
-    write_file("answers.txt", "app.py:old finds util:to_xml\n")
-    expect report_of("proj app.py --answers answers.txt") == """
-      Batch 1: 3 lines
-        app.py:1    import to_xml
-        app.py:2-3  function old
-        util.py:1   function to_xml
+    ),
+    ("proj/util.py", "def to_xml(): pass\ndef spare(): pass\n"),
+    ("answers.txt", "app.py:old finds util:to_xml\n"),
+  ]
+  expect report_on(files, "proj app.py --answers answers.txt") == """
+    Batch 1: 3 lines
+      app.py:1    import to_xml
+      app.py:2-3  function old
+      util.py:1   function to_xml
 
-      Batch 2: 1 line
-        util.py:2  function spare
+    Batch 2: 1 line
+      util.py:2  function spare
 
-      3 dead in 2 batches, 4 lines to remove.
+    3 dead in 2 batches, 4 lines to remove.
 
-      """
-  })
+    """
 }
 
-test "an uncertain lookup passes on its reason, to the targets of each line" with scenarios {
-  scenarios.run(main, autostart: false, () => {
-    write_file(
+test "an uncertain lookup passes on its reason, to the targets of each line" {
+  files = [
+    (
       "proj/app.py",
       """
         import atexit
@@ -429,26 +443,26 @@ test "an uncertain lookup passes on its reason, to the targets of each line" wit
         def shut(): pass
         def spare(): pass
         """,
-    )
-    write_file("answers.txt", "app.py:b* finds app:tidy\napp:bye finds app:shut\n")
-    expect report_of("proj app.py --answers answers.txt") == """
-      Batch 1: 1 line
-        app.py:7  function spare
+    ),
+    ("answers.txt", "app.py:b* finds app:tidy\napp:bye finds app:shut\n"),
+  ]
+  expect report_on(files, "proj app.py --answers answers.txt") == """
+    Batch 1: 1 line
+      app.py:7  function spare
 
-      Uncertain, and so in no batch:
-        app.py:2-4  function bye   decorator at app.py:2
-        app.py:5    function tidy  decorator at app.py:2
-        app.py:6    function shut  decorator at app.py:2
+    Uncertain, and so in no batch:
+      app.py:2-4  function bye   decorator at app.py:2
+      app.py:5    function tidy  decorator at app.py:2
+      app.py:6    function shut  decorator at app.py:2
 
-      1 dead in 1 batch, 1 line to remove. 3 uncertain.
+    1 dead in 1 batch, 1 line to remove. 3 uncertain.
 
-      """
-  })
+    """
 }
 
-test "answers that are wrong or can't be read are refused" with scenarios {
-  scenarios.run(main, autostart: false, () => {
-    write_file("proj/app.py", shell)
+test "answers that are wrong or can't be read are refused" {
+  files = [("proj/app.py", shell)]
+  with_files(files, () => {
     command = "proj app.py --answers answers.txt{each("", " --doubts")}"
     expect run_command(command) == refusal("answers.txt: no such file or folder")
 
@@ -479,18 +493,11 @@ const plugin_shell = """
   """
 
 fn with_plugins(scene: fn()) {
-  scenarios.run(
-    main,
-    autostart: false,
-    files: [
-      ("proj/app.py", plugin_shell),
-      ("proj/plugins/a.py", "def begin(): pass\ndef spare(): pass\n"),
-    ],
-    scene,
-  )
+  plugin = "def begin(): pass\ndef spare(): pass\n"
+  with_files([("proj/app.py", plugin_shell), ("proj/plugins/a.py", plugin)], scene)
 }
 
-test "--doubts lists the places to answer, with those that keep most first" with scenarios {
+test "--doubts lists the places to answer, with those that keep most first" {
   with_plugins(() => {
     expect report_of("proj app.py --doubts") == """
       Lookups to answer:
@@ -504,7 +511,7 @@ test "--doubts lists the places to answer, with those that keep most first" with
   })
 }
 
-test "an answer may bring another lookup to life" with scenarios {
+test "an answer may bring another lookup to life" {
   with_plugins(() => {
     write_file("answers.txt", "app.py:Shell.run finds app:Shell.show\napp.py finds nothing\n")
     expect report_of("proj app.py --answers answers.txt --doubts") == """
@@ -518,14 +525,14 @@ test "an answer may bring another lookup to life" with scenarios {
   })
 }
 
-test "patterns may leave nothing to answer" with scenarios {
+test "patterns may leave nothing to answer" {
   with_plugins(() => {
     write_file("answers.txt", "*.py:* finds nothing\napp finds app:cmd_*\n")
     expect report_of("proj app.py --answers answers.txt --doubts") == "Nothing to answer.\n"
   })
 }
 
-test "--doubts is refused wherever the sweep would be" with scenarios {
+test "--doubts is refused wherever the sweep would be" {
   with_plugins(() => {
     option = each("", " --doubts")
     expect run_command("proj app:main{option}")
@@ -555,13 +562,12 @@ const vendored = """
       return text
   """
 
-test "a left file has no rows, and a batch of only left code isn't printed" with scenarios {
-  scenarios.run(main, autostart: false, () => {
-    write_file("proj/vendor/lib.py", vendored)
-    write_file(
-      "proj/app.py",
-      "from vendor.lib import pad\n\ndef old():\n    return 1\n\nprint(pad('a'))\n",
-    )
+test "a left file has no rows, and a batch of only left code isn't printed" {
+  files = [
+    ("proj/vendor/lib.py", vendored),
+    ("proj/app.py", "from vendor.lib import pad\n\ndef old():\n    return 1\n\nprint(pad('a'))\n"),
+  ]
+  with_files(files, () => {
     expect report_of("proj app.py --leave vendor") == """
       Batch 1: 2 lines
         app.py:3-4  function old
@@ -576,23 +582,23 @@ test "a left file has no rows, and a batch of only left code isn't printed" with
   })
 }
 
-test "a left file may be an entry point, and keeps what it uses" with scenarios {
-  scenarios.run(main, autostart: false, () => {
-    write_file("proj/gen/run.py", "import hooks\n\ndef spare():\n    return 0\n\nhooks.start()\n")
-    write_file("proj/hooks.py", "def start():\n    print('go')\n\ndef stop():\n    print('end')\n")
-    expect report_of("proj gen/run.py --leave gen/") == """
-      Batch 1: 2 lines
-        hooks.py:4-5  function stop
+test "a left file may be an entry point, and keeps what it uses" {
+  files = [
+    ("proj/gen/run.py", "import hooks\n\ndef spare():\n    return 0\n\nhooks.start()\n"),
+    ("proj/hooks.py", "def start():\n    print('go')\n\ndef stop():\n    print('end')\n"),
+  ]
+  expect report_on(files, "proj gen/run.py --leave gen/") == """
+    Batch 1: 2 lines
+      hooks.py:4-5  function stop
 
-      1 dead in 1 batch, 2 lines to remove.
+    1 dead in 1 batch, 2 lines to remove.
 
-      """
-  })
+    """
 }
 
-test "a left file's lookups raise the same doubts, and can be answered" with scenarios {
-  scenarios.run(main, autostart: false, () => {
-    write_file(
+test "a left file's lookups raise the same doubts, and can be answered" {
+  files = [
+    (
       "proj/app.py",
       """
         import vendor.shell
@@ -603,8 +609,8 @@ test "a left file's lookups raise the same doubts, and can be answered" with sce
 
         vendor.shell.run(Till(), input())
         """,
-    )
-    write_file(
+    ),
+    (
       "proj/vendor/shell.py",
       """
         class Base:
@@ -614,7 +620,9 @@ test "a left file's lookups raise the same doubts, and can be answered" with sce
         def run(it, word):
             return getattr(it or Base(), 'do_' + word)()
         """,
-    )
+    ),
+  ]
+  with_files(files, () => {
     expect report_of("proj app.py --leave vendor") == """
       Uncertain, and so in no batch:
         app.py:4-5  method Till.do_pay  computed lookup at vendor/shell.py:6
@@ -636,9 +644,9 @@ test "a left file's lookups raise the same doubts, and can be answered" with sce
   })
 }
 
-test "the imports, the counts and the ranking go by what's printed" with scenarios {
-  scenarios.run(main, autostart: false, () => {
-    write_file(
+test "the imports, the counts and the ranking go by what's printed" {
+  files = [
+    (
       "proj/app.py",
       """
         from vendor.lib import pad, trim
@@ -650,28 +658,27 @@ test "the imports, the counts and the ranking go by what's printed" with scenari
 
         print(pad('a'))
         """,
-    )
-    write_file("proj/util.py", "def tidy(text):\n    text = text.lower()\n    return text\n")
-    write_file("proj/shop_pb2.py", "ORDER = 1\n")
-    write_file("proj/vendor/lib.py", vendored)
-    expect report_of("proj app.py --leave *_pb2.py --leave vendor/") == """
-      Batch 1: 3 lines
-        app.py:2     import tidy
-        util.py:1-3  function tidy
+    ),
+    ("proj/util.py", "def tidy(text):\n    text = text.lower()\n    return text\n"),
+    ("proj/shop_pb2.py", "ORDER = 1\n"),
+    ("proj/vendor/lib.py", vendored),
+  ]
+  expect report_on(files, "proj app.py --leave *_pb2.py --leave vendor/") == """
+    Batch 1: 3 lines
+      app.py:2     import tidy
+      util.py:1-3  function tidy
 
-      Batch 2: 2 lines
-        app.py:5-6  function old
+    Batch 2: 2 lines
+      app.py:5-6  function old
 
-      2 dead in 2 batches, 5 lines to remove.
+    2 dead in 2 batches, 5 lines to remove.
 
-      """
-  })
+    """
 }
 
-test "a left file that can't be parsed stops the sweep only if it may run" with scenarios {
-  scenarios.run(main, autostart: false, () => {
-    write_file("proj/app.py", "import vendor.lib\n")
-    write_file("proj/vendor/lib.py", "def pad(:\n")
+test "a left file that can't be parsed stops the sweep only if it may run" {
+  files = [("proj/app.py", "import vendor.lib\n"), ("proj/vendor/lib.py", "def pad(:\n")]
+  with_files(files, () => {
     expect run_command("proj app.py --leave vendor") == refusal(
       "vendor/lib.py may run, but can't be read: line 1: invalid syntax. Mend it, or --exclude it"
     )
@@ -691,66 +698,68 @@ test "a left file that can't be parsed stops the sweep only if it may run" with 
   })
 }
 
-test "a file that's left and excluded is excluded, and a pattern may match nothing" with scenarios {
-  scenarios.run(main, autostart: false, () => {
-    write_file("proj/app.py", "import gen.run\n\ndef hook():\n    return 1\n")
-    write_file("proj/gen/run.py", "import app\n\napp.hook()\n")
-    expect report_of("proj app.py --leave gen --exclude gen --leave nowhere") == """
-      Batch 1: 2 lines
-        app.py:3-4  function hook
+test "a file that's left and excluded is excluded, and a pattern may match nothing" {
+  files = [
+    ("proj/app.py", "import gen.run\n\ndef hook():\n    return 1\n"),
+    ("proj/gen/run.py", "import app\n\napp.hook()\n"),
+  ]
+  expect report_on(files, "proj app.py --leave gen --exclude gen --leave nowhere") == """
+    Batch 1: 2 lines
+      app.py:3-4  function hook
 
-      1 dead in 1 batch, 2 lines to remove.
+    1 dead in 1 batch, 2 lines to remove.
 
-      """
-  })
+    """
 }
 
-test "what a left file needs is uncertain, and the rest of its batch can still go" with scenarios {
-  scenarios.run(main, autostart: false, () => {
-    write_file("proj/app.py", "import gen\nfrom util import tidy, old\n")
-    write_file("proj/gen.py", "import util\nfrom util import tidy\nclass Spare(util.Base): pass\n")
-    write_file("proj/util.py", "def tidy(): pass\ndef old(): tidy()\nclass Base: pass\n")
-    expect report_of("proj app.py --leave gen.py") == """
-      Batch 1: 1 line
-        app.py:2   import old
-        util.py:2  function old
+test "what a left file needs is uncertain, and the rest of its batch can still go" {
+  files = [
+    ("proj/app.py", "import gen\nfrom util import tidy, old\n"),
+    ("proj/gen.py", "import util\nfrom util import tidy\nclass Spare(util.Base): pass\n"),
+    ("proj/util.py", "def tidy(): pass\ndef old(): tidy()\nclass Base: pass\n"),
+  ]
+  expect report_on(files, "proj app.py --leave gen.py") == """
+    Batch 1: 1 line
+      app.py:2   import old
+      util.py:2  function old
 
-      Uncertain, and so in no batch:
-        util.py:1  function tidy  needed by left code at gen.py:2
-        util.py:3  class Base     needed by left code at gen.py:3
+    Uncertain, and so in no batch:
+      util.py:1  function tidy  needed by left code at gen.py:2
+      util.py:3  class Base     needed by left code at gen.py:3
 
-      1 dead in 1 batch, 1 line to remove. 2 uncertain.
+    1 dead in 1 batch, 1 line to remove. 2 uncertain.
 
-      """
-  })
+    """
 }
 
-test "a dead file that has to stay has its imports listed" with scenarios {
-  scenarios.run(main, autostart: false, () => {
-    write_file("proj/app.py", "import util\n")
-    write_file("proj/gen.py", "import old\n")
-    write_file("proj/old.py", "from util import tidy\ndef spare(): tidy()\n")
-    write_file("proj/util.py", "def tidy(): pass\n")
-    expect report_of("proj app.py --leave gen.py") == """
-      Batch 1: 2 lines
-        old.py:1   import tidy
-        old.py:2   function spare
-        util.py:1  function tidy
+test "a dead file that has to stay has its imports listed" {
+  files = [
+    ("proj/app.py", "import util\n"),
+    ("proj/gen.py", "import old\n"),
+    ("proj/old.py", "from util import tidy\ndef spare(): tidy()\n"),
+    ("proj/util.py", "def tidy(): pass\n"),
+  ]
+  expect report_on(files, "proj app.py --leave gen.py") == """
+    Batch 1: 2 lines
+      old.py:1   import tidy
+      old.py:2   function spare
+      util.py:1  function tidy
 
-      Uncertain, and so in no batch:
-        old.py  whole file  needed by left code at gen.py:1
+    Uncertain, and so in no batch:
+      old.py  whole file  needed by left code at gen.py:1
 
-      2 dead in 1 batch, 2 lines to remove. 1 uncertain.
+    2 dead in 1 batch, 2 lines to remove. 1 uncertain.
 
-      """
-  })
+    """
 }
 
-test "a lookup in a left file's dead code isn't listed, but can be answered" with scenarios {
-  scenarios.run(main, autostart: false, () => {
-    write_file("proj/app.py", "import gen\n")
-    write_file("proj/gen.py", "import util\ndef load(name): getattr(util, name)\n")
-    write_file("proj/util.py", "def tidy(): pass\n")
+test "a lookup in a left file's dead code isn't listed, but can be answered" {
+  files = [
+    ("proj/app.py", "import gen\n"),
+    ("proj/gen.py", "import util\ndef load(name): getattr(util, name)\n"),
+    ("proj/util.py", "def tidy(): pass\n"),
+  ]
+  with_files(files, () => {
     expect report_of("proj app.py --leave gen.py --doubts") == "Nothing to answer.\n"
     expect report_of("proj app.py --leave gen.py")
       .contains("util.py:1  function tidy  needed by left code at gen.py:2")
@@ -761,9 +770,9 @@ test "a lookup in a left file's dead code isn't listed, but can be answered" wit
   })
 }
 
-test "a string may name a class by __main__ or __name__" with scenarios {
-  scenarios.run(main, autostart: false, () => {
-    write_file(
+test "a string may name a class by __main__ or __name__" {
+  files = [
+    (
       "proj/main.py",
       """
         import logging.config
@@ -772,58 +781,58 @@ test "a string may name a class by __main__ or __name__" with scenarios {
         class Quiet(logging.Formatter): pass
         logging.config.dictConfig(\{"version": 1, "formatters": \{"f": \{"()": "__main__.Loud"}}})
         """,
-    )
-    write_file(
+    ),
+    (
       "proj/logs.py",
       """
         import logging.config
         class Plain(logging.Formatter): pass
         logging.config.dictConfig(\{"version": 1, "formatters": \{"f": \{"()": f"\{__name__}.Plain"}}})
         """,
-    )
-    expect report_of("proj main.py") == """
-      Batch 1: 1 line
-        main.py:4  class Quiet
+    ),
+  ]
+  expect report_on(files, "proj main.py") == """
+    Batch 1: 1 line
+      main.py:4  class Quiet
 
-      Uncertain, and so in no batch:
-        logs.py:2  class Plain  name in a string at logs.py:3
-        main.py:3  class Loud   name in a string at main.py:5
+    Uncertain, and so in no batch:
+      logs.py:2  class Plain  name in a string at logs.py:3
+      main.py:3  class Loud   name in a string at main.py:5
 
-      1 dead in 1 batch, 1 line to remove. 2 uncertain.
+    1 dead in 1 batch, 1 line to remove. 2 uncertain.
 
-      """
-  })
+    """
 }
 
-test "a string may be one of setup.py's entry points" with scenarios {
-  scenarios.run(main, autostart: false, () => {
-    write_file(
+test "a string may be one of setup.py's entry points" {
+  files = [
+    (
       "proj/setup.py",
       """
         from setuptools import setup
         setup(entry_points=\{"console_scripts": ["shop = shop.cli:main"]})
         """,
-    )
-    write_file("proj/shop/__init__.py", "")
-    write_file("proj/shop/cli.py", "def main(): print(1)\ndef spare(): pass\n")
-    expect report_of("proj setup.py") == """
-      Batch 1: 1 line
-        shop/cli.py:2  function spare
+    ),
+    ("proj/shop/__init__.py", ""),
+    ("proj/shop/cli.py", "def main(): print(1)\ndef spare(): pass\n"),
+  ]
+  expect report_on(files, "proj setup.py") == """
+    Batch 1: 1 line
+      shop/cli.py:2  function spare
 
-      Uncertain, and so in no batch:
-        shop/__init__.py  whole file     name in a string at setup.py:2
-        shop/cli.py       whole file     name in a string at setup.py:2
-        shop/cli.py:1     function main  name in a string at setup.py:2
+    Uncertain, and so in no batch:
+      shop/__init__.py  whole file     name in a string at setup.py:2
+      shop/cli.py       whole file     name in a string at setup.py:2
+      shop/cli.py:1     function main  name in a string at setup.py:2
 
-      1 dead in 1 batch, 1 line to remove. 3 uncertain.
+    1 dead in 1 batch, 1 line to remove. 3 uncertain.
 
-      """
-  })
+    """
 }
 
-test "a string may begin with ext://, or with one of its file's constants" with scenarios {
-  scenarios.run(main, autostart: false, () => {
-    write_file(
+test "a string may begin with ext://, or with one of its file's constants" {
+  files = [
+    (
       "proj/main.py",
       """
         import logging.config
@@ -832,28 +841,28 @@ test "a string may begin with ext://, or with one of its file's constants" with 
         logging.config.dictConfig(\{"version": 1, "root": \{"level": "ext://settings.LEVEL"}})
         with mock.patch(f"\{M}.fetch"): print(M)
         """,
-    )
-    write_file("proj/settings.py", "LEVEL = \"INFO\"\n")
-    write_file("proj/shop.py", "def fetch(): pass\ndef spare(): pass\n")
-    expect report_of("proj main.py") == """
-      Batch 1: 1 line
-        shop.py:2  function spare
+    ),
+    ("proj/settings.py", "LEVEL = \"INFO\"\n"),
+    ("proj/shop.py", "def fetch(): pass\ndef spare(): pass\n"),
+  ]
+  expect report_on(files, "proj main.py") == """
+    Batch 1: 1 line
+      shop.py:2  function spare
 
-      Uncertain, and so in no batch:
-        settings.py    whole file      name in a string at main.py:4
-        settings.py:1  constant LEVEL  name in a string at main.py:4
-        shop.py        whole file      name in a string at main.py:5
-        shop.py:1      function fetch  name in a string at main.py:5
+    Uncertain, and so in no batch:
+      settings.py    whole file      name in a string at main.py:4
+      settings.py:1  constant LEVEL  name in a string at main.py:4
+      shop.py        whole file      name in a string at main.py:5
+      shop.py:1      function fetch  name in a string at main.py:5
 
-      1 dead in 1 batch, 1 line to remove. 4 uncertain.
+    1 dead in 1 batch, 1 line to remove. 4 uncertain.
 
-      """
-  })
+    """
 }
 
-test "a library's class keeps its methods if its name is assigned in a try" with scenarios {
-  scenarios.run(main, autostart: false, () => {
-    write_file(
+test "a library's class keeps its methods if its name is assigned in a try" {
+  files = [
+    (
       "proj/shop/__init__.py",
       """
         from . import pure
@@ -863,29 +872,29 @@ test "a library's class keeps its methods if its name is assigned in a try" with
             Parser = pure.PyParser
         def version(): return 1
         """,
-    )
-    write_file(
+    ),
+    (
       "proj/shop/pure.py",
       """
         class PyParser:
             def parse(self): pass
         def spare(): pass
         """,
-    )
-    expect report_of("proj shop:*") == """
-      Batch 1: 1 line
-        shop/pure.py:3  function spare
+    ),
+  ]
+  expect report_on(files, "proj shop:*") == """
+    Batch 1: 1 line
+      shop/pure.py:3  function spare
 
-      1 dead in 1 batch, 1 line to remove.
+    1 dead in 1 batch, 1 line to remove.
 
-      """
-    expect report_of("proj shop:Parser shop:version") == report_of("proj shop:*")
-  })
+    """
+  expect report_on(files, "proj shop:Parser shop:version") == report_on(files, "proj shop:*")
 }
 
-test "a library's class keeps its methods if the module's __getattr__ hands it out" with scenarios {
-  scenarios.run(main, autostart: false, () => {
-    write_file(
+test "a library's class keeps its methods if the module's __getattr__ hands it out" {
+  files = [
+    (
       "proj/shop/__init__.py",
       """
         __all__ = ["Client"]
@@ -894,42 +903,42 @@ test "a library's class keeps its methods if the module's __getattr__ hands it o
             from .client import Client
             return Client
         """,
-    )
-    write_file(
+    ),
+    (
       "proj/shop/client.py",
       """
         class Client:
             def fetch(self): pass
         def spare(): pass
         """,
-    )
-    expect report_of("proj shop:*") == """
-      Batch 1: 1 line
-        shop/client.py:3  function spare
+    ),
+  ]
+  expect report_on(files, "proj shop:*") == """
+    Batch 1: 1 line
+      shop/client.py:3  function spare
 
-      1 dead in 1 batch, 1 line to remove.
+    1 dead in 1 batch, 1 line to remove.
 
-      """
-  })
+    """
 }
 
-test "**/ in an entry point matches no folder too" with scenarios {
-  scenarios.run(main, autostart: false, () => {
-    write_file("proj/tests/test_a.py", "def test_a(): pass\ndef spare(): pass\n")
-    write_file("proj/tests/u/test_b.py", "def test_b(): pass\n")
-    expect report_of("proj tests/**/*.py:test*") == """
-      Batch 1: 1 line
-        tests/test_a.py:2  function spare
+test "**/ in an entry point matches no folder too" {
+  files = [
+    ("proj/tests/test_a.py", "def test_a(): pass\ndef spare(): pass\n"),
+    ("proj/tests/u/test_b.py", "def test_b(): pass\n"),
+  ]
+  expect report_on(files, "proj tests/**/*.py:test*") == """
+    Batch 1: 1 line
+      tests/test_a.py:2  function spare
 
-      1 dead in 1 batch, 1 line to remove.
+    1 dead in 1 batch, 1 line to remove.
 
-      """
-  })
+    """
 }
 
-test "a base's decorator may register a class that nothing mentions" with scenarios {
-  scenarios.run(main, autostart: false, () => {
-    write_file(
+test "a base's decorator may register a class that nothing mentions" {
+  files = [
+    (
       "proj/main.py",
       """
         import six
@@ -943,26 +952,26 @@ test "a base's decorator may register a class that nothing mentions" with scenar
         def spare(): pass
         FORMATS["Csv"]().dump()
         """,
-    )
-    expect report_of("proj main.py") == """
-      Batch 1: 1 line
-        main.py:9  function spare
+    ),
+  ]
+  expect report_on(files, "proj main.py") == """
+    Batch 1: 1 line
+      main.py:9  function spare
 
-      Uncertain, and so in no batch:
-        main.py:7-8  class Csv        base class that may register it at main.py:7
-        main.py:8    method Csv.dump  base class that may register it at main.py:7
+    Uncertain, and so in no batch:
+      main.py:7-8  class Csv        base class that may register it at main.py:7
+      main.py:8    method Csv.dump  base class that may register it at main.py:7
 
-      1 dead in 1 batch, 1 line to remove. 2 uncertain.
+    1 dead in 1 batch, 1 line to remove. 2 uncertain.
 
-      """
-  })
+    """
 }
 
-test "a test runner may call setUpModule and its like, in a file that has run" with scenarios {
-  scenarios.run(main, autostart: false, () => {
-    write_file("proj/tests/old.py", "def setUpModule(): pass\n")
-    write_file("proj/tests/support.py", "def finish(): print(\"down\")\ndef spare():\n    pass\n")
-    write_file(
+test "a test runner may call setUpModule and its like, in a file that has run" {
+  files = [
+    ("proj/tests/old.py", "def setUpModule(): pass\n"),
+    ("proj/tests/support.py", "def finish(): print(\"down\")\ndef spare():\n    pass\n"),
+    (
       "proj/tests/test_a.py",
       """
         import unittest
@@ -971,21 +980,21 @@ test "a test runner may call setUpModule and its like, in a file that has run" w
         class TestA(unittest.TestCase):
             def test_a(self): pass
         """,
-    )
-    expect report_of("proj tests/test_*.py:[tT]est*") == """
-      Batch 1: 2 lines
-        tests/support.py:2-3  function spare
+    ),
+  ]
+  expect report_on(files, "proj tests/test_*.py:[tT]est*") == """
+    Batch 1: 2 lines
+      tests/support.py:2-3  function spare
 
-      Batch 2: 1 line
-        tests/old.py    whole file
-        tests/old.py:1  function setUpModule
+    Batch 2: 1 line
+      tests/old.py    whole file
+      tests/old.py:1  function setUpModule
 
-      Uncertain, and so in no batch:
-        tests/support.py:1  function finish       function that libraries call at tests/test_a.py:2
-        tests/test_a.py:3   function setUpModule  function that libraries call at tests/test_a.py:3
+    Uncertain, and so in no batch:
+      tests/support.py:1  function finish       function that libraries call at tests/test_a.py:2
+      tests/test_a.py:3   function setUpModule  function that libraries call at tests/test_a.py:3
 
-      3 dead in 2 batches, 3 lines to remove. 2 uncertain.
+    3 dead in 2 batches, 3 lines to remove. 2 uncertain.
 
-      """
-  })
+    """
 }
