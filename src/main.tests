@@ -29,6 +29,8 @@ fn refusal(message: Str) -> CommandResult {
   CommandResult { exit_code: 2, stderr: "sweep: {message}\n" }
 }
 
+// ## The folder and the report
+
 const app = """
   import util
 
@@ -72,6 +74,23 @@ test "prints the batches, largest first" {
 
     expect run_command("shop app:forgotten util:Old")
       == CommandResult { stdout: "Nothing is known to be dead.\n" }
+  })
+}
+
+test "what's uncertain is listed with its reason, and isn't counted" {
+  with_shop(() => {
+    write_file("shop/app.py", "import util\nutil.greet()\ngetattr(util, 'p' + input())")
+    expect run_command("shop app.py").stdout == """
+      Batch 1: 2 lines
+        util.py:3-4  class Old
+        util.py:4    method Old.run
+
+      Uncertain, and so in no batch:
+        util.py:2  function pad  computed lookup at app.py:3
+
+      2 dead in 1 batch, 2 lines to remove. 1 uncertain.
+
+      """
   })
 }
 
@@ -125,22 +144,85 @@ test "a file that can't be parsed stops the sweep only if it may run" {
   })
 }
 
-test "what's uncertain is listed with its reason, and isn't counted" {
-  with_shop(() => {
-    write_file("shop/app.py", "import util\nutil.greet()\ngetattr(util, 'p' + input())")
-    expect run_command("shop app.py").stdout == """
-      Batch 1: 2 lines
-        util.py:3-4  class Old
-        util.py:4    method Old.run
+// ## Entry points
 
-      Uncertain, and so in no batch:
-        util.py:2  function pad  computed lookup at app.py:3
+test "**/ in an entry point matches no folder too" {
+  files = [
+    ("proj/tests/test_a.py", "def test_a(): pass\ndef spare(): pass\n"),
+    ("proj/tests/u/test_b.py", "def test_b(): pass\n"),
+  ]
+  expect report_on(files, "proj tests/**/*.py:test*") == """
+    Batch 1: 1 line
+      tests/test_a.py:2  function spare
 
-      2 dead in 1 batch, 2 lines to remove. 1 uncertain.
+    1 dead in 1 batch, 1 line to remove.
 
-      """
-  })
+    """
 }
+
+test "a library's class keeps its methods if its name is assigned in a try" {
+  files = [
+    (
+      "proj/shop/__init__.py",
+      """
+        from . import pure
+        try:
+            from _speedups import Parser
+        except ImportError:
+            Parser = pure.PyParser
+        def version(): return 1
+        """,
+    ),
+    (
+      "proj/shop/pure.py",
+      """
+        class PyParser:
+            def parse(self): pass
+        def spare(): pass
+        """,
+    ),
+  ]
+  expect report_on(files, "proj shop:*") == """
+    Batch 1: 1 line
+      shop/pure.py:3  function spare
+
+    1 dead in 1 batch, 1 line to remove.
+
+    """
+  expect report_on(files, "proj shop:Parser shop:version") == report_on(files, "proj shop:*")
+}
+
+test "a library's class keeps its methods if the module's __getattr__ hands it out" {
+  files = [
+    (
+      "proj/shop/__init__.py",
+      """
+        __all__ = ["Client"]
+        def __getattr__(name):
+            if name != "Client": raise AttributeError(name)
+            from .client import Client
+            return Client
+        """,
+    ),
+    (
+      "proj/shop/client.py",
+      """
+        class Client:
+            def fetch(self): pass
+        def spare(): pass
+        """,
+    ),
+  ]
+  expect report_on(files, "proj shop:*") == """
+    Batch 1: 1 line
+      shop/client.py:3  function spare
+
+    1 dead in 1 batch, 1 line to remove.
+
+    """
+}
+
+// ## Imports
 
 test "functions that import and call only each other are dead together" {
   files = [
@@ -266,34 +348,6 @@ test "a lookup may use an import, and one in a try or a function is a use" {
     """
 }
 
-test "a computed __all__ may name anything that its file defines or imports" {
-  files = [
-    ("proj/app.py", "from shop import *\n"),
-    (
-      "proj/shop.py",
-      """
-        from till import pay
-        NAMES = ["pay", "total"]
-        __all__ = NAMES + ["close"]
-        def total(): pass
-        def close(): pass
-        """,
-    ),
-    ("proj/till.py", "def pay(): pass\ndef spare(): pass\n"),
-  ]
-  expect report_on(files, "proj app.py") == """
-    Batch 1: 1 line
-      till.py:2  function spare
-
-    Uncertain, and so in no batch:
-      shop.py:4  function total  computed lookup at shop.py:3
-      till.py:1  function pay    computed lookup at shop.py:3
-
-    1 dead in 1 batch, 1 line to remove. 2 uncertain.
-
-    """
-}
-
 test "the quoted names in a type alias are mentions" {
   files = [
     (
@@ -346,6 +400,191 @@ test "imports may use the folder's real path, or the one that it's given by" {
       .starts_with("Batch 1: 1 line\n  util.py:2  function spare\n\n")
   })
 }
+
+// ## What's uncertain
+
+test "a computed __all__ may name anything that its file defines or imports" {
+  files = [
+    ("proj/app.py", "from shop import *\n"),
+    (
+      "proj/shop.py",
+      """
+        from till import pay
+        NAMES = ["pay", "total"]
+        __all__ = NAMES + ["close"]
+        def total(): pass
+        def close(): pass
+        """,
+    ),
+    ("proj/till.py", "def pay(): pass\ndef spare(): pass\n"),
+  ]
+  expect report_on(files, "proj app.py") == """
+    Batch 1: 1 line
+      till.py:2  function spare
+
+    Uncertain, and so in no batch:
+      shop.py:4  function total  computed lookup at shop.py:3
+      till.py:1  function pay    computed lookup at shop.py:3
+
+    1 dead in 1 batch, 1 line to remove. 2 uncertain.
+
+    """
+}
+
+test "a string may name a class by __main__ or __name__" {
+  files = [
+    (
+      "proj/main.py",
+      """
+        import logging.config
+        import logs
+        class Loud(logging.Formatter): pass
+        class Quiet(logging.Formatter): pass
+        logging.config.dictConfig(\{"version": 1, "formatters": \{"f": \{"()": "__main__.Loud"}}})
+        """,
+    ),
+    (
+      "proj/logs.py",
+      """
+        import logging.config
+        class Plain(logging.Formatter): pass
+        logging.config.dictConfig(\{"version": 1, "formatters": \{"f": \{"()": f"\{__name__}.Plain"}}})
+        """,
+    ),
+  ]
+  expect report_on(files, "proj main.py") == """
+    Batch 1: 1 line
+      main.py:4  class Quiet
+
+    Uncertain, and so in no batch:
+      logs.py:2  class Plain  name in a string at logs.py:3
+      main.py:3  class Loud   name in a string at main.py:5
+
+    1 dead in 1 batch, 1 line to remove. 2 uncertain.
+
+    """
+}
+
+test "a string may be one of setup.py's entry points" {
+  files = [
+    (
+      "proj/setup.py",
+      """
+        from setuptools import setup
+        setup(entry_points=\{"console_scripts": ["shop = shop.cli:main"]})
+        """,
+    ),
+    ("proj/shop/__init__.py", ""),
+    ("proj/shop/cli.py", "def main(): print(1)\ndef spare(): pass\n"),
+  ]
+  expect report_on(files, "proj setup.py") == """
+    Batch 1: 1 line
+      shop/cli.py:2  function spare
+
+    Uncertain, and so in no batch:
+      shop/__init__.py  whole file     name in a string at setup.py:2
+      shop/cli.py       whole file     name in a string at setup.py:2
+      shop/cli.py:1     function main  name in a string at setup.py:2
+
+    1 dead in 1 batch, 1 line to remove. 3 uncertain.
+
+    """
+}
+
+test "a string may begin with ext://, or with one of its file's constants" {
+  files = [
+    (
+      "proj/main.py",
+      """
+        import logging.config
+        from unittest import mock
+        M = "shop"
+        logging.config.dictConfig(\{"version": 1, "root": \{"level": "ext://settings.LEVEL"}})
+        with mock.patch(f"\{M}.fetch"): print(M)
+        """,
+    ),
+    ("proj/settings.py", "LEVEL = \"INFO\"\n"),
+    ("proj/shop.py", "def fetch(): pass\ndef spare(): pass\n"),
+  ]
+  expect report_on(files, "proj main.py") == """
+    Batch 1: 1 line
+      shop.py:2  function spare
+
+    Uncertain, and so in no batch:
+      settings.py    whole file      name in a string at main.py:4
+      settings.py:1  constant LEVEL  name in a string at main.py:4
+      shop.py        whole file      name in a string at main.py:5
+      shop.py:1      function fetch  name in a string at main.py:5
+
+    1 dead in 1 batch, 1 line to remove. 4 uncertain.
+
+    """
+}
+
+test "a base's decorator may register a class that nothing mentions" {
+  files = [
+    (
+      "proj/main.py",
+      """
+        import six
+        FORMATS = \{}
+        class Registry(type):
+            def __init__(cls, name, bases, body): FORMATS[name] = cls
+        @six.add_metaclass(Registry)
+        class Format(object): pass
+        class Csv(Format):
+            def dump(self): print("csv")
+        def spare(): pass
+        FORMATS["Csv"]().dump()
+        """,
+    ),
+  ]
+  expect report_on(files, "proj main.py") == """
+    Batch 1: 1 line
+      main.py:9  function spare
+
+    Uncertain, and so in no batch:
+      main.py:7-8  class Csv        base class that may register it at main.py:7
+      main.py:8    method Csv.dump  base class that may register it at main.py:7
+
+    1 dead in 1 batch, 1 line to remove. 2 uncertain.
+
+    """
+}
+
+test "a test runner may call setUpModule and its like, in a file that has run" {
+  files = [
+    ("proj/tests/old.py", "def setUpModule(): pass\n"),
+    ("proj/tests/support.py", "def finish(): print(\"down\")\ndef spare():\n    pass\n"),
+    (
+      "proj/tests/test_a.py",
+      """
+        import unittest
+        from support import finish as tearDownModule
+        def setUpModule(): print("up")
+        class TestA(unittest.TestCase):
+            def test_a(self): pass
+        """,
+    ),
+  ]
+  expect report_on(files, "proj tests/test_*.py:[tT]est*") == """
+    Batch 1: 2 lines
+      tests/support.py:2-3  function spare
+
+    Batch 2: 1 line
+      tests/old.py    whole file
+      tests/old.py:1  function setUpModule
+
+    Uncertain, and so in no batch:
+      tests/support.py:1  function finish       function that libraries call at tests/test_a.py:2
+      tests/test_a.py:3   function setUpModule  function that libraries call at tests/test_a.py:3
+
+    3 dead in 2 batches, 3 lines to remove. 2 uncertain.
+
+    """
+}
+
+// ## Answers
 
 const shell = """
   import sys
@@ -475,6 +714,8 @@ test "answers that are wrong or can't be read are refused" {
   })
 }
 
+// ## The list of lookups to answer
+
 const plugin_shell = """
   import importlib, sys
   class Shell:
@@ -553,6 +794,8 @@ test "--doubts is refused wherever the sweep would be" {
   })
 }
 
+// ## Left files
+
 const vendored = """
   def pad(text):
       return ' ' + text
@@ -594,54 +837,6 @@ test "a left file may be an entry point, and keeps what it uses" {
     1 dead in 1 batch, 2 lines to remove.
 
     """
-}
-
-test "a left file's lookups raise the same doubts, and can be answered" {
-  files = [
-    (
-      "proj/app.py",
-      """
-        import vendor.shell
-
-        class Till:
-            def do_pay(self):
-                return 1
-
-        vendor.shell.run(Till(), input())
-        """,
-    ),
-    (
-      "proj/vendor/shell.py",
-      """
-        class Base:
-            def do_help(self):
-                return 0
-
-        def run(it, word):
-            return getattr(it or Base(), 'do_' + word)()
-        """,
-    ),
-  ]
-  with_files(files, () => {
-    expect report_of("proj app.py --leave vendor") == """
-      Uncertain, and so in no batch:
-        app.py:4-5  method Till.do_pay  computed lookup at vendor/shell.py:6
-
-      Nothing is known to be dead. 1 uncertain.
-
-      """
-    expect report_of("proj app.py --leave vendor --doubts") == """
-      Lookups to answer:
-        vendor/shell.py:run  line 6  keeps 2
-
-      1 to answer.
-
-      """
-
-    write_file("answers.txt", "vendor/shell.py:run finds app:Till.do_pay vendor.shell:Base.do_help")
-    expect report_of("proj app.py --leave vendor --answers answers.txt")
-      == "Nothing is known to be dead.\n"
-  })
 }
 
 test "the imports, the counts and the ranking go by what's printed" {
@@ -753,6 +948,54 @@ test "a dead file that has to stay has its imports listed" {
     """
 }
 
+test "a left file's lookups raise the same doubts, and can be answered" {
+  files = [
+    (
+      "proj/app.py",
+      """
+        import vendor.shell
+
+        class Till:
+            def do_pay(self):
+                return 1
+
+        vendor.shell.run(Till(), input())
+        """,
+    ),
+    (
+      "proj/vendor/shell.py",
+      """
+        class Base:
+            def do_help(self):
+                return 0
+
+        def run(it, word):
+            return getattr(it or Base(), 'do_' + word)()
+        """,
+    ),
+  ]
+  with_files(files, () => {
+    expect report_of("proj app.py --leave vendor") == """
+      Uncertain, and so in no batch:
+        app.py:4-5  method Till.do_pay  computed lookup at vendor/shell.py:6
+
+      Nothing is known to be dead. 1 uncertain.
+
+      """
+    expect report_of("proj app.py --leave vendor --doubts") == """
+      Lookups to answer:
+        vendor/shell.py:run  line 6  keeps 2
+
+      1 to answer.
+
+      """
+
+    write_file("answers.txt", "vendor/shell.py:run finds app:Till.do_pay vendor.shell:Base.do_help")
+    expect report_of("proj app.py --leave vendor --answers answers.txt")
+      == "Nothing is known to be dead.\n"
+  })
+}
+
 test "a lookup in a left file's dead code isn't listed, but can be answered" {
   files = [
     ("proj/app.py", "import gen\n"),
@@ -768,233 +1011,4 @@ test "a lookup in a left file's dead code isn't listed, but can be answered" {
     expect report_of("proj app.py --leave gen.py --answers answers.txt")
       .starts_with("Batch 1: 1 line\n  util.py:1  function tidy\n")
   })
-}
-
-test "a string may name a class by __main__ or __name__" {
-  files = [
-    (
-      "proj/main.py",
-      """
-        import logging.config
-        import logs
-        class Loud(logging.Formatter): pass
-        class Quiet(logging.Formatter): pass
-        logging.config.dictConfig(\{"version": 1, "formatters": \{"f": \{"()": "__main__.Loud"}}})
-        """,
-    ),
-    (
-      "proj/logs.py",
-      """
-        import logging.config
-        class Plain(logging.Formatter): pass
-        logging.config.dictConfig(\{"version": 1, "formatters": \{"f": \{"()": f"\{__name__}.Plain"}}})
-        """,
-    ),
-  ]
-  expect report_on(files, "proj main.py") == """
-    Batch 1: 1 line
-      main.py:4  class Quiet
-
-    Uncertain, and so in no batch:
-      logs.py:2  class Plain  name in a string at logs.py:3
-      main.py:3  class Loud   name in a string at main.py:5
-
-    1 dead in 1 batch, 1 line to remove. 2 uncertain.
-
-    """
-}
-
-test "a string may be one of setup.py's entry points" {
-  files = [
-    (
-      "proj/setup.py",
-      """
-        from setuptools import setup
-        setup(entry_points=\{"console_scripts": ["shop = shop.cli:main"]})
-        """,
-    ),
-    ("proj/shop/__init__.py", ""),
-    ("proj/shop/cli.py", "def main(): print(1)\ndef spare(): pass\n"),
-  ]
-  expect report_on(files, "proj setup.py") == """
-    Batch 1: 1 line
-      shop/cli.py:2  function spare
-
-    Uncertain, and so in no batch:
-      shop/__init__.py  whole file     name in a string at setup.py:2
-      shop/cli.py       whole file     name in a string at setup.py:2
-      shop/cli.py:1     function main  name in a string at setup.py:2
-
-    1 dead in 1 batch, 1 line to remove. 3 uncertain.
-
-    """
-}
-
-test "a string may begin with ext://, or with one of its file's constants" {
-  files = [
-    (
-      "proj/main.py",
-      """
-        import logging.config
-        from unittest import mock
-        M = "shop"
-        logging.config.dictConfig(\{"version": 1, "root": \{"level": "ext://settings.LEVEL"}})
-        with mock.patch(f"\{M}.fetch"): print(M)
-        """,
-    ),
-    ("proj/settings.py", "LEVEL = \"INFO\"\n"),
-    ("proj/shop.py", "def fetch(): pass\ndef spare(): pass\n"),
-  ]
-  expect report_on(files, "proj main.py") == """
-    Batch 1: 1 line
-      shop.py:2  function spare
-
-    Uncertain, and so in no batch:
-      settings.py    whole file      name in a string at main.py:4
-      settings.py:1  constant LEVEL  name in a string at main.py:4
-      shop.py        whole file      name in a string at main.py:5
-      shop.py:1      function fetch  name in a string at main.py:5
-
-    1 dead in 1 batch, 1 line to remove. 4 uncertain.
-
-    """
-}
-
-test "a library's class keeps its methods if its name is assigned in a try" {
-  files = [
-    (
-      "proj/shop/__init__.py",
-      """
-        from . import pure
-        try:
-            from _speedups import Parser
-        except ImportError:
-            Parser = pure.PyParser
-        def version(): return 1
-        """,
-    ),
-    (
-      "proj/shop/pure.py",
-      """
-        class PyParser:
-            def parse(self): pass
-        def spare(): pass
-        """,
-    ),
-  ]
-  expect report_on(files, "proj shop:*") == """
-    Batch 1: 1 line
-      shop/pure.py:3  function spare
-
-    1 dead in 1 batch, 1 line to remove.
-
-    """
-  expect report_on(files, "proj shop:Parser shop:version") == report_on(files, "proj shop:*")
-}
-
-test "a library's class keeps its methods if the module's __getattr__ hands it out" {
-  files = [
-    (
-      "proj/shop/__init__.py",
-      """
-        __all__ = ["Client"]
-        def __getattr__(name):
-            if name != "Client": raise AttributeError(name)
-            from .client import Client
-            return Client
-        """,
-    ),
-    (
-      "proj/shop/client.py",
-      """
-        class Client:
-            def fetch(self): pass
-        def spare(): pass
-        """,
-    ),
-  ]
-  expect report_on(files, "proj shop:*") == """
-    Batch 1: 1 line
-      shop/client.py:3  function spare
-
-    1 dead in 1 batch, 1 line to remove.
-
-    """
-}
-
-test "**/ in an entry point matches no folder too" {
-  files = [
-    ("proj/tests/test_a.py", "def test_a(): pass\ndef spare(): pass\n"),
-    ("proj/tests/u/test_b.py", "def test_b(): pass\n"),
-  ]
-  expect report_on(files, "proj tests/**/*.py:test*") == """
-    Batch 1: 1 line
-      tests/test_a.py:2  function spare
-
-    1 dead in 1 batch, 1 line to remove.
-
-    """
-}
-
-test "a base's decorator may register a class that nothing mentions" {
-  files = [
-    (
-      "proj/main.py",
-      """
-        import six
-        FORMATS = \{}
-        class Registry(type):
-            def __init__(cls, name, bases, body): FORMATS[name] = cls
-        @six.add_metaclass(Registry)
-        class Format(object): pass
-        class Csv(Format):
-            def dump(self): print("csv")
-        def spare(): pass
-        FORMATS["Csv"]().dump()
-        """,
-    ),
-  ]
-  expect report_on(files, "proj main.py") == """
-    Batch 1: 1 line
-      main.py:9  function spare
-
-    Uncertain, and so in no batch:
-      main.py:7-8  class Csv        base class that may register it at main.py:7
-      main.py:8    method Csv.dump  base class that may register it at main.py:7
-
-    1 dead in 1 batch, 1 line to remove. 2 uncertain.
-
-    """
-}
-
-test "a test runner may call setUpModule and its like, in a file that has run" {
-  files = [
-    ("proj/tests/old.py", "def setUpModule(): pass\n"),
-    ("proj/tests/support.py", "def finish(): print(\"down\")\ndef spare():\n    pass\n"),
-    (
-      "proj/tests/test_a.py",
-      """
-        import unittest
-        from support import finish as tearDownModule
-        def setUpModule(): print("up")
-        class TestA(unittest.TestCase):
-            def test_a(self): pass
-        """,
-    ),
-  ]
-  expect report_on(files, "proj tests/test_*.py:[tT]est*") == """
-    Batch 1: 2 lines
-      tests/support.py:2-3  function spare
-
-    Batch 2: 1 line
-      tests/old.py    whole file
-      tests/old.py:1  function setUpModule
-
-    Uncertain, and so in no batch:
-      tests/support.py:1  function finish       function that libraries call at tests/test_a.py:2
-      tests/test_a.py:3   function setUpModule  function that libraries call at tests/test_a.py:3
-
-    3 dead in 2 batches, 3 lines to remove. 2 uncertain.
-
-    """
 }
