@@ -94,6 +94,33 @@ test "what's uncertain is listed with its reason, and isn't counted" {
   })
 }
 
+test "a class that nothing reaches is dead with a method whose name is in use" {
+  files = [
+    (
+      "proj/app.py",
+      """
+        class Till:
+            def run(self): pass
+            def lock(self): pass
+        class Safe:
+            def run(self): pass
+        Till().run()
+        """,
+    ),
+  ]
+  expect report_on(files, "proj app.py") == """
+    Batch 1: 2 lines
+      app.py:4-5  class Safe
+      app.py:5    method Safe.run
+
+    Batch 2: 1 line
+      app.py:3  method Till.lock
+
+    3 dead in 2 batches, 3 lines to remove.
+
+    """
+}
+
 test "hidden folders, virtual environments and excluded paths are left out" {
   with_shop(() => {
     write_file("shop/.tox/a.py", "A = 1")
@@ -113,6 +140,26 @@ test "a script needs no extension" {
     expect run_command("shop app.py").stdout.contains("bin/run     whole file")
     expect run_command("shop bin/run util:Old").stdout == "Nothing is known to be dead.\n"
   })
+}
+
+test "a script may be the entry point, beside a virtual environment and a broken file" {
+  files = [
+    ("proj/bin/run", "#!/usr/bin/env python3\nimport util\nutil.used()\n"),
+    ("proj/util.py", "def used(): pass\ndef spare(): pass\n"),
+    ("proj/ancient.py", "x = = 1\n"),
+    ("proj/env/pyvenv.cfg", "home = bin\n"),
+    ("proj/env/lib/a.py", "A = 1\n"),
+  ]
+  expect report_on(files, "proj bin/run") == """
+    Batch 1: 1 line
+      util.py:2  function spare
+
+    Uncertain, and so in no batch:
+      ancient.py  whole file  not reached, but can't be read: line 1: invalid syntax
+
+    1 dead in 1 batch, 1 line to remove. 1 uncertain.
+
+    """
 }
 
 test "a wrong folder or entry point is refused" {
@@ -160,6 +207,21 @@ test "**/ in an entry point matches no folder too" {
     """
 }
 
+test "an entry point is read with and without the folder if **/ matches no folder" {
+  files = [
+    ("shop/shop/tests/a.py", "print(1)\n"),
+    ("shop/tests/u/b.py", "print(2)\n"),
+    ("shop/old.py", "print(3)\n"),
+  ]
+  expect report_on(files, "shop shop/tests/**/*.py") == """
+    Batch 1: 1 line
+      old.py  whole file
+
+    1 dead in 1 batch, 1 line to remove.
+
+    """
+}
+
 test "a library's class keeps its methods if its name is assigned in a try" {
   files = [
     (
@@ -190,6 +252,56 @@ test "a library's class keeps its methods if its name is assigned in a try" {
 
     """
   expect report_on(files, "proj shop:Parser shop:version") == report_on(files, "proj shop:*")
+}
+
+test "an entry point may be a name that's set with = in a with" {
+  files = [
+    (
+      "proj/shop/__init__.py",
+      """
+        import contextlib
+        from . import pure
+        with contextlib.suppress(ImportError):
+            Parser = pure.Fast
+        """,
+    ),
+    (
+      "proj/shop/pure.py",
+      """
+        class Fast:
+            def parse(self): pass
+        class Slow:
+            def parse(self): pass
+        """,
+    ),
+  ]
+  expect report_on(files, "proj shop:Parser") == """
+    Batch 1: 2 lines
+      shop/pure.py:3-4  class Slow
+      shop/pure.py:4    method Slow.parse
+
+    2 dead in 1 batch, 2 lines to remove.
+
+    """
+}
+
+test "an entry point can't be a name that only a for binds" {
+  files = [
+    ("proj/shop/__init__.py", "from . import pure\nfor Parser in [pure.Fast]:\n    pass\n"),
+    (
+      "proj/shop/pure.py",
+      """
+        class Fast:
+            def parse(self): pass
+        class Slow:
+            def parse(self): pass
+        """,
+    ),
+  ]
+  with_files(files, () => {
+    expect run_command("proj shop:Parser")
+      == refusal("the entry point shop:Parser matches no definition")
+  })
 }
 
 test "a library's class keeps its methods if the module's __getattr__ hands it out" {
@@ -403,6 +515,35 @@ test "imports may use the folder's real path, or the one that it's given by" {
 
 // ## What's uncertain
 
+test "a base, a well-known method, __subclasses__() and a call on import each give their reason" {
+  files = [
+    (
+      "proj/app.py",
+      """
+        import cmd
+        class Shell(cmd.Cmd):
+            def do_pay(self, line): pass
+        class Log:
+            def write(self, text): pass
+        class Base: pass
+        class Csv(Base): pass
+        STAMP = input()
+        print(Shell(), Base.__subclasses__(), file=Log())
+        """,
+    ),
+  ]
+  expect report_on(files, "proj app.py") == """
+    Uncertain, and so in no batch:
+      app.py:3  method Shell.do_pay  outside base class at app.py:2
+      app.py:5  method Log.write     method that libraries call at app.py:5
+      app.py:7  class Csv            __subclasses__() may list the class at app.py:7
+      app.py:8  constant STAMP       call on import at app.py:8
+
+    Nothing is known to be dead. 4 uncertain.
+
+    """
+}
+
 test "a computed __all__ may name anything that its file defines or imports" {
   files = [
     ("proj/app.py", "from shop import *\n"),
@@ -609,6 +750,28 @@ test "an answered lookup finds just its targets" {
       app.py:8  function audit
 
     2 dead in 1 batch, 2 lines to remove.
+
+    """
+}
+
+test "an entry point, a place and a target may each begin with the folder" {
+  files = [
+    (
+      "proj/app.py",
+      """
+        def cmd_a(): pass
+        def cmd_b(): pass
+        def run(name): globals()["cmd_" + name]()
+        run(input())
+        """,
+    ),
+    ("answers.txt", "proj/app.py:run finds proj/app.py:cmd_a\n"),
+  ]
+  expect report_on(files, "proj proj/app.py --answers answers.txt") == """
+    Batch 1: 1 line
+      app.py:2  function cmd_b
+
+    1 dead in 1 batch, 1 line to remove.
 
     """
 }
@@ -921,6 +1084,25 @@ test "what a left file needs is uncertain, and the rest of its batch can still g
     Uncertain, and so in no batch:
       util.py:1  function tidy  needed by left code at gen.py:2
       util.py:3  class Base     needed by left code at gen.py:3
+
+    1 dead in 1 batch, 1 line to remove. 2 uncertain.
+
+    """
+}
+
+test "a left file needs what it imports, and what that calls" {
+  files = [
+    ("proj/app.py", "import gen\n"),
+    ("proj/gen.py", "# generated\nfrom util import tidy\n"),
+    ("proj/util.py", "def tidy(): return trim()\ndef trim(): pass\ndef spare(): pass\n"),
+  ]
+  expect report_on(files, "proj app.py --leave gen.py") == """
+    Batch 1: 1 line
+      util.py:3  function spare
+
+    Uncertain, and so in no batch:
+      util.py:1  function tidy  needed by left code at gen.py:2
+      util.py:2  function trim  needed by left code at gen.py:2
 
     1 dead in 1 batch, 1 line to remove. 2 uncertain.
 
