@@ -36,7 +36,7 @@ test "blank lines, comments and extra white space are skipped" {
   expect parsed("\u{feff}# mine\r\n\r\n  app:load \t finds  nothing \r\n") == ["4"]
 }
 
-test "nothing is a module if it isn't the only target" {
+test "the word nothing names a module if it isn't the only target" {
   expect parsed("app finds nothing app") == ["5 nothing.py app.py"]
 }
 
@@ -48,7 +48,7 @@ test "**/ may match no folder, in a place or in a target" {
   expect parsed("**/app.py:load finds shop/**/noth*.py") == ["4 nothing.py"]
 }
 
-test "a line of another form is refused" {
+test "a line that isn't PLACE finds TARGET is refused" {
   line = each("app.py", "app.py finds", "finds nothing", "app.py find app", "app app finds app")
   expect refusal(line) == "1: expected PLACE finds TARGET..., or PLACE finds nothing"
 }

@@ -16,7 +16,7 @@ test "a lookup isn't listed if it's dead, or if only a lookup leads to it" {
   expect asked([("main.py", code), ("tool.py", renaming_tool)]) == ["main.py [4] 1"]
 }
 
-test "one that's uncertain for another reason is listed, even if it keeps nothing" {
+test "a lookup that's uncertain for another reason is listed, even if it keeps nothing" {
   expect asked_in("import os\n@register\ndef f(x): getattr(os, x)") == ["f [3] 0"]
 }
 
@@ -42,7 +42,7 @@ test "a place's lines are in order and given once, with those that run on import
   expect asked_in(code) == ["f [2, 4, 5, 6] 0"]
 }
 
-test "ties go in the folder's order, and then by the first lookup's line" {
+test "places that keep as much go in the folder's order, and then by the first lookup's line" {
   code = "import a, b\ndef f(x): x.__dict__\nf.__dict__\ndef g(x): x.__dict__\ng"
   files = [("main.py", code), ("a.py", "x.__dict__"), ("b.py", "globals()\nB = 1")]
   expect asked(files) == ["b.py [1] 1", "f [2] 0", "main.py [3] 0", "g [4] 0", "a.py [1] 0"]

@@ -20,18 +20,18 @@ test "an entry point is a file or a module" {
   expect labels("lib") == "src/lib/__init__.py src/lib/__main__.py"
 }
 
-test "it may name a definition, even one that's imported" {
+test "an entry point may name a definition, even one that's imported" {
   expect labels("main:main") == "main.py main.py:main"
   expect labels("lib:Till") == "src/lib/__init__.py src/lib/till.py:Till"
   expect labels("lib.till:Till.open") == "src/lib/till.py src/lib/till.py:Till.open"
 }
 
-test "paths and names may be patterns" {
+test "an entry point's path and name may be patterns" {
   expect labels("tests/*:test_*")
     == "tests/test_a.py tests/test_b.py tests/test_a.py:test_one tests/test_b.py:test_two"
 }
 
-test "one that matches nothing is refused" {
+test "an entry point that matches nothing is refused" {
   expect labels(each("mian.py", "tests", "", ":main", "lib.")) fails BadEntry.no_such_file(_)
   expect labels(each("main:mian", "main.py:", "lib:Till.x")) fails BadEntry.no_such_name(_)
   expect labels("main\\") fails BadEntry.bad_pattern(_)
@@ -77,13 +77,13 @@ fn covered(place: Str) -> Text {
   labels.join(" ").replace("till.py:", "")
 }
 
-test "a file or a module alone covers only its top-level code" {
+test "a place that's a file or a module alone covers only its top-level code" {
   expect covered(each("till.py", "./till.py", "till", "shop.till")) == "till.py"
   expect covered("lib") == "lib/__init__.py"
   expect covered("*.py") == "lib/__init__.py lib/__main__.py till.py"
 }
 
-test "a name covers the definitions that match, and all that's inside them" {
+test "a place's name covers the definitions that match, and all that's inside them" {
   expect covered("till:Till") == "Till Till.__open Till.Key Till.Key.turn"
   expect covered("till.py:*.K*") == "Till.Key Till.Key.turn"
   expect covered("*.py:*") == "{covered("lib:*")} {covered("till:*")}"

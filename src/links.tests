@@ -50,7 +50,7 @@ test "a method is alive if its name is mentioned and its class is alive" {
   expect dead_in(code) == "Cat.purr Dog Dog.__init__ Dog.speak speak"
 }
 
-test "a class keeps its bases alive, and so does a file its special names" {
+test "a class keeps its bases alive, and a file keeps its special names" {
   expect dead_in("__version__ = 1\nclass A: pass\nclass B(A): pass\nclass C(A): pass\nB") == "C"
 }
 
@@ -148,7 +148,7 @@ test "a computed attribute makes the methods that it may match uncertain, with a
   expect dead_in("{visitor}\n{lookup}") == "Visitor.other Unused Unused.on_name on_top"
 }
 
-test "if nothing is known of the name, it may be any method of a live class" {
+test "a lookup by a wholly unknown name may find any method of a live class" {
   lookup = each(
     "getattr(x, y)",
     "getattr(*x, 'a')",
@@ -175,7 +175,7 @@ test "evaluated code may use anything in its file" {
   expect dead_in("{visitor}\n{each("eval", "exec", "builtins.eval")}(y)") == ""
 }
 
-test "a lookup in dead code, or a namesake of one, makes nothing uncertain" {
+test "a dead lookup, or a function that only has a lookup's name, makes nothing uncertain" {
   code = each(
     "def f(): eval(y)",
     "model.eval()",
@@ -204,7 +204,7 @@ test "a computed import makes the modules that it may match uncertain" {
   expect dead(with_plugins("{call}.f()")) == "plugins/a.py:g other.py"
 }
 
-test "if nothing is known of the name, it may be any module" {
+test "an import by a wholly unknown name may find any module" {
   call = each("__import__(y)", "exec(y)", "runpy.run_path(y)", "sys.modules.values()")
   expect uncertain(with_plugins(call)).ends_with("other.py")
 }
@@ -228,7 +228,7 @@ test "what a dotted string names is uncertain" {
   expect uncertain_in("{visitor}\nprint('on_top', 'example.com')") == ""
 }
 
-test "each spelling of such a string raises the same doubt as the plain one" {
+test "a string that names code raises the same doubt however it's spelled or put together" {
   name = each("on_top", "Unused", "Visitor.other")
   code = each(
     "'__main__.NAME'",
@@ -306,7 +306,7 @@ test "a decorator may register what it wraps" {
   expect uncertain([("main.py", ""), ("a.py", code)]) == ""
 }
 
-test "the standard decorators don't, but a namesake of one may" {
+test "a standard decorator registers nothing, but another of the same name may" {
   code = """
     import functools
     from dataclasses import dataclass, field
@@ -353,7 +353,7 @@ test "an outside base may call any method, even one that's inherited or mixed in
   expect uncertain_in("{mixin}\ndef f():\n  class A(Mixin, B): pass\nf()") == "Mixin.do_GET"
 }
 
-test "a plain base doesn't" {
+test "a plain base, such as object or ValueError, calls none of a class's methods" {
   base = each("object", "ValueError", "abc.ABC", "typing.Generic[T]", "metaclass=abc.ABCMeta")
   expect dead_in("import abc, typing\nclass A({base}):\n  def f(self): pass\nA") == "A.f"
 }
@@ -372,7 +372,7 @@ test "a base or a metaclass may register a class that nothing mentions" {
   expect uncertain_in(hook) == "B"
 }
 
-test "so may a base's decorator, unless it's a standard one, or the class's file hasn't run" {
+test "a base's decorator may register a class whose file has run, unless it's a standard one" {
   start = "import dataclasses, functools\nDECORATOR\nclass Base: size = f()\nBase"
   derived = "class A(Base): pass\nclass B(A): pass"
   standard = each("", "@dataclasses.dataclass(order=True)", "@functools.total_ordering")
@@ -383,7 +383,7 @@ test "so may a base's decorator, unless it's a standard one, or the class's file
   expect uncertain(files) == "B" and dead(files) == "a.py a.py:A a.py:B"
 }
 
-test "a class that's named after its outside base is still open to it" {
+test "an outside base may call the methods of a class that's named after it" {
   code = "import logging\nclass Handler(logging.Handler):\n  def emit(self): pass\nHandler()"
   expect uncertain([("logging.py", code)]) == "logging.py:Handler.emit"
 }
@@ -458,13 +458,13 @@ test "an __all__ of written-out strings and other modules' lists keeps just what
   expect dead_in(code) == "g" and uncertain_in(code) == ""
 }
 
-test "with anything else in it, it may name anything, and its strings are still mentions" {
+test "an __all__ with a computed part may name anything, and its strings are still mentions" {
   part = each("y", "y.z", "y()", "['' + 'g g'[0]]", "[f'\{y}']", "'g g'.split()", "[n for n in y]")
   code = exporting(each("['f'] + PART", "('f', *PART)").replace("PART", part))
   expect dead_in(code) == "" and uncertain_in(code) == "g"
 }
 
-test "so may one that's changed in any other way" {
+test "an __all__ may name anything once an unknown value is stored in it, by any means" {
   code = each(
     "__all__.append(y)",
     "__all__.insert(0, y)",
@@ -576,7 +576,7 @@ test "a lookup is known by any name that its file gives it" {
   expect dead(with_plugins("{renaming("importlib", "import_module")}\nown(y).f; y.g")) == ""
 }
 
-test "so is a built-in, even if a function has a namesake of it" {
+test "a built-in lookup is known by way of builtins, and even if a function imports a namesake" {
   code = each(
     "import builtins as b\nb.eval(y)",
     "eval(y)\ndef h(): from ast import literal_eval as eval\nh",
@@ -660,7 +660,7 @@ test "Python takes some attributes by a name that isn't written after a dot" {
   expect uncertain_in("{visitor}\n{code}") == ""
 }
 
-test "where that name is computed, it may be any method of a live class" {
+test "a computed name in __setattr__ or __match_args__ may be any method of a live class" {
   code = each("x.__setattr__(y, 'a')", "x.__setattr__('a', *y)", "class A: __match_args__ = y\nA")
   expect uncertain_in("{visitor}\n{code}") == "Visitor.on_name Visitor.other helper"
 }
@@ -671,7 +671,7 @@ test "the fields of a plain class, or of a dead one, keep no methods" {
     .contains("Visitor.other")
 }
 
-test "other standard functions find a module by its name, and may use what's in it" {
+test "pkgutil, pydoc, runpy and find_spec find a module by its name, and may use what's in it" {
   code = each(
     "import pkgutil\npkgutil.resolve_name(y)",
     "from pydoc import locate as find\nfind(y)",
@@ -683,7 +683,7 @@ test "other standard functions find a module by its name, and may use what's in 
     == "plugins/a.py plugins/a.py:f plugins/a.py:g"
 }
 
-test "their namesakes find nothing" {
+test "a locate or a resolve_name that isn't pydoc's or pkgutil's finds nothing" {
   code = each("def locate(y): pass\nlocate(y)", "x.locate(y)", "importlib.util.resolve_name(y, x)")
   expect uncertain(with_plugins(code)) == ""
 }
@@ -701,7 +701,7 @@ test "sys.modules gives any module that has run to code that it's handed to" {
   expect uncertain(files) == "a.py:f" and dead(files) == "a.py:g b.py"
 }
 
-test "but not to code that only tests or changes it, or takes a known module from it" {
+test "it raises no doubt to test or change sys.modules, or to take a known module from it" {
   code = each(
     "y in sys.modules",
     "sys.modules[y] = x",
@@ -756,7 +756,7 @@ test "a lookup finds a module's function however it's written" {
   expect dead([("main.py", code), ("a.py", f_and_g)]) == "a.py:g"
 }
 
-test "with no name to go by, it may find any of them" {
+test "eval, getmembers_static and dir may find any function of a module that they're given" {
   code = each(
     "def h():\n  import a\n  eval(y)\nh",
     "import a\ninspect.getmembers_static(a)",
@@ -771,7 +771,7 @@ test "what's called self may be a class or a module" {
   expect dead_in("{f_and_g}\nself = sys.modules[__name__]\nvars(self)['f']") == "g"
 }
 
-test "a lookup is still one if another file has renamed it" {
+test "a lookup that another file has renamed still keeps what it may find" {
   files = [
     ("main.py", "from compat import load\nload('a').f()"),
     ("compat.py", "from importlib import import_module as load"),
@@ -780,7 +780,7 @@ test "a lookup is still one if another file has renamed it" {
   expect dead(files) == ""
 }
 
-test "nothing is dead that the lookup would keep under its own name, however it's handed on" {
+test "a renamed lookup keeps all that it would under its own name, however it's handed on" {
   (module, function, arguments) = each(
     ("importlib", "import_module", "y"),
     ("builtins", "getattr", "x, y"),
@@ -852,7 +852,7 @@ test "a method may be made abstract by an assignment, or by a decorator of any n
   expect dead_in(code) == "B.g"
 }
 
-test "an __init_subclass__ that's assigned may register a class too" {
+test "an __init_subclass__ that's assigned may register a class" {
   expect uncertain_in("class A: __init_subclass__ = classmethod(x)\nclass B(A): pass\nA") == "B"
 }
 
@@ -886,7 +886,7 @@ test "a lookup in a decorator is in what it decorates" {
   expect lookups_in("@wrap(__all__.extend(x))\ndef f(): pass") == ["main.py:f 3"]
 }
 
-test "other doubts and written-out names aren't lookups" {
+test "written-out names, and the doubts of strings, decorators and bases, aren't lookups" {
   code = each(
     "getattr(x, 'f')",
     "import_module('tool')",

@@ -300,7 +300,10 @@ fn staying(mentions: [Use], left: [Thing]) -> List<Thing> {
   stay
 }
 
-test "agrees with that model when a file is left" (mentions: List<Use>, moved: List<Thing>) {
+test "agrees with the model of classes, methods and lookups when a file is left" (
+  mentions: List<Use>,
+  moved: List<Thing>,
+) {
   left = all_things().filter(thing => is_moved(thing, moved))
   mine = all_things().filter(thing => not left.has(thing))
   live = kept_by(mentions.filter(it => it.target is not :lookup(_) | :blind_lookup))
