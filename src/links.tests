@@ -1,24 +1,4 @@
-import ./helpers { every_lookup, lookup_imports, project_of, renaming_tool }
-import ./reach { Verdict }
-
-// The items with this verdict, when the first file is the entry point.
-fn with_verdict(verdict: Verdict, files: [(Str, Str)]) -> Text {
-  project = project_of(files)
-  web = Web(project)
-  verdicts = reach.judge(web.node_count(), web.links, [0])
-  var labels = List<Text>()
-  for item in 0..web.item_count {
-    if verdicts[item] == verdict { labels.push(project.label(item).trim_prefix("main.py:")) }
-  }
-
-  labels.join(" ")
-}
-
-fn dead(files: [(Str, Str)]) -> Text { with_verdict(:dead, files) }
-
-fn dead_in(code: Str) -> Text { dead([("main.py", code)]) }
-
-const f_and_g = "def f(): pass\ndef g(): pass"
+import ./helpers { dead, dead_in, f_and_g, uncertain, uncertain_in, visitor, with_plugins }
 
 test "what only dead code mentions is dead" {
   code = """
@@ -119,76 +99,6 @@ test "a module's functions are matched by name only if the module is passed arou
     == "a.py:g"
 }
 
-fn uncertain(files: [(Str, Str)]) -> Text { with_verdict(:uncertain, files) }
-
-fn uncertain_in(code: Str) -> Text { uncertain([("main.py", code)]) }
-
-const visitor = """
-  class Visitor:
-      def on_name(self): helper()
-      def other(self): pass
-  class Unused:
-      def on_name(self): pass
-  def helper(): pass
-  def on_top(): pass
-  Visitor()
-  """
-
-test "a computed attribute makes the methods that it may match uncertain, with all that they use" {
-  lookup = each(
-    "getattr(x, 'on_' + y)",
-    "setattr(x, 'on_' + y, 1)",
-    "vars(Visitor)[f'on_\{y}']",
-    "type(x).__dict__.get('on_%s' % y)",
-    "operator.methodcaller('on_' + y, 1)",
-    "from operator import attrgetter as get\nget('on_' + y)",
-    "x.__getattribute__('on_' + y)",
-  )
-  expect uncertain_in("{visitor}\n{lookup}") == "Visitor.on_name helper"
-  expect dead_in("{visitor}\n{lookup}") == "Visitor.other Unused Unused.on_name on_top"
-}
-
-test "a lookup by a wholly unknown name may find any method of a live class" {
-  lookup = each(
-    "getattr(x, y)",
-    "getattr(*x, 'a')",
-    "reduce(getattr, y, x)",
-    "inspect.getmembers(x)",
-    "Visitor.__dict__.items()",
-    "map(vars, x)",
-  )
-  expect dead_in("{visitor}\n{lookup}") == "Unused Unused.on_name on_top"
-}
-
-test "a lookup in a module stays in that module" {
-  files = [
-    ("main.py", "{visitor}\nimport a, b\ngetattr(a, y)"),
-    ("a.py", f_and_g),
-    ("b.py", f_and_g),
-  ]
-  expect uncertain(files) == "a.py:f a.py:g"
-  expect uncertain_in("{visitor}\n{each("globals()", "locals()", "vars()")}['on_' + y]") == "on_top"
-  expect uncertain_in("{f_and_g}\nf(); globals().items()") == "g"
-}
-
-test "evaluated code may use anything in its file" {
-  expect dead_in("{visitor}\n{each("eval", "exec", "builtins.eval")}(y)") == ""
-}
-
-test "a dead lookup, or a function that only has a lookup's name, makes nothing uncertain" {
-  code = each(
-    "def f(): eval(y)",
-    "model.eval()",
-    "(lambda eval: eval(y))",
-    "class A:\n  def __init__(self): self.__dict__.update(y)\nA",
-  )
-  expect uncertain_in("{visitor}\n{code}") == ""
-}
-
-fn with_plugins(code: Str) -> List<(Str, Str)> {
-  [("plugins/__init__.py", code), ("plugins/a.py", f_and_g), ("other.py", "")]
-}
-
 test "a computed import makes the modules that it may match uncertain" {
   call = each(
     "importlib.import_module('plugins.' + y)",
@@ -213,11 +123,6 @@ test "an import by a literal name is sure" {
   code = each("import_module('plugins.a').f", "__import__('plugins.a').a.f")
   expect uncertain(with_plugins(code)) == ""
     and dead(with_plugins(code)) == "plugins/a.py:g other.py"
-}
-
-test "a module may look itself up" {
-  expect uncertain_in("{visitor}\ngetattr(sys.modules[__name__], 'on_' + y)") == "on_top"
-  expect dead_in("{f_and_g}\nfrom sys import modules as m\nme = m[__name__]\nme.f") == "g"
 }
 
 test "what a dotted string names is uncertain" {
@@ -421,10 +326,6 @@ test "a test runner may call what a file that has run defines or imports under c
   expect uncertain([("other.py", ""), files[0], files[1]]) == ""
 }
 
-test "a lookup in a standard module finds none of our methods" {
-  expect uncertain_in("{visitor}\nimport logging\ngetattr(logging, y)") == ""
-}
-
 test "a name that gets into __all__ by way of a constant isn't dead" {
   code = "NAMES = ['total']\n__all__ = NAMES + ['close']\ndef total(): pass\ndef close(): pass"
   files = [("main.py", "from a import *"), ("a.py", code)]
@@ -558,49 +459,6 @@ test "an unused type alias keeps nothing alive" {
   expect dead_in("class Cash: pass\nA: TypeAlias = 'Cash'") == "Cash A"
 }
 
-// Each way for a file to give one of a library's functions the name `own`.
-fn renaming(module: Str, function: Str) -> Text {
-  line = "from {module} import {function} as own"
-  other = "from other import thing as own"
-  each(
-    line,
-    "{line}\ndef h(): {other}\nh",
-    "def h(): {other}\nh\n{line}",
-    "try: {line}\nexcept E: {other}",
-    "try: {other}\nexcept E: {line}",
-    "try: {line}\nexcept E: from operator import methodcaller as own",
-  )
-}
-
-test "a lookup is known by any name that its file gives it" {
-  expect dead(with_plugins("{renaming("importlib", "import_module")}\nown(y).f; y.g")) == ""
-}
-
-test "a built-in lookup is known by way of builtins, and even if a function imports a namesake" {
-  code = each(
-    "import builtins as b\nb.eval(y)",
-    "eval(y)\ndef h(): from ast import literal_eval as eval\nh",
-    "from unittest.mock import patch as p\np.object(id(sys.modules[__name__]), y)",
-  )
-  expect uncertain_in("{f_and_g}\n{code}") == "f g"
-  expect dead_in("{f_and_g}\nfrom ast import literal_eval as eval\neval(y)") == "f g"
-}
-
-test "a variable isn't mistaken for the standard module of the same name, however it's bound" {
-  code = each(
-    "for cmd in x: LOOKUP",
-    "with x as cmd: LOOKUP",
-    "try: pass\nexcept E as cmd: LOOKUP",
-    "match x:\n  case cmd: LOOKUP",
-    "match x:\n  case [*cmd]: LOOKUP",
-    "match x:\n  case \{**cmd}: LOOKUP",
-    "[cmd := z for z in x]\nLOOKUP",
-    "def h():\n  global cmd\n  class cmd(Visitor): pass\nh\nLOOKUP",
-  )
-  expect uncertain_in("{visitor}\n{code.replace("LOOKUP", "getattr(cmd, 'on_' + y)")}")
-    == "Visitor.on_name helper"
-}
-
 test "a class whose body changes something outside it isn't dead" {
   body = each("R['a'] = f", "R.a, b = f, 1", "del R[f]", "R += [f]", "global R; R = f")
   code = "{f_and_g}\nclass A:\n  if x: {body}"
@@ -645,30 +503,6 @@ test "a library may call a hook such as _repr_html_, or use the classes inside o
   expect uncertain_in("class A:\n  def _repr_html_(self): pass\n  def _b(self): pass\nA")
     == "A._repr_html_"
   expect uncertain_in("class A(B):\n  class Meta:\n    def c(self): pass\nA") == "A.Meta A.Meta.c"
-}
-
-test "Python takes some attributes by a name that isn't written after a dot" {
-  code = each(
-    "object.__setattr__(x, 'on_name', 'other')",
-    "super().__setattr__('on_name', 'other')",
-    "x.__delattr__('on_name')",
-    "'\{0[a.other].b[1].on_name}'.format(x)",
-    "class A: __match_args__ = ('on_name',)\nA",
-    "from dataclasses import dataclass\n@dataclass\nclass A: on_name: int\nA",
-  )
-  expect dead_in("{visitor}\n{code}") == "Visitor.other Unused Unused.on_name on_top"
-  expect uncertain_in("{visitor}\n{code}") == ""
-}
-
-test "a computed name in __setattr__ or __match_args__ may be any method of a live class" {
-  code = each("x.__setattr__(y, 'a')", "x.__setattr__('a', *y)", "class A: __match_args__ = y\nA")
-  expect uncertain_in("{visitor}\n{code}") == "Visitor.on_name Visitor.other helper"
-}
-
-test "the fields of a plain class, or of a dead one, keep no methods" {
-  expect dead_in("{visitor}\nclass A: other: int\nA").contains("Visitor.other")
-  expect dead_in("{visitor}\nimport dataclasses\n@dataclasses.dataclass\nclass A: other: int")
-    .contains("Visitor.other")
 }
 
 test "pkgutil, pydoc, runpy and find_spec find a module by its name, and may use what's in it" {
@@ -747,72 +581,6 @@ test "an import in a class takes private names as Python spells them" {
     == "_A__a.py:__f"
 }
 
-test "a lookup finds a module's function however it's written" {
-  code = each(
-    "import a\na.__getattribute__('f' + y)",
-    "import a\ngetattr(a, '__dict__')['f']",
-    "def h():\n  import a\n  locals()['a'].f\nh",
-  )
-  expect dead([("main.py", code), ("a.py", f_and_g)]) == "a.py:g"
-}
-
-test "eval, getmembers_static and dir may find any function of a module that they're given" {
-  code = each(
-    "def h():\n  import a\n  eval(y)\nh",
-    "import a\ninspect.getmembers_static(a)",
-    "import a\ndir(a)",
-  )
-  expect uncertain([("main.py", code), ("a.py", f_and_g)]) == "a.py:f a.py:g"
-}
-
-test "what's called self may be a class or a module" {
-  code = "class A:\n  @classmethod\n  def f(self): vars(self)['g']\n  def g(self): pass\nA.f"
-  expect dead_in(code) == ""
-  expect dead_in("{f_and_g}\nself = sys.modules[__name__]\nvars(self)['f']") == "g"
-}
-
-test "a lookup that another file has renamed still keeps what it may find" {
-  files = [
-    ("main.py", "from compat import load\nload('a').f()"),
-    ("compat.py", "from importlib import import_module as load"),
-    ("a.py", "def f(): pass"),
-  ]
-  expect dead(files) == ""
-}
-
-test "a renamed lookup keeps all that it would under its own name, however it's handed on" {
-  (module, function, arguments) = each(
-    ("importlib", "import_module", "y"),
-    ("builtins", "getattr", "x, y"),
-    ("builtins", "getattr", "a, y"),
-    ("builtins", "globals", ""),
-    ("operator", "attrgetter", "y"),
-    ("runpy", "run_path", "y"),
-    ("pydoc", "locate", "y"),
-  )
-  (start, name) = each(
-    ("from compat import own", "own"),
-    ("from compat import *", "own"),
-    ("import compat", "compat.own"),
-    ("from relay import other", "other"),
-    ("def h():\n  global own\n  from compat import own\nh", "own"),
-  )
-  dead_with = ["from {module} import {function}\n{function}", name].map(callee => dead([
-    ("main.py", "{visitor}\nimport a, relay\n{start}\n{callee}({arguments})"),
-    ("a.py", f_and_g),
-    ("b.py", ""),
-    ("compat.py", "from {module} import {function} as own"),
-    ("relay.py", "from compat import own as other"),
-  ]))
-  expect dead_with[1].words().all(label => dead_with[0].words().has(label))
-}
-
-test "a file that doesn't use another's renamed lookup raises no doubt" {
-  compat = "from importlib import import_module as load\nfrom os import sep as slash\nload('os')"
-  files = [("main.py", "{f_and_g}\nfrom compat import load, slash\nslash"), ("compat.py", compat)]
-  expect dead(files) == "f g"
-}
-
 test "what stands in for a module has to keep the names that are taken from that" {
   code = each("app.db = Fake()", "patch('app.db', Fake())", "patch.object(app, 'db', Fake())")
   files = [
@@ -858,43 +626,4 @@ test "an __init_subclass__ that's assigned may register a class" {
 
 test "a quoted type may begin with a star" {
   expect dead_in("import typing\nTs = typing.TypeVarTuple('Ts')\ndef f(*a: '*Ts'): pass\nf") == ""
-}
-
-// The place and the line of each lookup, without repeats.
-fn lookups_in(code: Str) -> List<Text> {
-  project = project_of([("main.py", "{lookup_imports}\n{code}"), ("tool.py", renaming_tool)])
-  Set.of(Web(project).lookups.map(it => "{project.label(it.place)} {it.line}")).keys()
-}
-
-test "a lookup's place is the innermost definition whose lines hold it" {
-  (code, expected) = each(
-    ("IT", "main.py 2"),
-    ("try: A = IT\nfinally: pass", "main.py 2"),
-    ("A = IT", "main.py:A 2"),
-    ("def f():\n  def g(): IT", "main.py:f 3"),
-    ("def f(a=IT): pass", "main.py:f 2"),
-    ("class A(Model):\n  b = IT", "main.py:A 3"),
-    ("class A:\n  class B:\n    def c(self, d=IT): pass", "main.py:A.B.c 4"),
-  )
-  expect lookups_in(code.replace("IT", each(every_lookup))) == [expected]
-}
-
-test "a lookup in a decorator is in what it decorates" {
-  expect lookups_in("@wrap(getattr(x, y))\ndef f(): pass") == ["main.py:f 2"]
-
-  // As in the report, what's put in an __all__ has the line of its statement.
-  expect lookups_in("@wrap(__all__.extend(x))\ndef f(): pass") == ["main.py:f 3"]
-}
-
-test "written-out names, and the doubts of strings, decorators and bases, aren't lookups" {
-  code = each(
-    "getattr(x, 'f')",
-    "import_module('tool')",
-    "patch('tool.f')",
-    "from tool import f as setUpModule\ndef load_tests(): pass",
-    "M = 'tool'\npatch('__main__.M', M + '.f', f'\{__name__}.M', 'a = tool:f', 'ext://tool.f')",
-    "@register\nclass A(Model):\n  def write(self): A.__subclasses__()",
-    "import tool\n__all__ = ['f'] + tool.__all__",
-  )
-  expect lookups_in(code).is_empty()
 }

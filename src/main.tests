@@ -896,13 +896,13 @@ const plugin_shell = """
   globals()["cmd_" + sys.argv[3]]()
   """
 
-fn with_plugins(scene: fn()) {
+fn with_plugin_shell(scene: fn()) {
   plugin = "def begin(): pass\ndef spare(): pass\n"
   with_files([("proj/app.py", plugin_shell), ("proj/plugins/a.py", plugin)], scene)
 }
 
 test "--doubts lists the places to answer, with those that keep most first" {
-  with_plugins(() => {
+  with_plugin_shell(() => {
     expect report_of("proj app.py --doubts") == """
       Lookups to answer:
         app.py:Shell.run  lines 4, 5  keeps 3
@@ -916,7 +916,7 @@ test "--doubts lists the places to answer, with those that keep most first" {
 }
 
 test "an answer may bring another lookup to life" {
-  with_plugins(() => {
+  with_plugin_shell(() => {
     write_file("answers.txt", "app.py:Shell.run finds app:Shell.show\napp.py finds nothing\n")
     expect report_of("proj app.py --answers answers.txt --doubts") == """
       Lookups to answer:
@@ -930,14 +930,14 @@ test "an answer may bring another lookup to life" {
 }
 
 test "patterns may leave nothing to answer" {
-  with_plugins(() => {
+  with_plugin_shell(() => {
     write_file("answers.txt", "*.py:* finds nothing\napp finds app:cmd_*\n")
     expect report_of("proj app.py --answers answers.txt --doubts") == "Nothing to answer.\n"
   })
 }
 
 test "--doubts is refused wherever the sweep would be" {
-  with_plugins(() => {
+  with_plugin_shell(() => {
     option = each("", " --doubts")
     expect run_command("proj app:main{option}")
       == refusal("the entry point app:main matches no definition")
