@@ -26,15 +26,21 @@ const shop = """
   B = 2
   """
 
+const shapes = """
+  import abc
+  class Shape(abc.ABC):
+      @abc.abstractmethod
+      def area(self): pass
+  class Square(Shape):
+      def area(self): pass
+  Square()
+  """
+
+// ## What goes in one batch
+
 test "batches are ranked by their lines, and then by their order in the folder" {
   expect ranked([("main.py", shop)], ["main.py"])
     == ["6: Base Base.lock Till Till.open Till.count", "2: ping pong", "1: A", "1: B"]
-}
-
-test "a class that's an entry point keeps all of its methods, but a method keeps only itself" {
-  expect ranked([("main.py", shop)], ["main:Till", "main:ping"]) == ["1: A", "1: B"]
-  expect ranked([("main.py", shop)], ["main:Till.open", "main:?"])
-    == ["2: ping pong", "2: Till.count", "1: Base.lock"]
 }
 
 test "a file that nothing imports goes whole, with what only it uses" {
@@ -51,27 +57,6 @@ test "a dead method goes with the dead code that uses its name" {
   expect ranked([("main.py", code)], ["main.py"]) == ["2: A.b f", "1: g", "1: h"]
 }
 
-test "a dead lookup goes with what it aims at, but not with everything" {
-  code = "def on_a(): pass\ndef f(x): globals()['on_' + x]"
-  expect ranked([("main.py", code)], ["main.py"]) == ["2: on_a f"]
-
-  blind = "class A:\n  def b(self): pass\ndef f(x): getattr(__import__(x), x)\nA()"
-  expect ranked([("main.py", blind), ("a.py", "#")], ["main.py"]) == ["1: A.b", "1: f", "1: a.py"]
-}
-
-test "dead code that runs or resolves a wholly unknown name joins no batches" {
-  call = each("runpy.run_module(x)", "runpy.run_path(x)", "pkgutil.resolve_name(x)")
-  code = "import pkgutil, runpy\ndef f(x): return {call}"
-  expect ranked([("main.py", code), ("p/__main__.py", "#")], ["main.py"])
-    == ["1: f", "1: p/__main__.py"]
-}
-
-test "a dead lookup in whichever module is running goes with what it names" {
-  code = "def f(): pass\ndef g(x): x.f_globals[KEY]\ndef h(x): x.f"
-  expect ranked([("main.py", code.replace("KEY", "'f'"))], ["main.py"]) == ["3: f g h"]
-  expect ranked([("main.py", code.replace("KEY", "x"))], ["main.py"]) == ["1: f", "1: g", "1: h"]
-}
-
 test "a dead file goes with the names in an __all__ that it borrows" {
   files = [
     ("main.py", "import a, b"),
@@ -82,20 +67,75 @@ test "a dead file goes with the names in an __all__ that it borrows" {
   expect ranked(files, ["main.py"]) == ["4: a.py:f old.py old.py:__all__"]
 }
 
-const shapes = """
-  import abc
-  class Shape(abc.ABC):
-      @abc.abstractmethod
-      def area(self): pass
-  class Square(Shape):
-      def area(self): pass
-  Square()
-  """
-
 test "an override can't be deleted without its abstract method" {
   renamed = "from abc import abstractmethod as must\n{shapes.replace("abc.abstractmethod", "must")}"
   code = each(shapes, renamed)
   expect ranked([("main.py", code)], ["main.py"]) == ["3: Shape.area Square.area"]
+}
+
+// ## Lookups in dead code
+
+test "a dead lookup goes with what it aims at, but not with everything" {
+  code = "def on_a(): pass\ndef f(x): globals()['on_' + x]"
+  expect ranked([("main.py", code)], ["main.py"]) == ["2: on_a f"]
+
+  blind = "class A:\n  def b(self): pass\ndef f(x): getattr(__import__(x), x)\nA()"
+  expect ranked([("main.py", blind), ("a.py", "#")], ["main.py"]) == ["1: A.b", "1: f", "1: a.py"]
+}
+
+test "a dead lookup in whichever module is running goes with what it names" {
+  code = "def f(): pass\ndef g(x): x.f_globals[KEY]\ndef h(x): x.f"
+  expect ranked([("main.py", code.replace("KEY", "'f'"))], ["main.py"]) == ["3: f g h"]
+  expect ranked([("main.py", code.replace("KEY", "x"))], ["main.py"]) == ["1: f", "1: g", "1: h"]
+}
+
+test "dead code that runs or resolves a wholly unknown name joins no batches" {
+  call = each("runpy.run_module(x)", "runpy.run_path(x)", "pkgutil.resolve_name(x)")
+  code = "import pkgutil, runpy\ndef f(x): return {call}"
+  expect ranked([("main.py", code), ("p/__main__.py", "#")], ["main.py"])
+    == ["1: f", "1: p/__main__.py"]
+}
+
+test "a dead __import__ with a fromlist joins no batches" {
+  files = [("main.py", "def f(x): __import__(x, fromlist=['a'])"), ("a.py", "#"), ("b.py", "#")]
+  expect ranked(files, ["main.py"]) == ["1: f", "1: a.py", "1: b.py"]
+}
+
+// Nothing is known of any name that's made of these.
+table UnknownPart | code: Str {
+  variable        | "x"
+  call            | "x.y()"
+  dotted          | "x + '.' + y"
+  interpolated    | "f'\{x}.\{y}'"
+  percent         | "'%s.%s' % x"
+  formatted       | "'\{}.\{}'.format(*x)"
+}
+
+test "no dead lookup joins batches if nothing is known of its name" (parts: List<UnknownPart>) {
+  name = (["x"[..]] + parts.map(part => part.code)).join(" + ")
+  call = each(
+    "import_module(NAME)",
+    "import_module('.' + NAME, x)",
+    "__import__(NAME)",
+    "__import__(NAME, fromlist=x)",
+    "sys.modules[NAME]",
+    "runpy.run_module(NAME)",
+    "pkgutil.resolve_name(NAME)",
+    "getattr(x, NAME)",
+    "attrgetter(NAME)",
+  )
+  main =
+    "import pkgutil\ndef f(x, y): {call.replace("NAME", name)}\nclass A:\n  def b(self): pass\nA"
+  files = [("main.py", main[..]), ("p/a.py", "#"), ("p/__main__.py", "#")]
+  expect ranked(files, ["main.py"]) == ["1: f", "1: A.b", "1: p/a.py", "1: p/__main__.py"]
+}
+
+// ## What an entry point keeps
+
+test "a class that's an entry point keeps all of its methods, but a method keeps only itself" {
+  expect ranked([("main.py", shop)], ["main:Till", "main:ping"]) == ["1: A", "1: B"]
+  expect ranked([("main.py", shop)], ["main:Till.open", "main:?"])
+    == ["2: ping pong", "2: Till.count", "1: Base.lock"]
 }
 
 test "a call from outside may go to an override" {
@@ -103,6 +143,69 @@ test "a call from outside may go to an override" {
   entry: Text = each("main:Shape", "main:Shape.area")
   expect ranked([("main.py", code)], [entry]).is_empty()
 }
+
+test "an entry point keeps a class's methods by any name of the class" {
+  code = "class _Till:\n  def open(self): pass\nTill = _Till"
+  expect ranked([("main.py", code)], [each("main:Till", "main:T*")]).is_empty()
+}
+
+test "an entry point may name the methods that a class inherits" {
+  code = """
+    class Checks:
+        def test_a(self): pass
+        def other(self): pass
+    class TestTill(Checks):
+        def test_b(self): pass
+    """
+  expect ranked([("main.py", code)], ["main:Test*.test_*"]) == ["1: Checks.other"]
+}
+
+test "a name that's assigned in a try keeps what it would in an if" {
+  assignment = each(
+    "A = lib.Till",
+    "A = B = lib.Till if x else lib.Box",
+    "A, B = lib.Till, 1",
+    "A: type = wrap(x().Key)",
+    "B = lib.Till\n  A = B",
+    "A = A or lib.Till",
+    "A = 1",
+  )
+  lib = """
+    class Base:
+        def lock(self): pass
+    class Till(Base):
+        def open(self): pass
+        def shut(self): pass
+    class Box:
+        def fill(self): pass
+        class Key:
+            def turn(self): pass
+    class Safe:
+        def hide(self): pass
+    Till, Box, Safe
+    """
+  entry = each("main:*", "main:A", "main:C", "main:D", "user:A", "main:[AD].*o*", "user:*.t*")
+  kept = ["if x:\n  {assignment}", "try:\n  {assignment}\nfinally: pass"].map(block => {
+    main = "import lib\n{block}\nC = A\nclass D(A): pass\nC, D"
+    files = [("main.py", main[..]), ("lib.py", lib), ("user.py", "from main import A")]
+    found = ranked(files, [entry, "user"]) catch entries.BadEntry(_) { return ["refused"] }
+    found.filter(batch => batch.contains("lib.py"))
+  })
+
+  expect kept[0] == kept[1]
+}
+
+test "a module's __getattr__ hands out just the classes that it mentions, to code outside" {
+  body =
+    each("from lib import A", "return lib.A.make", "return load(name).A", "getattr(lib.A, 'm' + x)")
+  lib = "class A:\n  def run(self): pass\nclass B:\n  def stop(self): pass\nA, B"
+  main = "import lib\ndef __getattr__(name): {body}\ndef other(): return lib.B"
+  files = [("main.py", main[..]), ("lib.py", lib)]
+  expect ranked(files, ["main:*"]) == ["1: lib.py:B.stop"]
+  expect ranked(files, ["main:other"]) == ["1: lib.py:A.run", "1: lib.py:B.stop"]
+}
+
+// ## Left files
 
 test "a batch that only left code joins isn't split, and ties go by what's shown" {
   code = "import gen\ndef a():\n  pass\ndef b(): gen.f()\ndef c(): gen.f()"
@@ -115,11 +218,15 @@ test "if a class has to stay, its method goes with the dead code that uses its n
   expect ranked([("gen.py", "from main import A"), main], ["main.py"]) == ["2: A.b f"]
 }
 
+// ## Models
+
 // The model's programs have functions f0 to f5, with the even ones in m0.py and the odd in m1.py.
 const function_count = 6
 
 type Function = Int where 0 <= it < function_count
+
 type Style = plain | module | renamed
+
 data Call { caller: Function, callee: Function, style: Style }
 
 fn call_line(call: Call) -> Text {
@@ -179,9 +286,13 @@ test "agrees with a model of who calls whom" (calls: List<Call>, called: List<Fu
 // The second model's programs have functions f0 and f1, and classes C0 to C2 with methods m0 and
 // m1.
 type Pair = Int where 0 <= it < 2
+
 type Class = Int where 0 <= it < 3
+
 type Thing = function(Pair) | class(Class) | method(Class, Pair)
+
 type Target = function(Pair) | class(Class) | attribute(Pair) | lookup(Pair) | blind_lookup
+
 data Use { user: Thing?, target: Target }  // With no user, it's in the top-level code.
 
 fn all_things() -> List<Thing> {
@@ -328,99 +439,4 @@ test "agrees with the model of classes, methods and lookups when a file is left"
   expect Set.of(found.batches.map(batch => batch.items.map(at => titles[at]))) == Set.of(expected)
   expect found.uncertain.map(it => titles[it.item]).sorted()
     == mine.filter(thing => stay.has(thing) and not live.has(thing)).map(title).sorted()
-}
-
-test "an entry point keeps a class's methods by any name of the class" {
-  code = "class _Till:\n  def open(self): pass\nTill = _Till"
-  expect ranked([("main.py", code)], [each("main:Till", "main:T*")]).is_empty()
-}
-
-test "a name that's assigned in a try keeps what it would in an if" {
-  assignment = each(
-    "A = lib.Till",
-    "A = B = lib.Till if x else lib.Box",
-    "A, B = lib.Till, 1",
-    "A: type = wrap(x().Key)",
-    "B = lib.Till\n  A = B",
-    "A = A or lib.Till",
-    "A = 1",
-  )
-  lib = """
-    class Base:
-        def lock(self): pass
-    class Till(Base):
-        def open(self): pass
-        def shut(self): pass
-    class Box:
-        def fill(self): pass
-        class Key:
-            def turn(self): pass
-    class Safe:
-        def hide(self): pass
-    Till, Box, Safe
-    """
-  entry = each("main:*", "main:A", "main:C", "main:D", "user:A", "main:[AD].*o*", "user:*.t*")
-  kept = ["if x:\n  {assignment}", "try:\n  {assignment}\nfinally: pass"].map(block => {
-    main = "import lib\n{block}\nC = A\nclass D(A): pass\nC, D"
-    files = [("main.py", main[..]), ("lib.py", lib), ("user.py", "from main import A")]
-    found = ranked(files, [entry, "user"]) catch entries.BadEntry(_) { return ["refused"] }
-    found.filter(batch => batch.contains("lib.py"))
-  })
-
-  expect kept[0] == kept[1]
-}
-
-test "a module's __getattr__ hands out just the classes that it mentions, to code outside" {
-  body =
-    each("from lib import A", "return lib.A.make", "return load(name).A", "getattr(lib.A, 'm' + x)")
-  lib = "class A:\n  def run(self): pass\nclass B:\n  def stop(self): pass\nA, B"
-  main = "import lib\ndef __getattr__(name): {body}\ndef other(): return lib.B"
-  files = [("main.py", main[..]), ("lib.py", lib)]
-  expect ranked(files, ["main:*"]) == ["1: lib.py:B.stop"]
-  expect ranked(files, ["main:other"]) == ["1: lib.py:A.run", "1: lib.py:B.stop"]
-}
-
-test "an entry point may name the methods that a class inherits" {
-  code = """
-    class Checks:
-        def test_a(self): pass
-        def other(self): pass
-    class TestTill(Checks):
-        def test_b(self): pass
-    """
-  expect ranked([("main.py", code)], ["main:Test*.test_*"]) == ["1: Checks.other"]
-}
-
-test "a dead __import__ with a fromlist joins no batches" {
-  files = [("main.py", "def f(x): __import__(x, fromlist=['a'])"), ("a.py", "#"), ("b.py", "#")]
-  expect ranked(files, ["main.py"]) == ["1: f", "1: a.py", "1: b.py"]
-}
-
-// Nothing is known of any name that's made of these.
-table UnknownPart | code: Str {
-  variable        | "x"
-  call            | "x.y()"
-  dotted          | "x + '.' + y"
-  interpolated    | "f'\{x}.\{y}'"
-  percent         | "'%s.%s' % x"
-  formatted       | "'\{}.\{}'.format(*x)"
-}
-
-test "no dead lookup joins batches if nothing is known of its name" (parts: List<UnknownPart>) {
-  name = (["x"[..]] + parts.map(part => part.code)).join(" + ")
-  call = each(
-    "import_module(NAME)",
-    "import_module('.' + NAME, x)",
-    "__import__(NAME)",
-    "__import__(NAME, fromlist=x)",
-    "sys.modules[NAME]",
-    "runpy.run_module(NAME)",
-    "pkgutil.resolve_name(NAME)",
-    "getattr(x, NAME)",
-    "attrgetter(NAME)",
-  )
-  main =
-    "import pkgutil\ndef f(x, y): {call.replace("NAME", name)}\nclass A:\n  def b(self): pass\nA"
-  files = [("main.py", main[..]), ("p/a.py", "#"), ("p/__main__.py", "#")]
-  expect ranked(files, ["main.py"]) == ["1: f", "1: A.b", "1: p/a.py", "1: p/__main__.py"]
 }
