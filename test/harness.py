@@ -9,9 +9,13 @@ import shutil
 import subprocess
 import sys
 import tempfile
+from collections import namedtuple
 from concurrent.futures import ProcessPoolExecutor
 from functools import partial
 from pathlib import Path
+
+# One row of a batch. Its kind is a word such as "class" or "import", or "whole" for a file.
+Row = namedtuple("Row", "batch path lines kind name")
 
 
 def write(files):
@@ -30,21 +34,31 @@ def run(files, stderr=None):
     return output_of(sys.executable, "-BS", "project/main.py", stderr=stderr)
 
 
-def sweep(files, *entry_points):
+def read_report(folder, *arguments):
+    """Sweeps a folder, and returns the batches' line counts and their rows."""
+    report = output_of(os.environ["PROGRAM"], folder, *arguments)
+    counts, rows = [], []
+    for batch, (count, text) in enumerate(re.findall(r"^Batch \d+: ([\d,]+) lines?\n((?:  .*\n)+)", report, re.M)):
+        counts.append(int(count.replace(",", "")))
+        for path, first, last, kind, name in re.findall(r"  ([^: ]+):?(\d*)-?(\d*) +(\w+) (.*)\n", text):
+            end = int(last or first or len(Path(folder, path).read_bytes().splitlines()))
+            rows.append(Row(batch, path, range(int(first or 1), end + 1), kind, name))
+    assert not counts or f" {sum(counts):,} line" in report.splitlines()[-1], folder
+    return counts, rows
+
+
+def sweep(files, *arguments):
     """Returns each batch's line count, its items as (path, first line, last line, name), and its
-    imports as (path, line, name)."""
+    imports as (path, line, name). A whole file's name is None."""
     write(files)
-    report = output_of(os.environ["PROGRAM"], "project", *entry_points)
-    batches = []
-    for count, rows in re.findall(r"^Batch \d+: (\d+) lines?\n((?:  .*\n)+)", report, re.M):
-        items, imports = [], []
-        for path, first, last, kind, name in re.findall(r"  ([^: ]+):?(\d*)-?(\d*) +(\w+) (.*)\n", rows):
-            if kind == "import":
-                imports.append((path, int(first), name))
-            else:
-                whole = (path, 1, files[path].count("\n"), None)
-                items.append((path, int(first), int(last or first), name) if first else whole)
-        batches.append((int(count), items, imports))
+    counts, rows = read_report("project", *arguments)
+    batches = [(count, [], []) for count in counts]
+    for batch, path, lines, kind, name in rows:
+        _, items, imports = batches[batch]
+        if kind == "import":
+            imports.append((path, lines.start, name))
+        else:
+            items.append((path, lines.start, lines.stop - 1, None if kind == "whole" else name))
     return batches
 
 
@@ -67,8 +81,8 @@ def delete(files, items, imports):
     return {path: "\n".join(lines) + "\n" for path, lines in kept.items() if path not in gone}
 
 
-def fault_in(files, arguments):
-    """Says what's wrong if the project can't do without some batch, or if `spare` isn't called dead."""
+def fault_in(files, arguments, is_spare_dead):
+    """Says what's wrong if the project can't do without some batch, or if `spare` gets the wrong verdict."""
     with tempfile.TemporaryDirectory(dir=".") as folder, contextlib.chdir(folder):
         expected = run(files)
         batches = sweep(files, *arguments)
@@ -79,14 +93,15 @@ def fault_in(files, arguments):
                 is_same = False
             if not is_same:
                 return f"{items} can't be deleted"
-    if not any(name and name.split(".")[-1] == "spare" for _, items, _ in batches for _, _, _, name in items):
-        return "spare isn't called dead"
+    dead = {name.split(".")[-1] for _, items, _ in batches for _, _, _, name in items if name}
+    if ("spare" in dead) != is_spare_dead:
+        return "spare isn't called dead" if is_spare_dead else "spare is called dead"
 
 
-def check_all(projects, arguments=("main.py",)):
+def check_all(projects, arguments=("main.py",), is_spare_dead=True):
     """Checks each project, given by its title. Each has a `spare`, so it's no answer to doubt everything."""
     with ProcessPoolExecutor(4) as pool:
-        found = pool.map(partial(fault_in, arguments=arguments), projects.values())
+        found = pool.map(partial(fault_in, arguments=arguments, is_spare_dead=is_spare_dead), projects.values())
         faults = [f"{title}: {fault}" for title, fault in zip(projects, found) if fault]
     if faults:
         sys.exit("\n".join([*faults, f"{len(faults)} of {len(projects)} projects failed"]))

@@ -1,13 +1,12 @@
 #!/usr/bin/env python3
 """Checks the built program, $PROGRAM, against Python itself, on code that uses things unusually.
 
-Each program has to print the same without any one batch. Each also has a class, `Spare`, that has to
-be called dead, so that it's no answer to doubt everything.
+Each program has to print the same without any one batch.
 """
 import sys
 
 sys.dont_write_bytecode = True
-from harness import delete, run, sweep
+from harness import check_all
 
 PROPERTY = """
 class A:
@@ -65,17 +64,12 @@ EFFECTS = [
 # A path may lead to any module, and its dict to any name, so this does leave everything in doubt.
 ANYTHING = "import runpy; runpy.run_path('project/tool.py')['work']()"
 
-PROGRAMS = [PROPERTY + code for code in ATTRIBUTES] + MODULES + EFFECTS + [ANYTHING]
+PROGRAMS = [PROPERTY + code for code in ATTRIBUTES] + MODULES + EFFECTS
 
-for program in PROGRAMS:
-    files = {**LIBRARY, "main.py": f"{program}\n", "old.py": "class Spare: pass\n"}
-    expected = run(files)
-    batches = sweep(files, "main.py")
-    dead = [name for _, items, _ in batches for _, _, _, name in items]
-    assert ("Spare" in dead) == (program != ANYTHING), program
-    for _, items, imports in batches:
-        try:
-            assert run(delete(files, items, imports)) == expected
-        except Exception:
-            print(f"{items} can't be deleted from:\n{program}", file=sys.stderr)
-            raise
+
+def project(program):
+    return {**LIBRARY, "main.py": f"{program}\n", "old.py": "class spare: pass\n"}
+
+
+check_all({repr(program): project(program) for program in PROGRAMS})
+check_all({repr(ANYTHING): project(ANYTHING)}, is_spare_dead=False)

@@ -5,19 +5,19 @@ The sweeper reads syntax trees, and this reads bytecode, so the two share no mis
 lines. An instruction may only name a dead definition if it's deleted in the same batch.
 """
 import dis
-import os
 import re
-import subprocess
+import sys
 import sysconfig
 import types
-from collections import Counter, defaultdict, namedtuple
+from collections import Counter, defaultdict
 from pathlib import Path
+
+sys.dont_write_bytecode = True
+from harness import read_report
 
 # Each of these is swept by itself, with only its top-level code in use.
 LIBRARIES = """argparse calendar codecs configparser curses difflib ftplib ipaddress logging mailbox optparse
     pathlib pickletools shutil smtplib statistics tarfile tempfile threading urllib xmlrpc zipfile""".split()
-
-Row = namedtuple("Row", "batch path lines kind name")
 
 
 def copy(library):
@@ -28,19 +28,6 @@ def copy(library):
         target.parent.mkdir(parents=True, exist_ok=True)
         target.write_bytes(file.read_bytes().replace(b"__all__", b"all_names"))
     return Path("libraries", library)
-
-
-def sweep(folder):
-    """Returns the batches' line counts, and their rows."""
-    report = subprocess.check_output([os.environ["PROGRAM"], folder, "*.py"], text=True)
-    counts, rows = [], []
-    for batch, (count, text) in enumerate(re.findall(r"^Batch \d+: ([\d,]+) lines?\n((?:  .*\n)+)", report, re.M)):
-        counts.append(int(count.replace(",", "")))
-        for path, first, last, kind, name in re.findall(r"  ([^: ]+):?(\d*)-?(\d*) +(\w+) (.*)\n", text):
-            end = int(last or first or len((folder / path).read_bytes().splitlines()))
-            rows.append(Row(batch, path, range(int(first or 1), end + 1), kind, name))
-    assert not counts or f" {sum(counts):,} line" in report.splitlines()[-1], folder
-    return counts, rows
 
 
 def code_objects(source):
@@ -104,7 +91,7 @@ def check_deletion(file, rows):
 
 
 def check(folder):
-    counts, rows = sweep(folder)
+    counts, rows = read_report(folder, "*.py")
     items = [row for row in rows if row.kind != "import"]
     batch_at = {(row.path, line): row.batch for row in items for line in row.lines}
     sizes = Counter(batch_at.values())
