@@ -557,22 +557,39 @@ class MentionReader:
     visit_SetComp = visit_DictComp = visit_GeneratorExp = visit_ListComp
 
 
-def pattern_of(node, depth=0):
+def is_sum(node):
+    return isinstance(node, ast.BinOp) and isinstance(node.op, ast.Add)
+
+
+def terms_of(expression, max_depth=sys.maxsize):
+    """Yields `a`, `b` and `c` for `a + b + c`. Below `max_depth` sums, None stands for all but a string."""
+    stack = [(expression, 0)]
+    while stack:
+        node, depth = stack.pop()
+        if depth > max_depth:
+            yield node if is_string(node) else None
+        elif is_sum(node):
+            stack += (node.right, depth + 1), (node.left, depth + 1)
+        else:
+            yield node
+
+
+def pattern_of(expression):
     """Returns what's known of the string that an expression makes, with * for each unknown part."""
-    text = "*"
-    if is_string(node):
-        text = node.value
-    elif depth > 20:
-        pass  # To know less is safe, and this keeps the recursion shallow.
-    elif isinstance(node, ast.JoinedStr):
-        text = "".join(pattern_of(part, depth + 1) for part in node.values)
-    elif isinstance(node, ast.BinOp) and isinstance(node.op, ast.Add):
-        text = pattern_of(node.left, depth + 1) + pattern_of(node.right, depth + 1)
-    elif isinstance(node, ast.BinOp) and isinstance(node.op, ast.Mod) and is_string(node.left):
-        text = re.sub(r"%(\(.*?\))?[^a-zA-Z%]*[hlL]?.", "*", node.left.value)
-    elif is_method_call(node, "format") and is_string(node.func.value):
-        text = re.sub(r"\{.*\}", "*", node.func.value.value)
-    return re.sub(r"[^\w.]+", "*", text)
+    terms = terms_of(expression, max_depth=20)  # To know less of a very long sum is safe.
+    return re.sub(r"[^\w.]+", "*", "".join(map(known_text, terms)))
+
+
+def known_text(term):
+    if is_string(term):
+        return term.value
+    if isinstance(term, ast.JoinedStr):
+        return "".join(map(known_text, term.values))
+    if isinstance(term, ast.BinOp) and isinstance(term.op, ast.Mod) and is_string(term.left):
+        return re.sub(r"%(\(.*?\))?[^a-zA-Z%]*[hlL]?.", "*", term.left.value)
+    if is_method_call(term, "format") and is_string(term.func.value):
+        return re.sub(r"\{.*\}", "*", term.func.value.value)
+    return "*"
 
 
 def format_fields(text):
@@ -609,22 +626,11 @@ def string_constants(tree):
     return strings
 
 
-def terms_of(expression):
-    """Yields `a`, `b` and `c` for `a + b + c`."""
-    stack = [expression]
-    while stack:
-        node = stack.pop()
-        if isinstance(node, ast.BinOp) and isinstance(node.op, ast.Add):
-            stack += node.right, node.left
-        else:
-            yield node
-
-
-def pieces_of(expression):
-    """Yields the expressions that `+` and f-strings join into one string."""
-    for term in terms_of(expression):
-        for piece in term.values if isinstance(term, ast.JoinedStr) else [term]:
-            yield piece.value if isinstance(piece, ast.FormattedValue) else piece
+def pieces_of(term):
+    """Returns the strings and the expressions that an f-string joins. Anything else is one piece."""
+    if not isinstance(term, ast.JoinedStr):
+        return [term]
+    return [piece.value if isinstance(piece, ast.FormattedValue) else piece for piece in term.values]
 
 
 def own_module(node):
@@ -632,11 +638,10 @@ def own_module(node):
     return {"__name__": THIS_MODULE, "__package__": THIS_PACKAGE}.get(node.id) if isinstance(node, ast.Name) else None
 
 
-def first_part(node):
+def first_piece(expression):
     """Returns `a` for `a + "." + b` or f"{a}.{b}"."""
-    while isinstance(node, ast.BinOp) and isinstance(node.op, ast.Add):
-        node = node.left
-    return getattr(node.values[0], "value", None) if isinstance(node, ast.JoinedStr) and node.values else node
+    pieces = pieces_of(next(terms_of(expression)))
+    return pieces[0] if pieces else None
 
 
 def is_method_call(node, name):
@@ -775,19 +780,20 @@ class LookupReader(MentionReader):
                     self.mention(Use.quoted(parts), node, place)
 
     def visit_JoinedStr(self, node, place):
-        self.read_joined(node, place)
+        self.read_joined([node], node, place)
         self.visit_children(node, place)
 
     def visit_BinOp(self, node, place):
-        if isinstance(node.op, ast.Add):
-            self.read_joined(node, place)
-            self.queue(terms_of(node), place)
+        if is_sum(node):
+            terms = list(terms_of(node))
+            self.read_joined(terms, node, place)
+            self.queue(terms, place)
         else:
             self.visit_children(node, place)
 
-    def read_joined(self, node, place):
+    def read_joined(self, terms, node, place):
         """Works out a string that's written out but for one name, which is a constant or a module's own."""
-        pieces = list(pieces_of(node))
+        pieces = [piece for term in terms for piece in pieces_of(term)]
         unwritten = [piece for piece in pieces if not is_string(piece)]
         if len(unwritten) != 1 or not isinstance(name := unwritten[0], ast.Name):
             return
@@ -968,7 +974,7 @@ class LookupReader(MentionReader):
             target = Import(ModuleName(0, pattern.split(".")), None)
             self.mention(Use.imported(target), node, place)
             self.mention_values([Reference(Root.imported(target), [])], node, place)
-        elif pattern.startswith("*.") and own_module(first_part(name)):
+        elif pattern.startswith("*.") and own_module(first_piece(name)):
             self.import_like(pattern[1:], node, place)
         elif pattern.startswith(".") and (pattern.startswith("..") or not own_module(argument(arguments, 1))):
             self.import_like(pattern.lstrip(".") or "*", node, place)
@@ -1023,8 +1029,8 @@ def unwritten_parts(names):
     stack = [] if is_string(names) else [names]
     while stack:
         node = stack.pop()
-        if isinstance(node, ast.BinOp) and isinstance(node.op, ast.Add):
-            stack += node.left, node.right
+        if is_sum(node):
+            stack += terms_of(node)
         elif isinstance(node, (ast.List, ast.Tuple, ast.Set)):
             stack += [item for item in node.elts if not is_string(item)]
         elif isinstance(node, ast.Starred):

@@ -153,6 +153,12 @@ test "a computed name keeps what's known of it" {
   expect mentions("def f(x): getattr(a, {name})").ends_with("a[on_*] getattr")
 }
 
+test "nothing is known of the start of a very long sum" {
+  (count, pattern) = each((20, "on_*_end"), (21, "*_end"))
+  expect mentions("def f(x): getattr(a, 'on_'{" + x".repeat(count)} + '_end')")
+    == "a[{pattern}] getattr"
+}
+
 test "a lookup by a literal name is an ordinary mention" {
   expect mentions("hasattr(a, 'b')") == "a.b hasattr"
   expect mentions("globals()['a']") == "globals here.a"
