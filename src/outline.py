@@ -24,6 +24,10 @@ MAIN = ModuleName(0, ["__main__"])
 # The standard generic classes whose names don't begin with a capital.
 GENERICS = {"defaultdict", "deque", "dict", "frozenset", "list", "set", "tuple", "type"}
 
+# A function or a frame may keep its module's names in one of these.
+MODULE_DICTS = {"__globals__", "f_globals", "f_locals"}
+NAME_DICTS = {"__dict__", *MODULE_DICTS}
+
 # The parser warns of such things as odd escapes, which are no business of ours.
 warnings.simplefilter("ignore")
 
@@ -304,6 +308,10 @@ class Scope:
 # Where a node stands. In a type, a string such as "Shop" is read as code. Setup is what runs on
 # import.
 Place = namedtuple("Place", "definition scope statement is_type is_setup", defaults=[None, False, True])
+
+# A dict of names. However the node spells it, as `vars(a)` does, it's read as `holder.attribute`.
+# There's no holder for the file's own, as in `globals()`.
+Namespace = namedtuple("Namespace", "node holder attribute")
 
 
 class MentionReader:
@@ -668,9 +676,6 @@ class LookupReader(MentionReader):
     # These are some other function too, unless the file imports their module.
     HOMES = {"locate": "pydoc", "resolve_name": "pkgutil"}
 
-    # A function or a frame may keep its module's names in one of these.
-    MODULE_DICTS = {"__globals__", "f_globals", "f_locals"}
-
     def read(self, tree):
         self.strings = string_constants(tree)
         self.joined = defaultdict(list)  # What the strings that are put together mention, by their definition's id.
@@ -719,7 +724,9 @@ class LookupReader(MentionReader):
                     self.look_up([UNKNOWN], mangled(field.target.id, node.name), field, place)
 
     def visit_Attribute(self, node, place):
-        if not self.read_namespace(node, None, place):
+        if namespace := self.namespace_of(node, place):
+            self.read_namespace(namespace, None, place)
+        else:
             super().visit_Attribute(node, place)
             if handle := self.handler(node, place):
                 handle([], node, place)
@@ -731,7 +738,7 @@ class LookupReader(MentionReader):
         while isinstance(holder, ast.Attribute):
             holder = holder.value
             self.read_module_table(holder, place)
-            if last_name(holder) in ("__dict__", *self.MODULE_DICTS):
+            if last_name(holder) in NAME_DICTS:
                 self.queue([holder], place)
         return super().read_value(node, place)
 
@@ -741,7 +748,8 @@ class LookupReader(MentionReader):
             if isinstance(node.ctx, ast.Load):
                 self.call_import_module([node.slice], node, place)
 
-        if self.read_namespace(node.value, node.slice, place):
+        if namespace := self.namespace_of(node.value, place):
+            self.read_namespace(namespace, node.slice, place)
             self.queue([node.slice], place)
         else:
             super().visit_Subscript(node, place)
@@ -752,10 +760,11 @@ class LookupReader(MentionReader):
                 self.followed_tables.add(node.func.value)
                 self.call_import_module(node.args[:1], node, place)
 
-        if is_method_call(node, "get") and node.args and self.read_namespace(node.func.value, node.args[0], place):
+        if is_method_call(node, "get") and node.args and (namespace := self.namespace_of(node.func.value, place)):
+            self.read_namespace(namespace, node.args[0], place)
             self.queue([*node.args, *node.keywords], place)
-        elif self.read_namespace(node, None, place):
-            pass
+        elif namespace := self.namespace_of(node, place):
+            self.read_namespace(namespace, None, place)
         elif handle := self.handler(node.func, place):
             self.mention_values(self.read_value(node.func, place), node, place)
             done = handle(node.args, node, place) or []
@@ -846,43 +855,43 @@ class LookupReader(MentionReader):
         if self.is_module_table(node) and node not in self.followed_tables:
             self.mention(Use.running_module, node, place)
 
-    def read_namespace(self, node, key, place):
-        """If the node is a dict of names, such as `globals()`, looks up the key, or any if it's None."""
-        if isinstance(node, ast.Call) and self.function_name(node.func, place) == "getattr":
-            name = pattern_of(argument(node.args, 1))
-            if name in ("__dict__", *self.MODULE_DICTS):  # It's read as if it were written with a dot.
-                self.mention_values(self.read_value(node.func, place), node, place)
-                self.queue([*node.args[2:], *node.keywords], place)
-                node = ast.copy_location(ast.Attribute(node.args[0], name, ast.Load()), node)
+    def namespace_of(self, node, place):
+        """Returns the Namespace that an expression is, or None."""
+        if isinstance(node, ast.Attribute):
+            return Namespace(node, node.value, node.attr) if node.attr in NAME_DICTS else None
+        if not isinstance(node, ast.Call):
+            return None
 
-        if isinstance(node, ast.Attribute) and node.attr in self.MODULE_DICTS:
-            # With no name to go by, it's like any other lookup in an unknown module (rule 9).
-            pattern = pattern_of(key)
-            self.mention(Use.computed_import("*") if pattern == "*" else Use.running_module, node, place)
-            self.look_up([UNKNOWN], pattern, node, place)
-            self.queue([node.value], place)
-            return True
+        function = self.function_name(node.func, place)
+        if function == "getattr" and (attribute := pattern_of(argument(node.args, 1))) in NAME_DICTS:
+            return Namespace(node, node.args[0], attribute)
+        if len(node.args) > 1 or node.keywords:
+            return None
+        if node.args:
+            return Namespace(node, node.args[0], "__dict__") if function == "vars" else None
+        is_own = function == "globals" or function in ("locals", "vars") and not place.scope.parent
+        return Namespace(node, None, "__dict__") if is_own else None
 
-        is_plain_call = isinstance(node, ast.Call) and len(node.args) <= 1 and not node.keywords
-        function = self.function_name(node.func, place) if is_plain_call else ""
-        if isinstance(node, ast.Attribute) and node.attr == "__dict__":
-            holder = node.value
-        elif function == "vars" and node.args:
-            holder = node.args[0]
-        elif function and node.args:
-            return False
-        elif function == "globals" or function in ("locals", "vars") and not place.scope.parent:
-            holder = None
-        else:
-            return False
-
-        if function:
+    def read_namespace(self, namespace, key, place):
+        """Looks up the key in it, or any name if the key is None."""
+        node, holder, attribute = namespace
+        if isinstance(node, ast.Call):
             self.mention_values(self.read_value(node.func, place), node, place)
-        if not holder:
-            self.look_up([THIS_MODULE], pattern_of(key), node, place)
+            self.queue([*node.args[2:], *node.keywords], place)  # getattr may have a default.
+
+        pattern = pattern_of(key)
+        if attribute in MODULE_DICTS:
+            self.look_up_in_some_module(pattern, node, place)
+            self.queue([holder], place)
+        elif not holder:
+            self.look_up([THIS_MODULE], pattern, node, place)
         elif not place.scope.is_instance(holder):  # An instance's has no methods.
-            self.look_up(self.read_holder(holder, place), pattern_of(key), node, place)
-        return True
+            self.look_up(self.read_holder(holder, place), pattern, node, place)
+
+    def look_up_in_some_module(self, pattern, node, place):
+        # With no name to go by, it's like any other lookup in an unknown module (rule 9).
+        self.mention(Use.computed_import("*") if pattern == "*" else Use.running_module, node, place)
+        self.look_up([UNKNOWN], pattern, node, place)
 
     def call_getattr(self, arguments, node, place):
         holder = argument(arguments, 0)
