@@ -47,23 +47,36 @@ def outline(source):
     # str.splitlines would also split at a form feed, which Python's parser doesn't.
     lines = text.encode().splitlines()
     definitions = find_definitions(tree, lines)
-    reader = ExportReader(definitions, table)
-    reader.read(tree)
+    reader = ExportReader(tree, table, definitions)
+    reader.read()
+    finished = [draft.finish() for draft in definitions.values()]
     assigned = [Assigned(name, bases) for name, bases in reader.assigned.items()]
-    return Outline(list(definitions.values()), reader.aliases, reader.star_imports, sorted(reader.variables), assigned)
+    return Outline(finished, reader.aliases, reader.star_imports, sorted(reader.variables), assigned)
 
 
 def standard_names():
     return sorted({*dir(builtins), *sys.stdlib_module_names})
 
 
-def find_definitions(tree, lines):
-    """Returns a Definition for each node that makes one, in the order of the file."""
-    definitions = {tree: Definition(Kind.file, "", [], None, 1, len(lines), [], [], [], [])}
+class Draft:
+    """A Definition whose code is still being read."""
 
-    def add_members(parent, owner):
+    def __init__(self, *heading):
+        self.heading = heading  # Its fields as far as `computed_fields`.
+        self.mentions, self.setup_calls, self.bases = [], [], []
+        self.joined_mentions = []  # Those of the strings that are put together.
+
+    def finish(self):
+        # In this order, a lookup that's given such a string is still the reason for its doubt.
+        return Definition(*self.heading, self.joined_mentions + self.mentions, self.setup_calls, self.bases)
+
+
+def find_definitions(tree, lines):
+    """Returns a Draft for each node that makes a definition, in the order of the file."""
+    definitions = {tree: Draft(Kind.file, "", [], None, 1, len(lines), [])}
+
+    def add_members(parent, owner, prefix):
         is_file = parent is tree
-        prefix = "" if is_file else definitions[parent].title + "."
         for node, is_plain in statements(parent.body):
             if isinstance(node, FUNCTIONS):
                 kind, names = Kind.function if is_file else Kind.method, [node.name]
@@ -78,11 +91,11 @@ def find_definitions(tree, lines):
             keys = [mangled(name, None if is_file else parent.name) for name in names]
             title = prefix + ", ".join(names)
             count, fields = node.end_lineno - first + 1, computed_fields(node) if kind == Kind.class_ else []
-            definitions[node] = Definition(kind, title, keys, owner, first, count, fields, [], [], [])
+            definitions[node] = Draft(kind, title, keys, owner, first, count, fields)
             if kind == Kind.class_:
-                add_members(node, position)
+                add_members(node, position, title + ".")
 
-    add_members(tree, 0)
+    add_members(tree, 0, "")
     return definitions
 
 
@@ -233,6 +246,25 @@ def symbols_of(table):
     return [symtable.Symbol(name, flags) for name, flags in table._table.symbols.items()]
 
 
+def inner_tables(table):
+    """Returns the symbol tables of all the scopes inside this one."""
+    tables = list(table.get_children())
+    for inner in tables:
+        tables.extend(inner.get_children())
+    return tables
+
+
+def imported_names(tree):
+    """Returns the real names of all that a file imports under each name, and the modules that it imports."""
+    real_names, modules = defaultdict(set), set()
+    for node in ast.walk(tree):
+        if isinstance(node, IMPORTS):
+            for item in node.names:
+                real_names[item.asname or item.name].add(item.name)
+                modules.add(getattr(node, "module", item.name))
+    return real_names, modules
+
+
 def takes_instance(method):
     """Whether a method's first parameter is `self`, and Python passes an instance for it."""
     first = [*method.args.posonlyargs, *method.args.args][:1]
@@ -321,35 +353,31 @@ class MentionReader:
     `elif`s is deeper than Python can recurse.
     """
 
-    def __init__(self, definitions, table):
+    def __init__(self, tree, table, definitions):
+        # What's known of the whole file before it's read.
         self.definitions, self.file_table = definitions, table
-        self.aliases, self.star_imports, self.variables = [], [], set()
-        self.assigned = defaultdict(list)  # The bases of each name that's assigned at the top, but is no constant.
-        self.pending = []
-        self.followed_tables = set()  # Each `sys.modules` where it's known what's taken from it.
+        self.imported_as, self.imported_modules = imported_names(tree)
+        self.top_imports = {one.get_name() for one in symbols_of(table) if one.is_imported()}
+        self.top_statements = {node for node, is_plain in statements(tree.body) if is_plain}
+        self.strings = string_constants(tree)
 
-        # No two definitions begin on one line. Lambdas can, so their scopes are worked out here.
-        self.tables, tables = {}, [table]
-        for inner in tables:
-            tables.extend(inner.get_children())
-            if ".0" not in inner.get_identifiers():  # Only a comprehension has this one.
-                self.tables[inner.get_name(), inner.get_lineno()] = inner
-
-        # A function may bind a global in any way, as by a `def`.
-        symbols = [one for inner in tables[1:] for one in symbols_of(inner)]
-        self.variables.update(one.get_name() for one in symbols if one.is_declared_global() and one.is_assigned())
+        # No two definitions begin on one line. Lambdas can, so their scopes are worked out here, as
+        # are those of comprehensions, which alone have a ".0".
+        tables = inner_tables(table)
+        self.tables = {(one.get_name(), one.get_lineno()): one for one in tables if ".0" not in one.get_identifiers()}
+        symbols = [one for inner in tables for one in symbols_of(inner)]
         self.nonlocals = {one.get_name() for one in symbols if one.is_nonlocal()}
 
-    def read(self, tree):
-        self.imported_as, self.imported_modules = defaultdict(set), set()
-        for item in ast.walk(tree):
-            if isinstance(item, IMPORTS):
-                for one in item.names:
-                    self.imported_as[one.asname or one.name].add(one.name)
-                    self.imported_modules.add(getattr(item, "module", one.name))
-        self.top_imports = {one.get_name() for one in symbols_of(self.file_table) if one.is_imported()}
-        self.top_statements = {node for node, is_plain in statements(tree.body) if is_plain}
-        self.queue(tree.body, Place(self.definitions[tree], Scope(None)))
+        # What's found as it's read. A function may bind a global in any way, as by a `def`.
+        self.aliases, self.star_imports = [], []
+        self.variables = {one.get_name() for one in symbols if one.is_declared_global() and one.is_assigned()}
+        self.assigned = defaultdict(list)  # The bases of each name that's assigned at the top, but is no constant.
+        self.followed_tables = set()  # Each `sys.modules` where it's known what's taken from it.
+
+        self.pending = []
+        self.queue(tree.body, Place(definitions[tree], Scope(None)))
+
+    def read(self):
         while self.pending:
             node, place = self.pending.pop()
             if isinstance(node, ast.stmt):
@@ -676,15 +704,6 @@ class LookupReader(MentionReader):
     # These are some other function too, unless the file imports their module.
     HOMES = {"locate": "pydoc", "resolve_name": "pkgutil"}
 
-    def read(self, tree):
-        self.strings = string_constants(tree)
-        self.joined = defaultdict(list)  # What the strings that are put together mention, by their definition's id.
-        super().read(tree)
-
-        # These go first, so that a lookup that's given such a string is still the reason for its doubt.
-        for definition in self.definitions.values():
-            definition.mentions[:0] = self.joined[id(definition)]
-
     def function_name(self, node, place):
         name = last_name(node)
         if isinstance(node, ast.Name):
@@ -815,7 +834,7 @@ class LookupReader(MentionReader):
             for parts in quoted_names("".join(value if piece is name else piece.value for piece in pieces)):
                 is_own = own and parts[0] == name.id
                 use = Use.quoted_own(Reference(own.root, parts[1:])) if is_own else Use.quoted(parts)
-                self.joined[id(place.definition)].append(Mention(use, node.lineno, place.is_setup))
+                place.definition.joined_mentions.append(Mention(use, node.lineno, place.is_setup))
 
     def visit_Import(self, node, place):
         super().visit_Import(node, place)
