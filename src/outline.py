@@ -24,6 +24,12 @@ MAIN = ModuleName(0, ["__main__"])
 # The standard generic classes whose names don't begin with a capital.
 GENERICS = {"defaultdict", "deque", "dict", "frozenset", "list", "set", "tuple", "type"}
 
+# `model.eval()` is some other function.
+ONLY_AS_BUILT_INS = {"dir", "eval", "exec", "globals", "locals", "vars"}
+
+# These are some other function too, unless the file imports their module.
+HOMES = {"locate": "pydoc", "resolve_name": "pkgutil"}
+
 # A function or a frame may keep its module's names in one of these.
 MODULE_DICTS = {"__globals__", "f_globals", "f_locals"}
 NAME_DICTS = {"__dict__", *MODULE_DICTS}
@@ -47,7 +53,7 @@ def outline(source):
     # str.splitlines would also split at a form feed, which Python's parser doesn't.
     lines = text.encode().splitlines()
     definitions = find_definitions(tree, lines)
-    reader = ExportReader(tree, table, definitions)
+    reader = Reader(tree, table, definitions)
     reader.read()
     finished = [draft.finish() for draft in definitions.values()]
     assigned = [Assigned(name, bases) for name, bases in reader.assigned.items()]
@@ -337,262 +343,6 @@ class Scope:
         return outer + [one for bound in self.locals.values() for one in bound]
 
 
-# Where a node stands. In a type, a string such as "Shop" is read as code. Setup is what runs on
-# import.
-Place = namedtuple("Place", "definition scope statement is_type is_setup", defaults=[None, False, True])
-
-# A dict of names. However the node spells it, as `vars(a)` does, it's read as `holder.attribute`.
-# There's no holder for the file's own, as in `globals()`.
-Namespace = namedtuple("Namespace", "node holder attribute")
-
-
-class MentionReader:
-    """Adds each mention to the innermost definition around it.
-
-    A `visit_` method queues the children that are left to read, since a long sum or a chain of
-    `elif`s is deeper than Python can recurse.
-    """
-
-    def __init__(self, tree, table, definitions):
-        # What's known of the whole file before it's read.
-        self.definitions, self.file_table = definitions, table
-        self.imported_as, self.imported_modules = imported_names(tree)
-        self.top_imports = {one.get_name() for one in symbols_of(table) if one.is_imported()}
-        self.top_statements = {node for node, is_plain in statements(tree.body) if is_plain}
-        self.strings = string_constants(tree)
-
-        # No two definitions begin on one line. Lambdas can, so their scopes are worked out here, as
-        # are those of comprehensions, which alone have a ".0".
-        tables = inner_tables(table)
-        self.tables = {(one.get_name(), one.get_lineno()): one for one in tables if ".0" not in one.get_identifiers()}
-        symbols = [one for inner in tables for one in symbols_of(inner)]
-        self.nonlocals = {one.get_name() for one in symbols if one.is_nonlocal()}
-
-        # What's found as it's read. A function may bind a global in any way, as by a `def`.
-        self.aliases, self.star_imports = [], []
-        self.variables = {one.get_name() for one in symbols if one.is_declared_global() and one.is_assigned()}
-        self.assigned = defaultdict(list)  # The bases of each name that's assigned at the top, but is no constant.
-        self.followed_tables = set()  # Each `sys.modules` where it's known what's taken from it.
-
-        self.pending = []
-        self.queue(tree.body, Place(definitions[tree], Scope(None)))
-
-    def read(self):
-        while self.pending:
-            node, place = self.pending.pop()
-            if isinstance(node, ast.stmt):
-                place = place._replace(statement=node)
-            if node in self.definitions:
-                place = place._replace(definition=self.definitions[node])
-                for decorator in getattr(node, "decorator_list", []):
-                    self.note_decorator(decorator, place)
-            if isinstance(node, ast.Call) and place.is_setup:
-                self.note_call(node.func, place, is_decorator=False)
-            if place.is_setup and may_change_others(node):  # It counts as a call, such as __setitem__.
-                place.definition.setup_calls.append(Call(UNKNOWN, node.lineno, False))
-            getattr(self, "visit_" + type(node).__name__, self.visit_children)(node, place)
-
-    def real_names(self, node):
-        """Returns each name that `b` or `a.b` may have where it's defined, going by any of the file's imports."""
-        name = last_name(node)
-        if not isinstance(node, ast.Name):
-            return {name}
-        return self.imported_as[name] | ({name} - self.top_imports)
-
-    def queue(self, nodes, place):
-        self.pending.extend((node, place) for node in reversed(list(nodes)) if node)
-
-    def mention(self, use, node, place):
-        place.definition.mentions.append(Mention(use, node.lineno, place.is_setup))
-
-    def note_decorator(self, node, place):
-        is_accessor = isinstance(node, ast.Attribute) and node.attr in ("getter", "setter", "deleter")
-        if not (is_accessor and place.scope.is_class):
-            self.note_call(node.func if isinstance(node, ast.Call) else node, place, is_decorator=True)
-
-    def note_call(self, callee, place, is_decorator):
-        references, start = self.references(callee, place)
-        if not is_string(start):  # As in "a b".split().
-            place.definition.setup_calls.extend(Call(one, callee.lineno, is_decorator) for one in references)
-
-    def bases_in(self, expression, place):
-        return [one for part in possible_classes(expression) for one in self.references(part, place)[0]]
-
-    def mix_bases(self, bases, node, place):
-        """Only a class that's a definition is tracked. In any other, one base may call any method of another."""
-        if len(bases) > 1 or any(isinstance(base, ast.Starred) for base in bases):
-            self.mention(Use.lookup(UNKNOWN, "*"), node, place)
-
-    def mention_values(self, references, node, place):
-        for reference in references:
-            if reference != UNKNOWN:
-                self.mention(Use.value_(reference), node, place)
-
-    def references(self, node, place):
-        """Returns what an expression such as `a.b.c` may refer to, and the node that it starts with."""
-        attributes = []
-        while isinstance(node, ast.Attribute):
-            attributes.append(mangled(node.attr, place.scope.class_name))
-            node = node.value
-        roots = place.scope.look_up(node.id) if isinstance(node, ast.Name) else [UNKNOWN]
-        return [Reference(root, first + attributes[::-1]) for root, first in roots], node
-
-    def read_value(self, node, place):
-        """Returns what an expression may refer to, and queues whatever else is in it."""
-        references, start = self.references(node, place)
-        if not isinstance(start, ast.Name):
-            self.queue([start], place)
-        return references
-
-    def visit_children(self, node, place):
-        self.queue(ast.iter_child_nodes(node), place)
-
-    def visit_Name(self, node, place):
-        name = mangled(node.id, place.scope.class_name)
-        if isinstance(node.ctx, ast.Store):
-            if place.scope.parent and name not in place.scope.globals:
-                return
-            self.variables.add(name)
-        self.mention_values(place.scope.look_up(node.id), node, place)
-
-    def visit_Attribute(self, node, place):
-        self.mention_values(self.read_value(node, place), node, place)
-
-    def visit_MatchAs(self, node, place):
-        name = node.rest if isinstance(node, ast.MatchMapping) else node.name
-        if name and not place.scope.parent:
-            self.variables.add(name)
-        self.visit_children(node, place)
-
-    visit_MatchStar = visit_MatchMapping = visit_ExceptHandler = visit_MatchAs
-
-    def visit_MatchClass(self, node, place):
-        self.mention_values([Reference(Root.unknown, [name]) for name in node.kwd_attrs], node, place)
-        self.visit_children(node, place)
-
-    def visit_Import(self, node, place):
-        scope = place.scope
-        for item, (name, target, loaded) in zip(node.names, imports_of(node, scope.class_name)):
-            if target.member and node in self.top_statements:
-                self.mention(Use.top_import(ImportedName(target.module, item.name, item.asname)), item, place)
-            else:
-                self.mention(Use.imported(loaded), node, place)
-            name = mangled(name, scope.class_name)
-            if name == "*":
-                self.star_imports.append(target.module)
-            elif not scope.parent or name in scope.globals:
-                renames_lookup = target.member not in (None, name) and self.lookup_named(target.member)
-                self.aliases.append(Alias(name, target, bool(renames_lookup)))
-            elif scope.is_class or name not in scope.locals:
-                # It's used by way of an attribute or a `nonlocal`, where its name can't be followed.
-                self.mention_values([Reference(Root.imported(target), [])], node, place)
-
-    visit_ImportFrom = visit_Import
-
-    def lookup_named(self, name):
-        return None  # LookupReader knows some.
-
-    def visit_Assign(self, node, place):
-        if node not in self.definitions:
-            self.queue(targets_of(node), place)
-            if not place.scope.parent and (names := assigned_names(node)):
-                bases = self.bases_in(node.value, place)
-                for name in names:
-                    self.assigned[name] += bases
-        else:
-            place.definition.bases.extend(self.bases_in(node.value, place))
-        annotation = getattr(node, "annotation", None)
-        as_type = place._replace(is_type=True)
-        self.queue([node.value], as_type if annotation and self.is_alias_mark(annotation) else place)
-        self.queue([annotation], as_type)
-
-    visit_AnnAssign = visit_Assign
-
-    def is_alias_mark(self, annotation):
-        name = annotation.value.split(".")[-1].strip() if is_string(annotation) else last_name(annotation)
-        return "TypeAlias" in (name, *self.imported_as[name])
-
-    def visit_TypeAlias(self, node, place):  # `type A = B`, since Python 3.12.
-        self.visit_children(node, place._replace(is_type=True))
-
-    def visit_AugAssign(self, node, place):
-        if isinstance(node.target, ast.Name):
-            self.mention_values(place.scope.look_up(node.target.id), node, place)
-        self.visit_children(node, place)
-
-    def visit_Call(self, node, place):
-        names = self.real_names(node.func)
-        if "new_class" in names or "type" in names and len(node.args) == 3:
-            for bases in node.args[1:2] + [one.value for one in node.keywords if one.arg == "bases"]:
-                self.mix_bases(bases.elts if isinstance(bases, ast.Tuple) else [ast.Starred(bases)], node, place)
-
-        parts = [(node.func, False), *parts_of_call(names, node)]
-        for part, is_type in reversed(parts):
-            self.queue([part], place._replace(is_type=is_type))
-
-    def visit_Subscript(self, node, place):
-        name = last_name(node.value)
-        is_generic = name in GENERICS or name[:1].isupper() and not name.isupper()
-        self.queue([node.value], place)
-        self.queue([node.slice], place._replace(is_type=name != "Literal" and (place.is_type or is_generic)))
-
-    def visit_Constant(self, node, place):
-        if place.is_type and is_string(node):
-            try:
-                # In brackets, a type may take several lines, or begin with a star.
-                code = ast.parse(f"[{node.value}\n]", mode="eval").body
-            except (SyntaxError, ValueError, RecursionError, MemoryError):
-                return  # It's only a string after all.
-            self.queue([ast.increment_lineno(code, node.lineno - 1)], place)
-
-    def visit_FunctionDef(self, node, place):
-        # While a method is abstract, its subclasses can't do without theirs.
-        if any(name.startswith("abstract") for one in node.decorator_list for name in self.real_names(one)):
-            self.mention_values([Reference(Root.unknown, [mangled(node.name, place.scope.class_name)])], node, place)
-        self.queue(node.body, place._replace(scope=self.scope_of(node, place), is_setup=False))
-        self.queue([*node.decorator_list, node.args], place)
-        self.queue([node.returns, *getattr(node, "type_params", [])], place._replace(is_type=True))
-
-    visit_AsyncFunctionDef = visit_FunctionDef
-
-    def visit_arg(self, node, place):
-        self.queue([node.annotation], place._replace(is_type=True))
-
-    def visit_ClassDef(self, node, place):
-        if node in self.definitions:
-            for base in node.bases:
-                place.definition.bases.extend(self.bases_in(base, place))
-                if not last_name(base.value if isinstance(base, ast.Subscript) else base):
-                    place.definition.bases.append(UNKNOWN)
-            for one in node.keywords:
-                if one.arg in ("metaclass", None):
-                    place.definition.bases.append(ABC if last_name(one.value) == "ABCMeta" else UNKNOWN)
-        else:
-            self.mix_bases(node.bases, node, place)
-        self.queue(node.body, place._replace(scope=self.scope_of(node, place)))
-        self.queue([*node.decorator_list, *node.bases, *node.keywords, *getattr(node, "type_params", [])], place)
-
-    def scope_of(self, node, place):
-        return Scope.of_definition(place.scope, node, self.tables[node.name, node.lineno], self.nonlocals)
-
-    def visit_Lambda(self, node, place):
-        given = node.args
-        parameters = [*given.posonlyargs, *given.args, given.vararg, *given.kwonlyargs, given.kwarg]
-        scope = Scope(place.scope, [one.arg for one in parameters if one])
-        self.queue([node.body], place._replace(scope=scope, is_setup=False))
-        self.queue([given], place)
-
-    def visit_ListComp(self, node, place):
-        parts = [part for loop in node.generators for part in ast.walk(loop.target)]
-        names = [part.id for part in parts if isinstance(part, ast.Name) and isinstance(part.ctx, ast.Store)]
-        first = node.generators[0]
-        rest = [child for child in ast.iter_child_nodes(node) if child is not first]
-        self.queue([first.target, *first.ifs, *rest], place._replace(scope=Scope(place.scope, names)))
-        self.queue([first.iter], place)
-
-    visit_SetComp = visit_DictComp = visit_GeneratorExp = visit_ListComp
-
-
 def is_sum(node):
     return isinstance(node, ast.BinOp) and isinstance(node.op, ast.Add)
 
@@ -626,6 +376,16 @@ def known_text(term):
     if is_method_call(term, "format") and is_string(term.func.value):
         return re.sub(r"\{.*\}", "*", term.func.value.value)
     return "*"
+
+
+def parse_type(string):
+    """Returns the code in a quoted type, or None if it's only a string after all."""
+    try:
+        # In brackets, a type may take several lines, or begin with a star.
+        code = ast.parse(f"[{string.value}\n]", mode="eval").body
+    except (SyntaxError, ValueError, RecursionError, MemoryError):
+        return None
+    return ast.increment_lineno(code, string.lineno - 1)
 
 
 def format_fields(text):
@@ -691,75 +451,175 @@ def argument(arguments, position):
     return known[position] if is_known else None
 
 
-class LookupReader(MentionReader):
-    """Also knows the functions that find things by a name in a string.
+def names_stored_in(target, statement):
+    """Returns what's assigned to a target. If there's no telling, the whole statement stands for it."""
+    return (statement.value or ast.List([])) if target in targets_of(statement) else statement
 
-    Each `call_` method is given the arguments of the function that it's named after, and returns
-    those that it has read. A function that's only passed along is taken to be called with anything.
+
+def names_given_to(method, statement):
+    """The same, for a method of a list or a set."""
+    calls = [part for part in ast.walk(statement) if isinstance(part, ast.Call) and part.func is method]
+    if method.attr in ("append", "extend", "insert", "__iadd__", "add", "update"):
+        return ast.List(calls[0].args[-1:]) if calls else statement
+    return ast.List([one for call in calls for one in call.args if is_string(one)])
+
+
+def unwritten_parts(names):
+    """Yields the parts of a name, or a list of names, that aren't written-out strings."""
+    stack = [] if is_string(names) else [names]
+    while stack:
+        node = stack.pop()
+        if is_sum(node):
+            stack += terms_of(node)
+        elif isinstance(node, (ast.List, ast.Tuple, ast.Set)):
+            stack += [item for item in node.elts if not is_string(item)]
+        elif isinstance(node, ast.Starred):
+            stack.append(node.value)
+        else:
+            yield node  # That may be a piece of a name, as in "on_" + "exit".
+
+
+def imported_exporters(targets):
+    """Returns the modules that imports take `__all__` from, or [] if any takes something else."""
+    if any(target.member != "__all__" for target in targets):
+        return []
+    return [Reference(Root.imported(Import(target.module, None)), []) for target in targets]
+
+
+# Where a node stands. In a type, a string such as "Shop" is read as code. Setup is what runs on
+# import.
+Place = namedtuple("Place", "definition scope statement is_type is_setup", defaults=[None, False, True])
+
+# A dict of names. However the node spells it, as `vars(a)` does, it's read as `holder.attribute`.
+# There's no holder for the file's own, as in `globals()`.
+Namespace = namedtuple("Namespace", "node holder attribute")
+
+
+class Reader:
+    """Reads a file's code, and adds each mention to the innermost definition around it.
+
+    Each kind of node has at most one `visit_` method. That queues the children that are left to read,
+    since a long sum or a chain of `elif`s is deeper than Python can recurse.
     """
 
-    # `model.eval()` is some other function.
-    ONLY_AS_BUILT_INS = {"dir", "eval", "exec", "globals", "locals", "vars"}
+    def __init__(self, tree, table, definitions):
+        # What's known of the whole file before it's read.
+        self.definitions, self.file_table = definitions, table
+        self.imported_as, self.imported_modules = imported_names(tree)
+        self.top_imports = {one.get_name() for one in symbols_of(table) if one.is_imported()}
+        self.top_statements = {node for node, is_plain in statements(tree.body) if is_plain}
+        self.strings = string_constants(tree)
 
-    # These are some other function too, unless the file imports their module.
-    HOMES = {"locate": "pydoc", "resolve_name": "pkgutil"}
+        # No two definitions begin on one line. Lambdas can, so their scopes are worked out here, as
+        # are those of comprehensions, which alone have a ".0".
+        tables = inner_tables(table)
+        self.tables = {(one.get_name(), one.get_lineno()): one for one in tables if ".0" not in one.get_identifiers()}
+        symbols = [one for inner in tables for one in symbols_of(inner)]
+        self.nonlocals = {one.get_name() for one in symbols if one.is_nonlocal()}
 
-    def function_name(self, node, place):
-        name = last_name(node)
-        if isinstance(node, ast.Name):
-            known = [one for one in self.real_names(node) if hasattr(self, "call_" + one)]
-            if not known or place.scope.look_up(name) == [UNKNOWN]:
-                return ""
-            return known[0] if len(known) == 1 else "exec"  # That may find whatever the others can.
-        if name == "object" and "patch" in self.real_names(node.value):
-            return "getattr"
-        is_other = name in self.ONLY_AS_BUILT_INS and "builtins" not in self.real_names(node.value)
-        return "" if is_other else name
+        # What's found as it's read. A function may bind a global in any way, as by a `def`.
+        self.aliases, self.star_imports = [], []
+        self.variables = {one.get_name() for one in symbols if one.is_declared_global() and one.is_assigned()}
+        self.assigned = defaultdict(list)  # The bases of each name that's assigned at the top, but is no constant.
+        self.followed_tables = set()  # Each `sys.modules` where it's known what's taken from it.
 
-    def handler(self, function, place):
-        return self.lookup_named(self.function_name(function, place))
+        self.pending = []
+        self.queue(tree.body, Place(definitions[tree], Scope(None)))
 
-    def lookup_named(self, name):
-        if name in self.HOMES and self.HOMES[name] not in self.imported_modules:
-            return None
-        return getattr(self, "call_" + name, None)
+    def read(self):
+        while self.pending:
+            node, place = self.pending.pop()
+            if isinstance(node, ast.stmt):
+                place = place._replace(statement=node)
+            if node in self.definitions:
+                place = place._replace(definition=self.definitions[node])
+                for decorator in getattr(node, "decorator_list", []):
+                    self.note_decorator(decorator, place)
+            if isinstance(node, ast.Call) and place.is_setup:
+                self.note_call(node.func, place, is_decorator=False)
+            if place.is_setup and may_change_others(node):  # It counts as a call, such as __setitem__.
+                place.definition.setup_calls.append(Call(UNKNOWN, node.lineno, False))
+            getattr(self, "visit_" + type(node).__name__, self.visit_children)(node, place)
 
-    def visit_Name(self, node, place):
-        super().visit_Name(node, place)
-        self.read_module_table(node, place)
-        if isinstance(node.ctx, ast.Load) and (handle := self.handler(node, place)):
-            handle([], node, place)
-        elif isinstance(node.ctx, ast.Store) and node.id == "__match_args__":
-            # `case Point(a, b)` takes the attributes that these name.
-            names = names_stored_in(node, place.statement)
-            for pattern in written_names(names) + ["*" for _ in unwritten_parts(names)]:
-                self.look_up([UNKNOWN], pattern, node, place)
+    def queue(self, nodes, place):
+        self.pending.extend((node, place) for node in reversed(list(nodes)) if node)
 
-    def visit_ClassDef(self, node, place):
-        super().visit_ClassDef(node, place)
-        if node.decorator_list:  # It may write methods that use the fields, as `dataclass` does.
-            for field, _ in statements(node.body):
-                if isinstance(field, ast.AnnAssign) and isinstance(field.target, ast.Name):
-                    self.look_up([UNKNOWN], mangled(field.target.id, node.name), field, place)
+    def visit_children(self, node, place):
+        self.queue(ast.iter_child_nodes(node), place)
 
-    def visit_Attribute(self, node, place):
-        if namespace := self.namespace_of(node, place):
-            self.read_namespace(namespace, None, place)
-        else:
-            super().visit_Attribute(node, place)
-            if handle := self.handler(node, place):
-                handle([], node, place)
+    def mention(self, use, node, place):
+        place.definition.mentions.append(Mention(use, node.lineno, place.is_setup))
+
+    def mention_values(self, references, node, place):
+        for reference in references:
+            if reference != UNKNOWN:
+                self.mention(Use.value_(reference), node, place)
+
+    def references(self, node, place):
+        """Returns what an expression such as `a.b.c` may refer to, and the node that it starts with."""
+        attributes = []
+        while isinstance(node, ast.Attribute):
+            attributes.append(mangled(node.attr, place.scope.class_name))
+            node = node.value
+        roots = place.scope.look_up(node.id) if isinstance(node, ast.Name) else [UNKNOWN]
+        return [Reference(root, first + attributes[::-1]) for root, first in roots], node
 
     def read_value(self, node, place):
-        # In `a.__dict__.items`, the namespace is read first, as an expression of its own.
+        """Returns what an expression may refer to, and queues whatever else is in it."""
         holder = node
         self.read_module_table(holder, place)
         while isinstance(holder, ast.Attribute):
             holder = holder.value
             self.read_module_table(holder, place)
-            if last_name(holder) in NAME_DICTS:
+            if last_name(holder) in NAME_DICTS:  # In `a.__dict__.items`, it's read as an expression of its own.
                 self.queue([holder], place)
-        return super().read_value(node, place)
+
+        references, start = self.references(node, place)
+        if not isinstance(start, ast.Name):
+            self.queue([start], place)
+        return references
+
+    def real_names(self, node):
+        """Returns each name that `b` or `a.b` may have where it's defined, going by any of the file's imports."""
+        name = last_name(node)
+        if not isinstance(node, ast.Name):
+            return {name}
+        return self.imported_as[name] | ({name} - self.top_imports)
+
+    # ## Names and other expressions
+
+    def visit_Name(self, node, place):
+        if isinstance(node.ctx, ast.Store):
+            self.read_stored_name(node, place)
+            return
+
+        self.mention_values(place.scope.look_up(node.id), node, place)
+        self.read_module_table(node, place)
+        if isinstance(node.ctx, ast.Load) and (handle := self.handler(node, place)):
+            handle([], node, place)
+
+    def read_stored_name(self, node, place):
+        name = mangled(node.id, place.scope.class_name)
+        if not place.scope.parent or name in place.scope.globals:
+            self.variables.add(name)
+            self.mention_values(place.scope.look_up(node.id), node, place)
+        self.read_module_table(node, place)
+        if node.id == "__match_args__":  # `case Point(a, b)` takes the attributes that these name.
+            self.look_up_each([UNKNOWN], names_stored_in(node, place.statement), node, place)
+        self.read_store(node, place)
+
+    def visit_Attribute(self, node, place):
+        if namespace := self.namespace_of(node, place):
+            self.read_namespace(namespace, None, place)
+        else:
+            self.mention_values(self.read_value(node, place), node, place)
+            if handle := self.handler(node, place):
+                handle([], node, place)
+
+        if isinstance(node.ctx, ast.Store):
+            self.read_store(node, place)
+        elif exporters := self.exporters(node.value, place):
+            self.export(exporters, names_given_to(node, place.statement), place)
 
     def visit_Subscript(self, node, place):
         if self.is_module_table(node.value):
@@ -771,7 +631,13 @@ class LookupReader(MentionReader):
             self.read_namespace(namespace, node.slice, place)
             self.queue([node.slice], place)
         else:
-            super().visit_Subscript(node, place)
+            name = last_name(node.value)
+            is_generic = name in GENERICS or name[:1].isupper() and not name.isupper()
+            self.queue([node.value], place)
+            self.queue([node.slice], place._replace(is_type=name != "Literal" and (place.is_type or is_generic)))
+
+        if isinstance(node.ctx, ast.Store):
+            self.read_store(node, place)
 
     def visit_Call(self, node, place):
         if any(is_method_call(node, name) for name in ("get", "items", "values")):
@@ -789,23 +655,55 @@ class LookupReader(MentionReader):
             done = handle(node.args, node, place) or []
             self.queue([one for one in [*node.args, *node.keywords] if one not in done], place)
         else:
-            super().visit_Call(node, place)
+            self.read_plain_call(node, place)
+
+    def read_plain_call(self, node, place):
+        names = self.real_names(node.func)
+        if "new_class" in names or "type" in names and len(node.args) == 3:
+            for bases in node.args[1:2] + [one.value for one in node.keywords if one.arg == "bases"]:
+                self.mix_bases(bases.elts if isinstance(bases, ast.Tuple) else [ast.Starred(bases)], node, place)
+
+        parts = [(node.func, False), *parts_of_call(names, node)]
+        for part, is_type in reversed(parts):
+            self.queue([part], place._replace(is_type=is_type))
 
     def visit_Compare(self, node, place):
         # `name in sys.modules` takes nothing from it.
         self.followed_tables.update(filter(self.is_module_table, node.comparators))
         self.visit_children(node, place)
 
+    def visit_Lambda(self, node, place):
+        given = node.args
+        parameters = [*given.posonlyargs, *given.args, given.vararg, *given.kwonlyargs, given.kwarg]
+        scope = Scope(place.scope, [one.arg for one in parameters if one])
+        self.queue([node.body], place._replace(scope=scope, is_setup=False))
+        self.queue([given], place)
+
+    def visit_ListComp(self, node, place):
+        parts = [part for loop in node.generators for part in ast.walk(loop.target)]
+        names = [part.id for part in parts if isinstance(part, ast.Name) and isinstance(part.ctx, ast.Store)]
+        first = node.generators[0]
+        rest = [child for child in ast.iter_child_nodes(node) if child is not first]
+        self.queue([first.target, *first.ifs, *rest], place._replace(scope=Scope(place.scope, names)))
+        self.queue([first.iter], place)
+
+    visit_SetComp = visit_DictComp = visit_GeneratorExp = visit_ListComp
+
+    # ## Strings
+
     def visit_Constant(self, node, place):
-        super().visit_Constant(node, place)
-        if is_string(node):
-            for names in format_fields(node.value):
-                self.mention_values([Reference(Root.unknown, names)], node, place)
-            if script := re.search(r"([\w-]+)(/__init__)?\.py\Z", node.value[-256:]):
-                self.import_like(script[1], node, place)
-            else:
-                for parts in quoted_names(node.value):
-                    self.mention(Use.quoted(parts), node, place)
+        if not is_string(node):
+            return
+
+        if place.is_type:
+            self.queue([parse_type(node)], place)
+        for names in format_fields(node.value):
+            self.mention_values([Reference(Root.unknown, names)], node, place)
+        if script := re.search(r"([\w-]+)(/__init__)?\.py\Z", node.value[-256:]):
+            self.import_like(script[1], node, place)
+        else:
+            for parts in quoted_names(node.value):
+                self.mention(Use.quoted(parts), node, place)
 
     def visit_JoinedStr(self, node, place):
         self.read_joined([node], node, place)
@@ -836,15 +734,144 @@ class LookupReader(MentionReader):
                 use = Use.quoted_own(Reference(own.root, parts[1:])) if is_own else Use.quoted(parts)
                 place.definition.joined_mentions.append(Mention(use, node.lineno, place.is_setup))
 
+    # ## Assignments, patterns and imports
+
+    def visit_Assign(self, node, place):
+        if node in self.definitions:
+            place.definition.bases.extend(self.bases_in(node.value, place))
+        else:
+            self.queue(targets_of(node), place)
+            if not place.scope.parent and (names := assigned_names(node)):
+                bases = self.bases_in(node.value, place)
+                for name in names:
+                    self.assigned[name] += bases
+
+        annotation = getattr(node, "annotation", None)
+        as_type = place._replace(is_type=True)
+        self.queue([node.value], as_type if annotation and self.is_alias_mark(annotation) else place)
+        self.queue([annotation], as_type)
+        if node in self.definitions:  # A constant's own names aren't visited.
+            for target in targets_of(node):
+                for part in ast.walk(target):
+                    self.read_store(part, place)
+
+    visit_AnnAssign = visit_Assign
+
+    def is_alias_mark(self, annotation):
+        name = annotation.value.split(".")[-1].strip() if is_string(annotation) else last_name(annotation)
+        return "TypeAlias" in (name, *self.imported_as[name])
+
+    def visit_TypeAlias(self, node, place):  # `type A = B`, since Python 3.12.
+        self.visit_children(node, place._replace(is_type=True))
+
+    def visit_AugAssign(self, node, place):
+        if isinstance(node.target, ast.Name):
+            self.mention_values(place.scope.look_up(node.target.id), node, place)
+        self.visit_children(node, place)
+
+    def visit_MatchAs(self, node, place):
+        name = node.rest if isinstance(node, ast.MatchMapping) else node.name
+        if name and not place.scope.parent:
+            self.variables.add(name)
+        self.visit_children(node, place)
+
+    visit_MatchStar = visit_MatchMapping = visit_ExceptHandler = visit_MatchAs
+
+    def visit_MatchClass(self, node, place):
+        self.mention_values([Reference(Root.unknown, [name]) for name in node.kwd_attrs], node, place)
+        self.visit_children(node, place)
+
     def visit_Import(self, node, place):
-        super().visit_Import(node, place)
-        for _, _, loaded in imports_of(node, place.scope.class_name):
+        imports = list(imports_of(node, place.scope.class_name))
+        for item, (name, target, loaded) in zip(node.names, imports):
+            if target.member and node in self.top_statements:
+                self.mention(Use.top_import(ImportedName(target.module, item.name, item.asname)), item, place)
+            else:
+                self.mention(Use.imported(loaded), node, place)
+            self.bind_import(mangled(name, place.scope.class_name), target, node, place)
+
+        for _, _, loaded in imports:
             if loaded.module == MAIN:
                 self.mention(Use.running_module, node, place)
                 if isinstance(node, ast.ImportFrom):
                     self.look_up([UNKNOWN], loaded.member or "*", node, place)
 
-    visit_ImportFrom = visit_Import
+    def visit_ImportFrom(self, node, place):
+        self.visit_Import(node, place)
+        for name, target, _ in imports_of(node):
+            if name == "__all__" and self.is_global(name, place):
+                self.export_lists(imported_exporters([target]), place)
+
+    def bind_import(self, name, target, node, place):
+        scope = place.scope
+        if name == "*":
+            self.star_imports.append(target.module)
+        elif not scope.parent or name in scope.globals:
+            renames_lookup = target.member not in (None, name) and self.lookup_named(target.member)
+            self.aliases.append(Alias(name, target, bool(renames_lookup)))
+        elif scope.is_class or name not in scope.locals:
+            # It's used by way of an attribute or a `nonlocal`, where its name can't be followed.
+            self.mention_values([Reference(Root.imported(target), [])], node, place)
+
+    # ## Functions and classes
+
+    def visit_FunctionDef(self, node, place):
+        # While a method is abstract, its subclasses can't do without theirs.
+        if any(name.startswith("abstract") for one in node.decorator_list for name in self.real_names(one)):
+            self.mention_values([Reference(Root.unknown, [mangled(node.name, place.scope.class_name)])], node, place)
+        self.queue(node.body, place._replace(scope=self.scope_of(node, place), is_setup=False))
+        self.queue([*node.decorator_list, node.args], place)
+        self.queue([node.returns, *getattr(node, "type_params", [])], place._replace(is_type=True))
+
+    visit_AsyncFunctionDef = visit_FunctionDef
+
+    def visit_arg(self, node, place):
+        self.queue([node.annotation], place._replace(is_type=True))
+
+    def visit_ClassDef(self, node, place):
+        if node in self.definitions:
+            self.note_bases(node, place)
+        else:
+            self.mix_bases(node.bases, node, place)
+        self.queue(node.body, place._replace(scope=self.scope_of(node, place)))
+        self.queue([*node.decorator_list, *node.bases, *node.keywords, *getattr(node, "type_params", [])], place)
+
+        if node.decorator_list:  # It may write methods that use the fields, as `dataclass` does.
+            for field, _ in statements(node.body):
+                if isinstance(field, ast.AnnAssign) and isinstance(field.target, ast.Name):
+                    self.look_up([UNKNOWN], mangled(field.target.id, node.name), field, place)
+
+    def scope_of(self, node, place):
+        return Scope.of_definition(place.scope, node, self.tables[node.name, node.lineno], self.nonlocals)
+
+    def note_decorator(self, node, place):
+        is_accessor = isinstance(node, ast.Attribute) and node.attr in ("getter", "setter", "deleter")
+        if not (is_accessor and place.scope.is_class):
+            self.note_call(node.func if isinstance(node, ast.Call) else node, place, is_decorator=True)
+
+    def note_call(self, callee, place, is_decorator):
+        references, start = self.references(callee, place)
+        if not is_string(start):  # As in "a b".split().
+            place.definition.setup_calls.extend(Call(one, callee.lineno, is_decorator) for one in references)
+
+    def note_bases(self, node, place):
+        for base in node.bases:
+            place.definition.bases.extend(self.bases_in(base, place))
+            if not last_name(base.value if isinstance(base, ast.Subscript) else base):
+                place.definition.bases.append(UNKNOWN)
+        for one in node.keywords:
+            if one.arg in ("metaclass", None):
+                place.definition.bases.append(ABC if last_name(one.value) == "ABCMeta" else UNKNOWN)
+
+    def bases_in(self, expression, place):
+        return [one for part in possible_classes(expression) for one in self.references(part, place)[0]]
+
+    def mix_bases(self, bases, node, place):
+        """Only a class that's a definition is tracked. In any other, one base may call any method of another."""
+        if len(bases) > 1 or any(isinstance(base, ast.Starred) for base in bases):
+            self.mention(Use.lookup(UNKNOWN, "*"), node, place)
+
+    # ## Lookups
 
     def look_up(self, holders, pattern, node, place):
         for holder in holders:
@@ -852,6 +879,16 @@ class LookupReader(MentionReader):
                 self.mention(Use.lookup(holder, pattern), node, place)
             else:
                 self.mention_values([Reference(holder.root, [*holder.attributes, pattern])], node, place)
+
+    def look_up_each(self, holders, names, node, place):
+        """The same, for a name or a list of names."""
+        for pattern in written_names(names) + ["*" for _ in unwritten_parts(names)]:
+            self.look_up(holders, pattern, node, place)
+
+    def look_up_in_some_module(self, pattern, node, place):
+        # With no name to go by, it's like any other lookup in an unknown module (rule 9).
+        self.mention(Use.computed_import("*") if pattern == "*" else Use.running_module, node, place)
+        self.look_up([UNKNOWN], pattern, node, place)
 
     def import_like(self, pattern, node, place):
         # *.* says no more than *, which is how a wholly unknown name is told (rule 9).
@@ -907,17 +944,42 @@ class LookupReader(MentionReader):
         elif not place.scope.is_instance(holder):  # An instance's has no methods.
             self.look_up(self.read_holder(holder, place), pattern, node, place)
 
-    def look_up_in_some_module(self, pattern, node, place):
-        # With no name to go by, it's like any other lookup in an unknown module (rule 9).
-        self.mention(Use.computed_import("*") if pattern == "*" else Use.running_module, node, place)
-        self.look_up([UNKNOWN], pattern, node, place)
+    # ## The functions that find things by a name in a string
+    #
+    # Each `call_` method is given the arguments of the function that it's named after, and returns
+    # those that it has read. A function that's only passed along is taken to be called with anything.
+
+    def function_name(self, node, place):
+        name = last_name(node)
+        if isinstance(node, ast.Name):
+            known = [one for one in self.real_names(node) if hasattr(self, "call_" + one)]
+            if not known or place.scope.look_up(name) == [UNKNOWN]:
+                return ""
+            return known[0] if len(known) == 1 else "exec"  # That may find whatever the others can.
+        if name == "object" and "patch" in self.real_names(node.value):
+            return "getattr"
+        is_other = name in ONLY_AS_BUILT_INS and "builtins" not in self.real_names(node.value)
+        return "" if is_other else name
+
+    def handler(self, function, place):
+        return self.lookup_named(self.function_name(function, place))
+
+    def lookup_named(self, name):
+        if name in HOMES and HOMES[name] not in self.imported_modules:
+            return None
+        return getattr(self, "call_" + name, None)
 
     def call_getattr(self, arguments, node, place):
         holder = argument(arguments, 0)
         self.look_up(self.read_holder(holder, place), pattern_of(argument(arguments, 1)), node, place)
         return [holder]
 
-    call_hasattr = call_setattr = call_delattr = call_getattr_static = call_getattr
+    call_hasattr = call_delattr = call_getattr_static = call_getattr
+
+    def call_setattr(self, arguments, node, place):
+        if pattern_of(argument(arguments, 1)) == "__all__":
+            self.export(self.read_holder(arguments[0], place), arguments[-1], place)
+        return self.call_getattr(arguments, node, place)
 
     def call_getmembers(self, arguments, node, place):
         return self.call_getattr(arguments[:1], node, place)
@@ -1038,81 +1100,9 @@ class LookupReader(MentionReader):
         if not isinstance(node, ast.Call):
             self.look_up([UNKNOWN], "*", node, place)
 
-
-def names_stored_in(target, statement):
-    """Returns what's assigned to a target. If there's no telling, the whole statement stands for it."""
-    return (statement.value or ast.List([])) if target in targets_of(statement) else statement
-
-
-def names_given_to(method, statement):
-    """The same, for a method of a list or a set."""
-    calls = [part for part in ast.walk(statement) if isinstance(part, ast.Call) and part.func is method]
-    if method.attr in ("append", "extend", "insert", "__iadd__", "add", "update"):
-        return ast.List(calls[0].args[-1:]) if calls else statement
-    return ast.List([one for call in calls for one in call.args if is_string(one)])
-
-
-def unwritten_parts(names):
-    """Yields the parts of a name, or a list of names, that aren't written-out strings."""
-    stack = [] if is_string(names) else [names]
-    while stack:
-        node = stack.pop()
-        if is_sum(node):
-            stack += terms_of(node)
-        elif isinstance(node, (ast.List, ast.Tuple, ast.Set)):
-            stack += [item for item in node.elts if not is_string(item)]
-        elif isinstance(node, ast.Starred):
-            stack.append(node.value)
-        else:
-            yield node  # That may be a piece of a name, as in "on_" + "exit".
-
-
-def imported_exporters(targets):
-    """Returns the modules that imports take `__all__` from, or [] if any takes something else."""
-    if any(target.member != "__all__" for target in targets):
-        return []
-    return [Reference(Root.imported(Import(target.module, None)), []) for target in targets]
-
-
-class ExportReader(LookupReader):
-    """Also knows what's put in `__all__`, since `from a import *` fails if a name in a's is missing."""
-
-    def visit_Assign(self, node, place):
-        super().visit_Assign(node, place)
-        if node in self.definitions:  # A constant's own names aren't visited.
-            for target in targets_of(node):
-                for part in ast.walk(target):
-                    self.read_store(part, place)
-
-    visit_AnnAssign = visit_Assign
-
-    def visit_Name(self, node, place):
-        super().visit_Name(node, place)
-        if isinstance(node.ctx, ast.Store):
-            self.read_store(node, place)
-
-    def visit_Subscript(self, node, place):
-        super().visit_Subscript(node, place)
-        if isinstance(node.ctx, ast.Store):
-            self.read_store(node, place)
-
-    def visit_Attribute(self, node, place):
-        super().visit_Attribute(node, place)
-        if isinstance(node.ctx, ast.Store):
-            self.read_store(node, place)
-        elif exporters := self.exporters(node.value, place):
-            self.export(exporters, names_given_to(node, place.statement), place)
-
-    def visit_ImportFrom(self, node, place):
-        super().visit_ImportFrom(node, place)
-        for name, target, _ in imports_of(node):
-            if name == "__all__" and self.is_global(name, place):
-                self.export_lists(imported_exporters([target]), place)
-
-    def call_setattr(self, arguments, node, place):
-        if pattern_of(argument(arguments, 1)) == "__all__":
-            self.export(self.read_holder(arguments[0], place), arguments[-1], place)
-        return super().call_setattr(arguments, node, place)
+    # ## `__all__`
+    #
+    # It's read because `from a import *` fails if a name in a's is missing.
 
     def read_store(self, target, place):
         exporters = self.exporters(target, place)
@@ -1149,8 +1139,7 @@ class ExportReader(LookupReader):
             for part in unwritten_parts(names):
                 self.export_lists(self.exporters(part, place) or self.renamed_exporters(part, place), place)
         else:
-            for pattern in written_names(names) + ["*" for _ in unwritten_parts(names)]:
-                self.look_up(exporters, pattern, place.statement, place)
+            self.look_up_each(exporters, names, place.statement, place)
 
     def export_written(self, names, place):
         for name in written_names(names):
