@@ -426,7 +426,7 @@ fn Web.link_handed_out(edit self, project: Project, from: Size, function: Item) 
     }
 
     @link_exposing(project, from, found.passed + found.meanings)
-    if found.meanings.has(:unknown) {
+    if found.may_be_anything() {
       for name in found.loose_names { @link(from, @node(:exposed_named(name))) }
     }
   }

@@ -56,8 +56,8 @@ def outline(source):
     reader = Reader(tree, table, definitions)
     reader.read()
     finished = [draft.finish() for draft in definitions.values()]
-    assigned = [Assigned(name, bases) for name, bases in reader.assigned.items()]
-    return Outline(finished, reader.aliases, reader.star_imports, sorted(reader.variables), assigned)
+    assigned = [Assigned(name, reader.assigned[name]) for name in sorted(reader.assigned)]
+    return Outline(finished, reader.aliases, reader.star_imports, assigned)
 
 
 def standard_names():
@@ -517,11 +517,12 @@ class Reader:
         symbols = [one for inner in tables for one in symbols_of(inner)]
         self.nonlocals = {one.get_name() for one in symbols if one.is_nonlocal()}
 
-        # What's found as it's read. A function may bind a global in any way, as by a `def`.
+        # What's found as it's read.
         self.aliases, self.star_imports = [], []
-        self.variables = {one.get_name() for one in symbols if one.is_declared_global() and one.is_assigned()}
-        self.assigned = defaultdict(list)  # The bases of each name that's assigned at the top, but is no constant.
         self.followed_tables = set()  # Each `sys.modules` where it's known what's taken from it.
+
+        # The bases of each Assigned name, or None. A function may bind a global in any way, as by a `def`.
+        self.assigned = {one.get_name(): None for one in symbols if one.is_declared_global() and one.is_assigned()}
 
         self.pending = []
         self.queue(tree.body, Place(definitions[tree], Scope(None)))
@@ -601,7 +602,7 @@ class Reader:
     def read_stored_name(self, node, place):
         name = mangled(node.id, place.scope.class_name)
         if not place.scope.parent or name in place.scope.globals:
-            self.variables.add(name)
+            self.assigned.setdefault(name, None)
             self.mention_values(place.scope.look_up(node.id), node, place)
         self.read_module_table(node, place)
         if node.id == "__match_args__":  # `case Point(a, b)` takes the attributes that these name.
@@ -744,6 +745,7 @@ class Reader:
             if not place.scope.parent and (names := assigned_names(node)):
                 bases = self.bases_in(node.value, place)
                 for name in names:
+                    self.assigned[name] = self.assigned.get(name) or []
                     self.assigned[name] += bases
 
         annotation = getattr(node, "annotation", None)
@@ -772,7 +774,7 @@ class Reader:
     def visit_MatchAs(self, node, place):
         name = node.rest if isinstance(node, ast.MatchMapping) else node.name
         if name and not place.scope.parent:
-            self.variables.add(name)
+            self.assigned.setdefault(name, None)
         self.visit_children(node, place)
 
     visit_MatchStar = visit_MatchMapping = visit_ExceptHandler = visit_MatchAs

@@ -83,17 +83,21 @@ pub data Definition {
   bases: List<Reference>,
 }
 
-// A name that top-level code assigns without making a constant, as it does in a `try`. As with a
-// constant, its bases are the classes that it may stand for.
-pub data Assigned { name: Text, bases: List<Reference> }
+// A global name that's assigned other than by a definition, as in a `try` or by a `for`.
+pub data Assigned {
+  name: Text,
+
+  // As with a constant, the classes that it may stand for. It's none unless top-level code sets the
+  // name with `=`.
+  bases: List<Reference>?,
+}
 
 pub data Outline {
   // The file itself, which stands for its top-level code, and then the rest in order.
   definitions: List<Definition>,
   aliases: List<Alias>,
   star_imports: List<ModuleName>,
-  variables: List<Text>,     // The global names that are assigned other than by a definition.
-  assigned: List<Assigned>,  // Those of them that top-level code gives a value with `=`.
+  assigned: List<Assigned>,
 }
 
 pub data BadSource { message: Text }

@@ -111,7 +111,8 @@ test "a local name isn't a mention" {
 
 test "a name that's declared global is a mention, even if it's only assigned" {
   source = "def top(a):\n  def inner():\n    global a\n    a = 1"
-  expect mentions(source) == "a" and Python.outline(source).variables == ["a"]
+  expect mentions(source) == "a"
+  expect Python.outline(source).assigned == [Assigned { name: "a", bases: none }]
 }
 
 test "a method doesn't see its class's names, but the class's body does" {

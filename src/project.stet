@@ -24,14 +24,7 @@ pub fn Source.unread(path: Str, problem: Str, is_folder: Bool = false) -> Source
     bases: [],
   }
 
-  empty = Outline {
-    definitions: [top_level],
-    aliases: [],
-    star_imports: [],
-    variables: [],
-    assigned: [],
-  }
-
+  empty = Outline { definitions: [top_level], aliases: [], star_imports: [], assigned: [] }
   Source { path, outline: empty, problem, is_folder }
 }
 
@@ -47,7 +40,8 @@ pub data File {
 // A definition, with its places in the project's lists.
 pub data Item { file: Size, owner: Size?, definition: Definition, members: List<Size> = [] }
 
-// A name that a file's top-level code assigns. It's never listed, but may stand for its bases.
+// A name that top-level code sets with `=`, without making a constant. It's never listed, but may
+// stand for its bases.
 pub data Variable { file: Size, bases: List<Reference> }
 
 // A file or a folder that an import could name. The folders above the project count too.
@@ -67,7 +61,7 @@ pub fn Module.names(self) -> List<Text> { @bindings.keys() + @children.keys() }
 
 pub type Meaning =
   | item(Size)
-  | variable(Size)  // It's :unknown too, since its bases needn't be all that it may be.
+  | variable(Size)
   | module(Size)
   | outside(Text)  // Something from a library, by its full name, or a built-in.
   | lookup(Size)   // A function such as getattr, to which this module has given another name.
@@ -81,6 +75,11 @@ pub data Resolution {
   passed: List<Meaning> = [],  // What its earlier parts may stand for.
   loose_names: List<Text> = [],  // The attributes that are taken from something but a module.
   module_names: List<(Size, Text)> = [],  // Those that are taken from one, each with its module.
+}
+
+// A variable counts as unknown here, since its bases needn't be all that it holds.
+pub fn Resolution.may_be_anything(self) -> Bool {
+  @meanings.any(it => it is :variable(_) | :unknown)
 }
 
 pub type Project {
@@ -191,10 +190,13 @@ fn Project.add_file(edit self, top: Size, source: Source) {
     @items.push(Item { file, owner, definition })
   }
 
-  for variable in source.outline.variables { @bind(module, variable, :found(:unknown)) }
   for assigned in source.outline.assigned {
-    @bind(module, assigned.name, :found(:variable(@variables.size)))
-    @variables.push(Variable { file, bases: assigned.bases })
+    if assigned.bases is some(bases) {
+      @bind(module, assigned.name, :found(:variable(@variables.size)))
+      @variables.push(Variable { file, bases })
+    } else {
+      @bind(module, assigned.name, :found(:unknown))
+    }
   }
 }
 
@@ -395,7 +397,7 @@ fn Project.resolve_bases(self, class: Meaning) -> List<Resolution> {
 // The names of the bases that can only be matched by name, as in `class Till(Shop.Mixin)`.
 pub fn Project.loose_bases(self, class: Meaning) -> List<Text> {
   @resolve_bases(class).filter_map(found => {
-    if found.meanings.has(:unknown) { found.loose_names.last() } else { none }
+    if found.may_be_anything() { found.loose_names.last() } else { none }
   })
 }
 

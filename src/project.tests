@@ -47,6 +47,10 @@ test "every binding of a name counts" {
   expect meanings([("main.py", code), ("a.py", f)]) == "? a.py:f main.py:f"
 }
 
+test "a name that top-level code sets with = is one variable, however else it's assigned" {
+  expect meanings([("main.py", "try: a = 1\nfinally: a = 2\nfor a in b: a")]) == "variable"
+}
+
 test "an import may start in any folder" {
   expect meanings([("bin/main.py", "import a\na"), ("src/a/__init__.py", ""), ("bin/a.py", "")])
     == "bin/a.py src/a/__init__.py"

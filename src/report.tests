@@ -63,6 +63,19 @@ test "a method whose name is mentioned has the doubt of its class" {
     .contains("a.py:2    method A.b  computed lookup at a.py:4\n")
 }
 
+test "if an entry point leads to two doubts, the reason is the one that a variable leads to" {
+  code = """
+    from b import f
+    class A:
+        def run(self): globals()['X' + y]
+    try: V = A
+    finally: pass
+    X = 1
+    """
+  files = [("a.py", code), ("b.py", "import a\ndef f(): getattr(a, 'X' + y)")]
+  expect report_on(files, ["a:[Vf]"]).contains("constant X  computed lookup at a.py:3\n")
+}
+
 // The model's functions are shared by imports. fN is in file m(N % 3), and each file is imported.
 const function_count = 6
 
