@@ -1,5 +1,5 @@
 import ./doubts
-import ./helpers { every_lookup, lookup_imports, project_of, renaming_tool }
+import ./helpers { every_lookup, items_of, lookup_imports, project_of, renaming_tool }
 import ./links { Web }
 import ./sweep { Findings }
 
@@ -16,7 +16,7 @@ fn parsed(text: Str) -> List<Text> {
   project = project_of([("app.py", app), ("nothing.py", "")])
   parse(project, Web(project).lookups, Sheet { path: "a.txt", text }, "shop/").map(answer => {
     lines = answer.lookups.map(lookup => "{lookup.line}")
-    items = answer.targets.flat_map(target => target.holders + target.named)
+    items = answer.targets.flat_map(items_of)
     (lines + items.map(item => project.label(item))).join(" ")
   })
 }

@@ -6,9 +6,8 @@ import ./outline { Definition }
 import ./project { Meaning, Project }
 
 pub data Entry {
-  holders: List<Size>,         // The files that are run, and the classes that inherit what's named.
-  named: List<Size>,           // The definitions that are used from outside.
-  variables: List<Size> = [],  // The variables that are, such as a name that's assigned in a `try`.
+  holders: List<Size>,   // The files that are run, and the classes that inherit what's named.
+  named: List<Meaning>,  // The definitions and the variables that are used from outside.
 }
 
 // An entry point that matches nothing is refused, since a typing mistake would kill live code.
@@ -40,7 +39,7 @@ pub fn readings(project: Project, entry: Str, folder: Str) -> List<Text> {
 
 fn makes_plain_sense(project: Project, entry: Str) -> Bool {
   found = find(project, entry.replace("**/", "*[/]")) catch _ { return false }
-  found.variables.is_empty() or not found.named.is_empty()
+  found.named.is_empty() or found.named.any(it => it is :item(_))
 }
 
 pub fn below(folder: Str, entry: Str) -> Text {
@@ -62,7 +61,10 @@ fn find_matches(project: Project, entry: Str) -> Entry {
       found.add_named(project, project.files[file].module, pattern)
     }
 
-    if found.named.is_empty() and found.variables.is_empty() { fail BadEntry.no_such_name(entry) }
+    if found.named.is_empty() { fail BadEntry.no_such_name(entry) }
+
+    // Where several doubts lead to something, this order decides which is given as the reason.
+    found.named.sort_by(it => it is :variable(_))
   }
 
   found
@@ -197,13 +199,13 @@ fn Entry.add_named(edit self, project: Project, module: Size, pattern: Str) {
   }
 
   for part in parts[1..] {
-    for class in replace(edit found, []) {
-      members = project.lineage(class).flat_map(at => project.items[at].members).filter(member => {
+    for holder in replace(edit found, []) {
+      members = project.lineage(holder).flat_map(at => project.items[at].members).filter(member => {
         project.items[member].definition.names.any(name => matches(part, name))
       })
 
       // A method keeps only the class that it's written in.
-      if class is :item(item) and members.any(member => project.items[member].owner != item) {
+      if holder is :item(item) and members.any(member => project.items[member].owner != item) {
         @holders.push(item)
       }
 
@@ -211,8 +213,5 @@ fn Entry.add_named(edit self, project: Project, module: Size, pattern: Str) {
     }
   }
 
-  for meaning in found {
-    if meaning is :item(item) { @named.push(item) }
-    if meaning is :variable(variable) { @variables.push(variable) }
-  }
+  @named.append(found.filter(it => it is :item(_) | :variable(_)))
 }

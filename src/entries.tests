@@ -1,5 +1,5 @@
 import glob
-import ./helpers { project_of }
+import ./helpers { items_of, project_of }
 
 fn labels(entry: Str) -> Text {
   project = project_of([
@@ -12,7 +12,7 @@ fn labels(entry: Str) -> Text {
   ])
 
   found = find(project, entry)
-  (found.holders + found.named).map(item => project.label(item)).join(" ")
+  items_of(found).map(item => project.label(item)).join(" ")
 }
 
 test "an entry point is a file or a module" {

@@ -1,3 +1,4 @@
+import ./entries { Entry }
 import ./links { Web }
 import ./outline { Python }
 import ./project { Project, Source }
@@ -7,6 +8,11 @@ import ./reach { Verdict }
 pub fn project_of(files: [(Str, Str)]) -> Project {
   sources = files.map(((path, code)) => Source { path, outline: Python.outline(code) })
   Project("/home/shop", "shop", sources, Python.standard_names())
+}
+
+// The items that an entry point or a target runs, and then those that it names.
+pub fn items_of(entry: Entry) -> List<Size> {
+  entry.holders + entry.named.filter_map(it => if it is :item(item) { item } else { none })
 }
 
 // The items with this verdict, when the first file is the entry point.

@@ -38,11 +38,10 @@ pub type Fact =
   | passed_around(Size)  // The module is used as a value, so any `x.name` may look into it.
   | replaceable(Size)    // That's by an attribute or a lookup, which may put something else there.
   | attribute(Text)      // Some `x.name` is mentioned, and it isn't known what x is.
-  // Code outside the project uses the class, and may call any of its methods. For a constant or a
-  // module's `__getattr__`, that's each class that it may give.
-  | exposed(Size)
+  // Code outside the project uses the class, and may call any of its methods. For a constant, a
+  // variable or a module's `__getattr__`, that's so of each class that it may give.
+  | exposed(Meaning)
   | exposed_named(Text)  // So it does each live class of that name.
-  | exposed_variable(Size)  // So it does each class that the variable may stand for.
   | exported(Size, Text)  // The name is in the module's `__all__`.
   | attribute_like(Pattern)  // The same as `attribute`, for each name that matches.
   | member_like(Size, Pattern)  // Each of the module's names that matches is mentioned.
@@ -84,16 +83,13 @@ pub fn Web.new(project: Project) -> Web {
   for at, item in project.items {
     web.link_owner(project, at)
     if item.owner is not none { web.link_effects(project, at) }
-    if project.may_be_class(at) { web.link_exposed(project, at) }
+    if project.may_be_class(:item(at)) { web.link_exposed(project, at) }
     if project.is_class(at) { web.link_inheritance(project, at) }
 
     for mention in item.definition.mentions { web.link_mention(project, at, at, mention) }
   }
 
-  for at in 0..project.variables.size {
-    web.link_exposed_bases(project, web.node(:exposed_variable(at)), :variable(at))
-  }
-
+  for at in 0..project.variables.size { web.link_exposed_bases(project, :variable(at)) }
   web.link_module_getattrs(project)
   web.link_patterns(project)
   web
@@ -152,8 +148,8 @@ fn Web.links_of(self, project: Project, answer: Answer, through: Size) -> List<L
   links = inward + outward
 
   prove every target in answer.targets {
-    every to in target.holders + target.named {
-      links.has(Link { from: through, given: through, to })
+    every to: Size {
+      not rules.runs_or_names(target, to) or links.has(Link { from: through, given: through, to })
     }
   }
 
@@ -167,7 +163,7 @@ pub fn Web.links_without(self, guesses: Set<Size>) -> List<Link> {
 
 // The nodes that are reached when a lookup finds the target. Its files are used as values too.
 fn Web.found_as(self, project: Project, target: Entry) -> List<Size> {
-  claim every item in target.holders + target.named { result.has(item) }
+  claim every item: Size { not rules.runs_or_names(target, item) or result.has(item) }
 
   files = target.holders.filter(at => project.items[at].owner is none)
   @kept_by(project, target) + files.map(at => {
@@ -178,28 +174,26 @@ fn Web.found_as(self, project: Project, target: Entry) -> List<Size> {
 
 // The nodes that are in use if this is an entry point.
 pub fn Web.kept_by(self, project: Project, entry: Entry) -> List<Size> {
-  claim every item in entry.holders + entry.named { result.has(item) }
+  claim every item: Size { not rules.runs_or_names(entry, item) or result.has(item) }
 
-  variables = entry.variables.map(at => {
-    @facts.get(:exposed_variable(at)) else panic("each variable has its fact")
-  })
-
-  entry.holders + entry.named.flat_map(item => @used_from_outside(project, item)) + variables
+  entry.holders + entry.named.flat_map(named => @used_from_outside(project, named))
 }
 
-// The nodes that are reached when outside code uses the item. For a method, that's its name too,
-// since the call may go to an override.
-fn Web.used_from_outside(self, project: Project, at: Size) -> List<Size> {
-  claim result.has(at)
+// The nodes that are reached when outside code uses a definition or a variable. For a method,
+// that's its name too, since the call may go to an override.
+fn Web.used_from_outside(self, project: Project, named: Meaning) -> List<Size> {
+  claim if named is :item(at) { result.has(at) }
 
-  item = project.items[at]
-  var facts = List<Fact>()
-  if @facts.has(:exposed(at)) { facts.push(:exposed(at)) }
-  if item.definition.kind == :method and not is_special(item.definition.names[0]) {
-    facts.push(:attribute(item.definition.names[0]))
+  var nodes = List<Size>()
+  if @facts.get(:exposed(named)) is some(exposed) { nodes.push(exposed) }
+  :item(at) = named else return nodes
+
+  definition = project.items[at].definition
+  if definition.kind == :method and not is_special(definition.names[0]) {
+    nodes.push(@facts.get(:attribute(definition.names[0])) else panic("each method has its fact"))
   }
 
-  facts.map(fact => @facts.get(fact) else panic("each method has its fact")) + [at]
+  nodes + [at]
 }
 
 // Whether the node is a lookup by a wholly unknown name, of any attribute or of any module.
@@ -351,7 +345,7 @@ fn Web.link_effects(edit self, project: Project, at: Size) {
   call = effects.first_effect(project, at) else return
   reason: Reason = if call.is_decorator { :decorator } else { :call_on_import }
   guess = @link_setup(project, at, Doubt { reason, file: project.items[at].file, line: call.line })
-  if call.is_decorator and project.is_class(at) { @link(guess, @node(:exposed(at))) }
+  if call.is_decorator and project.is_class(at) { @link(guess, @node(:exposed(:item(at)))) }
 }
 
 // If a definition does something when it's run, its setup is as alive as the file's top-level code,
@@ -368,35 +362,34 @@ fn Web.link_setup(edit self, project: Project, at: Size, doubt: Doubt) -> Size {
   guess
 }
 
-fn Web.link_exposed(edit self, project: Project, class: Size) {
-  exposed = @node(:exposed(class))
-  @link(exposed, class)
-  for member in project.items[class].members {
+// The item is a class, or a constant that may stand for one.
+fn Web.link_exposed(edit self, project: Project, at: Size) {
+  exposed = @node(:exposed(:item(at)))
+  @link(exposed, at)
+  for member in project.items[at].members {
     // A method is reached by its name, since the call may go to an override.
     name = project.items[member].definition.names[0]
-    @link(
-      exposed,
-      @node(if project.is_class(member) { :exposed(member) } else { :attribute(name) }),
-    )
+    fact: Fact = if project.is_class(member) { :exposed(:item(member)) } else { :attribute(name) }
+    @link(exposed, @node(fact))
   }
 
-  @link_exposed_bases(project, exposed, :item(class))
-  if project.is_class(class) {
-    from = @node(:exposed_named(project.items[class].definition.names[0]))
-    @links.push(Link { from, given: class, to: exposed })
+  @link_exposed_bases(project, :item(at))
+  if project.is_class(at) {
+    from = @node(:exposed_named(project.items[at].definition.names[0]))
+    @links.push(Link { from, given: at, to: exposed })
   }
 }
 
-fn Web.link_exposed_bases(edit self, project: Project, from: Size, class: Meaning) {
-  @link_exposing(project, from, project.bases(class))
-  for name in project.loose_bases(class) { @link(from, @node(:exposed_named(name))) }
+fn Web.link_exposed_bases(edit self, project: Project, meaning: Meaning) {
+  exposed = @node(:exposed(meaning))
+  @link_exposing(project, exposed, project.bases(meaning))
+  for name in project.loose_bases(meaning) { @link(exposed, @node(:exposed_named(name))) }
 }
 
 // Outside code gets hold of each of these that may be a class.
 fn Web.link_exposing(edit self, project: Project, from: Size, meanings: [Meaning]) {
   for meaning in meanings {
-    if meaning is :item(item) and project.may_be_class(item) { @link(from, @node(:exposed(item))) }
-    if meaning is :variable(at) { @link(from, @node(:exposed_variable(at))) }
+    if project.may_be_class(meaning) { @link(from, @node(:exposed(meaning))) }
   }
 }
 
@@ -405,23 +398,20 @@ fn Web.link_module_getattrs(edit self, project: Project) {
   var getattrs = Set<Meaning>()
   for module in 0..project.modules.size { getattrs.extend(project.member(module, "__getattr__")) }
   for getattr in getattrs {
-    exposed = @node(match getattr {
-      :item(at) => :exposed(at)
-      :variable(at) => :exposed_variable(at)
-      :module(_) | :outside(_) | :lookup(_) | :unknown => continue
-    })
-
+    if getattr is not :item(_) | :variable(_) { continue }
+    exposed = @node(:exposed(getattr))
     for at in project.lineage(getattr) {
       if not project.is_class(at) { @link_handed_out(project, exposed, project.items[at]) }
     }
   }
 }
 
-fn Web.link_handed_out(edit self, project: Project, from: Size, function: Item) {
-  for mention in function.definition.mentions {
+// The item is a `__getattr__`, or a function or a constant that one may stand for.
+fn Web.link_handed_out(edit self, project: Project, from: Size, item: Item) {
+  for mention in item.definition.mentions {
     found = match mention.use {
-      :value(reference) | :lookup(reference, _) => project.resolve(function.file, reference)
-      :imported(target) => project.resolve_import(function.file, target)
+      :value(reference) | :lookup(reference, _) => project.resolve(item.file, reference)
+      :imported(target) => project.resolve_import(item.file, target)
       else => continue
     }
 
@@ -434,7 +424,7 @@ fn Web.link_handed_out(edit self, project: Project, from: Size, function: Item) 
 
 fn Web.link_inheritance(edit self, project: Project, class: Size) {
   if effects.has_outside_base(project, class) {
-    @link(@guess(class, doubt_at(project, class, :outside_base)), @node(:exposed(class)))
+    @link(@guess(class, doubt_at(project, class, :outside_base)), @node(:exposed(:item(class))))
   }
 
   if effects.may_be_registered(project, class) {

@@ -380,14 +380,18 @@ pub fn Project.take_attributes(self, take start: Resolution, names: [Text]) -> R
 
 pub fn Project.is_class(self, item: Size) -> Bool { @items[item].definition.kind == :class }
 
-// A constant may be another name for a class.
-pub fn Project.may_be_class(self, item: Size) -> Bool {
-  @items[item].definition.kind is :class | :constant
+// A constant or a variable may be another name for a class.
+pub fn Project.may_be_class(self, meaning: Meaning) -> Bool {
+  match meaning {
+    :item(at) => @items[at].definition.kind is :class | :constant
+    :variable(_) => true
+    :module(_) | :outside(_) | :lookup(_) | :unknown => false
+  }
 }
 
 // What a class derives from, or what a constant or a variable may stand for.
-fn Project.resolve_bases(self, class: Meaning) -> List<Resolution> {
-  match class {
+fn Project.resolve_bases(self, meaning: Meaning) -> List<Resolution> {
+  match meaning {
     :item(at) => @items[at].definition.bases.map(base => @resolve(@items[at].file, base))
     :variable(at) => @variables[at].bases.map(base => @resolve(@variables[at].file, base))
     :module(_) | :outside(_) | :lookup(_) | :unknown => []
@@ -395,21 +399,21 @@ fn Project.resolve_bases(self, class: Meaning) -> List<Resolution> {
 }
 
 // The names of the bases that can only be matched by name, as in `class Till(Shop.Mixin)`.
-pub fn Project.loose_bases(self, class: Meaning) -> List<Text> {
-  @resolve_bases(class).filter_map(found => {
+pub fn Project.loose_bases(self, meaning: Meaning) -> List<Text> {
+  @resolve_bases(meaning).filter_map(found => {
     if found.may_be_anything() { found.loose_names.last() } else { none }
   })
 }
 
-pub fn Project.bases(self, class: Meaning) -> List<Meaning> {
-  @resolve_bases(class).flat_map(found => found.meanings)
+pub fn Project.bases(self, meaning: Meaning) -> List<Meaning> {
+  @resolve_bases(meaning).flat_map(found => found.meanings)
 }
 
 // The definitions that something is, may stand for or may derive from.
 pub fn Project.lineage(self, start: Meaning) -> List<Size> {
-  found = graph.reachable([start], class => {
-    namesakes = @loose_bases(class).flat_map(name => @classes_by_name.get(name) else [])
-    @bases(class) + namesakes.map(item => Meaning.item(item))
+  found = graph.reachable([start], meaning => {
+    namesakes = @loose_bases(meaning).flat_map(name => @classes_by_name.get(name) else [])
+    @bases(meaning) + namesakes.map(item => Meaning.item(item))
   })
 
   found.filter_map(meaning => if meaning is :item(item) { item } else { none })

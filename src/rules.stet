@@ -3,6 +3,7 @@
 import ./answers { Answer }
 import ./batches { is_dead, parts_the_dead }
 import ./doubts { Question }
+import ./entries { Entry }
 import ./lines
 import ./links { WeakImport, Web }
 import ./project { Project }
@@ -17,6 +18,11 @@ pub spec fn is_called_dead(findings: Findings, item: Int) -> Bool {
 
 pub spec fn is_called_uncertain(findings: Findings, item: Int) -> Bool {
   any it in findings.uncertain { it.item == item }
+}
+
+// Whether an entry point or a target runs the item, or names it.
+pub spec fn runs_or_names(entry: Entry, item: Size) -> Bool {
+  entry.holders.has(item) or entry.named.has(:item(item))
 }
 
 // Whether the node is in every set that has the starts, and that no link leads out of.
@@ -189,8 +195,8 @@ pub spec fn leads_to_targets(links: [Link], answer: Answer) -> Bool {
       links.has(Link { from: it.from, given: it.from, to: through })
     })
       and every target in answer.targets {
-        every to in target.holders + target.named {
-          links.has(Link { from: through, given: through, to })
+        every to: Size {
+          not runs_or_names(target, to) or links.has(Link { from: through, given: through, to })
         }
       }
   }

@@ -65,7 +65,9 @@ pub fn sweep(
   claim if succeeds {
     every text in entry_points {
       if entries.find(project, text) returns entry {
-        every item in entry.holders + entry.named { not rules.is_called_dead(result, item) }
+        every item: Size {
+          not rules.runs_or_names(entry, item) or not rules.is_called_dead(result, item)
+        }
       }
     }
   }
@@ -221,7 +223,7 @@ pub fn starts_of(project: Project, web: Web, entry_points: [Text]) -> List<Size>
   claim if succeeds {
     every text in entry_points {
       if entries.find(project, text) returns entry {
-        every item in entry.holders + entry.named { result.has(item) }
+        every item: Size { not rules.runs_or_names(entry, item) or result.has(item) }
       }
     }
   }
@@ -246,7 +248,7 @@ pub fn starts_of(project: Project, web: Web, entry_points: [Text]) -> List<Size>
 
 fn starts_of_one(project: Project, web: Web, entry_point: Str) -> List<Size> {
   claim if succeeds and entries.find(project, entry_point) returns entry {
-    every item in entry.holders + entry.named { result.has(item) }
+    every item: Size { not rules.runs_or_names(entry, item) or result.has(item) }
   }
 
   web.kept_by(project, entries.find(project, entry_point))
