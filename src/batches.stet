@@ -70,7 +70,7 @@ pub fn labels(item_count: Size, links: [Link], verdicts: [Verdict]) -> List<Size
 
   // Two functions that both say `x.append` have nothing to do with each other, unless that leads
   // to a dead method.
-  backward = edges.map(edge => Link { from: edge.to, given: edge.to, to: edge.from })
+  backward = edges.map(edge => Link.plain(edge.to, edge.from))
   leads_to_item = reach.search(verdicts.size, backward, items).is_reached
   found = islands.labels(verdicts.size, edges.filter(edge => leads_to_item[edge.to]))
 

@@ -1,5 +1,3 @@
-fn plain(from: Size, to: Size) -> Link { Link { from, given: from, to } }
-
 // Whether items 1 and 2 are in one batch. There are 4 items and 2 facts, and item 0 is the start.
 fn are_together(links: [Link]) -> Bool {
   found = labels(4, links, reach.judge(6, links, [0]))
@@ -7,21 +5,21 @@ fn are_together(links: [Link]) -> Bool {
 }
 
 test "dead items are together if one mentions the other, or both mention a third" {
-  expect are_together([plain(each(1, 2), 3), plain(3, 1), plain(3, 2)])
-  expect are_together([plain(1, 3), plain(2, 3)])
-  expect are_together([plain(1, 4), plain(4, 5), plain(5, 2)])
-  expect are_together([Link { ..plain(1, 2), is_sure: false }])
+  expect are_together([Link.plain(each(1, 2), 3), Link.plain(3, 1), Link.plain(3, 2)])
+  expect are_together([Link.plain(1, 3), Link.plain(2, 3)])
+  expect are_together([Link.plain(1, 4), Link.plain(4, 5), Link.plain(5, 2)])
+  expect are_together([Link { ..Link.plain(1, 2), is_sure: false }])
 }
 
 test "a live item or a fact that leads nowhere doesn't join them" {
-  expect not are_together([plain(0, 3), plain(1, 3), plain(2, 3)])
-  expect not are_together([plain(1, 4), plain(2, 4)])
-  expect not are_together([plain(4, 1), plain(4, 2)])
+  expect not are_together([Link.plain(0, 3), Link.plain(1, 3), Link.plain(2, 3)])
+  expect not are_together([Link.plain(1, 4), Link.plain(2, 4)])
+  expect not are_together([Link.plain(4, 1), Link.plain(4, 2)])
 }
 
 test "a method joins those that use its name only if its class is alive" {
-  expect are_together([plain(1, 4), Link { from: 4, given: 0, to: 2 }])
-  expect not are_together([plain(1, 4), Link { from: 4, given: 3, to: 2 }, plain(2, 3)])
+  expect are_together([Link.plain(1, 4), Link { from: 4, given: 0, to: 2 }])
+  expect not are_together([Link.plain(1, 4), Link { from: 4, given: 3, to: 2 }, Link.plain(2, 3)])
 }
 
 type Node = Int where 0 <= it < 6

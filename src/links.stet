@@ -143,13 +143,13 @@ fn Web.links_of(self, project: Project, answer: Answer, through: Size) -> List<L
   claim rules.leads_to_targets(result, answer) and every link in result { link.is_sure }
 
   found = answer.targets.flat_map(target => @found_as(project, target))
-  inward = answer.lookups.map(it => Link { from: it.from, given: it.from, to: through })
-  outward = found.map(to => Link { from: through, given: through, to })
+  inward = answer.lookups.map(it => Link.plain(it.from, through))
+  outward = found.map(to => Link.plain(through, to))
   links = inward + outward
 
   prove every target in answer.targets {
     every to: Size {
-      not rules.runs_or_names(target, to) or links.has(Link { from: through, given: through, to })
+      not rules.runs_or_names(target, to) or links.has(Link.plain(through, to))
     }
   }
 
@@ -233,7 +233,7 @@ pub fn Web.joining_links(self, project: Project) -> List<Link> {
   // A dead file's imports aren't taken out, so it has to go with what they lead to.
   for weak in @weak_imports {
     from = project.files[weak.file].item
-    for to in weak.targets { joining.push(Link { from, given: from, to }) }
+    for to in weak.targets { joining.push(Link.plain(from, to)) }
   }
 
   joining
@@ -244,13 +244,13 @@ fn Web.node(edit self, fact: Fact) -> Size {
   @facts.get_or_insert(fact, next)
 }
 
-fn Web.link(edit self, from: Size, to: Size) { @links.push(Link { from, given: from, to }) }
+fn Web.link(edit self, from: Size, to: Size) { @links.push(Link.plain(from, to)) }
 
 // Returns a node that's uncertain at best, and is reached if `from` is.
 fn Web.guess(edit self, from: Size, doubt: Doubt) -> Size {
   to = @node(:guess(from, doubt))
   @doubts[to] = doubt
-  @links.push(Link { from, given: from, to, is_sure: false })
+  @links.push(Link { ..Link.plain(from, to), is_sure: false })
   to
 }
 

@@ -1,8 +1,10 @@
 // Works out what the entry points can reach. It knows nothing of Python: nodes are just numbers.
 
 // Says that `to` is reached once both `from` and `given` are. A method needs two: its name has to
-// be mentioned, and its class has to be alive. In most links the two are the same node.
+// be mentioned, and its class has to be alive. In a plain link, the two are the same node.
 pub data Link { from: Size, given: Size, to: Size, is_sure: Bool = true }
+
+pub fn Link.plain(from: Size, to: Size) -> Link { Link { from, given: from, to } }
 
 // A node is live if sure links lead to it, and uncertain if it takes another kind.
 pub type Verdict = live | uncertain | dead

@@ -2,10 +2,8 @@ const node_total = 6
 
 type Node = Int where 0 <= it < node_total
 
-fn plain(from: Size, to: Size) -> Link { Link { from, given: from, to } }
-
 test "a cycle is dead until something leads into it" {
-  links = [plain(1, 2), plain(2, 1)]
+  links = [Link.plain(1, 2), Link.plain(2, 1)]
   expect judge(3, links, [0]) == [:live, :dead, :dead]
   expect judge(3, links, [0, 2]) == [:live, :live, :live]
 }
@@ -17,7 +15,7 @@ test "a link waits for both of its nodes" {
 }
 
 test "what's behind a doubtful link is uncertain" {
-  links = [Link { ..plain(0, 1), is_sure: false }, plain(1, 2)]
+  links = [Link { ..Link.plain(0, 1), is_sure: false }, Link.plain(1, 2)]
   expect judge(3, links, [0]) == [:live, :uncertain, :uncertain]
 }
 

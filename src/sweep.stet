@@ -366,7 +366,7 @@ fn ties_within(batch: Batch, verdicts: [Verdict]) -> List<Link> {
   }
 
   dead = batch.items.filter(item => verdicts[item] == :dead)
-  dead.map(to => Link { from: dead[0], given: dead[0], to })
+  dead.map(to => Link.plain(dead[0], to))
 }
 
 // Whether only dead code links to dead code, apart from the links that rule 6 lets off.
