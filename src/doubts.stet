@@ -4,6 +4,7 @@ import ./outline { LineNumber }
 import ./project { Project }
 import ./reach { Link }
 import ./rules
+import ./starting
 import ./sweep
 
 // A place with lookups that haven't been answered.
@@ -14,7 +15,7 @@ pub fn list(project: Project, web: Web, entry_points: [Text]) -> List<Question> 
   require web.item_count == project.items.size
   claim fails == sweep.sweep(project, web, entry_points) fails
   claim if succeeds {
-    sweep.starts_of(project, web, entry_points) returns starts
+    starting.starts_of(project, web, entry_points) returns starts
       and rules.asks_what_may_run(web, starts, result)
       and every it in result { it.keeps == rules.kept_by(it.place, web, starts) }
   }
@@ -24,7 +25,7 @@ pub fn list(project: Project, web: Web, entry_points: [Text]) -> List<Question> 
   }
 
   _ = sweep.sweep(project, web, entry_points)  // The list is refused if the sweep would be.
-  starts = sweep.starts_of(project, web, entry_points)
+  starts = starting.starts_of(project, web, entry_points)
   var questions = ask(web, starts)
   questions.sort_by(it => (-it.keeps, project.items[it.place].file, it.lines[0]))
   questions

@@ -121,3 +121,8 @@ const module_hooks: List<Text> = """
   .map(word => Text(word))
 
 pub fn is_module_hook(name: Str) -> Bool { module_hooks.has(name) }
+
+// Python itself uses such names as __init__ and __all__.
+pub fn is_special(name: Str) -> Bool {
+  name.size > 4 and name.starts_with("__") and name.ends_with("__")
+}

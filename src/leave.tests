@@ -1,5 +1,5 @@
 import ./helpers { project_of }
-import ./sweep
+import ./starting
 
 const util = """
   def tidy(): return trim()
@@ -23,7 +23,7 @@ fn needed_by(generated: Str, app: Str = "import util, pkg.gen\nutil.Till") -> Li
   ])
 
   web = Web(project)
-  verdicts = reach.judge(web.node_count(), web.links, sweep.starts_of(project, web, ["app.py"]))
+  verdicts = reach.judge(web.node_count(), web.links, starting.starts_of(project, web, ["app.py"]))
   causes = needs(project, web, Set.of([3]), verdicts)
   mine = causes.keys().filter(node => node < web.item_count and project.items[node].file != 3)
   mine.sorted().map(item => {

@@ -8,6 +8,7 @@ import ./outline { Export, Import, ImportedName, LineNumber, Mention, Pattern }
 import ./project { Item, Meaning, Project, Resolution }
 import ./reach { Link }
 import ./rules
+import ./starting
 
 pub table Reason  | text: Str {
   computed_lookup | "computed lookup"
@@ -71,7 +72,7 @@ pub type Web {
   pub readonly links: List<Link> = [],
   pub readonly weak_imports: List<WeakImport> = [],  // In the order that they're written.
   pub readonly lookups: List<Lookup> = [],           // Those that have been answered are taken out.
-  facts: Map<Fact, Size> = Map(),
+  pub readonly facts: Map<Fact, Size> = Map(),
   doubts: Map<Size, Doubt> = Map(),  // For the node of each guess.
 }
 
@@ -166,34 +167,10 @@ fn Web.found_as(self, project: Project, target: Entry) -> List<Size> {
   claim every item: Size { not rules.runs_or_names(target, item) or result.has(item) }
 
   files = target.holders.filter(at => project.items[at].owner is none)
-  @kept_by(project, target) + files.map(at => {
+  starting.nodes_in_use(project, self, target) + files.map(at => {
     module = project.files[project.items[at].file].module
     @facts.get(:passed_around(module)) else panic("each module has its fact")
   })
-}
-
-// The nodes that are in use if this is an entry point.
-pub fn Web.kept_by(self, project: Project, entry: Entry) -> List<Size> {
-  claim every item: Size { not rules.runs_or_names(entry, item) or result.has(item) }
-
-  entry.holders + entry.named.flat_map(named => @used_from_outside(project, named))
-}
-
-// The nodes that are reached when outside code uses a definition or a variable. For a method,
-// that's its name too, since the call may go to an override.
-fn Web.used_from_outside(self, project: Project, named: Meaning) -> List<Size> {
-  claim if named is :item(at) { result.has(at) }
-
-  var nodes = List<Size>()
-  if @facts.get(:exposed(named)) is some(exposed) { nodes.push(exposed) }
-  :item(at) = named else return nodes
-
-  definition = project.items[at].definition
-  if definition.kind == :method and not is_special(definition.names[0]) {
-    nodes.push(@facts.get(:attribute(definition.names[0])) else panic("each method has its fact"))
-  }
-
-  nodes + [at]
 }
 
 // Whether the node is a lookup by a wholly unknown name, of any attribute or of any module.
@@ -313,11 +290,6 @@ fn Web.link_module(edit self, project: Project, at: Size) {
   }
 }
 
-// Python itself uses such names as __init__ and __all__.
-fn is_special(name: Str) -> Bool {
-  name.size > 4 and name.starts_with("__") and name.ends_with("__")
-}
-
 fn Web.link_owner(edit self, project: Project, at: Size) {
   item = project.items[at]
   owner = item.owner else {
@@ -327,7 +299,7 @@ fn Web.link_owner(edit self, project: Project, at: Size) {
 
   @link(at, owner)
   for name in item.definition.names {
-    if is_special(name) {
+    if effects.is_special(name) {
       @link(owner, at)
     } else if project.is_class(owner) {
       from = @node(:attribute(name))
@@ -484,7 +456,7 @@ fn Web.link_mention(edit self, project: Project, place: Size, from: Size, mentio
         for item in targets { @link(guess, item) }
       }
 
-      if is_special(bound) or project.may_run_submodule(file, name) {
+      if effects.is_special(bound) or project.may_run_submodule(file, name) {
         for item in targets { @link(from, item) }
       } else {
         @weak_imports.push(WeakImport { file, line: mention.line, name, targets })

@@ -7,6 +7,7 @@ import ./links { Doubt, WeakImport, Web }
 import ./project { Project }
 import ./reach { Link, Verdict }
 import ./rules
+import ./starting { starts_of }
 
 pub data Batch { items: List<Size>, line_count: Int, imports: List<WeakImport> = [] }
 
@@ -216,42 +217,6 @@ pub proof fn leaving_kills_nothing(
       }
     }
   }
-}
-
-// The nodes that are in use because of the entry points.
-pub fn starts_of(project: Project, web: Web, entry_points: [Text]) -> List<Size> {
-  claim if succeeds {
-    every text in entry_points {
-      if entries.find(project, text) returns entry {
-        every item: Size { not rules.runs_or_names(entry, item) or result.has(item) }
-      }
-    }
-  }
-
-  // Each entry point's nodes are the same whatever others are given.
-  claim if succeeds {
-    every text in entry_points {
-      starts_of_one(project, web, text) returns own and every start in own { result.has(start) }
-    }
-  }
-
-  claim if succeeds {
-    every start in result {
-      any text in entry_points {
-        starts_of_one(project, web, text) returns own and own.has(start)
-      }
-    }
-  }
-
-  entry_points.flat_map(text => starts_of_one(project, web, text))
-}
-
-fn starts_of_one(project: Project, web: Web, entry_point: Str) -> List<Size> {
-  claim if succeeds and entries.find(project, entry_point) returns entry {
-    every item: Size { not rules.runs_or_names(entry, item) or result.has(item) }
-  }
-
-  web.kept_by(project, entries.find(project, entry_point))
 }
 
 // Makes each file that can't be read uncertain, and returns those. It fails if one may run.
