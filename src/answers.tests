@@ -1,6 +1,5 @@
 import ./doubts
 import ./helpers { every_lookup, items_of, lookup_imports, project_of, renaming_tool }
-import ./links { Web }
 import ./sweep { Findings }
 
 const app = """
@@ -157,7 +156,7 @@ fn Program.rewritten(self, left: [Spot]) -> Project {
 fn answered(project: Project, lines: [Text]) -> Web {
   var web = Web(project)
   sheet = Sheet { path: "a.txt", text: lines.join("\n") }
-  web.take_in(project, parse(project, web.lookups, sheet, "shop/"))
+  take_in(project, edit web, parse(project, web.lookups, sheet, "shop/"))
   web
 }
 

@@ -1,14 +1,11 @@
 // Turns a project's mentions into links for reach.stet. It isn't told the entry points, so they
 // can't change the links.
 import glob
-import ./answers { Answer }
 import ./effects
-import ./entries { Entry }
 import ./outline { Export, Import, ImportedName, LineNumber, Mention, Pattern }
 import ./project { Item, Meaning, Project, Resolution }
 import ./reach { Link }
 import ./rules
-import ./starting
 
 pub table Reason  | text: Str {
   computed_lookup | "computed lookup"
@@ -100,37 +97,6 @@ pub fn Web.node_count(self) -> Size { @item_count + @facts.size }
 
 pub spec fn Web.is_sized_as(self, marks: [Bool]) -> Bool { marks.size == @item_count + @facts.size }
 
-// Has each lookup that an answer covers mention that answer's targets, in place of its doubt.
-pub fn Web.take_in(edit self, project: Project, given: [Answer]) {
-  claim @item_count == old @item_count
-
-  // Rule 10: no sure link is lost, and no doubt but that of a lookup that's been answered.
-  claim every link in old @links {
-    @links.has(link) or not link.is_sure and rules.is_answered(given, link.to)
-  }
-
-  // The rest of rule 10: whatever surely reaches an answered lookup reaches its targets.
-  claim every answer in given { rules.leads_to_targets(@links, answer) }
-
-  // An answered lookup raises no doubt, and isn't asked about again. The others still are.
-  claim every link in @links { link.is_sure or not rules.is_answered(given, link.to) }
-  claim every lookup: Lookup {
-    @lookups.has(lookup)
-      == ((old @lookups).has(lookup) and not rules.is_answered(given, lookup.guess))
-  }
-
-  covered = guesses_of(given.flat_map(answer => answer.lookups))
-  prove every node: Size { covered.has(node) == rules.is_answered(given, node) }
-  @lookups.retain(lookup => not covered.has(lookup.guess))
-  @links = @links_without(covered)
-  for at, answer in given {
-    invariant every earlier in given[..at] { rules.leads_to_targets(@links, earlier) }
-
-    answered = @node(:answered(at))
-    @links.append(@links_of(project, answer, answered))
-  }
-}
-
 pub fn guesses_of(lookups: [Lookup]) -> Set<Size> {
   claim every node: Size {
     result.has(node) == any lookup in lookups { lookup.guess == node }
@@ -139,39 +105,18 @@ pub fn guesses_of(lookups: [Lookup]) -> Set<Size> {
   Set.of(lookups.map(lookup => lookup.guess))
 }
 
-// They pass through one node, since a line with patterns may have many lookups and many targets.
-fn Web.links_of(self, project: Project, answer: Answer, through: Size) -> List<Link> {
-  claim rules.leads_to_targets(result, answer) and every link in result { link.is_sure }
-
-  found = answer.targets.flat_map(target => @found_as(project, target))
-  inward = answer.lookups.map(it => Link.plain(it.from, through))
-  outward = found.map(to => Link.plain(through, to))
-  links = inward + outward
-
-  prove every target in answer.targets {
-    every to: Size {
-      not rules.runs_or_names(target, to) or links.has(Link.plain(through, to))
-    }
-  }
-
-  links
-}
-
 // The links that are left if these guesses are never made.
 pub fn Web.links_without(self, guesses: Set<Size>) -> List<Link> {
   @links.filter(link => link.is_sure or not guesses.has(link.to))
 }
 
-// The nodes that are reached when a lookup finds the target. Its files are used as values too.
-fn Web.found_as(self, project: Project, target: Entry) -> List<Size> {
-  claim every item: Size { not rules.runs_or_names(target, item) or result.has(item) }
-
-  files = target.holders.filter(at => project.items[at].owner is none)
-  starting.nodes_in_use(project, self, target) + files.map(at => {
-    module = project.files[project.items[at].file].module
-    @facts.get(:passed_around(module)) else panic("each module has its fact")
-  })
+// Takes out the lookups that have these guesses, and the doubts that they raise.
+pub fn Web.drop_lookups(edit self, guesses: Set<Size>) {
+  @lookups.retain(lookup => not guesses.has(lookup.guess))
+  @links = @links_without(guesses)
 }
+
+pub fn Web.add_links(edit self, take links: List<Link>) { @links.append(links) }
 
 // Whether the node is a lookup by a wholly unknown name, of any attribute or of any module.
 pub spec fn Web.is_blind(self, node: Int) -> Bool {
@@ -216,7 +161,8 @@ pub fn Web.joining_links(self, project: Project) -> List<Link> {
   joining
 }
 
-fn Web.node(edit self, fact: Fact) -> Size {
+// Adds a node for the fact if it has none yet.
+pub fn Web.node(edit self, fact: Fact) -> Size {
   next = @node_count()
   @facts.get_or_insert(fact, next)
 }

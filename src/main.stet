@@ -50,7 +50,8 @@ fn run(options: Options) -> Text {
   entry_points = options.entry_points.flat_map(entry => entries.readings(project, entry, prefix))
   var web = Web(project)
   if options.answers is some(file) {
-    web.take_in(project, answers.parse(project, web.lookups, answers.load(file.path()), prefix))
+    given = answers.parse(project, web.lookups, answers.load(file.path()), prefix)
+    answers.take_in(project, edit web, given)
   }
 
   if options.doubts {
