@@ -1,5 +1,6 @@
 // Works out which dead code has to stay because some files are left. Nothing in those can be taken
 // out, so neither can anything that they import or mention, whether or not they ever run.
+import ./batch_links
 import ./links { Doubt, Web, doubt_at }
 import ./project { Project }
 import ./reach { Verdict }
@@ -36,7 +37,7 @@ pub fn needs(project: Project, web: Web, left: Set<Size>, verdicts: [Verdict]) -
   // What's reached counts too, since left code may have a method's name and live code its class.
   nodes = List.filled_by(verdicts.size, node => Size(node))
   starts = nodes.filter(node => verdicts[node] != :dead or causes.has(node))
-  aimed = web.aimed_links()
+  aimed = batch_links.aimed_links(web)
   found = reach.search(verdicts.size, aimed, starts)
   prove every node in 0..verdicts.size {
     starts.has(node) == (verdicts[node] != :dead or causes.has(node))

@@ -5,7 +5,6 @@ import ./effects
 import ./outline { Export, Import, ImportedName, LineNumber, Mention, Pattern }
 import ./project { Item, Meaning, Project, Resolution }
 import ./reach { Link }
-import ./rules
 
 pub table Reason  | text: Str {
   computed_lookup | "computed lookup"
@@ -70,7 +69,7 @@ pub type Web {
   pub readonly weak_imports: List<WeakImport> = [],  // In the order that they're written.
   pub readonly lookups: List<Lookup> = [],           // Those that have been answered are taken out.
   pub readonly facts: Map<Fact, Size> = Map(),
-  doubts: Map<Size, Doubt> = Map(),  // For the node of each guess.
+  pub readonly doubts: Map<Size, Doubt> = Map(),  // For the node of each guess.
 }
 
 pub fn Web.new(project: Project) -> Web {
@@ -123,44 +122,6 @@ pub spec fn Web.is_blind(self, node: Int) -> Bool {
   @facts.get(:attribute_like("*")) == node or @facts.get(:module_like("*.*")) == node
 }
 
-// Leaves out the lookups by a wholly unknown name. They could find any method or any module, so one
-// in dead code would join all of the batches, or have them all stay.
-pub fn Web.aimed_links(self) -> List<Link> {
-  claim every link in @links { @is_blind(link.from) or result.has(link) }
-  claim every link in result { @links.has(link) and not @is_blind(link.from) }
-
-  blind = [Fact.attribute_like("*"), Fact.module_like("*.*")].filter_map(fact => @facts.get(fact))
-  @links.filter(link => not blind.has(link.from))
-}
-
-// The links that put dead items in one batch.
-pub fn Web.joining_links(self, project: Project) -> List<Link> {
-  claim every link in @links { @is_blind(link.from) or result.has(link) }
-  claim every weak in @weak_imports {
-    project.files.get(weak.file) is some(file)
-      and every to in weak.targets { result.has(Link { from: file.item, given: file.item, to }) }
-  }
-
-  claim every link in result {
-    @links.has(link) or any weak in @weak_imports {
-      project.files.get(weak.file) is some(file)
-        and link.from == file.item
-        and link.given == file.item
-        and weak.targets.has(link.to)
-    }
-  }
-
-  var joining = @aimed_links()
-
-  // A dead file's imports aren't taken out, so it has to go with what they lead to.
-  for weak in @weak_imports {
-    from = project.files[weak.file].item
-    for to in weak.targets { joining.push(Link.plain(from, to)) }
-  }
-
-  joining
-}
-
 // Adds a node for the fact if it has none yet.
 pub fn Web.node(edit self, fact: Fact) -> Size {
   next = @node_count()
@@ -182,34 +143,6 @@ fn Web.guess_at_lookup(edit self, place: Size, from: Size, doubt: Doubt) -> Size
   guess = @guess(from, doubt)
   @lookups.push(Lookup { place, line: doubt.line, from, guess })
   guess
-}
-
-// Returns, for each uncertain node, a doubt that it's reached by way of.
-pub fn Web.explain(self, starts: [Size], verdicts: [reach.Verdict]) -> Map<Size, Doubt> {
-  claim every node, _ in result { verdicts.get(node) == :uncertain }
-  claim every node, verdict in verdicts {
-    if verdict == :uncertain and rules.may_be_reached(self, starts, node) and not starts.has(node) {
-      result.has(node)
-    }
-  }
-
-  var causes = Map<Size, Doubt>()
-  found = reach.search(@node_count(), @links, starts)
-  for done, at in found.followed {
-    invariant every earlier in found.followed[..done] {
-      verdicts.get(@links[earlier].to) != :uncertain or causes.has(@links[earlier].to)
-    }
-
-    link = @links[at]
-    if verdicts[link.to] != :uncertain { continue }
-    cause = @doubts.get(link.to)
-      else causes.get(link.from)
-      else causes.get(link.given)
-      else panic("what only live code surely mentions is live")
-    causes[link.to] = cause
-  }
-
-  causes
 }
 
 fn Web.link_module(edit self, project: Project, at: Size) {

@@ -1,4 +1,5 @@
 // Puts the pieces together: from a project, its links and its entry points to ranked batches.
+import ./batch_links
 import ./batches
 import ./entries
 import ./leave
@@ -6,6 +7,7 @@ import ./lines
 import ./links { Doubt, WeakImport, Web }
 import ./project { Project }
 import ./reach { Link, Verdict }
+import ./reasons
 import ./rules
 import ./starting { starts_of }
 
@@ -122,7 +124,7 @@ pub fn sweep(
     (verdict == :live) == rules.is_surely_reached(web, starts, node)
   }
 
-  uncertain = explain(project, web.explain(starts, verdicts))
+  uncertain = with_reasons(project, reasons.find_causes(web, starts, verdicts))
   prove every item in 0..project.items.size {
     (any it in uncertain { it.item == item }) == (verdicts[item] == :uncertain)
   }
@@ -153,7 +155,7 @@ pub fn sweep(
       == (staying[item] and judged[item] == :dead and not rules.is_unread(project, item))
   }
 
-  listed = uncertain + explain(project, needs) + unread
+  listed = uncertain + with_reasons(project, needs) + unread
   Findings {
     batches: batches_without(project, web, verdicts, needs),
     uncertain: listed.filter(it => not left.has(project.items[it.item].file)),
@@ -382,7 +384,7 @@ fn batches_of(project: Project, web: Web, verdicts: [Verdict], ties: [Link]) -> 
   claim every batch in result { rules.leaves_no_import(project, web, batch) }
   claim every batch in result { rules.lists_no_other_import(project, web, batch) }
 
-  joining = web.joining_links(project) + ties
+  joining = batch_links.joining_links(project, web) + ties
   labels = batches.labels(web.item_count, joining, verdicts)
   item_verdicts = verdicts[..web.item_count]
   groups = gather(item_verdicts, labels)
@@ -431,7 +433,8 @@ fn batches_of(project: Project, web: Web, verdicts: [Verdict], ties: [Link]) -> 
   finished
 }
 
-fn explain(project: Project, causes: Map<Size, Doubt>) -> List<Uncertain> {
+// Lists the items that have a cause, each with the reason that the report gives.
+fn with_reasons(project: Project, causes: Map<Size, Doubt>) -> List<Uncertain> {
   claim every it in result { causes.has(it.item) }
   claim every item in 0..project.items.size {
     not causes.has(item) or any it in result { it.item == item }
