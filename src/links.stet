@@ -2,7 +2,7 @@
 // can't change the links.
 import glob
 import ./effects
-import ./outline { Export, Import, ImportedName, LineNumber, Mention, Pattern }
+import ./outline { Export, Import, ImportedName, LineNumber, Mention, Pattern, Reference }
 import ./project { Item, Meaning, Project, Resolution }
 import ./reach { Link }
 
@@ -61,6 +61,9 @@ pub data Lookup {
   from: Size,   // The item that runs it. For what's run on import, that may be the place's file.
   guess: Size,  // The node that leads to all that it may find.
 }
+
+// Where some code stands. It's written in the item `place`, and counts once `from` is reached.
+data Site { place: Size, from: Size, file: Size, line: LineNumber }
 
 // The first nodes are the project's items, and the facts come after them.
 pub type Web {
@@ -138,10 +141,15 @@ fn Web.guess(edit self, from: Size, doubt: Doubt) -> Size {
   to
 }
 
-// The same, for a doubt that a lookup in `place` raises.
-fn Web.guess_at_lookup(edit self, place: Size, from: Size, doubt: Doubt) -> Size {
-  guess = @guess(from, doubt)
-  @lookups.push(Lookup { place, line: doubt.line, from, guess })
+// The same, for a doubt that's raised at the site.
+fn Web.guess_at(edit self, site: Site, reason: Reason) -> Size {
+  @guess(site.from, Doubt { reason, file: site.file, line: site.line })
+}
+
+// The same, where it's a lookup that raises it, so that it can be answered.
+fn Web.guess_at_lookup(edit self, site: Site, reason: Reason) -> Size {
+  guess = @guess_at(site, reason)
+  @lookups.push(Lookup { place: site.place, line: site.line, from: site.from, guess })
   guess
 }
 
@@ -186,10 +194,20 @@ fn Web.link_owner(edit self, project: Project, at: Size) {
       if effects.is_protocol_method(name) {
         @link(@guess(owner, doubt_at(project, at, :protocol)), at)
       }
-    } else if effects.is_module_hook(name) {
-      @link(@guess(owner, doubt_at(project, at, :module_hook)), at)
+    } else {
+      site = Site { place: at, from: owner, file: item.file, line: item.definition.first_line }
+      @link_module_hook(site, name, [at])
     }
   }
+}
+
+// A test runner may call what a file has under a name such as setUpModule, whether the file defines
+// it or imports it.
+fn Web.link_module_hook(edit self, site: Site, name: Str, targets: [Size]) {
+  if not effects.is_module_hook(name) { return }
+
+  guess = @guess_at(site, :module_hook)
+  for item in targets { @link(guess, item) }
 }
 
 fn Web.link_effects(edit self, project: Project, at: Size) {
@@ -298,139 +316,125 @@ fn Web.link_inheritance(edit self, project: Project, class: Size) {
   }
 }
 
-// Between them, these find whatever any lookup can.
-const any_lookup: List<outline.Use> = [
-  :lookup(outline.Reference { root: :this_module, attributes: [] }, "*"),
-  :lookup(outline.Reference { root: :unknown, attributes: [] }, "*"),
-  :computed_import("*"),
-]
-
-// The mention is written in `place`, and counts once `from` is reached.
 fn Web.link_mention(edit self, project: Project, place: Size, from: Size, mention: Mention) {
-  file = project.items[from].file
-  computed = Doubt { reason: :computed_lookup, file, line: mention.line }
-  quoted = Doubt { ..computed, reason: :quoted }
+  site = Site { place, from, file: project.items[from].file, line: mention.line }
   match mention.use {
-    :value(reference) => {
-      found = project.resolve(file, reference)
-      if reference.attributes.is_empty() {
-        @link_value(from, found)
-      } else {
-        @link_member(from, found)
-      }
-
-      // Only the file that renamed a lookup knew to read its arguments.
-      if found.meanings.any(it => it is :lookup(home) and home != project.files[file].module) {
-        for use in any_lookup {
-          @link_mention(project, place, from, Mention { ..mention, use })
-        }
-      }
-    }
-    :imported(target) => for item in @link_loading(project, from, target) { @link(from, item) }
-    :top_import(name) => {
-      targets = @link_loading(project, from, name.target())
-      bound = name.new_name else name.member
-      if effects.is_module_hook(bound) {
-        guess = @guess(from, Doubt { ..computed, reason: :module_hook })
-        for item in targets { @link(guess, item) }
-      }
-
-      if effects.is_special(bound) or project.may_run_submodule(file, name) {
-        for item in targets { @link(from, item) }
-      } else {
-        @weak_imports.push(WeakImport { file, line: mention.line, name, targets })
-      }
-    }
-    :lookup(reference, pattern) => {
-      holder = project.resolve(file, reference)
-      @link_names(from, holder)
-      guess = @guess_at_lookup(place, from, computed)
-      for meaning in holder.meanings {
-        // As in getattr(logging, level). None of our code is in there.
-        if meaning is :outside(name) and project.is_standard(name) and not name.has('.') {
-          continue
-        }
-
-        fact: Fact = if meaning is :module(module) {
-          :member_like(module, pattern)
-        } else {
-          :attribute_like(pattern)
-        }
-
-        @link(guess, @node(fact))
-        if meaning is :module(module) and reference.root != :this_module {
-          @link_stand_in(guess, module, :attribute_like(pattern))
-        }
-      }
-    }
-    :computed_import(pattern) => {
-      folder = project.modules[project.files[file].folder]
-      start: Text = if pattern.starts_with(".") { glob.escape(folder.full_names[0]) } else { "*." }
-      guess = @guess_at_lookup(place, from, Doubt { ..computed, reason: :computed_import })
-      @link(guess, @node(:module_like(start + pattern)))
-    }
-    :quoted(parts) => {
-      meanings = project.modules_named(parts[0]).map(module => Meaning.module(module))
-      if not meanings.is_empty() {
-        named = project.take_attributes(Resolution { meanings }, parts[1..])
-        @link_quoted(project, @guess(from, quoted), named)
-      }
-
-      if parts is ["__main__", _, ..] {
-        @link(@guess(from, quoted), @node(:quoted_in_main(parts[1..])))
-      }
-    }
+    :value(reference) => @link_reference(project, site, reference)
+    :imported(target) => for item in @link_loading(project, site, target) { @link(from, item) }
+    :top_import(name) => @link_top_import(project, site, name)
+    :lookup(holder, pattern) => @link_lookup(project, site, holder, pattern)
+    :computed_import(pattern) => @link_computed_import(project, site, pattern)
+    :quoted(parts) => @link_dotted_string(project, site, parts)
     :quoted_own(reference) =>
-      @link_quoted(project, @guess(from, quoted), project.resolve(file, reference))
-    :exported(export) => @link_export(project, place, from, export, mention.line)
-    :running_module => {
-      guess = @guess_at_lookup(place, from, computed)
-      @link(guess, @node(:running_module))
+      @link_quoted(project, @guess_at(site, :quoted), project.resolve(site.file, reference))
+    :exported(export) => @link_export(project, site, export)
+    :running_module => @link(@guess_at_lookup(site, :computed_lookup), @node(:running_module))
+  }
+}
+
+fn Web.link_reference(edit self, project: Project, site: Site, reference: Reference) {
+  found = project.resolve(site.file, reference)
+  if reference.attributes.is_empty() {
+    @link_value(site.from, found)
+  } else {
+    @link_member(site.from, found)
+  }
+
+  // Only the file that renamed a lookup knew to read its arguments.
+  if found.meanings.any(it => it is :lookup(home) and home != project.files[site.file].module) {
+    @link_any_lookup(project, site)
+  }
+}
+
+// Between them, these find whatever any lookup can.
+fn Web.link_any_lookup(edit self, project: Project, site: Site) {
+  @link_lookup(project, site, Reference { root: :this_module, attributes: [] }, "*")
+  @link_lookup(project, site, Reference { root: :unknown, attributes: [] }, "*")
+  @link_computed_import(project, site, "*")
+}
+
+fn Web.link_lookup(edit self, project: Project, site: Site, holder: Reference, pattern: Pattern) {
+  found = project.resolve(site.file, holder)
+  @link_names(site.from, found)
+  guess = @guess_at_lookup(site, :computed_lookup)
+  for meaning in found.meanings {
+    match meaning {
+      :module(module) => {
+        @link(guess, @node(:member_like(module, pattern)))
+        if holder.root != :this_module { @link_stand_in(guess, module, :attribute_like(pattern)) }
+      }
+      // As in getattr(logging, level). None of our code is in there.
+      :outside(name) if project.is_standard(name) and not name.has('.') => {}
+      :item(_) | :variable(_) | :outside(_) | :lookup(_) | :unknown =>
+        @link(guess, @node(:attribute_like(pattern)))
     }
   }
 }
 
-fn Web.link_export(
-  edit self,
-  project: Project,
-  place: Size,
-  from: Size,
-  export: Export,
-  line: LineNumber,
-) {
-  file = project.items[from].file
-  module = project.files[file].module
+fn Web.link_computed_import(edit self, project: Project, site: Site, pattern: Pattern) {
+  folder = project.modules[project.files[site.file].folder]
+  start: Text = if pattern.starts_with(".") { glob.escape(folder.full_names[0]) } else { "*." }
+  @link(@guess_at_lookup(site, :computed_import), @node(:module_like(start + pattern)))
+}
+
+fn Web.link_top_import(edit self, project: Project, site: Site, name: ImportedName) {
+  targets = @link_loading(project, site, name.target())
+  bound = name.new_name else name.member
+  @link_module_hook(site, bound, targets)
+  if effects.is_special(bound) or project.may_run_submodule(site.file, name) {
+    for item in targets { @link(site.from, item) }
+  } else {
+    @weak_imports.push(WeakImport { file: site.file, line: site.line, name, targets })
+  }
+}
+
+// Links to all that an import needs but the definitions that it names, and returns those.
+fn Web.link_loading(edit self, project: Project, site: Site, target: Import) -> List<Size> {
+  for module in project.loaded_by(site.file, target.module) {
+    @link(site.from, @node(:loaded(module)))
+  }
+
+  var named = project.resolve_import(site.file, target)
+  items = named.meanings.filter_map(meaning => if meaning is :item(item) { item } else { none })
+  named.meanings.retain(meaning => meaning is not :item(_))
+  @link_names(site.from, named)
+  items
+}
+
+fn Web.link_export(edit self, project: Project, site: Site, export: Export) {
+  module = project.files[site.file].module
   match export {
-    :written(name) => @link(from, @node(:exported(module, name)))
+    :written(name) => @link(site.from, @node(:exported(module, name)))
     :computed => {
-      guess = @guess_at_lookup(place, from, Doubt { reason: :computed_lookup, file, line })
+      guess = @guess_at_lookup(site, :computed_lookup)
       for name in project.names_in(module) { @link(guess, @node(:exported(module, name))) }
     }
-    :all_of(holder) => for meaning in project.resolve(file, holder).meanings {
+    :all_of(holder) => for meaning in project.resolve(site.file, holder).meanings {
       match meaning {
         // The same name may stand for something else here.
         :module(source) => for name in project.names_in(module) {
           listed = @node(:exported(source, name))
           to = @node(:exported(module, name))
-          @links.push(Link { from: listed, given: from, to })
+          @links.push(Link { from: listed, given: site.from, to })
         }
         :outside(_) => {}
-        :item(_) | :variable(_) | :lookup(_) | :unknown =>
-          @link_export(project, place, from, :computed, line)
+        :item(_) | :variable(_) | :lookup(_) | :unknown => @link_export(project, site, :computed)
       }
     }
   }
 }
 
-// Links to all that an import needs but the definitions that it names, and returns those.
-fn Web.link_loading(edit self, project: Project, from: Size, target: Import) -> List<Size> {
-  file = project.items[from].file
-  for module in project.loaded_by(file, target.module) { @link(from, @node(:loaded(module))) }
-  var named = project.resolve_import(file, target)
-  items = named.meanings.filter_map(meaning => if meaning is :item(item) { item } else { none })
-  named.meanings.retain(meaning => meaning is not :item(_))
-  @link_names(from, named)
-  items
+// The parts are those of a string such as "shop.cli:main".
+fn Web.link_dotted_string(edit self, project: Project, site: Site, parts: [Text]) {
+  meanings = project.modules_named(parts[0]).map(module => Meaning.module(module))
+  if not meanings.is_empty() {
+    named = project.take_attributes(Resolution { meanings }, parts[1..])
+    @link_quoted(project, @guess_at(site, :quoted), named)
+  }
+
+  if parts is ["__main__", _, ..] {
+    @link(@guess_at(site, :quoted), @node(:quoted_in_main(parts[1..])))
+  }
 }
 
 // A library may be handed such a string, and then use what it names in any way.
