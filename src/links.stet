@@ -92,6 +92,8 @@ pub fn Web.new(project: Project) -> Web {
   for at in 0..project.variables.size { web.link_exposed_bases(project, :variable(at)) }
   web.link_module_getattrs(project)
   web.link_patterns(project)
+  web.link_exported_names(project)
+  web.link_quoted_in_main(project)
   web
 }
 
@@ -152,6 +154,8 @@ fn Web.guess_at_lookup(edit self, site: Site, reason: Reason) -> Size {
   @lookups.push(Lookup { place: site.place, line: site.line, from: site.from, guess })
   guess
 }
+
+// ## Modules and definitions
 
 fn Web.link_module(edit self, project: Project, at: Size) {
   module = project.modules[at]
@@ -230,6 +234,8 @@ fn Web.link_setup(edit self, project: Project, at: Size, doubt: Doubt) -> Size {
   @link(guess, at)
   guess
 }
+
+// ## Classes, and the code outside that uses them
 
 // The item is a class, or a constant that may stand for one.
 fn Web.link_exposed(edit self, project: Project, at: Size) {
@@ -316,6 +322,8 @@ fn Web.link_inheritance(edit self, project: Project, class: Size) {
   }
 }
 
+// ## Mentions
+
 fn Web.link_mention(edit self, project: Project, place: Size, from: Size, mention: Mention) {
   site = Site { place, from, file: project.items[from].file, line: mention.line }
   match mention.use {
@@ -334,11 +342,7 @@ fn Web.link_mention(edit self, project: Project, place: Size, from: Size, mentio
 
 fn Web.link_reference(edit self, project: Project, site: Site, reference: Reference) {
   found = project.resolve(site.file, reference)
-  if reference.attributes.is_empty() {
-    @link_value(site.from, found)
-  } else {
-    @link_member(site.from, found)
-  }
+  @link_value(site.from, found, if reference.attributes.is_empty() { :by_name } else { :as_member })
 
   // Only the file that renamed a lookup knew to read its arguments.
   if found.meanings.any(it => it is :lookup(home) and home != project.files[site.file].module) {
@@ -439,55 +443,11 @@ fn Web.link_dotted_string(edit self, project: Project, site: Site, parts: [Text]
 
 // A library may be handed such a string, and then use what it names in any way.
 fn Web.link_quoted(edit self, project: Project, from: Size, named: Resolution) {
-  @link_member(from, named)
+  @link_value(from, named, :as_member)
   @link_exposing(project, from, named.meanings)
 }
 
-// Any file that has run may be `__main__`, if it has the name that's taken from that.
-fn Web.link_quoted_in_main(edit self, project: Project, from: Size, names: [Text]) {
-  for file in project.files {
-    if project.member(file.module, names[0]).is_empty() { continue }
-
-    to = @node(:quoted_in(file.module, copy names))
-    @links.push(Link { from, given: file.item, to })
-    start = Resolution { meanings: [:module(file.module)] }
-    @link_quoted(project, to, project.take_attributes(start, names))
-  }
-}
-
-// Links each pattern or export to what it matches. That's done once, however many share it.
-fn Web.link_patterns(edit self, project: Project) {
-  attributes = @facts.filter_map((fact, node) => if fact is :attribute(name) {
-    (Text(name), node)
-  } else {
-    none
-  })
-
-  for fact in @facts.keys() {
-    from = @node(fact)
-    if fact is :attribute_like(pattern) {
-      for (name, to) in attributes {
-        if glob.matches_wildcard(pattern, name) { @link(from, to) }
-      }
-    } else if fact is :member_like(module, pattern) {
-      for name in project.names_in(module) {
-        if glob.matches_wildcard(pattern, name) {
-          @link_member(from, Resolution { meanings: project.member(module, name) })
-        }
-      }
-    } else if fact is :exported(module, name) {
-      @link_value(from, Resolution { meanings: project.member(module, name) })
-    } else if fact is :quoted_in_main(names) {
-      @link_quoted_in_main(project, from, names)
-    } else if fact is :module_like(pattern) {
-      for at, module in project.modules {
-        if module.full_names.any(name => glob.matches_wildcard(pattern, name)) {
-          @link(from, @node(:passed_around(at)))
-        }
-      }
-    }
-  }
-}
+// ## What an expression stands for
 
 // Links to all that has to exist for an expression to work.
 fn Web.link_names(edit self, from: Size, resolution: Resolution) {
@@ -512,18 +472,19 @@ fn Web.link_stand_in(edit self, from: Size, module: Size, taken: Fact) {
   @links.push(Link { from, given, to })
 }
 
-fn Web.link_value(edit self, from: Size, resolution: Resolution) {
-  @link_names(from, resolution)
-  for meaning in resolution.meanings {
-    if meaning is :module(module) { @link(from, @node(:passed_around(module))) }
-  }
+// How code gets hold of a value. If that's as a module's attribute, other code may be setting it.
+type Access = by_name | as_member
+
+// What's then true of a module that's the value.
+table module_fact(access: Access, module: Size) -> Fact {
+  :by_name   | _ => :passed_around(module)
+  :as_member | _ => :replaceable(module)
 }
 
-// The same, where the value is some module's attribute. Other code may be setting that.
-fn Web.link_member(edit self, from: Size, resolution: Resolution) {
+fn Web.link_value(edit self, from: Size, resolution: Resolution, access: Access) {
   @link_names(from, resolution)
   for meaning in resolution.meanings {
-    if meaning is :module(module) { @link(from, @node(:replaceable(module))) }
+    if meaning is :module(module) { @link(from, @node(module_fact(access, module))) }
   }
 }
 
@@ -533,5 +494,71 @@ fn Web.member_node(edit self, meaning: Meaning) -> Size? {
     :item(item) => item
     :module(module) => @node(:replaceable(module))
     :variable(_) | :outside(_) | :lookup(_) | :unknown => none
+  }
+}
+
+// ## The facts that mentions share
+//
+// Each is linked to what it matches after all of the mentions are in, and once, however many share
+// it.
+
+fn Web.link_patterns(edit self, project: Project) {
+  attributes = @facts.filter_map((fact, node) => if fact is :attribute(name) {
+    (Text(name), node)
+  } else {
+    none
+  })
+
+  for fact in @facts.keys() {
+    from = @node(fact)
+    if fact is :attribute_like(pattern) {
+      for (name, to) in attributes {
+        if glob.matches_wildcard(pattern, name) { @link(from, to) }
+      }
+    } else if fact is :member_like(module, pattern) {
+      for name in project.names_in(module) {
+        if glob.matches_wildcard(pattern, name) {
+          @link_value(from, Resolution { meanings: project.member(module, name) }, :as_member)
+        }
+      }
+    } else if fact is :module_like(pattern) {
+      for at, module in project.modules {
+        if module.full_names.any(name => glob.matches_wildcard(pattern, name)) {
+          @link(from, @node(:passed_around(at)))
+        }
+      }
+    }
+  }
+}
+
+fn Web.link_exported_names(edit self, project: Project) {
+  exports = @facts.filter_map((fact, node) => if fact is :exported(module, name) {
+    (node, module, Text(name))
+  } else {
+    none
+  })
+
+  for (from, module, name) in exports {
+    @link_value(from, Resolution { meanings: project.member(module, name) }, :by_name)
+  }
+}
+
+// Any file that has run may be `__main__`, if it has the name that's taken from that.
+fn Web.link_quoted_in_main(edit self, project: Project) {
+  strings = @facts.filter_map((fact, node) => if fact is :quoted_in_main(names) {
+    (node, copy names)
+  } else {
+    none
+  })
+
+  for (from, names) in strings {
+    for file in project.files {
+      if project.member(file.module, names[0]).is_empty() { continue }
+
+      to = @node(:quoted_in(file.module, copy names))
+      @links.push(Link { from, given: file.item, to })
+      start = Resolution { meanings: [:module(file.module)] }
+      @link_quoted(project, to, project.take_attributes(start, names))
+    }
   }
 }
