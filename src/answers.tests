@@ -1,5 +1,6 @@
 import ./doubts
 import ./helpers { every_lookup, items_of, lookup_imports, project_of, renaming_tool }
+import ./places
 import ./sweep { Findings }
 
 const app = """
@@ -193,7 +194,7 @@ test "once each listed place finds nothing, no lookup leaves anything uncertain"
 ) {
   project = program.rewritten(Spot.all)
   asked = doubts.list(project, answered(project, program.lines()), ["main.py"])
-  lines = program.lines() + asked.map(it => "{entries.place_of(project, it.place)} finds nothing")
+  lines = program.lines() + asked.map(it => "{places.place_of(project, it.place)} finds nothing")
   expect doubts.list(project, answered(project, lines), ["main.py"]).is_empty()
   expect swept(project, lines).uncertain.all(it => it.reason == "decorator at main.py:3")
 }

@@ -3,6 +3,7 @@
 import glob
 import graph
 import ./outline { Definition }
+import ./patterns
 import ./project { Meaning, Project }
 
 pub data Entry {
@@ -92,95 +93,13 @@ fn find_written(project: Project, place: Str) -> Set<Size> {
 
 // A private method's name is mangled, so its title has the one that's written.
 fn is_written_as(pattern: Str, definition: Definition) -> Bool {
-  definition.names.any(name => matches(pattern, name))
-    or (definition.title.cut_last('.').1 is some(written) and matches(pattern, written))
-}
-
-// Writes an item as a place, in one word that an answer can begin with.
-pub fn place_of(project: Project, at: Size) -> Text {
-  item = project.items[at]
-  path = path_as_word(project, item.file)
-
-  // A constant's title may be "A, B", and either name will do.
-  if item.owner is none { path } else { "{path}:{item.definition.title.cut(',').0}" }
-}
-
-// The plainest spelling that names no other file, as a ? for a space would if it matched a _ too.
-fn path_as_word(project: Project, file: Size) -> Text {
-  path = project.files[file].path
-  escaped = glob.escape(path)
-  plain = [as_word(path, "?"), as_word(escaped, "?")]
-  plain.first_where(word => (files_at(project, word) catch glob.Error(_) { [] }) == [file])
-    else as_word(escaped, "[!!-9;-~]")  // That's anything but visible ASCII, or else a colon.
-}
-
-// Puts `wildcard` for each character that would end a word or a path, or that can't be printed.
-fn as_word(path: Str, wildcard: Str) -> Text {
-  var word: Text = if path.starts_with("#") { "./" } else { "" }
-  for char in path.chars {
-    if char is ' ' | ':' or char.is_unsafe_to_print() {
-      word.add(wildcard)
-    } else {
-      word.push_char(char)
-    }
-  }
-
-  word
-}
-
-fn matches(pattern: Str, text: Str) -> Bool {
-  pattern == text or glob.fnmatch(pattern, text, glob.Options {})
+  definition.names.any(name => patterns.matches(pattern, name))
+    or (definition.title.cut_last('.').1 is some(written) and patterns.matches(pattern, written))
 }
 
 fn files_named(project: Project, path_or_module: Str, is_run: Bool) -> List<Size> {
-  files = files_at(project, path_or_module.trim_prefix("./"))
+  files = patterns.files_at(project, path_or_module.trim_prefix("./"))
   if files.is_empty() { files_of_module(project, path_or_module, is_run) } else { files }
-}
-
-fn files_at(project: Project, pattern: Str) -> List<Size> {
-  pieces = split_at_any_folders(pattern)
-  var found = List<Size>()
-  for at, file in project.files {
-    if matches(pattern, file.path) or (pieces.size > 1 and matches_pieces(pieces, file.path)) {
-      found.push(at)
-    }
-  }
-
-  found
-}
-
-// Splits a pattern at each `**/` that begins it or follows a slash, and leaves those out.
-fn split_at_any_folders(pattern: Str) -> List<Text> {
-  names = pattern.split('/').list()
-  var pieces = List<Text>(), piece = ""
-  for name in names[..names.size - 1] {
-    if name.size >= 2 and name.trim_chars("*").is_empty() {
-      pieces.push(replace(edit piece, ""))
-    } else {
-      piece.add("{name}/")
-    }
-  }
-
-  pieces + [piece + names[names.size - 1]]
-}
-
-// Whether the path has the pieces in order, with any number of folders between them.
-fn matches_pieces(pieces: [Text], path: Str) -> Bool {
-  var cuts: List<Size> = [0]
-  for at, byte in path.bytes {
-    if byte == '/' { cuts.push(at + 1) }
-  }
-
-  // To end a piece as early as it can leaves the most places for the next to start.
-  var starts: List<Size> = [0]
-  for piece in pieces[..pieces.size - 1] {
-    earliest = cuts.find_where(
-      end => starts.any(start => start <= end and matches(piece, path[start..end]))
-    ) else return false
-    starts = cuts[earliest..]
-  }
-
-  starts.any(start => matches(pieces[pieces.size - 1], path[start..]))
 }
 
 // As with `python -m`, running a package runs its __main__.py.
@@ -195,13 +114,13 @@ fn Entry.add_named(edit self, project: Project, module: Size, pattern: Str) {
   parts = pattern.split('.').list()
   var found = List<Meaning>()
   for name in project.names_in(module) {
-    if matches(parts[0], name) { found.append(project.member(module, name)) }
+    if patterns.matches(parts[0], name) { found.append(project.member(module, name)) }
   }
 
   for part in parts[1..] {
     for holder in replace(edit found, []) {
       members = project.lineage(holder).flat_map(at => project.items[at].members).filter(member => {
-        project.items[member].definition.names.any(name => matches(part, name))
+        project.items[member].definition.names.any(name => patterns.matches(part, name))
       })
 
       // A method keeps only the class that it's written in.

@@ -1,4 +1,3 @@
-import glob
 import ./helpers { items_of, project_of }
 
 fn labels(entry: Str) -> Text {
@@ -96,80 +95,4 @@ test "a place doesn't cover what's imported or inherited" {
   expect covered(place) fails BadEntry.no_such_name(_)
   expect covered("tlil.py") fails BadEntry.no_such_file(_)
   expect covered("till:\\") fails BadEntry.bad_pattern(_)
-}
-
-fn places_in(files: [(Str, Str)]) -> List<Text> {
-  project = project_of(files)
-  List.filled_by(project.items.size, item => place_of(project, item))
-}
-
-test "a place is written as one word" {
-  expect places_in([("a/b.py", "A, B = C = 1, 2\nclass D:\n  def __e(self): pass")])
-    == ["a/b.py", "a/b.py:A", "a/b.py:D", "a/b.py:D.__e"]
-  expect places_in([("my app.py", ""), ("#a.py", ""), ("b:c.py", ""), ("[id].py", "")])
-    == ["my?app.py", "./#a.py", "b?c.py", "[id].py"]
-}
-
-test "a file's place covers that file, and none whose name is like it" {
-  odd = each(" ", ":", "#", "*", "?", "[_]", "[", "\\", "\t", "\n", "\u{200e}", "é ", "[[:x:]]")
-  shape = each("IT.py", "aITb.py", "aIT/IT")
-  paths = [shape.replace("IT", odd), shape.replace("IT", "_"), shape.replace("IT", "é_")]
-  project = project_of(paths.map(path => (path[..], "def f(): pass")))
-  for item in 0..project.items.size {
-    place = place_of(project, item)
-    expect place.words().list() == [place] and not place.starts_with("#")
-    expect find_place(project, place).keys() == [item]
-  }
-}
-
-table Step    | text: Str {
-  a           | "a/"
-  b           | "b/"
-  any_letter  | "?/"
-  either      | "[ab]/"
-  star        | "*/"
-  ends_with_a | "**a/"
-  begins_a    | "a**/"
-  folders     | "**/"
-  three_stars | "***/"
-}
-
-type Steps = List<Step> where it.size <= 5
-
-const tree: List<Text> = """
-  x.py ax.py a/x.py a/ax.py b/x.py ab/x.py ba/x.py a/a/x.py a/b/x.py b/a/x.py a/b/a/x.py a/a/b/b/x.py
-  """.words()
-  .map(word => Text(word))
-
-// The model writes out each **/, once as no folder and once as some.
-fn written_out(steps: [Step], name: Str) -> List<Text> {
-  first = steps.first() else return [name]
-  rest = written_out(steps[1..], name)
-  if first is :folders | :three_stars {
-    rest + rest.map(end => "*/{end}")
-  } else {
-    rest.map(end => "{first.text}{end}")
-  }
-}
-
-test "a path matches all that --exclude would, and no more than a * may" (steps: Steps) {
-  project = project_of(tree.map(path => (path[..], "")))
-  for name in ["x.py", "*x.py"] {
-    pattern = steps.map(step => step.text).join("") + name
-    run = find(project, pattern).holders catch BadEntry.no_such_file(_) { [] }
-    places = find_place(project, pattern).keys() catch BadEntry.no_such_file(_) { [] }
-    found = run.map(item => project.label(item))
-    excluded = glob.parse_gitignore("/{pattern}")
-    expect tree.all(path => found.has(path) or not excluded.ignores(path, false))
-    expect places == run
-      and found == tree.filter(path => {
-        written_out(steps, name).any(plain => glob.fnmatch(plain, path, glob.Options {}))
-      })
-  }
-}
-
-test "a pattern may have many **/" {
-  project = project_of([("{"a/".repeat(40)}x.py", "")])
-  expect find(project, "{"**/a/".repeat(40)}**/x.py").holders == [0]
-  expect find(project, "{"**/a/".repeat(41)}**/x.py") fails BadEntry.no_such_file(_)
 }

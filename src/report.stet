@@ -1,8 +1,8 @@
 // Lays out the findings for a person to read.
 import unicode
 import ./doubts { Question }
-import ./entries
 import ./links { WeakImport }
+import ./places
 import ./project { Project }
 import ./sweep { Batch, Findings }
 
@@ -32,7 +32,7 @@ fn question_row(project: Project, question: Question) -> List<Text> {
   noun = if question.lines.size == 1 { "line" } else { "lines" }
   numbers = question.lines.map(line => "{line}").join(", ")
   [
-    entries.place_of(project, question.place),
+    places.place_of(project, question.place),
     "{noun} {numbers}",
     "keeps {question.keeps.with_commas()}",
   ]
