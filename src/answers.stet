@@ -53,10 +53,7 @@ fn parse_line(project: Project, lookups: [Lookup], line: Str, folder: Str) -> An
   words = line.words().list()
   [place, "finds", _, ..] = words else fail Problem.bad_form
 
-  items = entries.find_place(project, place) catch _ {
-    entries.find_place(project, entries.below(folder, place)) catch e { fail Problem.bad_place(e) }
-  }
-
+  items = entries.read_place(project, place, folder) catch e { fail Problem.bad_place(e) }
   covered = lookups.filter(lookup => items.has(lookup.place))
   if covered.is_empty() { fail Problem.no_lookup(place) }
   if words[2..] is ["nothing"] { return Answer { lookups: covered, targets: [] } }

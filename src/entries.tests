@@ -90,6 +90,13 @@ test "a place's name covers the definitions that match, and all that's inside th
   expect covered(each("till:Till.__open", "till:Till._Till__open")) == "Till.__open"
 }
 
+test "a place is read without its folder only if it matches nothing with it" {
+  project = project_of([("a.py", ""), ("b.py", ""), ("shop/a.py", "")])
+  (place, expected) =
+    each(("shop/a.py", "shop/a.py"), ("shop/**/a.py", "shop/a.py"), ("shop/b.py", "b.py"))
+  expect read_place(project, place, "shop/").map(item => project.label(item)) == [expected]
+}
+
 test "a place doesn't cover what's imported or inherited" {
   place = each("till:pay", "till:Base.run", "till:Till.run", "till:Till.lock", "till:lock", "till:")
   expect covered(place) fails BadEntry.no_such_name(_)

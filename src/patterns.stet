@@ -19,6 +19,10 @@ pub fn files_at(project: Project, pattern: Str) -> List<Size> {
   found
 }
 
+// Rewrites a pattern so that each `**/` has to match some folder. `*[/]` is any text and then a
+// slash, and the brackets keep what's left of a `***/` from being read as `**/` again.
+pub fn needing_folders(pattern: Str) -> Text { pattern.replace("**/", "*[/]") }
+
 // Splits a pattern at each `**/` that begins it or follows a slash, and leaves those out.
 fn split_at_any_folders(pattern: Str) -> List<Text> {
   names = pattern.split('/').list()
