@@ -66,7 +66,7 @@ pub fn labels(item_count: Size, links: [Link], verdicts: [Verdict]) -> List<Size
 
   items = List.filled_by(item_count, item => Size(item))
   is_mentioned = reach.search(verdicts.size, links, items).is_reached
-  edges = ties(item_count, links, verdicts, is_mentioned)
+  edges = edges_among_dead(item_count, links, verdicts, is_mentioned)
 
   // Two functions that both say `x.append` have nothing to do with each other, unless that leads
   // to a dead method.
@@ -96,7 +96,12 @@ pub fn labels(item_count: Size, links: [Link], verdicts: [Verdict]) -> List<Size
 }
 
 // The pairs of dead nodes that have to go together.
-fn ties(item_count: Size, links: [Link], verdicts: [Verdict], is_mentioned: [Bool]) -> List<Edge> {
+fn edges_among_dead(
+  item_count: Size,
+  links: [Link],
+  verdicts: [Verdict],
+  is_mentioned: [Bool],
+) -> List<Edge> {
   require every link in links { link.fits(verdicts.size) }
   require is_mentioned.size == verdicts.size
   claim every link in links {

@@ -17,7 +17,7 @@ pub fn list(project: Project, web: Web, entry_points: [Text]) -> List<Question> 
   claim if succeeds {
     starting.starts_of(project, web, entry_points) returns starts
       and rules.asks_what_may_run(web, starts, result)
-      and every it in result { it.keeps == rules.kept_by(it.place, web, starts) }
+      and every it in result { it.keeps == rules.count_kept_by(it.place, web, starts) }
   }
 
   claim if succeeds {
@@ -33,7 +33,7 @@ pub fn list(project: Project, web: Web, entry_points: [Text]) -> List<Question> 
 
 fn ask(web: Web, starts: [Size]) -> List<Question> {
   claim rules.asks_what_may_run(web, starts, result)
-  claim every it in result { it.keeps == rules.kept_by(it.place, web, starts) }
+  claim every it in result { it.keeps == rules.count_kept_by(it.place, web, starts) }
 
   silent = web.links_without(guesses_of(web.lookups))
   known = reach.search(web.node_count(), silent, starts).is_reached
@@ -49,7 +49,7 @@ fn ask(web: Web, starts: [Size]) -> List<Question> {
   places = reached_places(web.lookups, known)
   guesses = places.map(it => it.guesses)
   keeps = reach.count_gains(web.item_count, silent, known, guesses)
-  prove every at, it in places { keeps[at] == rules.kept_by(it.item, web, starts) } by {
+  prove every at, it in places { keeps[at] == rules.count_kept_by(it.item, web, starts) } by {
     count_is_kept(web, starts, silent, known, it)
   }
 
@@ -75,7 +75,7 @@ proof fn count_is_kept(web: Web, starts: [Size], silent: [Link], known: [Bool], 
   }
 
   claim reach.gain(web.item_count, silent, known, place.guesses)
-    == rules.kept_by(place.item, web, starts)
+    == rules.count_kept_by(place.item, web, starts)
 
   prove every marks: List<Bool> {
     (every node in place.guesses { reach.is_marked(marks, node) })

@@ -607,7 +607,7 @@ class Reader:
         self.read_module_table(node, place)
         if node.id == "__match_args__":  # `case Point(a, b)` takes the attributes that these name.
             self.look_up_each([UNKNOWN], names_stored_in(node, place.statement), node, place)
-        self.read_store(node, place)
+        self.read_stored_exports(node, place)
 
     def visit_Attribute(self, node, place):
         if namespace := self.namespace_of(node, place):
@@ -618,7 +618,7 @@ class Reader:
                 handle([], node, place)
 
         if isinstance(node.ctx, ast.Store):
-            self.read_store(node, place)
+            self.read_stored_exports(node, place)
         elif exporters := self.exporters(node.value, place):
             self.export(exporters, names_given_to(node, place.statement), place)
 
@@ -638,7 +638,7 @@ class Reader:
             self.queue([node.slice], place._replace(is_type=name != "Literal" and (place.is_type or is_generic)))
 
         if isinstance(node.ctx, ast.Store):
-            self.read_store(node, place)
+            self.read_stored_exports(node, place)
 
     def visit_Call(self, node, place):
         if any(is_method_call(node, name) for name in ("get", "items", "values")):
@@ -755,7 +755,7 @@ class Reader:
         if node in self.definitions:  # A constant's own names aren't visited.
             for target in targets_of(node):
                 for part in ast.walk(target):
-                    self.read_store(part, place)
+                    self.read_stored_exports(part, place)
 
     visit_AnnAssign = visit_Assign
 
@@ -876,6 +876,7 @@ class Reader:
     # ## Lookups
 
     def look_up(self, holders, pattern, node, place):
+        """Mentions each holder's attributes that match. It's only a lookup if the pattern has a *."""
         for holder in holders:
             if "*" in pattern:
                 self.mention(Use.lookup(holder, pattern), node, place)
@@ -1106,7 +1107,8 @@ class Reader:
     #
     # It's read because `from a import *` fails if a name in a's is missing.
 
-    def read_store(self, target, place):
+    def read_stored_exports(self, target, place):
+        """Reads what's assigned to the target, if that's an `__all__` or an item of one."""
         exporters = self.exporters(target, place)
         if not exporters and isinstance(target, ast.Subscript):
             exporters = self.exporters(target.value, place)

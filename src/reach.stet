@@ -41,7 +41,7 @@ pub spec fn is_within(inner: [Bool], outer: [Bool]) -> Bool {
 }
 
 // Whether the search has nothing to do for this link, or will come back to it.
-spec fn is_settled(link: Link, marks: [Bool], pending: [Size]) -> Bool {
+spec fn holds_or_is_pending(link: Link, marks: [Bool], pending: [Size]) -> Bool {
   holds(link, marks) or pending.has(link.from) or pending.has(link.given)
 }
 
@@ -127,11 +127,11 @@ fn spread(links: [Link], waiting: [List<Size>], known: [Bool], starts: [Size]) -
   var pending = copy starts
   while pending.pop() is some(node) {
     invariant every start in starts { is_reached[start] }
-    invariant every link in links { is_settled(link, is_reached, pending) }
+    invariant every link in links { holds_or_is_pending(link, is_reached, pending) }
 
     for done, at in waiting[node] {
       invariant every other, link in links {
-        is_settled(link, is_reached, pending) or waiting[node][done..].has(other)
+        holds_or_is_pending(link, is_reached, pending) or waiting[node][done..].has(other)
       }
 
       link = links[at]

@@ -240,7 +240,7 @@ pub spec fn asks_what_may_run(web: Web, starts: [Size], questions: [Question]) -
   }
 }
 
-pub spec fn kept_by(place: Size, web: Web, starts: [Size]) -> Int {
+pub spec fn count_kept_by(place: Size, web: Web, starts: [Size]) -> Int {
   opaque
   range_list(0, web.item_count).count(item => {
     is_reached_with(place, web, starts, item) and not is_reached_without_lookups(web, starts, item)

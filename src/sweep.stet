@@ -274,7 +274,7 @@ fn batches_without(
   verdicts: [Verdict],
   needed: Map<Size, Doubt>,
 ) -> List<Batch> {
-  proved require is_settled(project, web, verdicts)
+  proved require only_dead_leads_to_dead(project, web, verdicts)
   proved require every link in web.links {
     reach.holds(link, leave.staying(verdicts, needed))
       or web.is_blind(link.from)
@@ -337,7 +337,7 @@ fn ties_within(batch: Batch, verdicts: [Verdict]) -> List<Link> {
 }
 
 // Whether only dead code links to dead code, apart from the links that rule 6 lets off.
-spec fn is_settled(project: Project, web: Web, verdicts: [Verdict]) -> Bool {
+spec fn only_dead_leads_to_dead(project: Project, web: Web, verdicts: [Verdict]) -> Bool {
   every link in web.links {
     batches.is_among_dead(link, verdicts)
       or not batches.is_dead(verdicts, link.to)
@@ -369,7 +369,7 @@ spec fn is_tied(
 
 // The `ties` join items as the web's own links do.
 fn batches_of(project: Project, web: Web, verdicts: [Verdict], ties: [Link]) -> List<Batch> {
-  proved require is_settled(project, web, verdicts)
+  proved require only_dead_leads_to_dead(project, web, verdicts)
   claim every batch in result {
     every item in batch.items { item < web.item_count and verdicts.get(item) == :dead }
   }
