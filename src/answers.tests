@@ -1,5 +1,5 @@
 import ./doubts
-import ./helpers { every_lookup, items_of, lookup_imports, project_of, renaming_tool }
+import ./helpers { every_lookup, items_of, label_of, lookup_imports, project_of, renaming_tool }
 import ./places
 import ./sweep { Findings }
 
@@ -17,7 +17,7 @@ fn parsed(text: Str) -> List<Text> {
   parse(project, Web(project).lookups, Sheet { path: "a.txt", text }, "shop/").map(answer => {
     lines = answer.lookups.map(lookup => "{lookup.line}")
     items = answer.targets.flat_map(items_of)
-    (lines + items.map(item => project.label(item))).join(" ")
+    (lines + items.map(item => label_of(project, item))).join(" ")
   })
 }
 
@@ -166,7 +166,7 @@ fn swept(project: Project, lines: [Text] = []) -> Findings {
 }
 
 fn dead_in(project: Project) -> List<Text> {
-  swept(project).batches.flat_map(batch => batch.items.map(item => project.label(item)))
+  swept(project).batches.flat_map(batch => batch.items.map(item => label_of(project, item)))
 }
 
 test "an answered lookup does what a mention of its targets would" (program: Program) {
@@ -185,7 +185,7 @@ test "a place keeps what its lookups alone would save from the dead list" (progr
   expected.sort_by(((_, _, keeps)) => -keeps)
   project = program.rewritten(Spot.all)
   asked = doubts.list(project, answered(project, program.lines()), ["main.py"])
-  expect asked.map(it => "{project.label(it.place)} {it.lines} {it.keeps}")
+  expect asked.map(it => "{label_of(project, it.place)} {it.lines} {it.keeps}")
     == expected.map(((place, line, keeps)) => "{place} [{line}] {keeps}")
 }
 
@@ -203,7 +203,7 @@ fn live_in(project: Project, lines: [Text]) -> List<Text> {
   found = swept(project, lines)
   others = found.batches.flat_map(batch => batch.items) + found.uncertain.map(it => it.item)
   items = List.filled_by(project.items.size, item => Size(item))
-  items.filter(item => not others.has(item)).map(item => project.label(item))
+  items.filter(item => not others.has(item)).map(item => label_of(project, item))
 }
 
 test "whatever is live without answers is live with them" (program: Program) {

@@ -1,10 +1,10 @@
-import ./helpers { every_lookup, lookup_imports, project_of, renaming_tool }
+import ./helpers { every_lookup, label_of, lookup_imports, project_of, renaming_tool }
 
 // Each question's place, lines and count, when the first file is the entry point.
 fn asked(files: [(Str, Str)]) -> List<Text> {
   project = project_of(files)
   list(project, Web(project), [Text(files[0].0)]).map(it => {
-    "{project.label(it.place).trim_prefix("main.py:")} {it.lines} {it.keeps}"
+    "{label_of(project, it.place).trim_prefix("main.py:")} {it.lines} {it.keeps}"
   })
 }
 

@@ -1,4 +1,4 @@
-import ./helpers { items_of, project_of }
+import ./helpers { items_of, label_of, project_of }
 
 fn labels(entry: Str) -> Text {
   project = project_of([
@@ -11,7 +11,7 @@ fn labels(entry: Str) -> Text {
   ])
 
   found = find(project, entry)
-  items_of(found).map(item => project.label(item)).join(" ")
+  items_of(found).map(item => label_of(project, item)).join(" ")
 }
 
 test "an entry point is a file or a module" {
@@ -72,7 +72,7 @@ fn covered(place: Str) -> Text {
     ("till.py", till),
   ])
 
-  labels = find_place(project, place).keys().sorted().map(item => project.label(item))
+  labels = find_place(project, place).keys().sorted().map(item => label_of(project, item))
   labels.join(" ").replace("till.py:", "")
 }
 
@@ -94,7 +94,7 @@ test "a place is read without its folder only if it matches nothing with it" {
   project = project_of([("a.py", ""), ("b.py", ""), ("shop/a.py", "")])
   (place, expected) =
     each(("shop/a.py", "shop/a.py"), ("shop/**/a.py", "shop/a.py"), ("shop/b.py", "b.py"))
-  expect read_place(project, place, "shop/").map(item => project.label(item)) == [expected]
+  expect read_place(project, place, "shop/").map(item => label_of(project, item)) == [expected]
 }
 
 test "a place doesn't cover what's imported or inherited" {

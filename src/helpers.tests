@@ -10,6 +10,13 @@ pub fn project_of(files: [(Str, Str)]) -> Project {
   Project("/home/shop", "shop", sources, Python.standard_names())
 }
 
+// An item's name in a test, such as shop/till.py:Till.open, or just the path for a file.
+pub fn label_of(project: Project, item: Size) -> Text {
+  found = project.items[item]
+  path = project.files[found.file].path
+  if found.owner is none { path } else { "{path}:{found.definition.title}" }
+}
+
 // The items that an entry point or a target runs, and then those that it names.
 pub fn items_of(entry: Entry) -> List<Size> {
   entry.holders + entry.named.filter_map(it => if it is :item(item) { item } else { none })
@@ -22,7 +29,7 @@ fn with_verdict(verdict: Verdict, files: [(Str, Str)]) -> Text {
   verdicts = reach.judge(web.node_count(), web.links, [0])
   var labels = List<Text>()
   for item in 0..web.item_count {
-    if verdicts[item] == verdict { labels.push(project.label(item).trim_prefix("main.py:")) }
+    if verdicts[item] == verdict { labels.push(label_of(project, item).trim_prefix("main.py:")) }
   }
 
   labels.join(" ")

@@ -1,4 +1,4 @@
-import ./helpers { project_of }
+import ./helpers { label_of, project_of }
 import ./starting
 
 const util = """
@@ -29,7 +29,7 @@ fn needed_by(generated: Str, app: Str = "import util, pkg.gen\nutil.Till") -> Li
   mine.sorted().map(item => {
     cause = causes.get(item) else panic("it's one of the keys")
     expect cause.file == 3
-    "{project.label(item).replace("util.py:", "")} {cause.line}"
+    "{label_of(project, item).replace("util.py:", "")} {cause.line}"
   })
 }
 

@@ -1,7 +1,7 @@
 // What links.stet makes of an attribute that's taken by a name in a string.
 import ./helpers {
-  dead, dead_in, every_lookup, f_and_g, lookup_imports, project_of, renaming_tool, uncertain,
-  uncertain_in, visitor, with_plugins,
+  dead, dead_in, every_lookup, f_and_g, label_of, lookup_imports, project_of, renaming_tool,
+  uncertain, uncertain_in, visitor, with_plugins,
 }
 import ./links { Web }
 
@@ -209,7 +209,7 @@ test "a file that doesn't use another's renamed lookup raises no doubt" {
 // The place and the line of each lookup, without repeats.
 fn lookups_in(code: Str) -> List<Text> {
   project = project_of([("main.py", "{lookup_imports}\n{code}"), ("tool.py", renaming_tool)])
-  Set.of(Web(project).lookups.map(it => "{project.label(it.place)} {it.line}")).keys()
+  Set.of(Web(project).lookups.map(it => "{label_of(project, it.place)} {it.line}")).keys()
 }
 
 test "a lookup's place is the innermost definition whose lines hold it" {

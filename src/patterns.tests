@@ -1,5 +1,5 @@
 import ./entries { BadEntry, find, find_place }
-import ./helpers { project_of }
+import ./helpers { label_of, project_of }
 
 table Step    | text: Str {
   a           | "a/"
@@ -37,7 +37,7 @@ test "a path matches all that --exclude would, and no more than a * may" (steps:
     pattern = steps.map(step => step.text).join("") + name
     run = find(project, pattern).holders catch BadEntry.no_such_file(_) { [] }
     places = find_place(project, pattern).keys() catch BadEntry.no_such_file(_) { [] }
-    found = run.map(item => project.label(item))
+    found = run.map(item => label_of(project, item))
     excluded = glob.parse_gitignore("/{pattern}")
     expect tree.all(path => found.has(path) or not excluded.ignores(path, false))
     expect places == run

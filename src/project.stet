@@ -418,10 +418,3 @@ pub fn Project.lineage(self, start: Meaning) -> List<Size> {
 
   found.filter_map(meaning => if meaning is :item(item) { item } else { none })
 }
-
-// Such as shop/till.py:Till.open, or just the path for a file.
-pub fn Project.label(self, item: Size) -> Text {
-  found = @items[item]
-  path = @files[found.file].path
-  if found.owner is none { path } else { "{path}:{found.definition.title}" }
-}

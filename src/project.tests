@@ -1,4 +1,4 @@
-import ./helpers { project_of }
+import ./helpers { label_of, project_of }
 
 // What the last expression in the first file may stand for, and then its loose names.
 fn meanings(files: [(Str, Str)]) -> Text {
@@ -7,7 +7,7 @@ fn meanings(files: [(Str, Str)]) -> Text {
   :value(reference) = mention.use else panic("it ends with an import")
   found = project.resolve(0, reference)
   shown = found.meanings.map(meaning => match meaning {
-    :item(item) => project.label(item)
+    :item(item) => label_of(project, item)
     :module(at) => project.modules[at].files.map(file => project.files[file].path).join("+")
     :outside(name) => "<{name}>"
     :variable(_) => "variable"

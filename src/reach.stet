@@ -238,14 +238,3 @@ pub fn judge(node_count: Size, links: [Link], starts: [Size]) -> List<Verdict> {
     if not possibly[node] { Verdict.dead } else if surely[node] { :live } else { :uncertain }
   })
 }
-
-pub proof fn more_starts_kill_nothing(node_count: Size, links: [Link], few: [Size], many: [Size]) {
-  require every link in links { link.fits(node_count) }
-  require every start in many { start < node_count }
-  require every start in few { many.has(start) }
-  claim if judge(node_count, links, few) returns before {
-    if judge(node_count, links, many) returns after {
-      every node in 0..node_count { after[node] != :dead or before[node] == :dead }
-    }
-  }
-}

@@ -1,14 +1,14 @@
 import glob
 import graph
 import ./folder
-import ./helpers { project_of }
+import ./helpers { label_of, project_of }
 
 // Each batch's line count and items. Any file with the name gen.py is left.
 fn ranked(files: [(Str, Str)], entry_points: [Text]) -> List<Text> {
   project = project_of(files)
   left = folder.files_matching(project, glob.parse_gitignore("gen.py"))
   sweep(project, Web(project), entry_points, left).batches.map(batch => {
-    labels = batch.items.map(item => project.label(item)).join(" ")
+    labels = batch.items.map(item => label_of(project, item)).join(" ")
     "{batch.line_count}: {labels.replace("main.py:", "")}"
   })
 }
