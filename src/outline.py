@@ -88,8 +88,8 @@ def find_definitions(tree, lines):
                 kind, names = Kind.function if is_file else Kind.method, [node.name]
             elif isinstance(node, ast.ClassDef):
                 kind, names = Kind.class_, [node.name]
-            elif is_file and is_plain and assigned_names(node) and has_own_lines(node, lines):
-                kind, names = Kind.constant, assigned_names(node)
+            elif is_file and is_plain and (names := assigned_names(node)) and has_own_lines(node, lines):
+                kind = Kind.constant
             else:
                 continue
 
@@ -543,7 +543,9 @@ class Reader:
             getattr(self, "visit_" + type(node).__name__, self.visit_children)(node, place)
 
     def queue(self, nodes, place):
-        self.pending.extend((node, place) for node in reversed(list(nodes)) if node)
+        for node in reversed(list(nodes)):
+            if node:
+                self.pending.append((node, place))
 
     def visit_children(self, node, place):
         self.queue(ast.iter_child_nodes(node), place)
@@ -641,12 +643,12 @@ class Reader:
             self.read_stored_exports(node, place)
 
     def visit_Call(self, node, place):
-        if any(is_method_call(node, name) for name in ("get", "items", "values")):
-            if self.is_module_table(node.func.value):
-                self.followed_tables.add(node.func.value)
-                self.call_import_module(node.args[:1], node, place)
+        method = node.func.attr if isinstance(node.func, ast.Attribute) else ""
+        if method in ("get", "items", "values") and self.is_module_table(node.func.value):
+            self.followed_tables.add(node.func.value)
+            self.call_import_module(node.args[:1], node, place)
 
-        if is_method_call(node, "get") and node.args and (namespace := self.namespace_of(node.func.value, place)):
+        if method == "get" and node.args and (namespace := self.namespace_of(node.func.value, place)):
             self.read_namespace(namespace, node.args[0], place)
             self.queue([*node.args, *node.keywords], place)
         elif namespace := self.namespace_of(node, place):
