@@ -1,10 +1,26 @@
 # Dead Code Sweeper
 
-Finds the functions, classes, methods and constants in a Python 3 project that no entry point can
-reach. It prints them in batches that can each be deleted by themselves, with the largest first. It
-only reads your code, and never runs or changes it.
+Old projects collect helpers that only other forgotten helpers call. This command finds them in a
+Python 3 project. You give it a folder and the entry points, which are the places where the program
+starts, and it lists the functions, classes, methods and constants that none of those can reach. It
+groups them in batches that are meant to be deleted one at a time. It only reads your code, and never
+runs or changes it.
 
-    stet build -o tmp/sweep    # needs Python 3.11 or later, and cc
+The search and the grouping are proved, but the reading of your Python is only tested, and it has
+[limits](#limits). So run your own tests after you delete a batch.
+
+## Sweeping a project
+
+You need Stet, Python 3.11 or later, and a C compiler called `cc`. The command has this form:
+
+```
+sweep FOLDER ENTRY... [--exclude PATTERN] [--leave PATTERN] [--answers FILE] [--doubts]
+```
+
+From the top of this repository, build it, and sweep the small project in example/, which starts at
+app.py:
+
+    stet build -o tmp/sweep
     tmp/sweep example app.py
 
 ```
@@ -27,34 +43,42 @@ Uncertain, and so in no batch:
 5 dead in 2 batches, 9 lines to remove. 5 uncertain.
 ```
 
-If a deletion leaves a class or an `if` empty, put `pass` there.
+Each row of a batch gives a file, some lines, and the definition that stands on them. The batch with the
+most lines comes first. The four definitions in batch 1 go together, because `export` uses `describe`
+and `to_xml`, and `to_xml` and `list_to_xml` call each other.
 
-## Imports
+The uncertain rows aren't known to be dead, so leave them in. Here line 14 of app.py picks a function by
+a name that it computes, so the sweep can't tell whether `command_total` is used. You can
+[tell it](#saying-what-a-lookup-finds).
 
-Importing a name isn't using it. A name in a `from M import name` at the top of a file, or in an `if`
-there, keeps its target only as alive as the code that uses the name. Anywhere else, as in a `try`, a
-function or a class, an import is a mention by the code around it.
+The exit code is 0 whether or not anything is dead, and 3 if output was lost. It's 2 if an entry point
+matches nothing, if an answer is refused, or if the sweep finds that code may run which it can't read.
 
-A batch lists each such import that leads to one of its definitions, except in a file that's dead as
-a whole. A row such as `app.py:3  import to_xml as xml` means "take this name out of the import", and
-adds nothing to the counts. Where no name would be left, put a plain import of M there, so that it
-still runs:
+## Deleting a batch
 
-| In place of | Put |
-|-|-|
-| `from shop.till import pay` | `import shop.till` |
-| `from .till import pay` | `from . import till` |
-| `from ..shop.till import pay` | `from ..shop import till` |
-| `from . import pay` or `from .. import pay` | `pass`, since that package is already imported |
+Delete all of the lines that one batch lists, and check that the project still works. This does that for
+batch 1, in a copy of the example:
 
-If `shop` or `till` already means something else in that file, or in one that imports `*` from it,
-run the module without giving it a name: `__import__("shop.till")`, or for `.till`,
-`__import__("till", globals(), level=1)`, with a level for each leading dot.
+    rm -rf tmp/copy && cp -R example tmp/copy
+    sed -i.bak '10,11d' tmp/copy/app.py
+    sed -i.bak '12,13d; 16,17d; 20,21d' tmp/copy/prices.py
+    python3 tmp/copy/app.py total
+
+The program prints `8.4`, as it did before. The line numbers have now changed, so sweep again before you
+delete the next batch:
+
+    tmp/sweep tmp/copy app.py
+
+The report now has one batch, which is the constant `OLD_TAX_PERCENT`.
+
+If a deletion leaves a class or an `if` empty, put `pass` there. A row that says `whole file` means that
+you delete the file. A row such as `app.py:3  import to_xml as xml` means that you take that name out of
+the import. If it was the only name there, see [Imports](#imports) for what to put in its place.
 
 ## Entry points
 
-`sweep FOLDER ENTRY... [--exclude PATTERN] [--leave PATTERN] [--answers FILE] [--doubts]` takes any
-number of these:
+Give every place where your program starts, including its tests, or what only those use is called dead.
+You can give any number of these:
 
 | Entry point | What's in use |
 |-|-|
@@ -72,20 +96,18 @@ by a computed name. Name those too, as in `'shop.till:*'` and `shop.client:Clien
 A name that's assigned in a top-level `try`, as in `Parser = pure.PyParser`, keeps the same classes and
 methods as a constant would. The assignment itself is never listed.
 
-The exit code is 0 whether or not anything is dead, and 3 if output was lost. It's 2 if an entry
-point matches nothing, if an answer is refused, or if code that may run can't be read.
-
 ## Leaving files out
 
-`--leave` and `--exclude` each take a .gitignore pattern, and may be repeated. A pattern may match
-nothing, and a file that both match is excluded.
+The sweep skips hidden files and folders, and any folder inside yours that has a `pyvenv.cfg`, which it
+takes for a virtual environment. For the rest, `--leave` and `--exclude` each take a .gitignore pattern,
+which is matched against the paths inside the folder. Both may be repeated. A pattern may match nothing,
+and a file that both match is excluded.
 
 Use `--exclude` for what's no part of the program, such as a copy in `build/`. It isn't read, so what
 only that code mentions is called dead.
 
-Use `--leave` for code that may run but that you mustn't edit, such as vendored or generated files:
-
-    tmp/sweep shop app.py --leave vendor/ --leave '*_pb2.py'
+Use `--leave` for code that may run but that you mustn't edit, such as vendored or generated files, as in
+`--leave vendor/ --leave '*_pb2.py'`.
 
 A left file is read like any other. Its live code keeps what it mentions, its lookups raise doubts,
 and `--doubts` still lists them. But the report has no row for it, and the counts and the ranking go
@@ -101,8 +123,9 @@ it's uncertain:
 
 ## Saying what a lookup finds
 
-One computed lookup or import can leave hundreds of things uncertain. If you know what yours find,
-say so. First list them:
+A lookup is code that finds something by a computed name, as `getattr(x, name)` and
+`import_module(name)` do. One of them can leave hundreds of things uncertain. If you know what yours
+find, say so. First list them:
 
     tmp/sweep example app.py --doubts
 
@@ -144,7 +167,7 @@ cover it. A target keeps what it would as an entry point, but is only as alive a
 sweep is refused, with the first bad line, if a line has another form, a place covers no lookup, or a
 target matches nothing.
 
-## What's uncertain, and what it can't see
+## What's uncertain
 
 Something is uncertain, and in no batch, if it may be used without a plain mention: by `getattr`,
 `globals()`, `dir()`, `eval`, a computed import, a string such as `"shop.cli:main"`, a decorator, a
@@ -167,13 +190,65 @@ but those and other modules' `__all__`, as in `__all__ = NAMES + ["close"]`, the
 out. That's a computed lookup of any name that the file defines or imports, so none of them is called
 dead. It can't see what a library's `__all__` holds, or what's added to yours under another name.
 
-It can't see names in templates, config files or pickles, or lookups that a library makes in a plain
-object or module that you hand it, apart from well-known ones such as `write`. Give those as entry
-points, along with tests, conftest.py and anything else that a framework finds by itself. These
-are unseen too, so a batch may not be safe to delete if you rely on one:
+## Imports
+
+Importing a name isn't using it. A name in a `from M import name` at the top of a file, or in an `if`
+there, keeps its target only as alive as the code that uses the name. Anywhere else, as in a `try`, a
+function or a class, an import is a mention by the code around it.
+
+A batch lists each such import that leads to one of its definitions, except in a file that's dead as
+a whole. Those rows add nothing to the counts. Where no name would be left in an import, put a plain
+import of M there, so that it still runs:
+
+| In place of | Put |
+|-|-|
+| `from shop.till import pay` | `import shop.till` |
+| `from .till import pay` | `from . import till` |
+| `from ..shop.till import pay` | `from ..shop import till` |
+| `from . import pay` or `from .. import pay` | `pass`, since that package is already imported |
+
+If `shop` or `till` already means something else in that file, or in one that imports `*` from it,
+run the module without giving it a name: `__import__("shop.till")`, or for `.till`,
+`__import__("till", globals(), level=1)`, with a level for each leading dot.
+
+## Limits
+
+Unless it says otherwise, each of these can have code that's in use called dead, with no warning. If you
+know that something is used, give it as an entry point, and it will stay. The likeliest come first.
+
+- **Frameworks.** The sweep can't see names in templates, config files or pickles, or lookups that a
+  library makes in a plain object or module that you hand it, apart from well-known ones such as `write`.
+  Give those as entry points, along with conftest.py and anything else that a framework finds by itself.
+- **Options.** A second `--answers` replaces the first, so keep all of your answers in one file.
+  `--leave ./gen` and `--leave FOLDER/gen` match nothing, so write `--leave /gen`. The same goes for
+  `--exclude`, and a pattern such as `build/` matches at any depth unless it begins with a slash. If there's
+  a shop/shop/main.py, `sweep shop shop/main.py` takes that one, so write `main.py` for the outer file.
+- **Virtual environments.** Your own code beside a `pyvenv.cfg` is skipped, so what only it uses is called
+  dead. A virtual environment at the folder's top isn't skipped, so its libraries are swept as if they
+  were yours. Keep the environment in a folder of its own. If it has to be at the top, `--exclude` its
+  `/lib/` and `/bin/`.
+- **Symbolic links.** An import from a linked folder is missed if it's computed or doesn't name that
+  folder, so what only the linked code uses is called dead. Sweep a copy that has the real files, as
+  `cp -RL` makes. A link to data may have the sweep refused, if it has a name that your code seems to
+  import or to name in a string. You can `--exclude` that link, but not one to code that runs.
+- **Modules that it doesn't follow.** A relative import misses the other half of a namespace package
+  that's split between two folders. `import a.b as c` misses a function that a has under the name b. A
+  script that your code runs is missed if its name is computed or has a space. Give each as an entry point.
+- **Answers.** An answer for a class covers its methods too, so give their lookups lines of their own. An
+  `exec` of conf.py needs the target `conf.py:*`, and each name that conf.py takes from its caller. If
+  there's a spare copy of a target's file, a batch may take out an import that's in use, so `--exclude`
+  the copy.
+- **Registered classes.** Where a base's decorator or `__init_subclass__` may register a class, the class
+  is uncertain, but a method of it that only a library calls may be called dead. Give the class as an
+  entry point.
+- **Memory.** It grows as the square of the number of top-level assignments to one name, as in an exported
+  notebook, so that 2,000 of them can take a gigabyte. You can `--exclude` that file, and give what it uses
+  as entry points.
+
+These are unseen too, so a batch may not be safe to delete if you rely on one:
 
 - Code in a comment, such as `# type: Till`, or in a string that a library or another process runs,
-  as in `cProfile.run("main()")` or `python -m tool`.
+  as in a doctest, `cProfile.run("main()")` or `python -m tool`.
 - A module that's imported under another name or replaced, by a change to `sys.modules` or `__path__`,
   or by a link to the folder that isn't in the path that you give.
 - A mixin that gets to a library's class by way of a function's result, or of a variable that
@@ -183,12 +258,26 @@ are unseen too, so a batch may not be safe to delete if you rely on one:
   `ORDER = first >> second` is dead, whatever `>>` does, and so is one that uses up an iterator.
 - An unused `class` or `def` in a `try` that's only there to see if it raises.
 
+The rest are rare. The sweep takes any `@x.setter` in a class for a property's, and misses a quoted type in
+`DAO["User"]`, where the generic class's name is all capitals. It can miss a lookup that's been given
+another name by `=`, or that has a built-in's name by an import, one in `__main__` if the project has a
+`__main__.py`, and a module whose name runs on from `__package__`. It misses what `pkgutil.walk_packages`,
+`pkgutil.get_data` and SQLite's aggregates find, a mixin's methods in a decorated or wrapped class that a
+function makes, a protocol's inherited field, a stand-in that an answered `setattr` puts in, and some
+names in format strings that aren't ASCII.
+
+A batch can also have something that matters only by being there, such as an `Enum` whose `__init__`
+registers its members, an unused `Q = dataclass(P)`, a class's only abstract method, an import that's meant
+to fail, or a method that an unused `OLD = A.__dict__[name]` finds on import. Leave those in. A file with
+a byte that isn't valid in its encoding has the sweep refused if it may run, even if Python would import
+it, so mend that byte.
+
 ## What's proved
 
 Python's `ast` and `symtable` say what each definition mentions, and those mentions become links,
 which are sure or doubtful. The proofs start from the links that were found, and stop short of
 printing. **Finding the links is only tested, so it isn't proved that a batch is safe to delete.** If
-a use is missed, code that runs can be called dead. REVIEWS.md has the known cases.
+a use is missed, code that runs can be called dead. The limits above are the known cases.
 
 With any entry points, any left files and any one set of answers:
 
@@ -217,7 +306,8 @@ Those rules have two exceptions:
 
 - A file that can't be read, and that no link reaches, is never called dead. It's listed as uncertain,
   unless it's left. Its mentions aren't known, so what only it uses is called dead, even if it's left.
-  A linked folder counts as one such file, and an import that doesn't name the folder doesn't reach it.
+  A linked folder counts as one such file, and an import that's computed or that doesn't name the folder
+  may not reach it.
 - In unreached code, a lookup by a wholly unknown name, such as `getattr(x, name)`, counts for nothing.
   It joins no batches, and keeps nothing for a left file.
 
@@ -254,9 +344,19 @@ check the batches of some of Python's own libraries against their bytecode, and 
 those of `--exclude`. Answers and doubts are compared with plain sweeps of code that's rewritten to say
 the same. The models and the random projects are also swept with some of their files left.
 
-It gets through 10,000 to 20,000 lines a second. It's several times slower, and may need a gigabyte,
-where hundreds of modules have one name or import `*` from each other. `--doubts` takes about as long
-as a sweep, or half as long again if 900 lookups each keep nearly all of 200,000 lines.
+## Speed
 
-slow/many_lookups.py checks that last figure. It takes over a minute, so `stet test --scripts` doesn't
-run it. Run it by hand in an empty folder, with `PROGRAM` set to the built program's full path.
+It gets through 10,000 to 20,000 lines a second. It's several times slower, and may need a gigabyte, where
+hundreds of modules have one name or import `*` from each other. Thousands of assignments to one name are
+worse still, as the limits say. `--doubts` takes about as long as a sweep, or half as long again if 900
+lookups each keep nearly all of 200,000 lines.
+
+## Working on it
+
+`stet prove --thorough` checks the proofs, and `stet test --thorough --scripts` runs the tests. NOTES.md has
+the rules that a change has to keep. In src/, outline.py reads one file, project.stet works out what names
+stand for, links.stet turns mentions into links, and sweep.stet goes from those to the batches.
+
+slow/many_lookups.py times `--doubts` on 200,000 lines. It takes over a minute, so the tests only run a
+smaller one, test/many_lookups.py. Run the slow one by hand in an empty folder, with `PROGRAM` set to the
+built program's full path.
