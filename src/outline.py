@@ -67,14 +67,24 @@ def standard_names():
 class Draft:
     """A Definition whose code is still being read."""
 
-    def __init__(self, *heading):
-        self.heading = heading  # Its fields as far as `computed_fields`.
+    def __init__(self, kind, title, names, owner, first_line, line_count, computed_fields):
+        self.kind, self.title, self.names, self.owner = kind, title, names, owner
+        self.first_line, self.line_count, self.computed_fields = first_line, line_count, computed_fields
         self.mentions, self.setup_calls, self.bases = [], [], []
-        self.joined_mentions = []  # Those of the strings that are put together.
+        self.joined_mentions = None  # Few have any, and an empty list for each slows the garbage collector.
+
+    def add_joined(self, mention):
+        """Adds a mention by a string that's put together."""
+        self.joined_mentions = self.joined_mentions or []
+        self.joined_mentions.append(mention)
 
     def finish(self):
         # In this order, a lookup that's given such a string is still the reason for its doubt.
-        return Definition(*self.heading, self.joined_mentions + self.mentions, self.setup_calls, self.bases)
+        mentions = self.joined_mentions + self.mentions if self.joined_mentions else self.mentions
+        return Definition(
+            self.kind, self.title, self.names, self.owner, self.first_line, self.line_count, self.computed_fields,
+            mentions, self.setup_calls, self.bases,
+        )
 
 
 def find_definitions(tree, lines):
@@ -735,7 +745,7 @@ class Reader:
             for parts in quoted_names("".join(value if piece is name else piece.value for piece in pieces)):
                 is_own = own and parts[0] == name.id
                 use = Use.quoted_own(Reference(own.root, parts[1:])) if is_own else Use.quoted(parts)
-                place.definition.joined_mentions.append(Mention(use, node.lineno, place.is_setup))
+                place.definition.add_joined(Mention(use, node.lineno, place.is_setup))
 
     # ## Assignments, patterns and imports
 
